@@ -1,0 +1,44 @@
+// The ranches that the helicopter serves, and who runs each.
+import calls
+import fields
+import unicode
+import server/backend { Staff, Tx, User }
+import ./access
+import ./account
+import ./state { Ranch, RanchName, State }
+
+pub data RanchDetails { name: RanchName, rancher_id: Text? }
+
+// `rancher` is their name, which is empty if the ranch has none.
+pub data ListedRanch { key id: Text, name: Text, rancher: Text }
+
+pub ListedRanch is fields.Fields
+
+export query list(user: User, db: State) -> List<ListedRanch> {
+  access.ranch_ids(db, user).map(id => listed(db, id)).sorted_by(it => unicode.lower(it.name))
+}
+
+fn listed(db: State, id: Str) -> ListedRanch {
+  ranch = db.ranches.get(id) else panic("it has just been listed")
+  ListedRanch { id, name: ranch.name, rancher: account.name_of(db, ranch.rancher_id else "") }
+}
+
+// Returns the new ranch's id.
+export mutation add(_: Staff, edit db: State, edit tx: Tx, details: RanchDetails) -> Text {
+  id = tx.new_id()
+  save(edit db, id, details)
+  id
+}
+
+fn save(edit db: State, id: Str, details: RanchDetails) {
+  namesake = db.ranches.find(it => it.name, state.name_key(details.name))
+  if namesake is some((other_id, _)) and other_id != id {
+    fail calls.invalid("There's already a ranch with that name.", field: "name")
+  }
+
+  if details.rancher_id is some(rancher_id) and not db.names.has(rancher_id) {
+    fail calls.invalid("That person no longer has an account.", field: "rancher_id")
+  }
+
+  db.ranches.put(id, Ranch { name: details.name, rancher_id: details.rancher_id })
+}

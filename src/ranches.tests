@@ -1,0 +1,35 @@
+import test_tabs { css }
+import server/scenarios { TestClient }
+import ./account { joined, signed_in }
+import ./main { play }
+import ./people { invited }
+
+pub fn add_ranch(operator: TestClient, name: RanchName, rancher_id: Text? = none) -> Text {
+  operator.send(Server.ranches.add(RanchDetails { name, rancher_id }))
+}
+
+test "an operator adds a ranch, and its rancher sees only that one" with scenarios, test_tabs {
+  play(() => {
+    (operator, (ann, _)) = (signed_in("admin"), invited("ann"))
+    _ = add_ranch(operator, "Yarra Plains")
+    tab = operator.open_tab("/ranches")
+    tab.click("Add a ranch")
+    tab.type("Ranch name", "Alder Downs")
+    tab.type("Rancher", "ann (ann@example.com)")
+    tab.click("Add ranch")
+    expect tab.texts(css("tbody td:first-child")) == ["Alder Downs", "Yarra Plains"]
+    expect ann.send(Server.ranches.list()).map(it => it.name) == ["Alder Downs"]
+  })
+}
+
+test "a ranch needs a name of its own, a real rancher, and an operator to add it" with scenarios {
+  play(() => {
+    operator = signed_in("admin")
+    _ = add_ranch(operator, "Alder Downs")
+    expect add_ranch(operator, "alder  DOWNS") fails e
+      and e.message == "There's already a ranch with that name."
+    expect add_ranch(operator, "Bore Creek", "nobody") fails e
+      and e.message == "That person no longer has an account."
+    expect add_ranch(joined("mal"), "Bore Creek") fails e and e.kind is :forbidden
+  })
+}
