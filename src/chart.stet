@@ -1,0 +1,65 @@
+// The distances on one tour, and how far the helicopter flies for any group of its ranches.
+import ../share/units { Km, max_stops }
+
+// A ranch's position on the route, counting from 0.
+pub type Stop = Int where 0 <= it < max_stops
+
+// A stop, or the base.
+pub type Place = Int where 0 <= it <= max_stops
+
+pub const base = max_stops
+
+// Says of each stop whether its ranch is in the group.
+pub type Group = [Bool; max_stops]
+
+pub fn group_of(stops: [Stop]) -> Group {
+  [stops.has(0), stops.has(1), stops.has(2), stops.has(3), stops.has(4)]
+}
+
+// The distance from each place to each other. A stop that a short route doesn't use is at the base.
+pub type Grid = [[Km; max_stops + 1]; max_stops + 1]
+
+// If a detour were shorter than flying straight, a ranch could be paid to join.
+pub data Chart { km: Grid } where find_shortcut(km) is none
+
+// It's shorter to go by `via` than to fly straight, so one of the three distances is wrong.
+pub data Shortcut { from: Place, via: Place, to: Place }
+
+pub fn find_shortcut(km: Grid) -> Shortcut? {
+  claim (result is none) == every a: Place {
+    every b: Place {
+      every c: Place { km[a][c] <= km[a][b] + km[b][c] }
+    }
+  }
+
+  for from in reverse 0..=base {
+    for to in 0..=base {
+      for via in 0..=base {
+        if km[from][via] + km[via][to] < km[from][to] { return Shortcut { from, via, to } }
+      }
+    }
+  }
+
+  none
+}
+
+// From the base, through the group's ranches in their listed order, and home.
+pub fn Chart.flight_km(self, group: Group) -> Int {
+  var at: Place = base, km = 0
+  for stop in 0..max_stops {
+    if not group[stop] { continue }
+    km += @km[at][stop]
+    at = stop
+  }
+
+  if at == base { 0 } else { km + @km[at][base] }
+}
+
+// How much longer the flight gets when `stop` joins those who joined `earlier`.
+pub fn Chart.added_km(self, earlier: Group, stop: Stop) -> Int {
+  claim 0 <= result <= 4_000
+
+  var joined = earlier
+  joined[stop] = true
+  @flight_km(joined) - @flight_km(earlier)
+}

@@ -1,0 +1,97 @@
+// How a tour's travel cost is divided. Each share is what that ranch adds to the cost, averaged
+// over every order in which the ranches could have joined. This is known as the Shapley value.
+import ../share/units { Dollars, Rate, max_stops }
+import ./chart { Chart, Group, Stop, group_of }
+
+pub fn travel_cost(chart: Chart, rate: Rate, group: Group) -> Dollars {
+  rate * chart.flight_km(group)
+}
+
+// Returns each stop's share. They're rounded down, and the odd cents go to the shares that lost the
+// most by that, or in a tie to the earlier stop.
+pub fn divide(chart: Chart, rate: Rate, group: Group) -> List<Dollars> {
+  claim result.size == max_stops and result.sum() == travel_cost(chart, rate, group)
+  claim every stop: Stop {
+    if group[stop] { result[stop] >= 0 } else { result[stop] == 0 }
+  }
+
+  // Each share is less than a cent from the exact average.
+  spec orders = joining_orders(group)
+  claim every stop: Stop {
+    (result[stop].units - 1) * orders.size
+      < rate.units * orders.sum(order => added_in_order(chart, order)[stop])
+      < (result[stop].units + 1) * orders.size
+  }
+
+  // There's nothing to divide by if no ranch adds any distance.
+  travel_cost(chart, rate, group).split_by_weights(added_in_all_orders(chart, group))
+    else List.filled(max_stops, Dollars.units(0))
+}
+
+// The km that each stop adds, summed over all the orders of joining.
+fn added_in_all_orders(chart: Chart, group: Group) -> [Int; max_stops] {
+  orders = joining_orders(group)
+  var totals = [0; max_stops]
+  for done, order in orders {
+    invariant totals.sum() == done * chart.flight_km(group)
+    invariant every stop: Stop {
+      totals[stop] == orders[..done].sum(earlier => added_in_order(chart, earlier)[stop])
+        and totals[stop] >= 0
+        and (group[stop] or totals[stop] == 0)
+    }
+
+    added = added_in_order(chart, order)
+    for stop in 0..max_stops { totals[stop] += added[stop] }
+  }
+
+  totals
+}
+
+// The km that each stop adds, if they join in this order.
+fn added_in_order(chart: Chart, order: [Stop]) -> [Int; max_stops] {
+  claim result.sum() == chart.flight_km(group_of(order))
+  claim every stop: Stop { result[stop] >= 0 and (order.has(stop) or result[stop] == 0) }
+
+  var added = [0; max_stops], earlier = [false; max_stops]
+  for done, joiner in order {
+    invariant earlier == group_of(order[..done]) and added.sum() == chart.flight_km(earlier)
+    invariant every stop: Stop { added[stop] >= 0 and (earlier[stop] or added[stop] == 0) }
+
+    added[joiner] += chart.added_km(earlier, joiner)
+    earlier[joiner] = true
+  }
+
+  added
+}
+
+// Every order in which the group's ranches could have joined. Five have 120.
+pub fn joining_orders(group: Group) -> List<List<Stop>> {
+  claim result.size >= 1
+  claim every order in result { group_of(order) == group }
+
+  var orders: List<List<Stop>> = [[]]
+  for joiner in 0..max_stops {
+    invariant orders.size >= 1
+    invariant every order in orders {
+      every stop: Stop { order.has(stop) == (group[stop] and stop < joiner) }
+    }
+
+    if group[joiner] { orders = orders.flat_map(order => insertions(order, joiner)) }
+  }
+
+  orders
+}
+
+// The order with `joiner` put first, with it put second, and so on.
+fn insertions(order: [Stop], joiner: Stop) -> List<List<Stop>> {
+  claim result.size == order.size + 1
+  claim every longer in result {
+    every stop: Stop { longer.has(stop) == (order.has(stop) or stop == joiner) }
+  }
+
+  List.filled_by(order.size + 1, at => {
+    var longer: List<Stop> = order
+    longer.insert(at, joiner)
+    longer
+  })
+}

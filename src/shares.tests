@@ -1,0 +1,65 @@
+import ./chart { Point, chart_of, rectangle }
+
+const factorials = [1, 1, 2, 6, 24, 120]
+
+fn group_from_bits(bits: Int) -> Group {
+  [(bits & 1) != 0, (bits & 2) != 0, (bits & 4) != 0, (bits & 8) != 0, (bits & 16) != 0]
+}
+
+fn size_of(group: Group) -> Int { group.count(is_in => is_in) }
+
+test "every group's orders are all there, once each" {
+  group = group_from_bits(each(0..32))
+  orders = joining_orders(group)
+  expect orders.size == factorials[size_of(group)] and Set.of(orders).size == orders.size
+  expect orders.all(order => order.size == size_of(group) and group_of(order) == group)
+}
+
+test "ranches along one line share each stretch equally among those who need it" {
+  // All three need the first 60 km, two need the next 30, and one needs the last 10.
+  line = chart_of([Point { x: 60, y: 0 }, Point { x: 90, y: 0 }, Point { x: 100, y: 0 }])
+  expect divide(line, 1, group_of([0, 1, 2])) == [40, 70, 90, 0, 0]
+}
+
+test "a ranch that's alone pays for its own round trip, and an empty tour costs nothing" {
+  expect divide(rectangle(), 4.5, group_of([1])) == [0, 1350, 0, 0, 0]
+  expect divide(rectangle(), 4.5, group_of([])) == [0, 0, 0, 0, 0]
+}
+
+test "odd cents go to the earlier of equal ranches" {
+  yard = Point { x: 50, y: 0 }
+  expect divide(chart_of([yard, yard, yard]), 1.01, group_of([0, 1, 2]))
+    == [33.67, 33.67, 33.66, 0, 0]
+}
+
+// The textbook's formula, which weighs groups and never lists an order. It gives 120 times the km.
+fn model_km(chart: Chart, group: Group, stop: Stop) -> Int {
+  var total = 0
+  for bits in 0..32 {
+    others = group_from_bits(bits)
+    if others[stop] { continue }
+    weight = factorials[size_of(others)] * factorials[4 - size_of(others)]
+    total += weight
+      * (model_flight(chart, group, bits | (1 << stop)) - model_flight(chart, group, bits))
+  }
+
+  total
+}
+
+fn model_flight(chart: Chart, group: Group, bits: Int) -> Int {
+  path = [5] + [0, 1, 2, 3, 4].filter(stop => group[stop] and group_from_bits(bits)[stop]) + [5]
+  List.filled_by(path.size - 1, leg => Int(chart.km[path[leg]][path[leg + 1]])).sum()
+}
+
+test "each share is within a cent of the textbook's" (
+  points: [Point; 5],
+  group: Group,
+  rate: Rate,
+) {
+  chart = chart_of(points)
+  shares = divide(chart, rate, group)
+  expect shares.sum() == rate * model_flight(chart, group, 31)
+  for stop in 0..max_stops {
+    expect (shares[stop].units * 120 - rate.units * model_km(chart, group, stop)).abs() < 120
+  }
+}
