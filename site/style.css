@@ -6,6 +6,7 @@
 :root { --font-heading: "Iowan Old Style", Charter, "Bitstream Charter", Georgia, serif }
 
 .account-link { display: flex; gap: 0.5rem; align-items: center; color: inherit; text-decoration: none }
+.columns.top { align-items: start }
 .short-form { max-width: 32rem }
 
 .sign-in { width: 100%; max-width: 24rem; margin-inline: auto }

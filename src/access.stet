@@ -1,8 +1,9 @@
 // Who may see and do what. Queries and mutations get their rows from these functions, and don't
 // test the user themselves. What's for operators alone takes `Staff` instead.
+import calls
 import server/backend { User }
 import ./roles { Role }
-import ./state { State }
+import ./state { Ranch, State }
 
 pub fn is_operator(user: User) -> Bool { user.role >= Role.operator.rank() }
 
@@ -13,4 +14,12 @@ pub fn own_ranch_ids(db: State, user: User) -> List<Text> {
 // An operator sees every ranch, and a rancher their own.
 pub fn ranch_ids(db: State, user: User) -> List<Text> {
   if is_operator(user) { db.ranches.all().keys() } else { own_ranch_ids(db, user) }
+}
+
+pub fn ranch(db: State, user: User, id: Str) -> Ranch {
+  if db.ranches.get(id) is some(found) and (is_operator(user) or found.rancher_id == user.id) {
+    return found
+  }
+
+  fail calls.not_found("There's no such ranch.")
 }

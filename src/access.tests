@@ -1,10 +1,12 @@
+import calls { Edit }
 import server/access_test { Customer }
-import server/scenarios { anonymous }
+import server/scenarios { TestClient, anonymous }
 import server/two_worlds
 import ./account { joined, signed_in }
 import ./main { play }
 import ./people { invited }
 import ./ranches { add_ranch }
+import ./distances
 
 // This fails if a user can see or change what's another's, or use what's only for staff. It finds
 // each export by itself. What the app is meant to share is listed here.
@@ -28,7 +30,16 @@ test "only staff can tell what a member's email address is" with scenarios {
       () => admin.post_call(Server.people.invite("Ann", "ann@example.com", :rancher)),
       () => admin.post_call(Server.people.invite("Ann", "amy@example.com", :rancher)),
     )
+
+    try_to_decide([bo, anonymous()])
   })
+}
+
+// two_worlds can't make up a Seen or an Edit that the outsiders were never shown.
+fn try_to_decide(outsiders: [TestClient]) {
+  for outsider in outsiders {
+    _ = outsider.post_call(Server.distances.save(:route([]), Edit.of([], [])))
+  }
 }
 
 // List what a lower role may use after `except`, so that a route that's added later is refused too.
@@ -49,7 +60,9 @@ fn set_up_users(name: Str) -> Customer {
   Customer {
     people: [user],
     staff: [copy admin, copy clerk],  // They may see every user's data.
-    staff_only: ["/_calls/people/*", "/_calls/ranches/add"],
+    staff_only: [
+      "/_calls/people/*", "/_calls/distances/*", "/_calls/ranches/add", "/_calls/ranches/update",
+    ],
     refused: [(signed_out, "/_calls/account/my_name"), (clerk, only_for_admins)],
     leavers: [(leaver, admin.new_call(Server.people.set_disabled(leaver_id, true)))],
   }

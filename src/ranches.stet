@@ -1,5 +1,5 @@
 // The ranches that the helicopter serves, and who runs each.
-import calls
+import calls { Edit }
 import fields
 import unicode
 import server/backend { Staff, Tx, User }
@@ -10,7 +10,7 @@ import ./state { Ranch, RanchName, State }
 pub data RanchDetails { name: RanchName, rancher_id: Text? }
 
 // `rancher` is their name, which is empty if the ranch has none.
-pub data ListedRanch { key id: Text, name: Text, rancher: Text }
+pub data ListedRanch { key id: Text, name: Text, rancher: Text, from_base: Int? }
 
 pub ListedRanch is fields.Fields
 
@@ -20,7 +20,23 @@ export query list(user: User, db: State) -> List<ListedRanch> {
 
 fn listed(db: State, id: Str) -> ListedRanch {
   ranch = db.ranches.get(id) else panic("it has just been listed")
-  ListedRanch { id, name: ranch.name, rancher: account.name_of(db, ranch.rancher_id else "") }
+  ListedRanch {
+    id,
+    name: ranch.name,
+    rancher: account.name_of(db, ranch.rancher_id else ""),
+    from_base: db.km_between(state.base_id, id),
+  }
+}
+
+pub data RanchPage { details: RanchDetails, from_base: Int? }
+
+export query page(user: User, db: State, id: Text) -> RanchPage {
+  details = details_of(access.ranch(db, user, id))
+  RanchPage { details, from_base: db.km_between(state.base_id, id) }
+}
+
+fn details_of(ranch: Ranch) -> RanchDetails {
+  RanchDetails { name: ranch.name, rancher_id: ranch.rancher_id }
 }
 
 // Returns the new ranch's id.
@@ -28,6 +44,17 @@ export mutation add(_: Staff, edit db: State, edit tx: Tx, details: RanchDetails
   id = tx.new_id()
   save(edit db, id, details)
   id
+}
+
+export mutation update(
+  staff: Staff,
+  edit db: State,
+  id: Text,
+  change: Edit<RanchDetails>,
+) -> RanchDetails {
+  details = change.over(details_of(access.ranch(db, User.of_staff(staff), id)))
+  save(edit db, id, details)
+  details
 }
 
 fn save(edit db: State, id: Str, details: RanchDetails) {

@@ -17,6 +17,8 @@ test "an operator adds a ranch, and its rancher sees only that one" with scenari
     tab.type("Ranch name", "Alder Downs")
     tab.type("Rancher", "ann (ann@example.com)")
     tab.click("Add ranch")
+    expect tab.texts(css("h1")) == ["Alder Downs"]
+    tab.click("Ranches")
     expect tab.texts(css("tbody td:first-child")) == ["Alder Downs", "Yarra Plains"]
     expect ann.send(Server.ranches.list()).map(it => it.name) == ["Alder Downs"]
   })
@@ -31,5 +33,19 @@ test "a ranch needs a name of its own, a real rancher, and an operator to add it
     expect add_ranch(operator, "Bore Creek", "nobody") fails e
       and e.message == "That person no longer has an account."
     expect add_ranch(joined("mal"), "Bore Creek") fails e and e.kind is :forbidden
+  })
+}
+
+test "a ranch that's handed over is hidden from its old rancher" with scenarios, test_tabs {
+  play(() => {
+    (operator, (ann, ann_id), (bo, _)) = (signed_in("admin"), invited("ann"), invited("bo"))
+    id = add_ranch(operator, "Alder Downs", ann_id)
+    expect bo.send(Server.ranches.page(id)) fails e and e.kind is :not_found
+
+    tab = operator.open_tab("/ranches/{id}")
+    tab.type("Rancher", "bo (bo@example.com)")
+    tab.click("Save ranch")
+    expect bo.send(Server.ranches.page(id)).details.name == "Alder Downs"
+    expect ann.send(Server.ranches.page(id)) fails e and e.kind is :not_found
   })
 }

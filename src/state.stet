@@ -4,6 +4,7 @@ import unicode
 import server/members
 import server/saved_state
 import server/store
+import ../share/units { Km }
 import ./roles { Role }
 
 // A form shows the message that follows each `where`.
@@ -28,10 +29,28 @@ pub RanchIndexes is store.Indexes<Text, Ranch> {
   }
 }
 
+// Where a place's id is wanted, this stands for the helicopter's base.
+pub const base_id = "base"
+
+// A distance is the same in both directions, so it's saved once, with the lesser id first.
+pub fn leg_key(a: Str, b: Str) -> (Text, Text) {
+  if a <= b { (a, b) } else { (b, a) }
+}
+
 pub type State {
   // By user id. Show these to others, and not email addresses.
   pub names: store.Table<Text, UserName> = store.Table(),
   pub ranches: store.Table<Text, Ranch, store.InMemory, RanchIndexes> = store.Table(),  // by id
+  pub distances: store.Table<(Text, Text), Km> = store.Table(),  // by leg_key
+}
+
+pub fn State.km_between(self, a: Str, b: Str) -> Km? {
+  if a == b { 0 } else { @distances.get(leg_key(a, b)) }
+}
+
+// Only a ranch that was never on a tour can be removed.
+pub fn State.place_name(self, id: Str) -> Text {
+  if id == base_id { "Base" } else { @ranches.get(id)?.name else "A removed ranch" }
 }
 
 pub State is store.Tables
@@ -56,14 +75,16 @@ pub State is saved_state.Stored {
   // This runs after every change, whichever mutation, job or sign-up made it. If a rule is broken,
   // nothing is saved.
   fn rules(before: State, after: State, edit tx: saved_state.Tx) {
-    State { names, ranches } = after
+    State { names, ranches, distances } = after
     is_operator = tx.role >= Role.operator.rank()
 
     only_own_name = names.all_changes(before.names, (member_id, _, _) => member_id == tx.user_id)
     tx.guard_rule("only an operator can set someone else's name", only_own_name or is_operator)
 
     same_ranches = ranches.all_changes(before.ranches, (_, _, _) => false)
-    kept_ranches = tx.keeps_rule("only an operator changes a ranch", is_operator or same_ranches)
+      and distances.all_changes(before.distances, (_, _, _) => false)
+    kept_ranches =
+      tx.keeps_rule("only an operator changes a ranch or a distance", is_operator or same_ranches)
     proved require kept_ranches
   }
 }

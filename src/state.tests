@@ -24,9 +24,11 @@ test "only an operator can set someone else's name" {
     == "only an operator can set someone else's name"
 }
 
-test "only an operator changes a ranch" {
+test "only an operator changes a ranch or a distance" {
   given_to_bo = Ranch { name: "Alder Downs", rancher_id: "bo" }
   expect broken_rule("olga", db => db.ranches.put("alder", given_to_bo)) is none
   expect broken_rule(each("ann", "bo"), db => db.ranches.put("alder", given_to_bo))
-    == "only an operator changes a ranch"
+    == "only an operator changes a ranch or a distance"
+  expect broken_rule("ann", db => db.distances.put(leg_key("alder", base_id), 1))
+    == "only an operator changes a ranch or a distance"
 }

@@ -1,19 +1,24 @@
 // Every ranch, for an operator, and their own, for a rancher.
 import editing { Draft }
 import icons { Icon }
+import router
 import extra/data_table
 import widgets/dialog
 import ../../src/ranches { RanchDetails }
-import ./layout { Field, Shell }
+import ./layout { Shell }
+import ./ranch_screen { RanchFields }
 import ../../src/account
-import ../../src/people
 
 view Home() at "/" in Shell { <h1>"Tours"</h1> }
 
 view RanchesScreen() at "/ranches" in Shell {
   live listed = await Server.ranches.list()
   live is_operator = await Server.account.is_operator()
-  live columns = [data_table.column("name", "Ranch"), data_table.column("rancher", "Rancher")]
+  live columns = [
+    data_table.column("name", "Ranch"),
+    data_table.column("rancher", "Rancher"),
+    data_table.column("from_base", "From base"),
+  ]
   live table = data_table.table(@listed, ranch => ranch.id, @columns)
   var is_adding = false
 
@@ -26,8 +31,22 @@ view RanchesScreen() at "/ranches" in Shell {
       </button>
     }
   </header>
-  <data_table.Table table={@table} label="Ranches" empty="There are no ranches yet."/>
-  <data_table.Footer table={@table}/>
+  if @listed.size > 10 { <data_table.Search table={@table}/> }
+  <data_table.Table table={@table} label="Ranches" empty="There are no ranches yet.">
+    view cell(ranch, field) {
+      match field {
+        "name" => <a class="row-link" href="/ranches/{ranch.id}">{ranch.name}</a>
+        "rancher" if ranch.rancher.is_empty() => <span class="badge warning">"Nobody yet"</span>
+        "rancher" => "{ranch.rancher}"
+        else => if ranch.from_base is some(km) {
+          "{km.with_commas()} km"
+        } else {
+          <span class="badge warning">"Not entered"</span>
+        }
+      }
+    }
+  </data_table.Table>
+  if @listed.size > 10 { <data_table.Footer table={@table}/> }
   if @is_adding { <NewRanchDialog on.close={@is_adding = false}/> }
 }
 
@@ -40,8 +59,8 @@ view NewRanchDialog(on.close) {
       edits={edit @draft}
       key={1}
       on.submit={
-        _ = await Server.ranches.add(form)
-        on.close()
+        id = await Server.ranches.add(form)
+        router.push("/ranches/{id}")
       }
     >
       <RanchFields details={edit @draft}/>
@@ -51,19 +70,4 @@ view NewRanchDialog(on.close) {
       </footer>
     </form>
   </dialog.Dialog>
-}
-
-view RanchFields(edit details: Draft<RanchDetails>) {
-  live people = Server.people.list()
-
-  <Field label="Ranch name" value={edit @details.name} required autocomplete="off"/>
-  <label>
-    "Rancher"
-    <select value={edit @details.rancher_id}>
-      <option value="">"Nobody yet"</option>
-      for person in @people else [] {
-        <option value={person.id}>"{person.name} ({person.email})"</option>
-      }
-    </select>
-  </label>
 }

@@ -1,0 +1,72 @@
+// One ranch. An operator names it, gives it a rancher and enters its distances here.
+import editing { Draft }
+import widgets/toasts
+import ../../src/account
+import ../../src/people
+import ../../src/ranches { RanchDetails }
+import ./distances_form { DistancesForm }
+import ./layout { Field, Shell }
+
+view RanchScreen(id: Text) at "/ranches/{id}" in Shell {
+  live ranch = await Server.ranches.page(id)
+  live is_operator = await Server.account.is_operator()
+
+  <title>{@ranch.details.name}</title>
+  <header>
+    <hgroup>
+      <h1>{@ranch.details.name}</h1>
+      if @ranch.from_base is some(km) { <p>"{km.with_commas()} km from the base"</p> }
+    </hgroup>
+  </header>
+  <div class="columns top">
+    if @is_operator {
+      <div class="card stack">
+        <h2>"Name and rancher"</h2>
+        <RanchEditor id={id} details={@ranch.details}/>
+      </div>
+      <div class="card stack">
+        <h2>"Distances"</h2>
+        <p class="muted">
+          "Enter the base and the neighbors that it might share a tour with. A tour that's already open keeps the distances that it has."
+        </p>
+        <DistancesForm scope={:ranch(id)}/>
+      </div>
+    }
+  </div>
+}
+
+view RanchEditor(id: Text, details: RanchDetails) {
+  var draft = Draft.of(details)
+
+  <form
+    edits={edit @draft}
+    key={id}
+    on.submit={
+      await Server.ranches.update(id, form)
+      toasts.show("The ranch has been saved.", kind: :success)
+    }
+  >
+    <RanchFields details={edit @draft}/>
+    <footer><button>"Save ranch"</button></footer>
+  </form>
+}
+
+pub view RanchFields(edit details: Draft<RanchDetails>) {
+  live people = Server.people.list()
+
+  <Field label="Ranch name" value={edit @details.name} required autocomplete="off"/>
+  if @people is some(everyone) {
+    <label>
+      "Rancher"
+      <select aria-label="Rancher" value={edit @details.rancher_id}>
+        <option value="">"Nobody yet"</option>
+        for person in everyone {
+          <option value={person.id}>"{person.name} ({person.email})"</option>
+        }
+      </select>
+      <small>
+        "They sign up, or you invite them under People. Only they can book for this ranch."
+      </small>
+    </label>
+  }
+}
