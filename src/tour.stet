@@ -1,0 +1,153 @@
+// One tour, and what happens when a ranch joins or leaves it. Shares aren't saved. They're worked
+// out from who has confirmed, so they can't fall out of step.
+import time { Date }
+import ../share/units { Dollars, Rate, max_stops }
+import ./chart { Chart, Group, Stop, group_of }
+import ./shares
+
+pub type Title = Text
+  where not it.is_blank() and it.char_count() <= 80, "Name the tour, in up to 80 characters."
+
+pub type Note = Text where it.char_count() <= 1_000, "Keep this to 1,000 characters."
+
+// `closes_on` is the last day on which a ranch may join or leave.
+pub data Details { title: Title, flies_on: Date, closes_on: Date, rate: Rate, note: Note }
+
+// The ranches' ids, in flying order.
+pub type Route = List<Text> where 1 <= it.size <= max_stops and Set.of(it).size == it.size
+
+pub data Tour {
+  details: Details,
+  route: Route,
+  chart: Chart,
+  // The price at which each stop's ranch confirmed, or none if it hasn't.
+  agreed: [Dollars?; max_stops] = [none; max_stops],
+  is_canceled: Bool = false,
+  // This goes up with every change, so a quote is out of date even if a ranch joined and left
+  // again.
+  revision: Int = 1,
+}
+
+pub type Phase = open | closed | flown | canceled
+
+// The date in Darwin, whose clocks never change.
+pub fn today(now: Moment) -> Date { time.date(now + 570m) }
+
+pub fn Tour.phase(self, day: Date) -> Phase {
+  claim if result is :open { not @is_canceled and day <= @details.closes_on }
+
+  if @is_canceled { return :canceled }
+  if day > @details.flies_on { return :flown }
+  if day > @details.closes_on { :closed } else { :open }
+}
+
+pub fn Phase.is_over(self) -> Bool { self is :flown | :canceled }
+
+pub fn Tour.stops(self) -> List<Stop> { every_stop.filter(stop => stop < @route.size) }
+
+pub const every_stop: [Stop; max_stops] = [0, 1, 2, 3, 4]
+
+pub fn Tour.stop_of(self, ranch_id: Str) -> Stop? {
+  claim if result is some(stop) { stop < @route.size and @route[stop] == ranch_id }
+
+  Stop.of(try @route.find_where(id => id == ranch_id))
+}
+
+pub fn Tour.has_confirmed(self, stop: Stop) -> Bool { @agreed[stop] is not none }
+
+pub fn Tour.confirmed(self) -> Group {
+  claim every stop: Stop { result[stop] == (@agreed[stop] is not none) }
+
+  var group = [false; max_stops]
+  for stop in 0..max_stops { group[stop] = @has_confirmed(stop) }
+  group
+}
+
+// ## Prices
+
+pub fn Tour.travel_cost(self) -> Dollars { shares.travel_cost(@chart, @details.rate, @confirmed()) }
+
+pub fn Tour.shares(self) -> List<Dollars> {
+  claim result.sum() == @travel_cost()
+
+  shares.divide(@chart, @details.rate, @confirmed())
+}
+
+pub fn Tour.cost_alone(self, stop: Stop) -> Dollars {
+  shares.travel_cost(@chart, @details.rate, group_of([stop]))
+}
+
+// Everyone's share if this stop's ranch were on the tour, or if it weren't.
+pub fn Tour.shares_if(self, stop: Stop, is_aboard: Bool) -> List<Dollars> {
+  var group = @confirmed()
+  group[stop] = is_aboard
+  shares.divide(@chart, @details.rate, group)
+}
+
+// What a ranch would pay if it joined now, or does pay if it has.
+pub data Quote { revision: Int, price: Dollars }
+
+pub fn Tour.quote(self, stop: Stop) -> Quote {
+  Quote { revision: @revision, price: @shares_if(stop, true)[stop] }
+}
+
+// The first confirmed neighbor whose price would rise if this stop's ranch joined.
+pub fn Tour.neighbor_harmed_by(self, joiner: Stop) -> Stop? {
+  (now, then) = (@shares(), @shares_if(joiner, true))
+  every_stop.first_where(stop => @has_confirmed(stop) and then[stop] > now[stop])
+}
+
+// ## Joining and leaving
+
+pub type Refusal =
+  | not_open(Phase)
+  | already_confirmed
+  | not_confirmed
+  | out_of_date
+  | raises_price_of(Stop)
+
+pub fn Tour.join(edit self, stop: Stop, shown: Quote, day: Date) {
+  spec was = old self
+
+  // A ranch is turned away for these reasons, and for no other.
+  claim succeeds
+    == (was.phase(day) is :open
+      and not was.has_confirmed(stop)
+      and shown == was.quote(stop)
+      and every other: Stop {
+        not was.has_confirmed(other) or was.shares_if(stop, true)[other] <= was.shares()[other]
+      })
+
+  // The rancher pays what they were shown, and nobody is dropped or pays more than before.
+  claim if succeeds { @has_confirmed(stop) and @shares()[stop] == shown.price }
+  claim every other: Stop {
+    if was.has_confirmed(other) {
+      @has_confirmed(other) and @shares()[other] <= was.shares()[other]
+    }
+  }
+
+  // Every quote that has been given is now out of date.
+  claim if succeeds { @revision > was.revision } else { self == was }
+
+  if @phase(day) is not :open { fail Refusal.not_open(@phase(day)) }
+  if @has_confirmed(stop) { fail Refusal.already_confirmed }
+  if shown != @quote(stop) { fail Refusal.out_of_date }
+  if @neighbor_harmed_by(stop) is some(neighbor) { fail Refusal.raises_price_of(neighbor) }
+  @agreed[stop] = shown.price
+  @revision += 1
+}
+
+// `shown` keeps a request that arrives late from undoing a newer booking.
+pub fn Tour.leave(edit self, stop: Stop, shown: Quote, day: Date) {
+  spec was = old self
+  claim succeeds
+    == (was.phase(day) is :open and was.has_confirmed(stop) and shown == was.quote(stop))
+  claim if succeeds { not @has_confirmed(stop) and @revision > was.revision } else { self == was }
+  claim every other: Stop { other == stop or @agreed[other] == was.agreed[other] }
+
+  if @phase(day) is not :open { fail Refusal.not_open(@phase(day)) }
+  if not @has_confirmed(stop) { fail Refusal.not_confirmed }
+  if shown != @quote(stop) { fail Refusal.out_of_date }
+  @agreed[stop] = none
+  @revision += 1
+}

@@ -1,0 +1,61 @@
+import ./chart { Point, chart_of, rectangle }
+
+pub fn march(day: Int) -> Date { Date.of(2027, 3, day) else panic("March has that day") }
+
+pub fn sample_details() -> Details {
+  Details { title: "Autumn muster", flies_on: march(20), closes_on: march(15), rate: 4, note: "" }
+}
+
+// Alder is 120 km from the base, Bore is 90 km on, and Coolibah is 120 km on and 90 km from home.
+pub fn sample_tour() -> Tour {
+  Tour { details: sample_details(), route: ["alder", "bore", "coolibah"], chart: rectangle() }
+}
+
+// Two ranches far out, with one beside the base listed between them.
+pub fn zigzag_tour() -> Tour {
+  chart = chart_of([Point { x: 200, y: 0 }, Point { x: 10, y: 0 }, Point { x: 210, y: 0 }])
+  Tour { ..sample_tour(), chart }
+}
+
+pub fn with_confirmed(unbooked: Tour, stops: [Stop]) -> Tour {
+  var tour = unbooked
+  for stop in stops { tour.agreed[stop] = tour.quote(stop).price }
+  tour
+}
+
+test "each join lowers the neighbors' shares, and a departure raises them again" {
+  var tour = sample_tour()
+  tour.join(0, Quote { revision: 1, price: 960 }, march(1))
+  tour.join(1, Quote { revision: 2, price: 840 }, march(1))
+  expect tour.shares() == [600, 840, 0, 0, 0] and tour.travel_cost() == 1440
+  tour.join(2, Quote { revision: 3, price: 440 }, march(15))
+  expect tour.shares() == [560, 680, 440, 0, 0] and tour.travel_cost() == 1680
+  tour.leave(1, tour.quote(1), march(15))
+  expect tour.shares() == [840, 0, 600, 0, 0]
+}
+
+test "a ranch can't join if a neighbor would pay more" {
+  var tour = with_confirmed(zigzag_tour(), [0, 2])
+  expect tour.join(1, tour.quote(1), march(1)) fails Refusal.raises_price_of(0)
+}
+
+test "a quote is out of date after a neighbor joins, even if they've left again" {
+  var tour = sample_tour()
+  shown = tour.quote(0)
+  tour.join(1, tour.quote(1), march(1))
+  expect tour.join(0, shown, march(1)) fails Refusal.out_of_date
+  tour.leave(1, tour.quote(1), march(1))
+  expect tour.quote(0).price == shown.price
+  expect tour.join(0, shown, march(1)) fails Refusal.out_of_date
+}
+
+test "a tour is open through its last day for bookings, and flown after its flying day" {
+  phases = [15, 16, 20, 21].map(day => sample_tour().phase(march(day)))
+  expect phases == [:open, :closed, :closed, :flown]
+  expect Tour { ..sample_tour(), is_canceled: true }.phase(march(each(1, 21))) is :canceled
+}
+
+test "a day ends at midnight in Darwin" {
+  midnight = march(15).start_of_day() + 14h + 30m
+  expect today(midnight - 1ms) == march(15) and today(midnight) == march(16)
+}
