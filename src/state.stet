@@ -6,6 +6,8 @@ import server/saved_state
 import server/store
 import ../share/units { Km }
 import ./roles { Role }
+import ./tour { Tour }
+import ./tour_rules
 
 // A form shows the message that follows each `where`.
 pub type UserName = Text
@@ -42,6 +44,7 @@ pub type State {
   pub names: store.Table<Text, UserName> = store.Table(),
   pub ranches: store.Table<Text, Ranch, store.InMemory, RanchIndexes> = store.Table(),  // by id
   pub distances: store.Table<(Text, Text), Km> = store.Table(),  // by leg_key
+  pub tours: store.Table<Text, Tour> = store.Table(),  // by id
 }
 
 pub fn State.km_between(self, a: Str, b: Str) -> Km? {
@@ -75,7 +78,7 @@ pub State is saved_state.Stored {
   // This runs after every change, whichever mutation, job or sign-up made it. If a rule is broken,
   // nothing is saved.
   fn rules(before: State, after: State, edit tx: saved_state.Tx) {
-    State { names, ranches, distances } = after
+    State { names, ranches, distances, tours } = after
     is_operator = tx.role >= Role.operator.rank()
 
     only_own_name = names.all_changes(before.names, (member_id, _, _) => member_id == tx.user_id)
@@ -86,5 +89,29 @@ pub State is saved_state.Stored {
     kept_ranches =
       tx.keeps_rule("only an operator changes a ranch or a distance", is_operator or same_ranches)
     proved require kept_ranches
+
+    same_plans = tours.all_changes(before.tours, (_, was, now) => tour_rules.keeps_plan(was, now))
+    kept_plans = tx.keeps_rule("only an operator plans a tour", is_operator or same_plans)
+    proved require kept_plans
+
+    day = tour.today(tx.now)
+    in_time = tours.all_changes(before.tours, (_, was, now) => tour_rules.is_in_time(was, now, day))
+    kept_time = tx.keeps_rule("a tour doesn't change after its deadlines", in_time)
+    proved require kept_time
+
+    own_bookings = tours.all_changes(before.tours, (_, was, now) => {
+      tour_rules.changes_only_own(was, now, id => before.ranches.get(id)?.rancher_id == tx.user_id)
+    })
+
+    kept_bookings = tx.keeps_rule("only its rancher books for a ranch", own_bookings)
+    proved require kept_bookings
+
+    no_rise = tours.all_changes(before.tours, (_, was, now) => tour_rules.protects_prices(was, now))
+    kept_prices = tx.keeps_rule("a price rises only when a neighbor leaves", no_rise)
+    proved require kept_prices
+
+    revised = tours.all_changes(before.tours, (_, was, now) => tour_rules.outdates_quotes(was, now))
+    kept_revisions = tx.keeps_rule("every change to a tour outdates its quotes", revised)
+    proved require kept_revisions
   }
 }

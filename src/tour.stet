@@ -73,6 +73,16 @@ pub fn Tour.shares(self) -> List<Dollars> {
   shares.divide(@chart, @details.rate, @confirmed())
 }
 
+pub data Booking { ranch_id: Text, agreed: Dollars, share: Dollars }
+
+// The confirmed ranches, in flying order.
+pub fn Tour.bookings(self) -> List<Booking> {
+  prices = @shares()
+  @stops().filter_map(stop => {
+    some(Booking { ranch_id: @route[stop], agreed: try @agreed[stop], share: prices[stop] })
+  })
+}
+
 pub fn Tour.cost_alone(self, stop: Stop) -> Dollars {
   shares.travel_cost(@chart, @details.rate, group_of([stop]))
 }

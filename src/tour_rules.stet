@@ -1,0 +1,51 @@
+// How a saved tour may change. `State.rules` asks these of every change. Each takes the tour as it
+// was, which is none for a new one, and as it is now, which is none if it has been removed.
+import time { Date }
+import ./tour { Tour, every_stop }
+
+// Whether everything that the operator decides is as it was.
+pub fn keeps_plan(old_tour: Tour?, new_tour: Tour?) -> Bool {
+  (some(was), some(now)) = (old_tour, new_tour) else return false
+  now == Tour { ..was, agreed: now.agreed, revision: now.revision }
+}
+
+// Bookings change only while a tour is open, and nothing does once it's over.
+pub fn is_in_time(old_tour: Tour?, new_tour: Tour?, day: Date) -> Bool {
+  was = old_tour else return true
+  now = new_tour else return false
+  match was.phase(day) {
+    :open => true
+    :closed => keeps_bookings(was, now)
+    :flown | :canceled => false
+  }
+}
+
+// Whether each ranch that has joined or left is the caller's.
+pub fn changes_only_own(old_tour: Tour?, new_tour: Tour?, is_own: fn(Str) -> Bool) -> Bool {
+  now = new_tour else return false
+  was = old_tour else return every_stop.all(stop => not now.has_confirmed(stop))
+  if keeps_bookings(was, now) { return true }
+
+  now.route == was.route and every_stop.all(stop => {
+    now.agreed[stop] == was.agreed[stop] or (was.route.get(stop) is some(id) and is_own(id))
+  })
+}
+
+// No confirmed ranch pays more, unless all that has happened is that some have left.
+pub fn protects_prices(old_tour: Tour?, new_tour: Tour?) -> Bool {
+  (some(was), some(now)) = (old_tour, new_tour) else return true
+  if keeps_bookings(was, now) { return true }
+  if not keeps_plan(was, now) { return false }
+
+  (old_shares, new_shares) = (was.shares(), now.shares())
+  every_stop.all(stop => was.has_confirmed(stop) or not now.has_confirmed(stop))
+    or every_stop.all(stop => not was.has_confirmed(stop) or new_shares[stop] <= old_shares[stop])
+}
+
+pub fn outdates_quotes(old_tour: Tour?, new_tour: Tour?) -> Bool {
+  (some(was), some(now)) = (old_tour, new_tour) else return true
+  now.revision > was.revision
+}
+
+// Whether the same ranches are confirmed, in the same order and at the same prices.
+pub fn keeps_bookings(was: Tour, now: Tour) -> Bool { now.bookings() == was.bookings() }
