@@ -6,7 +6,9 @@ import ./account { joined, signed_in }
 import ./main { play }
 import ./people { invited }
 import ./ranches { add_ranch }
-import ./distances
+import ./distances { enter_distances }
+import ./planning { Plan }
+import ./tour { sample_details }
 
 // This fails if a user can see or change what's another's, or use what's only for staff. It finds
 // each export by itself. What the app is meant to share is listed here.
@@ -39,6 +41,7 @@ test "only staff can tell what a member's email address is" with scenarios {
 fn try_to_decide(outsiders: [TestClient]) {
   for outsider in outsiders {
     _ = outsider.post_call(Server.distances.save(:route([]), Edit.of([], [])))
+    _ = outsider.post_call(Server.planning.open(Plan { details: sample_details(), route: [] }))
   }
 }
 
@@ -55,13 +58,19 @@ fn set_up_users(name: Str) -> Customer {
   expect signed_out.post("/_calls/sign_out", "").status() == 204
   ((clerk, _), (leaver, leaver_id)) =
     (invited("clerk-{name}", :operator), invited("left-{name}", :operator))
-  _ = add_ranch(admin, "{name} Downs", user_id)
+  route: List<Text> = [
+    add_ranch(admin, "{name} Downs", user_id),
+    add_ranch(admin, "{name} Creek", user_id),
+  ]
+  enter_distances(admin, route, [120, 150, 90])
+  _ = admin.send(Server.planning.open(Plan { details: sample_details(), route }))
   _ = add_ranch(admin, "Left {name} Downs", leaver_id)
   Customer {
     people: [user],
     staff: [copy admin, copy clerk],  // They may see every user's data.
     staff_only: [
-      "/_calls/people/*", "/_calls/distances/*", "/_calls/ranches/add", "/_calls/ranches/update",
+      "/_calls/people/*", "/_calls/distances/*", "/_calls/planning/*", "/_calls/ranches/add",
+      "/_calls/ranches/update",
     ],
     refused: [(signed_out, "/_calls/account/my_name"), (clerk, only_for_admins)],
     leavers: [(leaver, admin.new_call(Server.people.set_disabled(leaver_id, true)))],

@@ -5,6 +5,7 @@ import ./account
 import ./account_mail
 import ./distances
 import ./people
+import ./planning
 import ./ranches
 import ./reset
 import ./state { database }
@@ -21,6 +22,7 @@ pub fn add(edit router: backend.Router) {
   account.add_routes(edit router)
   distances.add_routes(edit router)
   people.add_routes(edit router)
+  planning.add_routes(edit router)
   ranches.add_routes(edit router)
   reset.add_routes(edit router)
   backend.add_sign_out(edit router, database)
