@@ -16,3 +16,21 @@
 .sign-in-again > .row { order: -1 }
 .sign-in-again::backdrop { background: var(--background) }
 fieldset[name=code] { display: contents }
+
+.cards { display: grid; gap: 0.75rem; padding: 0; list-style: none }
+.cards > li { margin: 0 }
+
+.stop-number {
+  display: inline-grid;
+  flex: none;
+  place-items: center;
+  width: 1.5rem;
+  height: 1.5rem;
+  border: 1.5px solid var(--muted-foreground);
+  border-radius: 50%;
+  color: var(--muted-foreground);
+  font-size: 0.75rem;
+  font-weight: 700;
+}
+
+.stop-number.confirmed { border-color: var(--primary); background: var(--primary); color: var(--primary-foreground) }

@@ -4,8 +4,15 @@ import calls
 import server/backend { User }
 import ./roles { Role }
 import ./state { Ranch, State }
+import ./tour { Details, Tour }
 
 pub fn is_operator(user: User) -> Bool { user.role >= Role.operator.rank() }
+
+// ## Ranches
+
+pub fn runs(db: State, user: User, ranch_id: Str) -> Bool {
+  db.ranches.get(ranch_id)?.rancher_id == user.id
+}
 
 pub fn own_ranch_ids(db: State, user: User) -> List<Text> {
   db.ranches.all_with_key(it => it.rancher, user.id).keys()
@@ -22,4 +29,37 @@ pub fn ranch(db: State, user: User, id: Str) -> Ranch {
   }
 
   fail calls.not_found("There's no such ranch.")
+}
+
+// ## Tours
+
+// What every rancher may know of an open tour. It doesn't say who has confirmed.
+pub data Notice { details: Details, route: List<Text> }
+
+pub type VisibleTour = whole(Tour) | notice(Notice)
+
+fn visible_part(db: State, user: User, now: Moment, saved: Tour) -> VisibleTour? {
+  claim (result is some(:whole(_)))
+    == (is_operator(user) or any id in saved.route { runs(db, user, id) })
+
+  if is_operator(user) or saved.route.any(id => runs(db, user, id)) { return :whole(saved) }
+  if saved.phase(tour.today(now)) is not :open or own_ranch_ids(db, user).is_empty() { return none }
+  :notice(Notice { details: saved.details, route: saved.route })
+}
+
+pub fn find_tour(db: State, user: User, now: Moment, id: Str) -> VisibleTour {
+  if db.tours.get(id) is some(saved) and visible_part(db, user, now, saved) is some(part) {
+    return part
+  }
+
+  fail calls.not_found("There's no such tour, or it's no longer open to you.")
+}
+
+pub fn tour_ids(db: State, user: User, now: Moment) -> List<Text> {
+  var ids = List<Text>()
+  for row in db.tours.all() {
+    if visible_part(db, user, now, row.value()) is not none { ids.push(row.key()) }
+  }
+
+  ids
 }

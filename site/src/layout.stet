@@ -37,6 +37,9 @@ pub view Shell(children: view()) in Layout {
     <header>
       <a class="brand" href="/"><Icon name={icons.helicopter}/>"Shared Cattle Helicopter"</a>
       <nav>
+        <a href="/" aria-current={if @section == "tours" { "page" }}>
+          <Icon name={icons.route}/>"Tours"
+        </a>
         <a href="/ranches" aria-current={if @section == "ranches" { "page" }}>
           <Icon name={icons.fence}/>
           if @is_operator { "Ranches" } else { "My ranch" }

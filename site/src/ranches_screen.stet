@@ -9,8 +9,6 @@ import ./layout { Shell }
 import ./ranch_screen { RanchFields }
 import ../../src/account
 
-view Home() at "/" in Shell { <h1>"Tours"</h1> }
-
 view RanchesScreen() at "/ranches" in Shell {
   live listed = await Server.ranches.list()
   live is_operator = await Server.account.is_operator()

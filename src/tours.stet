@@ -1,0 +1,84 @@
+// The list of tours, and what each shows of itself there.
+import server/backend { Now, User }
+import ../share/units { Dollars }
+import ./access
+import ./chart { Stop }
+import ./state { State }
+import ./tour { Details, Phase, Tour }
+
+// `blocked` means that the ranch's joining would raise a confirmed neighbor's price.
+pub type Standing = confirmed | may_join | blocked
+
+// `price` is a confirmed ranch's share, and any other's quote.
+pub data PricedStop {
+  key ranch_id: Text,
+  name: Text,
+  is_mine: Bool,
+  standing: Standing,
+  price: Dollars,
+  alone: Dollars,
+}
+
+pub data Prices { stops: List<PricedStop>, flight_km: Int, travel_cost: Dollars }
+
+// `route` has the ranches' names. `prices` is none for a rancher whom the tour doesn't list.
+pub data Summary {
+  key id: Text,
+  details: Details,
+  phase: Phase,
+  route: List<Text>,
+  prices: Prices?,
+}
+
+// Gives the earliest first.
+export query list(user: User, now: Now, db: State) -> List<Summary> {
+  access.tour_ids(db, user, now)
+    .map(id => summary(db, user, now, id))
+    .sorted_by(it => it.details.flies_on)
+}
+
+pub fn summary(db: State, user: User, now: Moment, id: Str) -> Summary {
+  match access.find_tour(db, user, now, id) {
+    :notice(notice) => Summary {
+      id,
+      details: notice.details,
+      phase: :open,
+      route: names(db, notice.route),
+      prices: none,
+    }
+    :whole(whole) => Summary {
+      id,
+      details: whole.details,
+      phase: whole.phase(tour.today(now)),
+      route: names(db, whole.route),
+      prices: prices(db, user, whole),
+    }
+  }
+}
+
+fn names(db: State, route: [Text]) -> List<Text> { route.map(id => db.place_name(id)) }
+
+pub fn prices(db: State, user: User, whole: Tour) -> Prices {
+  Prices {
+    stops: whole.stops().map(stop => priced_stop(db, user, whole, stop)),
+    flight_km: whole.chart.flight_km(whole.confirmed()),
+    travel_cost: whole.travel_cost(),
+  }
+}
+
+fn priced_stop(db: State, user: User, whole: Tour, stop: Stop) -> PricedStop {
+  ranch_id = whole.route[stop]
+  PricedStop {
+    ranch_id,
+    name: db.place_name(ranch_id),
+    is_mine: access.runs(db, user, ranch_id),
+    standing: standing(whole, stop),
+    price: whole.quote(stop).price,
+    alone: whole.cost_alone(stop),
+  }
+}
+
+fn standing(whole: Tour, stop: Stop) -> Standing {
+  if whole.has_confirmed(stop) { return :confirmed }
+  if whole.neighbor_harmed_by(stop) is none { :may_join } else { :blocked }
+}

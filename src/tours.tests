@@ -1,0 +1,33 @@
+import test_tabs { css }
+import server/scenarios { anonymous, wait }
+import ./account { joined, signed_in }
+import ./main { play }
+import ./planning { Plan, district }
+
+test "each person's first screen says what to do while there are no tours"
+    with scenarios, test_tabs {
+  play(() => {
+    expect signed_in("admin").open_tab("/").is_visible("Add ranches")
+    expect joined("mal").open_tab("/").has_text(css("main"), "Ask the operator to link it")
+    expect district().ann.open_tab("/").has_text(css("main"), "When the operator opens one")
+  })
+}
+
+test "a listed rancher sees a quote, another only the route, and a stranger nothing"
+    with scenarios, test_tabs {
+  play(() => {
+    here = district()
+    _ = here.open(Plan { ..here.plan(), route: [here.bore, here.alder] })
+    (ann, cy) = (here.ann.open_tab("/"), here.cy.open_tab("/"))
+    expect ann.texts(css(".stops li")) == ["1 Bore Creek", "2 Alder Downs"]
+    expect ann.texts(css(".figures p > *"))
+      == ["Quote for Alder Downs", "$960.00", "The same as going alone"]
+    expect cy.texts(css(".figures")) == ["Your ranch isn't on this route."]
+    expect joined("mal").send(Server.tours.list()).is_empty()
+    expect anonymous().send(Server.tours.list()) fails e and e.kind is :signed_out
+
+    wait(24h * 15)
+    expect here.cy.send(Server.tours.list()).is_empty()
+    expect here.ann.open_tab("/").is_visible("Alder Downs didn't join.")
+  })
+}
