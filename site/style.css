@@ -7,6 +7,7 @@
 
 .account-link { display: flex; gap: 0.5rem; align-items: center; color: inherit; text-decoration: none }
 .columns.top { align-items: start }
+.field-pair { display: grid; grid-template-columns: repeat(auto-fit, minmax(11rem, 1fr)); gap: 1rem }
 .short-form { max-width: 32rem }
 
 .sign-in { width: 100%; max-width: 24rem; margin-inline: auto }

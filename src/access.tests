@@ -70,8 +70,8 @@ fn set_up_users(name: Str) -> Customer {
     people: [user],
     staff: [copy admin, copy clerk],  // They may see every user's data.
     staff_only: [
-      "/_calls/people/*", "/_calls/distances/*", "/_calls/planning/*", "/_calls/ranches/add",
-      "/_calls/ranches/update",
+      "/_calls/people/*", "/_calls/distances/*", "/_calls/planning/*", "/_calls/preview/*",
+      "/_calls/ranches/add", "/_calls/ranches/update",
     ],
     refused: [(signed_out, "/_calls/account/my_name"), (clerk, only_for_admins)],
     leavers: [(leaver, admin.new_call(Server.people.set_disabled(leaver_id, true)))],

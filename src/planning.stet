@@ -1,8 +1,8 @@
 // Opening, changing and canceling a tour, which only an operator does.
 import calls { Edit, Seen }
 import time { Date }
-import server/backend { Staff, Tx }
-import ../share/units { Km }
+import server/backend { Now, Staff, Tx }
+import ../share/units { Km, Rate }
 import ./chart { Chart, Grid, Place }
 import ./distances
 import ./state { State, base_id }
@@ -13,6 +13,15 @@ import ./tour_rules
 pub data Plan { details: Details, route: List<Text> }
 
 fn plan_of(saved: Tour) -> Plan { Plan { details: saved.details, route: saved.route } }
+
+export query current(_: Staff, now: Now, db: State, id: Text) -> Plan {
+  plan_of(changeable_tour(db, id, tour.today(now)))
+}
+
+// The rate of the tour that was opened last, which a new one starts from.
+export query latest_rate(_: Staff, db: State) -> Rate? {
+  db.tours.all().reversed().limit(1).values().first()?.details.rate
+}
 
 // Returns the new tour's id.
 export mutation open(_: Staff, edit db: State, edit tx: Tx, plan: Plan) -> Text {
@@ -80,7 +89,7 @@ fn check_dates(details: Details, today: Date) {
   }
 }
 
-fn checked_route(db: State, ranch_ids: [Text]) -> Route {
+pub fn checked_route(db: State, ranch_ids: [Text]) -> Route {
   distances.check_route(db, ranch_ids)
   Route.of(ranch_ids) else panic("check_route has just passed it")
 }
@@ -104,7 +113,7 @@ fn replanned(db: State, was: Tour, plan: Plan) -> Tour {
 
 // Takes the distances from the operator's list, apart from any that an `earlier` version of the
 // tour has used for its confirmed prices.
-fn chart_for(db: State, route: Route, earlier: Tour?) -> Chart {
+pub fn chart_for(db: State, route: Route, earlier: Tour?) -> Chart {
   var km: Grid = [[0; chart.base + 1]; chart.base + 1]
   for from in 0..=chart.base {
     for to in 0..=chart.base {

@@ -6,6 +6,7 @@ import ./account_mail
 import ./distances
 import ./people
 import ./planning
+import ./preview
 import ./ranches
 import ./reset
 import ./state { database }
@@ -24,6 +25,7 @@ pub fn add(edit router: backend.Router) {
   distances.add_routes(edit router)
   people.add_routes(edit router)
   planning.add_routes(edit router)
+  preview.add_routes(edit router)
   ranches.add_routes(edit router)
   reset.add_routes(edit router)
   tours.add_routes(edit router)

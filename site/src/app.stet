@@ -6,6 +6,7 @@ import ./layout { Layout }
 import ./account_screen
 import ./home_screen
 import ./people_screen
+import ./planner_screens
 import ./ranch_screen
 import ./ranches_screen
 import ./reset_screens

@@ -1,0 +1,106 @@
+// The operator's form for a tour, with a preview of its prices beside it.
+import editing { Draft }
+import router
+import ../../src/planning { Plan }
+import ../../src/ranches { ListedRanch }
+import ./layout { Field, Shell }
+import ./route_picker { RoutePicker }
+import ./route_preview { RoutePreview }
+
+view NewTourScreen() at "/tours/new" in Shell {
+  live latest_rate = await Server.planning.latest_rate()
+  live known_ranches = await Server.ranches.list()
+  var draft = Draft<Plan>.blank().preset((edit plan) => {
+    if @latest_rate is some(rate) { plan.details.rate.set(rate) }
+  })
+
+  <title>"Open a tour"</title>
+  <h1>"Open a tour"</h1>
+  <div class="columns top">
+    <form
+      class="card"
+      edits={edit @draft}
+      key={1}
+      on.submit={
+        id = await Server.planning.open(form)
+        router.push("/tours/{id}")
+      }
+    >
+      <PlanFields plan={edit @draft} known_ranches={@known_ranches}/>
+      <footer>
+        <button type="button" on.click={router.push("/")}>"Cancel"</button>
+        <button class="primary">"Open for bookings"</button>
+      </footer>
+    </form>
+    <RoutePreview
+      route={@draft.route.value() else []}
+      rate={@draft.details.rate.value()}
+      on.reorder={@draft.route.set(value)}
+    />
+  </div>
+}
+
+view EditTourScreen(id: Text) at "/tours/{id}/edit" in Shell {
+  live saved = await Server.planning.current(id)
+  live known_ranches = await Server.ranches.list()
+  var draft = Draft.of(@saved)
+
+  <title>"Edit tour"</title>
+  <hgroup>
+    <h1>"Edit tour"</h1>
+    <p>
+      "Once a ranch has confirmed, the rate is fixed, and so is its place among the confirmed ranches."
+    </p>
+  </hgroup>
+  <div class="columns top">
+    <form
+      class="card"
+      edits={edit @draft}
+      key={id}
+      on.submit={
+        await Server.planning.update(id, form)
+        router.push("/tours/{id}")
+      }
+    >
+      <PlanFields plan={edit @draft} known_ranches={@known_ranches}/>
+      <footer>
+        <button type="button" on.click={router.push("/tours/{id}")}>"Cancel"</button>
+        <button class="primary">"Save tour"</button>
+      </footer>
+    </form>
+    <RoutePreview
+      tour_id={id}
+      route={@draft.route.value() else []}
+      rate={@draft.details.rate.value()}
+      on.reorder={@draft.route.set(value)}
+    />
+  </div>
+}
+
+view PlanFields(edit plan: Draft<Plan>, known_ranches: List<ListedRanch>) {
+  <Field label="Tour name" value={edit @plan.details.title} required autocomplete="off"/>
+  <div class="field-pair">
+    <Field label="Flying day" type="date" value={edit @plan.details.flies_on} required/>
+    <Field label="Last day for bookings" type="date" value={edit @plan.details.closes_on} required/>
+  </div>
+  <Field
+    label="Rate in dollars per km"
+    inputmode="decimal"
+    value={edit @plan.details.rate}
+    required
+  />
+  <RoutePicker
+    route={@plan.route.value() else []}
+    known_ranches={known_ranches}
+    on.change={@plan.route.set(value)}
+  />
+  <div>
+    <label>
+      "Note to ranchers"
+      <textarea
+        value={edit @plan.details.note}
+        placeholder="Optional, such as when to expect you"
+      ></textarea>
+    </label>
+  </div>
+}

@@ -1,0 +1,71 @@
+// What the route that's being planned would cost, and the distances that it needs.
+import extra/data_table
+import ../../share/units { Rate, dollars }
+import ../../src/preview { Figures }
+import ./distances_form { DistancesForm }
+import ./tour_parts { km_text }
+
+pub view RoutePreview(
+  tour_id: Text? = none,
+  route: List<Text>,
+  rate: Rate?,
+  on.reorder: List<Text>,
+) {
+  <div class="stack">
+    <div class="card stack">
+      <h2>"If everyone joins"</h2>
+      if not route.is_empty() and rate is some(per_km) {
+        <Outcome tour_id={tour_id} route={route} rate={per_km} on.reorder={on.reorder(value)}/>
+      } else {
+        <p class="muted">"Enter a rate and add a ranch, to see what each would pay."</p>
+      }
+    </div>
+    if not route.is_empty() {
+      <div class="card stack">
+        <h2>"Distances"</h2>
+        <p class="muted">
+          "Any ranch may stay out, so a tour needs the distance between every pair."
+        </p>
+        <DistancesForm key={route.sorted()} scope={:route(route.sorted())}/>
+      </div>
+    }
+  </div>
+}
+
+view Outcome(tour_id: Text?, route: List<Text>, rate: Rate, on.reorder: List<Text>) {
+  live found = Server.preview.of_route(tour_id, route, rate)
+
+  match @found {
+    none => <p class="muted">"Working it out…"</p>
+    some(:problem(why)) => <p class="alert warning">{why}</p>
+    some(:priced(figures)) => <Estimates figures={figures} on.reorder={on.reorder(value)}/>
+  }
+}
+
+view Estimates(figures: Figures, on.reorder: List<Text>) {
+  live columns = [
+    data_table.column("name", "Ranch", sortable: false),
+    data_table.column("alone", "Alone", sortable: false),
+    data_table.column("share", "Share", sortable: false),
+  ]
+  live table = data_table.table(figures.estimates, row => row.ranch_id, @columns)
+
+  <p class="total">"{km_text(figures.flight_km)} of flying, for {dollars(figures.travel_cost)}"</p>
+  <data_table.Table table={@table} label="Shares if everyone joins" cards={false}>
+    view cell(row, field) {
+      match field {
+        "name" => "{row.name}"
+        "alone" => "{dollars(row.alone)}"
+        else => <b class.danger={row.share > row.alone}>{dollars(row.share)}</b>
+      }
+    }
+  </data_table.Table>
+  if figures.shorter is some(shorter) {
+    <div class="alert row">
+      <p>"Another order is {km_text(shorter.km_saved)} shorter."</p>
+      <button class="small end" on.click={on.reorder(shorter.route)}>
+        "Use the shortest order"
+      </button>
+    </div>
+  }
+}

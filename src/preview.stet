@@ -1,0 +1,79 @@
+// What a route would cost, which the operator sees while planning it.
+import fields
+import server/backend { Staff }
+import ../share/units { Dollars, Rate }
+import ./chart { Chart, Stop, group_of }
+import ./planning
+import ./shares
+import ./state { State }
+import ./tour { every_stop }
+
+pub data Estimate { key ranch_id: Text, name: Text, alone: Dollars, share: Dollars }
+
+pub Estimate is fields.Fields
+
+// The same ranches, in another order.
+pub data ShorterRoute { route: List<Text>, km_saved: Int }
+
+// The figures are for a tour that every listed ranch has joined.
+pub data Figures {
+  estimates: List<Estimate>,
+  flight_km: Int,
+  travel_cost: Dollars,
+  shorter: ShorterRoute?,
+}
+
+pub type Preview = priced(Figures) | problem(Text)
+
+// `tour_id` is none for a tour that hasn't been opened.
+export query of_route(
+  _: Staff,
+  db: State,
+  tour_id: Text?,
+  ranch_ids: List<Text>,
+  rate: Rate,
+) -> Preview {
+  earlier = db.tours.get(tour_id else "")
+  route = planning.checked_route(db, ranch_ids) catch error { return :problem(error.message) }
+  distances = planning.chart_for(db, route, earlier) catch error { return :problem(error.message) }
+  :priced(figures(db, route, distances, rate))
+}
+
+fn figures(db: State, route: [Text], distances: Chart, rate: Rate) -> Figures {
+  stops = every_stop.filter(stop => stop < route.size)
+  everyone = group_of(stops)
+  divided = shares.divide(distances, rate, everyone)
+  Figures {
+    estimates: stops.map(stop => Estimate {
+      ranch_id: route[stop],
+      name: db.place_name(route[stop]),
+      alone: shares.travel_cost(distances, rate, group_of([stop])),
+      share: divided[stop],
+    }),
+    flight_km: distances.flight_km(everyone),
+    travel_cost: shares.travel_cost(distances, rate, everyone),
+    shorter: shorter_route(route, distances, stops),
+  }
+}
+
+// Five ranches have few enough orders to try them all.
+fn shorter_route(route: [Text], distances: Chart, stops: [Stop]) -> ShorterRoute? {
+  orders = shares.joining_orders(group_of(stops)).sorted()
+  best = try orders.min_by(order => km_in_order(distances, order))
+  km_saved = km_in_order(distances, stops) - km_in_order(distances, best)
+  if km_saved > 0 {
+    ShorterRoute { route: best.map(stop => route[stop]), km_saved }
+  } else {
+    none
+  }
+}
+
+fn km_in_order(distances: Chart, order: [Stop]) -> Int {
+  var at: chart.Place = chart.base, km = 0
+  for stop in order {
+    km += distances.km[at][stop]
+    at = stop
+  }
+
+  km + distances.km[at][chart.base]
+}

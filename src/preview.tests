@@ -1,0 +1,62 @@
+import calls { Edit }
+import test_tabs { BrowserTab, css }
+import server/scenarios
+import ./main { play }
+import ./planning { Plan, district }
+import ./ranches { add_ranch }
+import ./tours
+
+fn pick(tab: BrowserTab, name: Str) {
+  tab.type("Add a ranch", name)
+  tab.press("enter")
+}
+
+test "an operator previews a route, takes the shortest order, and opens the tour"
+    with scenarios, test_tabs {
+  play(() => {
+    here = district()
+    tab = here.operator.open_tab("/")
+    tab.click("Open a tour")
+    tab.type("Tour name", "Autumn muster")
+    tab.type("Flying day", "2027-03-20")
+    tab.type("Last day for bookings", "2027-03-15")
+    tab.type("Rate in dollars per km", "4")
+    tab.click("Open for bookings")
+    expect tab.is_visible("Put at least one ranch on the route.")
+
+    for name in ["Alder", "Cool", "Bore"] { pick(tab, name) }
+    expect tab.is_visible("540 km of flying, for $2,160.00")
+    expect tab.is_visible("Another order is 120 km shorter.")
+    tab.click("Use the shortest order")
+    expect tab.is_visible("420 km of flying, for $1,680.00")
+    expect tab.texts(css("tbody td")) == [
+      "Alder Downs", "$960.00", "$560.00",
+      "Bore Creek", "$1,200.00", "$680.00",
+      "Coolibah", "$720.00", "$440.00",
+    ]
+
+    tab.click("Open for bookings")
+    id = here.operator.send(Server.tours.list())[0].id
+    expect here.operator.send(Server.planning.current(id)) == here.plan()
+    expect here.operator.open_tab("/tours/new").value("Rate in dollars per km") == "4.00"
+  })
+}
+
+test "an operator changes a route, and enters a missing distance on the way"
+    with scenarios, test_tabs {
+  play(() => {
+    here = district()
+    dingo = add_ranch(here.operator, "Dingo Gap")
+    id = here.open(Plan { ..here.plan(), route: [here.alder, here.bore] })
+    tab = here.operator.open_tab("/tours/{id}/edit")
+    tab.click("Remove Bore Creek")
+    pick(tab, "Dingo")
+    expect tab.is_visible("Enter the distance from Alder Downs to Dingo Gap.")
+    tab.type("Alder Downs to Dingo Gap", "40")
+    tab.type("Base to Dingo Gap", "100")
+    tab.click("Save distances")
+    expect tab.is_visible("260 km of flying, for $1,040.00")
+    tab.click("Save tour")
+    expect here.operator.send(Server.planning.current(id)).route == [here.alder, dingo]
+  })
+}
