@@ -2,6 +2,7 @@
 // test the user themselves. What's for operators alone takes `Staff` instead.
 import calls
 import server/backend { User }
+import ./chart { Stop }
 import ./roles { Role }
 import ./state { Ranch, State }
 import ./tour { Details, Tour }
@@ -62,4 +63,15 @@ pub fn tour_ids(db: State, user: User, now: Moment) -> List<Text> {
   }
 
   ids
+}
+
+// Finds a ranch on a tour for its own rancher, and for nobody else.
+pub fn own_stop(db: State, user: User, id: Str, ranch_id: Str) -> (Tour, Stop) {
+  if runs(db, user, ranch_id)
+      and db.tours.get(id) is some(saved)
+      and saved.stop_of(ranch_id) is some(stop) {
+    return (saved, stop)
+  }
+
+  fail calls.not_found("You have no such ranch on this tour's route.")
 }

@@ -6,6 +6,7 @@ import ./account { joined, signed_in }
 import ./main { play }
 import ./people { invited }
 import ./ranches { add_ranch }
+import ./booking { confirm, leaving }
 import ./distances { enter_distances }
 import ./planning { Plan }
 import ./tour { sample_details }
@@ -18,6 +19,7 @@ test "each route keeps users apart" with scenarios {
     :shared("/_calls/account/join"),
     :shared("/_calls/reset/*"),
     :shared("/_calls/tours/list"),
+    :shared_input("/_calls/offers/on_tour", "id"),
   ])
 }
 
@@ -64,7 +66,10 @@ fn set_up_users(name: Str) -> Customer {
     add_ranch(admin, "{name} Creek", user_id),
   ]
   enter_distances(admin, route, [120, 150, 90])
-  _ = admin.send(Server.planning.open(Plan { details: sample_details(), route }))
+  id = admin.send(Server.planning.open(Plan { details: sample_details(), route }))
+  confirm(user, id)
+  user.send(leaving(user, id))
+  confirm(user, id)
   _ = add_ranch(admin, "Left {name} Downs", leaver_id)
   Customer {
     people: [user],

@@ -3,7 +3,9 @@ import server/backend
 import server/http
 import ./account
 import ./account_mail
+import ./booking
 import ./distances
+import ./offers
 import ./people
 import ./planning
 import ./preview
@@ -22,7 +24,9 @@ pub fn config() -> http.Config {
 // A file's add_routes serves its queries and mutations.
 pub fn add(edit router: backend.Router) {
   account.add_routes(edit router)
+  booking.add_routes(edit router)
   distances.add_routes(edit router)
+  offers.add_routes(edit router)
   people.add_routes(edit router)
   planning.add_routes(edit router)
   preview.add_routes(edit router)

@@ -66,7 +66,7 @@ pub fn prices(db: State, user: User, whole: Tour) -> Prices {
   }
 }
 
-fn priced_stop(db: State, user: User, whole: Tour, stop: Stop) -> PricedStop {
+pub fn priced_stop(db: State, user: User, whole: Tour, stop: Stop) -> PricedStop {
   ranch_id = whole.route[stop]
   PricedStop {
     ranch_id,

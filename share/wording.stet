@@ -1,0 +1,3 @@
+// What both the server and the page may have to say.
+
+pub const out_of_date = "This tour has changed since you saw it, so nothing was done. Check your price, and press again if you still want to."

@@ -1,0 +1,172 @@
+import calls { ExportCall }
+import tasks
+import server/scenarios { TestClient, anonymous, kill, start, wait }
+import ./account { joined }
+import ./distances { enter_distances }
+import ./main { play }
+import ./offers { Offer }
+import ./planning { District, Plan, district }
+import ./tour { march }
+import ./tours
+
+fn offer_to(rancher: TestClient, id: Str) -> Offer {
+  copy rancher.send(Server.offers.on_tour(id))[0]
+}
+
+// The call that a rancher's page would make, if they pressed Confirm on what it shows now.
+pub fn confirming(rancher: TestClient, id: Str) -> ExportCall<()> {
+  offer = offer_to(rancher, id)
+  Server.booking.join(id, offer.stop.ranch_id, Seen.of(offer.quote))
+}
+
+pub fn leaving(rancher: TestClient, id: Str) -> ExportCall<()> {
+  offer = offer_to(rancher, id)
+  Server.booking.leave(id, offer.stop.ranch_id, Seen.of(offer.quote))
+}
+
+pub fn confirm(rancher: TestClient, id: Str) { rancher.send(confirming(rancher, id)) }
+
+// The confirmed ranches' shares, in flying order.
+pub fn shares_of(here: District, id: Str) -> List<Text> {
+  listed = here.operator.send(Server.tours.list()).first_where(it => it.id == id)
+  (listed?.prices?.stops else []).filter(it => it.standing is :confirmed).map(it => "{it.price}")
+}
+
+// Moves Bore Creek beside the base, between two ranches that are far out on the same line.
+pub fn open_zigzag(here: District) -> Text {
+  enter_distances(here.operator, here.plan().route, [200, 10, 210, 190, 10, 200])
+  here.open(here.plan())
+}
+
+test "of three who confirm at once, one is booked and two have to look again" with scenarios {
+  play(() => {
+    simulate(only: [], () => {
+      here = district()
+      id = here.open(here.plan())
+      ranchers = [here.ann, here.bo, here.cy]
+      presses = ranchers.map(rancher => confirming(rancher, id))
+      replies = tasks.map_index(3, i => ranchers[i].post_call(presses[i]))
+      expect replies.count(reply => reply.status() == 200) == 1
+      expect replies.count(reply => reply.contains("has changed since you saw it")) == 2
+      expect shares_of(here, id).size == 1
+    })
+  })
+}
+
+test "a ranch that would raise a neighbor's price is refused, and told whose" with scenarios {
+  play(() => {
+    here = district()
+    id = open_zigzag(here)
+    for rancher in [here.ann, here.cy] { confirm(rancher, id) }
+    expect confirm(here.bo, id) fails e
+      and e.message == "You can't join, since that would raise the price for Alder Downs."
+    expect shares_of(here, id) == ["800.00", "880.00"]
+  })
+}
+
+test "nobody books for another's ranch, or names their own price" with scenarios {
+  play(() => {
+    here = district()
+    id = here.open(here.plan())
+    cheap = Seen.of(Quote { revision: 1, price: 1 })
+    expect here.ann.send(Server.booking.join(id, here.alder, cheap)) fails e
+      and e.message == wording.out_of_date
+
+    outsiders = [here.bo, here.operator, joined("mal")]
+    for outsider in outsiders {
+      expect outsider.send(confirming(here.ann, id)) fails e and e.kind is :not_found
+    }
+
+    expect anonymous().send(confirming(here.ann, id)) fails e and e.kind is :signed_out
+    confirm(here.ann, id)
+    for outsider in outsiders {
+      expect outsider.send(leaving(here.ann, id)) fails e and e.kind is :not_found
+    }
+
+    expect confirm(here.ann, id) fails e and e.message == "Your ranch is already on this tour."
+    expect shares_of(here, id) == ["960.00"]
+  })
+}
+
+test "a request to leave that arrives late doesn't undo a newer booking" with scenarios {
+  play(() => {
+    here = district()
+    id = here.open(here.plan())
+    confirm(here.ann, id)
+    late = leaving(here.ann, id)
+    here.ann.send(late)
+    expect here.ann.send(late) fails e and e.message == "Your ranch isn't on this tour."
+    confirm(here.ann, id)
+    expect here.ann.send(late) fails e and e.message == wording.out_of_date
+  })
+}
+
+test "nobody joins or leaves once bookings close, unless the tour is moved" with scenarios {
+  play(() => {
+    here = district()
+    var plan = here.plan()
+    plan.details.closes_on = march(1)
+    id = here.open(plan)
+    confirm(here.ann, id)
+    wait(6h)  // It's now past midnight in Darwin, though not in UTC.
+    closed = "Bookings for this tour have closed."
+    expect confirm(here.bo, id) fails e and e.message == closed
+    expect here.ann.send(leaving(here.ann, id)) fails e and e.message == closed
+
+    var delayed = copy plan
+    delayed.details.flies_on = march(25)
+    expect here.replan(id, plan, delayed) fails e and e.message.contains("has to be today or later")
+    delayed.details.closes_on = march(2)
+    here.replan(id, plan, delayed)
+    here.ann.send(leaving(here.ann, id))
+  })
+}
+
+test "nobody joins a tour that has been canceled" with scenarios {
+  play(() => {
+    here = district()
+    id = here.open(here.plan())
+    confirm(here.ann, id)
+    expect here.operator.send(Server.planning.cancel(id, Seen.of(1))) fails e
+      and e.code == "changed_elsewhere"
+    here.operator.send(Server.planning.cancel(id, Seen.of(2)))
+    expect confirm(here.bo, id) fails e and e.message == "This tour has been canceled."
+  })
+}
+
+test "an operator's changes outdate quotes, and can't touch a confirmed price" with scenarios {
+  play(() => {
+    here = district()
+    plan = Plan { ..here.plan(), route: [here.bore, here.coolibah] }
+    id = here.open(plan)
+    confirm(here.bo, id)
+    stale = confirming(here.cy, id)
+    var dearer = plan
+    dearer.details.rate = 5
+    for change in [dearer, Plan { ..plan, route: [here.coolibah] }] {
+      expect here.replan(id, plan, change) fails e
+        and e.message.starts_with("Ranches have confirmed")
+    }
+
+    // Bore Creek keeps the 150 km that it confirmed at, and Coolibah gets its corrected 100.
+    enter_distances(here.operator, plan.route, [160, 100, 120])
+    expect offer_to(here.cy, id).stop.alone == 720
+    here.replan(id, plan, here.plan())
+    expect shares_of(here, id) == ["1200.00"] and offer_to(here.cy, id).stop.alone == 800
+    expect here.cy.send(stale) fails e and e.message == wording.out_of_date
+  })
+}
+
+test "a booking is made once, even if the server crashes or its disk fails" with scenarios {
+  play(() => {
+    here = district()
+    id = here.open(here.plan())
+    (same_call, press) = (here.ann.with_header("idempotency-key", "k1"), confirming(here.ann, id))
+    _ = simulate(() => same_call.post_call(press))
+    same_call.send(press)
+    kill()
+    start([])
+    expect shares_of(here, id) == ["960.00"]
+      and offer_to(here.bo, id).quote == Quote { revision: 2, price: 840 }
+  })
+}
