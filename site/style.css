@@ -21,6 +21,8 @@ fieldset[name=code] { display: contents }
 .cards { display: grid; gap: 0.75rem; padding: 0; list-style: none }
 .cards > li { margin: 0 }
 
+.named-stop { display: inline-flex; gap: 0.5rem; align-items: center }
+
 .stop-number {
   display: inline-grid;
   flex: none;

@@ -18,7 +18,7 @@ test "each route keeps users apart" with scenarios {
   access_test.run(play, set_up_users, [
     :shared("/_calls/account/join"),
     :shared("/_calls/reset/*"),
-    :shared("/_calls/tours/list"),
+    :shared("/_calls/tours/*"),
     :shared_input("/_calls/offers/on_tour", "id"),
   ])
 }

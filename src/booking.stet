@@ -40,13 +40,16 @@ export mutation leave(
 }
 
 fn explained(db: State, refused: Tour, refusal: Refusal) -> CallError {
-  calls.invalid(match refusal {
-    :not_open(:canceled) => "This tour has been canceled."
-    :not_open(_) => "Bookings for this tour have closed."
-    :already_confirmed => "Your ranch is already on this tour."
-    :not_confirmed => "Your ranch isn't on this tour."
-    :out_of_date => wording.out_of_date
-    :raises_price_of(stop) =>
-      "You can't join, since that would raise the price for {db.place_name(refused.route[stop])}."
-  })
+  match refusal {
+    :not_open(:canceled) => calls.invalid("This tour has been canceled.")
+    :not_open(_) => calls.invalid("Bookings for this tour have closed.")
+    :already_confirmed => calls.invalid("Your ranch is already on this tour.")
+    :not_confirmed => calls.invalid("Your ranch isn't on this tour.")
+    // By this code the page knows that the rancher has been told, and doesn't stop them again.
+    :out_of_date => calls.invalid(wording.out_of_date).with_code("changed_elsewhere")
+    :raises_price_of(stop) => {
+      neighbor = db.place_name(refused.route[stop])
+      calls.invalid("You can't join, since that would raise the price for {neighbor}.")
+    }
+  }
 }

@@ -1,4 +1,5 @@
 // The list of tours, and what each shows of itself there.
+import fields
 import server/backend { Now, User }
 import ../share/units { Dollars }
 import ./access
@@ -19,6 +20,8 @@ pub data PricedStop {
   alone: Dollars,
 }
 
+pub PricedStop is fields.Fields
+
 pub data Prices { stops: List<PricedStop>, flight_km: Int, travel_cost: Dollars }
 
 // `route` has the ranches' names. `prices` is none for a rancher whom the tour doesn't list.
@@ -37,7 +40,21 @@ export query list(user: User, now: Now, db: State) -> List<Summary> {
     .sorted_by(it => it.details.flies_on)
 }
 
-pub fn summary(db: State, user: User, now: Moment, id: Str) -> Summary {
+// `revision` is none for a rancher whom the tour doesn't list, since it counts the bookings.
+pub data TourPage { summary: Summary, revision: Int? }
+
+export query page(user: User, now: Now, db: State, id: Text) -> TourPage {
+  TourPage {
+    summary: summary(db, user, now, id),
+    revision: if access.find_tour(db, user, now, id) is :whole(whole) {
+      whole.revision
+    } else {
+      none
+    },
+  }
+}
+
+fn summary(db: State, user: User, now: Moment, id: Str) -> Summary {
   match access.find_tour(db, user, now, id) {
     :notice(notice) => Summary {
       id,
@@ -58,7 +75,7 @@ pub fn summary(db: State, user: User, now: Moment, id: Str) -> Summary {
 
 fn names(db: State, route: [Text]) -> List<Text> { route.map(id => db.place_name(id)) }
 
-pub fn prices(db: State, user: User, whole: Tour) -> Prices {
+fn prices(db: State, user: User, whole: Tour) -> Prices {
   Prices {
     stops: whole.stops().map(stop => priced_stop(db, user, whole, stop)),
     flight_km: whole.chart.flight_km(whole.confirmed()),

@@ -10,6 +10,7 @@ import ./planner_screens
 import ./ranch_screen
 import ./ranches_screen
 import ./reset_screens
+import ./tour_screen
 import ./welcome { Welcome }
 
 // The page's settings, which an ordinary app leaves as they are.

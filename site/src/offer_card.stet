@@ -1,0 +1,136 @@
+// A rancher's price on a tour, with the button to confirm it or to leave.
+import calls { CallError }
+import locale
+import widgets/dialog
+import ../../share/units { dollars }
+import ../../share/wording
+import ../../src/booking
+import ../../src/offers { Effect, Offer }
+import ../../src/tours { PricedStop, Summary }
+import ./tour_parts { Savings }
+
+pub view OfferCard(tour: Summary, offer: Offer) {
+  // If a neighbor joins or leaves while this is on the screen, the next press is stopped.
+  live decision = calls.deciding_on(offer.quote)
+  live stop = offer.stop
+  live is_open = tour.phase is :open
+
+  fn join() {
+    await Server.booking.join(tour.id, @stop.ranch_id, @decision.seen) catch error {
+      fail reworded(error)
+    }
+  }
+
+  fn leave() {
+    is_sure = await dialog.confirm(
+      "Take {@stop.name} off this tour?",
+      detail: leaving_warning(offer.effects),
+      accept: "Yes, leave",
+      decline: "Stay",
+      is_destructive: true,
+    )
+
+    if not is_sure { return }
+    await Server.booking.leave(tour.id, @stop.ranch_id, @decision.seen) catch error {
+      fail reworded(error)
+    }
+  }
+
+  <div class="card stack offer" class.confirmed={@stop.standing is :confirmed}>
+    if @stop.standing is :confirmed {
+      <h2>
+        if tour.phase is :flown { "Share for {@stop.name}" } else { "{@stop.name} is confirmed" }
+      </h2>
+      <Price stop={@stop}/>
+      <SinceConfirming offer={offer}/>
+      if @is_open {
+        <p class="muted">
+          "Nobody can join if that would raise your price. It can rise if a neighbor leaves."
+        </p>
+        <button aria-label="Take {@stop.name} off the tour" on.click={await leave()}>
+          "Leave this tour"
+        </button>
+      }
+    } else if not @is_open {
+      <h2>"{@stop.name} didn't join"</h2>
+      <p class="muted">"Bookings have closed, and you owe nothing for this tour."</p>
+    } else if @stop.standing is :blocked {
+      <h2>"{@stop.name} can't join just now"</h2>
+      <p>
+        "A ranch joins only if no confirmed neighbor's price rises, and your detour would raise these:"
+      </p>
+      <Effects effects={offer.effects.filter(it => it.to > it.from)}/>
+      <p class="muted">
+        "That may change if someone joins or leaves, or if the operator moves your stop."
+      </p>
+    } else {
+      <h2>"Quote for {@stop.name}"</h2>
+      <Price stop={@stop}/>
+      if not offer.effects.is_empty() {
+        <h3>"Your neighbors' prices if you join"</h3>
+        <Effects effects={offer.effects}/>
+      }
+      <button class="primary" on.click={await join()}>"Confirm at {dollars(@stop.price)}"</button>
+      <small class="muted">
+        "This covers travel only. Your price can fall as neighbors join, or rise if one leaves."
+      </small>
+    }
+  </div>
+}
+
+// The page's own check for a change says the same as the server's.
+fn reworded(error: CallError) -> CallError {
+  if error.code == "changed_elsewhere" { calls.invalid(wording.out_of_date) } else { error }
+}
+
+fn leaving_warning(effects: [Effect]) -> Text {
+  rises = effects
+    .filter(it => it.to > it.from)
+    .map(it => "{it.name} would pay {dollars(it.to - it.from)} more")
+  if rises.is_empty() { "Nobody else's price would rise." } else { "{locale.list(rises)}." }
+}
+
+view Price(stop: PricedStop) {
+  longest = max(1, max(stop.price.units, stop.alone.units))
+
+  <p class="price"><strong>{dollars(stop.price)}</strong><Savings stop={stop}/></p>
+  <dl class="bars">
+    <dt>"On this tour"</dt>
+    <dd><span class="bar shared" style.width="{stop.price.units * 100 / longest}%"></span></dd>
+    <dd class="number">{dollars(stop.price)}</dd>
+    <dt>"Going alone"</dt>
+    <dd><span class="bar" style.width="{stop.alone.units * 100 / longest}%"></span></dd>
+    <dd class="number">{dollars(stop.alone)}</dd>
+  </dl>
+}
+
+view SinceConfirming(offer: Offer) {
+  agreed = offer.agreed else return
+  price = offer.stop.price
+
+  if price < agreed {
+    <p class="alert success">
+      "That's {dollars(agreed - price)} less than the {dollars(agreed)} that you confirmed."
+    </p>
+  } else if price > agreed {
+    <p class="alert warning">
+      "A neighbor has left, so that's {dollars(price - agreed)} more than the {dollars(agreed)} that you confirmed."
+    </p>
+  }
+}
+
+view Effects(effects: List<Effect>) {
+  <ul class="list effects">
+    for effect in effects {
+      <li>
+        <div>{effect.name}</div>
+        <span class="number">
+          "{dollars(effect.from)} → "
+          <b class.success={effect.to < effect.from} class.danger={effect.to > effect.from}>
+            {dollars(effect.to)}
+          </b>
+        </span>
+      </li>
+    }
+  </ul>
+}

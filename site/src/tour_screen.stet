@@ -1,0 +1,81 @@
+// One tour: each of the viewer's own quotes, and how the cost is divided.
+import calls
+import icons { Icon }
+import widgets/dialog
+import ../../share/units { dollars }
+import ../../src/account
+import ../../src/offers
+import ../../src/planning
+import ../../src/tours { Summary }
+import ./layout { Shell }
+import ./offer_card { OfferCard }
+import ./shares_table { SharesTable, TourTotals }
+import ./tour_parts { PhaseBadge, day_text }
+
+view TourScreen(id: Text) at "/tours/{id}" in Shell {
+  live page = await Server.tours.page(id)
+  live own_offers = await Server.offers.on_tour(id)
+  live is_operator = await Server.account.is_operator()
+  live tour = @page.summary
+
+  <title>{@tour.details.title}</title>
+  <header>
+    <hgroup>
+      <h1>{@tour.details.title}</h1>
+      <Schedule tour={@tour}/>
+    </hgroup>
+    if @is_operator and @tour.phase is :open | :closed and @page.revision is some(revision) {
+      <OperatorButtons tour={@tour} revision={revision}/>
+    }
+  </header>
+  if not @tour.details.note.is_blank() { <p class="alert note">{@tour.details.note}</p> }
+  if @tour.phase is :canceled {
+    <p class="alert danger">"This tour was canceled, so nobody owes anything for it."</p>
+  } else {
+    <div class="columns top">
+      for offer in @own_offers key offer.stop.ranch_id { <OfferCard tour={@tour} offer={offer}/> }
+    </div>
+    if @tour.prices is some(prices) {
+      <section>
+        <h2>"Who pays what"</h2>
+        <TourTotals prices={prices}/>
+        <SharesTable prices={prices} phase={@tour.phase}/>
+      </section>
+    }
+  }
+}
+
+view Schedule(tour: Summary) {
+  <p class="row schedule">
+    <PhaseBadge phase={tour.phase}/>
+    <span><Icon name={icons.calendar}/>{day_text(tour.details.flies_on)}</span>
+    <span><Icon name={icons.fuel}/>"{dollars(tour.details.rate)} per km"</span>
+    if tour.phase is :open {
+      <span><Icon name={icons.clock}/>"Join or leave by {day_text(tour.details.closes_on)}"</span>
+    }
+  </p>
+}
+
+view OperatorButtons(tour: Summary, revision: Int) {
+  live decision = calls.deciding_on(revision)
+
+  <div class="row">
+    <a class="button" href="/tours/{tour.id}/edit"><Icon name={icons.pencil}/>"Edit tour"</a>
+    <button
+      class="ghost"
+      on.click={
+        if await dialog.confirm(
+          "Cancel {tour.details.title}?",
+          detail: "Nobody will owe anything for it. This can't be undone.",
+          accept: "Yes, cancel it",
+          decline: "Keep it",
+          is_destructive: true,
+        ) {
+          await Server.planning.cancel(tour.id, @decision.seen)
+        }
+      }
+    >
+      "Cancel tour"
+    </button>
+  </div>
+}

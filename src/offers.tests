@@ -1,0 +1,115 @@
+// The tour's screen, as ranchers use it.
+import test_tabs { BrowserTab, css }
+import server/scenarios { becomes_true, wait }
+import ./booking { confirm, leaving, open_zigzag, shares_of }
+import ./main { play }
+import ./planning { district }
+
+fn price_shown(tab: BrowserTab) -> List<Text> { tab.texts(css(".price > *")) }
+
+test "a rancher confirms a quote, and sees it fall as neighbors join" with scenarios, test_tabs {
+  play(() => {
+    here = district()
+    id = here.open(here.plan())
+    confirm(here.ann, id)
+    tab = here.bo.open_tab("/")
+    tab.click("Autumn muster")
+    expect price_shown(tab) == ["$840.00", "$360.00 less than going alone"]
+    expect tab.texts(css(".bars .number")) == ["$840.00", "$1,200.00"]
+    expect tab.attribute(css(".bar.shared"), "style")?.contains("70%") == true
+    expect tab.texts(css(".effects li")) == ["Alder Downs $960.00 → $600.00"]
+    tab.click("Confirm at $840.00")
+    expect tab.texts(css(".stats dd")) == ["2 of 3", "360 km", "$1,440.00", "$720.00"]
+    expect tab.texts(css(".shares tbody td")) == [
+      "1 Alder Downs", "Confirmed", "$960.00", "$600.00", "$360.00",
+      "2 Bore Creek", "Confirmed", "$1,200.00", "$840.00", "$360.00",
+      "3 Coolibah", "Quoted $440.00", "$720.00", "–", "–",
+    ]
+
+    confirm(here.cy, id)
+    expect becomes_true(15s, () => price_shown(tab) == ["$680.00", "$520.00 less than going alone"])
+    expect tab.is_visible("That's $160.00 less than the $840.00 that you confirmed.")
+  })
+}
+
+test "a press that a neighbor's overtakes is refused, and shows the new price"
+    with scenarios, test_tabs {
+  play(() => {
+    here = district()
+    id = here.open(here.plan())
+    confirm(here.ann, id)
+    tab = here.bo.open_tab("/tours/{id}")
+    tab.set_network(:late_request(2s))
+    tab.click("Confirm at $840.00")
+    here.ann.send(leaving(here.ann, id))
+    tab.set_network(:ok)
+    expect becomes_true(
+      15s,
+      () => tab.has_text(css("body"), "This tour has changed since you saw it"),
+    )
+    expect shares_of(here, id).is_empty()
+    tab.click("Confirm at $1,200.00")
+    expect shares_of(here, id) == ["1200.00"]
+  })
+}
+
+test "a price that changes on the screen stops the next press" with scenarios, test_tabs {
+  play(() => {
+    here = district()
+    id = here.open(here.plan())
+    confirm(here.ann, id)
+    tab = here.bo.open_tab("/tours/{id}")
+    here.ann.send(leaving(here.ann, id))
+    expect becomes_true(15s, () => tab.is_visible("Confirm at $1,200.00"))
+    tab.click("Confirm at $1,200.00")
+    expect tab.has_text(css("body"), "This tour has changed since you saw it")
+    expect shares_of(here, id).is_empty()
+    tab.click("Confirm at $1,200.00")
+    expect shares_of(here, id) == ["1200.00"]
+  })
+}
+
+test "a booking is made once, whatever the network does" with scenarios, test_tabs {
+  play(() => {
+    here = district()
+    id = here.open(here.plan())
+    tab = here.ann.open_tab("/tours/{id}")
+    tab.set_network(each(:lost_request(1), :lost_reply(1), :repeat(5s)))
+    tab.click("Confirm at $960.00")
+    wait(45s)
+    expect tab.is_visible("Alder Downs is confirmed") and not tab.has_text(css("body"), "already")
+    expect shares_of(here, id) == ["960.00"]
+  })
+}
+
+test "a rancher who leaves is told what it costs the others, and so are they"
+    with scenarios, test_tabs {
+  play(() => {
+    here = district()
+    id = here.open(here.plan())
+    for rancher in [here.ann, here.bo] { confirm(rancher, id) }
+    tab = here.ann.open_tab("/tours/{id}")
+    tab.click("Take Alder Downs off the tour")
+    expect tab.is_visible("Bore Creek would pay $360.00 more.")
+    tab.click("Stay")
+    expect shares_of(here, id).size == 2
+    tab.click("Take Alder Downs off the tour")
+    tab.click("Yes, leave")
+    expect tab.is_visible("Confirm at $600.00")
+    expect here.bo.open_tab("/tours/{id}").is_visible(
+      "A neighbor has left, so that's $360.00 more than the $840.00 that you confirmed."
+    )
+  })
+}
+
+test "a ranch that can't join is shown whose price it would raise" with scenarios, test_tabs {
+  play(() => {
+    here = district()
+    id = open_zigzag(here)
+    for rancher in [here.ann, here.cy] { confirm(rancher, id) }
+    tab = here.bo.open_tab("/tours/{id}")
+    expect tab.is_visible("Bore Creek can't join just now") and tab.count(css(".offer button")) == 0
+    expect tab.texts(css(".effects li"))
+      == ["Alder Downs $800.00 → $1,293.34", "Coolibah $880.00 → $1,373.33"]
+  })
+}
