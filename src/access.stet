@@ -2,7 +2,7 @@
 // test the user themselves. What's for operators alone takes `Staff` instead.
 import calls
 import server/backend { User }
-import ./chart { Stop }
+import ./chart { Chart, Stop }
 import ./roles { Role }
 import ./state { Ranch, State }
 import ./tour { Details, Tour }
@@ -35,7 +35,7 @@ pub fn ranch(db: State, user: User, id: Str) -> Ranch {
 // ## Tours
 
 // What every rancher may know of an open tour. It doesn't say who has confirmed.
-pub data Notice { details: Details, route: List<Text> }
+pub data Notice { details: Details, route: List<Text>, chart: Chart }
 
 pub type VisibleTour = whole(Tour) | notice(Notice)
 
@@ -45,7 +45,7 @@ fn visible_part(db: State, user: User, now: Moment, saved: Tour) -> VisibleTour?
 
   if is_operator(user) or saved.route.any(id => runs(db, user, id)) { return :whole(saved) }
   if saved.phase(tour.today(now)) is not :open or own_ranch_ids(db, user).is_empty() { return none }
-  :notice(Notice { details: saved.details, route: saved.route })
+  :notice(Notice { details: saved.details, route: saved.route, chart: saved.chart })
 }
 
 pub fn find_tour(db: State, user: User, now: Moment, id: Str) -> VisibleTour {

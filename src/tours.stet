@@ -3,7 +3,7 @@ import fields
 import server/backend { Now, User }
 import ../share/units { Dollars }
 import ./access
-import ./chart { Stop }
+import ./chart { Chart, Stop }
 import ./state { State }
 import ./tour { Details, Phase, Tour }
 
@@ -40,18 +40,29 @@ export query list(user: User, now: Now, db: State) -> List<Summary> {
     .sorted_by(it => it.details.flies_on)
 }
 
-// `revision` is none for a rancher whom the tour doesn't list, since it counts the bookings.
-pub data TourPage { summary: Summary, revision: Int? }
+// `km` has the distances among the base and then each stop. `revision` is none for a rancher whom
+// the tour doesn't list, since it would tell them of its bookings.
+pub data TourPage { summary: Summary, km: List<List<Int>>, revision: Int? }
 
 export query page(user: User, now: Now, db: State, id: Text) -> TourPage {
-  TourPage {
-    summary: summary(db, user, now, id),
-    revision: if access.find_tour(db, user, now, id) is :whole(whole) {
-      whole.revision
-    } else {
-      none
-    },
+  shown = summary(db, user, now, id)
+  match access.find_tour(db, user, now, id) {
+    :notice(notice) => TourPage {
+      summary: shown,
+      km: km_among(notice.chart, notice.route.size),
+      revision: none,
+    }
+    :whole(whole) => TourPage {
+      summary: shown,
+      km: km_among(whole.chart, whole.route.size),
+      revision: whole.revision,
+    }
   }
+}
+
+fn km_among(distances: Chart, stop_count: Int) -> List<List<Int>> {
+  places = [chart.base] + List.filled_by(stop_count, stop => stop)
+  places.map(from => places.map(to => Int(distances.km[from][to])))
 }
 
 fn summary(db: State, user: User, now: Moment, id: Str) -> Summary {

@@ -1,6 +1,7 @@
 import test_tabs { css }
 import server/scenarios { anonymous, wait }
 import ./account { joined, signed_in }
+import ./booking { confirm }
 import ./main { play }
 import ./planning { Plan, district }
 
@@ -29,5 +30,18 @@ test "a listed rancher sees a quote, another only the route, and a stranger noth
     wait(24h * 15)
     expect here.cy.send(Server.tours.list()).is_empty()
     expect here.ann.open_tab("/").is_visible("Alder Downs didn't join.")
+  })
+}
+
+test "the map's solid line goes through the confirmed ranches alone" with scenarios, test_tabs {
+  play(() => {
+    here = district()
+    id = here.open(here.plan())
+    for rancher in [here.ann, here.cy] { confirm(rancher, id) }
+    tab = here.bo.open_tab("/tours/{id}")
+    expect tab.texts(css("figure .place")) == ["H", "1", "2", "3"]
+    expect tab.texts(css("figure .place.confirmed")) == ["1", "3"]
+    expect tab.texts(css("figure .length")) == ["120 km", "150 km", "90 km"]
+    expect tab.count(css("line.flown")) == 3 and tab.count(css("line.listed")) == 4
   })
 }

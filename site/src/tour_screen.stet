@@ -9,6 +9,7 @@ import ../../src/planning
 import ../../src/tours { Summary }
 import ./layout { Shell }
 import ./offer_card { OfferCard }
+import ./route_map { RouteMap }
 import ./shares_table { SharesTable, TourTotals }
 import ./tour_parts { PhaseBadge, day_text }
 
@@ -33,7 +34,12 @@ view TourScreen(id: Text) at "/tours/{id}" in Shell {
     <p class="alert danger">"This tour was canceled, so nobody owes anything for it."</p>
   } else {
     <div class="columns top">
-      for offer in @own_offers key offer.stop.ranch_id { <OfferCard tour={@tour} offer={offer}/> }
+      if not @own_offers.is_empty() {
+        <div class="stack">
+          for offer in @own_offers key offer.stop.ranch_id { <OfferCard tour={@tour} offer={offer}/> }
+        </div>
+      }
+      <RouteMap tour={@tour} km={@page.km}/>
     </div>
     if @tour.prices is some(prices) {
       <section>
