@@ -3,10 +3,10 @@
 /* Red earth. The build works out the page's other colors from this one. */
 @palette { color: #b4490f; gray: warm }
 
-:root { --font-heading: "Iowan Old Style", Charter, "Bitstream Charter", Georgia, serif }
+:root { --font-size: 15px; --font-heading: "Iowan Old Style", Charter, "Bitstream Charter", Georgia, serif }
 
 .account-link { display: flex; gap: 0.5rem; align-items: center; color: inherit; text-decoration: none }
-.columns.top { align-items: start }
+.columns.top { align-items: start; margin-top: 1.25rem }
 .field-pair { display: grid; grid-template-columns: repeat(auto-fit, minmax(11rem, 1fr)); gap: 1rem }
 .short-form { max-width: 32rem }
 
@@ -18,7 +18,7 @@
 .sign-in-again::backdrop { background: var(--background) }
 fieldset[name=code] { display: contents }
 
-.cards { display: grid; gap: 0.75rem; padding: 0; list-style: none }
+.cards { display: grid; gap: 0.75rem; margin-top: 1.25rem; padding: 0; list-style: none }
 .cards > li { margin: 0 }
 
 .named-stop { display: inline-flex; gap: 0.5rem; align-items: center }

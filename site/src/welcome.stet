@@ -6,7 +6,7 @@ pub view Welcome() {
   <main class="welcome">
     <div class="pitch">
       <p class="wordmark"><Icon name={icons.helicopter}/>"Shared Cattle Helicopter"</p>
-      <h1>"One flight out. A fair share each."</h1>
+      <h1>"One flight out." <br/> "A fair share each."</h1>
       <p>
         "Getting the helicopter to your ranch can cost as much as the muster. Share the trip with your neighbors, and pay for the distance that you add."
       </p>
