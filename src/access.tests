@@ -10,6 +10,7 @@ import ./booking { confirm, leaving }
 import ./distances { enter_distances }
 import ./planning { Plan }
 import ./tour { sample_details }
+import ./working
 
 // This fails if a user can see or change what's another's, or use what's only for staff. It finds
 // each export by itself. What the app is meant to share is listed here.
@@ -68,6 +69,7 @@ fn set_up_users(name: Str) -> Customer {
   enter_distances(admin, route, [120, 150, 90])
   id = admin.send(Server.planning.open(Plan { details: sample_details(), route }))
   confirm(user, id)
+  _ = user.send(Server.working.for_ranch(id, route[1]))
   user.send(leaving(user, id))
   confirm(user, id)
   _ = add_ranch(admin, "Left {name} Downs", leaver_id)

@@ -13,6 +13,7 @@ import ./ranches
 import ./reset
 import ./state { database }
 import ./tours
+import ./working
 
 // To keep one user from filling the server, add `calls_per_tenant` (`stet doc OVERLOAD`).
 pub fn config() -> http.Config {
@@ -33,6 +34,7 @@ pub fn add(edit router: backend.Router) {
   ranches.add_routes(edit router)
   reset.add_routes(edit router)
   tours.add_routes(edit router)
+  working.add_routes(edit router)
   backend.add_sign_out(edit router, database)
   router.background(() => account_mail.send_codes(database))
   router.background(() => account_mail.send_links(database))

@@ -12,6 +12,7 @@ import ./offer_card { OfferCard }
 import ./route_map { RouteMap }
 import ./shares_table { SharesTable, TourTotals }
 import ./tour_parts { PhaseBadge, day_text }
+import ./working_panel { WorkingPanel }
 
 view TourScreen(id: Text) at "/tours/{id}" in Shell {
   live page = await Server.tours.page(id)
@@ -36,7 +37,9 @@ view TourScreen(id: Text) at "/tours/{id}" in Shell {
     <div class="columns top">
       if not @own_offers.is_empty() {
         <div class="stack">
-          for offer in @own_offers key offer.stop.ranch_id { <OfferCard tour={@tour} offer={offer}/> }
+          for offer in @own_offers key offer.stop.ranch_id {
+            <OfferCard tour={@tour} offer={offer}/>
+          }
         </div>
       }
       <RouteMap tour={@tour} km={@page.km}/>
@@ -46,6 +49,7 @@ view TourScreen(id: Text) at "/tours/{id}" in Shell {
         <h2>"Who pays what"</h2>
         <TourTotals prices={prices}/>
         <SharesTable prices={prices} phase={@tour.phase}/>
+        <WorkingPanel tour_id={id} stops={prices.stops}/>
       </section>
     }
   }
