@@ -4,7 +4,7 @@ import calls
 import server/backend { User }
 import ./chart { Chart, Stop }
 import ./roles { Role }
-import ./state { Ranch, State }
+import ./state { Ranch, Request, State }
 import ./tour { Details, Tour }
 
 pub fn is_operator(user: User) -> Bool { user.role >= Role.operator.rank() }
@@ -13,6 +13,10 @@ pub fn is_operator(user: User) -> Bool { user.role >= Role.operator.rank() }
 
 pub fn runs(db: State, user: User, ranch_id: Str) -> Bool {
   db.ranches.get(ranch_id)?.rancher_id == user.id
+}
+
+pub fn check_runs(db: State, user: User, ranch_id: Str) {
+  if not runs(db, user, ranch_id) { fail calls.not_found("You have no such ranch.") }
 }
 
 pub fn own_ranch_ids(db: State, user: User) -> List<Text> {
@@ -38,6 +42,13 @@ pub fn ranch(db: State, user: User, id: Str) -> Ranch {
 pub data Notice { details: Details, route: List<Text>, chart: Chart }
 
 pub type VisibleTour = whole(Tour) | notice(Notice)
+
+pub fn VisibleTour.route(self) -> List<Text> {
+  match self {
+    :whole(whole) => whole.route
+    :notice(notice) => notice.route
+  }
+}
 
 fn visible_part(db: State, user: User, now: Moment, saved: Tour) -> VisibleTour? {
   claim (result is some(:whole(_)))
@@ -74,4 +85,10 @@ pub fn own_stop(db: State, user: User, id: Str, ranch_id: Str) -> (Tour, Stop) {
   }
 
   fail calls.not_found("You have no such ranch on this tour's route.")
+}
+
+// A tour's requests, each with its ranch's id. A rancher sees only their own.
+pub fn requests(db: State, user: User, id: Str) -> List<(Text, Request)> {
+  every_request = db.requests.all().under(id).map(row => (row.key().1, row.value()))
+  every_request.filter(((ranch_id, _)) => is_operator(user) or runs(db, user, ranch_id))
 }

@@ -11,6 +11,7 @@ import ./distances { enter_distances }
 import ./planning { Plan }
 import ./tour { sample_details }
 import ./working
+import ./requests
 
 // This fails if a user can see or change what's another's, or use what's only for staff. It finds
 // each export by itself. What the app is meant to share is listed here.
@@ -20,6 +21,7 @@ test "each route keeps users apart" with scenarios {
     :shared("/_calls/account/join"),
     :shared("/_calls/reset/*"),
     :shared("/_calls/tours/*"),
+    :shared_input("/_calls/requests/*", "id"),
     :shared_input("/_calls/offers/on_tour", "id"),
   ])
 }
@@ -46,6 +48,7 @@ fn try_to_decide(outsiders: [TestClient]) {
   for outsider in outsiders {
     _ = outsider.post_call(Server.distances.save(:route([]), Edit.of([], [])))
     _ = outsider.post_call(Server.planning.open(Plan { details: sample_details(), route: [] }))
+    _ = outsider.post_call(Server.requests.decline("a-tour", "a-ranch"))
   }
 }
 
@@ -72,13 +75,14 @@ fn set_up_users(name: Str) -> Customer {
   _ = user.send(Server.working.for_ranch(id, route[1]))
   user.send(leaving(user, id))
   confirm(user, id)
+  user.send(Server.requests.ask(id, add_ranch(admin, "{name} Gap", user_id)))
   _ = add_ranch(admin, "Left {name} Downs", leaver_id)
   Customer {
     people: [user],
     staff: [copy admin, copy clerk],  // They may see every user's data.
     staff_only: [
       "/_calls/people/*", "/_calls/distances/*", "/_calls/planning/*", "/_calls/preview/*",
-      "/_calls/ranches/add", "/_calls/ranches/update",
+      "/_calls/ranches/add", "/_calls/ranches/update", "/_calls/requests/decline",
     ],
     refused: [(signed_out, "/_calls/account/my_name"), (clerk, only_for_admins)],
     leavers: [(leaver, admin.new_call(Server.people.set_disabled(leaver_id, true)))],

@@ -55,6 +55,9 @@ export mutation update(
 
   // Saving the form as it was mustn't outdate anyone's quote.
   if now != was { db.tours.put(id, Tour { ..now, revision: was.revision + 1 }) }
+
+  // A ranch that's listed has had its answer.
+  for ranch_id in now.route { db.requests.remove((id, ranch_id)) }
   plan
 }
 

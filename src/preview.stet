@@ -36,10 +36,11 @@ export query of_route(
   earlier = db.tours.get(tour_id else "")
   route = planning.checked_route(db, ranch_ids) catch error { return :problem(error.message) }
   distances = planning.chart_for(db, route, earlier) catch error { return :problem(error.message) }
-  :priced(figures(db, route, distances, rate))
+  booked = (earlier?.bookings() else []).map(booking => booking.ranch_id)
+  :priced(figures(db, route, distances, rate, booked))
 }
 
-fn figures(db: State, route: [Text], distances: Chart, rate: Rate) -> Figures {
+fn figures(db: State, route: [Text], distances: Chart, rate: Rate, booked: [Text]) -> Figures {
   stops = every_stop.filter(stop => stop < route.size)
   everyone = group_of(stops)
   divided = shares.divide(distances, rate, everyone)
@@ -52,13 +53,16 @@ fn figures(db: State, route: [Text], distances: Chart, rate: Rate) -> Figures {
     }),
     flight_km: distances.flight_km(everyone),
     travel_cost: shares.travel_cost(distances, rate, everyone),
-    shorter: shorter_route(route, distances, stops),
+    shorter: shorter_route(route, distances, stops, booked),
   }
 }
 
-// Five ranches have few enough orders to try them all.
-fn shorter_route(route: [Text], distances: Chart, stops: [Stop]) -> ShorterRoute? {
-  orders = shares.joining_orders(group_of(stops)).sorted()
+// Five ranches have few enough orders to try them all. Those that have `booked` keep their order.
+fn shorter_route(route: [Text], distances: Chart, stops: [Stop], booked: [Text]) -> ShorterRoute? {
+  orders = shares.joining_orders(group_of(stops)).sorted().filter(order => {
+    order.map(stop => route[stop]).filter(id => booked.has(id)) == booked
+  })
+
   best = try orders.min_by(order => km_in_order(distances, order))
   km_saved = km_in_order(distances, stops) - km_in_order(distances, best)
   if km_saved > 0 {

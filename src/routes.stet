@@ -10,6 +10,7 @@ import ./people
 import ./planning
 import ./preview
 import ./ranches
+import ./requests
 import ./reset
 import ./state { database }
 import ./tours
@@ -32,6 +33,7 @@ pub fn add(edit router: backend.Router) {
   planning.add_routes(edit router)
   preview.add_routes(edit router)
   ranches.add_routes(edit router)
+  requests.add_routes(edit router)
   reset.add_routes(edit router)
   tours.add_routes(edit router)
   working.add_routes(edit router)

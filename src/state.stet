@@ -39,12 +39,16 @@ pub fn leg_key(a: Str, b: Str) -> (Text, Text) {
   if a <= b { (a, b) } else { (b, a) }
 }
 
+// A ranch's wish for a stop on a tour that doesn't list it.
+pub data Request { asked_at: Moment, is_declined: Bool = false }
+
 pub type State {
   // By user id. Show these to others, and not email addresses.
   pub names: store.Table<Text, UserName> = store.Table(),
   pub ranches: store.Table<Text, Ranch, store.InMemory, RanchIndexes> = store.Table(),  // by id
   pub distances: store.Table<(Text, Text), Km> = store.Table(),  // by leg_key
   pub tours: store.Table<Text, Tour> = store.Table(),  // by id
+  pub requests: store.Table<(Text, Text), Request> = store.Table(),  // by tour and ranch
 }
 
 pub fn State.km_between(self, a: Str, b: Str) -> Km? {
@@ -78,7 +82,7 @@ pub State is saved_state.Stored {
   // This runs after every change, whichever mutation, job or sign-up made it. If a rule is broken,
   // nothing is saved.
   fn rules(before: State, after: State, edit tx: saved_state.Tx) {
-    State { names, ranches, distances, tours } = after
+    State { names, ranches, distances, tours, requests } = after
     is_operator = tx.role >= Role.operator.rank()
 
     only_own_name = names.all_changes(before.names, (member_id, _, _) => member_id == tx.user_id)
@@ -113,5 +117,13 @@ pub State is saved_state.Stored {
     revised = tours.all_changes(before.tours, (_, was, now) => tour_rules.outdates_quotes(was, now))
     kept_revisions = tx.keeps_rule("every change to a tour outdates its quotes", revised)
     proved require kept_revisions
+
+    // An operator answers requests, but doesn't make them.
+    own_requests = requests.all_changes(before.requests, (key, was, _) => {
+      before.ranches.get(key.1)?.rancher_id == tx.user_id or (is_operator and was is not none)
+    })
+
+    kept_requests = tx.keeps_rule("only its rancher asks for a ranch", own_requests)
+    proved require kept_requests
   }
 }

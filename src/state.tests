@@ -92,3 +92,10 @@ test "every change to a tour outdates its quotes" {
     it.revision -= 1
   }) == "every change to a tour outdates its quotes"
 }
+
+test "only its rancher asks for a ranch" {
+  request = Request { asked_at: Moment.epoch() }
+  expect broken_rule("bo", db => db.requests.put(("2", "bore"), request)) is none
+  expect broken_rule(each("ann", "olga"), db => db.requests.put(("2", "bore"), request))
+    == "only its rancher asks for a ranch"
+}

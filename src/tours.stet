@@ -4,6 +4,7 @@ import server/backend { Now, User }
 import ../share/units { Dollars }
 import ./access
 import ./chart { Chart, Stop }
+import ./requests { Applicant }
 import ./state { State }
 import ./tour { Details, Phase, Tour }
 
@@ -30,6 +31,7 @@ pub data Summary {
   details: Details,
   phase: Phase,
   route: List<Text>,
+  waiting: List<Applicant>,
   prices: Prices?,
 }
 
@@ -66,25 +68,28 @@ fn km_among(distances: Chart, stop_count: Int) -> List<List<Int>> {
 }
 
 fn summary(db: State, user: User, now: Moment, id: Str) -> Summary {
-  match access.find_tour(db, user, now, id) {
+  visible = access.find_tour(db, user, now, id)
+  route = visible.route().map(ranch_id => db.place_name(ranch_id))
+  waiting = requests.waiting_on(db, user, id)
+  match visible {
     :notice(notice) => Summary {
       id,
       details: notice.details,
       phase: :open,
-      route: names(db, notice.route),
+      route,
+      waiting,
       prices: none,
     }
     :whole(whole) => Summary {
       id,
       details: whole.details,
       phase: whole.phase(tour.today(now)),
-      route: names(db, whole.route),
+      route,
+      waiting,
       prices: prices(db, user, whole),
     }
   }
 }
-
-fn names(db: State, route: [Text]) -> List<Text> { route.map(id => db.place_name(id)) }
 
 fn prices(db: State, user: User, whole: Tour) -> Prices {
   Prices {

@@ -40,10 +40,15 @@ view NewTourScreen() at "/tours/new" in Shell {
   </div>
 }
 
-view EditTourScreen(id: Text) at "/tours/{id}/edit" in Shell {
+// `add` is a ranch that has asked to join, which the form starts with at the end of the route.
+view EditTourScreen(id: Text, add: Text? = none) at "/tours/{id}/edit" in Shell {
   live saved = await Server.planning.current(id)
   live known_ranches = await Server.ranches.list()
-  var draft = Draft.of(@saved)
+  var draft = Draft.of(@saved).preset((edit plan) => {
+    if add is some(ranch_id) and not @saved.route.has(ranch_id) {
+      plan.route.set(@saved.route + [ranch_id])
+    }
+  })
 
   <title>"Edit tour"</title>
   <hgroup>

@@ -6,9 +6,11 @@ import ../../share/units { dollars }
 import ../../src/account
 import ../../src/offers
 import ../../src/planning
+import ../../src/requests
 import ../../src/tours { Summary }
 import ./layout { Shell }
 import ./offer_card { OfferCard }
+import ./request_cards { AskCard, WaitingCard }
 import ./route_map { RouteMap }
 import ./shares_table { SharesTable, TourTotals }
 import ./tour_parts { PhaseBadge, day_text }
@@ -18,7 +20,9 @@ view TourScreen(id: Text) at "/tours/{id}" in Shell {
   live page = await Server.tours.page(id)
   live own_offers = await Server.offers.on_tour(id)
   live is_operator = await Server.account.is_operator()
+  live unlisted = await Server.requests.own(id)
   live tour = @page.summary
+  live is_open = @tour.phase is :open
 
   <title>{@tour.details.title}</title>
   <header>
@@ -35,13 +39,13 @@ view TourScreen(id: Text) at "/tours/{id}" in Shell {
     <p class="alert danger">"This tour was canceled, so nobody owes anything for it."</p>
   } else {
     <div class="columns top">
-      if not @own_offers.is_empty() {
-        <div class="stack">
-          for offer in @own_offers key offer.stop.ranch_id {
-            <OfferCard tour={@tour} offer={offer}/>
-          }
-        </div>
-      }
+      <div class="stack decisions">
+        if @is_operator and @is_open and not @tour.waiting.is_empty() {
+          <WaitingCard tour={@tour}/>
+        }
+        for offer in @own_offers key offer.stop.ranch_id { <OfferCard tour={@tour} offer={offer}/> }
+        for applicant in @unlisted if @is_open { <AskCard tour={@tour} applicant={applicant}/> }
+      </div>
       <RouteMap tour={@tour} km={@page.km}/>
     </div>
     if @tour.prices is some(prices) {
