@@ -2,9 +2,10 @@
 // test the user themselves. What's for operators alone takes `Staff` instead.
 import calls
 import server/backend { User }
+import server/private_rows
 import ./chart { Chart, Stop }
 import ./roles { Role }
-import ./state { Ranch, Request, State }
+import ./state { PilotNotes, Ranch, Request, State }
 import ./tour { Details, Tour }
 
 pub fn is_operator(user: User) -> Bool { user.role >= Role.operator.rank() }
@@ -34,6 +35,17 @@ pub fn ranch(db: State, user: User, id: Str) -> Ranch {
   }
 
   fail calls.not_found("There's no such ranch.")
+}
+
+// The notes are blank until someone saves them.
+pub fn pilot_notes(db: State, user: User, ranch_id: Str) -> PilotNotes {
+  claim if succeeds {
+    is_operator(user) or db.ranches.row(ranch_id)?.rancher_id == user.id
+  }
+
+  _ = ranch(db, user, ranch_id)
+  stored = db.pilot_notes.get(ranch_id) else return PilotNotes {}
+  stored.read(private_rows.read_as(ranch_id)) else panic("notes are saved under their owner")
 }
 
 // ## Tours

@@ -6,12 +6,14 @@ import ./account { joined, signed_in }
 import ./main { play }
 import ./people { invited }
 import ./ranches { add_ranch }
-import ./booking { confirm, leaving }
+import ./booking { confirm, confirming, leaving }
 import ./distances { enter_distances }
-import ./planning { Plan }
+import ./planning { Plan, district }
+import ./state { Contact }
 import ./tour { sample_details }
 import ./working
 import ./requests
+import ./pilot_notes { Notes }
 
 // This fails if a user can see or change what's another's, or use what's only for staff. It finds
 // each export by itself. What the app is meant to share is listed here.
@@ -39,13 +41,49 @@ test "only staff can tell what a member's email address is" with scenarios {
       () => admin.post_call(Server.people.invite("Ann", "amy@example.com", :rancher)),
     )
 
-    try_to_decide([bo, anonymous()])
+    try_other_calls([bo, anonymous()])
   })
 }
 
-// two_worlds can't make up a Seen or an Edit that the outsiders were never shown.
-fn try_to_decide(outsiders: [TestClient]) {
+test "neighbors can't tell what a ranch has told the pilot" with scenarios {
+  set_time_limit(5m)
+  two_worlds.run(play, worlds => {
+    here = district()
+    id = here.open(here.plan())
+    for rancher in [here.ann, here.bo] { confirm(rancher, id) }
+    _ = worlds.secretly_either(
+      owner: here.ann,
+      outsiders: [here.bo, anonymous()],
+      () => here.ann.post_call(Server.pilot_notes.save(here.alder, new_notes("UHF 12"))),
+      () => here.ann.post_call(Server.pilot_notes.save(here.alder, new_notes("UHF 40"))),
+    )
+
+    try_other_calls([here.bo, anonymous()])
+    here.bo.send(leaving(here.bo, id))
+  })
+}
+
+test "a rancher whom a tour doesn't list can't tell who has confirmed" with scenarios {
+  set_time_limit(5m)
+  two_worlds.run(play, worlds => {
+    here = district()
+    id = here.open(Plan { ..here.plan(), route: [here.alder, here.bore] })
+    press = confirming(here.ann, id)
+    _ = worlds.secretly(
+      owner: here.ann,
+      outsiders: [here.cy, anonymous()],
+      () => here.ann.post_call(press),
+    )
+    try_other_calls([here.cy, anonymous()])
+  })
+}
+
+fn new_notes(contact: Contact) -> Edit<Notes> { Edit.of(Notes {}, Notes { contact }) }
+
+// two_worlds can't make up the arguments for these calls.
+fn try_other_calls(outsiders: [TestClient]) {
   for outsider in outsiders {
+    _ = outsider.post_call(Server.distances.list(:route([])))
     _ = outsider.post_call(Server.distances.save(:route([]), Edit.of([], [])))
     _ = outsider.post_call(Server.planning.open(Plan { details: sample_details(), route: [] }))
     _ = outsider.post_call(Server.requests.decline("a-tour", "a-ranch"))
@@ -70,6 +108,7 @@ fn set_up_users(name: Str) -> Customer {
     add_ranch(admin, "{name} Creek", user_id),
   ]
   enter_distances(admin, route, [120, 150, 90])
+  _ = user.send(Server.pilot_notes.save(route[0], new_notes("Ask for {name}")))
   id = admin.send(Server.planning.open(Plan { details: sample_details(), route }))
   confirm(user, id)
   _ = user.send(Server.working.for_ranch(id, route[1]))
@@ -81,8 +120,9 @@ fn set_up_users(name: Str) -> Customer {
     people: [user],
     staff: [copy admin, copy clerk],  // They may see every user's data.
     staff_only: [
-      "/_calls/people/*", "/_calls/distances/*", "/_calls/planning/*", "/_calls/preview/*",
-      "/_calls/ranches/add", "/_calls/ranches/update", "/_calls/requests/decline",
+      "/_calls/people/*", "/_calls/distances/*", "/_calls/pilot_notes/run_sheet",
+      "/_calls/planning/*", "/_calls/preview/*", "/_calls/ranches/add", "/_calls/ranches/update",
+      "/_calls/requests/decline",
     ],
     refused: [(signed_out, "/_calls/account/my_name"), (clerk, only_for_admins)],
     leavers: [(leaver, admin.new_call(Server.people.set_disabled(leaver_id, true)))],

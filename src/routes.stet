@@ -7,6 +7,7 @@ import ./booking
 import ./distances
 import ./offers
 import ./people
+import ./pilot_notes
 import ./planning
 import ./preview
 import ./ranches
@@ -30,6 +31,7 @@ pub fn add(edit router: backend.Router) {
   distances.add_routes(edit router)
   offers.add_routes(edit router)
   people.add_routes(edit router)
+  pilot_notes.add_routes(edit router)
   planning.add_routes(edit router)
   preview.add_routes(edit router)
   ranches.add_routes(edit router)

@@ -2,11 +2,12 @@
 // synced to a log on disk before the reply is sent.
 import unicode
 import server/members
+import server/private_rows { Private }
 import server/saved_state
 import server/store
 import ../share/units { Km }
 import ./roles { Role }
-import ./tour { Tour }
+import ./tour { Note, Tour }
 import ./tour_rules
 
 // A form shows the message that follows each `where`.
@@ -39,6 +40,11 @@ pub fn leg_key(a: Str, b: Str) -> (Text, Text) {
   if a <= b { (a, b) } else { (b, a) }
 }
 
+pub type Contact = Text where it.char_count() <= 100, "Keep this to 100 characters."
+pub type HeadCount = Int where 0 <= it <= 1_000_000, "Enter a whole number, up to a million."
+
+pub data PilotNotes { contact: Contact = "", cattle: HeadCount? = none, landing: Note = "" }
+
 // A ranch's wish for a stop on a tour that doesn't list it.
 pub data Request { asked_at: Moment, is_declined: Bool = false }
 
@@ -49,6 +55,8 @@ pub type State {
   pub distances: store.Table<(Text, Text), Km> = store.Table(),  // by leg_key
   pub tours: store.Table<Text, Tour> = store.Table(),  // by id
   pub requests: store.Table<(Text, Text), Request> = store.Table(),  // by tour and ranch
+  // By ranch. The ranch is also each row's owner, so its notes stay with it if it changes hands.
+  pub pilot_notes: store.Table<Text, Private<PilotNotes>> = store.Table(),
 }
 
 pub fn State.km_between(self, a: Str, b: Str) -> Km? {
@@ -82,7 +90,7 @@ pub State is saved_state.Stored {
   // This runs after every change, whichever mutation, job or sign-up made it. If a rule is broken,
   // nothing is saved.
   fn rules(before: State, after: State, edit tx: saved_state.Tx) {
-    State { names, ranches, distances, tours, requests } = after
+    State { names, ranches, distances, tours, requests, pilot_notes } = after
     is_operator = tx.role >= Role.operator.rank()
 
     only_own_name = names.all_changes(before.names, (member_id, _, _) => member_id == tx.user_id)
@@ -125,5 +133,12 @@ pub State is saved_state.Stored {
 
     kept_requests = tx.keeps_rule("only its rancher asks for a ranch", own_requests)
     proved require kept_requests
+
+    own_notes = pilot_notes.all_changes(before.pilot_notes, (ranch_id, _, _) => {
+      is_operator or before.ranches.get(ranch_id)?.rancher_id == tx.user_id
+    })
+
+    kept_notes = tx.keeps_rule("no other rancher changes a ranch's notes", own_notes)
+    proved require kept_notes
   }
 }

@@ -99,3 +99,10 @@ test "only its rancher asks for a ranch" {
   expect broken_rule(each("ann", "olga"), db => db.requests.put(("2", "bore"), request))
     == "only its rancher asks for a ranch"
 }
+
+test "no other rancher changes a ranch's notes" {
+  notes = Private("bore", PilotNotes {})
+  expect broken_rule(each("bo", "olga"), db => db.pilot_notes.put("bore", notes)) is none
+  expect broken_rule("ann", db => db.pilot_notes.put("bore", notes))
+    == "no other rancher changes a ranch's notes"
+}

@@ -6,9 +6,12 @@ import ../../src/people
 import ../../src/ranches { RanchDetails }
 import ./distances_form { DistancesForm }
 import ./layout { Field, Shell }
+import ./pilot_notes_views { PilotNotesForm }
+import ../../src/pilot_notes
 
 view RanchScreen(id: Text) at "/ranches/{id}" in Shell {
   live ranch = await Server.ranches.page(id)
+  live notes = await Server.pilot_notes.of_ranch(id)
   live is_operator = await Server.account.is_operator()
 
   <title>{@ranch.details.name}</title>
@@ -19,11 +22,20 @@ view RanchScreen(id: Text) at "/ranches/{id}" in Shell {
     </hgroup>
   </header>
   <div class="columns top">
-    if @is_operator {
-      <div class="card stack">
-        <h2>"Name and rancher"</h2>
-        <RanchEditor id={id} details={@ranch.details}/>
+    <div class="stack">
+      if @is_operator {
+        <div class="card stack">
+          <h2>"Name and rancher"</h2>
+          <RanchEditor id={id} details={@ranch.details}/>
+        </div>
+      }
+      <div class="card stack" class.short-form={not @is_operator}>
+        <h2>"Notes for the pilot"</h2>
+        <p class="muted">"Only this ranch's rancher and the operator can see these."</p>
+        <PilotNotesForm ranch_id={id} notes={@notes}/>
       </div>
+    </div>
+    if @is_operator {
       <div class="card stack">
         <h2>"Distances"</h2>
         <p class="muted">

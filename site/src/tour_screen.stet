@@ -10,6 +10,7 @@ import ../../src/requests
 import ../../src/tours { Summary }
 import ./layout { Shell }
 import ./offer_card { OfferCard }
+import ./pilot_notes_views { RunSheet }
 import ./request_cards { AskCard, WaitingCard }
 import ./route_map { RouteMap }
 import ./shares_table { SharesTable, TourTotals }
@@ -45,6 +46,7 @@ view TourScreen(id: Text) at "/tours/{id}" in Shell {
         }
         for offer in @own_offers key offer.stop.ranch_id { <OfferCard tour={@tour} offer={offer}/> }
         for applicant in @unlisted if @is_open { <AskCard tour={@tour} applicant={applicant}/> }
+        if @is_operator { <RunSheet tour_id={id}/> }
       </div>
       <RouteMap tour={@tour} km={@page.km}/>
     </div>
