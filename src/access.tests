@@ -23,6 +23,7 @@ test "each route keeps users apart" with scenarios {
     :shared("/_calls/account/join"),
     :shared("/_calls/reset/*"),
     :shared("/_calls/tours/*"),
+    :shared_input("/_calls/history/of_tour", "id"),
     :shared_input("/_calls/requests/*", "id"),
     :shared_input("/_calls/offers/on_tour", "id"),
   ])

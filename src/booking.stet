@@ -3,6 +3,7 @@ import calls { CallError, Seen }
 import server/backend { Tx, User }
 import ../share/wording
 import ./access
+import ./history
 import ./state { State }
 import ./tour { Quote, Refusal, Tour }
 
@@ -21,6 +22,7 @@ export mutation join(
   }
 
   db.tours.put(id, changed)
+  history.record(edit db, edit tx, id, :joined(ranch_id, quote.value.price))
 }
 
 export mutation leave(
@@ -37,6 +39,7 @@ export mutation leave(
   }
 
   db.tours.put(id, changed)
+  history.record(edit db, edit tx, id, :left(ranch_id))
 }
 
 fn explained(db: State, refused: Tour, refusal: Refusal) -> CallError {

@@ -5,6 +5,7 @@ import server/backend { Now, Staff, Tx }
 import ../share/units { Km, Rate }
 import ./chart { Chart, Grid, Place }
 import ./distances
+import ./history
 import ./state { State, base_id }
 import ./tour { Details, Route, Tour }
 import ./tour_rules
@@ -29,6 +30,7 @@ export mutation open(_: Staff, edit db: State, edit tx: Tx, plan: Plan) -> Text 
   route = checked_route(db, plan.route)
   id = tx.new_id()
   db.tours.insert(id, Tour { details: plan.details, route, chart: chart_for(db, route, none) })
+  history.record(edit db, edit tx, id, :opened)
   id
 }
 
@@ -44,7 +46,8 @@ export mutation update(
   plan = change.over(plan_of(was))
 
   // New dates may not suit a ranch, so they have to leave it time to withdraw.
-  if dates_of(plan.details) != dates_of(was.details) { check_dates(plan.details, today) }
+  is_moved = dates_of(plan.details) != dates_of(was.details)
+  if is_moved { check_dates(plan.details, today) }
 
   now = replanned(db, was, plan)
   if not tour_rules.keeps_bookings(was, now) {
@@ -54,7 +57,9 @@ export mutation update(
   }
 
   // Saving the form as it was mustn't outdate anyone's quote.
-  if now != was { db.tours.put(id, Tour { ..now, revision: was.revision + 1 }) }
+  if now == was { return plan }
+  db.tours.put(id, Tour { ..now, revision: was.revision + 1 })
+  history.record(edit db, edit tx, id, if is_moved { :rescheduled } else { :replanned })
 
   // A ranch that's listed has had its answer.
   for ranch_id in now.route { db.requests.remove((id, ranch_id)) }
@@ -65,6 +70,7 @@ export mutation cancel(_: Staff, edit db: State, edit tx: Tx, id: Text, revision
   was = changeable_tour(db, id, tour.today(tx.now))
   revision.check_unchanged(was.revision)
   db.tours.put(id, Tour { ..was, is_canceled: true, revision: was.revision + 1 })
+  history.record(edit db, edit tx, id, :canceled)
 }
 
 fn changeable_tour(db: State, id: Str, today: Date) -> Tour {

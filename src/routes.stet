@@ -5,6 +5,7 @@ import ./account
 import ./account_mail
 import ./booking
 import ./distances
+import ./history
 import ./offers
 import ./people
 import ./pilot_notes
@@ -29,6 +30,7 @@ pub fn add(edit router: backend.Router) {
   account.add_routes(edit router)
   booking.add_routes(edit router)
   distances.add_routes(edit router)
+  history.add_routes(edit router)
   offers.add_routes(edit router)
   people.add_routes(edit router)
   pilot_notes.add_routes(edit router)

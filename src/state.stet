@@ -5,7 +5,7 @@ import server/members
 import server/private_rows { Private }
 import server/saved_state
 import server/store
-import ../share/units { Km }
+import ../share/units { Dollars, Km }
 import ./roles { Role }
 import ./tour { Note, Tour }
 import ./tour_rules
@@ -48,6 +48,16 @@ pub data PilotNotes { contact: Contact = "", cattle: HeadCount? = none, landing:
 // A ranch's wish for a stop on a tour that doesn't list it.
 pub data Request { asked_at: Moment, is_declined: Bool = false }
 
+pub type Happening =
+  | opened
+  | replanned
+  | rescheduled
+  | canceled
+  | joined(ranch_id: Text, price: Dollars)
+  | left(ranch_id: Text)
+
+pub data Event { at: Moment, what: Happening }
+
 pub type State {
   // By user id. Show these to others, and not email addresses.
   pub names: store.Table<Text, UserName> = store.Table(),
@@ -55,6 +65,7 @@ pub type State {
   pub distances: store.Table<(Text, Text), Km> = store.Table(),  // by leg_key
   pub tours: store.Table<Text, Tour> = store.Table(),  // by id
   pub requests: store.Table<(Text, Text), Request> = store.Table(),  // by tour and ranch
+  pub history: store.Table<(Text, Text), Event> = store.Table(),  // by tour and id
   // By ranch. The ranch is also each row's owner, so its notes stay with it if it changes hands.
   pub pilot_notes: store.Table<Text, Private<PilotNotes>> = store.Table(),
 }
@@ -90,7 +101,7 @@ pub State is saved_state.Stored {
   // This runs after every change, whichever mutation, job or sign-up made it. If a rule is broken,
   // nothing is saved.
   fn rules(before: State, after: State, edit tx: saved_state.Tx) {
-    State { names, ranches, distances, tours, requests, pilot_notes } = after
+    State { names, ranches, distances, tours, requests, history, pilot_notes } = after
     is_operator = tx.role >= Role.operator.rank()
 
     only_own_name = names.all_changes(before.names, (member_id, _, _) => member_id == tx.user_id)
@@ -125,6 +136,10 @@ pub State is saved_state.Stored {
     revised = tours.all_changes(before.tours, (_, was, now) => tour_rules.outdates_quotes(was, now))
     kept_revisions = tx.keeps_rule("every change to a tour outdates its quotes", revised)
     proved require kept_revisions
+
+    only_added = history.all_old_rows(before.history, _ => false)
+    kept_history = tx.keeps_rule("a tour's history is never rewritten", only_added)
+    proved require kept_history
 
     // An operator answers requests, but doesn't make them.
     own_requests = requests.all_changes(before.requests, (key, was, _) => {

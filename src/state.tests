@@ -12,6 +12,7 @@ fn sample_state() -> State {
   sample.ranches.insert("bore", Ranch { name: "Bore Creek", rancher_id: "bo" })
   sample.ranches.insert("coolibah", Ranch { name: "Coolibah", rancher_id: "cy" })
   sample.tours.insert("1", with_confirmed(zigzag_tour(), [0, 2]))
+  sample.history.insert(("1", "1"), Event { at: Moment.epoch(), what: :opened })
   sample
 }
 
@@ -105,4 +106,9 @@ test "no other rancher changes a ranch's notes" {
   expect broken_rule(each("bo", "olga"), db => db.pilot_notes.put("bore", notes)) is none
   expect broken_rule("ann", db => db.pilot_notes.put("bore", notes))
     == "no other rancher changes a ranch's notes"
+}
+
+test "a tour's history is never rewritten" {
+  expect broken_rule("olga", db => db.history.remove(("1", "1")))
+    == "a tour's history is never rewritten"
 }

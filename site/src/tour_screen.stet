@@ -2,8 +2,10 @@
 import calls
 import icons { Icon }
 import widgets/dialog
+import widgets/relative_time { RelativeTime }
 import ../../share/units { dollars }
 import ../../src/account
+import ../../src/history { Entry }
 import ../../src/offers
 import ../../src/planning
 import ../../src/requests
@@ -22,6 +24,7 @@ view TourScreen(id: Text) at "/tours/{id}" in Shell {
   live own_offers = await Server.offers.on_tour(id)
   live is_operator = await Server.account.is_operator()
   live unlisted = await Server.requests.own(id)
+  live entries = await Server.history.of_tour(id)
   live tour = @page.summary
   live is_open = @tour.phase is :open
 
@@ -59,6 +62,18 @@ view TourScreen(id: Text) at "/tours/{id}" in Shell {
       </section>
     }
   }
+  if not @entries.is_empty() { <History entries={@entries}/> }
+}
+
+view History(entries: List<Entry>) {
+  <section class="history">
+    <h2>"What has happened"</h2>
+    <ul class="list">
+      for i, entry in entries key i {
+        <li><div>{entry.text}</div><RelativeTime class="muted" at={entry.at} is_past={true}/></li>
+      }
+    </ul>
+  </section>
 }
 
 view Schedule(tour: Summary) {

@@ -1,0 +1,31 @@
+// What has happened on a tour, so that a rancher can see why their price has moved.
+import server/backend { Now, Tx, User }
+import ../share/units { dollars }
+import ./access
+import ./state { Event, Happening, State }
+
+pub fn record(edit db: State, edit tx: Tx, tour_id: Str, what: Happening) {
+  db.history.insert((tour_id, tx.new_id()), Event { at: tx.now, what })
+}
+
+pub data Entry { at: Moment, text: Text }
+
+const most_shown = 30
+
+// Gives the newest first.
+export query of_tour(user: User, now: Now, db: State, id: Text) -> List<Entry> {
+  if access.find_tour(db, user, now, id) is not :whole(_) { return [] }
+  newest = db.history.all().under(id).reversed().limit(most_shown).values()
+  newest.map(event => Entry { at: event.at, text: described(db, event.what) })
+}
+
+fn described(db: State, what: Happening) -> Text {
+  match what {
+    :opened => "The operator opened the tour."
+    :replanned => "The operator changed the plan."
+    :rescheduled => "The operator changed the dates."
+    :canceled => "The operator canceled the tour."
+    :joined(ranch_id, price) => "{db.place_name(ranch_id)} confirmed at {dollars(price)}."
+    :left(ranch_id) => "{db.place_name(ranch_id)} left."
+  }
+}

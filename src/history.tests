@@ -1,0 +1,36 @@
+import test_tabs { css }
+import server/scenarios
+import ./booking { confirm, leaving }
+import ./main { play }
+import ./planning { Plan, district }
+import ./tour { march }
+
+test "a tour's history is shown to the ranches on its route, newest first"
+    with scenarios, test_tabs {
+  play(() => {
+    here = district()
+    plan = Plan { ..here.plan(), route: [here.alder, here.bore] }
+    id = here.open(plan)
+    for rancher in [here.ann, here.bo] { confirm(rancher, id) }
+    here.ann.send(leaving(here.ann, id))
+    here.replan(id, plan, plan)
+    var delayed = copy plan
+    delayed.details.flies_on = march(22)
+    here.replan(id, plan, delayed)
+    expect here.cy.send(Server.history.of_tour(id)).is_empty()
+
+    office = here.operator.open_tab("/tours/{id}")
+    office.click("Cancel tour")
+    office.click("Yes, cancel it")
+    tab = here.bo.open_tab("/tours/{id}")
+    expect tab.is_visible("This tour was canceled, so nobody owes anything for it.")
+    expect tab.texts(css(".history li > div")) == [
+      "The operator canceled the tour.",
+      "The operator changed the dates.",
+      "Alder Downs left.",
+      "Bore Creek confirmed at $840.00.",
+      "Alder Downs confirmed at $960.00.",
+      "The operator opened the tour.",
+    ]
+  })
+}
