@@ -21,8 +21,7 @@ export mutation join(
     fail explained(db, changed, refusal)
   }
 
-  db.tours.put(id, changed)
-  history.record(edit db, edit tx, id, :joined(ranch_id, quote.value.price))
+  history.save_tour(edit db, edit tx, id, changed, :joined(ranch_id, quote.value.price))
 }
 
 export mutation leave(
@@ -38,8 +37,7 @@ export mutation leave(
     fail explained(db, changed, refusal)
   }
 
-  db.tours.put(id, changed)
-  history.record(edit db, edit tx, id, :left(ranch_id))
+  history.save_tour(edit db, edit tx, id, changed, :left(ranch_id))
 }
 
 fn explained(db: State, refused: Tour, refusal: Refusal) -> CallError {

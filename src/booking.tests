@@ -113,6 +113,8 @@ test "nobody joins or leaves once bookings close, unless the tour is moved" with
     expect confirm(here.bo, id) fails e and e.message == closed
     expect here.ann.send(leaving(here.ann, id)) fails e and e.message == closed
 
+    expect here.replan(id, plan, Plan { ..plan, route: [here.alder] }) fails e
+      and e.message.contains("has to be today or later")
     var delayed = copy plan
     delayed.details.flies_on = march(25)
     expect here.replan(id, plan, delayed) fails e and e.message.contains("has to be today or later")

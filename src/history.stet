@@ -3,8 +3,13 @@ import server/backend { Now, Tx, User }
 import ../share/units { dollars }
 import ./access
 import ./state { Event, Happening, State }
+import ./tour { Tour }
+import ./tour_mail
 
-pub fn record(edit db: State, edit tx: Tx, tour_id: Str, what: Happening) {
+// Saves a new or changed tour, adds to its history, and tells the ranchers who need to know.
+pub fn save_tour(edit db: State, edit tx: Tx, tour_id: Str, changed: Tour, what: Happening) {
+  tour_mail.announce(edit tx, tour_id, db.tours.get(tour_id), changed)
+  db.tours.put(tour_id, changed)
   db.history.insert((tour_id, tx.new_id()), Event { at: tx.now, what })
 }
 

@@ -29,8 +29,9 @@ export mutation open(_: Staff, edit db: State, edit tx: Tx, plan: Plan) -> Text 
   check_dates(plan.details, tour.today(tx.now))
   route = checked_route(db, plan.route)
   id = tx.new_id()
-  db.tours.insert(id, Tour { details: plan.details, route, chart: chart_for(db, route, none) })
-  history.record(edit db, edit tx, id, :opened)
+  if db.tours.has(id) { panic("a new id is never in use") }
+  opened = Tour { details: plan.details, route, chart: chart_for(db, route, none) }
+  history.save_tour(edit db, edit tx, id, opened, :opened)
   id
 }
 
@@ -45,9 +46,9 @@ export mutation update(
   was = changeable_tour(db, id, today)
   plan = change.over(plan_of(was))
 
-  // New dates may not suit a ranch, so they have to leave it time to withdraw.
-  is_moved = dates_of(plan.details) != dates_of(was.details)
-  if is_moved { check_dates(plan.details, today) }
+  // New dates or a new route have to leave the ranchers time to join or withdraw.
+  is_moved = plan.details.dates() != was.details.dates()
+  if is_moved or plan.route != was.route { check_dates(plan.details, today) }
 
   now = replanned(db, was, plan)
   if not tour_rules.keeps_bookings(was, now) {
@@ -58,8 +59,8 @@ export mutation update(
 
   // Saving the form as it was mustn't outdate anyone's quote.
   if now == was { return plan }
-  db.tours.put(id, Tour { ..now, revision: was.revision + 1 })
-  history.record(edit db, edit tx, id, if is_moved { :rescheduled } else { :replanned })
+  changed = Tour { ..now, revision: was.revision + 1 }
+  history.save_tour(edit db, edit tx, id, changed, if is_moved { :rescheduled } else { :replanned })
 
   // A ranch that's listed has had its answer.
   for ranch_id in now.route { db.requests.remove((id, ranch_id)) }
@@ -69,8 +70,8 @@ export mutation update(
 export mutation cancel(_: Staff, edit db: State, edit tx: Tx, id: Text, revision: Seen<Int>) {
   was = changeable_tour(db, id, tour.today(tx.now))
   revision.check_unchanged(was.revision)
-  db.tours.put(id, Tour { ..was, is_canceled: true, revision: was.revision + 1 })
-  history.record(edit db, edit tx, id, :canceled)
+  canceled = Tour { ..was, is_canceled: true, revision: was.revision + 1 }
+  history.save_tour(edit db, edit tx, id, canceled, :canceled)
 }
 
 fn changeable_tour(db: State, id: Str, today: Date) -> Tour {
@@ -82,8 +83,6 @@ fn changeable_tour(db: State, id: Str, today: Date) -> Tour {
 
   found
 }
-
-fn dates_of(details: Details) -> (Date, Date) { (details.flies_on, details.closes_on) }
 
 fn check_dates(details: Details, today: Date) {
   if details.flies_on < today { fail calls.invalid("That flying day has already passed.") }

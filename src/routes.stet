@@ -15,6 +15,7 @@ import ./ranches
 import ./requests
 import ./reset
 import ./state { database }
+import ./tour_mail
 import ./tours
 import ./working
 
@@ -44,6 +45,7 @@ pub fn add(edit router: backend.Router) {
   backend.add_sign_out(edit router, database)
   router.background(() => account_mail.send_codes(database))
   router.background(() => account_mail.send_links(database))
+  router.background(() => tour_mail.send_queued())
 }
 
 // Says who sent each request.

@@ -13,6 +13,8 @@ pub type Note = Text where it.char_count() <= 1_000, "Keep this to 1,000 charact
 // `closes_on` is the last day on which a ranch may join or leave.
 pub data Details { title: Title, flies_on: Date, closes_on: Date, rate: Rate, note: Note }
 
+pub fn Details.dates(self) -> (Date, Date) { (@flies_on, @closes_on) }
+
 // The ranches' ids, in flying order.
 pub type Route = List<Text> where 1 <= it.size <= max_stops and Set.of(it).size == it.size
 

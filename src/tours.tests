@@ -27,6 +27,9 @@ test "a listed rancher sees a quote, another only the route, and a stranger noth
     expect joined("mal").send(Server.tours.list()).is_empty()
     expect anonymous().send(Server.tours.list()) fails e and e.kind is :signed_out
 
+    // An open tab asks for changes every 25 seconds, which is too often to simulate for so long.
+    ann.close()
+    cy.close()
     wait(24h * 15)
     expect here.cy.send(Server.tours.list()).is_empty()
     expect here.ann.open_tab("/").is_visible("Alder Downs didn't join.")

@@ -1,0 +1,97 @@
+// Mail to a rancher when a tour needs their attention, since nobody watches the page all day.
+import error
+import json { Json }
+import smtp
+import server/backend { Tx }
+import server/jobs
+import server/mail
+import ../share/units { dollars }
+import ./chart { Stop }
+import ./mail_settings { Mailer }
+import ./state { database }
+import ./tour { Tour }
+
+type Reason = listed | price_rose | rescheduled | canceled
+
+Reason is Json
+
+// The address and the figures are looked up when it's sent, so they're never out of date.
+data Alert { tour_id: Text, ranch_id: Text, reason: Reason }
+
+Alert is Json { is_saved = true }
+
+data Alerts {}
+
+Alerts is jobs.Queue {
+  name = "tour_alerts"
+  Value = Alert
+}
+
+// Queues the mail that a change to a tour calls for. `was` is none for a new tour.
+pub fn announce(edit tx: Tx, tour_id: Str, was: Tour?, now: Tour) {
+  for stop in now.stops() {
+    reason = reason_to_write(was, now, stop) else continue
+    ranch_id = now.route[stop]
+    Alerts {}.add(edit tx, ranch_id, Alert { tour_id, ranch_id, reason })
+  }
+}
+
+fn reason_to_write(earlier: Tour?, now: Tour, stop: Stop) -> Reason? {
+  was = earlier else return :listed
+  old_stop = was.stop_of(now.route[stop]) else return :listed
+  if not now.has_confirmed(stop) { return none }
+  if now.is_canceled { return :canceled }
+  if now.details.dates() != was.details.dates() { return :rescheduled }
+  if was.has_confirmed(old_stop) and now.shares()[stop] > was.shares()[old_stop] {
+    :price_rose
+  } else {
+    none
+  }
+}
+
+// Runs until the server stops. account_mail.send_links logs what's wrong with the settings.
+pub fn send_queued() {
+  mailer = mail_settings.mailer() catch _ { return }
+  site_url = mail_settings.site_url() catch _ { return }
+  Alerts {}.run_calls(database, :one_peer, job => send(mailer, site_url, job.value))
+}
+
+// Sends nothing if the ranch has no rancher who can sign in, or has been taken off the route.
+fn send(mailer: Mailer, site_url: Href, alert: Alert) {
+  about = database.state().tours.get(alert.tour_id) else return
+  stop = about.stop_of(alert.ranch_id) else return
+  ranch = database.state().ranches.get(alert.ranch_id) else return
+  rancher = database.members().get(ranch.rancher_id else return) else return
+  if rancher.disabled { return }
+
+  address = smtp.Address.parse_international(rancher.name)
+    else fail jobs.give_up(error.other("bad address"))
+  link: Href = "{site_url}/tours/{alert.tour_id}"
+  message = smtp.Mail {
+    sender: smtp.Mailbox { name: "", address: mailer.sender },
+    to: [smtp.Mailbox { name: "", address }],
+    subject: subject(alert.reason),
+    text: "{news(alert.reason, about, stop, ranch.name)}\n\n{link}\n",
+  }
+
+  with mail.Transport = mailer.relay { jobs.require_sent(mail.try_send("", message)) }
+}
+
+table subject(reason: Reason) -> Str {
+  :listed      => "Your ranch has a helicopter quote"
+  :price_rose  => "Your share of a helicopter tour has gone up"
+  :rescheduled => "Your helicopter tour has new dates"
+  :canceled    => "Your helicopter tour has been canceled"
+}
+
+fn news(reason: Reason, about: Tour, stop: Stop, ranch: Str) -> Text {
+  title = about.details.title
+  dates =
+    "It flies on {about.details.flies_on}. You can join or leave through {about.details.closes_on}."
+  match reason {
+    :listed => "{ranch} is on the route of {title}.\n{dates}"
+    :price_rose => "A neighbor has left {title}, so {ranch} now pays {dollars(about.quote(stop).price)}.\n{dates}"
+    :rescheduled => "{title} has new dates.\n{dates}"
+    :canceled => "{title} has been canceled. {ranch} owes nothing for it."
+  }
+}
