@@ -122,7 +122,8 @@ fn set_up_users(name: Str) -> Customer {
     staff: [copy admin, copy clerk],  // They may see every user's data.
     staff_only: [
       "/_calls/people/*", "/_calls/distances/*", "/_calls/pilot_notes/run_sheet",
-      "/_calls/planning/*", "/_calls/preview/*", "/_calls/ranches/add", "/_calls/ranches/update",
+      "/_calls/planning/*", "/_calls/preview/*", "/_calls/ranches/add",
+      "/_calls/ranches/rancher_ids", "/_calls/ranches/remove", "/_calls/ranches/update",
       "/_calls/requests/decline",
     ],
     refused: [(signed_out, "/_calls/account/my_name"), (clerk, only_for_admins)],

@@ -1,5 +1,5 @@
 // The ranches that the helicopter serves, and who runs each.
-import calls { Edit }
+import calls { Edit, Seen }
 import fields
 import unicode
 import server/backend { Staff, Tx, User }
@@ -26,6 +26,11 @@ fn listed(db: State, id: Str) -> ListedRanch {
     rancher: account.name_of(db, ranch.rancher_id else ""),
     from_base: db.km_between(state.base_id, id),
   }
+}
+
+// The ids of everyone who has a ranch.
+export query rancher_ids(_: Staff, db: State) -> List<Text> {
+  db.ranches.all().values().filter_map(ranch => ranch.rancher_id)
 }
 
 pub data RanchPage { details: RanchDetails, from_base: Int? }
@@ -55,6 +60,28 @@ export mutation update(
   details = change.over(details_of(access.ranch(db, User.of_staff(staff), id)))
   save(edit db, id, details)
   details
+}
+
+// This is for a ranch that was entered by mistake. One that a tour lists is part of its record.
+export mutation remove(_: Staff, edit db: State, id: Text, seen: Seen<RanchDetails>) {
+  saved = db.ranches.get(id) else return
+  seen.check_unchanged(details_of(saved))
+  if db.tours.all().values().first_where(it => it.route.has(id)) is some(listing) {
+    fail calls.invalid(
+      "{saved.name} is on the route of {listing.details.title}, so it can't be removed."
+    )
+  }
+
+  for key in db.distances.all().keys() {
+    if key.0 == id or key.1 == id { db.distances.remove(key) }
+  }
+
+  for key in db.requests.all().keys() {
+    if key.1 == id { db.requests.remove(key) }
+  }
+
+  db.pilot_notes.remove(id)
+  db.ranches.remove(id)
 }
 
 fn save(edit db: State, id: Str, details: RanchDetails) {

@@ -3,6 +3,9 @@ import server/scenarios { TestClient }
 import ./account { joined, signed_in }
 import ./main { play }
 import ./people { invited }
+import ./planning { Plan, district }
+import ./requests
+import ./tours
 
 pub fn add_ranch(operator: TestClient, name: RanchName, rancher_id: Text? = none) -> Text {
   operator.send(Server.ranches.add(RanchDetails { name, rancher_id }))
@@ -47,5 +50,53 @@ test "a ranch that's handed over is hidden from its old rancher" with scenarios,
     tab.click("Save ranch")
     expect bo.send(Server.ranches.page(id)).details.name == "Alder Downs"
     expect ann.send(Server.ranches.page(id)) fails e and e.kind is :not_found
+  })
+}
+
+test "the list shows each ranch's rancher and distance, and who has no ranch"
+    with scenarios, test_tabs {
+  play(() => {
+    here = district()
+    _ = (joined("di"), add_ranch(here.operator, "bluebush"))
+    tab = here.operator.open_tab("/ranches")
+    expect tab.texts(css("tbody td")) == [
+      "Alder Downs", "ann", "120 km",
+      "bluebush", "Nobody yet", "Not entered",
+      "Bore Creek", "bo", "150 km",
+      "Coolibah", "cy", "90 km",
+    ]
+    expect tab.has_text(css(".newcomers"), "Waiting for a ranch: di (di@example.com).")
+  })
+}
+
+test "a ranch can be removed, with its request, unless a tour lists it" with scenarios, test_tabs {
+  play(() => {
+    here = district()
+    id = here.open(Plan { ..here.plan(), route: [here.alder] })
+    here.bo.send(Server.requests.ask(id, here.bore))
+    tab = here.operator.open_tab("/ranches/{here.alder}")
+    tab.click("Remove ranch")
+    tab.click("Remove it")
+    expect tab.has_text(
+      css("body"),
+      "Alder Downs is on the route of Autumn muster, so it can't be removed.",
+    )
+
+    tab.visit("/ranches/{here.bore}")
+    tab.click("Remove ranch")
+    tab.click("Remove it")
+    expect tab.texts(css("tbody td:first-child")) == ["Alder Downs", "Coolibah"]
+    expect here.operator.send(Server.tours.list())[0].waiting.is_empty()
+  })
+}
+
+test "withdrawing an invitation frees the invitee's ranch" with scenarios {
+  play(() => {
+    operator = signed_in("admin")
+    operator.send(Server.people.invite("Di", "di@example.com", :rancher))
+    di_id = copy operator.send(Server.people.list())[1].id
+    id = add_ranch(operator, "Dingo Gap", di_id)
+    operator.send(Server.people.withdraw(di_id))
+    expect operator.send(Server.ranches.page(id)).details.rancher_id is none
   })
 }

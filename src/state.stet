@@ -74,7 +74,6 @@ pub fn State.km_between(self, a: Str, b: Str) -> Km? {
   if a == b { 0 } else { @distances.get(leg_key(a, b)) }
 }
 
-// Only a ranch that was never on a tour can be removed.
 pub fn State.place_name(self, id: Str) -> Text {
   if id == base_id { "Base" } else { @ranches.get(id)?.name else "A removed ranch" }
 }

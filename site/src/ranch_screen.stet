@@ -1,5 +1,8 @@
 // One ranch. An operator names it, gives it a rancher and enters its distances here.
+import calls
 import editing { Draft }
+import router
+import widgets/dialog
 import widgets/toasts
 import ../../src/account
 import ../../src/people
@@ -20,6 +23,7 @@ view RanchScreen(id: Text) at "/ranches/{id}" in Shell {
       <h1>{@ranch.details.name}</h1>
       if @ranch.from_base is some(km) { <p>"{km.with_commas()} km from the base"</p> }
     </hgroup>
+    if @is_operator { <RemoveButton id={id} details={@ranch.details}/> }
   </header>
   <div class="columns top">
     <div class="stack">
@@ -45,6 +49,25 @@ view RanchScreen(id: Text) at "/ranches/{id}" in Shell {
       </div>
     }
   </div>
+}
+
+view RemoveButton(id: Text, details: RanchDetails) {
+  live decision = calls.deciding_on(details)
+
+  fn remove() {
+    detail = "Its distances and its notes for the pilot go too."
+    if await dialog.confirm(
+      "Remove {details.name}?",
+      detail,
+      accept: "Remove it",
+      is_destructive: true,
+    ) {
+      await Server.ranches.remove(id, @decision.seen)
+      router.push("/ranches")
+    }
+  }
+
+  <button class="ghost" on.click={await remove()}>"Remove ranch"</button>
 }
 
 view RanchEditor(id: Text, details: RanchDetails) {

@@ -1,9 +1,11 @@
 // Every ranch, for an operator, and their own, for a rancher.
 import editing { Draft }
 import icons { Icon }
+import locale
 import router
 import extra/data_table
 import widgets/dialog
+import ../../src/people
 import ../../src/ranches { RanchDetails }
 import ./layout { Shell }
 import ./ranch_screen { RanchFields }
@@ -18,19 +20,27 @@ view RanchesScreen() at "/ranches" in Shell {
     data_table.column("from_base", "From base"),
   ]
   live table = data_table.table(@listed, ranch => ranch.id, @columns)
+  live heading = if @is_operator { "Ranches" } else { "My ranch" }
+  live when_empty = if @is_operator {
+    "There are no ranches yet."
+  } else {
+    "The operator hasn't linked you to a ranch yet."
+  }
+
   var is_adding = false
 
-  <title>"Ranches"</title>
+  <title>{@heading}</title>
   <header>
-    <h1>"Ranches"</h1>
+    <h1>{@heading}</h1>
     if @is_operator {
       <button class="primary" on.click={@is_adding = true}>
         <Icon name={icons.plus}/>"Add a ranch"
       </button>
     }
   </header>
+  if @is_operator { <Newcomers/> }
   if @listed.size > 10 { <data_table.Search table={@table}/> }
-  <data_table.Table table={@table} label="Ranches" empty="There are no ranches yet.">
+  <data_table.Table table={@table} label="Ranches" empty={@when_empty}>
     view cell(ranch, field) {
       match field {
         "name" => <a class="row-link" href="/ranches/{ranch.id}">{ranch.name}</a>
@@ -46,6 +56,22 @@ view RanchesScreen() at "/ranches" in Shell {
   </data_table.Table>
   if @listed.size > 10 { <data_table.Footer table={@table}/> }
   if @is_adding { <NewRanchDialog on.close={@is_adding = false}/> }
+}
+
+// People who have an account but no ranch can't see any tours, and are probably waiting to.
+view Newcomers() {
+  live everyone = Server.people.list()
+  live rancher_ids = Server.ranches.rancher_ids()
+
+  (some(accounts), some(linked)) = (@everyone, @rancher_ids) else return
+  waiting =
+    accounts.filter(it => it.role is :rancher and not it.is_disabled and not linked.has(it.id))
+
+  if not waiting.is_empty() {
+    <p class="alert warning newcomers">
+      "Waiting for a ranch: {locale.list(waiting.map(it => "{it.name} ({it.email})"))}. Choose each as a ranch's rancher, so that they can see the tours."
+    </p>
+  }
 }
 
 view NewRanchDialog(on.close) {
