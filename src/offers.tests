@@ -4,6 +4,7 @@ import server/scenarios { becomes_true, wait }
 import ./booking { confirm, leaving, open_zigzag, shares_of }
 import ./main { play }
 import ./planning { district }
+import ./tour { march }
 
 fn price_shown(tab: BrowserTab) -> List<Text> { tab.texts(css(".price > *")) }
 
@@ -111,5 +112,21 @@ test "a ranch that can't join is shown whose price it would raise" with scenario
     expect tab.is_visible("Bore Creek can't join just now") and tab.count(css(".offer button")) == 0
     expect tab.texts(css(".effects li"))
       == ["Alder Downs $800.00 → $1,293.34", "Coolibah $880.00 → $1,373.33"]
+  })
+}
+
+test "once bookings close, the screen has prices but no buttons" with scenarios, test_tabs {
+  play(() => {
+    here = district()
+    var plan = here.plan()
+    plan.details.closes_on = march(1)
+    id = here.open(plan)
+    confirm(here.ann, id)
+    wait(6h)
+    (ann, bo) = (here.ann.open_tab("/tours/{id}"), here.bo.open_tab("/tours/{id}"))
+    expect price_shown(ann) == ["$960.00", "The same as going alone"]
+      and ann.is_visible("Bookings closed")
+    expect bo.is_visible("Bore Creek didn't join")
+    expect ann.count(css(".offer button")) == 0 and bo.count(css(".offer button")) == 0
   })
 }

@@ -1,9 +1,11 @@
+import calls { Seen }
 import test_tabs { css }
-import server/scenarios { anonymous, wait }
+import server/scenarios { TestClient, anonymous, wait }
 import ./account { joined, signed_in }
 import ./booking { confirm }
 import ./main { play }
-import ./planning { Plan, district }
+import ./planning { District, Plan, district }
+import ./tour { Details, march }
 
 test "each person's first screen says what to do while there are no tours"
     with scenarios, test_tabs {
@@ -46,5 +48,49 @@ test "the map's solid line goes through the confirmed ranches alone" with scenar
     expect tab.texts(css("figure .place.confirmed")) == ["1", "3"]
     expect tab.texts(css("figure .length")) == ["120 km", "150 km", "90 km"]
     expect tab.count(css("line.flown")) == 3 and tab.count(css("line.listed")) == 4
+  })
+}
+
+// Opens a tour for that day of March, on which these ranchers confirm.
+fn booked_tour(here: District, day: Int, ranchers: [TestClient]) -> Text {
+  var plan = here.plan()
+  plan.details = Details {
+    ..plan.details,
+    title: "Run {day}",
+    flies_on: march(day),
+    closes_on: march(day),
+  }
+
+  id = here.open(plan)
+  for rancher in ranchers { confirm(rancher, id) }
+  id
+}
+
+test "the totals leave out quotes and canceled tours, and past tours are listed apart"
+    with scenarios, test_tabs {
+  play(() => {
+    here = district()
+    _ = booked_tour(here, 25, [here.ann, here.bo, here.cy])
+    _ = booked_tour(here, 20, [here.cy])
+    _ = booked_tour(here, 1, [here.ann, here.bo])
+    here.operator.send(
+      Server.planning.cancel(booked_tour(here, 9, [here.ann, here.cy]), Seen.of(3))
+    )
+    wait(6h)
+
+    ann = here.ann.open_tab("/")
+    expect ann.texts(css(".stats dd")) == ["1", "$560.00", "$760.00"]
+    expect ann.texts(css(".tour-card h3")) == ["Run 20", "Run 25"]
+    expect ann.texts(css(".figures p")) == [
+      "Quote for Alder Downs $840.00 $120.00 less than going alone",
+      "Confirmed for Alder Downs $560.00 $400.00 less than going alone",
+    ]
+    expect ann.texts(css("tbody td"))
+      == ["Run 9", "Mar 9, 2027", "Canceled", "$0.00", "Run 1", "Mar 1, 2027", "Flown", "$600.00"]
+
+    office = here.operator.open_tab("/")
+    expect office.texts(css(".figures p"))
+      == ["1 of 3 confirmed $720.00 180 km", "3 of 3 confirmed $1,680.00 420 km"]
+    expect office.texts(css("tbody td:last-child")) == ["$0.00", "$1,440.00"]
   })
 }
