@@ -9,6 +9,7 @@
 .columns.top { align-items: start; margin-top: 1.25rem }
 .field-pair { display: grid; grid-template-columns: repeat(auto-fit, minmax(11rem, 1fr)); gap: 1rem }
 .newcomers { max-width: none }
+a.row-link { color: var(--primary-text); font-weight: 500 }
 .short-form { max-width: 32rem }
 
 .sign-in { width: 100%; max-width: 24rem; margin-inline: auto }

@@ -90,11 +90,11 @@ test "a rancher who leaves is told what it costs the others, and so are they"
     id = here.open(here.plan())
     for rancher in [here.ann, here.bo] { confirm(rancher, id) }
     tab = here.ann.open_tab("/tours/{id}")
-    tab.click("Take Alder Downs off the tour")
+    tab.click("Leave this tour")
     expect tab.is_visible("Bore Creek would pay $360.00 more.")
     tab.click("Stay")
     expect shares_of(here, id).size == 2
-    tab.click("Take Alder Downs off the tour")
+    tab.click("Leave this tour")
     tab.click("Yes, leave")
     expect tab.is_visible("Confirm at $600.00")
     expect here.bo.open_tab("/tours/{id}").is_visible(

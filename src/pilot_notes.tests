@@ -12,7 +12,6 @@ test "a rancher's notes reach the run sheet, which skips a ranch that stays out"
     for rancher in [here.cy, here.ann] { confirm(rancher, id) }
     tab = here.cy.open_tab("/")
     tab.click("My ranch")
-    tab.click("Coolibah")
     tab.type("Phone or radio channel", "UHF 12")
     tab.type("Head of cattle", "1400")
     tab.type("Landing, fuel and hazards", "Wires east of the yards.")

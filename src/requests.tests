@@ -14,7 +14,7 @@ test "a rancher asks to join, is put on the route, and gets a quote" with scenar
     for rancher in [here.ann, here.cy] { confirm(rancher, id) }
     bo = here.bo.open_tab("/tours/{id}")
     expect not bo.has_text(css("main"), "Who pays what")
-    bo.click("Ask for Bore Creek to join")
+    bo.click("Ask to join")
     expect bo.is_visible("Bore Creek has asked to join")
 
     office = here.operator.open_tab("/")
@@ -37,12 +37,12 @@ test "a request can be withdrawn, and one that's declined stays declined"
     here = district()
     id = here.open(Plan { ..here.plan(), route: [here.alder] })
     bo = here.bo.open_tab("/tours/{id}")
-    bo.click("Ask for Bore Creek to join")
+    bo.click("Ask to join")
     bo.click("Withdraw the request")
     expect here.operator.send(Server.requests.decline(id, here.bore)) fails e
       and e.message == "That ranch has been listed, or is no longer asking."
 
-    bo.click("Ask for Bore Creek to join")
+    bo.click("Ask to join")
     here.operator.open_tab("/tours/{id}").click("Decline Bore Creek")
     expect becomes_true(15s, () => bo.is_visible("There's no stop for Bore Creek"))
     here.bo.send(Server.requests.withdraw(id, here.bore))

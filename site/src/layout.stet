@@ -6,6 +6,7 @@ import widgets/dialog
 import widgets/toasts
 import ./sign_in { SignInAgain }
 import ../../src/account
+import ../../src/ranches
 
 // Goes around every screen.
 pub view Layout(children: view()) {
@@ -28,7 +29,14 @@ pub view PlainPage(children: view()) in Layout { <main class="flow narrow">child
 pub view Shell(children: view()) in Layout {
   live name = await Server.account.my_name()
   live is_operator = await Server.account.is_operator()
+  live known_ranches = await Server.ranches.list()
   live section = router.segments().first() else "tours"
+
+  // Most ranchers have one ranch, and don't need a list of it.
+  live ranches_link: Href = match @known_ranches {
+    [only] if not @is_operator => "/ranches/{only.id}"
+    else => "/ranches"
+  }
 
   // Shows what other people have done meanwhile.
   task live { await Server.follow_changes() }
@@ -40,7 +48,7 @@ pub view Shell(children: view()) in Layout {
         <a href="/" aria-current={if @section == "tours" { "page" }}>
           <Icon name={icons.route}/>"Tours"
         </a>
-        <a href="/ranches" aria-current={if @section == "ranches" { "page" }}>
+        <a href={@ranches_link} aria-current={if @section == "ranches" { "page" }}>
           <Icon name={icons.fence}/>
           if @is_operator { "Ranches" } else { "My ranch" }
         </a>

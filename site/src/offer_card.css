@@ -6,5 +6,6 @@ h3 { font: 600 0.875rem var(--font-sans) }
 
 .bars { display: grid; grid-template-columns: auto 1fr auto; gap: 0.375rem 0.75rem; align-items: center; font-size: 0.875rem }
 .bars > * { margin: 0 }
+.bars .number { text-align: end }
 .bar { display: block; height: 0.75rem; border-radius: 0.25rem; background: var(--input) }
 .bar.shared { background: var(--primary) }

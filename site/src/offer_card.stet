@@ -47,9 +47,7 @@ pub view OfferCard(tour: Summary, offer: Offer) {
         <p class="muted">
           "Nobody can join if that would raise your price. It can rise if a neighbor leaves."
         </p>
-        <button aria-label="Take {@stop.name} off the tour" on.click={await leave()}>
-          "Leave this tour"
-        </button>
+        <button on.click={await leave()}>"Leave this tour"</button>
       }
     } else if not @is_open {
       <h2>"{@stop.name} didn't join"</h2>

@@ -16,11 +16,7 @@ pub view AskCard(tour: Summary, applicant: Applicant) {
             "Five ranches are listed already, so you could only take the place of one that stays out."
           </p>
         }
-        <button
-          class="primary"
-          aria-label="Ask for {applicant.name} to join"
-          on.click={await Server.requests.ask(tour.id, applicant.ranch_id)}
-        >
+        <button class="primary" on.click={await Server.requests.ask(tour.id, applicant.ranch_id)}>
           "Ask to join"
         </button>
       }

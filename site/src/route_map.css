@@ -23,3 +23,9 @@ text { font-size: 14px; font-weight: 700; text-anchor: middle; dominant-baseline
 
 ol { display: flex; flex-wrap: wrap; gap: 0.375rem 1rem; margin: 0; padding: 0; list-style: none }
 li { margin: 0 }
+
+/* The whole drawing shrinks on a phone, so its lettering has to grow. */
+@media (max-width: 30rem) {
+  text { font-size: 21px }
+  .place circle { r: 16px }
+}

@@ -82,7 +82,9 @@ view Schedule(tour: Summary) {
     <span><Icon name={icons.calendar}/>{day_text(tour.details.flies_on)}</span>
     <span><Icon name={icons.fuel}/>"{dollars(tour.details.rate)} per km"</span>
     if tour.phase is :open {
-      <span><Icon name={icons.clock}/>"Join or leave by {day_text(tour.details.closes_on)}"</span>
+      <span>
+        <Icon name={icons.clock}/>"Join or leave by {day_text(tour.details.closes_on)}, Darwin time"
+      </span>
     }
   </p>
 }

@@ -22,3 +22,11 @@
 @media (min-width: 56rem) {
   .welcome { grid-template-columns: 1.2fr 1fr; padding: 0 2rem 0 0 }
 }
+
+/* On a phone the form has to be near the top. */
+@media (width < 56rem) {
+  .welcome { align-content: start }
+  .welcome :global(.sign-in) { width: calc(100% - 2rem) }
+  .pitch { padding-bottom: 5.5rem }
+  .pitch ul { display: none }
+}
