@@ -2,8 +2,11 @@
 import test_tabs { BrowserTab, css }
 import server/scenarios { becomes_true, wait }
 import ./booking { confirm, leaving, open_zigzag, shares_of }
+import ./distances { enter_distances }
 import ./main { play }
-import ./planning { district }
+import ./people { invited }
+import ./planning { Plan, district }
+import ./ranches { add_ranch }
 import ./tour { march }
 
 fn price_shown(tab: BrowserTab) -> List<Text> { tab.texts(css(".price > *")) }
@@ -128,5 +131,22 @@ test "once bookings close, the screen has prices but no buttons" with scenarios,
       and ann.is_visible("Bookings closed")
     expect bo.is_visible("Bore Creek didn't join")
     expect ann.count(css(".offer button")) == 0 and bo.count(css(".offer button")) == 0
+  })
+}
+
+test "a rancher is warned when a departure leaves them paying more than alone"
+    with scenarios, test_tabs {
+  play(() => {
+    here = district()
+    (di, di_id) = invited("di")
+    route = here.plan().route + [add_ranch(here.operator, "Dingo Gap", di_id)]
+    enter_distances(here.operator, route, [100, 100, 200, 200, 200, 200, 100, 200, 200, 100])
+    id = here.open(Plan { ..here.plan(), route })
+    for rancher in [here.ann, here.bo, here.cy, di] { confirm(rancher, id) }
+    here.cy.send(leaving(here.cy, id))
+    expect shares_of(here, id) == ["666.67", "866.67", "1266.66"]
+    tab = here.bo.open_tab("/tours/{id}")
+    expect price_shown(tab) == ["$866.67", "$66.67 more than going alone"]
+    expect tab.texts(css(".shares .danger")) == ["−$66.67"]
   })
 }

@@ -36,7 +36,8 @@ pub type Phase = open | closed | flown | canceled
 pub fn today(now: Moment) -> Date { time.date(now + 570m) }
 
 pub fn Tour.phase(self, day: Date) -> Phase {
-  claim if result is :open { not @is_canceled and day <= @details.closes_on }
+  claim if result is :open { day <= @details.closes_on }
+  claim result.is_over() == (@is_canceled or day > @details.flies_on)
 
   if @is_canceled { return :canceled }
   if day > @details.flies_on { return :flown }
@@ -79,6 +80,17 @@ pub data Booking { ranch_id: Text, agreed: Dollars, share: Dollars }
 
 // The confirmed ranches, in flying order.
 pub fn Tour.bookings(self) -> List<Booking> {
+  // The rules on saved tours compare these, so one that was left out would go unprotected.
+  claim every stop: Stop {
+    if stop < @route.size and @agreed[stop] is some(agreed) {
+      any booking in result {
+        booking.ranch_id == @route[stop]
+          and booking.agreed == agreed
+          and booking.share == @shares()[stop]
+      }
+    }
+  }
+
   prices = @shares()
   @stops().filter_map(stop => {
     some(Booking { ranch_id: @route[stop], agreed: try @agreed[stop], share: prices[stop] })
