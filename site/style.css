@@ -3,11 +3,27 @@
 /* Red earth. The build works out the page's other colors from this one. */
 @palette { color: #b4490f; gray: warm }
 
-:root { --font-size: 15px; --font-heading: "Iowan Old Style", Charter, "Bitstream Charter", Georgia, serif }
+:root {
+  --font-size: 15px;
+  --font-heading: "Iowan Old Style", Charter, "Bitstream Charter", Georgia, serif;
+}
 
-.account-link { display: flex; gap: 0.5rem; align-items: center; color: inherit; text-decoration: none }
+.account-link {
+  display: flex;
+  gap: 0.5rem;
+  align-items: center;
+  color: inherit;
+  text-decoration: none;
+}
+
 .columns.top { align-items: start; margin-top: 1.25rem }
-.field-pair { display: grid; grid-template-columns: repeat(auto-fit, minmax(11rem, 1fr)); gap: 1rem }
+
+.field-pair {
+  display: grid;
+  grid-template-columns: repeat(auto-fit, minmax(11rem, 1fr));
+  gap: 1rem;
+}
+
 .newcomers { max-width: none }
 a.row-link { color: var(--primary-text); font-weight: 500 }
 .short-form { max-width: 32rem }
@@ -38,4 +54,8 @@ fieldset[name=code] { display: contents }
   font-weight: 700;
 }
 
-.stop-number.confirmed { border-color: var(--primary); background: var(--primary); color: var(--primary-foreground) }
+.stop-number.confirmed {
+  border-color: var(--primary);
+  background: var(--primary);
+  color: var(--primary-foreground);
+}

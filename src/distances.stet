@@ -2,7 +2,8 @@
 import calls { Edit }
 import unicode
 import server/backend { Staff }
-import ../share/units { Km, max_stops }
+import ../share/units { Km }
+import ./routing
 import ./state { State, base_id }
 
 // Which distances a form has: those from one ranch, or all that a route needs.
@@ -52,21 +53,11 @@ fn pairs_from_ranch(db: State, id: Str) -> List<(Text, Text)> {
 
 // Any of the ranches may stay out, so a route needs the distance between every two of its places.
 fn pairs_on_route(db: State, ranch_ids: [Text]) -> List<(Text, Text)> {
-  check_route(db, ranch_ids)
-  places = [Text(base_id)] + ranch_ids
+  places = [Text(base_id)] + routing.checked(db, ranch_ids)
   var found = List<(Text, Text)>()
   for at, from in places {
     for to in places[at + 1..] { found.push((from, to)) }
   }
 
   found
-}
-
-pub fn check_route(db: State, ranch_ids: [Text]) {
-  if ranch_ids.is_empty() { fail calls.invalid("Put at least one ranch on the route.") }
-  if ranch_ids.size > max_stops { fail calls.invalid("A tour takes up to five ranches.") }
-  if Set.of(ranch_ids).size < ranch_ids.size { fail calls.invalid("A ranch is listed twice.") }
-  if not ranch_ids.all(id => db.ranches.has(id)) {
-    fail calls.invalid("One of those ranches has been removed.")
-  }
 }

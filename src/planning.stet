@@ -2,12 +2,11 @@
 import calls { Edit, Seen }
 import time { Date }
 import server/backend { Now, Staff, Tx }
-import ../share/units { Km, Rate }
-import ./chart { Chart, Grid, Place }
-import ./distances
+import ../share/units { Rate }
 import ./history
-import ./state { State, base_id }
-import ./tour { Details, Route, Tour }
+import ./routing
+import ./state { State }
+import ./tour { Details, Tour }
 import ./tour_rules
 
 // `route` has the ranches' ids, in flying order.
@@ -27,10 +26,10 @@ export query latest_rate(_: Staff, db: State) -> Rate? {
 // Returns the new tour's id.
 export mutation open(_: Staff, edit db: State, edit tx: Tx, plan: Plan) -> Text {
   check_dates(plan.details, tour.today(tx.now))
-  route = checked_route(db, plan.route)
+  route = routing.checked(db, plan.route)
   id = tx.new_id()
   if db.tours.has(id) { panic("a new id is never in use") }
-  opened = Tour { details: plan.details, route, chart: chart_for(db, route, none) }
+  opened = Tour { details: plan.details, route, chart: routing.chart_for(db, route, none) }
   history.save_tour(edit db, edit tx, id, opened, :opened)
   id
 }
@@ -97,18 +96,13 @@ fn check_dates(details: Details, today: Date) {
   }
 }
 
-pub fn checked_route(db: State, ranch_ids: [Text]) -> Route {
-  distances.check_route(db, ranch_ids)
-  Route.of(ranch_ids) else panic("check_route has just passed it")
-}
-
 // Each booking moves with its ranch to that ranch's new stop.
 fn replanned(db: State, was: Tour, plan: Plan) -> Tour {
-  route = checked_route(db, plan.route)
+  route = routing.checked(db, plan.route)
   var now = Tour {
     details: plan.details,
     route,
-    chart: chart_for(db, route, was),
+    chart: routing.chart_for(db, route, was),
     revision: was.revision,
   }
 
@@ -117,46 +111,4 @@ fn replanned(db: State, was: Tour, plan: Plan) -> Tour {
   }
 
   now
-}
-
-// Takes the distances from the operator's list, apart from any that an `earlier` version of the
-// tour has used for its confirmed prices.
-pub fn chart_for(db: State, route: Route, earlier: Tour?) -> Chart {
-  var km: Grid = [[0; chart.base + 1]; chart.base + 1]
-  for from in 0..=chart.base {
-    for to in 0..=chart.base {
-      km[from][to] = leg_km(db, place_id(route, from), place_id(route, to), earlier)
-    }
-  }
-
-  if chart.find_shortcut(km) is some(found) {
-    [from, via, to] = [found.from, found.via, found.to].map(
-      place => db.place_name(place_id(route, place))
-    ) else panic("there are three")
-    fail calls.invalid(
-      "{from} to {to} is {km[found.from][found.to]} km, but it's only {km[found.from][found.via] + km[found.via][found.to]} km by way of {via}. Check those distances."
-    )
-  }
-
-  Chart { km }
-}
-
-fn place_id(route: Route, place: Place) -> Text { route.get(place) else base_id }
-
-fn leg_km(db: State, from: Str, to: Str, earlier: Tour?) -> Km {
-  if earlier is some(was)
-      and priced_place(was, from) is some(a)
-      and priced_place(was, to) is some(b) {
-    return was.chart.km[a][b]
-  }
-
-  db.km_between(from, to)
-    else fail calls.invalid("Enter the distance from {db.place_name(from)} to {db.place_name(to)}.")
-}
-
-// Finds the base, or a ranch that has confirmed.
-fn priced_place(was: Tour, id: Str) -> Place? {
-  if id == base_id { return chart.base }
-  stop = try was.stop_of(id)
-  if was.has_confirmed(stop) { stop } else { none }
 }

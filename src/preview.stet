@@ -3,7 +3,7 @@ import fields
 import server/backend { Staff }
 import ../share/units { Dollars, Rate }
 import ./chart { Chart, Stop, group_of }
-import ./planning
+import ./routing
 import ./shares
 import ./state { State }
 import ./tour { every_stop }
@@ -34,8 +34,8 @@ export query of_route(
   rate: Rate,
 ) -> Preview {
   earlier = db.tours.get(tour_id else "")
-  route = planning.checked_route(db, ranch_ids) catch error { return :problem(error.message) }
-  distances = planning.chart_for(db, route, earlier) catch error { return :problem(error.message) }
+  route = routing.checked(db, ranch_ids) catch error { return :problem(error.message) }
+  distances = routing.chart_for(db, route, earlier) catch error { return :problem(error.message) }
   booked = (earlier?.bookings() else []).map(booking => booking.ranch_id)
   :priced(figures(db, route, distances, rate, booked))
 }

@@ -60,3 +60,17 @@ test "an operator changes a route, and enters a missing distance on the way"
     expect here.operator.send(Server.planning.current(id)).route == [here.alder, dingo]
   })
 }
+
+test "an operator moves a ranch down the route with the keys" with scenarios, test_tabs {
+  play(() => {
+    here = district()
+    id = here.open(here.plan())
+    tab = here.operator.open_tab("/tours/{id}/edit")
+    handle = css("fieldset li:first-of-type button:not(.ghost)")
+    tab.press_in(handle, "enter")
+    tab.press("down")
+    tab.press("enter")
+    expect tab.texts(css(".picked .name")) == ["Bore Creek", "Alder Downs", "Coolibah"]
+    expect tab.is_visible("480 km of flying, for $1,920.00")
+  })
+}

@@ -36,7 +36,7 @@ pub view OfferCard(tour: Summary, offer: Offer) {
     }
   }
 
-  <div class="card stack offer" class.confirmed={@stop.standing is :confirmed}>
+  <div class="card stack offer">
     if @stop.standing is :confirmed {
       <h2>
         if tour.phase is :flown { "Share for {@stop.name}" } else { "{@stop.name} is confirmed" }

@@ -4,7 +4,10 @@ svg {
   width: 100%;
   max-height: 22rem;
   border-radius: var(--radius);
-  background: radial-gradient(color-mix(in srgb, var(--primary) 22%, transparent) 1px, transparent 1.5px) 0 0 / 20px 20px, var(--ground);
+  background:
+    radial-gradient(color-mix(in srgb, var(--primary) 22%, transparent) 1px, transparent 1.5px)
+      0 0 / 20px 20px,
+    var(--ground);
 }
 
 line { stroke-linecap: round }
@@ -12,7 +15,15 @@ line { stroke-linecap: round }
 .flown { stroke: var(--primary); stroke-width: 3.5 }
 
 text { font-size: 14px; font-weight: 700; text-anchor: middle; dominant-baseline: central }
-.length { fill: var(--foreground); stroke: var(--ground); stroke-width: 8; stroke-linejoin: round; paint-order: stroke; font-weight: 500 }
+
+.length {
+  fill: var(--foreground);
+  stroke: var(--ground);
+  stroke-width: 8;
+  stroke-linejoin: round;
+  paint-order: stroke;
+  font-weight: 500;
+}
 
 .place circle { fill: var(--card); stroke: var(--muted-foreground); stroke-width: 1.5 }
 .place text { fill: var(--muted-foreground) }

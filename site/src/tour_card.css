@@ -28,7 +28,16 @@ h3 a::after { content: ""; position: absolute; inset: 0 }
 .leaf b { font: 700 1.75rem / 1.15 var(--font-heading) }
 
 .about { display: grid; gap: 0.5rem }
-.stops { display: flex; flex-wrap: wrap; gap: 0.375rem 1rem; margin: 0; padding: 0; list-style: none }
+
+.stops {
+  display: flex;
+  flex-wrap: wrap;
+  gap: 0.375rem 1rem;
+  margin: 0;
+  padding: 0;
+  list-style: none;
+}
+
 .stops li { display: flex; gap: 0.375rem; align-items: center; margin: 0 }
 
 .figures { display: grid; gap: 0.75rem; text-align: end }

@@ -13,7 +13,13 @@
     linear-gradient(#6b240c, #a8430f 70%, #e08a2e);
 }
 
-.pitch h1 { margin: 1rem 0 0; color: inherit; font-size: clamp(2rem, 4.2vw, 3.5rem); line-height: 1.1 }
+.pitch h1 {
+  margin: 1rem 0 0;
+  color: inherit;
+  font-size: clamp(2rem, 4.2vw, 3.5rem);
+  line-height: 1.1;
+}
+
 .pitch > p { max-width: 32rem; font-size: 1.125rem }
 .pitch ul { display: grid; gap: 0.75rem; margin: 0 0 4rem; padding: 0; list-style: none }
 .pitch li, .wordmark { display: flex; gap: 0.75rem; align-items: center }

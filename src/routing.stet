@@ -1,0 +1,59 @@
+// Checks a route that an operator has typed, and gathers the distances that it needs.
+import calls
+import ../share/units { Km, max_stops }
+import ./chart { Chart, Grid, Place, Shortcut }
+import ./state { State, base_id }
+import ./tour { Route, Tour }
+
+pub fn checked(db: State, ranch_ids: [Text]) -> Route {
+  if ranch_ids.is_empty() { fail calls.invalid("Put at least one ranch on the route.") }
+  if ranch_ids.size > max_stops { fail calls.invalid("A tour takes up to five ranches.") }
+  if not ranch_ids.all(id => db.ranches.has(id)) {
+    fail calls.invalid("One of those ranches has been removed.")
+  }
+
+  Route.of(ranch_ids) else fail calls.invalid("A ranch is listed twice.")
+}
+
+// Takes the distances from the operator's list, apart from any that an `earlier` version of the
+// tour has used for its confirmed prices.
+pub fn chart_for(db: State, route: Route, earlier: Tour?) -> Chart {
+  var km: Grid = [[0; chart.base + 1]; chart.base + 1]
+  for from in 0..=chart.base {
+    for to in 0..=chart.base {
+      km[from][to] = leg_km(db, place_id(route, from), place_id(route, to), earlier)
+    }
+  }
+
+  if chart.find_shortcut(km) is some(found) { fail calls.invalid(described(db, route, km, found)) }
+  Chart { km }
+}
+
+fn described(db: State, route: Route, km: Grid, shortcut: Shortcut) -> Text {
+  Shortcut { from, via, to } = shortcut
+  leg = "{name_of(db, route, from)} to {name_of(db, route, to)}"
+  detour = "{km[from][via] + km[via][to]} km by way of {name_of(db, route, via)}"
+  "{leg} is {km[from][to]} km, but it's only {detour}. Check those distances."
+}
+
+fn name_of(db: State, route: Route, place: Place) -> Text { db.place_name(place_id(route, place)) }
+
+fn place_id(route: Route, place: Place) -> Text { route.get(place) else base_id }
+
+fn leg_km(db: State, from: Str, to: Str, earlier: Tour?) -> Km {
+  if earlier is some(was)
+      and priced_place(was, from) is some(a)
+      and priced_place(was, to) is some(b) {
+    return was.chart.km[a][b]
+  }
+
+  db.km_between(from, to)
+    else fail calls.invalid("Enter the distance from {db.place_name(from)} to {db.place_name(to)}.")
+}
+
+// Finds the base, or a ranch that has confirmed.
+fn priced_place(was: Tour, id: Str) -> Place? {
+  if id == base_id { return chart.base }
+  stop = try was.stop_of(id)
+  if was.has_confirmed(stop) { stop } else { none }
+}
