@@ -7,9 +7,9 @@
    may leave too, though a departure in the last minute of bookings gives them no time to.
 2. **Are the five ranches chosen by the operator?** We take it so. The operator lists up to five, in
    flying order, and each decides whether to join. Any other ranch can ask to be listed.
-3. **May a ranch join at more than it would pay alone?** It may, after a warning, if no neighbor's
-   price rises.
-4. **Whose midnight ends a day?** Darwin's (UTC+9:30, all year).
+3. **Whose midnight ends a day?** Darwin's (UTC+9:30, all year).
+4. **What if a tour isn't flown on its day?** It counts as flown once that day is over, so the
+   operator has to move or cancel it by then.
 
 ## Rules that must always hold
 Prices
@@ -32,9 +32,32 @@ Tours
 Who may do what
 - Only an **operator** adds ranches, says who runs each, enters distances, and opens, changes or
   cancels tours. An operator sees everything.
-- Only a ranch's own **rancher** puts it on a tour or takes it off. An operator can't do it for them.
-- A rancher sees the date, rate and route of every tour that's taking bookings. They see who has
+- Only a ranch's own **rancher** puts it on a tour or takes it off. An operator can't do it for them,
+  short of becoming that ranch's rancher.
+- A rancher sees the dates, rate, route and distances of every tour that's taking bookings. They see who has
   confirmed, and at what price, only on tours that list one of their ranches.
-- A ranch's notes for the pilot are seen only by its rancher and the operators.
+- A ranch's notes for the pilot, and its request to join a tour, are seen only by its rancher and
+  the operators.
 - Someone who has **signed up but has no ranch** sees no ranch and no tour. Nor does a **visitor**.
 - An **admin** is an operator who also gives out roles.
+
+## Other rules
+- Distances are whole km, up to 2,000, and the same both ways. A rate is in dollars per km.
+- Shares are rounded down. The odd cents go to those that lost most, or in a tie to the earlier stop.
+- A tour needs the distance between every two of its places, and is refused if one of those is longer
+  than a detour by way of a third.
+- A tour keeps its own copy of the distances. Saving it again takes in corrections, except to those
+  among the base and the confirmed ranches.
+- Once a ranch has confirmed, the rate is fixed, and the confirmed ranches stay listed, in the same
+  order. The operator can still add, move or drop the others.
+- To change a tour's dates or route, its last day for bookings has to be today or later. So moving a
+  tour whose bookings have closed opens them again.
+- Nobody owes anything for a canceled tour.
+- A request to join commits a rancher to nothing. Once declined, it can't be made again for that
+  tour, though the operator can still list the ranch.
+- A rancher is mailed when their ranch is listed. Once they've confirmed, they're mailed if their
+  price rises, the dates change or the tour is canceled.
+- A ranch has at most one rancher, who may have several. Its bookings and notes stay with it if it
+  changes hands.
+- No two ranches have the same name, and one that any tour lists can't be removed.
+- A tour's screen shows its latest 30 events.
