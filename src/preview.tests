@@ -1,6 +1,7 @@
 import calls { Edit }
 import test_tabs { BrowserTab, css }
 import server/scenarios
+import ./booking { confirm }
 import ./main { play }
 import ./planning { Plan, district }
 import ./ranches { add_ranch }
@@ -72,5 +73,16 @@ test "an operator moves a ranch down the route with the keys" with scenarios, te
     tab.press("enter")
     expect tab.texts(css(".picked .name")) == ["Bore Creek", "Alder Downs", "Coolibah"]
     expect tab.is_visible("480 km of flying, for $1,920.00")
+  })
+}
+
+test "the suggested order keeps the confirmed ranches in theirs" with scenarios {
+  play(() => {
+    here = district()
+    route: List<Text> = [here.bore, here.coolibah, here.alder]
+    id = here.open(Plan { ..here.plan(), route })
+    for rancher in [here.bo, here.cy] { confirm(rancher, id) }
+    expect here.operator.send(Server.preview.of_route(id, route, 4)) is :priced(found)
+      and found.shorter == ShorterRoute { route: here.plan().route, km_saved: 120 }
   })
 }
