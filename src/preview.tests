@@ -2,6 +2,7 @@ import calls { Edit }
 import test_tabs { BrowserTab, css }
 import server/scenarios
 import ./booking { confirm }
+import ./distances { enter_distances }
 import ./main { play }
 import ./planning { Plan, district }
 import ./ranches { add_ranch }
@@ -84,5 +85,19 @@ test "the suggested order keeps the confirmed ranches in theirs" with scenarios 
     for rancher in [here.bo, here.cy] { confirm(rancher, id) }
     expect here.operator.send(Server.preview.of_route(id, route, 4)) is :priced(found)
       and found.shorter == ShorterRoute { route: here.plan().route, km_saved: 120 }
+  })
+}
+
+test "a sixth ranch has to take another's place" with scenarios, test_tabs {
+  play(() => {
+    here = district()
+    route = here.plan().route
+      + [add_ranch(here.operator, "Dingo Gap"), add_ranch(here.operator, "Emu Bore")]
+    enter_distances(here.operator, route, [100; 15])
+    id = here.open(Plan { ..here.plan(), route })
+    tab = here.operator.open_tab("/tours/{id}/edit?add={add_ranch(here.operator, "Finke")}")
+    expect tab.texts(css(".alert")) == ["A tour takes up to five ranches."]
+    tab.click("Remove Finke")
+    expect tab.is_visible("600 km of flying, for $2,400.00") and not tab.is_visible("Add a ranch")
   })
 }

@@ -41,6 +41,7 @@ pub view RouteMap(tour: Summary, km: List<List<Int>>) {
       </ol>
       <small class="muted">
         "H is the base. This is sketched from the distances, so north isn't up."
+        if tour.prices is none { " Only the ranches on the route can see who has confirmed." }
       </small>
     </figcaption>
   </figure>

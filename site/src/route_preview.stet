@@ -1,6 +1,6 @@
 // What the route that's being planned would cost, and the distances that it needs.
 import extra/data_table
-import ../../share/units { Rate, dollars }
+import ../../share/units { Rate, dollars, max_stops }
 import ../../src/preview { Figures }
 import ./distances_form { DistancesForm }
 import ./tour_parts { km_text }
@@ -20,7 +20,9 @@ pub view RoutePreview(
         <p class="muted">"Enter a rate and add a ranch, to see what each would pay."</p>
       }
     </div>
-    if not route.is_empty() {
+
+    // Adding a ranch that has asked to join can make one too many, until another is removed.
+    if 1 <= route.size <= max_stops {
       <div class="card stack">
         <h2>"Distances"</h2>
         <p class="muted">
@@ -61,7 +63,7 @@ view Estimates(figures: Figures, on.reorder: List<Text>) {
     }
   </data_table.Table>
   if figures.shorter is some(shorter) {
-    <div class="alert row">
+    <div class="alert warning row">
       <p>"Another order is {km_text(shorter.km_saved)} shorter."</p>
       <button class="small end" on.click={on.reorder(shorter.route)}>
         "Use the shortest order"
