@@ -1,13 +1,15 @@
 import calls { ExportCall }
 import tasks
 import server/scenarios { TestClient, anonymous, kill, start, wait }
-import ./account { joined }
+import ./account { joined, signed_in }
 import ./distances { enter_distances }
 import ./main { play }
 import ./offers { Offer }
 import ./planning { District, Plan, district }
-import ./tour { march }
+import ./ranches { add_ranch }
+import ./tour { march, sample_details }
 import ./tours
+import ./people
 
 fn offer_to(rancher: TestClient, id: Str) -> Offer {
   copy rancher.send(Server.offers.on_tour(id))[0]
@@ -40,15 +42,40 @@ pub fn open_zigzag(here: District) -> Text {
 
 test "of three who confirm at once, one is booked and two have to look again" with scenarios {
   play(() => {
+    here = district()
+    id = here.open(here.plan())
+    ranchers = [here.ann, here.bo, here.cy]
+    presses = ranchers.map(rancher => confirming(rancher, id))
     simulate(only: [], () => {
-      here = district()
-      id = here.open(here.plan())
-      ranchers = [here.ann, here.bo, here.cy]
-      presses = ranchers.map(rancher => confirming(rancher, id))
       replies = tasks.map_index(3, i => ranchers[i].post_call(presses[i]))
       expect replies.count(reply => reply.status() == 200) == 1
       expect replies.count(reply => reply.contains("has changed since you saw it")) == 2
       expect shares_of(here, id).size == 1
+    })
+  })
+}
+
+// One account runs both ranches, since a short scene is tried in more orders.
+test "a join that races a departure never pays the price from before it" with scenarios {
+  play(() => {
+    owner = signed_in("admin")
+    owner_id = copy owner.send(Server.people.list())[0].id
+    route: List<Text> = [
+      add_ranch(owner, "Alder Downs", owner_id),
+      add_ranch(owner, "Bore Creek", owner_id),
+    ]
+    enter_distances(owner, route, [120, 150, 90])
+    id = owner.send(Server.planning.open(Plan { details: sample_details(), route }))
+    confirm(owner, id)
+    presses = [
+      leaving(owner, id),
+      Server.booking.join(id, route[1], Seen.of(Quote { revision: 2, price: 840 })),
+    ]
+    simulate(only: [], () => {
+      replies = tasks.map_index(2, i => owner.post_call(presses[i]))
+      expect replies.count(reply => reply.status() == 200) == 1
+      agreed = owner.send(Server.offers.on_tour(id)).map(offer => offer.agreed)
+      expect agreed == if replies[0].status() == 200 { [none, none] } else { [960, 840] }
     })
   })
 }
