@@ -36,7 +36,7 @@ pub type Phase = open | closed | flown | canceled
 pub fn today(now: Moment) -> Date { time.date(now + 570m) }
 
 pub fn Tour.phase(self, day: Date) -> Phase {
-  claim if result is :open { day <= @details.closes_on }
+  claim (result is :open) == (not result.is_over() and day <= @details.closes_on)
   claim result.is_over() == (@is_canceled or day > @details.flies_on)
 
   if @is_canceled { return :canceled }
