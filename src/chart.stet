@@ -13,6 +13,8 @@ pub const base = max_stops
 pub type Group = [Bool; max_stops]
 
 pub fn group_of(stops: [Stop]) -> Group {
+  claim every stop: Stop { result[stop] == stops.has(stop) }
+
   [stops.has(0), stops.has(1), stops.has(2), stops.has(3), stops.has(4)]
 }
 
@@ -43,10 +45,26 @@ pub fn find_shortcut(km: Grid) -> Shortcut? {
   none
 }
 
+// From the base to the first of these stops, and from each of them to the next.
+pub spec fn Chart.outward_km(self, stops: [Int]) -> Int {
+  require every stop in stops { 0 <= stop < max_stops }
+
+  last = stops.last() else return 0
+  earlier = stops[..stops.size - 1]
+  @outward_km(earlier) + @km[earlier.last() else base][last]
+}
+
 // From the base, through the group's ranches in their listed order, and home.
 pub fn Chart.flight_km(self, group: Group) -> Int {
+  spec stops = range_list(0, max_stops).filter(stop => group[stop])
+  claim result == if stops.last() is some(last) { @outward_km(stops) + @km[last][base] } else { 0 }
+
   var at: Place = base, km = 0
   for stop in 0..max_stops {
+    spec visited = range_list(0, stop).filter(it => group[it])
+
+    invariant km == @outward_km(visited) and at == (visited.last() else base)
+
     if not group[stop] { continue }
     km += @km[at][stop]
     at = stop

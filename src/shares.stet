@@ -4,6 +4,8 @@ import ../share/units { Dollars, Rate, max_stops }
 import ./chart { Chart, Group, Stop, group_of }
 
 pub fn travel_cost(chart: Chart, rate: Rate, group: Group) -> Dollars {
+  claim result.units == rate.units * chart.flight_km(group)
+
   rate * chart.flight_km(group)
 }
 
@@ -30,6 +32,13 @@ pub fn divide(chart: Chart, rate: Rate, group: Group) -> List<Dollars> {
 
 // The km that each stop adds, summed over all the orders of joining.
 fn added_in_all_orders(chart: Chart, group: Group) -> [Int; max_stops] {
+  claim result.sum() == joining_orders(group).size * chart.flight_km(group)
+  claim every stop: Stop {
+    result[stop] == joining_orders(group).sum(order => added_in_order(chart, order)[stop])
+      and result[stop] >= 0
+      and (group[stop] or result[stop] == 0)
+  }
+
   orders = joining_orders(group)
   var totals = [0; max_stops]
   for done, order in orders {
@@ -51,17 +60,25 @@ fn added_in_all_orders(chart: Chart, group: Group) -> [Int; max_stops] {
 fn added_in_order(chart: Chart, order: [Stop]) -> [Int; max_stops] {
   claim result.sum() == chart.flight_km(group_of(order))
   claim every stop: Stop { result[stop] >= 0 and (order.has(stop) or result[stop] == 0) }
+  claim every joiner in order { result[joiner] == km_added_at(chart, order, joiner) }
 
   var added = [0; max_stops], earlier = [false; max_stops]
   for done, joiner in order {
     invariant earlier == group_of(order[..done]) and added.sum() == chart.flight_km(earlier)
     invariant every stop: Stop { added[stop] >= 0 and (earlier[stop] or added[stop] == 0) }
+    invariant every stop in order[..done] { added[stop] == km_added_at(chart, order, stop) }
 
     added[joiner] += chart.added_km(earlier, joiner)
     earlier[joiner] = true
   }
 
   added
+}
+
+// How much longer the flight is with `joiner` than with just those who come before it in the order.
+spec fn km_added_at(chart: Chart, order: [Stop], joiner: Stop) -> Int {
+  at = order.find(joiner) else return 0
+  chart.flight_km(group_of(order[..at + 1])) - chart.flight_km(group_of(order[..at]))
 }
 
 // Every order in which the group's ranches could have joined. Five have 120.

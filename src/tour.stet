@@ -68,7 +68,11 @@ pub fn Tour.confirmed(self) -> Group {
 
 // ## Prices
 
-pub fn Tour.travel_cost(self) -> Dollars { shares.travel_cost(@chart, @details.rate, @confirmed()) }
+pub fn Tour.travel_cost(self) -> Dollars {
+  claim result.units == @details.rate.units * @chart.flight_km(@confirmed())
+
+  shares.travel_cost(@chart, @details.rate, @confirmed())
+}
 
 pub fn Tour.shares(self) -> List<Dollars> {
   claim result.sum() == @travel_cost()
