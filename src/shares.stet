@@ -2,6 +2,7 @@
 // over every order in which the ranches could have joined. This is known as the Shapley value.
 import ../share/units { Dollars, Rate, max_stops }
 import ./chart { Chart, Group, Stop, group_of }
+import ./rounding
 
 pub fn travel_cost(chart: Chart, rate: Rate, group: Group) -> Dollars {
   claim result.units == rate.units * chart.flight_km(group)
@@ -18,28 +19,55 @@ pub fn divide(chart: Chart, rate: Rate, group: Group) -> List<Dollars> {
   }
 
   // Each share is less than a cent from the exact average.
-  spec orders = joining_orders(group)
+  spec count = joining_orders(group).size
   claim every stop: Stop {
-    (result[stop].units - 1) * orders.size
-      < rate.units * orders.sum(order => added_in_order(chart, order)[stop])
-      < (result[stop].units + 1) * orders.size
+    (result[stop].units - 1) * count
+      < cents_added(chart, rate, group, stop)
+      < (result[stop].units + 1) * count
   }
 
-  // There's nothing to divide by if no ranch adds any distance.
-  travel_cost(chart, rate, group).split_by_weights(added_in_all_orders(chart, group))
-    else List.filled(max_stops, Dollars.units(0))
+  // If one share is rounded up and another isn't, it stood to lose more, or as much and is earlier.
+  claim every up: Stop {
+    every down: Stop {
+      spec (ours, theirs) =
+        (cents_added(chart, rate, group, up), cents_added(chart, rate, group, down))
+      if result[up].units * count > ours and result[down].units * count <= theirs {
+        ours % count > theirs % count or (ours % count == theirs % count and up < down)
+      }
+    }
+  }
+
+  orders = joining_orders(group)
+  km = added_in_all_orders(chart, orders, group)
+  var exact = [0; max_stops]
+  for stop in 0..max_stops {
+    invariant every done in 0..stop { exact[done] == rate.units * km[done] }
+
+    exact[stop] = rate.units * km[stop]
+  }
+
+  prove exact.sum() == rate.units * km.sum()
+  prove exact.sum() == (rate.units * chart.flight_km(group)) * orders.size
+  cents = rounding.to_cents(exact, orders.size)
+  prove cents.sum() == rate.units * chart.flight_km(group)
+  cents.map(it => Dollars.units(it))
+}
+
+// The cost that a stop adds, summed over all the orders of joining.
+spec fn cents_added(chart: Chart, rate: Rate, group: Group, stop: Stop) -> Int {
+  rate.units * joining_orders(group).sum(order => added_in_order(chart, order)[stop])
 }
 
 // The km that each stop adds, summed over all the orders of joining.
-fn added_in_all_orders(chart: Chart, group: Group) -> [Int; max_stops] {
-  claim result.sum() == joining_orders(group).size * chart.flight_km(group)
+fn added_in_all_orders(chart: Chart, orders: [List<Stop>], group: Group) -> [Int; max_stops] {
+  proved require every order in orders { group_of(order) == group }
+  claim result.sum() == orders.size * chart.flight_km(group)
   claim every stop: Stop {
-    result[stop] == joining_orders(group).sum(order => added_in_order(chart, order)[stop])
+    result[stop] == orders.sum(order => added_in_order(chart, order)[stop])
       and result[stop] >= 0
       and (group[stop] or result[stop] == 0)
   }
 
-  orders = joining_orders(group)
   var totals = [0; max_stops]
   for done, order in orders {
     invariant totals.sum() == done * chart.flight_km(group)

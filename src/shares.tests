@@ -32,6 +32,12 @@ test "odd cents go to the earlier of equal ranches" {
     == [33.67, 33.67, 33.66, 0, 0]
 }
 
+test "an odd cent goes to the share that lost most, though it's the last and the smallest" {
+  // The exact shares are 12.5417, 6.5217, 3.5117 and 1.505.
+  line = chart_of([4, 3, 2, 1].map(km => Point { x: u8(km), y: 0 }))
+  expect divide(line, 3.01, group_of([0, 1, 2, 3])) == [12.54, 6.52, 3.51, 1.51, 0]
+}
+
 // The textbook's formula, which weighs groups and never lists an order. It gives 120 times the km.
 fn model_km(chart: Chart, group: Group, stop: Stop) -> Int {
   var total = 0
@@ -62,4 +68,16 @@ test "each share is within a cent of the textbook's" (
   for stop in 0..max_stops {
     expect (shares[stop].units * 120 - rate.units * model_km(chart, group, stop)).abs() < 120
   }
+}
+
+// Shares aren't saved, so a different rounding would move prices that have been confirmed.
+test "each share is the textbook's, as the library's largest remainder method rounds it" (
+  points: [Point; 5],
+  group: Group,
+  rate: Rate,
+) {
+  chart = chart_of(points)
+  weights = [0, 1, 2, 3, 4].map(stop => model_km(chart, group, stop))
+  total: Dollars = rate * model_flight(chart, group, 31)
+  expect divide(chart, rate, group) == (total.split_by_weights(weights) else [0, 0, 0, 0, 0])
 }
