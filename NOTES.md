@@ -49,7 +49,7 @@ Who may do what
 - A tour keeps its own copy of the distances. Saving it again takes in corrections, except to those
   among the base and the confirmed ranches.
 - Once a ranch has confirmed, the rate is fixed, and the confirmed ranches stay listed, in the same
-  order. The operator can still add, move or drop the others.
+  order. The operator can still add, move or drop the others. If they all leave, the rate is free again.
 - To change a tour's dates or route, its last day for bookings has to be today or later. So moving a
   tour whose bookings have closed opens them again.
 - Nobody owes anything for a canceled tour.

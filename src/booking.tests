@@ -186,6 +186,26 @@ test "an operator's changes outdate quotes, and can't touch a confirmed price" w
   })
 }
 
+test "the rate is fixed even if the one confirmed ranch is at the base, and pays nothing"
+    with scenarios {
+  play(() => {
+    here = district()
+    plan = Plan { ..here.plan(), route: [here.alder, here.bore] }
+    enter_distances(here.operator, plan.route, [0, 150, 150])
+    id = here.open(plan)
+    confirm(here.ann, id)
+    expect shares_of(here, id) == ["0.00"]
+    var dearer = copy plan
+    dearer.details.rate = 5
+    expect here.replan(id, plan, dearer) fails e and e.message.starts_with("Ranches have confirmed")
+
+    // It's free again once nobody is confirmed.
+    here.ann.send(leaving(here.ann, id))
+    here.replan(id, plan, dearer)
+    expect offer_to(here.bo, id).quote.price == 1500
+  })
+}
+
 test "a booking is made once, even if the server crashes or its disk fails" with scenarios {
   play(() => {
     here = district()

@@ -50,7 +50,8 @@ export mutation update(
   if is_moved or plan.route != was.route { check_dates(plan.details, today) }
 
   now = replanned(db, was, plan)
-  if not tour_rules.keeps_bookings(was, now) {
+  changed = Tour { ..now, revision: was.revision + 1 }
+  if not tour_rules.keeps_terms(was, changed) or not tour_rules.keeps_bookings(was, changed) {
     fail calls.invalid(
       "Ranches have confirmed, so the rate can't change, and they have to stay on the route in the same order."
     )
@@ -58,7 +59,6 @@ export mutation update(
 
   // Saving the form as it was mustn't outdate anyone's quote.
   if now == was { return plan }
-  changed = Tour { ..now, revision: was.revision + 1 }
   history.save_tour(edit db, edit tx, id, changed, if is_moved { :rescheduled } else { :replanned })
 
   // A ranch that's listed has had its answer.

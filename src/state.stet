@@ -132,6 +132,10 @@ pub State is saved_state.Stored {
     kept_prices = tx.keeps_rule("a price rises only when a neighbor leaves", no_rise)
     proved require kept_prices
 
+    same_terms = tours.all_changes(before.tours, (_, was, now) => tour_rules.keeps_terms(was, now))
+    kept_terms = tx.keeps_rule("confirmed ranches keep their rate, order and distances", same_terms)
+    proved require kept_terms
+
     revised = tours.all_changes(before.tours, (_, was, now) => tour_rules.outdates_quotes(was, now))
     kept_revisions = tx.keeps_rule("every change to a tour outdates its quotes", revised)
     proved require kept_revisions

@@ -1,25 +1,31 @@
 // These tests break each rule in `State.rules` on purpose. The mutations never do, so nothing else
 // would notice if a rule were weakened or removed.
 
-import ./chart { Point, chart_of }
-import ./tour { march, with_confirmed, zigzag_tour }
+import ./chart { Chart, Grid, Point, chart_of }
+import ./tour { Route, march, with_confirmed, zigzag_tour }
 
 // Ann runs Alder Downs, Bo runs Bore Creek and Cy runs Coolibah. Ann and Cy have confirmed on a
 // tour whose bookings close on March 15, and on which Bo's joining would raise their prices.
-fn sample_state() -> State {
+// A test can pass another tour to be `saved` in its place.
+fn sample_state(saved: Tour?) -> State {
   var sample = State {}
   sample.ranches.insert("alder", Ranch { name: "Alder Downs", rancher_id: "ann" })
   sample.ranches.insert("bore", Ranch { name: "Bore Creek", rancher_id: "bo" })
   sample.ranches.insert("coolibah", Ranch { name: "Coolibah", rancher_id: "cy" })
-  sample.tours.insert("1", with_confirmed(zigzag_tour(), [0, 2]))
+  sample.tours.insert("1", saved else with_confirmed(zigzag_tour(), [0, 2]))
   sample.history.insert(("1", "1"), Event { at: Moment.epoch(), what: :opened })
   sample
 }
 
 // Returns the rule that stops `user_id` from making this edit, if any does. Olga is the operator.
-fn broken_rule(user_id: Str, day: Int = 1, make_edit: fn(edit State)) -> Text? {
+fn broken_rule(
+  user_id: Str,
+  day: Int = 1,
+  saved: Tour? = none,
+  make_edit: fn(edit State),
+) -> Text? {
   role = if user_id == "olga" { Role.operator } else { Role.rancher }
-  before = sample_state()
+  before = sample_state(saved)
   var after = copy before, tx = saved_state.fake_tx(user_id, march(day).start_of_day(), role.rank())
   make_edit(edit after)
   saved_state.run_rules(before, after, edit tx)
@@ -42,8 +48,13 @@ test "only an operator changes a ranch or a distance" {
 }
 
 // The same, for an edit of the tour that gives it a new revision.
-fn broken_tour_rule(user_id: Str, day: Int = 1, make_edit: fn(edit Tour)) -> Text? {
-  broken_rule(user_id, day, db => {
+fn broken_tour_rule(
+  user_id: Str,
+  day: Int = 1,
+  saved: Tour? = none,
+  make_edit: fn(edit Tour),
+) -> Text? {
+  broken_rule(user_id, day, saved, db => {
     var edited = db.tours.get("1") else panic("the sample has it")
     edited.revision += 1
     make_edit(edit edited)
@@ -85,6 +96,46 @@ test "a price rises only when a neighbor leaves" {
   expect broken_tour_rule("olga", it => {
     it.chart = chart_of([Point { x: 201, y: 0 }, Point { x: 10, y: 0 }, Point { x: 210, y: 0 }])
   }) == rule
+}
+
+// Ann and Cy have confirmed, and pay nothing, since their ranches are at the base.
+fn free_tour() -> Tour {
+  chart = chart_of([Point { x: 0, y: 0 }, Point { x: 10, y: 0 }])
+  with_confirmed(Tour { ..zigzag_tour(), chart }, [0, 2])
+}
+
+test "the rate is fixed once a ranch has confirmed, even if no share would move" {
+  expect broken_tour_rule("olga", saved: free_tour(), it => { it.details.rate = 5 })
+    == "confirmed ranches keep their rate, order and distances"
+  expect broken_tour_rule("olga", saved: zigzag_tour(), it => { it.details.rate = 5 }) is none
+}
+
+test "the distances among confirmed ranches are fixed, even if no share would move" {
+  // Two ranches 50 km out and 100 km apart fly as far as two that share a yard 100 km out.
+  var km: Grid = [[0; 6]; 6]
+  for place in 2..=5 {
+    for ranch in 0..2 { (km[ranch][place], km[place][ranch]) = (50, 50) }
+  }
+
+  (km[0][1], km[1][0]) = (100, 100)
+  apart = Tour { ..zigzag_tour(), route: ["alder", "bore"], chart: Chart { km } }
+  yard = Point { x: 100, y: 0 }
+  expect broken_tour_rule("olga", saved: with_confirmed(apart, [0, 1]), it => {
+    it.chart = chart_of([yard, yard])
+  }) == "confirmed ranches keep their rate, order and distances"
+}
+
+// The rules on bookings stop a bad route first, so this asks the one rule by itself.
+fn keeps_terms_on(route: Route) -> Bool {
+  was = with_confirmed(Tour { ..zigzag_tour(), chart: chart_of([]) }, [0, 2])
+  tour_rules.keeps_terms(was, Tour { ..was, route })
+}
+
+test keeps_terms_on {
+  ["alder", "coolibah", "bore"]  => true
+  ["dingo", "alder", "coolibah"] => true
+  ["coolibah", "bore", "alder"]  => false
+  ["alder", "bore", "dingo"]     => false
 }
 
 test "every change to a tour outdates its quotes" {

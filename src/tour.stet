@@ -95,6 +95,10 @@ pub fn Tour.bookings(self) -> List<Booking> {
     }
   }
 
+  // They compare the order too, so there's one booking for each confirmed stop, in the route's order.
+  spec confirmed_stops = every_stop.filter(stop => stop < @route.size and @agreed[stop] is not none)
+  claim result.map(booking => booking.ranch_id) == confirmed_stops.map(stop => @route[stop])
+
   prices = @shares()
   @stops().filter_map(stop => {
     some(Booking { ranch_id: @route[stop], agreed: try @agreed[stop], share: prices[stop] })

@@ -1,6 +1,7 @@
 // How a saved tour may change. `State.rules` asks these of every change. Each takes the tour as it
 // was, which is none for a new one, and as it is now, which is none if it has been removed.
 import time { Date }
+import ./chart { Place, base }
 import ./tour { Tour, every_stop }
 
 // Whether everything that the operator decides is as it was.
@@ -40,6 +41,35 @@ pub fn protects_prices(old_tour: Tour?, new_tour: Tour?) -> Bool {
   (old_shares, new_shares) = (was.shares(), now.shares())
   every_stop.all(stop => was.has_confirmed(stop) or not now.has_confirmed(stop))
     or every_stop.all(stop => not was.has_confirmed(stop) or new_shares[stop] <= old_shares[stop])
+}
+
+// What a ranch's price was worked out from stays as it was when the ranch confirmed. Comparing
+// shares wouldn't be enough, since a share of nothing is the same at any rate.
+pub fn keeps_terms(old_tour: Tour?, new_tour: Tour?) -> Bool {
+  (some(was), some(now)) = (old_tour, new_tour) else return true
+  if now.details.rate == was.details.rate and now.route == was.route and now.chart == was.chart {
+    return true
+  }
+
+  if every_stop.all(stop => not was.has_confirmed(stop)) { return true }
+  now.details.rate == was.details.rate and every from in 0..=base {
+    every to in 0..=base {
+      not is_flown_to(was, from) or not is_flown_to(was, to) or keeps_leg(was, now, from, to)
+    }
+  }
+}
+
+fn is_flown_to(was: Tour, place: Place) -> Bool { place == base or was.has_confirmed(place) }
+
+// Whether both places are still listed, in the same order and as far apart.
+fn keeps_leg(was: Tour, now: Tour, from: Place, to: Place) -> Bool {
+  new_from = new_place(was, now, from) else return false
+  new_to = new_place(was, now, to) else return false
+  (new_from < new_to) == (from < to) and now.chart.km[new_from][new_to] == was.chart.km[from][to]
+}
+
+fn new_place(was: Tour, now: Tour, place: Place) -> Place? {
+  if place == base { base } else { try now.stop_of(try was.route.get(place)) }
 }
 
 pub fn outdates_quotes(old_tour: Tour?, new_tour: Tour?) -> Bool {
