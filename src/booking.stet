@@ -16,6 +16,16 @@ export mutation join(
   ranch_id: Text,
   quote: Seen<Quote>,
 ) {
+  // The quote that was sent is the saved tour's current one, and is saved as that ranch's price.
+  claim if succeeds {
+    (old db).tours.row(id) is some(was)
+      and db.tours.row(id) is some(now)
+      and was.stop_of(ranch_id) is some(own)
+      and quote.value == was.quote(own)
+      and now.agreed[own] == quote.value.price
+      and now.shares()[own] == quote.value.price
+  }
+
   var (changed, stop) = access.own_stop(db, user, id, ranch_id)
   changed.join(stop, quote.value, tour.today(tx.now)) catch refusal {
     fail explained(db, changed, refusal)

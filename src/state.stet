@@ -132,6 +132,10 @@ pub State is saved_state.Stored {
     kept_prices = tx.keeps_rule("a price rises only when a neighbor leaves", no_rise)
     proved require kept_prices
 
+    quoted = tours.all_changes(before.tours, (_, was, now) => tour_rules.books_at_quote(was, now))
+    kept_quotes = tx.keeps_rule("a booking is saved at its quote", quoted)
+    proved require kept_quotes
+
     same_terms = tours.all_changes(before.tours, (_, was, now) => tour_rules.keeps_terms(was, now))
     kept_terms = tx.keeps_rule("confirmed ranches keep their rate, order and distances", same_terms)
     proved require kept_terms

@@ -2,7 +2,7 @@
 // would notice if a rule were weakened or removed.
 
 import ./chart { Chart, Grid, Point, chart_of }
-import ./tour { Route, march, with_confirmed, zigzag_tour }
+import ./tour { Route, march, sample_tour, with_confirmed, zigzag_tour }
 
 // Ann runs Alder Downs, Bo runs Bore Creek and Cy runs Coolibah. Ann and Cy have confirmed on a
 // tour whose bookings close on March 15, and on which Bo's joining would raise their prices.
@@ -96,6 +96,23 @@ test "a price rises only when a neighbor leaves" {
   expect broken_tour_rule("olga", it => {
     it.chart = chart_of([Point { x: 201, y: 0 }, Point { x: 10, y: 0 }, Point { x: 210, y: 0 }])
   }) == rule
+}
+
+test "a booking is saved at its quote, and keeps that price on record" {
+  rule = "a booking is saved at its quote"
+  saved = with_confirmed(sample_tour(), [0])
+  expect broken_tour_rule("bo", saved: saved, it => { it.agreed[1] = 840 }) is none
+
+  // The last is Bo's quote from before Ann joined.
+  price: Dollars = each(839.99, 840.01, 1200)
+  expect broken_tour_rule("bo", saved: saved, it => { it.agreed[1] = price }) == rule
+  expect broken_tour_rule("ann", saved: saved, it => { it.agreed[0] = price }) == rule
+}
+
+test "two ranches can't be booked at once, at quotes that each leave out the other" {
+  was = sample_tour()
+  expect not tour_rules.books_at_quote(was, Tour { ..was, agreed: [960, 1200, none, none, none] })
+  expect not tour_rules.books_at_quote(was, Tour { ..was, agreed: [600, 840, none, none, none] })
 }
 
 // Ann and Cy have confirmed, and pay nothing, since their ranches are at the base.

@@ -43,6 +43,22 @@ pub fn protects_prices(old_tour: Tour?, new_tour: Tour?) -> Bool {
     or every_stop.all(stop => not was.has_confirmed(stop) or new_shares[stop] <= old_shares[stop])
 }
 
+// A ranch that joins is saved at the quote that it had, which is then its share. That stays on
+// record until it leaves.
+pub fn books_at_quote(old_tour: Tour?, new_tour: Tour?) -> Bool {
+  now = new_tour else return true
+  was = old_tour else return every_stop.all(stop => not now.has_confirmed(stop))
+  if keeps_bookings(was, now) { return true }
+
+  now.route == was.route and every_stop.all(stop => {
+    match (was.agreed[stop], now.agreed[stop]) {
+      (_, none) => true
+      (some(earlier), some(price)) => price == earlier
+      (none, some(price)) => price == was.quote(stop).price and price == now.shares()[stop]
+    }
+  })
+}
+
 // What a ranch's price was worked out from stays as it was when the ranch confirmed. Comparing
 // shares wouldn't be enough, since a share of nothing is the same at any rate.
 pub fn keeps_terms(old_tour: Tour?, new_tour: Tour?) -> Bool {
