@@ -16,6 +16,16 @@ export mutation join(
   ranch_id: Text,
   quote: Seen<Quote>,
 ) {
+  // A rancher's own ranch is turned away only for the reasons that `Tour.join` gives.
+  claim if (old db).tours.row(id) is some(was) and was.stop_of(ranch_id) is some(own) {
+    succeeds
+      == ((old db).ranches.row(ranch_id)?.rancher_id == user.id
+        and was.phase(tour.today(tx.now)) is :open
+        and not was.has_confirmed(own)
+        and quote.value == was.quote(own)
+        and was.neighbor_harmed_by(own) is none)
+  }
+
   // The quote that was sent is the saved tour's current one, and is saved as that ranch's price.
   claim if succeeds {
     (old db).tours.row(id) is some(was)

@@ -1,7 +1,9 @@
 // What a tour offers to each of a rancher's own ranches.
-import server/backend { Now, User }
+import calls { Seen }
+import server/backend { Now, Tx, User }
 import ../share/units { Dollars }
 import ./access
+import ./booking
 import ./chart { Stop }
 import ./state { State }
 import ./tour { Quote, Tour }
@@ -15,14 +17,70 @@ pub data Effect { key name: Text, from: Dollars, to: Dollars }
 pub data Offer { stop: PricedStop, quote: Quote, agreed: Dollars?, effects: List<Effect> }
 
 export query on_tour(user: User, now: Now, db: State, id: Text) -> List<Offer> {
+  // The price on the button is the one in the quote that it sends, and both are the saved tour's.
+  claim if succeeds {
+    every offer in result {
+      db.tours.row(id) is some(saved) and any stop: Stop {
+        offer.stop.is_true_of(saved, stop)
+          and offer.quote == saved.quote(stop)
+          and offer.agreed == saved.agreed[stop]
+      }
+    }
+  }
+
+  // No ranch of the caller's that the tour lists is left without an offer.
+  claim if succeeds and db.tours.row(id) is some(saved) {
+    every stop: Stop {
+      if saved.route.get(stop) is some(ranch_id)
+          and db.ranches.row(ranch_id)?.rancher_id == user.id {
+        any offer in result { offer.stop.ranch_id == ranch_id }
+      }
+    }
+  }
+
   :whole(whole) = access.find_tour(db, user, now, id) else return []
   own_stops = whole.stops().filter(stop => access.runs(db, user, whole.route[stop]))
-  own_stops.map(stop => Offer {
+  offers = own_stops.map(stop => Offer {
     stop: tours.priced_stop(db, user, whole, stop),
     quote: whole.quote(stop),
     agreed: whole.agreed[stop],
     effects: effects(db, whole, stop),
   })
+
+  prove every at, stop in own_stops { offers[at].stop.ranch_id == whole.route[stop] }
+  prove every stop: Stop {
+    if stop < whole.route.size { whole.stops()[stop] == stop }
+  }
+
+  prove every stop: Stop {
+    if stop < whole.route.size and access.runs(db, user, whole.route[stop]) { own_stops.has(stop) }
+  }
+
+  offers
+}
+
+// Nothing calls this. It proves that pressing Confirm on a fresh offer works exactly when the
+// screen says that it will, and that the ranch then pays the price that was shown.
+pub fn confirming_goes_by_the_offer(
+  user: User,
+  edit db: State,
+  edit tx: Tx,
+  id: Text,
+  index: Int,
+) -> Bool fails nothing {
+  claim result
+
+  offers = on_tour(user, tx.now, db, id) catch _ { return true }
+  offer = copy (offers.get(index) else return true)
+  was = db.tours.get(id) else return false
+  has_button = was.phase(tour.today(tx.now)) is :open and offer.stop.standing is :may_join
+  booking.join(user, edit db, edit tx, id, offer.stop.ranch_id, Seen.of(offer.quote)) catch _ {
+    return not has_button
+  }
+
+  now = db.tours.get(id) else return false
+  stop = now.stop_of(offer.stop.ranch_id) else return false
+  has_button and now.has_confirmed(stop) and now.shares()[stop] == offer.stop.price
 }
 
 fn effects(db: State, whole: Tour, own: Stop) -> List<Effect> {

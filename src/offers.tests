@@ -118,6 +118,40 @@ test "a ranch that can't join is shown whose price it would raise" with scenario
   })
 }
 
+test "every screen says that a ranch can't join, until a departure lets it"
+    with scenarios, test_tabs {
+  play(() => {
+    here = district()
+    id = open_zigzag(here)
+    for rancher in [here.ann, here.cy] { confirm(rancher, id) }
+    tab = here.bo.open_tab("/")
+    expect tab.texts(css(".figures p")) == ["Bore Creek can't join just now."]
+    tab.click("Autumn muster")
+    expect tab.texts(css(".shares .status")) == ["Confirmed", "Would raise a price", "Confirmed"]
+
+    here.cy.send(leaving(here.cy, id))
+    tab.reload()
+    expect price_shown(tab) == ["$40.00", "$40.00 less than going alone"]
+    tab.click("Confirm at $40.00")
+    expect shares_of(here, id) == ["1560.00", "40.00"]
+  })
+}
+
+test "a rancher with two ranches books the one whose button they press" with scenarios, test_tabs {
+  play(() => {
+    here = district()
+    (di, di_id) = invited("di")
+    route: List<Text> = ["Dingo Gap", "Emu Flat"].map(name => add_ranch(here.operator, name, di_id))
+    enter_distances(here.operator, route, [120, 150, 90])
+    id = here.open(Plan { ..here.plan(), route })
+    tab = di.open_tab("/tours/{id}")
+    tab.click("Confirm at $1,200.00")
+    expect tab.texts(css(".offer h2")) == ["Quote for Dingo Gap", "Emu Flat is confirmed"]
+    expect price_shown(tab)
+      == ["$600.00", "$360.00 less than going alone", "$1,200.00", "The same as going alone"]
+  })
+}
+
 test "once bookings close, the screen has prices but no buttons" with scenarios, test_tabs {
   play(() => {
     here = district()

@@ -3,13 +3,16 @@
 import ../share/units { max_stops }
 import ./chart { Stop }
 
-// Each share is exactly `exact[stop] / divisor` cents. They're rounded down, and the odd cents go to
-// the shares that lost the most by that, or in a tie to the earlier stop.
+// Each share is exactly `exact[stop] / divisor` cents. They're rounded down, and the odd cents go
+// to the shares that lost the most by that, or in a tie to the earlier stop.
 pub fn to_cents(exact: [Int; max_stops], divisor: Int) -> [Int; max_stops] {
   proved require divisor >= 1 and exact.sum() % divisor == 0
   proved require every stop: Stop { exact[stop] >= 0 }
   claim result.sum() * divisor == exact.sum()
-  claim every stop: Stop { (result[stop] - 1) * divisor < exact[stop] < (result[stop] + 1) * divisor }
+  claim every stop: Stop {
+    (result[stop] - 1) * divisor < exact[stop] < (result[stop] + 1) * divisor
+  }
+
   claim every up: Stop {
     every down: Stop {
       if result[up] * divisor > exact[up] and result[down] * divisor <= exact[down] {
@@ -38,7 +41,9 @@ pub fn to_cents(exact: [Int; max_stops], divisor: Int) -> [Int; max_stops] {
   prove every stop: Stop { lost[stop] > 0 or odd[stop] == 0 } by { cases count }
   var cents = whole
   for stop in 0..max_stops {
-    invariant every it: Stop { cents[it] == whole[it] + if it < stop { odd[it] } else { 0 } }
+    invariant every it: Stop {
+      cents[it] == whole[it] + if it < stop { odd[it] } else { 0 }
+    }
 
     cents[stop] += odd[stop]
   }
@@ -52,7 +57,9 @@ fn odd_cents(lost: [Int; max_stops], count: Int) -> [Int; max_stops] {
   proved require 0 <= count <= max_stops
   claim result.sum() == count and every stop: Stop { 0 <= result[stop] <= 1 }
   claim every up: Stop {
-    every down: Stop { if result[up] > result[down] { comes_first(lost, up, down) } }
+    every down: Stop {
+      if result[up] > result[down] { comes_first(lost, up, down) }
+    }
   }
 
   var cents = [0; max_stops]

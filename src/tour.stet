@@ -46,12 +46,19 @@ pub fn Tour.phase(self, day: Date) -> Phase {
 
 pub fn Phase.is_over(self) -> Bool { self is :flown | :canceled }
 
-pub fn Tour.stops(self) -> List<Stop> { every_stop.filter(stop => stop < @route.size) }
+pub fn Tour.stops(self) -> List<Stop> {
+  claim result.size == @route.size and every at, stop in result { stop == at }
+
+  every_stop.filter(stop => stop < @route.size)
+}
 
 pub const every_stop: [Stop; max_stops] = [0, 1, 2, 3, 4]
 
 pub fn Tour.stop_of(self, ranch_id: Str) -> Stop? {
   claim if result is some(stop) { stop < @route.size and @route[stop] == ranch_id }
+  claim every stop: Stop {
+    if @route.get(stop) == ranch_id { result == stop }
+  }
 
   Stop.of(try @route.find_where(id => id == ranch_id))
 }
@@ -95,7 +102,8 @@ pub fn Tour.bookings(self) -> List<Booking> {
     }
   }
 
-  // They compare the order too, so there's one booking for each confirmed stop, in the route's order.
+  // They compare the order too, so there's one booking for each confirmed stop, in the route's
+  // order.
   spec confirmed_stops = every_stop.filter(stop => stop < @route.size and @agreed[stop] is not none)
   claim result.map(booking => booking.ranch_id) == confirmed_stops.map(stop => @route[stop])
 
@@ -106,6 +114,9 @@ pub fn Tour.bookings(self) -> List<Booking> {
 }
 
 pub fn Tour.cost_alone(self, stop: Stop) -> Dollars {
+  claim result.units
+    == @details.rate.units * (@chart.km[chart.base][stop] + @chart.km[stop][chart.base])
+
   shares.travel_cost(@chart, @details.rate, group_of([stop]))
 }
 
@@ -125,6 +136,10 @@ pub fn Tour.quote(self, stop: Stop) -> Quote {
 
 // The first confirmed neighbor whose price would rise if this stop's ranch joined.
 pub fn Tour.neighbor_harmed_by(self, joiner: Stop) -> Stop? {
+  claim (result is none) == every other: Stop {
+    not @has_confirmed(other) or @shares_if(joiner, true)[other] <= @shares()[other]
+  }
+
   (now, then) = (@shares(), @shares_if(joiner, true))
   every_stop.first_where(stop => @has_confirmed(stop) and then[stop] > now[stop])
 }

@@ -11,7 +11,8 @@ import ./tour { Details, Phase, Tour }
 // `blocked` means that the ranch's joining would raise a confirmed neighbor's price.
 pub type Standing = confirmed | may_join | blocked
 
-// `price` is a confirmed ranch's share, and any other's quote.
+// `price` is a confirmed ranch's share, and any other's quote. `savings` is below zero if
+// that's more than going alone.
 pub data PricedStop {
   key ranch_id: Text,
   name: Text,
@@ -19,11 +20,35 @@ pub data PricedStop {
   standing: Standing,
   price: Dollars,
   alone: Dollars,
+  savings: Dollars,
 }
 
 pub PricedStop is fields.Fields
 
+// What a screen is told of a ranch is what `Tour.join` goes by.
+pub spec fn PricedStop.is_true_of(self, whole: Tour, stop: Stop) -> Bool {
+  raises_a_price = whole.neighbor_harmed_by(stop) is not none
+  whole.route.get(stop) == @ranch_id
+    and @price == whole.quote(stop).price
+    and @alone == whole.cost_alone(stop)
+    and @price + @savings == @alone
+    and match @standing {
+      :confirmed => whole.has_confirmed(stop) and whole.shares().get(stop) == @price
+      :may_join => not whole.has_confirmed(stop) and not raises_a_price
+      :blocked => not whole.has_confirmed(stop) and raises_a_price
+    }
+}
+
 pub data Prices { stops: List<PricedStop>, flight_km: Int, travel_cost: Dollars }
+
+spec fn Prices.is_true_of(self, whole: Tour) -> Bool {
+  @flight_km == whole.chart.flight_km(whole.confirmed())
+    and @travel_cost == whole.travel_cost()
+    and @stops.size == whole.route.size
+    and every stop: Stop {
+      if stop < @stops.size { @stops[stop].is_true_of(whole, stop) }
+    }
+}
 
 // `route` has the ranches' names. `prices` is none for a rancher whom the tour doesn't list.
 pub data Summary {
@@ -35,8 +60,21 @@ pub data Summary {
   prices: Prices?,
 }
 
+spec fn Summary.is_true_of(self, db: State, now: Moment) -> Bool {
+  opaque
+
+  saved = db.tours.row(@id) else return false
+  @details == saved.details
+    and @phase == saved.phase(tour.today(now))
+    and if @prices is some(shown) { shown.is_true_of(saved) }
+}
+
 // Gives the earliest first.
 export query list(user: User, now: Now, db: State) -> List<Summary> {
+  claim if succeeds {
+    every shown in result { shown.is_true_of(db, now) }
+  }
+
   access.tour_ids(db, user, now)
     .map(id => summary(db, user, now, id))
     .sorted_by(it => it.details.flies_on)
@@ -47,6 +85,10 @@ export query list(user: User, now: Now, db: State) -> List<Summary> {
 pub data TourPage { summary: Summary, km: List<List<Int>>, revision: Int? }
 
 export query page(user: User, now: Now, db: State, id: Text) -> TourPage {
+  claim if succeeds {
+    result.summary.id == id and result.summary.is_true_of(db, now)
+  }
+
   shown = summary(db, user, now, id)
   match access.find_tour(db, user, now, id) {
     :notice(notice) => TourPage {
@@ -68,6 +110,8 @@ fn km_among(distances: Chart, stop_count: Int) -> List<List<Int>> {
 }
 
 fn summary(db: State, user: User, now: Moment, id: Str) -> Summary {
+  claim if succeeds { result.id == id and result.is_true_of(db, now) }
+
   visible = access.find_tour(db, user, now, id)
   route = visible.route().map(ranch_id => db.place_name(ranch_id))
   waiting = requests.waiting_on(db, user, id)
@@ -92,6 +136,8 @@ fn summary(db: State, user: User, now: Moment, id: Str) -> Summary {
 }
 
 fn prices(db: State, user: User, whole: Tour) -> Prices {
+  claim result.is_true_of(whole)
+
   Prices {
     stops: whole.stops().map(stop => priced_stop(db, user, whole, stop)),
     flight_km: whole.chart.flight_km(whole.confirmed()),
@@ -100,14 +146,18 @@ fn prices(db: State, user: User, whole: Tour) -> Prices {
 }
 
 pub fn priced_stop(db: State, user: User, whole: Tour, stop: Stop) -> PricedStop {
+  claim result.is_true_of(whole, stop)
+
   ranch_id = whole.route[stop]
+  (price, alone) = (whole.quote(stop).price, whole.cost_alone(stop))
   PricedStop {
     ranch_id,
     name: db.place_name(ranch_id),
     is_mine: access.runs(db, user, ranch_id),
     standing: standing(whole, stop),
-    price: whole.quote(stop).price,
-    alone: whole.cost_alone(stop),
+    price,
+    alone,
+    savings: alone - price,
   }
 }
 

@@ -75,7 +75,7 @@ view OwnTotals(tours: List<Summary>) {
     </div>
     <div>
       <dt>"Saved on all your tours"</dt>
-      <dd>{dollars(every_booking.sum(stop => stop.alone - stop.price))}</dd>
+      <dd>{dollars(every_booking.sum(stop => stop.savings))}</dd>
     </div>
   </dl>
 }

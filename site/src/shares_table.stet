@@ -45,8 +45,8 @@ pub view SharesTable(prices: Prices, phase: Phase) {
         "standing" => <Status stop={stop} phase={phase}/>
         "alone" => "{dollars(stop.alone)}"
         "price" if is_confirmed => <b>{dollars(stop.price)}</b>
-        "saves" if is_confirmed => <span class.danger={stop.price > stop.alone}>
-          {dollars(stop.alone - stop.price)}
+        "saves" if is_confirmed => <span class.danger={stop.savings < 0}>
+          {dollars(stop.savings)}
         </span>
         else => <span class="muted">"–"</span>
       }

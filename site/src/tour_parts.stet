@@ -29,7 +29,7 @@ pub fn km_text(km: Int) -> Text { "{km.with_commas()} km" }
 
 // How a ranch's price compares with going alone.
 pub view Savings(stop: PricedStop) {
-  saved = stop.alone - stop.price
+  saved = stop.savings
 
   if saved > 0 {
     <span class="success">"{dollars(saved)} less than going alone"</span>
