@@ -21,6 +21,8 @@ pub fn check_runs(db: State, user: User, ranch_id: Str) {
 }
 
 pub fn own_ranch_ids(db: State, user: User) -> List<Text> {
+  claim every id in result { db.ranches.row(id)?.rancher_id == user.id }
+
   db.ranches.all_with_key(it => it.rancher, user.id).keys()
 }
 
@@ -99,8 +101,13 @@ pub fn own_stop(db: State, user: User, id: Str, ranch_id: Str) -> (Tour, Stop) {
   fail calls.not_found("You have no such ranch on this tour's route.")
 }
 
-// A tour's requests, each with its ranch's id. A rancher sees only their own.
+// A tour's requests, each with its ranch's id. A rancher sees only their own. Those are looked up,
+// and not picked out from everyone's, so that privacy.stet can prove that the others aren't read.
 pub fn requests(db: State, user: User, id: Str) -> List<(Text, Request)> {
-  every_request = db.requests.all().under(id).map(row => (row.key().1, row.value()))
-  every_request.filter(((ranch_id, _)) => is_operator(user) or runs(db, user, ranch_id))
+  if is_operator(user) {
+    return db.requests.all().under(id).map(row => (row.key().1, row.value()))
+  }
+
+  own = own_ranch_ids(db, user).map(ranch_id => (ranch_id, db.requests.get((id, ranch_id))))
+  own.filter_map(((ranch_id, request)) => some((ranch_id, try request)))
 }

@@ -79,6 +79,69 @@ test "a rancher whom a tour doesn't list can't tell who has confirmed" with scen
   })
 }
 
+// Ann is on the route, and Cy isn't, and has asked to join too.
+test "no other rancher can tell that a ranch has asked to join" with scenarios {
+  set_time_limit(5m)
+  two_worlds.run(play, worlds => {
+    here = district()
+    plan = Plan { ..here.plan(), route: [here.alder] }
+    id = here.open(plan)
+    _ = worlds.secretly(
+      owner: here.bo,
+      outsiders: [here.ann, here.cy, anonymous()],
+      () => here.bo.post_call(Server.requests.ask(id, here.bore)),
+    )
+
+    try_others_request([here.ann, here.cy], id, here.bore)
+    confirm(here.ann, id)
+    here.ann.send(leaving(here.ann, id))
+    here.cy.send(Server.requests.ask(id, here.coolibah))
+    _ = here.open(plan)  // A later id mustn't count the changes before it.
+    try_other_calls([here.ann, here.cy, anonymous()])
+  })
+}
+
+test "no other rancher can tell that a request has been declined" with scenarios {
+  set_time_limit(5m)
+  two_worlds.run(play, worlds => {
+    here = district()
+    id = here.open(Plan { ..here.plan(), route: [here.alder] })
+    here.bo.send(Server.requests.ask(id, here.bore))
+    here.cy.send(Server.requests.ask(id, here.coolibah))
+    _ = worlds.secretly(
+      owner: here.bo,
+      outsiders: [here.ann, here.cy],
+      () => here.operator.post_call(Server.requests.decline(id, here.bore)),
+    )
+
+    try_others_request([here.ann, here.cy], id, here.bore)
+    try_other_calls([here.ann, here.cy])
+  })
+}
+
+// The tour's id and the ranch's have to agree for these to get anywhere.
+fn try_others_request(outsiders: [TestClient], id: Str, ranch_id: Str) {
+  for outsider in outsiders {
+    _ = outsider.post_call(Server.requests.ask(id, ranch_id))
+    _ = outsider.post_call(Server.requests.withdraw(id, ranch_id))
+    _ = outsider.post_call(Server.requests.decline(id, ranch_id))
+  }
+}
+
+test "someone with no ranch can't tell that a tour has been opened" with scenarios {
+  set_time_limit(5m)
+  two_worlds.run(play, worlds => {
+    (here, mal) = (district(), joined("mal"))
+    _ = worlds.secretly(
+      owner: here.operator,
+      outsiders: [mal, anonymous()],
+      () => here.operator.post_call(Server.planning.open(here.plan())),
+    )
+
+    try_other_calls([mal, anonymous()])
+  })
+}
+
 fn new_notes(contact: Contact) -> Edit<Notes> { Edit.of(Notes {}, Notes { contact }) }
 
 // two_worlds can't make up the arguments for these calls.

@@ -20,9 +20,11 @@ export query own(user: User, now: Now, db: State, id: Text) -> List<Applicant> {
 // comes first.
 pub fn waiting_on(db: State, user: User, id: Str) -> List<Applicant> {
   unanswered = access.requests(db, user, id).filter(((_, request)) => not request.is_declined)
-  unanswered
-    .sorted_by(((_, request)) => request.asked_at)
-    .map(((ranch_id, _)) => applicant(db, id, ranch_id))
+  unanswered.sorted_by(((_, request)) => request.asked_at).map(((ranch_id, _)) => Applicant {
+    ranch_id,
+    name: db.place_name(ranch_id),
+    progress: :waiting,
+  })
 }
 
 fn applicant(db: State, id: Str, ranch_id: Str) -> Applicant {

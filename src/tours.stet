@@ -56,7 +56,7 @@ pub data Summary {
   details: Details,
   phase: Phase,
   route: List<Text>,
-  waiting: List<Applicant>,
+  waiting: List<Applicant> = [],
   prices: Prices?,
 }
 
@@ -75,6 +75,14 @@ export query list(user: User, now: Now, db: State) -> List<Summary> {
     every shown in result { shown.is_true_of(db, now) }
   }
 
+  summaries(db, user, now).map(shown => with_requests(db, user, shown))
+}
+
+fn summaries(db: State, user: User, now: Moment) -> List<Summary> {
+  claim if succeeds {
+    every shown in result { shown.is_true_of(db, now) }
+  }
+
   access.tour_ids(db, user, now)
     .map(id => summary(db, user, now, id))
     .sorted_by(it => it.details.flies_on)
@@ -89,7 +97,7 @@ export query page(user: User, now: Now, db: State, id: Text) -> TourPage {
     result.summary.id == id and result.summary.is_true_of(db, now)
   }
 
-  shown = summary(db, user, now, id)
+  shown = with_requests(db, user, summary(db, user, now, id))
   match access.find_tour(db, user, now, id) {
     :notice(notice) => TourPage {
       summary: shown,
@@ -114,25 +122,22 @@ fn summary(db: State, user: User, now: Moment, id: Str) -> Summary {
 
   visible = access.find_tour(db, user, now, id)
   route = visible.route().map(ranch_id => db.place_name(ranch_id))
-  waiting = requests.waiting_on(db, user, id)
   match visible {
-    :notice(notice) => Summary {
-      id,
-      details: notice.details,
-      phase: :open,
-      route,
-      waiting,
-      prices: none,
-    }
+    :notice(notice) => Summary { id, details: notice.details, phase: :open, route, prices: none }
     :whole(whole) => Summary {
       id,
       details: whole.details,
       phase: whole.phase(tour.today(now)),
       route,
-      waiting,
       prices: prices(db, user, whole),
     }
   }
+}
+
+// This is a step of its own, so that privacy.stet needn't look inside the rest of a summary.
+fn with_requests(db: State, user: User, take shown: Summary) -> Summary {
+  waiting = requests.waiting_on(db, user, shown.id)
+  Summary { ..shown, waiting }
 }
 
 fn prices(db: State, user: User, whole: Tour) -> Prices {
