@@ -1,0 +1,148 @@
+// A slow, plain model of one tour, written from SPEC.md and NOTES.md. It mustn't share any code
+// with the server, or one slip would change both. Ranches are numbers, money is cents, and a day is
+// one of March.
+
+pub const ranch_count = 6
+pub const home = ranch_count  // the base
+
+// The km between every two places.
+pub type Distances = [[Int; ranch_count + 1]; ranch_count + 1]
+
+pub data PlainPlan { route: List<Int>, rate: Int, closes_on: Int, flies_on: Int, note: Text = "" }
+
+pub data PlainTour {
+  plan: PlainPlan,
+  km: Distances,
+  agreed: [Int?; ranch_count] = [none; ranch_count],
+  is_canceled: Bool = false,
+  changes: Int = 0,
+}
+
+pub type Answer =
+  | done
+  | not_listed
+  | not_open
+  | already_confirmed
+  | not_confirmed
+  | out_of_date
+  | raises_a_price
+  | over
+  | bad_dates
+  | bad_route
+  | bad_distances
+  | touches_a_booking
+
+// ## Prices
+
+pub fn PlainTour.confirmed(self) -> List<Int> {
+  @plan.route.filter(ranch => @agreed[ranch] is not none)
+}
+
+pub fn PlainTour.flight_km(self, aboard: [Int]) -> Int {
+  path = [home] + @plan.route.filter(ranch => aboard.has(ranch)) + [home]
+  List.filled_by(path.size - 1, leg => @km[path[leg]][path[leg + 1]]).sum()
+}
+
+pub fn PlainTour.cost(self, aboard: [Int]) -> Int { @plan.rate * @flight_km(aboard) }
+
+fn orders_of(ranches: [Int]) -> List<List<Int>> {
+  if ranches.is_empty() { return [[]] }
+  ranches.flat_map(
+    first => orders_of(ranches.filter(it => it != first)).map(rest => [first] + rest)
+  )
+}
+
+// What each ranch pays, if just these are aboard.
+pub fn PlainTour.shares(self, aboard: [Int]) -> [Int; ranch_count] {
+  orders = orders_of(aboard)
+  var added = [0; ranch_count]
+  for order in orders {
+    for at, ranch in order { added[ranch] += @cost(order[..at + 1]) - @cost(order[..at]) }
+  }
+
+  var cents = [0; ranch_count]
+  for ranch in aboard { cents[ranch] = added[ranch] / orders.size }
+
+  // The sort is stable, so a tie stays in flying order.
+  for ranch in @plan.route.sorted_by(it => -(added[it] % orders.size)) {
+    if cents.sum() < @cost(aboard) { cents[ranch] += 1 }
+  }
+
+  cents
+}
+
+// Everyone's share with this ranch aboard.
+pub fn PlainTour.shares_with(self, ranch: Int) -> [Int; ranch_count] {
+  @shares(@confirmed().filter(it => it != ranch) + [ranch])
+}
+
+pub fn PlainTour.is_blocked(self, ranch: Int) -> Bool {
+  (now, then) = (@shares(@confirmed()), @shares_with(ranch))
+  @confirmed().any(neighbor => then[neighbor] > now[neighbor])
+}
+
+// ## What a rancher does
+// `seen` is how many changes there had been when they last looked.
+
+pub fn PlainTour.join(edit self, ranch: Int, seen: Int, today: Int) -> Answer {
+  if not @plan.route.has(ranch) { return :not_listed }
+  if @is_canceled or today > @plan.closes_on { return :not_open }
+  if @agreed[ranch] is not none { return :already_confirmed }
+  if seen != @changes { return :out_of_date }
+  if @is_blocked(ranch) { return :raises_a_price }
+  @agreed[ranch] = @shares_with(ranch)[ranch]
+  @changes += 1
+  :done
+}
+
+pub fn PlainTour.leave(edit self, ranch: Int, seen: Int, today: Int) -> Answer {
+  if not @plan.route.has(ranch) { return :not_listed }
+  if @is_canceled or today > @plan.closes_on { return :not_open }
+  if @agreed[ranch] is none { return :not_confirmed }
+  if seen != @changes { return :out_of_date }
+  @agreed[ranch] = none
+  @changes += 1
+  :done
+}
+
+// ## What the operator does
+
+pub fn PlainTour.is_over(self, today: Int) -> Bool { @is_canceled or today > @plan.flies_on }
+
+// `listed_km` is the operator's own list of distances.
+pub fn PlainTour.replan(edit self, plan: PlainPlan, listed_km: Distances, today: Int) -> Answer {
+  if @is_over(today) { return :over }
+  is_moved =
+    (plan.route, plan.closes_on, plan.flies_on) != (@plan.route, @plan.closes_on, @plan.flies_on)
+  if is_moved and not (today <= plan.closes_on <= plan.flies_on) { return :bad_dates }
+  if not (1 <= plan.route.size <= 5) or Set.of(plan.route).size < plan.route.size {
+    return :bad_route
+  }
+
+  confirmed = @confirmed()
+  var km = listed_km
+  for from in confirmed + [home] {
+    for to in confirmed + [home] { km[from][to] = @km[from][to] }
+  }
+
+  places = plan.route + [home]
+  if places.any(a => places.any(b => places.any(via => km[a][via] + km[via][b] < km[a][b]))) {
+    return :bad_distances
+  }
+
+  if plan.route.filter(ranch => confirmed.has(ranch)) != confirmed { return :touches_a_booking }
+  if plan.rate != @plan.rate and not confirmed.is_empty() { return :touches_a_booking }
+
+  is_same = plan == @plan and places.all(a => places.all(b => km[a][b] == @km[a][b]))
+  if not is_same { @changes += 1 }
+  @plan = plan
+  @km = km
+  :done
+}
+
+pub fn PlainTour.cancel(edit self, today: Int) -> Answer {
+  if @is_over(today) { return :over }
+  @is_canceled = true
+  @changes += 1
+  :done
+}
