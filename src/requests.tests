@@ -2,7 +2,7 @@ import calls { Seen }
 import test_tabs { css }
 import server/scenarios { becomes_true }
 import ./account { joined }
-import ./booking { confirm }
+import ./booking { confirm, leaving }
 import ./main { play }
 import ./planning { Plan, district }
 import ./tours
@@ -48,6 +48,27 @@ test "a request can be withdrawn, and one that's declined stays declined"
     here.bo.send(Server.requests.withdraw(id, here.bore))
     here.bo.send(Server.requests.ask(id, here.bore))
     expect here.bo.send(Server.requests.own(id))[0].progress is :declined
+  })
+}
+
+test "a declined request can't be made again, even after the ranch is listed and dropped"
+    with scenarios {
+  play(() => {
+    here = district()
+    plan = Plan { ..here.plan(), route: [here.alder] }
+    id = here.open(plan)
+    here.bo.send(Server.requests.ask(id, here.bore))
+    here.cy.send(Server.requests.ask(id, here.coolibah))
+    here.operator.send(Server.requests.decline(id, here.bore))
+    here.replan(id, plan, here.plan())
+    confirm(here.bo, id)
+    here.bo.send(leaving(here.bo, id))
+    here.replan(id, here.plan(), plan)
+    expect here.cy.send(Server.requests.own(id))[0].progress is :not_asked
+
+    here.bo.send(Server.requests.ask(id, here.bore))
+    expect here.bo.send(Server.requests.own(id))[0].progress is :declined
+    expect here.operator.send(Server.tours.page(id)).summary.waiting.is_empty()
   })
 }
 

@@ -156,6 +156,13 @@ pub State is saved_state.Stored {
     kept_requests = tx.keeps_rule("only its rancher asks for a ranch", own_requests)
     proved require kept_requests
 
+    still_declined = requests.all_changes(before.requests, (key, was, now) => {
+      was?.is_declined != true or now?.is_declined == true or not ranches.has(key.1)
+    })
+
+    kept_declines = tx.keeps_rule("a declined request stays declined", still_declined)
+    proved require kept_declines
+
     own_notes = pilot_notes.all_changes(before.pilot_notes, (ranch_id, _, _) => {
       is_operator or before.ranches.get(ranch_id)?.rancher_id == tx.user_id
     })

@@ -13,6 +13,7 @@ fn sample_state(saved: Tour?) -> State {
   sample.ranches.insert("bore", Ranch { name: "Bore Creek", rancher_id: "bo" })
   sample.ranches.insert("coolibah", Ranch { name: "Coolibah", rancher_id: "cy" })
   sample.tours.insert("1", saved else with_confirmed(zigzag_tour(), [0, 2]))
+  sample.requests.insert(("3", "bore"), Request { asked_at: Moment.epoch(), is_declined: true })
   sample.history.insert(("1", "1"), Event { at: Moment.epoch(), what: :opened })
   sample
 }
@@ -167,6 +168,18 @@ test "only its rancher asks for a ranch" {
   expect broken_rule("bo", db => db.requests.put(("2", "bore"), request)) is none
   expect broken_rule(each("ann", "olga"), db => db.requests.put(("2", "bore"), request))
     == "only its rancher asks for a ranch"
+}
+
+test "a declined request stays declined, for as long as there's such a ranch" {
+  (rule, user_id) = ("a declined request stays declined", each("bo", "olga"))
+  asked_again = Request { asked_at: Moment.epoch() }
+  expect broken_rule(user_id, db => db.requests.put(("3", "bore"), asked_again)) == rule
+  expect broken_rule(user_id, db => db.requests.remove(("3", "bore"))) == rule
+  unlisted = Tour { ..sample_tour(), route: ["alder"] }
+  expect broken_rule("olga", saved: unlisted, db => {
+    db.requests.remove(("3", "bore"))
+    db.ranches.remove("bore")
+  }) is none
 }
 
 test "no other rancher changes a ranch's notes" {
