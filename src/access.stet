@@ -68,6 +68,11 @@ fn visible_part(db: State, user: User, now: Moment, saved: Tour) -> VisibleTour?
   claim (result is some(:whole(_)))
     == (is_operator(user) or any id in saved.route { runs(db, user, id) })
 
+  // Anyone else is shown something only while it's open, and only if they run a ranch.
+  claim if result is some(:notice(_)) {
+    saved.phase(tour.today(now)) is :open and any id: Text { runs(db, user, id) }
+  }
+
   if is_operator(user) or saved.route.any(id => runs(db, user, id)) { return :whole(saved) }
   if saved.phase(tour.today(now)) is not :open or own_ranch_ids(db, user).is_empty() { return none }
   :notice(Notice { details: saved.details, route: saved.route, chart: saved.chart })

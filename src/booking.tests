@@ -1,4 +1,4 @@
-import calls { ExportCall }
+import calls { Edit, ExportCall }
 import tasks
 import server/scenarios { TestClient, anonymous, kill, start, wait }
 import ./account { joined, signed_in }
@@ -76,6 +76,32 @@ test "a join that races a departure never pays the price from before it" with sc
       expect replies.count(reply => reply.status() == 200) == 1
       agreed = owner.send(Server.offers.on_tour(id)).map(offer => offer.agreed)
       expect agreed == if replies[0].status() == 200 { [none, none] } else { [960, 840] }
+    })
+  })
+}
+
+test "a join that races a new rate is booked at the old one, or not at all" with scenarios {
+  play(() => {
+    owner = signed_in("admin")
+    owner_id = copy owner.send(Server.people.list())[0].id
+    plan = Plan { details: sample_details(), route: [add_ranch(owner, "Alder Downs", owner_id)] }
+    enter_distances(owner, plan.route, [120])
+    id = owner.send(Server.planning.open(plan))
+    press = confirming(owner, id)
+    var dearer = copy plan
+    dearer.details.rate = 5
+    change = Server.planning.update(id, Edit.of(plan, dearer))
+    simulate(only: [], () => {
+      replies = tasks.map_index(2, i => if i == 0 {
+        owner.post_call(press)
+      } else {
+        owner.post_call(change)
+      })
+
+      expect replies.count(reply => reply.status() == 200) == 1
+      offer = offer_to(owner, id)
+      expect (offer.agreed, offer.quote.price)
+        == if replies[0].status() == 200 { (960, 960) } else { (none, 1200) }
     })
   })
 }

@@ -61,7 +61,8 @@ export mutation update(
   if now == was { return plan }
   history.save_tour(edit db, edit tx, id, changed, if is_moved { :rescheduled } else { :replanned })
 
-  // A ranch that's listed has had its answer. One that was declined stays so, if it's dropped again.
+  // A ranch that's listed has had its answer. One that was declined stays so, if it's dropped
+  // again.
   for ranch_id in now.route {
     if db.requests.get((id, ranch_id))?.is_declined == false { db.requests.remove((id, ranch_id)) }
   }

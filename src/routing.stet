@@ -18,15 +18,53 @@ pub fn checked(db: State, ranch_ids: [Text]) -> Route {
 // Takes the distances from the operator's list, apart from any that an `earlier` version of the
 // tour has used for its confirmed prices.
 pub fn chart_for(db: State, route: Route, earlier: Tour?) -> Chart {
+  claim if succeeds {
+    every a: Place {
+      every b: Place { result.km[a][b] == km_due(db, route, earlier, a, b) }
+    }
+  }
+
   var km: Grid = [[0; chart.base + 1]; chart.base + 1]
   for from in 0..=chart.base {
+    invariant every a in 0..from {
+      every b: Place { km[a][b] == km_due(db, route, earlier, a, b) }
+    }
+
     for to in 0..=chart.base {
+      invariant every a in 0..from {
+        every b: Place { km[a][b] == km_due(db, route, earlier, a, b) }
+      }
+
+      invariant every b in 0..to { km[from][b] == km_due(db, route, earlier, from, b) }
+
       km[from][to] = leg_km(db, place_id(route, from), place_id(route, to), earlier)
     }
   }
 
   if chart.find_shortcut(km) is some(found) { fail calls.invalid(described(db, route, km, found)) }
   Chart { km }
+}
+
+// The distance that a tour has to use between two of its places.
+spec fn km_due(db: State, route: Route, earlier: Tour?, a: Place, b: Place) -> Km? {
+  (from, to) = (route.get(a) else base_id, route.get(b) else base_id)
+  if earlier is some(was)
+      and flown_place(was, from) is some(old_a)
+      and flown_place(was, to) is some(old_b) {
+    return was.chart.km[old_a][old_b]
+  }
+
+  if from == to {
+    0
+  } else {
+    db.distances.row(if from < to { (from, to) } else { (to, from) })
+  }
+}
+
+spec fn flown_place(was: Tour, id: Str) -> Place? {
+  if id == base_id { return chart.base }
+  stop = try was.stop_of(id)
+  if was.agreed[stop] is none { none } else { stop }
 }
 
 fn described(db: State, route: Route, km: Grid, shortcut: Shortcut) -> Text {

@@ -136,6 +136,11 @@ pub State is saved_state.Stored {
     kept_quotes = tx.keeps_rule("a booking is saved at its quote", quoted)
     proved require kept_quotes
 
+    only_listed =
+      tours.all_changes(before.tours, (_, was, now) => tour_rules.books_only_listed(was, now))
+    kept_listed = tx.keeps_rule("only a listed ranch is booked", only_listed)
+    proved require kept_listed
+
     same_terms = tours.all_changes(before.tours, (_, was, now) => tour_rules.keeps_terms(was, now))
     kept_terms = tx.keeps_rule("confirmed ranches keep their rate, order and distances", same_terms)
     proved require kept_terms

@@ -110,6 +110,11 @@ test "a booking is saved at its quote, and keeps that price on record" {
   expect broken_tour_rule("ann", saved: saved, it => { it.agreed[0] = price }) == rule
 }
 
+test "only a listed ranch is booked" {
+  expect broken_tour_rule("olga", saved: sample_tour(), it => { it.agreed[3] = 0 })
+    == "only a listed ranch is booked"
+}
+
 test "two ranches can't be booked at once, at quotes that each leave out the other" {
   was = sample_tour()
   expect not tour_rules.books_at_quote(was, Tour { ..was, agreed: [960, 1200, none, none, none] })

@@ -59,6 +59,16 @@ pub fn books_at_quote(old_tour: Tour?, new_tour: Tour?) -> Bool {
   })
 }
 
+// A booking past the route's end would take a share that nobody is asked to pay.
+pub fn books_only_listed(old_tour: Tour?, new_tour: Tour?) -> Bool {
+  now = new_tour else return true
+  every_stop.all(stop => {
+    stop < now.route.size
+      or not now.has_confirmed(stop)
+      or (old_tour is some(was) and stop >= was.route.size and was.has_confirmed(stop))
+  })
+}
+
 // What a ranch's price was worked out from stays as it was when the ranch confirmed. Comparing
 // shares wouldn't be enough, since a share of nothing is the same at any rate.
 pub fn keeps_terms(old_tour: Tour?, new_tour: Tour?) -> Bool {

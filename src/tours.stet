@@ -5,6 +5,7 @@ import ../share/units { Dollars }
 import ./access
 import ./chart { Chart, Stop }
 import ./requests { Applicant }
+import ./roles { Role }
 import ./state { State }
 import ./tour { Details, Phase, Tour }
 
@@ -60,19 +61,26 @@ pub data Summary {
   prices: Prices?,
 }
 
-spec fn Summary.is_true_of(self, db: State, now: Moment) -> Bool {
+spec fn Summary.is_right_for(self, db: State, user: User, now: Moment) -> Bool {
   opaque
 
   saved = db.tours.row(@id) else return false
   @details == saved.details
     and @phase == saved.phase(tour.today(now))
-    and if @prices is some(shown) { shown.is_true_of(saved) }
+    and if @prices is some(shown) { shown.is_true_of(saved) and may_see_bookings(db, user, @id) }
+}
+
+// Who has confirmed, and at what price, is only for an operator or a rancher on the route.
+spec fn may_see_bookings(db: State, user: User, id: Str) -> Bool {
+  user.role >= Role.operator.rank()
+    or (db.tours.row(id) is some(saved)
+      and any ranch_id in saved.route { db.ranches.row(ranch_id)?.rancher_id == user.id })
 }
 
 // Gives the earliest first.
 export query list(user: User, now: Now, db: State) -> List<Summary> {
   claim if succeeds {
-    every shown in result { shown.is_true_of(db, now) }
+    every shown in result { shown.is_right_for(db, user, now) }
   }
 
   summaries(db, user, now).map(shown => with_requests(db, user, shown))
@@ -80,7 +88,7 @@ export query list(user: User, now: Now, db: State) -> List<Summary> {
 
 fn summaries(db: State, user: User, now: Moment) -> List<Summary> {
   claim if succeeds {
-    every shown in result { shown.is_true_of(db, now) }
+    every shown in result { shown.is_right_for(db, user, now) }
   }
 
   access.tour_ids(db, user, now)
@@ -93,8 +101,10 @@ fn summaries(db: State, user: User, now: Moment) -> List<Summary> {
 pub data TourPage { summary: Summary, km: List<List<Int>>, revision: Int? }
 
 export query page(user: User, now: Now, db: State, id: Text) -> TourPage {
+  claim if succeeds and result.revision is not none { may_see_bookings(db, user, id) }
+
   claim if succeeds {
-    result.summary.id == id and result.summary.is_true_of(db, now)
+    result.summary.id == id and result.summary.is_right_for(db, user, now)
   }
 
   shown = with_requests(db, user, summary(db, user, now, id))
@@ -118,7 +128,7 @@ fn km_among(distances: Chart, stop_count: Int) -> List<List<Int>> {
 }
 
 fn summary(db: State, user: User, now: Moment, id: Str) -> Summary {
-  claim if succeeds { result.id == id and result.is_true_of(db, now) }
+  claim if succeeds { result.id == id and result.is_right_for(db, user, now) }
 
   visible = access.find_tour(db, user, now, id)
   route = visible.route().map(ranch_id => db.place_name(ranch_id))
