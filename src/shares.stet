@@ -18,24 +18,7 @@ pub fn divide(chart: Chart, rate: Rate, group: Group) -> List<Dollars> {
     if group[stop] { result[stop] >= 0 } else { result[stop] == 0 }
   }
 
-  // Each share is less than a cent from the exact average.
-  spec count = joining_orders(group).size
-  claim every stop: Stop {
-    (result[stop].units - 1) * count
-      < cents_added(chart, rate, group, stop)
-      < (result[stop].units + 1) * count
-  }
-
-  // If one share is rounded up and another isn't, it stood to lose more, or as much and is earlier.
-  claim every up: Stop {
-    every down: Stop {
-      spec (ours, theirs) =
-        (cents_added(chart, rate, group, up), cents_added(chart, rate, group, down))
-      if result[up].units * count > ours and result[down].units * count <= theirs {
-        ours % count > theirs % count or (ours % count == theirs % count and up < down)
-      }
-    }
-  }
+  claim are_averages(result, chart, rate, group)
 
   orders = joining_orders(group)
   km = added_in_all_orders(chart, orders, group)
@@ -51,6 +34,22 @@ pub fn divide(chart: Chart, rate: Rate, group: Group) -> List<Dollars> {
   cents = rounding.to_cents(exact, orders.size)
   prove cents.sum() == rate.units * chart.flight_km(group)
   cents.map(it => Dollars.units(it))
+}
+
+// Each share is less than a cent from the exact average. If one is rounded up and another isn't, it
+// stood to lose more, or as much and is earlier.
+pub spec fn are_averages(shares: [Dollars], chart: Chart, rate: Rate, group: Group) -> Bool {
+  count = joining_orders(group).size
+  shares.size == max_stops and count >= 1 and every stop: Stop {
+    ours = cents_added(chart, rate, group, stop)
+    (shares[stop].units - 1) * count < ours < (shares[stop].units + 1) * count
+      and every other: Stop {
+        theirs = cents_added(chart, rate, group, other)
+        if shares[stop].units * count > ours and shares[other].units * count <= theirs {
+          ours % count > theirs % count or (ours % count == theirs % count and stop < other)
+        }
+      }
+  }
 }
 
 // The cost that a stop adds, summed over all the orders of joining.

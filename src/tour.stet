@@ -83,6 +83,7 @@ pub fn Tour.travel_cost(self) -> Dollars {
 
 pub fn Tour.shares(self) -> List<Dollars> {
   claim result.sum() == @travel_cost()
+  claim shares.are_averages(result, @chart, @details.rate, @confirmed())
 
   shares.divide(@chart, @details.rate, @confirmed())
 }
