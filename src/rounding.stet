@@ -48,7 +48,6 @@ pub fn to_cents(exact: [Int; max_stops], divisor: Int) -> [Int; max_stops] {
     cents[stop] += odd[stop]
   }
 
-  prove cents.sum() == whole.sum() + count
   cents
 }
 

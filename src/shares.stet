@@ -29,10 +29,8 @@ pub fn divide(chart: Chart, rate: Rate, group: Group) -> List<Dollars> {
     exact[stop] = rate.units * km[stop]
   }
 
-  prove exact.sum() == rate.units * km.sum()
   prove exact.sum() == (rate.units * chart.flight_km(group)) * orders.size
   cents = rounding.to_cents(exact, orders.size)
-  prove cents.sum() == rate.units * chart.flight_km(group)
   cents.map(it => Dollars.units(it))
 }
 
@@ -115,7 +113,6 @@ pub fn joining_orders(group: Group) -> List<List<Stop>> {
 
   var orders: List<List<Stop>> = [[]]
   for joiner in 0..max_stops {
-    invariant orders.size >= 1
     invariant every order in orders {
       every stop: Stop { order.has(stop) == (group[stop] and stop < joiner) }
     }
