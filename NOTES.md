@@ -49,12 +49,13 @@ Who may do what
 - A tour keeps its own copy of the distances. Saving it again takes in corrections, except to those
   among the base and the confirmed ranches.
 - Once a ranch has confirmed, the rate is fixed, and the confirmed ranches stay listed, in the same
-  order. The operator can still add, move or drop the others. If they all leave, the rate is free again.
+  order. The operator can still add, move or drop the others. The rate is free again once nobody is
+  confirmed.
 - To change a tour's dates or route, its last day for bookings has to be today or later. So moving a
   tour whose bookings have closed opens them again.
 - Nobody owes anything for a canceled tour.
 - A request to join commits a rancher to nothing. Once declined, it can't be made again for that
-  tour, though the operator can still list the ranch.
+  tour. The operator can still list the ranch, and if it's dropped again it's still declined.
 - A rancher is mailed when their ranch is listed. Once they've confirmed, they're mailed if their
   price rises, the dates change or the tour is canceled.
 - A ranch has at most one rancher, who may have several. Its bookings and notes stay with it if it

@@ -17,32 +17,50 @@ Sign in as the admin, who is also an operator. Invite ranchers under People, or 
 ## What's proved
 
 For any distances, rate and group of ranches:
+- A tour's travel cost is its rate times the km from the base, through the confirmed ranches in their listed order, and home. Going alone costs the rate times the km out to that ranch and back.
 - The shares add up to the tour's travel cost to the cent, none is negative, and a ranch that stays out pays nothing.
-- Each share is less than a cent from the average of what its ranch adds, over the orders of joining that the code lists. That the list has every order once is tested for all 32 possible groups. Adding up a flight's km is only tested.
-- A listed ranch can join exactly when bookings are open, it hasn't joined already, its quote is the current one, and no confirmed neighbor's price would rise. It then pays what was quoted. That the page sends the quote which it showed is only tested.
+- Each share is the average of what its ranch adds, rounded down, and the odd cents go to the shares that lost most, or in a tie to the earlier stop. The average is over the orders of joining that the code lists. That the list has every order once is tested for all 32 possible groups.
+- A rancher can book their listed ranch exactly when bookings are open, it hasn't joined already, the quote that they send is the current one, and no confirmed neighbor's price would rise. It then pays what was quoted.
+- The distances that are gathered for a route are the operator's, except that a tour keeps those among the base and its confirmed ranches. That the planner saves what was gathered is only tested.
+
+For the list of tours, a tour's page and a rancher's offers, as the server sends them:
+- Each price, cost of going alone, saving and "can't join" is the saved tour's. Confirming a fresh offer works exactly when bookings are open and the offer says that the ranch may join, and the ranch then pays the offer's price. That the page draws these figures, and sends the quote which it showed, is only tested.
+- Prices, and who has confirmed, go only to an operator or a rancher on the route. That those people get the tour at all is only tested.
 
 For every change that the server can save:
-- A confirmed price rises only when a neighbor leaves. An operator's edit keeps this rule by being checked on every call, and refused if it would move a confirmed price.
+- A new booking is saved at its ranch's current quote, which stays on record until the ranch leaves. Only a listed ranch is booked. The saved data can't say what a rancher was shown, so that part is proved only of the one call that books today.
+- A confirmed price rises only when a neighbor leaves.
+- While a ranch is confirmed, the rate is fixed, the confirmed ranches stay listed in the same order, and the distances among them and the base don't change. An operator's edit keeps this rule and the one above by being checked on every call, and refused if it would break them. That a fair edit is accepted is only tested.
 - Every change to a tour gives it a new revision, which outdates the quotes that were given before.
-- Only a ranch's rancher books it, withdraws it or asks for it to be listed. Only an operator changes ranches, distances and plans. No other rancher changes a ranch's notes for the pilot.
+- Only a ranch's rancher books it, withdraws it or asks for it to be listed, and a declined request stays declined. Only an operator changes ranches, distances and plans. No other rancher changes a ranch's notes for the pilot.
 - Bookings don't change once they've closed, a flown or canceled tour doesn't change at all, and history is never rewritten. Working out today's date in Darwin is only tested.
 
-A ranch's saved notes for the pilot can be opened only for its rancher or an operator.
+For what's private:
+- A ranch's saved notes for the pilot can be opened only for its rancher or an operator.
+- Whether a ranch has asked to join, or been declined, makes no difference to any query's answer or refusal for another rancher. That covers the queries that src/privacy.stet lists, which are all that read saved data for a rancher today. Replies to their mutations are only tested, and nothing checks how long a reply takes.
 
-The proofs take Stet's store on trust, and say nothing of a call that panics.
+The proofs take Stet's store and sign-in on trust, and say nothing of a call that panics. The rules on changes don't look at rows that were saved before a rule was added.
+
+## What's checked at run time
+
+- A tour has one to five ranches, none of them twice, and no distance that's longer than a detour. Those are in the saved types.
+- Only an operator sets someone else's name.
 
 ## What's only tested
 
+- Long, drawn runs of joins, departures, stale quotes, operators' edits, passing days and restarts get the same answers and prices from the server as from a plain model.
 - The shares agree with the textbook's formula on generated maps, and so do the sums that ranchers are shown.
-- Who sees what, including that a rancher can't tell who has confirmed on a tour that doesn't list them.
-- Every screen's figures, the map, the mail, and the wording of refusals.
-- Out-of-date screens, ranchers who confirm at once, lost replies, and a crash in the middle of a booking.
+- The rest of who sees what. Scenes are played with and without a secret, and no reply to an outsider may differ. The secrets are a ranch's notes, a request, a declined request, a booking on a tour that doesn't list the outsider, and a whole tour for someone with no ranch.
+- What a join or a departure would do to each neighbor's price, as an offer shows it, and the totals that the page adds up.
+- Every screen's figures, the map, the mail, the wording of refusals, and that a listed ranch can't be removed.
+- Out-of-date screens, ranchers who confirm at once, a join that races a departure or a new rate, lost replies, and a crash in the middle of a booking.
 
 ## Reading the code
 
-- src/shares.stet divides the cost, and src/tour.stet says when a ranch may join or leave.
+- src/shares.stet divides the cost, src/rounding.stet hands out the odd cents, and src/tour.stet says when a ranch may join or leave.
 - src/state.stet has the saved data and its rules, and src/access.stet says who may see what. After changing a saved type, run `stet accept`.
 - The other files in src/ export what the screens in site/src/ call. The .tests file beside each tests it, often through the page.
+- src/privacy.stet is only a proof. src/plain_tour.tests is the plain model, and src/long_runs.tests plays it against the server.
 
 The page uses Stet's look, data_table, sortable, combobox, tabs, dialog, toasts and relative_time. It leaves out zoomable, since the map has at most six points, and data_table's grid, since distances are entered a few at a time, in a form that notices another operator's edit. A rancher is chosen in a plain select and not a SearchableSelect, which is for forms of named fields and for longer lists.
 
