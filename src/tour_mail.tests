@@ -1,8 +1,9 @@
 import calls { Seen }
 import server/scenarios { Checkpoint, OutgoingCall, checkpoint, last_as_reply, set_peer, wait }
+import ../share/units { Dollars }
 import ./booking { confirm, leaving }
 import ./main { play }
-import ./planning { Plan, district }
+import ./planning { District, Plan, district }
 import ./tour { march }
 import ./tours
 
@@ -107,5 +108,82 @@ test "a mail that's held up doesn't say that a share has gone up once it has fal
 
     // Bo confirmed at $840.
     expect sent[1].all(it => it.contains("now pays $680.00") and not it.contains("gone up"))
+  })
+}
+
+type Rancher = Int where 0 <= it < 3
+type Deed = joins_or_leaves(Rancher) | postpones | cancels
+
+fn Deed.carry_out(self, here: District, id: Str) {
+  page = here.operator.send(Server.tours.page(id))
+  if page.summary.phase is :canceled { return }
+  match self {
+    :joins_or_leaves(at) => {
+      rancher = [here.ann, here.bo, here.cy][at]
+      if owed(here, id)[at] is none {
+        confirm(rancher, id)
+      } else {
+        rancher.send(leaving(rancher, id))
+      }
+    }
+    :postpones => {
+      plan = here.operator.send(Server.planning.current(id))
+      var later = copy plan
+      later.details.flies_on = plan.details.flies_on.plus_days(1) else panic("that's a date")
+      here.replan(id, plan, later)
+    }
+    :cancels => here.operator.send(Server.planning.cancel(id, Seen.of(page.revision else 0)))
+  }
+}
+
+// What Ann, Bo and Cy each owe, as the tour's page has it.
+fn owed(here: District, id: Str) -> List<Dollars?> {
+  shown = here.operator.send(Server.tours.page(id)).summary
+  (shown.prices?.stops else []).map(stop => {
+    if stop.standing is :confirmed and shown.phase is not :canceled {
+      some(stop.price)
+    } else {
+      none
+    }
+  })
+}
+
+test "whatever happens while the relay is down, the mail then agrees with the tour's page" (
+  deeds: [Deed; 4],
+) with scenarios {
+  set_time_limit(5m)
+  play(() => {
+    here = district()
+    var id = "", has_risen = [false; 3]
+    sent = late_mail_after(() => {
+      id = here.open(here.plan())
+      for rancher in [here.ann, here.bo, here.cy] { confirm(rancher, id) }
+      for deed in deeds {
+        before = owed(here, id)
+        deed.carry_out(here, id)
+        for at, now in owed(here, id) {
+          if now is some(price) and price > (before[at] else price) { has_risen[at] = true }
+        }
+      }
+    })
+
+    shown = here.operator.send(Server.tours.page(id)).summary
+    for at, price in owed(here, id) {
+      prices_told = sent[at].filter(mail => mail.body.contains("$"))
+      if price is some(share) {
+        expect prices_told.all(mail => mail.body.contains(dollars(share)))
+        expect prices_told.is_empty() != has_risen[at]
+      } else {
+        expect prices_told.is_empty()
+      }
+
+      for mail in sent[at] {
+        expect if shown.phase is :canceled {
+          mail.body.contains("has been canceled")
+        } else {
+          mail.body.contains("It flies on {shown.details.flies_on}.")
+        }
+      }
+    }
   })
 }
