@@ -15,7 +15,8 @@ type Reason = listed | price_rose | rescheduled | canceled
 
 Reason is Json
 
-// The address and the figures are looked up when it's sent, so they're never out of date.
+// An outage can hold this up. So the address and the figures are looked up when it's sent, and so
+// is whether it still applies.
 data Alert { tour_id: Text, ranch_id: Text, reason: Reason }
 
 Alert is Json { is_saved = true }
@@ -60,6 +61,7 @@ pub fn send_queued() {
 fn send(mailer: Mailer, site_url: Href, alert: Alert) {
   about = database.state().tours.get(alert.tour_id) else return
   stop = about.stop_of(alert.ranch_id) else return
+  if not still_applies(alert.reason, about, stop) { return }
   ranch = database.state().ranches.get(alert.ranch_id) else return
   rancher = database.members().get(ranch.rancher_id else return) else return
   if rancher.disabled { return }
@@ -77,9 +79,18 @@ fn send(mailer: Mailer, site_url: Href, alert: Alert) {
   with mail.Transport = mailer.relay { jobs.require_sent(mail.try_send("", message)) }
 }
 
+fn still_applies(reason: Reason, about: Tour, stop: Stop) -> Bool {
+  match reason {
+    :listed | :rescheduled => not about.is_canceled
+    :price_rose => not about.is_canceled and about.has_confirmed(stop)
+    :canceled => true
+  }
+}
+
+// A share that rose may have fallen again by the time that its mail is sent.
 table subject(reason: Reason) -> Str {
   :listed      => "Your ranch has a helicopter quote"
-  :price_rose  => "Your share of a helicopter tour has gone up"
+  :price_rose  => "A neighbor has left, so check your share of a helicopter tour"
   :rescheduled => "Your helicopter tour has new dates"
   :canceled    => "Your helicopter tour has been canceled"
 }
