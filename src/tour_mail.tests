@@ -187,3 +187,23 @@ test "whatever happens while the relay is down, the mail then agrees with the to
     }
   })
 }
+
+test "a rancher who keeps leaving and joining can't flood a neighbor with mail" with scenarios {
+  play(() => {
+    here = district()
+    id = here.open(here.plan())
+    for rancher in [here.ann, here.bo] { confirm(rancher, id) }
+    wait(1m)
+    since = checkpoint()
+    for _ in 0..40 {
+      here.ann.send(leaving(here.ann, id))
+      confirm(here.ann, id)
+    }
+
+    here.ann.send(leaving(here.ann, id))
+    wait(1h)
+    sent = first_lines(since.outgoing_calls("MAIL bo@example.com"))
+    expect sent.size <= 7
+    expect sent.last() == "A neighbor has left Autumn muster, so Bore Creek now pays $1,200.00."
+  })
+}
