@@ -207,3 +207,45 @@ test "a rancher who keeps leaving and joining can't flood a neighbor with mail" 
     expect sent.last() == "A neighbor has left Autumn muster, so Bore Creek now pays $1,200.00."
   })
 }
+
+// Each round of deeds is repeated for 20 minutes, which allows six mails at once and two more.
+test "whatever is done over and over, mail is paced, and a rise is still told" (deeds: [Deed; 3])
+    with scenarios {
+  set_time_limit(5m)
+  play(() => {
+    here = district()
+    id = here.open(here.plan())
+    for rancher in [here.ann, here.bo, here.cy] { confirm(rancher, id) }
+    wait(1m)
+    since = checkpoint()
+    var mails_at_last_rise: [Int?; 3] = [none; 3]
+    for _ in 0..20 {
+      for deed in deeds {
+        (before, mails) = (owed(here, id), mail_counts(since, "now pays"))
+        deed.carry_out(here, id)
+        for at, now in owed(here, id) {
+          if now is some(price) and price > (before[at] else price) {
+            mails_at_last_rise[at] = mails[at]
+          }
+        }
+      }
+
+      wait(1m)
+    }
+
+    expect (mail_counts(since, "now pays") + mail_counts(since, "new dates")).all(it => it <= 8)
+    wait(15m)
+    for at, price in owed(here, id) {
+      if price is not none and mails_at_last_rise[at] is some(earlier) {
+        expect mail_counts(since, "now pays")[at] > earlier
+      }
+    }
+  })
+}
+
+// How many mails with these words Ann, Bo and Cy have each had.
+fn mail_counts(since: Checkpoint, words: Str) -> List<Int> {
+  ["ann", "bo", "cy"].map(name => {
+    since.outgoing_calls("MAIL {name}@example.com").count(mail => mail.body.contains(words))
+  })
+}
