@@ -5,6 +5,7 @@ import smtp
 import server/backend { Tx }
 import server/jobs
 import server/mail
+import server/rate
 import ../share/units { dollars }
 import ./chart { Stop }
 import ./mail_settings { Mailer }
@@ -21,6 +22,12 @@ data Alert { tour_id: Text, ranch_id: Text, reason: Reason }
 
 Alert is Json { is_saved = true }
 
+// Alerts with the same key would give the same mail.
+fn Alert.key(self) -> Text { "{@tour_id}/{@ranch_id}/{@reason.name}" }
+
+// For each key. A ranch may join and leave as often as it likes, and that mustn't flood the others.
+const pace = rate.Rate { name: "tour_alerts", n: 6, per: 1h, burst: 6 }
+
 data Alerts {}
 
 Alerts is jobs.Queue {
@@ -32,8 +39,9 @@ Alerts is jobs.Queue {
 pub fn announce(edit tx: Tx, tour_id: Str, was: Tour?, now: Tour) {
   for stop in now.stops() {
     reason = reason_to_write(was, now, stop) else continue
-    ranch_id = now.route[stop]
-    Alerts {}.add(edit tx, ranch_id, Alert { tour_id, ranch_id, reason })
+    alert = Alert { tour_id, ranch_id: now.route[stop], reason }
+    Alerts {}.remove_for(edit tx, alert.key())
+    Alerts {}.add(edit tx, alert.key(), alert)
   }
 }
 
@@ -65,6 +73,7 @@ fn send(mailer: Mailer, site_url: Href, alert: Alert) {
   ranch = database.state().ranches.get(alert.ranch_id) else return
   rancher = database.members().get(ranch.rancher_id else return) else return
   if rancher.disabled { return }
+  if not rate.spend(pace, alert.key(), 1) { fail jobs.again_in(1m) }
 
   address = smtp.Address.parse_international(rancher.name)
     else fail jobs.give_up(error.other("bad address"))

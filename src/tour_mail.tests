@@ -208,6 +208,20 @@ test "a rancher who keeps leaving and joining can't flood a neighbor with mail" 
   })
 }
 
+// A ranch has at most four neighbors to lose, so this is more than a tour needs.
+test "each of six departures in a row is mailed at once" with scenarios {
+  play(() => {
+    here = district()
+    id = here.open(here.plan())
+    confirm(here.bo, id)
+    for _ in 0..6 {
+      confirm(here.ann, id)
+      expect mail_after(() => here.ann.send(leaving(here.ann, id)))[1]
+        .contains("now pays $1,200.00")
+    }
+  })
+}
+
 // Each round of deeds is repeated for 20 minutes, which allows six mails at once and two more.
 test "whatever is done over and over, mail is paced, and a rise is still told" (deeds: [Deed; 3])
     with scenarios {
@@ -227,6 +241,10 @@ test "whatever is done over and over, mail is paced, and a rise is still told" (
           if now is some(price) and price > (before[at] else price) {
             mails_at_last_rise[at] = mails[at]
           }
+
+          // A ranch that leaves needn't hear of an earlier rise, and sees a new quote if it
+          // returns.
+          if now is none { mails_at_last_rise[at] = none }
         }
       }
 
@@ -235,10 +253,8 @@ test "whatever is done over and over, mail is paced, and a rise is still told" (
 
     expect (mail_counts(since, "now pays") + mail_counts(since, "new dates")).all(it => it <= 8)
     wait(15m)
-    for at, price in owed(here, id) {
-      if price is not none and mails_at_last_rise[at] is some(earlier) {
-        expect mail_counts(since, "now pays")[at] > earlier
-      }
+    for at, mails in mail_counts(since, "now pays") {
+      if mails_at_last_rise[at] is some(earlier) { expect mails > earlier }
     }
   })
 }
