@@ -39,6 +39,17 @@ test "a ranch needs a name of its own, a real rancher, and an operator to add it
   })
 }
 
+test "a name that's pasted with another kind of space is still taken" with scenarios {
+  play(() => {
+    operator = signed_in("admin")
+    _ = add_ranch(operator, "Alder Downs")
+    expect add_ranch(
+      operator,
+      each("Alder\u{a0}Downs", "Alder \u{2009}Downs", "Alder\u{3000}Downs"),
+    ) fails e and e.message == "There's already a ranch with that name."
+  })
+}
+
 test "a ranch that's handed over is hidden from its old rancher" with scenarios, test_tabs {
   play(() => {
     (operator, (ann, ann_id), (bo, _)) = (signed_in("admin"), invited("ann"), invited("bo"))
