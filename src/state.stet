@@ -21,7 +21,7 @@ pub type RanchName = Text
 pub data Ranch { name: RanchName, rancher_id: Text? }
 
 // Two names are the same if they differ only in their capitals and their spacing.
-pub fn name_key(name: Str) -> Text { unicode.name_key(name.words().list().join(" ")) }
+pub fn name_key(name: Str) -> Text { unicode.name_key(unicode.words(name).join(" ")) }
 
 pub data RanchIndexes { name: store.Index<Text>, rancher: store.Index<Text> }
 
