@@ -212,6 +212,26 @@ test "an operator's changes outdate quotes, and can't touch a confirmed price" w
   })
 }
 
+test "an operator is told when a correction doesn't fit a distance that the tour keeps"
+    with scenarios {
+  play(() => {
+    here = district()
+    plan = Plan { ..here.plan(), route: [here.alder, here.bore] }
+    id = here.open(plan)
+    confirm(here.ann, id)
+
+    // These agree with each other, but not with the 120 km that Alder Downs confirmed at.
+    enter_distances(here.operator, plan.route, [200, 290, 90])
+    var delayed = copy plan
+    delayed.details.flies_on = march(25)
+    expect here.replan(id, plan, delayed) fails e
+      and e.message
+        == "Base to Bore Creek is 290 km, but it's only 210 km by way of Alder Downs. This tour keeps Base to Alder Downs at 120 km, since a confirmed price rests on it. Make the other distances fit that, or drop a ranch that hasn't confirmed."
+    here.replan(id, plan, Plan { ..delayed, route: [here.alder] })
+    expect shares_of(here, id) == ["960.00"]
+  })
+}
+
 test "the rate is fixed even if the one confirmed ranch is at the base, and pays nothing"
     with scenarios {
   play(() => {
