@@ -159,7 +159,8 @@ const refusals: List<(Text, Answer)> = [
   ("at least one ranch", :bad_route),
   ("up to five ranches", :bad_route),
   ("listed twice", :bad_route),
-  ("Check those distances", :bad_distances),
+  // The operator's own list always agrees with itself here, so they're never told to check it.
+  ("This tour keeps", :bad_distances),
   ("Ranches have confirmed", :touches_a_booking),
 ]
 
