@@ -69,9 +69,21 @@ spec fn flown_place(was: Tour, id: Str) -> Place? {
 
 fn described(db: State, route: Route, km: Grid, shortcut: Shortcut) -> Text {
   Shortcut { from, via, to } = shortcut
-  leg = "{name_of(db, route, from)} to {name_of(db, route, to)}"
   detour = "{km[from][via] + km[via][to]} km by way of {name_of(db, route, via)}"
-  "{leg} is {km[from][to]} km, but it's only {detour}. Check those distances."
+  problem = "{leg_name(db, route, from, to)} is {km[from][to]} km, but it's only {detour}."
+
+  // The operator's list doesn't show a distance that they've corrected since it was confirmed.
+  for (a, b) in [(from, to), (from, via), (via, to)] {
+    if db.km_between(place_id(route, a), place_id(route, b)) == km[a][b] { continue }
+    kept = "This tour keeps {leg_name(db, route, a, b)} at {km[a][b]} km, since a confirmed price rests on it."
+    return "{problem} {kept} Make the other distances fit that, or drop a ranch that hasn't confirmed."
+  }
+
+  "{problem} Check those distances."
+}
+
+fn leg_name(db: State, route: Route, from: Place, to: Place) -> Text {
+  "{name_of(db, route, from)} to {name_of(db, route, to)}"
 }
 
 fn name_of(db: State, route: Route, place: Place) -> Text { db.place_name(place_id(route, place)) }

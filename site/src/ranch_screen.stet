@@ -43,7 +43,7 @@ view RanchScreen(id: Text) at "/ranches/{id}" in Shell {
       <div class="card stack">
         <h2>"Distances"</h2>
         <p class="muted">
-          "Enter the base and the neighbors that it might share a tour with. A tour that's already open takes a correction only when you next save it."
+          "Enter the base and the neighbors that it might share a tour with. A tour that's already open takes a correction only when you next save it, and never among the base and the ranches that have confirmed."
         </p>
         <DistancesForm scope={:ranch(id)}/>
       </div>
