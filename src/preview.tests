@@ -63,6 +63,35 @@ test "an operator changes a route, and enters a missing distance on the way"
   })
 }
 
+test "a tour isn't saved without the correction that's typed beside it" with scenarios, test_tabs {
+  play(() => {
+    here = district()
+    id = here.open(here.plan())
+    tab = here.operator.open_tab("/tours/{id}/edit")
+    tab.type("Base to Coolibah", "100")
+    tab.click("Save tour")
+    expect tab.is_visible("Save the distances that you've typed first, or discard them.")
+    tab.click("Save distances")
+    tab.click("Save tour")
+    expect here.operator.send(Server.tours.page(id)).km[0] == [0, 120, 150, 100]
+  })
+}
+
+test "a typed distance isn't lost to a change of route, unless it's discarded"
+    with scenarios, test_tabs {
+  play(() => {
+    here = district()
+    tab = here.operator.open_tab("/tours/{here.open(here.plan())}/edit")
+    tab.type("Base to Coolibah", "100")
+    tab.click("Remove Bore Creek")
+    expect tab.value("Base to Coolibah") == "100"
+    tab.click("Discard changes")
+    tab.click("Remove Bore Creek")
+    expect tab.texts(css(".picked .name")) == ["Alder Downs", "Coolibah"]
+    expect tab.value("Base to Coolibah") == "90"
+  })
+}
+
 test "an operator moves a ranch down the route with the keys" with scenarios, test_tabs {
   play(() => {
     here = district()
