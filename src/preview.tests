@@ -92,6 +92,37 @@ test "a typed distance isn't lost to a change of route, unless it's discarded"
   })
 }
 
+test "a typed distance outlasts every control of the planner but Cancel" with scenarios, test_tabs {
+  play(() => {
+    here = district()
+    _ = add_ranch(here.operator, "Dingo Gap")
+    tab = here.operator.open_tab("/tours/new")
+    tab.type("Tour name", "Autumn muster")
+    tab.type("Flying day", "2027-03-20")
+    tab.type("Last day for bookings", "2027-03-15")
+    tab.type("Rate in dollars per km", "4")
+    for name in ["Alder", "Cool", "Bore"] { pick(tab, name) }
+    is_new = each(true, false)
+    if not is_new {
+      tab.click("Open for bookings")
+      tab.click("Edit tour")
+    }
+
+    tab.type("Base to Coolibah", "100")
+    match each(0..5) {
+      0 => pick(tab, "Dingo")
+      1 => tab.click("Remove Bore Creek")
+      2 => tab.click("Use the shortest order")
+      3 => tab.type("Rate in dollars per km", "")
+      else => tab.click(if is_new { "Open for bookings" } else { "Save tour" })
+    }
+
+    expect tab.value("Base to Coolibah") == "100"
+    tab.click("Save distances")
+    expect here.operator.send(Server.ranches.page(here.coolibah)).from_base == 100
+  })
+}
+
 test "an operator moves a ranch down the route with the keys" with scenarios, test_tabs {
   play(() => {
     here = district()
