@@ -3,6 +3,7 @@ import editing { Draft }
 import router
 import ../../src/planning { Plan }
 import ../../src/ranches { ListedRanch }
+import ./distances_form
 import ./layout { Field, Shell }
 import ./route_picker { RoutePicker }
 import ./route_preview { RoutePreview }
@@ -22,6 +23,7 @@ view NewTourScreen() at "/tours/new" in Shell {
       edits={edit @draft}
       key={1}
       on.submit={
+        distances_form.check_saved()
         id = await Server.planning.open(form)
         router.push("/tours/{id}")
       }
@@ -63,6 +65,7 @@ view EditTourScreen(id: Text, add: Text? = none) at "/tours/{id}/edit" in Shell 
       edits={edit @draft}
       key={id}
       on.submit={
+        distances_form.check_saved()
         await Server.planning.update(id, form)
         router.push("/tours/{id}")
       }
@@ -97,7 +100,11 @@ view PlanFields(edit plan: Draft<Plan>, known_ranches: List<ListedRanch>) {
   <RoutePicker
     route={@plan.route.value() else []}
     known_ranches={known_ranches}
-    on.change={@plan.route.set(value)}
+    on.change={
+      // Other ranches need another form of distances, but another order doesn't.
+      if value.sorted() != (@plan.route.value() else []).sorted() { distances_form.check_saved() }
+      @plan.route.set(value)
+    }
   />
   <div>
     <label>
