@@ -3,6 +3,7 @@ import calls { CallError, Seen }
 import server/backend { Tx, User }
 import ../share/wording
 import ./access
+import ./chart { Stop }
 import ./history
 import ./state { State }
 import ./tour { Quote, Refusal, Tour }
@@ -32,6 +33,7 @@ export mutation join(
       and db.tours.row(id) is some(now)
       and was.stop_of(ranch_id) is some(own)
       and quote.value == was.quote(own)
+      and quote.value.revision == was.revision
       and now.agreed[own] == quote.value.price
       and now.shares()[own] == quote.value.price
   }
@@ -52,6 +54,25 @@ export mutation leave(
   ranch_id: Text,
   quote: Seen<Quote>,
 ) {
+  // Leaving is a rancher's only answer to a rise, so nothing else may stop them.
+  claim if (old db).tours.row(id) is some(was) and was.stop_of(ranch_id) is some(own) {
+    succeeds
+      == ((old db).ranches.row(ranch_id)?.rancher_id == user.id
+        and was.phase(tour.today(tx.now)) is :open
+        and was.has_confirmed(own)
+        and quote.value == was.quote(own))
+  }
+
+  // That ranch is then off the saved tour, and no other is.
+  claim if succeeds {
+    (old db).tours.row(id) is some(was)
+      and db.tours.row(id) is some(now)
+      and was.stop_of(ranch_id) is some(own)
+      and every it: Stop {
+        now.agreed[it] == if it == own { none } else { was.agreed[it] }
+      }
+  }
+
   var (changed, stop) = access.own_stop(db, user, id, ranch_id)
   changed.leave(stop, quote.value, tour.today(tx.now)) catch refusal {
     fail explained(db, changed, refusal)

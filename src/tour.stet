@@ -39,6 +39,9 @@ pub fn Tour.phase(self, day: Date) -> Phase {
   claim (result is :open) == (not result.is_over() and day <= @details.closes_on)
   claim result.is_over() == (@is_canceled or day > @details.flies_on)
 
+  // The page charges for a flown tour, and not for a canceled one.
+  claim (result is :canceled) == @is_canceled
+
   if @is_canceled { return :canceled }
   if day > @details.flies_on { return :flown }
   if day > @details.closes_on { :closed } else { :open }
@@ -132,6 +135,9 @@ pub fn Tour.shares_if(self, stop: Stop, is_aboard: Bool) -> List<Dollars> {
 pub data Quote { revision: Int, price: Dollars }
 
 pub fn Tour.quote(self, stop: Stop) -> Quote {
+  // Without this, a new revision needn't outdate a quote.
+  claim result.revision == @revision
+
   Quote { revision: @revision, price: @shares_if(stop, true)[stop] }
 }
 
