@@ -5,6 +5,7 @@ import ./access
 import ./state { Event, Happening, State }
 import ./tour { Tour }
 import ./tour_mail
+import ./tours
 
 // Saves a new or changed tour, adds to its history, and tells the ranchers who need to know.
 pub fn save_tour(edit db: State, edit tx: Tx, tour_id: Str, changed: Tour, what: Happening) {
@@ -19,6 +20,8 @@ const most_shown = 30
 
 // Gives the newest first.
 export query of_tour(user: User, now: Now, db: State, id: Text) -> List<Entry> {
+  claim if succeeds and not result.is_empty() { tours.may_see_bookings(db, user, id) }
+
   if access.find_tour(db, user, now, id) is not :whole(_) { return [] }
   newest = db.history.all().under(id).reversed().limit(most_shown).values()
   newest.map(event => Entry { at: event.at, text: described(db, event.what) })

@@ -28,6 +28,11 @@ export query on_tour(user: User, now: Now, db: State, id: Text) -> List<Offer> {
     }
   }
 
+  // An offer has the neighbors' prices, so it goes only to the rancher of a ranch on the route.
+  claim if succeeds {
+    every offer in result { db.ranches.row(offer.stop.ranch_id)?.rancher_id == user.id }
+  }
+
   // No ranch of the caller's that the tour lists is left without an offer.
   claim if succeeds and db.tours.row(id) is some(saved) {
     every stop: Stop {

@@ -63,6 +63,31 @@ pub fn page_keeps_secret(
   proof_only(identical(before, after))
 }
 
+pub fn price_queries_keep_secret(
+  secret: Secret,
+  edit db: State,
+  user: User,
+  now: Now,
+  id: Text,
+  ranch_id: Text,
+) -> ProofOnly<Bool> fails nothing {
+  claim result
+
+  if not secret.is_kept_from(db, user) { return proof_only(true) }
+  before = (
+    outcome(() => offers.on_tour(user, now, db, id)),
+    outcome(() => history.of_tour(user, now, db, id)),
+    outcome(() => working.for_ranch(user, now, db, id, ranch_id)),
+  )
+  secret.save(edit db)
+  after = (
+    outcome(() => offers.on_tour(user, now, db, id)),
+    outcome(() => history.of_tour(user, now, db, id)),
+    outcome(() => working.for_ranch(user, now, db, id, ranch_id)),
+  )
+  proof_only(identical(before, after))
+}
+
 // Every other query that reads the saved data and is open to a rancher. Add each new one.
 pub fn other_queries_keep_secret(
   secret: Secret,
@@ -77,9 +102,6 @@ pub fn other_queries_keep_secret(
   if not secret.is_kept_from(db, user) { return proof_only(true) }
   before = (
     outcome(() => requests.own(user, now, db, id)),
-    outcome(() => offers.on_tour(user, now, db, id)),
-    outcome(() => history.of_tour(user, now, db, id)),
-    outcome(() => working.for_ranch(user, now, db, id, ranch_id)),
     outcome(() => ranches.list(user, db)),
     outcome(() => ranches.page(user, db, ranch_id)),
     outcome(() => pilot_notes.of_ranch(user, db, ranch_id)),
@@ -88,9 +110,6 @@ pub fn other_queries_keep_secret(
   secret.save(edit db)
   after = (
     outcome(() => requests.own(user, now, db, id)),
-    outcome(() => offers.on_tour(user, now, db, id)),
-    outcome(() => history.of_tour(user, now, db, id)),
-    outcome(() => working.for_ranch(user, now, db, id, ranch_id)),
     outcome(() => ranches.list(user, db)),
     outcome(() => ranches.page(user, db, ranch_id)),
     outcome(() => pilot_notes.of_ranch(user, db, ranch_id)),

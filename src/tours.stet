@@ -71,7 +71,7 @@ spec fn Summary.is_right_for(self, db: State, user: User, now: Moment) -> Bool {
 }
 
 // Who has confirmed, and at what price, is only for an operator or a rancher on the route.
-spec fn may_see_bookings(db: State, user: User, id: Str) -> Bool {
+pub spec fn may_see_bookings(db: State, user: User, id: Str) -> Bool {
   user.role >= Role.operator.rank()
     or (db.tours.row(id) is some(saved)
       and any ranch_id in saved.route { db.ranches.row(ranch_id)?.rancher_id == user.id })

@@ -8,6 +8,7 @@ import ./chart { Group, Stop, group_of }
 import ./shares
 import ./state { State }
 import ./tour { Tour }
+import ./tours
 
 // In this many `orders` of joining, just the ranches named in `earlier` come before this one.
 pub data Case { id: Text, earlier: List<Text>, orders: Int, added_km: Int, added_cost: Dollars }
@@ -18,6 +19,8 @@ pub data Working { cases: List<Case>, order_count: Int, price: Dollars }
 
 // For a ranch that hasn't confirmed, this explains its quote.
 export query for_ranch(user: User, now: Now, db: State, id: Text, ranch_id: Text) -> Working {
+  claim if succeeds { tours.may_see_bookings(db, user, id) }
+
   if access.find_tour(db, user, now, id) is :whole(whole)
       and whole.stop_of(ranch_id) is some(stop) {
     return working(db, whole, stop)
