@@ -73,6 +73,8 @@ export mutation withdraw(staff: Staff, edit db: State, edit tx: Tx, id: Text) {
   members.withdraw_invitation(edit tx, id, members.as_staff(staff), database)
   db.names.remove(id)
   for ranch_id in db.ranches.all_with_key(it => it.rancher, id).keys() {
+    invariant every any_id: Text { db.ranches.has(any_id) == (old db).ranches.has(any_id) }
+
     _ = db.ranches.update(ranch_id, ranch => { ranch.rancher_id = none })
   }
 }

@@ -112,6 +112,13 @@ pub State is saved_state.Stored {
       tx.keeps_rule("only an operator changes a ranch or a distance", is_operator or same_ranches)
     proved require kept_ranches
 
+    only_unlisted = ranches.all_changes(before.ranches, (id, _, now) => {
+      now is not none or tours.all().values().all(it => not it.route.has(id))
+    })
+
+    kept_routes = tx.keeps_rule("a ranch that a tour lists isn't removed", only_unlisted)
+    proved require kept_routes
+
     same_plans = tours.all_changes(before.tours, (_, was, now) => tour_rules.keeps_plan(was, now))
     kept_plans = tx.keeps_rule("only an operator plans a tour", is_operator or same_plans)
     proved require kept_plans
@@ -120,6 +127,13 @@ pub State is saved_state.Stored {
     in_time = tours.all_changes(before.tours, (_, was, now) => tour_rules.is_in_time(was, now, day))
     kept_time = tx.keeps_rule("a tour doesn't change after its deadlines", in_time)
     proved require kept_time
+
+    has_time = tours.all_changes(before.tours, (_, was, now) => {
+      tour_rules.leaves_time_to_decide(was, now, day)
+    })
+
+    kept_open = tx.keeps_rule("new dates or a new route leave bookings open", has_time)
+    proved require kept_open
 
     own_bookings = tours.all_changes(before.tours, (_, was, now) => {
       tour_rules.changes_only_own(was, now, id => before.ranches.get(id)?.rancher_id == tx.user_id)

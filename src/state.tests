@@ -48,6 +48,13 @@ test "only an operator changes a ranch or a distance" {
     == "only an operator changes a ranch or a distance"
 }
 
+test "a ranch that a tour lists isn't removed" {
+  rule = "a ranch that a tour lists isn't removed"
+  canceled = Tour { ..zigzag_tour(), is_canceled: true }
+  expect broken_rule("olga", db => db.ranches.remove(each("alder", "bore"))) == rule
+  expect broken_rule("olga", saved: canceled, db => db.ranches.remove("bore")) == rule
+}
+
 // The same, for an edit of the tour that gives it a new revision.
 fn broken_tour_rule(
   user_id: Str,
@@ -80,6 +87,16 @@ test "a tour doesn't change after its deadlines, and is never removed" {
   expect broken_tour_rule("olga", 20, it => { it.is_canceled = true }) is none
   expect broken_tour_rule("olga", 21, it => { it.is_canceled = true }) == rule
   expect broken_rule("olga", db => db.tours.remove("1")) == rule
+}
+
+test "new dates or a new route leave bookings open" {
+  rule = "new dates or a new route leave bookings open"
+  expect broken_tour_rule("olga", 15, it => { it.details.flies_on = march(25) }) is none
+  expect broken_tour_rule("olga", 16, it => { it.details.flies_on = march(25) }) == rule
+  expect broken_tour_rule("olga", 16, it => { it.details.closes_on = march(16) }) is none
+  expect broken_tour_rule("olga", 10, it => { it.details.flies_on = march(9) }) == rule
+  expect broken_tour_rule("olga", 16, it => { it.route = ["alder", "dingo", "coolibah"] }) == rule
+  expect broken_rule("olga", 16, db => db.tours.put("2", zigzag_tour())) == rule
 }
 
 test "only its rancher books for a ranch" {

@@ -21,6 +21,14 @@ pub fn is_in_time(old_tour: Tour?, new_tour: Tour?, day: Date) -> Bool {
   }
 }
 
+// A new tour, new dates or a new route leave bookings open. Otherwise a ranch could be held to a
+// day that it never agreed to, or be charged for a tour that was moved into the past.
+pub fn leaves_time_to_decide(old_tour: Tour?, new_tour: Tour?, day: Date) -> Bool {
+  now = new_tour else return true
+  (old_tour is some(was) and now.details.dates() == was.details.dates() and now.route == was.route)
+    or day <= now.details.closes_on <= now.details.flies_on
+}
+
 // Whether each ranch that has joined or left is the caller's.
 pub fn changes_only_own(old_tour: Tour?, new_tour: Tour?, is_own: fn(Str) -> Bool) -> Bool {
   now = new_tour else return false
