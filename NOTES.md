@@ -5,11 +5,28 @@
    departure. The shares still have to add up, so those who stay can pay more than they confirmed,
    and on an awkward route even more than going alone. Leaving is free. Those who stay are told, and
    may leave too, though a departure in the last minute of bookings gives them no time to.
+   It also gets round the rule on joining: a neighbor leaves, a refused ranch joins, and the neighbor
+   comes back. A price of $786.00 can so become $914.66 with nobody missing. The alternative is to
+   make a booking binding, or to have whoever leaves cover the rise.
 2. **Are the five ranches chosen by the operator?** We take it so. The operator lists up to five, in
    flying order, and each decides whether to join. Any other ranch can ask to be listed.
 3. **Whose midnight ends a day?** Darwin's (UTC+9:30, all year).
 4. **What if a tour isn't flown on its day?** It counts as flown once that day is over, so the
    operator has to move or cancel it by then.
+5. **May bookings stay open on the flying day?** They may, if the operator says so. A ranch can then
+   be mustered in the morning, leave that night, and pay nothing, while its neighbors pay more. The
+   alternative is to close them the day before at the latest, which rules out a same-day tour.
+6. **Should an odd cent keep a ranch out?** It does. A join that leaves a neighbor's exact share as it
+   was can still move an odd cent to them, and is refused. The alternative is for the joiner to pay it.
+7. **What if a confirmed ranch's distance was entered wrongly?** The tour keeps it. If the corrected
+   distances don't fit it, the tour can't be saved, even with new dates, until they're made to fit or
+   a ranch is dropped. The alternative is for new dates alone to take in no corrections.
+8. **How often may a ranch change its mind?** Without limit. Each time outdates the neighbors' quotes
+   and adds to the history for good, so a listed rancher with a script could keep others from
+   confirming, or in time fill the server. The operator can disable them. The alternative is a limit
+   on joins per day.
+9. **Is a rancher mailed about tours that listed a ranch before it was theirs?** No. They see them on
+   signing in. The alternative is to mail them when the operator links them to it.
 
 ## Rules that must always hold
 Prices
@@ -58,7 +75,13 @@ Who may do what
   tour. The operator can still list the ranch, and if it's dropped again it's still declined.
 - A rancher is mailed when their ranch is listed. Once they've confirmed, they're mailed if their
   price rises, the dates change or the tour is canceled.
+- A mail gives the figures of when it's sent. One about a price is dropped if the ranch has left by
+  then, and a canceled tour sends only its cancellation.
+- A ranch gets up to six mails of one kind about one tour at once, and then one every ten minutes.
+- In the planner, distances that have been typed have to be saved or discarded before the tour is
+  saved, or a ranch is added or removed.
 - A ranch has at most one rancher, who may have several. Its bookings and notes stay with it if it
   changes hands.
-- No two ranches have the same name, and one that any tour lists can't be removed.
+- No two ranches have the same name, whatever its capitals or kinds of space. One that any tour lists
+  can't be removed.
 - A tour's screen shows its latest 30 events.

@@ -21,19 +21,21 @@ For any distances, rate and group of ranches:
 - The shares add up to the tour's travel cost to the cent, none is negative, and a ranch that stays out pays nothing.
 - Each share is the average of what its ranch adds, rounded down, and the odd cents go to the shares that lost most, or in a tie to the earlier stop. The average is over the orders of joining that the code lists. That the list has every order once is tested for all 32 possible groups.
 - A rancher can book their listed ranch exactly when bookings are open, it hasn't joined already, the quote that they send is the current one, and no confirmed neighbor's price would rise. It then pays what was quoted.
+- They can take it off exactly when bookings are open, it has joined, and the quote that they send is the current one. No other ranch's booking is changed by that.
 - The distances that are gathered for a route are the operator's, except that a tour keeps those among the base and its confirmed ranches. That the planner saves what was gathered is only tested.
 
 For the list of tours, a tour's page and a rancher's offers, as the server sends them:
-- Each price, cost of going alone, saving and "can't join" is the saved tour's. Confirming a fresh offer works exactly when bookings are open and the offer says that the ranch may join, and the ranch then pays the offer's price. That the page draws these figures, and sends the quote which it showed, is only tested.
-- Prices, and who has confirmed, go only to an operator or a rancher on the route. That those people get the tour at all is only tested.
+- Each price, cost of going alone, saving and "can't join" is the saved tour's. Confirming a fresh offer works exactly when bookings are open and the offer says that the ranch may join, and the ranch then pays the offer's price. The names beside these figures, which ranches are marked as the viewer's own, and that the page draws them and sends the quote which it showed, are only tested.
+- Prices, and who has confirmed, go only to an operator or a rancher on the route. So do a tour's history and the sums behind its prices. That those people get the tour at all is only tested.
 
 For every change that the server can save:
 - A new booking is saved at its ranch's current quote, which stays on record until the ranch leaves. Only a listed ranch is booked. The saved data can't say what a rancher was shown, so that part is proved only of the one call that books today.
 - A confirmed price rises only when a neighbor leaves.
 - While a ranch is confirmed, the rate is fixed, the confirmed ranches stay listed in the same order, and the distances among them and the base don't change. An operator's edit keeps this rule and the one above by being checked on every call, and refused if it would break them. That a fair edit is accepted is only tested.
-- Every change to a tour gives it a new revision, which outdates the quotes that were given before.
+- Every change to a tour gives it a new revision. A quote is only good for the revision that it was given at.
 - Only a ranch's rancher books it, withdraws it or asks for it to be listed, and a declined request stays declined. Only an operator changes ranches, distances and plans. No other rancher changes a ranch's notes for the pilot.
-- Bookings don't change once they've closed, a flown or canceled tour doesn't change at all, and history is never rewritten. Working out today's date in Darwin is only tested.
+- Bookings don't change while they're closed. A new tour, new dates or a new route leave them open, at least for the rest of that day.
+- A flown or canceled tour doesn't change at all, a ranch that any tour lists isn't removed, and history is never rewritten. Working out today's date in Darwin is only tested.
 
 For what's private:
 - A ranch's saved notes for the pilot can be opened only for its rancher or an operator.
@@ -52,7 +54,8 @@ The proofs take Stet's store and sign-in on trust, and say nothing of a call tha
 - The shares agree with the textbook's formula on generated maps, and so do the sums that ranchers are shown.
 - The rest of who sees what. Scenes are played with and without a secret, and no reply to an outsider may differ. The secrets are a ranch's notes, a request, a declined request, a booking on a tour that doesn't list the outsider, and a whole tour for someone with no ranch.
 - What a join or a departure would do to each neighbor's price, as an offer shows it, and the totals that the page adds up.
-- Every screen's figures, the map, the mail, the wording of refusals, and that a listed ranch can't be removed.
+- Every screen's figures, the map, the wording of refusals, and that the planner doesn't lose a typed distance.
+- The mail. After drawn changes during an outage it has to agree with the tour's page, and under repeated ones it has to keep to its pace.
 - Out-of-date screens, ranchers who confirm at once, a join that races a departure or a new rate, lost replies, and a crash in the middle of a booking.
 
 ## Reading the code
