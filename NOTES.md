@@ -78,6 +78,7 @@ Who may do what
 - A mail gives the figures of when it's sent. One about a price is dropped if the ranch has left by
   then, and a canceled tour sends only its cancellation.
 - A ranch gets up to six mails of one kind about one tour at once, and then one every ten minutes.
+  A try that the relay refuses counts as one.
 - In the planner, distances that have been typed have to be saved or discarded before the tour is
   saved, or a ranch is added or removed.
 - A ranch has at most one rancher, who may have several. Its bookings and notes stay with it if it
