@@ -1,4 +1,4 @@
-import server/scenarios { TestClient, wait }
+import server/scenarios { TestClient, checkpoint, wait }
 import ./account { signed_in }
 import ./distances { enter_distances }
 import ./main { play }
@@ -31,6 +31,20 @@ pub fn district() -> District {
 // It costs $4 a km, takes bookings through March 15, and flies on March 20.
 pub fn District.plan(self) -> Plan {
   Plan { details: sample_details(), route: [@alder, @bore, @coolibah] }
+}
+
+// The same, without Coolibah.
+pub fn District.short_plan(self) -> Plan { Plan { ..@plan(), route: [@alder, @bore] } }
+
+pub fn dated(plan: Plan, closes_on: Int, flies_on: Int) -> Plan {
+  details = Details { ..plan.details, closes_on: march(closes_on), flies_on: march(flies_on) }
+  Plan { ..plan, details }
+}
+
+// Lets time pass until that day of March, and that time of day in Darwin.
+pub fn wait_until(day: Int, time_of_day: Duration = 0s) {
+  then = march(day).start_of_day() + time_of_day - 9h - 30m
+  wait(Duration.from_ms(then.ms() - checkpoint().at))
 }
 
 pub fn District.open(self, plan: Plan) -> Text { @operator.send(Server.planning.open(plan)) }
