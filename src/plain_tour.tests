@@ -114,7 +114,7 @@ pub fn PlainTour.replan(edit self, plan: PlainPlan, listed_km: Distances, today:
   if @is_over(today) { return :over }
   is_moved =
     (plan.route, plan.closes_on, plan.flies_on) != (@plan.route, @plan.closes_on, @plan.flies_on)
-  if is_moved and not (today <= plan.closes_on <= plan.flies_on) { return :bad_dates }
+  if is_moved and not (today <= plan.closes_on < plan.flies_on) { return :bad_dates }
   if not (1 <= plan.route.size <= 5) or Set.of(plan.route).size < plan.route.size {
     return :bad_route
   }

@@ -124,6 +124,13 @@ pub State is saved_state.Stored {
     proved require kept_plans
 
     day = tour.today(tx.now)
+    settled = tours.all_changes(before.tours, (_, was, now) => {
+      tour_rules.settles_before_flying(was, now, day)
+    })
+
+    kept_settled = tx.keeps_rule("nobody joins or leaves on the flying day or later", settled)
+    proved require kept_settled
+
     in_time = tours.all_changes(before.tours, (_, was, now) => tour_rules.is_in_time(was, now, day))
     kept_time = tx.keeps_rule("a tour doesn't change after its deadlines", in_time)
     proved require kept_time

@@ -80,6 +80,16 @@ test "only an operator plans a tour" {
   expect broken_rule("ann", db => db.tours.put("2", zigzag_tour())) == rule
 }
 
+test "nobody joins or leaves on the flying day or later, whenever bookings are said to close" {
+  rule = "nobody joins or leaves on the flying day or later"
+  var saved = with_confirmed(sample_tour(), [0])
+  saved.details.closes_on = march(each(19, 20, 25))
+  expect broken_tour_rule("ann", 19, saved, it => { it.agreed[0] = none }) is none
+  day = each(20, 21)
+  expect broken_tour_rule("ann", day, saved, it => { it.agreed[0] = none }) == rule
+  expect broken_tour_rule("bo", day, saved, it => { it.agreed[1] = 840 }) == rule
+}
+
 test "a tour doesn't change after its deadlines, and is never removed" {
   rule = "a tour doesn't change after its deadlines"
   expect broken_tour_rule("ann", 15, it => { it.agreed[0] = none }) is none
@@ -95,6 +105,7 @@ test "new dates or a new route leave bookings open" {
   expect broken_tour_rule("olga", 16, it => { it.details.flies_on = march(25) }) == rule
   expect broken_tour_rule("olga", 16, it => { it.details.closes_on = march(16) }) is none
   expect broken_tour_rule("olga", 10, it => { it.details.flies_on = march(9) }) == rule
+  expect broken_tour_rule("olga", 10, it => { it.details.closes_on = march(20) }) == rule
   expect broken_tour_rule("olga", 16, it => { it.route = ["alder", "dingo", "coolibah"] }) == rule
   expect broken_rule("olga", 16, db => db.tours.put("2", zigzag_tour())) == rule
 }

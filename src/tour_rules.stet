@@ -21,12 +21,19 @@ pub fn is_in_time(old_tour: Tour?, new_tour: Tour?, day: Date) -> Bool {
   }
 }
 
+// A ranch that could leave once the helicopter had come would be mustered for nothing. This doesn't
+// ask for the tour's phase or its last day for bookings, so a mistake in those can't allow that.
+pub fn settles_before_flying(old_tour: Tour?, new_tour: Tour?, day: Date) -> Bool {
+  (some(was), some(now)) = (old_tour, new_tour) else return true
+  day < was.details.flies_on or keeps_bookings(was, now)
+}
+
 // A new tour, new dates or a new route leave bookings open. Otherwise a ranch could be held to a
 // day that it never agreed to, or be charged for a tour that was moved into the past.
 pub fn leaves_time_to_decide(old_tour: Tour?, new_tour: Tour?, day: Date) -> Bool {
   now = new_tour else return true
   (old_tour is some(was) and now.details.dates() == was.details.dates() and now.route == was.route)
-    or day <= now.details.closes_on <= now.details.flies_on
+    or day <= now.details.closes_on < now.details.flies_on
 }
 
 // Whether each ranch that has joined or left is the caller's.
