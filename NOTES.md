@@ -13,9 +13,6 @@
 3. **Whose midnight ends a day?** Darwin's (UTC+9:30, all year).
 4. **What if a tour isn't flown on its day?** It counts as flown once that day is over, so the
    operator has to move or cancel it by then.
-5. **May bookings stay open on the flying day?** They may, if the operator says so. A ranch can then
-   be mustered in the morning, leave that night, and pay nothing, while its neighbors pay more. The
-   alternative is to close them the day before at the latest, which rules out a same-day tour.
 6. **Should an odd cent keep a ranch out?** It does. A join that leaves a neighbor's exact share as it
    was can still move an odd cent to them, and is refused. The alternative is for the joiner to pay it.
 7. **What if a confirmed ranch's distance was entered wrongly?** The tour keeps it. If the corrected
@@ -43,7 +40,7 @@ Prices
 
 Tours
 - A tour has one to five ranches, and none of them twice.
-- Nobody joins or leaves after the last day for bookings.
+- Nobody joins or leaves a tour after its last day for bookings, or on its flying day or later.
 - A tour that has been flown or canceled never changes.
 
 Who may do what
@@ -68,8 +65,10 @@ Who may do what
 - Once a ranch has confirmed, the rate is fixed, and the confirmed ranches stay listed, in the same
   order. The operator can still add, move or drop the others. The rate is free again once nobody is
   confirmed.
-- To change a tour's dates or route, its last day for bookings has to be today or later. So moving a
-  tour whose bookings have closed opens them again.
+- To open a tour, or change its dates or route, its last day for bookings has to be today or later,
+  and before its flying day. So moving a tour whose bookings have closed opens them again.
+- A tour that's already saved with both on one day takes bookings through the day before. Its
+  screens, the planner and its mail give that day, and saving it so isn't a change of dates.
 - Nobody owes anything for a canceled tour.
 - A request to join commits a rancher to nothing. Once declined, it can't be made again for that
   tour. The operator can still list the ranch, and if it's dropped again it's still declined.

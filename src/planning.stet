@@ -84,13 +84,15 @@ fn changeable_tour(db: State, id: Str, today: Date) -> Tour {
     fail calls.invalid("This tour has been {phase.name}, so it can't be changed.")
   }
 
-  found
+  Tour { ..found, details: found.details.in_force() }
 }
 
 fn check_dates(details: Details, today: Date) {
   if details.flies_on < today { fail calls.invalid("That flying day has already passed.") }
-  if details.closes_on > details.flies_on {
-    fail calls.invalid("The last day for bookings can't be after the flying day.")
+  if details.closes_on >= details.flies_on {
+    fail calls.invalid(
+      "The last day for bookings has to be before the flying day, so that no ranch can leave once it's been mustered."
+    )
   }
 
   if details.closes_on < today {

@@ -87,8 +87,9 @@ test "a tour's dates have to be ahead, and in order" with scenarios {
   play(() => {
     here = district()
     var plan = here.plan()
-    plan.details.closes_on = march(21)
-    expect here.refusal(plan) == "The last day for bookings can't be after the flying day."
+    plan.details.closes_on = march(each(20, 21))
+    expect here.refusal(plan)
+      == "The last day for bookings has to be before the flying day, so that no ranch can leave once it's been mustered."
     wait(24h)
     plan.details.closes_on = march(1)
     expect here.refusal(plan).starts_with("The last day for bookings has to be today or later")

@@ -10,10 +10,21 @@ pub type Title = Text
 
 pub type Note = Text where it.char_count() <= 1_000, "Keep this to 1,000 characters."
 
-// `closes_on` is the last day on which a ranch may join or leave.
+// `closes_on` is the last day on which a ranch may join or leave. Show a saved tour's `in_force`.
 pub data Details { title: Title, flies_on: Date, closes_on: Date, rate: Rate, note: Note }
 
 pub fn Details.dates(self) -> (Date, Date) { (@flies_on, @closes_on) }
+
+// Earlier releases saved tours with bookings through the flying day. Those close the day before.
+pub fn Details.in_force(self) -> Details {
+  claim result == Details { ..self, closes_on: result.closes_on }
+  claim every day: Date {
+    (day <= result.closes_on) == (day <= @closes_on and day < @flies_on)
+  }
+
+  if @closes_on < @flies_on { return self }
+  Details { ..self, closes_on: @flies_on.plus_days(-1) else panic("no tour flies in the year 0") }
+}
 
 // The ranches' ids, in flying order.
 pub type Route = List<Text> where 1 <= it.size <= max_stops and Set.of(it).size == it.size
@@ -36,7 +47,8 @@ pub type Phase = open | closed | flown | canceled
 pub fn today(now: Moment) -> Date { time.date(now + 570m) }
 
 pub fn Tour.phase(self, day: Date) -> Phase {
-  claim (result is :open) == (not result.is_over() and day <= @details.closes_on)
+  claim (result is :open)
+    == (not result.is_over() and day <= @details.closes_on and day < @details.flies_on)
   claim result.is_over() == (@is_canceled or day > @details.flies_on)
 
   // The page charges for a flown tour, and not for a canceled one.
@@ -44,7 +56,7 @@ pub fn Tour.phase(self, day: Date) -> Phase {
 
   if @is_canceled { return :canceled }
   if day > @details.flies_on { return :flown }
-  if day > @details.closes_on { :closed } else { :open }
+  if day > @details.closes_on or day == @details.flies_on { :closed } else { :open }
 }
 
 pub fn Phase.is_over(self) -> Bool { self is :flown | :canceled }

@@ -10,7 +10,8 @@ import ../share/units { dollars }
 import ./chart { Stop }
 import ./mail_settings { Mailer }
 import ./state { database }
-import ./tour { Tour }
+import ./tour { Details, Tour }
+import ./tour_rules
 
 type Reason = listed | price_rose | rescheduled | canceled
 
@@ -50,7 +51,7 @@ fn reason_to_write(earlier: Tour?, now: Tour, stop: Stop) -> Reason? {
   old_stop = was.stop_of(now.route[stop]) else return :listed
   if not now.has_confirmed(stop) { return none }
   if now.is_canceled { return :canceled }
-  if now.details.dates() != was.details.dates() { return :rescheduled }
+  if not tour_rules.keeps_dates(was, now) { return :rescheduled }
   if was.has_confirmed(old_stop) and now.shares()[stop] > was.shares()[old_stop] {
     :price_rose
   } else {
@@ -105,9 +106,8 @@ table subject(reason: Reason) -> Str {
 }
 
 fn news(reason: Reason, about: Tour, stop: Stop, ranch: Str) -> Text {
-  title = about.details.title
-  dates =
-    "It flies on {about.details.flies_on}. You can join or leave through {about.details.closes_on}."
+  Details { title, flies_on, closes_on, .. } = about.details.in_force()
+  dates = "It flies on {flies_on}. You can join or leave through {closes_on}."
   match reason {
     :listed => "{ranch} is on the route of {title}.\n{dates}"
     :price_rose => "A neighbor has left {title}, so {ranch} now pays {dollars(about.quote(stop).price)}.\n{dates}"

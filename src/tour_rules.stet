@@ -32,8 +32,14 @@ pub fn settles_before_flying(old_tour: Tour?, new_tour: Tour?, day: Date) -> Boo
 // day that it never agreed to, or be charged for a tour that was moved into the past.
 pub fn leaves_time_to_decide(old_tour: Tour?, new_tour: Tour?, day: Date) -> Bool {
   now = new_tour else return true
-  (old_tour is some(was) and now.details.dates() == was.details.dates() and now.route == was.route)
+  (old_tour is some(was) and keeps_dates(was, now) and now.route == was.route)
     or day <= now.details.closes_on < now.details.flies_on
+}
+
+// Saving the last day for bookings that was already in force doesn't move a tour.
+pub fn keeps_dates(was: Tour, now: Tour) -> Bool {
+  now.details.dates() == was.details.dates()
+    or now.details.dates() == was.details.in_force().dates()
 }
 
 // Whether each ranch that has joined or left is the caller's.

@@ -65,7 +65,7 @@ spec fn Summary.is_right_for(self, db: State, user: User, now: Moment) -> Bool {
   opaque
 
   saved = db.tours.row(@id) else return false
-  @details == saved.details
+  @details == saved.details.in_force()
     and @phase == saved.phase(tour.today(now))
     and if @prices is some(shown) { shown.is_true_of(saved) and may_see_bookings(db, user, @id) }
 }
@@ -133,10 +133,16 @@ fn summary(db: State, user: User, now: Moment, id: Str) -> Summary {
   visible = access.find_tour(db, user, now, id)
   route = visible.route().map(ranch_id => db.place_name(ranch_id))
   match visible {
-    :notice(notice) => Summary { id, details: notice.details, phase: :open, route, prices: none }
+    :notice(notice) => Summary {
+      id,
+      details: notice.details.in_force(),
+      phase: :open,
+      route,
+      prices: none,
+    }
     :whole(whole) => Summary {
       id,
-      details: whole.details,
+      details: whole.details.in_force(),
       phase: whole.phase(tour.today(now)),
       route,
       prices: prices(db, user, whole),

@@ -4,7 +4,7 @@ import server/scenarios { TestClient, anonymous, wait }
 import ./account { joined, signed_in }
 import ./booking { confirm }
 import ./main { play }
-import ./planning { District, Plan, district }
+import ./planning { District, Plan, district, wait_until }
 import ./tour { Details, march }
 
 test "each person's first screen says what to do while there are no tours"
@@ -58,7 +58,7 @@ fn booked_tour(here: District, day: Int, ranchers: [TestClient]) -> Text {
     ..plan.details,
     title: "Run {day}",
     flies_on: march(day),
-    closes_on: march(day),
+    closes_on: march(day - 1),
   }
 
   id = here.open(plan)
@@ -72,11 +72,11 @@ test "the totals leave out quotes and canceled tours, and past tours are listed 
     here = district()
     _ = booked_tour(here, 25, [here.ann, here.bo, here.cy])
     _ = booked_tour(here, 20, [here.cy])
-    _ = booked_tour(here, 1, [here.ann, here.bo])
+    _ = booked_tour(here, 2, [here.ann, here.bo])
     here.operator.send(
       Server.planning.cancel(booked_tour(here, 9, [here.ann, here.cy]), Seen.of(3))
     )
-    wait(6h)
+    wait_until(3)
 
     ann = here.ann.open_tab("/")
     expect ann.texts(css(".stats dd")) == ["1", "$560.00", "$760.00"]
@@ -86,7 +86,7 @@ test "the totals leave out quotes and canceled tours, and past tours are listed 
       "Confirmed for Alder Downs $560.00 $400.00 less than going alone",
     ]
     expect ann.texts(css("tbody td"))
-      == ["Run 9", "Mar 9, 2027", "Canceled", "$0.00", "Run 1", "Mar 1, 2027", "Flown", "$600.00"]
+      == ["Run 9", "Mar 9, 2027", "Canceled", "$0.00", "Run 2", "Mar 2, 2027", "Flown", "$600.00"]
 
     office = here.operator.open_tab("/")
     expect office.texts(css(".figures p"))
