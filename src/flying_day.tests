@@ -1,4 +1,5 @@
 // What may happen to a tour just before its flying day, and from then on.
+import calls { Seen }
 import test_tabs { css }
 import server/scenarios { checkpoint, wait }
 import ./account { signed_in }
@@ -31,7 +32,107 @@ test "bookings have to close before the flying day" with scenarios, test_tabs {
   })
 }
 
-// ## A tour from before that rule
+// ## The days after
+
+// Opens `short_plan()`, on which Ann and Bo confirm.
+fn booked_tour(here: District) -> Text {
+  id = here.open(here.short_plan())
+  for rancher in [here.ann, here.bo] { confirm(rancher, id) }
+  id
+}
+
+test "a tour that was rained off is moved the next day, at the same shares"
+    with scenarios, test_tabs {
+  play(() => {
+    here = district()
+    id = booked_tour(here)
+    wait_until(21)
+    for rancher in [here.ann, here.bo] {
+      expect rancher.send(leaving(rancher, id)) fails e and e.message == closed
+    }
+
+    since = checkpoint()
+    office = here.operator.open_tab("/tours/{id}")
+    expect office.is_visible("Flying day over")
+    office.click("Edit tour")
+    office.type("Flying day", "2027-03-26")
+    office.type("Last day for bookings", "2027-03-24")
+    office.click("Save tour")
+    expect office.is_visible("Taking bookings")
+    expect here.ann.open_tab("/tours/{id}").is_visible("Leave this tour")
+    expect shares_of(here, id) == ["600.00", "840.00"]
+    wait(1m)
+    for name in ["ann", "bo"] {
+      expect since.outgoing_calls("MAIL {name}@example.com").map(mail => copy mail.body.lines()[1])
+        == ["It flies on 2027-03-26. You can join or leave through 2027-03-24."]
+    }
+  })
+}
+
+test "a tour can be canceled until the third day after its flying day is over"
+    with scenarios, test_tabs {
+  play(() => {
+    here = district()
+    id = booked_tour(here)
+    wait_until(23, 23h + 59m)
+    office = here.operator.open_tab("/tours/{id}")
+    office.click("Cancel tour")
+    office.click("Yes, cancel it")
+    ann = here.ann.open_tab("/")
+    expect ann.texts(css("tbody td")) == ["Autumn muster", "Mar 20, 2027", "Canceled", "$0.00"]
+    ann.click("Autumn muster")
+    expect ann.is_visible("This tour was canceled, so nobody owes anything for it.")
+  })
+}
+
+test "after that it's flown, and can't be canceled or moved" with scenarios, test_tabs {
+  play(() => {
+    here = district()
+    (id, plan) = (booked_tour(here), here.short_plan())
+    wait_until(24)
+    flown = "This tour has been flown, so it can't be changed."
+    expect here.operator.send(Server.planning.cancel(id, Seen.of(3))) fails e and e.message == flown
+    expect here.replan(id, plan, dated(plan, 25, 26)) fails e and e.message == flown
+    expect shares_of(here, id) == ["600.00", "840.00"]
+    office = here.operator.open_tab("/tours/{id}")
+    expect office.is_visible("Flown") and not office.is_visible("Edit tour")
+    expect office.count(css(".alert")) == 0
+  })
+}
+
+test "for those three days it's with the past tours, and the operator is told how long they have"
+    with scenarios, test_tabs {
+  play(() => {
+    here = district()
+    id = booked_tour(here)
+    wait_until(each(21, 23))
+    (ann, office) = (here.ann.open_tab("/"), here.operator.open_tab("/"))
+    expect ann.texts(css("tbody td"))
+      == ["Autumn muster", "Mar 20, 2027", "Flying day over", "$600.00"]
+    expect ann.texts(css(".stats dd")) == ["0", "$0.00", "$360.00"]
+    expect office.texts(css("tbody td"))
+      == ["Autumn muster", "Mar 20, 2027", "Flying day over", "$1,440.00"]
+    expect ann.count(css(".tour-card")) == 0 and office.count(css(".tour-card")) == 0
+    expect here.cy.send(Server.tours.list()).is_empty()
+
+    for tab in [ann, office] { tab.click("Autumn muster") }
+    expect ann.is_visible("Flying day over") and ann.count(css(".offer button")) == 0
+    expect not ann.has_text(css("main"), "Mar 23")
+    expect office.texts(css(".alert")) == [
+      "If this tour wasn't flown, move or cancel it by Tue, Mar 23, 2027, Darwin time. After that it counts as flown, and can't be changed.",
+    ]
+
+    // As with any tour whose bookings have closed, a new route needs new dates, and a note doesn't.
+    expect here.replan(id, here.short_plan(), here.plan()) fails e
+      and e.message == "That flying day has already passed."
+    office.click("Edit tour")
+    office.type("Note to ranchers", "Rained off.")
+    office.click("Save tour")
+    expect office.is_visible("Rained off.") and office.is_visible("Flying day over")
+  })
+}
+
+// ## A tour that was saved with bookings through its flying day
 
 // An earlier release wrote this, in a scene. It has `district()`, and `short_plan()` with bookings
 // through its flying day, March 20. Ann and Bo have confirmed.
@@ -51,7 +152,7 @@ fn play_on_old_data(scene: fn(District, Str)) {
   })
 }
 
-test "a tour that was saved with both on one day closes the day before" with scenarios {
+test "a same-day tour that an earlier release saved closes the day before" with scenarios {
   play_on_old_data((here, id) => {
     wait_until(19, 23h + 59m)
     here.ann.send(leaving(here.ann, id))
