@@ -156,6 +156,7 @@ const refusals: List<(Text, Answer)> = [
   ("would raise the price", :raises_a_price),
   ("so it can't be changed", :over),
   ("The last day for bookings", :bad_dates),
+  ("flying day has already passed", :bad_dates),
   ("at least one ranch", :bad_route),
   ("up to five ranches", :bad_route),
   ("listed twice", :bad_route),
@@ -242,7 +243,7 @@ fn Run.checked_prices(self) -> Map<Text, Dollars> {
   page = @operator.send(Server.tours.page(@id))
   (route, confirmed) = (@model.plan.route, @model.confirmed())
   expect page.summary.details == @real_plan(@model.plan).details
-  expect page.summary.phase.is_over() == @model.is_over(@today)
+  expect page.summary.phase.name == @model.phase(@today)
   places = [home] + route
   expect page.km == places.map(from => places.map(to => @model.km[from][to]))
 
@@ -287,7 +288,10 @@ fn Run.play_steps(edit self, steps: [Step], edit reached: Reached) {
   }
 }
 
-// Each listed ranch tries to join. Then come 100 draws, the tour's end, and a few more draws.
+fn Run.days_until(self, day: Int) -> List<Step> { List.filled(max(0, day - @today), Step.next_day) }
+
+// Each listed ranch tries to join. Then come 100 draws, a few in the three days after the flying
+// day, the tour's end, and a few more.
 fn play_run(seed: Int) -> Reached {
   var rng = random.new(seed), reached = Reached {}
   var run = begin(edit rng)
@@ -296,11 +300,12 @@ fn play_run(seed: Int) -> Reached {
   }
 
   for _ in 0..100 { run.play_steps(run.draw_steps(edit rng), edit reached) }
-  days_left = max(0, run.model.plan.flies_on + 1 - run.today)
+  run.play_steps(run.days_until(run.model.plan.flies_on + 1 + rng.below(3)), edit reached)
+  for _ in 0..8 { run.play_steps(run.draw_steps(edit rng), edit reached) }
   ending: List<Step> = if rng.below(2) == 0 {
     [:cancel]
   } else {
-    List.filled(days_left, Step.next_day)
+    run.days_until(run.model.plan.flies_on + 4)
   }
 
   run.play_steps(ending + [Step.cancel], edit reached)

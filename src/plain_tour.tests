@@ -107,7 +107,14 @@ pub fn PlainTour.leave(edit self, ranch: Int, seen: Int, today: Int) -> Answer {
 
 // ## What the operator does
 
-pub fn PlainTour.is_over(self, today: Int) -> Bool { @is_canceled or today > @plan.flies_on }
+pub fn PlainTour.is_over(self, today: Int) -> Bool { @is_canceled or today > @plan.flies_on + 3 }
+
+pub fn PlainTour.phase(self, today: Int) -> Str {
+  if @is_canceled { return "canceled" }
+  if today <= @plan.closes_on { return "open" }
+  if today <= @plan.flies_on { return "closed" }
+  if @is_over(today) { "flown" } else { "flying_day_over" }
+}
 
 // `listed_km` is the operator's own list of distances.
 pub fn PlainTour.replan(edit self, plan: PlainPlan, listed_km: Distances, today: Int) -> Answer {

@@ -71,6 +71,17 @@ export mutation update(
 }
 
 export mutation cancel(_: Staff, edit db: State, edit tx: Tx, id: Text, revision: Seen<Int>) {
+  // Canceling is what keeps ranchers from paying for a flight that never happened, so nothing else
+  // may stop it.
+  claim if (old db).tours.row(id) is some(saved) {
+    succeeds
+      == (not saved.is_canceled
+        and time.days_between(saved.details.flies_on, tour.today(tx.now)) <= 3
+        and revision.value == saved.revision)
+  }
+
+  claim if succeeds { db.tours.row(id)?.is_canceled == true }
+
   was = changeable_tour(db, id, tour.today(tx.now))
   revision.check_unchanged(was.revision)
   canceled = Tour { ..was, is_canceled: true, revision: was.revision + 1 }

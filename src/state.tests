@@ -94,8 +94,8 @@ test "a tour doesn't change after its deadlines, and is never removed" {
   rule = "a tour doesn't change after its deadlines"
   expect broken_tour_rule("ann", 15, it => { it.agreed[0] = none }) is none
   expect broken_tour_rule("ann", 16, it => { it.agreed[0] = none }) == rule
-  expect broken_tour_rule("olga", 20, it => { it.is_canceled = true }) is none
-  expect broken_tour_rule("olga", 21, it => { it.is_canceled = true }) == rule
+  expect broken_tour_rule("olga", each(20, 21, 23), it => { it.is_canceled = true }) is none
+  expect broken_tour_rule("olga", 24, it => { it.is_canceled = true }) == rule
   expect broken_rule("olga", db => db.tours.remove("1")) == rule
 }
 

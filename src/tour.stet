@@ -49,7 +49,7 @@ pub fn today(now: Moment) -> Date { time.date(now + 570m) }
 pub fn Tour.phase(self, day: Date) -> Phase {
   claim (result is :open)
     == (not result.is_over() and day <= @details.closes_on and day < @details.flies_on)
-  claim result.is_over() == (@is_canceled or day > @details.flies_on)
+  claim result.is_over() == (@is_canceled or time.days_between(@details.flies_on, day) > 3)
 
   // The page charges for a flown tour, and not for a canceled one.
   claim (result is :canceled) == @is_canceled
