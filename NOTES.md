@@ -11,8 +11,6 @@
 2. **Are the five ranches chosen by the operator?** We take it so. The operator lists up to five, in
    flying order, and each decides whether to join. Any other ranch can ask to be listed.
 3. **Whose midnight ends a day?** Darwin's (UTC+9:30, all year).
-4. **What if a tour isn't flown on its day?** It counts as flown once that day is over, so the
-   operator has to move or cancel it by then.
 6. **Should an odd cent keep a ranch out?** It does. A join that leaves a neighbor's exact share as it
    was can still move an odd cent to them, and is refused. The alternative is for the joiner to pay it.
 7. **What if a confirmed ranch's distance was entered wrongly?** The tour keeps it. If the corrected
@@ -41,7 +39,7 @@ Prices
 Tours
 - A tour has one to five ranches, and none of them twice.
 - Nobody joins or leaves a tour after its last day for bookings, or on its flying day or later.
-- A tour that has been flown or canceled never changes.
+- A tour that counts as flown, or is canceled, never changes.
 
 Who may do what
 - Only an **operator** adds ranches, says who runs each, enters distances, and opens, changes or
@@ -69,6 +67,9 @@ Who may do what
   and before its flying day. So moving a tour whose bookings have closed opens them again.
 - A tour that's already saved with both on one day takes bookings through the day before. Its
   screens, the planner and its mail give that day, and saving it so isn't a change of dates.
+- A tour counts as flown once the third day after its flying day is over. For those three days it's
+  marked "Flying day over" and listed with the past tours, with its shares. An operator can edit, move
+  or cancel it as if its bookings had just closed, and its page tells them the last day for that.
 - Nobody owes anything for a canceled tour.
 - A request to join commits a rancher to nothing. Once declined, it can't be made again for that
   tour. The operator can still list the ranch, and if it's dropped again it's still declined.

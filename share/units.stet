@@ -8,6 +8,9 @@ pub type Km = Int where 0 <= it <= 2_000, "Enter a whole number of km, up to 2,0
 
 pub const max_stops = 5
 
+// For this many days after its flying day, a tour that wasn't flown can be moved or canceled.
+pub const grace_days = 3
+
 pub fn dollars(amount: Dollars) -> Text {
   sign = if amount < 0 { "−" } else { "" }
   "{sign}${amount.abs().text().with_commas()}"

@@ -1,7 +1,7 @@
 // One tour, and what happens when a ranch joins or leaves it. Shares aren't saved. They're worked
 // out from who has confirmed, so they can't fall out of step.
 import time { Date }
-import ../share/units { Dollars, Rate, max_stops }
+import ../share/units { Dollars, Rate, grace_days, max_stops }
 import ./chart { Chart, Group, Stop, group_of }
 import ./shares
 
@@ -41,7 +41,8 @@ pub data Tour {
   revision: Int = 1,
 }
 
-pub type Phase = open | closed | flown | canceled
+// `flying_day_over` is like `closed`, since the operator may yet say that it wasn't flown.
+pub type Phase = open | closed | flying_day_over | flown | canceled
 
 // The date in Darwin, whose clocks never change.
 pub fn today(now: Moment) -> Date { time.date(now + 570m) }
@@ -49,13 +50,15 @@ pub fn today(now: Moment) -> Date { time.date(now + 570m) }
 pub fn Tour.phase(self, day: Date) -> Phase {
   claim (result is :open)
     == (not result.is_over() and day <= @details.closes_on and day < @details.flies_on)
+  claim (result is :flying_day_over) == (not result.is_over() and day > @details.flies_on)
   claim result.is_over() == (@is_canceled or time.days_between(@details.flies_on, day) > 3)
 
   // The page charges for a flown tour, and not for a canceled one.
   claim (result is :canceled) == @is_canceled
 
   if @is_canceled { return :canceled }
-  if day > @details.flies_on { return :flown }
+  if time.days_between(@details.flies_on, day) > grace_days { return :flown }
+  if day > @details.flies_on { return :flying_day_over }
   if day > @details.closes_on or day == @details.flies_on { :closed } else { :open }
 }
 

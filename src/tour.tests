@@ -49,10 +49,16 @@ test "a quote is out of date after a neighbor joins, even if they've left again"
   expect tour.join(0, shown, march(1)) fails Refusal.out_of_date
 }
 
-test "a tour is open through its last day for bookings, and flown after its flying day" {
-  phases = [15, 16, 20, 21].map(day => sample_tour().phase(march(day)))
-  expect phases == [:open, :closed, :closed, :flown]
-  expect Tour { ..sample_tour(), is_canceled: true }.phase(march(each(1, 21))) is :canceled
+test "a tour is open through its last day for bookings, and flown three days after flying" {
+  phases = [15, 16, 20, 21, 23, 24].map(day => sample_tour().phase(march(day)))
+  expect phases == [:open, :closed, :closed, :flying_day_over, :flying_day_over, :flown]
+  expect Tour { ..sample_tour(), is_canceled: true }.phase(march(each(1, 21, 24))) is :canceled
+}
+
+test "a tour may fly on the calendar's last day" {
+  var tour = sample_tour()
+  tour.details.flies_on = Date.of(9999, 12, 31) else panic("that's a date")
+  expect tour.phase(march(1)) is :open and tour.phase(tour.details.flies_on) is :closed
 }
 
 test "a day ends at midnight in Darwin" {

@@ -16,7 +16,7 @@ pub fn is_in_time(old_tour: Tour?, new_tour: Tour?, day: Date) -> Bool {
   now = new_tour else return false
   match was.phase(day) {
     :open => true
-    :closed => keeps_bookings(was, now)
+    :closed | :flying_day_over => keeps_bookings(was, now)
     :flown | :canceled => false
   }
 }

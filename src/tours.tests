@@ -76,7 +76,7 @@ test "the totals leave out quotes and canceled tours, and past tours are listed 
     here.operator.send(
       Server.planning.cancel(booked_tour(here, 9, [here.ann, here.cy]), Seen.of(3))
     )
-    wait_until(3)
+    wait_until(6)
 
     ann = here.ann.open_tab("/")
     expect ann.texts(css(".stats dd")) == ["1", "$560.00", "$760.00"]

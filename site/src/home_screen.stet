@@ -17,8 +17,8 @@ view HomeScreen() at "/" in Shell {
   live listed = await Server.tours.list()
   live known_ranches = await Server.ranches.list()
   live is_operator = await Server.account.is_operator()
-  live coming = @listed.filter(tour => tour.phase is :open | :closed)
-  live past = @listed.filter(tour => tour.phase is :flown | :canceled)
+  live coming = @listed.filter(tour => is_coming(tour))
+  live past = @listed.filter(tour => not is_coming(tour))
 
   <title>"Tours"</title>
   <header>
@@ -36,6 +36,8 @@ view HomeScreen() at "/" in Shell {
   </ul>
   if not @past.is_empty() { <PastTours tours={@past} is_operator={@is_operator}/> }
 }
+
+fn is_coming(tour: Summary) -> Bool { tour.phase is :open | :closed }
 
 view NoTours(is_operator: Bool, has_ranches: Bool) {
   <div class="empty">
@@ -65,7 +67,7 @@ fn own_bookings(tour: Summary) -> List<PricedStop> {
 }
 
 view OwnTotals(tours: List<Summary>) {
-  coming = tours.filter(tour => tour.phase is not :flown).flat_map(tour => own_bookings(tour))
+  coming = tours.filter(tour => is_coming(tour)).flat_map(tour => own_bookings(tour))
   every_booking = tours.flat_map(tour => own_bookings(tour))
 
   <dl class="stats">
@@ -85,7 +87,7 @@ data PastRow { id: Text, title: Text, day: Date, phase: Phase, amount: Dollars }
 PastRow is fields.Fields
 
 fn past_row(tour: Summary, is_operator: Bool) -> PastRow {
-  amount = if is_operator and tour.phase is :flown and tour.prices is some(prices) {
+  amount = if is_operator and tour.phase is not :canceled and tour.prices is some(prices) {
     prices.travel_cost
   } else {
     own_bookings(tour).sum(stop => stop.price)

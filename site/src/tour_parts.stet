@@ -6,10 +6,11 @@ import ../../src/tour { Phase }
 import ../../src/tours { PricedStop, Standing }
 
 pub table phase_label(phase: Phase) -> Str {
-  :open     => "Taking bookings"
-  :closed   => "Bookings closed"
-  :flown    => "Flown"
-  :canceled => "Canceled"
+  :open            => "Taking bookings"
+  :closed          => "Bookings closed"
+  :flying_day_over => "Flying day over"
+  :flown           => "Flown"
+  :canceled        => "Canceled"
 }
 
 pub view PhaseBadge(phase: Phase) {
@@ -17,6 +18,7 @@ pub view PhaseBadge(phase: Phase) {
     class="badge"
     class.success={phase is :open}
     class.hue-1={phase is :closed}
+    class.warning={phase is :flying_day_over}
     class.danger={phase is :canceled}
   >
     {phase_label(phase)}

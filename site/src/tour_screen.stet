@@ -3,7 +3,7 @@ import calls
 import icons { Icon }
 import widgets/dialog
 import widgets/relative_time { RelativeTime }
-import ../../share/units { dollars }
+import ../../share/units { dollars, grace_days }
 import ../../src/account
 import ../../src/history { Entry }
 import ../../src/offers
@@ -34,10 +34,19 @@ view TourScreen(id: Text) at "/tours/{id}" in Shell {
       <h1>{@tour.details.title}</h1>
       <Schedule tour={@tour}/>
     </hgroup>
-    if @is_operator and @tour.phase is :open | :closed and @page.revision is some(revision) {
+    if @is_operator
+        and @tour.phase is not (:flown | :canceled)
+        and @page.revision is some(revision) {
       <OperatorButtons tour={@tour} revision={revision}/>
     }
   </header>
+  if @is_operator
+      and @tour.phase is :flying_day_over
+      and @tour.details.flies_on.plus_days(grace_days) is some(last_day) {
+    <p class="alert warning">
+      "If this tour wasn't flown, move or cancel it by {day_text(last_day)}, Darwin time. After that it counts as flown, and can't be changed."
+    </p>
+  }
   if not @tour.details.note.is_blank() { <p class="alert note">{@tour.details.note}</p> }
   if @tour.phase is :canceled {
     <p class="alert danger">"This tour was canceled, so nobody owes anything for it."</p>
