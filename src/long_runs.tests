@@ -78,7 +78,7 @@ fn Run.draw_plan(self, edit rng: random.Rng) -> PlainPlan {
   (at, other) = (rng.below(plan.route.size), rng.below(plan.route.size))
   unlisted = List.filled_by(ranch_count, ranch => ranch).filter(it => not plan.route.has(it))
   newcomer = unlisted[rng.below(unlisted.size)]
-  match rng.below(12) {
+  match rng.below(13) {
     0 | 1 => plan.rate = draw_rate(edit rng)
     2 | 3 => plan.route.swap(at, other)
     4 => plan.route.remove(at)
@@ -86,6 +86,7 @@ fn Run.draw_plan(self, edit rng: random.Rng) -> PlainPlan {
     8 => plan.route[at] = rng.below(ranch_count)
     9 => plan.closes_on = max(1, @today - 1 + rng.below(5))
     10 => plan.note = "Fuel at stop {at}"
+    11 => plan.flies_on = @today + rng.below(5)
     else => {}  // The form is saved as it was.
   }
 

@@ -117,6 +117,20 @@ pub fn PlainTour.phase(self, today: Int) -> Str {
 }
 
 // `listed_km` is the operator's own list of distances.
+fn PlainTour.corrected(self, listed_km: Distances) -> Distances {
+  var km = listed_km
+  for from in @confirmed() + [home] {
+    for to in @confirmed() + [home] { km[from][to] = @km[from][to] }
+  }
+
+  km
+}
+
+pub fn PlainTour.corrections_fit(self, route: List<Int>, listed_km: Distances) -> Bool {
+  (km, places) = (@corrected(listed_km), route + [home])
+  places.all(a => places.all(b => places.all(via => km[a][b] <= km[a][via] + km[via][b])))
+}
+
 pub fn PlainTour.replan(edit self, plan: PlainPlan, listed_km: Distances, today: Int) -> Answer {
   if @is_over(today) { return :over }
   is_moved =
@@ -126,17 +140,11 @@ pub fn PlainTour.replan(edit self, plan: PlainPlan, listed_km: Distances, today:
     return :bad_route
   }
 
-  confirmed = @confirmed()
-  var km = listed_km
-  for from in confirmed + [home] {
-    for to in confirmed + [home] { km[from][to] = @km[from][to] }
-  }
+  fits = @corrections_fit(plan.route, listed_km)
+  if not fits and plan.route != @plan.route { return :bad_distances }
+  km = if fits { @corrected(listed_km) } else { @km }
 
-  places = plan.route + [home]
-  if places.any(a => places.any(b => places.any(via => km[a][via] + km[via][b] < km[a][b]))) {
-    return :bad_distances
-  }
-
+  (confirmed, places) = (@confirmed(), plan.route + [home])
   if plan.route.filter(ranch => confirmed.has(ranch)) != confirmed { return :touches_a_booking }
   if plan.rate != @plan.rate and not confirmed.is_empty() { return :touches_a_booking }
 

@@ -115,6 +115,9 @@ fn check_dates(details: Details, today: Date) {
 
 // Each booking moves with its ranch to that ranch's new stop.
 fn replanned(db: State, was: Tour, plan: Plan) -> Tour {
+  // Nothing in the operator's list of distances can stop an edit that keeps the route.
+  claim if plan.route == was.route and every id in was.route { db.ranches.has(id) } { succeeds }
+
   route = routing.checked(db, plan.route)
   var now = Tour {
     details: plan.details,
