@@ -13,9 +13,6 @@
 3. **Whose midnight ends a day?** Darwin's (UTC+9:30, all year).
 6. **Should an odd cent keep a ranch out?** It does. A join that leaves a neighbor's exact share as it
    was can still move an odd cent to them, and is refused. The alternative is for the joiner to pay it.
-7. **What if a confirmed ranch's distance was entered wrongly?** The tour keeps it. If the corrected
-   distances don't fit it, the tour can't be saved, even with new dates, until they're made to fit or
-   a ranch is dropped. The alternative is for new dates alone to take in no corrections.
 8. **How often may a ranch change its mind?** Without limit. Each time outdates the neighbors' quotes
    and adds to the history for good, so a listed rancher with a script could keep others from
    confirming, or in time fill the server. The operator can disable them. The alternative is a limit
@@ -60,6 +57,9 @@ Who may do what
   than a detour by way of a third.
 - A tour keeps its own copy of the distances. Saving it again takes in corrections, except to those
   among the base and the confirmed ranches.
+- If the corrected distances would be refused, as when one has been cleared, an edit that keeps the
+  route is saved with all of the tour's distances as they were. A new route is refused, even if only
+  its order is new. The planner and the tour's page tell the operator why, until the distances fit.
 - Once a ranch has confirmed, the rate is fixed, and the confirmed ranches stay listed, in the same
   order. The operator can still add, move or drop the others. The rate is free again once nobody is
   confirmed.

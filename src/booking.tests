@@ -224,7 +224,7 @@ test "an operator is told when a correction doesn't fit a distance that the tour
     enter_distances(here.operator, plan.route, [200, 290, 90])
     var delayed = copy plan
     delayed.details.flies_on = march(25)
-    expect here.replan(id, plan, delayed) fails e
+    expect here.replan(id, plan, Plan { ..delayed, route: here.plan().route }) fails e
       and e.message
         == "Base to Bore Creek is 290 km, but it's only 210 km by way of Alder Downs. This tour keeps Base to Alder Downs at 120 km, since a confirmed price rests on it. Make the other distances fit that, or drop a ranch that hasn't confirmed."
     here.replan(id, plan, Plan { ..delayed, route: [here.alder] })

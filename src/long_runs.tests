@@ -248,6 +248,9 @@ fn Run.checked_prices(self) -> Map<Text, Dollars> {
   places = [home] + route
   expect page.km == places.map(from => places.map(to => @model.km[from][to]))
 
+  expect (@operator.send(Server.planning.misfit(@id)) is none)
+    == @model.corrections_fit(route, distances_among(@spots))
+
   prices = page.summary.prices else panic("an operator sees everything")
   expect prices.flight_km == @model.flight_km(confirmed)
   expect prices.travel_cost.units == @model.cost(confirmed)

@@ -18,6 +18,12 @@ export query current(_: Staff, now: Now, db: State, id: Text) -> Plan {
   plan_of(changeable_tour(db, id, tour.today(now)))
 }
 
+// Says so, and why, if the operator's corrections to the distances don't fit a tour.
+export query misfit(_: Staff, db: State, id: Text) -> Text? {
+  saved = db.tours.get(id) else fail calls.not_found("There's no such tour.")
+  routing.chart_to_save(db, saved.route, saved).misfit
+}
+
 // The rate of the tour that was opened last, which a new one starts from.
 export query latest_rate(_: Staff, db: State) -> Rate? {
   db.tours.all().reversed().limit(1).values().first()?.details.rate
@@ -122,7 +128,7 @@ fn replanned(db: State, was: Tour, plan: Plan) -> Tour {
   var now = Tour {
     details: plan.details,
     route,
-    chart: routing.chart_for(db, route, was),
+    chart: routing.chart_to_save(db, route, was).chart,
     revision: was.revision,
   }
 

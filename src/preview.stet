@@ -3,7 +3,7 @@ import fields
 import server/backend { Staff }
 import ../share/units { Dollars, Rate }
 import ./chart { Chart, Stop, group_of }
-import ./routing
+import ./routing { Charted }
 import ./shares
 import ./state { State }
 import ./tour { every_stop }
@@ -15,12 +15,14 @@ pub Estimate is fields.Fields
 // The same ranches, in another order.
 pub data ShorterRoute { route: List<Text>, km_saved: Int }
 
-// The figures are for a tour that every listed ranch has joined.
+// The figures are for a tour that every listed ranch has joined. If `misfit` is there, it says why
+// they leave out the operator's corrections.
 pub data Figures {
   estimates: List<Estimate>,
   flight_km: Int,
   travel_cost: Dollars,
   shorter: ShorterRoute?,
+  misfit: Text?,
 }
 
 pub type Preview = priced(Figures) | problem(Text)
@@ -35,12 +37,13 @@ export query of_route(
 ) -> Preview {
   earlier = db.tours.get(tour_id else "")
   route = routing.checked(db, ranch_ids) catch error { return :problem(error.message) }
-  distances = routing.chart_for(db, route, earlier) catch error { return :problem(error.message) }
+  charted = routing.chart_to_save(db, route, earlier) catch error { return :problem(error.message) }
   booked = (earlier?.bookings() else []).map(booking => booking.ranch_id)
-  :priced(figures(db, route, distances, rate, booked))
+  :priced(figures(db, route, charted, rate, booked))
 }
 
-fn figures(db: State, route: [Text], distances: Chart, rate: Rate, booked: [Text]) -> Figures {
+fn figures(db: State, route: [Text], charted: Charted, rate: Rate, booked: [Text]) -> Figures {
+  Charted { chart: distances, misfit } = charted
   stops = every_stop.filter(stop => stop < route.size)
   everyone = group_of(stops)
   divided = shares.divide(distances, rate, everyone)
@@ -53,7 +56,9 @@ fn figures(db: State, route: [Text], distances: Chart, rate: Rate, booked: [Text
     }),
     flight_km: distances.flight_km(everyone),
     travel_cost: shares.travel_cost(distances, rate, everyone),
-    shorter: shorter_route(route, distances, stops, booked),
+    // Another order is a new route, which would be refused for distances that don't fit.
+    shorter: if misfit is none { shorter_route(route, distances, stops, booked) } else { none },
+    misfit,
   }
 }
 

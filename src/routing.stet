@@ -15,9 +15,42 @@ pub fn checked(db: State, ranch_ids: [Text]) -> Route {
   Route.of(ranch_ids) else fail calls.invalid("A ranch is listed twice.")
 }
 
+// If `misfit` is there, it says why the chart is the tour's old one.
+pub data Charted { chart: Chart, misfit: Text? = none }
+
+// The distances that saving a tour would give it. One that keeps its route can do without the
+// operator's corrections, so it takes in all of them or none.
+pub fn chart_to_save(db: State, route: Route, earlier: Tour?) -> Charted {
+  spec fits = distances_fit(db, route, earlier)
+  claim succeeds == (fits or earlier?.route == route)
+  claim if succeeds {
+    (result.misfit is none) == fits
+      and if fits {
+        every a: Place {
+          every b: Place { result.chart.km[a][b] == km_due(db, route, earlier, a, b) }
+        }
+      } else {
+        result.chart == earlier?.chart
+      }
+  }
+
+  corrected = chart_for(db, route, earlier) catch error {
+    if earlier is some(was) and was.route == route {
+      left_out =
+        "None of the latest corrections is taken in, so this tour's distances stay as they were."
+      return Charted { chart: was.chart, misfit: "{left_out} {error.message}" }
+    }
+
+    fail error
+  }
+
+  Charted { chart: corrected }
+}
+
 // Takes the distances from the operator's list, apart from any that an `earlier` version of the
 // tour has used for its confirmed prices.
 pub fn chart_for(db: State, route: Route, earlier: Tour?) -> Chart {
+  claim succeeds == distances_fit(db, route, earlier)
   claim if succeeds {
     every a: Place {
       every b: Place { result.km[a][b] == km_due(db, route, earlier, a, b) }
@@ -58,6 +91,20 @@ spec fn km_due(db: State, route: Route, earlier: Tour?, a: Place, b: Place) -> K
     0
   } else {
     db.distances.row(if from < to { (from, to) } else { (to, from) })
+  }
+}
+
+// None of them is missing, or longer than a detour.
+spec fn distances_fit(db: State, route: Route, earlier: Tour?) -> Bool {
+  every a: Place {
+    every b: Place {
+      every c: Place {
+        km_due(db, route, earlier, a, c) is some(straight)
+          and km_due(db, route, earlier, a, b) is some(out)
+          and km_due(db, route, earlier, b, c) is some(back)
+          and straight <= out + back
+      }
+    }
   }
 }
 

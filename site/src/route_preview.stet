@@ -62,6 +62,7 @@ view Estimates(figures: Figures, on.reorder: List<Text>) {
       }
     }
   </data_table.Table>
+  if figures.misfit is some(why) { <p class="alert warning">{why}</p> }
   if figures.shorter is some(shorter) {
     <div class="alert warning row">
       <p>"Another order is {km_text(shorter.km_saved)} shorter."</p>

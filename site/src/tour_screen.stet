@@ -27,6 +27,7 @@ view TourScreen(id: Text) at "/tours/{id}" in Shell {
   live entries = await Server.history.of_tour(id)
   live tour = @page.summary
   live is_open = @tour.phase is :open
+  live may_change = @is_operator and @tour.phase is not (:flown | :canceled)
 
   <title>{@tour.details.title}</title>
   <header>
@@ -34,9 +35,7 @@ view TourScreen(id: Text) at "/tours/{id}" in Shell {
       <h1>{@tour.details.title}</h1>
       <Schedule tour={@tour}/>
     </hgroup>
-    if @is_operator
-        and @tour.phase is not (:flown | :canceled)
-        and @page.revision is some(revision) {
+    if @may_change and @page.revision is some(revision) {
       <OperatorButtons tour={@tour} revision={revision}/>
     }
   </header>
@@ -47,6 +46,7 @@ view TourScreen(id: Text) at "/tours/{id}" in Shell {
       "If this tour wasn't flown, move or cancel it by {day_text(last_day)}, Darwin time. After that it counts as flown, and can't be changed."
     </p>
   }
+  if @may_change { <Misfit tour_id={id}/> }
   if not @tour.details.note.is_blank() { <p class="alert note">{@tour.details.note}</p> }
   if @tour.phase is :canceled {
     <p class="alert danger">"This tour was canceled, so nobody owes anything for it."</p>
@@ -72,6 +72,13 @@ view TourScreen(id: Text) at "/tours/{id}" in Shell {
     }
   }
   if not @entries.is_empty() { <History entries={@entries}/> }
+}
+
+// The planner comes here after saving, so this is how an operator learns what it left out.
+view Misfit(tour_id: Text) {
+  live found = Server.planning.misfit(tour_id)
+
+  if @found is some(some(why)) { <p class="alert warning" role="status">{why}</p> }
 }
 
 view History(entries: List<Entry>) {
