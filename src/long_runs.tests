@@ -52,6 +52,16 @@ fn draw_spot(edit rng: random.Rng) -> Spot {
 
 fn draw_rate(edit rng: random.Rng) -> Int { [1, 101, 400, 1 + rng.below(100_000)][rng.below(4)] }
 
+// A ranch changes its mind four times over, which takes it close to its limit for the day.
+fn dithering(ranch: Int) -> List<Step> {
+  var steps = List<Step>()
+  for _ in 0..4 {
+    steps.extend([:look(ranch), :leave(ranch), :look(ranch), :join(ranch)])
+  }
+
+  steps
+}
+
 // Gives one step, or a few that go together. Most presses come straight after a look.
 fn Run.draw_steps(self, edit rng: random.Rng) -> List<Step> {
   ranch = rng.below(ranch_count)
@@ -61,7 +71,8 @@ fn Run.draw_steps(self, edit rng: random.Rng) -> List<Step> {
   }
 
   match rng.below(100) {
-    0..=37 => [:look(ranch), :join(ranch)]
+    0..=33 => [:look(ranch), :join(ranch)]
+    34..=37 => dithering(ranch)
     38..=47 => [:look(ranch), :leave(ranch)]
     48..=53 => [:look(ranch)]
     54..=62 => [:join(ranch)]
@@ -153,6 +164,7 @@ const refusals: List<(Text, Answer)> = [
   ("This tour has been canceled.", :not_open),
   ("already on this tour", :already_confirmed),
   ("isn't on this tour", :not_confirmed),
+  ("five times today", :too_many_joins),
   ("has changed since you saw it", :out_of_date),
   ("would raise the price", :raises_a_price),
   ("so it can't be changed", :over),

@@ -16,6 +16,7 @@ pub data PlainTour {
   agreed: [Int?; ranch_count] = [none; ranch_count],
   is_canceled: Bool = false,
   changes: Int = 0,
+  joins: List<(Int, Int)> = [],  // each with its ranch and its day
 }
 
 pub type Answer =
@@ -24,6 +25,7 @@ pub type Answer =
   | not_open
   | already_confirmed
   | not_confirmed
+  | too_many_joins
   | out_of_date
   | raises_a_price
   | over
@@ -81,6 +83,10 @@ pub fn PlainTour.is_blocked(self, ranch: Int) -> Bool {
   @confirmed().any(neighbor => then[neighbor] > now[neighbor])
 }
 
+pub fn PlainTour.has_joined_five_times(self, ranch: Int, today: Int) -> Bool {
+  @joins.count(it => it == (ranch, today)) >= 5
+}
+
 // ## What a rancher does
 // `seen` is how many changes there had been when they last looked.
 
@@ -88,9 +94,11 @@ pub fn PlainTour.join(edit self, ranch: Int, seen: Int, today: Int) -> Answer {
   if not @plan.route.has(ranch) { return :not_listed }
   if @is_canceled or today > @plan.closes_on { return :not_open }
   if @agreed[ranch] is not none { return :already_confirmed }
+  if @has_joined_five_times(ranch, today) { return :too_many_joins }
   if seen != @changes { return :out_of_date }
   if @is_blocked(ranch) { return :raises_a_price }
   @agreed[ranch] = @shares_with(ranch)[ranch]
+  @joins.push((ranch, today))
   @changes += 1
   :done
 }

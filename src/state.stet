@@ -1,5 +1,6 @@
 // What the server saves, and the rules that it follows. Rows are held in memory, and each change is
 // synced to a log on disk before the reply is sent.
+import time { Date }
 import unicode
 import server/members
 import server/private_rows { Private }
@@ -58,6 +59,15 @@ pub type Happening =
 
 pub data Event { at: Moment, what: Happening }
 
+// Each join is filed under its tour, its ranch and its day.
+pub data EventIndexes { join: store.Index<(Text, Text, Date)> }
+
+pub EventIndexes is store.Indexes<(Text, Text), Event> {
+  fn add_keys(edit self, key: (Text, Text), event: Event) {
+    if event.what is :joined(ranch_id, _) { @join.add((key.0, ranch_id, tour.today(event.at))) }
+  }
+}
+
 pub type State {
   // By user id. Show these to others, and not email addresses.
   pub names: store.Table<Text, UserName> = store.Table(),
@@ -65,7 +75,8 @@ pub type State {
   pub distances: store.Table<(Text, Text), Km> = store.Table(),  // by leg_key
   pub tours: store.Table<Text, Tour> = store.Table(),  // by id
   pub requests: store.Table<(Text, Text), Request> = store.Table(),  // by tour and ranch
-  pub history: store.Table<(Text, Text), Event> = store.Table(),  // by tour and id
+  // By tour and id.
+  pub history: store.Table<(Text, Text), Event, store.InMemory, EventIndexes> = store.Table(),
   // By ranch. The ranch is also each row's owner, so its notes stay with it if it changes hands.
   pub pilot_notes: store.Table<Text, Private<PilotNotes>> = store.Table(),
 }
@@ -76,6 +87,11 @@ pub fn State.km_between(self, a: Str, b: Str) -> Km? {
 
 pub fn State.place_name(self, id: Str) -> Text {
   if id == base_id { "Base" } else { @ranches.get(id)?.name else "A removed ranch" }
+}
+
+// This is counted from the history, which no edit of a tour can reset.
+pub fn State.joins_on(self, tour_id: Str, ranch_id: Str, day: Date) -> Int {
+  @history.count_by(it => it.join, (tour_id, ranch_id, day))
 }
 
 pub State is store.Tables
@@ -173,6 +189,16 @@ pub State is saved_state.Stored {
     only_added = history.all_old_rows(before.history, _ => false)
     kept_history = tx.keeps_rule("a tour's history is never rewritten", only_added)
     proved require kept_history
+
+    // Each join outdates the neighbors' quotes, and so does the departure that it allows.
+    few_joins = tours.all_changes(before.tours, (id, was, now) => {
+      tour_rules.all_joiners(was, now, ranch_id => {
+        before.joins_on(id, ranch_id, day) < after.joins_on(id, ranch_id, day) <= 5
+      })
+    })
+
+    kept_few = tx.keeps_rule("a join is recorded, and is one of at most five that day", few_joins)
+    proved require kept_few
 
     // An operator answers requests, but doesn't make them.
     own_requests = requests.all_changes(before.requests, (key, was, _) => {

@@ -18,6 +18,11 @@ fn sample_state(saved: Tour?) -> State {
   sample
 }
 
+fn record_join(edit db: State, tour_id: Str, ranch_id: Str, day: Int = 1) {
+  event = Event { at: march(day).start_of_day(), what: :joined(ranch_id, 840) }
+  db.history.insert((tour_id, "join {db.history.size()}"), event)
+}
+
 // Returns the rule that stops `user_id` from making this edit, if any does. Olga is the operator.
 fn broken_rule(
   user_id: Str,
@@ -25,8 +30,11 @@ fn broken_rule(
   saved: Tour? = none,
   make_edit: fn(edit State),
 ) -> Text? {
+  broken_rule_from(sample_state(saved), user_id, day, make_edit)
+}
+
+fn broken_rule_from(before: State, user_id: Str, day: Int, make_edit: fn(edit State)) -> Text? {
   role = if user_id == "olga" { Role.operator } else { Role.rancher }
-  before = sample_state(saved)
   var after = copy before, tx = saved_state.fake_tx(user_id, march(day).start_of_day(), role.rank())
   make_edit(edit after)
   saved_state.run_rules(before, after, edit tx)
@@ -127,10 +135,34 @@ test "a price rises only when a neighbor leaves" {
   }) == rule
 }
 
+fn join_bore(edit db: State, day: Int) {
+  _ = db.tours.update("1", it => {
+    it.agreed[1] = 840
+    it.revision += 1
+  })
+
+  record_join(edit db, "1", "bore", day)
+}
+
+test "a join is recorded, and is one of at most five that day" {
+  rule = "a join is recorded, and is one of at most five that day"
+  saved = with_confirmed(sample_tour(), [0])
+  expect broken_tour_rule("bo", saved: saved, it => { it.agreed[1] = 840 }) == rule
+
+  var before = sample_state(saved)
+  for _ in 0..4 { record_join(edit before, "1", "bore") }
+  record_join(edit before, "2", "bore")
+  record_join(edit before, "1", "alder")
+  expect broken_rule_from(before, "bo", 1, db => join_bore(edit db, 1)) is none
+  record_join(edit before, "1", "bore")
+  expect broken_rule_from(before, "bo", 1, db => join_bore(edit db, 1)) == rule
+  expect broken_rule_from(before, "bo", 2, db => join_bore(edit db, 2)) is none
+}
+
 test "a booking is saved at its quote, and keeps that price on record" {
   rule = "a booking is saved at its quote"
   saved = with_confirmed(sample_tour(), [0])
-  expect broken_tour_rule("bo", saved: saved, it => { it.agreed[1] = 840 }) is none
+  expect broken_rule("bo", saved: saved, db => join_bore(edit db, 1)) is none
 
   // The last is Bo's quote from before Ann joined.
   price: Dollars = each(839.99, 840.01, 1200)

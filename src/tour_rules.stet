@@ -53,6 +53,15 @@ pub fn changes_only_own(old_tour: Tour?, new_tour: Tour?, is_own: fn(Str) -> Boo
   })
 }
 
+// Whether each ranch that has joined passes the test. A new tour has no bookings, and a new route
+// keeps them as they were, by `changes_only_own`.
+pub fn all_joiners(old_tour: Tour?, new_tour: Tour?, passes: fn(Str) -> Bool) -> Bool {
+  (some(was), some(now)) = (old_tour, new_tour) else return true
+  keeps_bookings(was, now) or every_stop.all(stop => {
+    was.has_confirmed(stop) or not now.has_confirmed(stop) or (now.route.get(stop) is some(id) and passes(id))
+  })
+}
+
 // No confirmed ranch pays more, unless all that has happened is that some have left.
 pub fn protects_prices(old_tour: Tour?, new_tour: Tour?) -> Bool {
   (some(was), some(now)) = (old_tour, new_tour) else return true
