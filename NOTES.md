@@ -13,10 +13,6 @@
 3. **Whose midnight ends a day?** Darwin's (UTC+9:30, all year).
 6. **Should an odd cent keep a ranch out?** It does. A join that leaves a neighbor's exact share as it
    was can still move an odd cent to them, and is refused. The alternative is for the joiner to pay it.
-8. **How often may a ranch change its mind?** Without limit. Each time outdates the neighbors' quotes
-   and adds to the history for good, so a listed rancher with a script could keep others from
-   confirming, or in time fill the server. The operator can disable them. The alternative is a limit
-   on joins per day.
 9. **Is a rancher mailed about tours that listed a ranch before it was theirs?** No. They see them on
    signing in. The alternative is to mail them when the operator links them to it.
 
@@ -70,6 +66,9 @@ Who may do what
 - A tour counts as flown once the third day after its flying day is over. For those three days it's
   marked "Flying day over" and listed with the past tours, with its shares. An operator can edit, move
   or cancel it as if its bookings had just closed, and its page tells them the last day for that.
+- A ranch joins one tour at most five times in a day. Only joins that went through count, and nothing
+  but midnight resets the count. Until then its quote gives that reason in place of the Confirm
+  button. Leaving is never limited.
 - Nobody owes anything for a canceled tour.
 - A request to join commits a rancher to nothing. Once declined, it can't be made again for that
   tour. The operator can still list the ranch, and if it's dropped again it's still declined.

@@ -23,6 +23,7 @@ export mutation join(
       == ((old db).ranches.row(ranch_id)?.rancher_id == user.id
         and was.phase(tour.today(tx.now)) is :open
         and not was.has_confirmed(own)
+        and (old db).joins_on(id, ranch_id, tour.today(tx.now)) < 5
         and quote.value == was.quote(own)
         and was.neighbor_harmed_by(own) is none)
   }
@@ -39,7 +40,8 @@ export mutation join(
   }
 
   var (changed, stop) = access.own_stop(db, user, id, ranch_id)
-  changed.join(stop, quote.value, tour.today(tx.now)) catch refusal {
+  today = tour.today(tx.now)
+  changed.join(stop, quote.value, today, db.joins_on(id, ranch_id, today)) catch refusal {
     fail explained(db, changed, refusal)
   }
 
@@ -87,6 +89,7 @@ fn explained(db: State, refused: Tour, refusal: Refusal) -> CallError {
     :not_open(_) => calls.invalid("Bookings for this tour have closed.")
     :already_confirmed => calls.invalid("Your ranch is already on this tour.")
     :not_confirmed => calls.invalid("Your ranch isn't on this tour.")
+    :too_many_joins => calls.invalid(wording.too_many_joins)
     // By this code the page knows that the rancher has been told, and doesn't stop them again.
     :out_of_date => calls.invalid(wording.out_of_date).with_code("changed_elsewhere")
     :raises_price_of(stop) => {

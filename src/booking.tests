@@ -28,6 +28,13 @@ pub fn leaving(rancher: TestClient, id: Str) -> ExportCall<()> {
 
 pub fn confirm(rancher: TestClient, id: Str) { rancher.send(confirming(rancher, id)) }
 
+pub fn join_and_leave(rancher: TestClient, id: Str, times: Int) {
+  for _ in 0..times {
+    confirm(rancher, id)
+    rancher.send(leaving(rancher, id))
+  }
+}
+
 // The confirmed ranches' shares, in flying order.
 pub fn shares_of(here: District, id: Str) -> List<Text> {
   listed = here.operator.send(Server.tours.list()).first_where(it => it.id == id)

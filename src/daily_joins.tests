@@ -1,21 +1,14 @@
 // A ranch joins one tour at most five times in a day.
 import tasks
 import test_tabs { css }
-import server/scenarios { TestClient, becomes_true, kill, start }
+import server/scenarios { becomes_true, kill, start }
 import ../share/wording
-import ./booking { confirm, confirming, leaving, open_zigzag, shares_of }
+import ./booking { confirm, confirming, join_and_leave, open_zigzag, shares_of }
 import ./main { play }
 import ./planning { Plan, district, wait_until }
 import ./history
 
 const too_many = "Your ranch has joined this tour five times today, which is the most in one day. It can't join again before midnight, Darwin time."
-
-fn join_and_leave(rancher: TestClient, id: Str, times: Int) {
-  for _ in 0..times {
-    confirm(rancher, id)
-    rancher.send(leaving(rancher, id))
-  }
-}
 
 test "a sixth join in a day is refused, and outdates nobody's quote" with scenarios, test_tabs {
   play(() => {

@@ -9,6 +9,12 @@ import ./tours
 
 // Saves a new or changed tour, adds to its history, and tells the ranchers who need to know.
 pub fn save_tour(edit db: State, edit tx: Tx, tour_id: Str, changed: Tour, what: Happening) {
+  // A join uses up one of that ranch's for the day.
+  spec day = tour.today((old tx).now)
+  claim if what is :joined(ranch_id, _) and (old db).joins_on(tour_id, ranch_id, day) < 5 {
+    db.joins_on(tour_id, ranch_id, day) == (old db).joins_on(tour_id, ranch_id, day) + 1
+  }
+
   tour_mail.announce(edit tx, tour_id, db.tours.get(tour_id), changed)
   db.tours.put(tour_id, changed)
   db.history.insert((tour_id, tx.new_id()), Event { at: tx.now, what })

@@ -241,6 +241,7 @@ fn Run.look(edit self, ranch: Int) {
   if not @model.plan.route.has(ranch) { return }
   [offer] = @ranchers[ranch].send(Server.offers.on_tour(@id)) else panic("they have one ranch")
   expect offer.quote.price.units == @model.shares_with(ranch)[ranch]
+  expect offer.has_joins_left != @model.has_joined_five_times(ranch, @today)
   expect offer.agreed.map(price => price.units) == @model.agreed[ranch]
 
   neighbors = @model.confirmed().filter(it => it != ranch)

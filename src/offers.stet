@@ -13,8 +13,14 @@ import ./tours { PricedStop }
 pub data Effect { key name: Text, from: Dollars, to: Dollars }
 
 // `agreed` is the price at which the ranch confirmed. If it has, `effects` are those of its
-// leaving, and otherwise those of its joining.
-pub data Offer { stop: PricedStop, quote: Quote, agreed: Dollars?, effects: List<Effect> }
+// leaving, and otherwise those of its joining. `has_joins_left` is about today.
+pub data Offer {
+  stop: PricedStop,
+  quote: Quote,
+  agreed: Dollars?,
+  effects: List<Effect>,
+  has_joins_left: Bool,
+}
 
 export query on_tour(user: User, now: Now, db: State, id: Text) -> List<Offer> {
   // The price on the button is the one in the quote that it sends, and both are the saved tour's.
@@ -24,6 +30,7 @@ export query on_tour(user: User, now: Now, db: State, id: Text) -> List<Offer> {
         offer.stop.is_true_of(saved, stop)
           and offer.quote == saved.quote(stop)
           and offer.agreed == saved.agreed[stop]
+          and offer.has_joins_left == (db.joins_on(id, offer.stop.ranch_id, tour.today(now)) < 5)
       }
     }
   }
@@ -50,6 +57,7 @@ export query on_tour(user: User, now: Now, db: State, id: Text) -> List<Offer> {
     quote: whole.quote(stop),
     agreed: whole.agreed[stop],
     effects: effects(db, whole, stop),
+    has_joins_left: db.joins_on(id, whole.route[stop], tour.today(now)) < tour.max_daily_joins,
   })
 
   prove every at, stop in own_stops { offers[at].stop.ranch_id == whole.route[stop] }
@@ -78,7 +86,9 @@ pub fn confirming_goes_by_the_offer(
   offers = on_tour(user, tx.now, db, id) catch _ { return true }
   offer = copy (offers.get(index) else return true)
   was = db.tours.get(id) else return false
-  has_button = was.phase(tour.today(tx.now)) is :open and offer.stop.standing is :may_join
+  has_button = was.phase(tour.today(tx.now)) is :open
+    and offer.stop.standing is :may_join
+    and offer.has_joins_left
   booking.join(user, edit db, edit tx, id, offer.stop.ranch_id, Seen.of(offer.quote)) catch _ {
     return not has_button
   }

@@ -12,7 +12,9 @@ import ./tour_rules
 // `route` has the ranches' ids, in flying order.
 pub data Plan { details: Details, route: List<Text> }
 
-fn plan_of(saved: Tour) -> Plan { Plan { details: saved.details, route: saved.route } }
+fn plan_of(saved: Tour) -> Plan {
+  Plan { details: saved.details.in_force(), route: saved.route }
+}
 
 export query current(_: Staff, now: Now, db: State, id: Text) -> Plan {
   plan_of(changeable_tour(db, id, tour.today(now)))
@@ -49,10 +51,11 @@ export mutation update(
 ) -> Plan {
   today = tour.today(tx.now)
   was = changeable_tour(db, id, today)
-  plan = change.over(plan_of(was))
+  shown = plan_of(was)
+  plan = change.over(shown)
 
   // New dates or a new route have to leave the ranchers time to join or withdraw.
-  is_moved = plan.details.dates() != was.details.dates()
+  is_moved = plan.details.dates() != shown.details.dates()
   if is_moved or plan.route != was.route { check_dates(plan.details, today) }
 
   now = replanned(db, was, plan)
@@ -64,7 +67,7 @@ export mutation update(
   }
 
   // Saving the form as it was mustn't outdate anyone's quote.
-  if now == was { return plan }
+  if now == (Tour { ..was, details: shown.details }) { return plan }
   history.save_tour(edit db, edit tx, id, changed, if is_moved { :rescheduled } else { :replanned })
 
   // A ranch that's listed has had its answer. One that was declined stays so, if it's dropped
@@ -101,7 +104,7 @@ fn changeable_tour(db: State, id: Str, today: Date) -> Tour {
     fail calls.invalid("This tour has been {phase.name}, so it can't be changed.")
   }
 
-  Tour { ..found, details: found.details.in_force() }
+  found
 }
 
 fn check_dates(details: Details, today: Date) {

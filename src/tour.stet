@@ -172,16 +172,22 @@ pub type Refusal =
   | not_open(Phase)
   | already_confirmed
   | not_confirmed
+  | too_many_joins
   | out_of_date
   | raises_price_of(Stop)
 
-pub fn Tour.join(edit self, stop: Stop, shown: Quote, day: Date) {
+// How often a ranch may join one tour in a day, so that it can't keep outdating the others' quotes.
+pub const max_daily_joins = 5
+
+// `joins_today` is how often this stop's ranch has joined already.
+pub fn Tour.join(edit self, stop: Stop, shown: Quote, day: Date, joins_today: Int) {
   spec was = old self
 
   // A ranch is turned away for these reasons, and for no other.
   claim succeeds
     == (was.phase(day) is :open
       and not was.has_confirmed(stop)
+      and joins_today < 5
       and shown == was.quote(stop)
       and every other: Stop {
         not was.has_confirmed(other) or was.shares_if(stop, true)[other] <= was.shares()[other]
@@ -200,6 +206,7 @@ pub fn Tour.join(edit self, stop: Stop, shown: Quote, day: Date) {
 
   if @phase(day) is not :open { fail Refusal.not_open(@phase(day)) }
   if @has_confirmed(stop) { fail Refusal.already_confirmed }
+  if joins_today >= max_daily_joins { fail Refusal.too_many_joins }
   if shown != @quote(stop) { fail Refusal.out_of_date }
   if @neighbor_harmed_by(stop) is some(neighbor) { fail Refusal.raises_price_of(neighbor) }
   @agreed[stop] = shown.price

@@ -25,10 +25,10 @@ pub fn with_confirmed(unbooked: Tour, stops: [Stop]) -> Tour {
 
 test "each join lowers the neighbors' shares, and a departure raises them again" {
   var tour = sample_tour()
-  tour.join(0, Quote { revision: 1, price: 960 }, march(1))
-  tour.join(1, Quote { revision: 2, price: 840 }, march(1))
+  tour.join(0, Quote { revision: 1, price: 960 }, march(1), 0)
+  tour.join(1, Quote { revision: 2, price: 840 }, march(1), 0)
   expect tour.shares() == [600, 840, 0, 0, 0] and tour.travel_cost() == 1440
-  tour.join(2, Quote { revision: 3, price: 440 }, march(15))
+  tour.join(2, Quote { revision: 3, price: 440 }, march(15), 0)
   expect tour.shares() == [560, 680, 440, 0, 0] and tour.travel_cost() == 1680
   tour.leave(1, tour.quote(1), march(15))
   expect tour.shares() == [840, 0, 600, 0, 0]
@@ -36,17 +36,17 @@ test "each join lowers the neighbors' shares, and a departure raises them again"
 
 test "a ranch can't join if a neighbor would pay more" {
   var tour = with_confirmed(zigzag_tour(), [0, 2])
-  expect tour.join(1, tour.quote(1), march(1)) fails Refusal.raises_price_of(0)
+  expect tour.join(1, tour.quote(1), march(1), 0) fails Refusal.raises_price_of(0)
 }
 
 test "a quote is out of date after a neighbor joins, even if they've left again" {
   var tour = sample_tour()
   shown = tour.quote(0)
-  tour.join(1, tour.quote(1), march(1))
-  expect tour.join(0, shown, march(1)) fails Refusal.out_of_date
+  tour.join(1, tour.quote(1), march(1), 0)
+  expect tour.join(0, shown, march(1), 0) fails Refusal.out_of_date
   tour.leave(1, tour.quote(1), march(1))
   expect tour.quote(0).price == shown.price
-  expect tour.join(0, shown, march(1)) fails Refusal.out_of_date
+  expect tour.join(0, shown, march(1), 0) fails Refusal.out_of_date
 }
 
 test "a tour is open through its last day for bookings, and flown three days after flying" {

@@ -26,7 +26,7 @@ Alert is Json { is_saved = true }
 // Alerts with the same key would give the same mail.
 fn Alert.key(self) -> Text { "{@tour_id}/{@ranch_id}/{@reason.name}" }
 
-// For each key. A ranch may join and leave as often as it likes, and that mustn't flood the others.
+// For each key. Ranches that keep joining and leaving mustn't flood the others.
 const pace = rate.Rate { name: "tour_alerts", n: 6, per: 1h, burst: 6 }
 
 data Alerts {}

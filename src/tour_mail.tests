@@ -1,9 +1,10 @@
 import calls { Seen }
 import server/scenarios { Checkpoint, OutgoingCall, checkpoint, last_as_reply, set_peer, wait }
 import ../share/units { Dollars }
-import ./booking { confirm, leaving }
+import ./booking { confirm, join_and_leave, leaving }
 import ./main { play }
-import ./planning { District, Plan, district }
+import ./offers
+import ./planning { District, Plan, district, wait_until }
 import ./tour { march }
 import ./tours
 
@@ -120,10 +121,10 @@ fn Deed.carry_out(self, here: District, id: Str) {
   match self {
     :joins_or_leaves(at) => {
       rancher = [here.ann, here.bo, here.cy][at]
-      if owed(here, id)[at] is none {
-        confirm(rancher, id)
-      } else {
+      if owed(here, id)[at] is not none {
         rancher.send(leaving(rancher, id))
+      } else if rancher.send(Server.offers.on_tour(id))[0].has_joins_left {
+        confirm(rancher, id)
       }
     }
     :postpones => {
@@ -188,19 +189,17 @@ test "whatever happens while the relay is down, the mail then agrees with the to
   })
 }
 
-test "a rancher who keeps leaving and joining can't flood a neighbor with mail" with scenarios {
+// Two ranches use up two days' joins, on either side of midnight.
+test "ranchers who keep joining and leaving can't flood a neighbor with mail" with scenarios {
   play(() => {
     here = district()
     id = here.open(here.plan())
-    for rancher in [here.ann, here.bo] { confirm(rancher, id) }
-    wait(1m)
+    confirm(here.bo, id)
+    wait_until(1, 23h + 59m)
     since = checkpoint()
-    for _ in 0..40 {
-      here.ann.send(leaving(here.ann, id))
-      confirm(here.ann, id)
-    }
-
-    here.ann.send(leaving(here.ann, id))
+    for rancher in [here.ann, here.cy] { join_and_leave(rancher, id, 5) }
+    wait_until(2)
+    for rancher in [here.ann, here.cy] { join_and_leave(rancher, id, 5) }
     wait(1h)
     sent = first_lines(since.outgoing_calls("MAIL bo@example.com"))
     expect sent.size <= 7
@@ -214,10 +213,10 @@ test "each of six departures in a row is mailed at once" with scenarios {
     here = district()
     id = here.open(here.plan())
     confirm(here.bo, id)
-    for _ in 0..6 {
-      confirm(here.ann, id)
-      expect mail_after(() => here.ann.send(leaving(here.ann, id)))[1]
-        .contains("now pays $1,200.00")
+    for turn in 0..6 {
+      rancher = [here.ann, here.cy][turn % 2]
+      confirm(rancher, id)
+      expect mail_after(() => rancher.send(leaving(rancher, id)))[1].contains("now pays $1,200.00")
     }
   })
 }

@@ -58,7 +58,9 @@ pub fn changes_only_own(old_tour: Tour?, new_tour: Tour?, is_own: fn(Str) -> Boo
 pub fn all_joiners(old_tour: Tour?, new_tour: Tour?, passes: fn(Str) -> Bool) -> Bool {
   (some(was), some(now)) = (old_tour, new_tour) else return true
   keeps_bookings(was, now) or every_stop.all(stop => {
-    was.has_confirmed(stop) or not now.has_confirmed(stop) or (now.route.get(stop) is some(id) and passes(id))
+    was.has_confirmed(stop)
+      or not now.has_confirmed(stop)
+      or (now.route.get(stop) is some(id) and passes(id))
   })
 }
 

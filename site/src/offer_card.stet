@@ -61,6 +61,7 @@ pub view OfferCard(tour: Summary, offer: Offer) {
       <p class="muted">
         "That may change if someone joins or leaves, or if the operator moves your stop."
       </p>
+      if not offer.has_joins_left { <NoJoinsLeft/> }
     } else {
       <h2>"Quote for {@stop.name}"</h2>
       <Price stop={@stop}/>
@@ -68,13 +69,19 @@ pub view OfferCard(tour: Summary, offer: Offer) {
         <h3>"Your neighbors' prices if you join"</h3>
         <Effects effects={offer.effects}/>
       }
-      <button class="primary" on.click={await join()}>"Confirm at {dollars(@stop.price)}"</button>
+      if offer.has_joins_left {
+        <button class="primary" on.click={await join()}>"Confirm at {dollars(@stop.price)}"</button>
+      } else {
+        <NoJoinsLeft/>
+      }
       <small class="muted">
         "This covers travel only. Your price can fall as neighbors join, or rise if one leaves."
       </small>
     }
   </div>
 }
+
+view NoJoinsLeft() { <p class="alert warning">{wording.too_many_joins}</p> }
 
 // The page's own check for a change says the same as the server's.
 fn reworded(error: CallError) -> CallError {
