@@ -85,3 +85,5 @@ Who may do what
 - No two ranches have the same name, whatever its capitals or kinds of space. One that any tour lists
   can't be removed.
 - A tour's screen shows its latest 30 events.
+- A title, a note or a name wraps on every screen, even if it has no spaces. A form's one-line field
+  or select still shows only as much as fits.

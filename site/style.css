@@ -8,8 +8,19 @@
   --font-heading: "Iowan Old Style", Charter, "Bitstream Charter", Georgia, serif;
 }
 
+/* A title, a note or a name may have no spaces, and could turn up in any element. */
+body { overflow-wrap: anywhere }
+
+/* These parts would keep one on a single line. */
+.wrap, .list small, [role="tab"], [role="option"], .account-link { white-space: normal }
+.wrap { min-width: 5rem }
+[role="tablist"] { flex-wrap: wrap }
+[role="tab"] { max-width: 100%; height: auto; text-align: start }
+.shell > header { min-height: fit-content }
+
 .account-link {
   display: flex;
+  max-width: 20vw;
   gap: 0.5rem;
   align-items: center;
   color: inherit;

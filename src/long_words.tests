@@ -63,10 +63,13 @@ fn long_district() -> (District, Text) {
 }
 
 // The page doesn't scroll sideways, and no long word is cut off or has to be scrolled to. The
-// widths are a phone's, a tablet's and a laptop's.
+// widths are a laptop's, two tablets' and a phone's.
 fn expect_to_fit(tab: BrowserTab, screen: Str) {
-  with_long_word = css("body *:not(.sr-only, select, textarea)", showing: "WWWW")
-  for width in [1280, 768, 390] {
+  // Fields are left out. A table's rows stick out a little on purpose, whatever is in them, so only
+  // its cells and the box that it would scroll in count.
+  boxes = "body *:not(.sr-only, select, select *, textarea, table, :has(table)), :has(> table)"
+  with_long_word = css(boxes, showing: "WWWW")
+  for width in [1280, 820, 768, 390] {
     tab.resize(width, 800)
     fits = not tab.overflows_horizontally(css("html"))
       and not tab.overflows_horizontally(with_long_word)

@@ -105,7 +105,7 @@ fn past_row(tour: Summary, is_operator: Bool) -> PastRow {
 view PastTours(tours: List<Summary>, is_operator: Bool) {
   live rows = tours.map(tour => past_row(tour, is_operator))
   live columns = [
-    data_table.column("title", "Tour"),
+    data_table.column("title", "Tour", cell_class: "wrap"),
     data_table.column("day", "Flying day"),
     data_table.column("phase", "Status"),
     data_table.column("amount", if is_operator { "Travel cost" } else { "Your share" }),

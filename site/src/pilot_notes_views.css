@@ -1,3 +1,2 @@
 li { flex-wrap: nowrap; align-items: start }
-li > div { overflow-wrap: anywhere }
 li p { margin-top: 0.25rem; font-size: 0.875rem; white-space: pre-line }

@@ -15,8 +15,8 @@ view RanchesScreen() at "/ranches" in Shell {
   live listed = await Server.ranches.list()
   live is_operator = await Server.account.is_operator()
   live columns = [
-    data_table.column("name", "Ranch"),
-    data_table.column("rancher", "Rancher"),
+    data_table.column("name", "Ranch", cell_class: "wrap"),
+    data_table.column("rancher", "Rancher", cell_class: "wrap"),
     data_table.column("from_base", "From base"),
   ]
   live table = data_table.table(@listed, ranch => ranch.id, @columns)

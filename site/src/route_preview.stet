@@ -46,7 +46,7 @@ view Outcome(tour_id: Text?, route: List<Text>, rate: Rate, on.reorder: List<Tex
 
 view Estimates(figures: Figures, on.reorder: List<Text>) {
   live columns = [
-    data_table.column("name", "Ranch", sortable: false),
+    data_table.column("name", "Ranch", sortable: false, cell_class: "wrap"),
     data_table.column("alone", "Alone", sortable: false),
     data_table.column("share", "Share", sortable: false),
   ]

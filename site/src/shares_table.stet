@@ -21,7 +21,7 @@ pub view TourTotals(prices: Prices) {
 
 pub view SharesTable(prices: Prices, phase: Phase) {
   live columns = [
-    data_table.column("name", "Ranch", sortable: false),
+    data_table.column("name", "Ranch", sortable: false, cell_class: "wrap"),
     data_table.column("standing", "Status", sortable: false),
     data_table.column("alone", "Going alone", sortable: false),
     data_table.column("price", "Share", sortable: false),

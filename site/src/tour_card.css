@@ -1,14 +1,14 @@
 .tour-card {
   position: relative;
   display: grid;
-  grid-template-columns: auto 1fr auto;
+  grid-template-columns: auto 1fr fit-content(40%);
   gap: 1rem 1.25rem;
   align-items: center;
 }
 
 .tour-card:hover { border-color: var(--primary) }
 
-h3 { margin: 0; font-size: 1.25rem; overflow-wrap: anywhere }
+h3 { margin: 0; font-size: 1.25rem }
 h3 a { color: inherit; text-decoration: none }
 h3 a::after { content: ""; position: absolute; inset: 0 }
 
