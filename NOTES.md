@@ -1,20 +1,7 @@
 # Notes
 
 ## Open questions
-1. **Who bears the cost when a ranch leaves?** The brief protects prices from a join, and not from a
-   departure. The shares still have to add up, so those who stay can pay more than they confirmed,
-   and on an awkward route even more than going alone. Leaving is free. Those who stay are told, and
-   may leave too, though a departure in the last minute of bookings gives them no time to.
-   It also gets round the rule on joining: a neighbor leaves, a refused ranch joins, and the neighbor
-   comes back. A price of $786.00 can so become $914.66 with nobody missing. The alternative is to
-   make a booking binding, or to have whoever leaves cover the rise.
-2. **Are the five ranches chosen by the operator?** We take it so. The operator lists up to five, in
-   flying order, and each decides whether to join. Any other ranch can ask to be listed.
-3. **Whose midnight ends a day?** Darwin's (UTC+9:30, all year).
-6. **Should an odd cent keep a ranch out?** It does. A join that leaves a neighbor's exact share as it
-   was can still move an odd cent to them, and is refused. The alternative is for the joiner to pay it.
-9. **Is a rancher mailed about tours that listed a ranch before it was theirs?** No. They see them on
-   signing in. The alternative is to mail them when the operator links them to it.
+None.
 
 ## Rules that must always hold
 Prices
@@ -24,8 +11,9 @@ Prices
   ranches could have joined.
 - The shares add up to the tour's travel cost, to the cent.
 - Nobody's share is below zero.
-- A ranch joins only if no confirmed neighbor's price rises, even by a cent. Nothing but a neighbor's
-  leaving ever raises a price.
+- A ranch joins only if no confirmed neighbor's price rises. An odd cent is a rise, even if the exact
+  share is as it was. Nothing but a neighbor's leaving ever raises a price.
+- No edit by an operator changes a confirmed ranch's price.
 - A rancher confirms only the quote that they were shown. If anyone has joined or left since, or the
   operator has changed the tour, they have to see the new quote first.
 
@@ -38,7 +26,7 @@ Who may do what
 - Only an **operator** adds ranches, says who runs each, enters distances, and opens, changes or
   cancels tours. An operator sees everything.
 - Only a ranch's own **rancher** puts it on a tour or takes it off. An operator can't do it for them,
-  short of becoming that ranch's rancher.
+  but may be a ranch's rancher.
 - A rancher sees the dates, rate, route and distances of every tour that's taking bookings. They see who has
   confirmed, and at what price, only on tours that list one of their ranches.
 - A ranch's notes for the pilot, and its request to join a tour, are seen only by its rancher and
@@ -47,6 +35,11 @@ Who may do what
 - An **admin** is an operator who also gives out roles.
 
 ## Other rules
+- Days end at Darwin's midnight (UTC+9:30, all year).
+- The operator lists a tour's ranches, in flying order, and each decides whether to join. Any other
+  ranch can ask to be listed.
+- Leaving is free while bookings are open, and those who stay bear it. A ranch that left may come
+  back, under the usual rule on joining. So a price can end above what was confirmed.
 - Distances are whole km, up to 2,000, and the same both ways. A rate is in dollars per km.
 - Shares are rounded down. The odd cents go to those that lost most, or in a tie to the earlier stop.
 - A tour needs the distance between every two of its places, and is refused if one of those is longer
@@ -74,6 +67,7 @@ Who may do what
   tour. The operator can still list the ranch, and if it's dropped again it's still declined.
 - A rancher is mailed when their ranch is listed. Once they've confirmed, they're mailed if their
   price rises, the dates change or the tour is canceled.
+- Linking a rancher to a ranch sends no mail about its tours.
 - A mail gives the figures of when it's sent. One about a price is dropped if the ranch has left by
   then, and a canceled tour sends only its cancellation.
 - A ranch gets up to six mails of one kind about one tour at once, and then one every ten minutes.

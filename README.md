@@ -2,7 +2,9 @@
 
 A tour planner that divides the cost of flying a mustering helicopter out among the ranches that share its trip. The operator enters distances and a rate, and opens tours of up to five ranches. Each rancher sees their quote, their savings over going alone and the sums behind them, and confirms or stays out. A share is the travel cost that the ranch adds, averaged over every order in which the ranches could have joined.
 
-NOTES.md has the rules, and the questions that the brief leaves open.
+**A price can end above what was confirmed.** Leaving is free while bookings are open, and those who stay bear the cost, which on an awkward route can be more than going alone. A ranch that left may come back, and a price can stay higher even then, if another ranch joined meanwhile.
+
+NOTES.md has the rules.
 
 ## Starting it
 

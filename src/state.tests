@@ -130,6 +130,7 @@ test "a price rises only when a neighbor leaves" {
   expect broken_tour_rule("cy", it => { it.agreed[2] = none }) is none
   expect broken_tour_rule("bo", it => { it.agreed[1] = it.quote(1).price }) == rule
   expect broken_tour_rule("olga", it => { it.details.rate = 4.01 }) == rule
+  expect broken_tour_rule("olga", it => { it.details.rate = 3.99 }) == rule  // Nor may it fall.
   expect broken_tour_rule("olga", it => {
     it.chart = chart_of([Point { x: 201, y: 0 }, Point { x: 10, y: 0 }, Point { x: 210, y: 0 }])
   }) == rule

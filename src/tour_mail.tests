@@ -1,10 +1,11 @@
-import calls { Seen }
+import calls { Edit, Seen }
 import server/scenarios { Checkpoint, OutgoingCall, checkpoint, last_as_reply, set_peer, wait }
 import ../share/units { Dollars }
 import ./booking { confirm, join_and_leave, leaving }
 import ./main { play }
 import ./offers
 import ./planning { District, Plan, district, wait_until }
+import ./ranches { RanchDetails }
 import ./tour { march }
 import ./tours
 
@@ -48,6 +49,19 @@ test "ranchers are mailed when they're listed, and about changes once they've co
       == ["", "Autumn muster has new dates.", ""]
     expect mail_after(() => here.operator.send(Server.planning.cancel(id, Seen.of(6))))
       == ["", "Autumn muster has been canceled. Bore Creek owes nothing for it.", ""]
+  })
+}
+
+test "linking a rancher to a ranch sends no mail about its tours" with scenarios {
+  play(() => {
+    here = district()
+    _ = here.open(here.short_plan())
+    bore = here.operator.send(Server.ranches.page(here.bore)).details
+    coolibah = here.operator.send(Server.ranches.page(here.coolibah)).details
+    change = Edit.of(bore, RanchDetails { ..bore, rancher_id: coolibah.rancher_id })
+    expect mail_after(() => {
+      _ = here.operator.send(Server.ranches.update(here.bore, change))
+    }) == ["", "", ""]
   })
 }
 
