@@ -12,7 +12,7 @@ NOTES.md has the rules.
     stet prove                                                       # proves the claims
     stet test --scripts                                              # runs the tests
 
-Those need Node 22.15 or later, and the planner's tests need Chromium. `stet run` prints each mail instead of sending it.
+Those need Node 22.15 or later, and the tests of the planner and of layout need Chromium. `stet run` prints each mail instead of sending it.
 
 Sign in as the admin, who is also an operator. Invite ranchers under People, or let them sign up. Add their ranches under Ranches, and open a tour. Admins give out roles, and can demote or disable each other.
 
@@ -22,21 +22,24 @@ For any distances, rate and group of ranches:
 - A tour's travel cost is its rate times the km from the base, through the confirmed ranches in their listed order, and home. Going alone costs the rate times the km out to that ranch and back.
 - The shares add up to the tour's travel cost to the cent, none is negative, and a ranch that stays out pays nothing.
 - Each share is the average of what its ranch adds, rounded down, and the odd cents go to the shares that lost most, or in a tie to the earlier stop. The average is over the orders of joining that the code lists. That the list has every order once is tested for all 32 possible groups.
-- A rancher can book their listed ranch exactly when bookings are open, it hasn't joined already, the quote that they send is the current one, and no confirmed neighbor's price would rise. It then pays what was quoted.
+- A rancher can book their listed ranch exactly when bookings are open, it isn't on the tour already, it has joined that tour fewer than five times that day, the quote that they send is the current one, and no confirmed neighbor's price would rise. It then pays what was quoted.
 - They can take it off exactly when bookings are open, it has joined, and the quote that they send is the current one. No other ranch's booking is changed by that.
-- The distances that are gathered for a route are the operator's, except that a tour keeps those among the base and its confirmed ranches. That the planner saves what was gathered is only tested.
+- The distances that are gathered for a route are the operator's, except that a tour keeps those among the base and its confirmed ranches. If one is missing or longer than a detour, a new route is refused, and an unchanged one keeps all of its old distances. That the planner saves what was gathered, and tells the operator why, is only tested.
+- Bookings are open through their last day, unless the tour is canceled, and never on the flying day. A tour counts as flown once the third day after that is over. Until then, an operator who has seen its latest change can always cancel it. That they can move it is only tested.
 
 For the list of tours, a tour's page and a rancher's offers, as the server sends them:
-- Each price, cost of going alone, saving and "can't join" is the saved tour's. Confirming a fresh offer works exactly when bookings are open and the offer says that the ranch may join, and the ranch then pays the offer's price. The names beside these figures, which ranches are marked as the viewer's own, and that the page draws them and sends the quote which it showed, are only tested.
+- Each price, cost of going alone, saving and "can't join" is the saved tour's. Confirming a fresh offer works exactly when bookings are open and the offer says that the ranch may join and has joins left that day, and the ranch then pays the offer's price. The names beside these figures, which ranches are marked as the viewer's own, and that the page draws them and sends the quote which it showed, are only tested.
+- The last day for bookings is the one that's in force, even for a tour that was saved with bookings through its flying day. That the planner and the mail give that day is only tested.
 - Prices, and who has confirmed, go only to an operator or a rancher on the route. So do a tour's history and the sums behind its prices. That those people get the tour at all is only tested.
 
 For every change that the server can save:
 - A new booking is saved at its ranch's current quote, which stays on record until the ranch leaves. Only a listed ranch is booked. The saved data can't say what a rancher was shown, so that part is proved only of the one call that books today.
-- A confirmed price rises only when a neighbor leaves.
+- A confirmed price rises only when a neighbor leaves, and no edit of the plan changes it at all.
 - While a ranch is confirmed, the rate is fixed, the confirmed ranches stay listed in the same order, and the distances among them and the base don't change. An operator's edit keeps this rule and the one above by being checked on every call, and refused if it would break them. That a fair edit is accepted is only tested.
 - Every change to a tour gives it a new revision. A quote is only good for the revision that it was given at.
 - Only a ranch's rancher books it, withdraws it or asks for it to be listed, and a declined request stays declined. Only an operator changes ranches, distances and plans. No other rancher changes a ranch's notes for the pilot.
-- Bookings don't change while they're closed. A new tour, new dates or a new route leave them open, at least for the rest of that day.
+- Bookings don't change while they're closed, or on the flying day or later. A new tour, new dates or a new route leave them open, at least for the rest of that day, and closing before the flying day.
+- Each join is recorded in the history, and is one of at most five by that ranch on that tour that day. That nothing else is recorded as a join is only tested.
 - A flown or canceled tour doesn't change at all, a ranch that any tour lists isn't removed, and history is never rewritten. Working out today's date in Darwin is only tested.
 
 For what's private:
@@ -57,6 +60,8 @@ The proofs take Stet's store and sign-in on trust, and say nothing of a call tha
 - The rest of who sees what. Scenes are played with and without a secret, and no reply to an outsider may differ. The secrets are a ranch's notes, a request, a declined request, a booking on a tour that doesn't list the outsider, and a whole tour for someone with no ranch.
 - What a join or a departure would do to each neighbor's price, as an offer shows it, and the totals that the page adds up.
 - Every screen's figures, the map, the wording of refusals, and that the planner doesn't lose a typed distance.
+- That the longest titles, notes and names fit the screens that show them, from 390 to 1,280 pixels wide, in Chromium.
+- That a tour which an earlier release saved with bookings through its flying day still opens. src/golden has that release's data.
 - The mail. After drawn changes during an outage it has to agree with the tour's page, and under repeated ones it has to keep to its pace.
 - Out-of-date screens, ranchers who confirm at once, a join that races a departure or a new rate, lost replies, and a crash in the middle of a booking.
 
