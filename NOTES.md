@@ -1,7 +1,10 @@
 # Notes
 
 ## Open questions
-None.
+1. **What if a tour is rained off halfway?** The program doesn't know which ranches were reached.
+   Moving the tour opens its bookings again, so a ranch that was already mustered can leave and pay
+   nothing, and its neighbors bear that. The alternative is for the operator to mark such a ranch,
+   which then can't leave.
 
 ## Rules that must always hold
 Prices
