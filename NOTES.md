@@ -1,10 +1,13 @@
 # Notes
 
 ## Open questions
-1. **What if a tour is rained off halfway?** The program doesn't know which ranches were reached.
-   Moving the tour opens its bookings again, so a ranch that was already mustered can leave and pay
-   nothing, and its neighbors bear that. The alternative is for the operator to mark such a ranch,
-   which then can't leave.
+1. **Should a ranch that has no rancher keep waiting?** A limit stays with a ranch that changes
+   hands, so it also stays if the operator unlinks the rancher or disables their account. The ranch
+   can then be confirmed with nobody to mail, and nobody who can take it off. Until that happens, the
+   operator can end its wait by dropping it from the route.
+2. **May the warning before leaving allow for neighbors' limits?** It doesn't, since "Bore Creek would
+   come off" tells a rancher roughly what that limit is. So it can say that a neighbor would pay more,
+   when that neighbor would come off instead.
 
 ## Rules that must always hold
 Prices
@@ -16,9 +19,25 @@ Prices
 - Nobody's share is below zero.
 - A ranch joins only if no confirmed neighbor's price rises. An odd cent is a rise, even if the exact
   share is as it was. Nothing but a neighbor's leaving ever raises a price.
-- No edit by an operator changes a confirmed ranch's price.
-- A rancher confirms only the quote that they were shown. If anyone has joined or left since, or the
-  operator has changed the tour, they have to see the new quote first.
+- No edit by an operator itself changes a confirmed ranch's price, though joins that follow may lower it.
+- A rancher confirms only the quote that they were shown, or in advance any price up to a limit. If
+  anyone has joined or left since, or the operator has changed the tour, they have to see the new
+  quote before they confirm, or set, change or remove a limit.
+
+Limits
+- A limit is the most that a ranch will pay on one tour, from $0.01 to $1,000,000.00. A ranch that has
+  one and isn't confirmed is **waiting**. It owes nothing, and counts in nobody's quote.
+- No confirmed ranch's share is ever above its limit, even for a moment or after a crash.
+- Each join, departure, change of a limit or edit that leaves bookings open takes two steps, as part of
+  the same change.
+  1. Every confirmed ranch whose share is above its limit comes off, all at once, and waits. That's
+     repeated until none is above.
+  2. Of those waiting, the largest group joins that can do so together, with each share within its
+     limit, and no price rising for those confirmed after step 1. A tie goes to the group with the
+     earliest stop where they differ. They keep their limits, and are on record at their new shares.
+- While bookings are open, no group is left waiting that could join by step 2.
+- Waiting ends, and that limit is gone for good, when bookings close, the flying day changes, the ranch
+  is dropped from the route or the tour is canceled. A confirmed ranch keeps its limit when a tour moves.
 
 Tours
 - A tour has one to five ranches, and none of them twice.
@@ -28,12 +47,12 @@ Tours
 Who may do what
 - Only an **operator** adds ranches, says who runs each, enters distances, and opens, changes or
   cancels tours. An operator sees everything.
-- Only a ranch's own **rancher** puts it on a tour or takes it off. An operator can't do it for them,
-  but may be a ranch's rancher.
+- Only a ranch's own **rancher** puts it on a tour, takes it off or sets its limit. An operator can't do
+  it for them, but may be a ranch's rancher. The moves that a limit makes count as the rancher's own.
 - A rancher sees the dates, rate, route and distances of every tour that's taking bookings. They see who has
-  confirmed, and at what price, only on tours that list one of their ranches.
-- A ranch's notes for the pilot, and its request to join a tour, are seen only by its rancher and
-  the operators.
+  confirmed, at what price, and who's waiting, only on tours that list one of their ranches.
+- A ranch's notes for the pilot, its request to join a tour and the amount of its limit are seen only by
+  its rancher and the operators.
 - Someone who has **signed up but has no ranch** sees no ranch and no tour. Nor does a **visitor**.
 - An **admin** is an operator who also gives out roles.
 
@@ -62,14 +81,27 @@ Who may do what
 - A tour counts as flown once the third day after its flying day is over. For those three days it's
   marked "Flying day over" and listed with the past tours, with its shares. An operator can edit, move
   or cancel it as if its bookings had just closed, and its page tells them the last day for that.
-- A ranch joins one tour at most five times in a day. Only joins that went through count, and nothing
-  but midnight resets the count. Until then its quote gives that reason in place of the Confirm
-  button. Leaving is never limited.
+- A ranch has five joins a day on each tour. Confirming by hand uses one, even while it's waiting, and so
+  does setting a limit when it's neither waiting nor confirmed. Only those that went through count, and
+  nothing but midnight resets the count. Until then its quote gives that reason in place of those
+  buttons. Leaving, changing or removing a limit, and the two steps neither use nor need any.
+- A limit is set, changed or removed only while bookings are open, and a confirmed ranch's can't be set
+  below its share. Confirming or leaving by hand removes it.
+- A limit that moves nobody on or off outdates no quote. But it can't be changed or removed from a screen
+  that shows another amount than the saved one.
+- A ranch that comes off and rejoins in one change has stayed, at the price that was on record. Any other
+  that a limit moves gets a line in the history. Setting, changing or removing a limit gets none.
+- A ranch that confirms by hand is on record at its quote, even if those waiting then lower its share.
+- What an offer says that joining or leaving would do to the neighbors' prices leaves out all limits.
 - Nobody owes anything for a canceled tour.
 - A request to join commits a rancher to nothing. Once declined, it can't be made again for that
   tour. The operator can still list the ranch, and if it's dropped again it's still declined.
 - A rancher is mailed when their ranch is listed. Once they've confirmed, they're mailed if their
   price rises, the dates change or the tour is canceled.
+- A rancher is mailed when a limit puts their ranch on or takes it off, and when its wait is ended by a new
+  flying day, by being dropped or by a cancellation. That mail says where the ranch stands when it's
+  sent, which may be that the tour is canceled, and never gives the limit. Nobody is mailed when bookings
+  close, or later about a wait that ended then.
 - Linking a rancher to a ranch sends no mail about its tours.
 - A mail gives the figures of when it's sent. One about a price is dropped if the ranch has left by
   then, and a canceled tour sends only its cancellation.
@@ -77,8 +109,8 @@ Who may do what
   A try that the relay refuses counts as one.
 - In the planner, distances that have been typed have to be saved or discarded before the tour is
   saved, or a ranch is added or removed.
-- A ranch has at most one rancher, who may have several. Its bookings and notes stay with it if it
-  changes hands.
+- A ranch has at most one rancher, who may have several. Its bookings, limits and notes stay with it
+  if it changes hands.
 - No two ranches have the same name, whatever its capitals or kinds of space. One that any tour lists
   can't be removed.
 - A tour's screen shows its latest 30 events.
