@@ -4,6 +4,8 @@ A tour planner that divides the cost of flying a mustering helicopter out among 
 
 **A price can end above what was confirmed.** Leaving is free while bookings are open, and those who stay bear the cost, which on an awkward route can be more than going alone. A ranch that left may come back, and a price can stay higher even then, if another ranch joined meanwhile.
 
+**If a tour is rained off halfway,** the operator should leave it to count as flown, and finish the job by arrangement. No ranch is marked as reached, so moving the tour, which opens its bookings again, lets a ranch that's been mustered leave and pay nothing.
+
 NOTES.md has the rules.
 
 ## Starting it

@@ -120,6 +120,7 @@ test "for those three days it's with the past tours, and the operator is told ho
     expect not ann.has_text(css("main"), "Mar 23")
     expect office.texts(css(".alert")) == [
       "If this tour wasn't flown, move or cancel it by Tue, Mar 23, 2027, Darwin time. After that it counts as flown, and can't be changed.",
+      "If it was rained off halfway, leave it to count as flown, and finish the job by arrangement. Moving it opens bookings again, which lets a ranch that's been mustered leave and pay nothing.",
     ]
 
     // As with any tour whose bookings have closed, a new route needs new dates, and a note doesn't.

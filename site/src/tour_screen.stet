@@ -45,6 +45,9 @@ view TourScreen(id: Text) at "/tours/{id}" in Shell {
     <p class="alert warning">
       "If this tour wasn't flown, move or cancel it by {day_text(last_day)}, Darwin time. After that it counts as flown, and can't be changed."
     </p>
+    <p class="alert warning">
+      "If it was rained off halfway, leave it to count as flown, and finish the job by arrangement. Moving it opens bookings again, which lets a ranch that's been mustered leave and pay nothing."
+    </p>
   }
   if @may_change { <Misfit tour_id={id}/> }
   if not @tour.details.note.is_blank() { <p class="alert note">{@tour.details.note}</p> }
