@@ -1,6 +1,7 @@
 // A rancher joins a tour, or leaves it.
 import calls { CallError, Seen }
 import server/backend { Tx, User }
+import ../share/units { dollars }
 import ../share/wording
 import ./access
 import ./chart { Stop }
@@ -96,5 +97,8 @@ fn explained(db: State, refused: Tour, refusal: Refusal) -> CallError {
       neighbor = db.place_name(refused.route[stop])
       calls.invalid("You can't join, since that would raise the price for {neighbor}.")
     }
+    :below_share(share) => calls.invalid(
+      "Your ranch is confirmed, so its limit can't be below its share of {dollars(share)}."
+    )
   }
 }

@@ -58,7 +58,7 @@ export mutation update(
   is_moved = plan.details.dates() != shown.details.dates()
   if is_moved or plan.route != was.route { check_dates(plan.details, today) }
 
-  now = replanned(db, was, plan)
+  now = replanned(db, was, plan, today)
   changed = Tour { ..now, revision: was.revision + 1 }
   if not tour_rules.keeps_terms(was, changed) or not tour_rules.keeps_bookings(was, changed) {
     fail calls.invalid(
@@ -66,8 +66,8 @@ export mutation update(
     )
   }
 
-  // Saving the form as it was mustn't outdate anyone's quote.
-  if now == (Tour { ..was, details: shown.details }) { return plan }
+  // Saving the form as it was mustn't outdate anyone's quote, even if a limit has lapsed.
+  if now == (Tour { ..was, details: shown.details, limits: now.limits }) { return plan }
   history.save_tour(edit db, edit tx, id, changed, if is_moved { :rescheduled } else { :replanned })
 
   // A ranch that's listed has had its answer. One that was declined stays so, if it's dropped
@@ -122,8 +122,9 @@ fn check_dates(details: Details, today: Date) {
   }
 }
 
-// Each booking moves with its ranch to that ranch's new stop.
-fn replanned(db: State, was: Tour, plan: Plan) -> Tour {
+// Each booking and limit moves with its ranch to that ranch's new stop. A new flying day ends every
+// wait.
+fn replanned(db: State, was: Tour, plan: Plan, today: Date) -> Tour {
   // Nothing in the operator's list of distances can stop an edit that keeps the route.
   claim if plan.route == was.route and every id in was.route { db.ranches.has(id) } { succeeds }
 
@@ -136,7 +137,11 @@ fn replanned(db: State, was: Tour, plan: Plan) -> Tour {
   }
 
   for stop in now.stops() {
-    if was.stop_of(route[stop]) is some(old_stop) { now.agreed[stop] = was.agreed[old_stop] }
+    old_stop = was.stop_of(route[stop]) else continue
+    now.agreed[stop] = was.agreed[old_stop]
+    if was.has_confirmed(old_stop) or plan.details.flies_on == was.details.flies_on {
+      now.limits[stop] = was.limit(old_stop, today)
+    }
   }
 
   now

@@ -1,8 +1,9 @@
 // One tour, and what happens when a ranch joins or leaves it. Shares aren't saved. They're worked
 // out from who has confirmed, so they can't fall out of step.
 import time { Date }
-import ../share/units { Dollars, Rate, grace_days, max_stops }
+import ../share/units { Dollars, Limit, Rate, grace_days, max_stops }
 import ./chart { Chart, Group, Stop, group_of }
+import ./settling { Terms }
 import ./shares
 
 pub type Title = Text
@@ -36,9 +37,11 @@ pub data Tour {
   // The price at which each stop's ranch confirmed, or none if it hasn't.
   agreed: [Dollars?; max_stops] = [none; max_stops],
   is_canceled: Bool = false,
-  // This goes up with every change, so a quote is out of date even if a ranch joined and left
-  // again.
+  // This goes up with every change but a limit that moves nobody, so a quote is out of date even if
+  // a ranch joined and left again.
   revision: Int = 1,
+  // One of these may be left from a wait that has ended, so read it with `limit`.
+  limits: [Limit?; max_stops] = [none; max_stops],
 }
 
 // `flying_day_over` is like `closed`, since the operator may yet say that it wasn't flown.
@@ -175,11 +178,12 @@ pub type Refusal =
   | too_many_joins
   | out_of_date
   | raises_price_of(Stop)
+  | below_share(Dollars)
 
 // How often a ranch may join one tour in a day, so that it can't keep outdating the others' quotes.
 pub const max_daily_joins = 5
 
-// `joins_today` is how often this stop's ranch has joined already.
+// `joins_today` is how many this stop's ranch has used already.
 pub fn Tour.join(edit self, stop: Stop, shown: Quote, day: Date, joins_today: Int) {
   spec was = old self
 
@@ -201,6 +205,8 @@ pub fn Tour.join(edit self, stop: Stop, shown: Quote, day: Date, joins_today: In
     }
   }
 
+  claim if succeeds { @limits[stop] is none }
+
   // Every quote that has been given is now out of date.
   claim if succeeds { @revision > was.revision } else { self == was }
 
@@ -210,6 +216,7 @@ pub fn Tour.join(edit self, stop: Stop, shown: Quote, day: Date, joins_today: In
   if shown != @quote(stop) { fail Refusal.out_of_date }
   if @neighbor_harmed_by(stop) is some(neighbor) { fail Refusal.raises_price_of(neighbor) }
   @agreed[stop] = shown.price
+  @limits[stop] = none
   @revision += 1
 }
 
@@ -220,10 +227,86 @@ pub fn Tour.leave(edit self, stop: Stop, shown: Quote, day: Date) {
     == (was.phase(day) is :open and was.has_confirmed(stop) and shown == was.quote(stop))
   claim if succeeds { not @has_confirmed(stop) and @revision > was.revision } else { self == was }
   claim every other: Stop { other == stop or @agreed[other] == was.agreed[other] }
+  claim if succeeds { @limits[stop] is none }
 
   if @phase(day) is not :open { fail Refusal.not_open(@phase(day)) }
   if not @has_confirmed(stop) { fail Refusal.not_confirmed }
   if shown != @quote(stop) { fail Refusal.out_of_date }
   @agreed[stop] = none
+  @limits[stop] = none
   @revision += 1
+}
+
+// ## Limits
+
+// A waiting ranch's limit lapses when bookings close or the tour is canceled.
+pub fn Tour.limit(self, stop: Stop, day: Date) -> Limit? {
+  if stop < @route.size and (@has_confirmed(stop) or @phase(day) is :open) {
+    @limits[stop]
+  } else {
+    none
+  }
+}
+
+pub fn Tour.is_waiting(self, stop: Stop, day: Date) -> Bool {
+  not @has_confirmed(stop) and @limit(stop, day) is not none
+}
+
+// Whether setting a limit would start a wait, which uses one of the day's joins.
+pub fn Tour.is_out(self, stop: Stop, day: Date) -> Bool {
+  not @has_confirmed(stop) and not @is_waiting(stop, day)
+}
+
+// What a rancher has to have seen, to set a limit. A limit needn't outdate the quote, so the old
+// one is here to keep a request that arrives late from undoing a newer one.
+pub data Position { quote: Quote, limit: Limit? }
+
+pub fn Tour.position(self, stop: Stop, day: Date) -> Position {
+  Position { quote: @quote(stop), limit: @limit(stop, day) }
+}
+
+// A `limit` of none removes it.
+pub fn Tour.set_limit(
+  edit self,
+  stop: Stop,
+  limit: Limit?,
+  shown: Position,
+  day: Date,
+  joins_today: Int,
+) {
+  if @phase(day) is not :open { fail Refusal.not_open(@phase(day)) }
+  if limit is not none and @is_out(stop, day) and joins_today >= max_daily_joins {
+    fail Refusal.too_many_joins
+  }
+
+  if shown != @position(stop, day) { fail Refusal.out_of_date }
+  if @has_confirmed(stop) and limit is some(most) and most < shown.quote.price {
+    fail Refusal.below_share(shown.quote.price)
+  }
+
+  @limits[stop] = limit
+  if @terms().settle(@confirmed()) != @confirmed() { @revision += 1 }
+}
+
+pub fn Tour.terms(self) -> Terms {
+  var limits = @limits
+  for stop in 0..max_stops {
+    if stop >= @route.size { limits[stop] = none }
+  }
+
+  Terms { chart: @chart, rate: @details.rate, limits }
+}
+
+// The tour after the two steps that follow each change. A ranch that comes off and rejoins has
+// stayed, so it keeps the price that's on record.
+pub fn Tour.settled(self, day: Date) -> Tour {
+  if @phase(day) is not :open { return self }
+  aboard = @terms().settle(@confirmed())
+  prices = shares.divide(@chart, @details.rate, aboard)
+  var agreed: [Dollars?; max_stops] = [none; max_stops]
+  for stop in 0..max_stops {
+    if aboard[stop] { agreed[stop] = @agreed[stop] else prices[stop] }
+  }
+
+  Tour { ..self, agreed }
 }

@@ -65,3 +65,34 @@ test "a day ends at midnight in Darwin" {
   midnight = march(15).start_of_day() + 14h + 30m
   expect today(midnight - 1ms) == march(15) and today(midnight) == march(16)
 }
+
+// The tour once that stop's rancher has set a limit on March 1, and the two steps have been taken.
+pub fn with_limit(earlier: Tour, stop: Stop, limit: Limit?) -> Tour {
+  var tour = earlier
+  tour.set_limit(stop, limit, tour.position(stop, march(1)), march(1), 0)
+  tour.settled(march(1))
+}
+
+test "a limit outdates quotes only if it moves someone" {
+  waiting = with_limit(with_limit(sample_tour(), 0, 600), 1, 839.99)
+  expect waiting.quote(2) == sample_tour().quote(2) and waiting.travel_cost() == 0
+  joined = with_limit(waiting, 1, 840)
+  expect joined.agreed == [600, 840, none, none, none] and joined.revision == 2
+}
+
+test "a limit that arrives late doesn't undo a newer one" {
+  var tour = with_limit(sample_tour(), 0, 500)
+  expect tour.set_limit(
+    0,
+    960,
+    sample_tour().position(0, march(1)),
+    march(1),
+    1,
+  ) fails Refusal.out_of_date
+}
+
+test "when bookings close, only a confirmed ranch keeps its limit" {
+  tour = with_limit(with_limit(sample_tour(), 0, 960), 1, 500)
+  expect tour.is_waiting(1, march(15)) and not tour.is_waiting(1, march(16))
+  expect tour.limit(0, march(16)) == 960 and tour.limit(1, march(16)) is none
+}
