@@ -9,7 +9,7 @@ import server/store
 import ../share/units { Dollars, Km }
 import ./roles { Role }
 import ./tour { Note, Tour }
-import ./tour_rules
+import ./tour_rules { by_hand }
 
 // A form shows the message that follows each `where`.
 pub type UserName = Text
@@ -56,15 +56,20 @@ pub type Happening =
   | canceled
   | joined(ranch_id: Text, price: Dollars)
   | left(ranch_id: Text)
+  | began_waiting(ranch_id: Text)
+  | joined_by_limit(ranch_id: Text, price: Dollars)
+  | came_off(ranch_id: Text)
 
 pub data Event { at: Moment, what: Happening }
 
-// Each join is filed under its tour, its ranch and its day.
+// Each use of a daily join is filed under its tour, its ranch and its day.
 pub data EventIndexes { join: store.Index<(Text, Text, Date)> }
 
 pub EventIndexes is store.Indexes<(Text, Text), Event> {
   fn add_keys(edit self, key: (Text, Text), event: Event) {
-    if event.what is :joined(ranch_id, _) { @join.add((key.0, ranch_id, tour.today(event.at))) }
+    if event.what is :joined(ranch_id, _) | :began_waiting(ranch_id) {
+      @join.add((key.0, ranch_id, tour.today(event.at)))
+    }
   }
 }
 
@@ -158,18 +163,30 @@ pub State is saved_state.Stored {
     kept_open = tx.keeps_rule("new dates or a new route leave bookings open", has_time)
     proved require kept_open
 
+    // The rules that say `by_hand` are about the caller's part of a change, and `two_steps` is
+    // about the rest.
     own_bookings = tours.all_changes(before.tours, (_, was, now) => {
-      tour_rules.changes_only_own(was, now, id => before.ranches.get(id)?.rancher_id == tx.user_id)
+      tour_rules.changes_only_own(
+        was,
+        by_hand(was, now),
+        id => before.ranches.get(id)?.rancher_id == tx.user_id,
+      )
     })
 
     kept_bookings = tx.keeps_rule("only its rancher books for a ranch", own_bookings)
     proved require kept_bookings
 
-    no_rise = tours.all_changes(before.tours, (_, was, now) => tour_rules.protects_prices(was, now))
+    no_rise = tours.all_changes(
+      before.tours,
+      (_, was, now) => tour_rules.protects_prices(was, by_hand(was, now)),
+    )
     kept_prices = tx.keeps_rule("a price rises only when a neighbor leaves", no_rise)
     proved require kept_prices
 
-    quoted = tours.all_changes(before.tours, (_, was, now) => tour_rules.books_at_quote(was, now))
+    quoted = tours.all_changes(
+      before.tours,
+      (_, was, now) => tour_rules.books_at_quote(was, by_hand(was, now)),
+    )
     kept_quotes = tx.keeps_rule("a booking is saved at its quote", quoted)
     proved require kept_quotes
 
@@ -192,13 +209,51 @@ pub State is saved_state.Stored {
 
     // Each join outdates the neighbors' quotes, and so does the departure that it allows.
     few_joins = tours.all_changes(before.tours, (id, was, now) => {
-      tour_rules.all_joiners(was, now, ranch_id => {
+      tour_rules.all_joiners(was, by_hand(was, now), ranch_id => {
         before.joins_on(id, ranch_id, day) < after.joins_on(id, ranch_id, day) <= 5
       })
     })
 
     kept_few = tx.keeps_rule("a join is recorded, and is one of at most five that day", few_joins)
     proved require kept_few
+
+    own_limits = tours.all_changes(before.tours, (_, was, now) => {
+      tour_rules.sets_only_own_limit(
+        was,
+        now,
+        day,
+        id => before.ranches.get(id)?.rancher_id == tx.user_id,
+      )
+    })
+
+    kept_limits = tx.keeps_rule("only its rancher sets a ranch's limit", own_limits)
+    proved require kept_limits
+
+    still_ended = tours.all_changes(before.tours, (_, was, now) => {
+      tour_rules.revives_no_wait(was, by_hand(was, now), day)
+    })
+
+    kept_ended = tx.keeps_rule("a wait that has ended is gone for good", still_ended)
+    proved require kept_ended
+
+    few_waits = tours.all_changes(before.tours, (id, was, now) => {
+      tour_rules.all_new_waiters(was, by_hand(was, now), day, ranch_id => {
+        before.joins_on(id, ranch_id, day) < after.joins_on(id, ranch_id, day) <= 5
+      })
+    })
+
+    kept_waits = tx.keeps_rule("beginning to wait uses one of the day's joins", few_waits)
+    proved require kept_waits
+
+    within =
+      tours.all_changes(before.tours, (_, was, now) => tour_rules.stays_within_limits(was, now))
+    kept_within = tx.keeps_rule("no confirmed ranch's share is above its limit", within)
+    proved require kept_within
+
+    two_steps =
+      tours.all_changes(before.tours, (_, was, now) => tour_rules.takes_two_steps(was, now, day))
+    kept_steps = tx.keeps_rule("limits move ranches by the two steps", two_steps)
+    proved require kept_steps
 
     // An operator answers requests, but doesn't make them.
     own_requests = requests.all_changes(before.requests, (key, was, _) => {

@@ -1,8 +1,9 @@
 // These tests break each rule in `State.rules` on purpose. The mutations never do, so nothing else
 // would notice if a rule were weakened or removed.
 
+import ../share/units { Limit }
 import ./chart { Chart, Grid, Point, chart_of }
-import ./tour { Route, march, sample_tour, with_confirmed, zigzag_tour }
+import ./tour { Route, march, sample_tour, with_confirmed, with_limit, zigzag_tour }
 
 // Ann runs Alder Downs, Bo runs Bore Creek and Cy runs Coolibah. Ann and Cy have confirmed on a
 // tour whose bookings close on March 15, and on which Bo's joining would raise their prices.
@@ -227,6 +228,63 @@ test "every change to a tour outdates its quotes" {
     it.agreed[0] = none
     it.revision -= 1
   }) == "every change to a tour outdates its quotes"
+}
+
+// Ann is waiting at $600, or is confirmed alone at her limit.
+fn ann_waits() -> Tour { with_limit(sample_tour(), 0, 600) }
+fn ann_at_limit() -> Tour { with_limit(sample_tour(), 0, 960) }
+
+test "only its rancher sets a ranch's limit, and only while bookings are open" {
+  (rule, saved) = ("only its rancher sets a ranch's limit", ann_at_limit())
+  limit: Limit? = each(1000, none)
+  expect broken_tour_rule("ann", 15, saved, it => { it.limits[0] = limit }) is none
+  expect broken_tour_rule("ann", 16, saved, it => { it.limits[0] = limit }) == rule
+  expect broken_tour_rule(each("bo", "olga"), 1, saved, it => { it.limits[0] = limit }) == rule
+  expect broken_tour_rule("olga", 1, ann_waits(), it => { it.limits[0] = none }) == rule
+  expect broken_rule("olga", db => db.tours.put("2", ann_waits())) == rule
+}
+
+test "a wait that has ended is gone for good" {
+  (rule, saved) = ("a wait that has ended is gone for good", ann_waits())
+  expect broken_tour_rule("olga", 15, saved, it => { it.details.closes_on = march(18) }) is none
+  expect broken_tour_rule("olga", 16, saved, it => { it.details.closes_on = march(18) }) == rule
+  expect broken_tour_rule("olga", 1, saved, it => { it.details.flies_on = march(25) }) == rule
+}
+
+test "beginning to wait uses one of the day's joins" {
+  rule = "beginning to wait uses one of the day's joins"
+  expect broken_tour_rule("ann", 1, sample_tour(), it => { it.limits[0] = 600 }) == rule
+
+  var before = sample_state(sample_tour())
+  used = each(4, 5)
+  for _ in 0..used { record_join(edit before, "1", "alder") }
+  broken = broken_rule_from(before, "ann", 1, db => {
+    db.tours.put("1", ann_waits())
+    db.history.insert(("1", "wait"), Event {
+      at: march(1).start_of_day(),
+      what: :began_waiting("alder"),
+    })
+  })
+
+  expect if used == 5 { broken == rule } else { broken is none }
+}
+
+test "no confirmed ranch's share is above its limit" {
+  (rule, saved) = ("no confirmed ranch's share is above its limit", with_limit(ann_waits(), 1, 840))
+  expect broken_tour_rule("ann", 1, saved, it => { it.limits[0] = 599.99 }) == rule
+  expect broken_tour_rule("bo", 1, saved, it => { (it.agreed[1], it.limits[1]) = (none, none) })
+    == rule
+}
+
+test "limits move ranches by the two steps, and in no other way" {
+  rule = "limits move ranches by the two steps"
+  expect broken_tour_rule("ann", 1, ann_waits(), it => { it.limits[0] = 960 }) == rule
+  expect broken_tour_rule(each("bo", "olga"), 1, ann_at_limit(), it => { it.agreed[0] = none })
+    == rule
+  price: Dollars = each(960, 1000)
+  broken =
+    broken_tour_rule("ann", 1, ann_waits(), it => { (it.agreed[0], it.limits[0]) = (price, 1000) })
+  expect if price == 960 { broken is none } else { broken == rule }
 }
 
 test "only its rancher asks for a ranch" {

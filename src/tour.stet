@@ -288,6 +288,13 @@ pub fn Tour.set_limit(
   if @terms().settle(@confirmed()) != @confirmed() { @revision += 1 }
 }
 
+pub fn Tour.is_within_limits(self) -> Bool {
+  prices = @shares()
+  every stop in 0..@route.size {
+    not (@has_confirmed(stop) and @limits[stop] is some(limit) and prices[stop] > limit)
+  }
+}
+
 pub fn Tour.terms(self) -> Terms {
   var limits = @limits
   for stop in 0..max_stops {

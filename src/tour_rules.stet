@@ -1,13 +1,14 @@
 // How a saved tour may change. `State.rules` asks these of every change. Each takes the tour as it
 // was, which is none for a new one, and as it is now, which is none if it has been removed.
 import time { Date }
+import ../share/units { max_stops }
 import ./chart { Place, base }
 import ./tour { Tour, every_stop }
 
 // Whether everything that the operator decides is as it was.
 pub fn keeps_plan(old_tour: Tour?, new_tour: Tour?) -> Bool {
   (some(was), some(now)) = (old_tour, new_tour) else return false
-  now == Tour { ..was, agreed: now.agreed, revision: now.revision }
+  now == Tour { ..was, agreed: now.agreed, revision: now.revision, limits: now.limits }
 }
 
 // Bookings change only while a tour is open, and nothing does once it's over.
@@ -130,10 +131,71 @@ fn new_place(was: Tour, now: Tour, place: Place) -> Place? {
   if place == base { base } else { try now.stop_of(try was.route.get(place)) }
 }
 
+// A limit that moves nobody is the one change that needn't.
 pub fn outdates_quotes(old_tour: Tour?, new_tour: Tour?) -> Bool {
   (some(was), some(now)) = (old_tour, new_tour) else return true
-  now.revision > was.revision
+  now.revision > was.revision or now == Tour { ..was, limits: now.limits }
 }
 
 // Whether the same ranches are confirmed, in the same order and at the same prices.
 pub fn keeps_bookings(was: Tour, now: Tour) -> Bool { now.bookings() == was.bookings() }
+
+// ## Limits
+
+// The tour as the caller left it, before the two steps. Joining or leaving by hand removes a limit,
+// so a ranch that has one can only have been moved by those.
+pub fn by_hand(old_tour: Tour?, new_tour: Tour?) -> Tour? {
+  (some(was), some(now)) = (old_tour, new_tour) else return new_tour
+  var agreed = now.agreed
+  for stop in 0..max_stops {
+    if stop < now.route.size and now.limits[stop] is not none {
+      agreed[stop] = if was.stop_of(now.route[stop]) is some(old_stop) { was.agreed[old_stop] } else { none }
+    }
+  }
+
+  Tour { ..now, agreed }
+}
+
+pub fn takes_two_steps(old_tour: Tour?, new_tour: Tour?, day: Date) -> Bool {
+  by_hand(old_tour, new_tour)?.settled(day) == new_tour
+}
+
+// A tour opens with no limits, so this makes it true of every saved tour.
+pub fn stays_within_limits(old_tour: Tour?, new_tour: Tour?) -> Bool {
+  now = new_tour else return true
+  now.is_within_limits() or (old_tour is some(was) and not was.is_within_limits())
+}
+
+// Whether each limit that has changed was the caller's to change, or is gone because its wait ended.
+pub fn sets_only_own_limit(old_tour: Tour?, new_tour: Tour?, day: Date, is_own: fn(Str) -> Bool) -> Bool {
+  now = new_tour else return true
+  was = old_tour else return every_stop.all(stop => now.limits[stop] is none)
+  every_stop.all(stop => {
+    id = now.route.get(stop) else return true
+    old_stop = was.stop_of(id) else return now.limits[stop] is none
+    now.limits[stop] == was.limits[old_stop]
+      or (is_own(id) and was.phase(day) is :open)
+      or (now.limits[stop] is none and not was.has_confirmed(old_stop) and ends_waits(was, now, day))
+  })
+}
+
+fn ends_waits(was: Tour, now: Tour, day: Date) -> Bool {
+  was.phase(day) is not :open or now.details.flies_on != was.details.flies_on
+}
+
+// Otherwise a ranch could be put on a tour for a day that it never agreed to, or long after it was
+// told that it hadn't joined.
+pub fn revives_no_wait(old_tour: Tour?, new_tour: Tour?, day: Date) -> Bool {
+  (some(was), some(now)) = (old_tour, new_tour) else return true
+  not ends_waits(was, now, day) or every_stop.all(stop => not now.is_waiting(stop, day))
+}
+
+// Whether each ranch that has begun to wait passes the test.
+pub fn all_new_waiters(old_tour: Tour?, new_tour: Tour?, day: Date, passes: fn(Str) -> Bool) -> Bool {
+  (some(was), some(now)) = (old_tour, new_tour) else return true
+  every_stop.all(stop => {
+    not now.is_waiting(stop, day)
+      or (was.stop_of(now.route[stop]) is some(old_stop) and was.is_waiting(old_stop, day))
+      or passes(now.route[stop])
+  })
+}
