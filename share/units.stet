@@ -7,8 +7,7 @@ pub type Rate = Dollars where 0.01 <= it <= 1_000, "Enter a rate from $0.01 to $
 pub type Km = Int where 0 <= it <= 2_000, "Enter a whole number of km, up to 2,000."
 
 // The most that a ranch will pay on one tour.
-pub type Limit = Dollars
-  where 0.01 <= it <= 1_000_000, "Enter a limit from $0.01 to $1,000,000.00."
+pub type Limit = Dollars where 0.01 <= it <= 1_000_000, "Enter a limit from $0.01 to $1,000,000.00."
 
 pub const max_stops = 5
 

@@ -1,8 +1,10 @@
 // Who may see and do what. Queries and mutations get their rows from these functions, and don't
 // test the user themselves. What's for operators alone takes `Staff` instead.
 import calls
+import time { Date }
 import server/backend { User }
 import server/private_rows
+import ../share/units { Limit }
 import ./chart { Chart, Stop }
 import ./roles { Role }
 import ./state { PilotNotes, Ranch, Request, State }
@@ -104,6 +106,11 @@ pub fn own_stop(db: State, user: User, id: Str, ranch_id: Str) -> (Tour, Stop) {
   }
 
   fail calls.not_found("You have no such ranch on this tour's route.")
+}
+
+// Anyone but the ranch's rancher and the operators is told that there's none.
+pub fn limit(db: State, user: User, whole: Tour, stop: Stop, day: Date) -> Limit? {
+  if is_operator(user) or runs(db, user, whole.route[stop]) { whole.limit(stop, day) } else { none }
 }
 
 // A tour's requests, each with its ranch's id. A rancher sees only their own. Those are looked up,

@@ -1,4 +1,4 @@
-import calls { Edit }
+import calls { Edit, Seen }
 import server/access_test { Customer }
 import server/scenarios { TestClient, anonymous }
 import server/two_worlds
@@ -6,11 +6,11 @@ import ./account { joined, signed_in }
 import ./main { play }
 import ./people { invited }
 import ./ranches { add_ranch }
-import ./booking { confirm, confirming, leaving }
+import ./booking { confirm, confirming, leaving, limit_to, limiting }
 import ./distances { enter_distances }
-import ./planning { Plan, district }
+import ./planning { District, Plan, district }
 import ./state { Contact }
-import ./tour { sample_details }
+import ./tour { Position, Quote, sample_details }
 import ./working
 import ./requests
 import ./pilot_notes { Notes }
@@ -59,6 +59,7 @@ test "neighbors can't tell what a ranch has told the pilot" with scenarios {
       () => here.ann.post_call(Server.pilot_notes.save(here.alder, new_notes("UHF 40"))),
     )
 
+    try_workings(here, id)
     try_other_calls([here.bo, anonymous()])
     here.bo.send(leaving(here.bo, id))
   })
@@ -70,6 +71,45 @@ test "a rancher whom a tour doesn't list can't tell who has confirmed" with scen
     here = district()
     id = here.open(Plan { ..here.plan(), route: [here.alder, here.bore] })
     press = confirming(here.ann, id)
+    _ = worlds.secretly(
+      owner: here.ann,
+      outsiders: [here.cy, anonymous()],
+      () => here.ann.post_call(press),
+    )
+    try_other_calls([here.cy, anonymous()])
+  })
+}
+
+test "a neighbor can't tell the amount of a limit, whether that ranch is waiting or confirmed"
+    with scenarios {
+  set_time_limit(5m)
+  amounts: (Limit, Limit) = each((300, 400), (1000, 2000))
+  two_worlds.run(play, worlds => {
+    here = district()
+    id = here.open(here.plan())
+    (low, high) = (limiting(here.ann, id, amounts.0), limiting(here.ann, id, amounts.1))
+    _ = worlds.secretly_either(
+      owner: here.ann,
+      outsiders: [here.bo, anonymous()],
+      () => here.ann.post_call(low),
+      () => here.ann.post_call(high),
+    )
+
+    try_workings(here, id)
+    _ = here.bo.post_call(low)
+    confirm(here.bo, id)
+    here.bo.send(leaving(here.bo, id))
+    limit_to(here.bo, id, 700)
+    try_other_calls([here.bo, anonymous()])
+  })
+}
+
+test "a rancher whom a tour doesn't list can't tell who is waiting" with scenarios {
+  set_time_limit(5m)
+  two_worlds.run(play, worlds => {
+    here = district()
+    id = here.open(here.short_plan())
+    press = limiting(here.ann, id, 600)
     _ = worlds.secretly(
       owner: here.ann,
       outsiders: [here.cy, anonymous()],
@@ -142,6 +182,15 @@ test "someone with no ranch can't tell that a tour has been opened" with scenari
   })
 }
 
+// These have too many combinations for two_worlds to try.
+fn try_workings(here: District, id: Str) {
+  for outsider in [here.bo, anonymous()] {
+    for ranch_id in here.plan().route {
+      _ = outsider.post_call(Server.working.for_ranch(id, ranch_id))
+    }
+  }
+}
+
 fn new_notes(contact: Contact) -> Edit<Notes> { Edit.of(Notes {}, Notes { contact }) }
 
 // two_worlds can't make up the arguments for these calls.
@@ -151,6 +200,8 @@ fn try_other_calls(outsiders: [TestClient]) {
     _ = outsider.post_call(Server.distances.save(:route([]), Edit.of([], [])))
     _ = outsider.post_call(Server.planning.open(Plan { details: sample_details(), route: [] }))
     _ = outsider.post_call(Server.requests.decline("a-tour", "a-ranch"))
+    position = Seen.of(Position { quote: Quote { revision: 1, price: 960 }, limit: none })
+    _ = outsider.post_call(Server.booking.set_limit("a-tour", "a-ranch", position, 600))
   }
 }
 
@@ -178,6 +229,7 @@ fn set_up_users(name: Str) -> Customer {
   _ = user.send(Server.working.for_ranch(id, route[1]))
   user.send(leaving(user, id))
   confirm(user, id)
+  limit_to(user, id, 1234.56)
   user.send(Server.requests.ask(id, add_ranch(admin, "{name} Gap", user_id)))
   _ = add_ranch(admin, "Left {name} Downs", leaver_id)
   Customer {

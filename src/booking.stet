@@ -1,13 +1,13 @@
-// A rancher joins a tour, or leaves it.
+// A rancher joins a tour, leaves it, or sets a limit.
 import calls { CallError, Seen }
 import server/backend { Tx, User }
-import ../share/units { dollars }
+import ../share/units { Limit, dollars }
 import ../share/wording
 import ./access
 import ./chart { Stop }
 import ./history
-import ./state { State }
-import ./tour { Quote, Refusal, Tour }
+import ./state { Happening, State }
+import ./tour { Position, Quote, Refusal, Tour }
 
 // `quote` is the one that was on the rancher's screen.
 export mutation join(
@@ -82,6 +82,28 @@ export mutation leave(
   }
 
   history.save_tour(edit db, edit tx, id, changed, :left(ranch_id))
+}
+
+// A `limit` of none removes it.
+export mutation set_limit(
+  user: User,
+  edit db: State,
+  edit tx: Tx,
+  id: Text,
+  ranch_id: Text,
+  position: Seen<Position>,
+  limit: Limit?,
+) {
+  var (changed, stop) = access.own_stop(db, user, id, ranch_id)
+  today = tour.today(tx.now)
+  begins_waiting = limit is not none and changed.is_out(stop, today)
+  joins_today = db.joins_on(id, ranch_id, today)
+  changed.set_limit(stop, limit, position.value, today, joins_today) catch refusal {
+    fail explained(db, changed, refusal)
+  }
+
+  what: Happening? = if begins_waiting { :began_waiting(ranch_id) } else { none }
+  history.save_tour(edit db, edit tx, id, changed, what)
 }
 
 fn explained(db: State, refused: Tour, refusal: Refusal) -> CallError {

@@ -11,7 +11,7 @@ import ./tour { march, sample_details }
 import ./tours
 import ./people
 
-fn offer_to(rancher: TestClient, id: Str) -> Offer {
+pub fn offer_to(rancher: TestClient, id: Str) -> Offer {
   copy rancher.send(Server.offers.on_tour(id))[0]
 }
 
@@ -27,6 +27,16 @@ pub fn leaving(rancher: TestClient, id: Str) -> ExportCall<()> {
 }
 
 pub fn confirm(rancher: TestClient, id: Str) { rancher.send(confirming(rancher, id)) }
+
+pub fn limiting(rancher: TestClient, id: Str, limit: Limit?) -> ExportCall<()> {
+  offer = offer_to(rancher, id)
+  position = Position { quote: offer.quote, limit: offer.stop.limit }
+  Server.booking.set_limit(id, offer.stop.ranch_id, Seen.of(position), limit)
+}
+
+pub fn limit_to(rancher: TestClient, id: Str, limit: Limit?) {
+  rancher.send(limiting(rancher, id, limit))
+}
 
 pub fn join_and_leave(rancher: TestClient, id: Str, times: Int) {
   for _ in 0..times {

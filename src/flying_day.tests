@@ -3,7 +3,7 @@ import calls { Seen }
 import test_tabs { css }
 import server/scenarios { checkpoint, wait }
 import ./account { signed_in }
-import ./booking { confirm, leaving, shares_of }
+import ./booking { confirm, leaving, limit_to, offer_to, shares_of }
 import ./main { play }
 import ./planning { District, dated, district, wait_until }
 import ./ranches
@@ -161,6 +161,19 @@ test "a same-day tour that an earlier release saved closes the day before" with 
     wait_until(20, each(0s, 23h + 30m))
     expect here.ann.send(leaving(here.ann, id)) fails e and e.message == closed
     expect shares_of(here, id) == ["600.00", "840.00"]
+  })
+}
+
+test "such a tour opens with no limits, and a wait on it ends the day before flying"
+    with scenarios {
+  play_on_old_data((here, id) => {
+    expect [here.ann, here.bo].all(rancher => offer_to(rancher, id).stop.limit is none)
+    limit_to(here.bo, id, 840)
+    here.ann.send(leaving(here.ann, id))
+    wait_until(19, 23h + 59m)
+    expect offer_to(here.bo, id).stop.is_waiting
+    wait_until(20)
+    expect not offer_to(here.bo, id).stop.is_waiting and shares_of(here, id).is_empty()
   })
 }
 

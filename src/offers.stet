@@ -20,6 +20,7 @@ pub data Offer {
   agreed: Dollars?,
   effects: List<Effect>,
   has_joins_left: Bool,
+  share_if_all_join: Dollars,
 }
 
 export query on_tour(user: User, now: Now, db: State, id: Text) -> List<Offer> {
@@ -53,11 +54,12 @@ export query on_tour(user: User, now: Now, db: State, id: Text) -> List<Offer> {
   :whole(whole) = access.find_tour(db, user, now, id) else return []
   own_stops = whole.stops().filter(stop => access.runs(db, user, whole.route[stop]))
   offers = own_stops.map(stop => Offer {
-    stop: tours.priced_stop(db, user, whole, stop),
+    stop: tours.priced_stop(db, user, whole, stop, tour.today(now)),
     quote: whole.quote(stop),
     agreed: whole.agreed[stop],
     effects: effects(db, whole, stop),
     has_joins_left: db.joins_on(id, whole.route[stop], tour.today(now)) < tour.max_daily_joins,
+    share_if_all_join: whole.shares_if_all_join()[stop],
   })
 
   prove every at, stop in own_stops { offers[at].stop.ranch_id == whole.route[stop] }

@@ -149,6 +149,10 @@ pub fn Tour.shares_if(self, stop: Stop, is_aboard: Bool) -> List<Dollars> {
   shares.divide(@chart, @details.rate, group)
 }
 
+pub fn Tour.shares_if_all_join(self) -> List<Dollars> {
+  shares.divide(@chart, @details.rate, group_of(@stops()))
+}
+
 // What a ranch would pay if it joined now, or does pay if it has.
 pub data Quote { revision: Int, price: Dollars }
 

@@ -149,7 +149,11 @@ pub fn by_hand(old_tour: Tour?, new_tour: Tour?) -> Tour? {
   var agreed = now.agreed
   for stop in 0..max_stops {
     if stop < now.route.size and now.limits[stop] is not none {
-      agreed[stop] = if was.stop_of(now.route[stop]) is some(old_stop) { was.agreed[old_stop] } else { none }
+      agreed[stop] = if was.stop_of(now.route[stop]) is some(old_stop) {
+        was.agreed[old_stop]
+      } else {
+        none
+      }
     }
   }
 
@@ -166,8 +170,14 @@ pub fn stays_within_limits(old_tour: Tour?, new_tour: Tour?) -> Bool {
   now.is_within_limits() or (old_tour is some(was) and not was.is_within_limits())
 }
 
-// Whether each limit that has changed was the caller's to change, or is gone because its wait ended.
-pub fn sets_only_own_limit(old_tour: Tour?, new_tour: Tour?, day: Date, is_own: fn(Str) -> Bool) -> Bool {
+// Whether each limit that has changed was the caller's to change, or is gone because its wait
+// ended.
+pub fn sets_only_own_limit(
+  old_tour: Tour?,
+  new_tour: Tour?,
+  day: Date,
+  is_own: fn(Str) -> Bool,
+) -> Bool {
   now = new_tour else return true
   was = old_tour else return every_stop.all(stop => now.limits[stop] is none)
   every_stop.all(stop => {
@@ -175,7 +185,9 @@ pub fn sets_only_own_limit(old_tour: Tour?, new_tour: Tour?, day: Date, is_own: 
     old_stop = was.stop_of(id) else return now.limits[stop] is none
     now.limits[stop] == was.limits[old_stop]
       or (is_own(id) and was.phase(day) is :open)
-      or (now.limits[stop] is none and not was.has_confirmed(old_stop) and ends_waits(was, now, day))
+      or (now.limits[stop] is none
+        and not was.has_confirmed(old_stop)
+        and ends_waits(was, now, day))
   })
 }
 
@@ -191,7 +203,12 @@ pub fn revives_no_wait(old_tour: Tour?, new_tour: Tour?, day: Date) -> Bool {
 }
 
 // Whether each ranch that has begun to wait passes the test.
-pub fn all_new_waiters(old_tour: Tour?, new_tour: Tour?, day: Date, passes: fn(Str) -> Bool) -> Bool {
+pub fn all_new_waiters(
+  old_tour: Tour?,
+  new_tour: Tour?,
+  day: Date,
+  passes: fn(Str) -> Bool,
+) -> Bool {
   (some(was), some(now)) = (old_tour, new_tour) else return true
   every_stop.all(stop => {
     not now.is_waiting(stop, day)

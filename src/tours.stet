@@ -1,7 +1,8 @@
 // The list of tours, and what each shows of itself there.
 import fields
+import time { Date }
 import server/backend { Now, User }
-import ../share/units { Dollars }
+import ../share/units { Dollars, Limit }
 import ./access
 import ./chart { Chart, Stop }
 import ./requests { Applicant }
@@ -13,12 +14,14 @@ import ./tour { Details, Phase, Tour }
 pub type Standing = confirmed | may_join | blocked
 
 // `price` is a confirmed ranch's share, and any other's quote. `savings` is below zero if
-// that's more than going alone.
+// that's more than going alone. `limit` is none for a neighbor's ranch.
 pub data PricedStop {
   key ranch_id: Text,
   name: Text,
   is_mine: Bool,
   standing: Standing,
+  is_waiting: Bool,
+  limit: Limit?,
   price: Dollars,
   alone: Dollars,
   savings: Dollars,
@@ -145,7 +148,7 @@ fn summary(db: State, user: User, now: Moment, id: Str) -> Summary {
       details: whole.details.in_force(),
       phase: whole.phase(tour.today(now)),
       route,
-      prices: prices(db, user, whole),
+      prices: prices(db, user, whole, tour.today(now)),
     }
   }
 }
@@ -156,17 +159,17 @@ fn with_requests(db: State, user: User, take shown: Summary) -> Summary {
   Summary { ..shown, waiting }
 }
 
-fn prices(db: State, user: User, whole: Tour) -> Prices {
+fn prices(db: State, user: User, whole: Tour, day: Date) -> Prices {
   claim result.is_true_of(whole)
 
   Prices {
-    stops: whole.stops().map(stop => priced_stop(db, user, whole, stop)),
+    stops: whole.stops().map(stop => priced_stop(db, user, whole, stop, day)),
     flight_km: whole.chart.flight_km(whole.confirmed()),
     travel_cost: whole.travel_cost(),
   }
 }
 
-pub fn priced_stop(db: State, user: User, whole: Tour, stop: Stop) -> PricedStop {
+pub fn priced_stop(db: State, user: User, whole: Tour, stop: Stop, day: Date) -> PricedStop {
   claim result.is_true_of(whole, stop)
 
   ranch_id = whole.route[stop]
@@ -176,6 +179,8 @@ pub fn priced_stop(db: State, user: User, whole: Tour, stop: Stop) -> PricedStop
     name: db.place_name(ranch_id),
     is_mine: access.runs(db, user, ranch_id),
     standing: standing(whole, stop),
+    is_waiting: whole.is_waiting(stop, day),
+    limit: access.limit(db, user, whole, stop, day),
     price,
     alone,
     savings: alone - price,
