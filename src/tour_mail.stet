@@ -2,6 +2,7 @@
 import error
 import json { Json }
 import smtp
+import time { Date }
 import server/backend { Tx }
 import server/jobs
 import server/mail
@@ -13,7 +14,9 @@ import ./state { database }
 import ./tour { Details, Tour }
 import ./tour_rules
 
-type Reason = listed | price_rose | rescheduled | canceled
+// `new_standing` is for a ranch that its limit has moved, or that was dropped while it waited.
+// `wait_outdated` is for one whose wait was ended by a new flying day.
+type Reason = listed | price_rose | rescheduled | canceled | new_standing | wait_outdated
 
 Reason is Json
 
@@ -38,17 +41,46 @@ Alerts is jobs.Queue {
 
 // Queues the mail that a change to a tour calls for. `was` is none for a new tour.
 pub fn announce(edit tx: Tx, tour_id: Str, was: Tour?, now: Tour) {
+  day = tour.today(tx.now)
   for stop in now.stops() {
-    reason = reason_to_write(was, now, stop) else continue
-    alert = Alert { tour_id, ranch_id: now.route[stop], reason }
-    Alerts {}.remove_for(edit tx, alert.key())
-    Alerts {}.add(edit tx, alert.key(), alert)
+    reason = reason_to_write(was, now, stop, day) else continue
+    queue(edit tx, Alert { tour_id, ranch_id: now.route[stop], reason })
+  }
+
+  earlier = was else return
+  for stop in earlier.stops() {
+    ranch_id = earlier.route[stop]
+    if earlier.is_waiting(stop, day) and not now.route.has(ranch_id) {
+      queue(edit tx, Alert { tour_id, ranch_id, reason: :new_standing })
+    }
   }
 }
 
-fn reason_to_write(earlier: Tour?, now: Tour, stop: Stop) -> Reason? {
+// A cancellation takes the place of whatever else that ranch was to be told.
+fn queue(edit tx: Tx, alert: Alert) {
+  for reason in Reason.all {
+    if reason == alert.reason or alert.reason is :canceled {
+      Alerts {}.remove_for(edit tx, Alert { ..alert, reason }.key())
+    }
+  }
+
+  Alerts {}.add(edit tx, alert.key(), alert)
+}
+
+fn reason_to_write(earlier: Tour?, now: Tour, stop: Stop, day: Date) -> Reason? {
   was = earlier else return :listed
   old_stop = was.stop_of(now.route[stop]) else return :listed
+
+  // A ranch that has joined or left by hand has no limit.
+  if now.has_confirmed(stop) != was.has_confirmed(old_stop) and now.limit(stop, day) is not none {
+    return :new_standing
+  }
+
+  if was.is_waiting(old_stop, day) {
+    if now.is_canceled { return :canceled }
+    if now.details.flies_on != was.details.flies_on { return :wait_outdated }
+  }
+
   if not now.has_confirmed(stop) { return none }
   if now.is_canceled { return :canceled }
   if not tour_rules.keeps_dates(was, now) { return :rescheduled }
@@ -66,11 +98,11 @@ pub fn send_queued() {
   Alerts {}.run_calls(database, :one_peer, job => send(mailer, site_url, job.value))
 }
 
-// Sends nothing if the ranch has no rancher who can sign in, or has been taken off the route.
+// Sends nothing if the ranch has no rancher who can sign in.
 fn send(mailer: Mailer, site_url: Href, alert: Alert) {
   about = database.state().tours.get(alert.tour_id) else return
-  stop = about.stop_of(alert.ranch_id) else return
-  if not still_applies(alert.reason, about, stop) { return }
+  stop = about.stop_of(alert.ranch_id)
+  reason = reason_now(alert.reason, about, stop) else return
   ranch = database.state().ranches.get(alert.ranch_id) else return
   rancher = database.members().get(ranch.rancher_id else return) else return
   if rancher.disabled { return }
@@ -82,36 +114,61 @@ fn send(mailer: Mailer, site_url: Href, alert: Alert) {
   message = smtp.Mail {
     sender: smtp.Mailbox { name: "", address: mailer.sender },
     to: [smtp.Mailbox { name: "", address }],
-    subject: subject(alert.reason),
-    text: "{news(alert.reason, about, stop, ranch.name)}\n\n{link}\n",
+    subject: subject(reason),
+    text: "{news(reason, about, stop, ranch.name, tour.today(Clock.now()))}\n\n{link}\n",
   }
 
   with mail.Transport = mailer.relay { jobs.require_sent(mail.try_send("", message)) }
 }
 
-fn still_applies(reason: Reason, about: Tour, stop: Stop) -> Bool {
-  match reason {
-    :listed | :rescheduled => not about.is_canceled
-    :price_rose => not about.is_canceled and about.has_confirmed(stop)
+// What's left to say by the time that a mail is sent. `stop` is none if the ranch has been dropped.
+fn reason_now(queued: Reason, about: Tour, stop: Stop?) -> Reason? {
+  still_applies = match queued {
+    :new_standing | :wait_outdated => return if about.is_canceled { :canceled } else { queued }
+    :listed | :rescheduled => not about.is_canceled and stop is not none
+    :price_rose => not about.is_canceled and about.has_confirmed(try stop)
     :canceled => true
   }
+
+  if still_applies { queued } else { none }
 }
 
 // A share that rose may have fallen again by the time that its mail is sent.
 table subject(reason: Reason) -> Str {
-  :listed      => "Your ranch has a helicopter quote"
-  :price_rose  => "A neighbor has left, so check your share of a helicopter tour"
-  :rescheduled => "Your helicopter tour has new dates"
-  :canceled    => "Your helicopter tour has been canceled"
+  :listed        => "Your ranch has a helicopter quote"
+  :price_rose    => "A neighbor has left, so check your share of a helicopter tour"
+  :rescheduled   => "Your helicopter tour has new dates"
+  :canceled      => "Your helicopter tour has been canceled"
+  :new_standing  => "Your place on a helicopter tour has changed"
+  :wait_outdated => "A helicopter tour that you were waiting for has a new flying day"
 }
 
-fn news(reason: Reason, about: Tour, stop: Stop, ranch: Str) -> Text {
+fn news(reason: Reason, about: Tour, listed_at: Stop?, ranch: Str, day: Date) -> Text {
   Details { title, flies_on, closes_on, .. } = about.details.in_force()
+  canceled = "{title} has been canceled. {ranch} owes nothing for it."
+  stop = listed_at else {
+    if reason is :canceled { return canceled }
+    return "{ranch} has been taken off the route of {title}, so it's no longer waiting, and owes nothing."
+  }
+
   dates = "It flies on {flies_on}. You can join or leave through {closes_on}."
   match reason {
     :listed => "{ranch} is on the route of {title}.\n{dates}"
     :price_rose => "A neighbor has left {title}, so {ranch} now pays {dollars(about.quote(stop).price)}.\n{dates}"
     :rescheduled => "{title} has new dates.\n{dates}"
-    :canceled => "{title} has been canceled. {ranch} owes nothing for it."
+    :canceled => canceled
+    :new_standing => "{standing(about, stop, ranch, day)}\n{dates}"
+    :wait_outdated => "{standing(about, stop, ranch, day)}\nA new flying day ended its wait, and removed the limit that it had then.\n{dates}"
+  }
+}
+
+fn standing(about: Tour, stop: Stop, ranch: Str, day: Date) -> Text {
+  title = about.details.title
+  if about.has_confirmed(stop) {
+    "{ranch} is confirmed on {title}, and its share is {dollars(about.quote(stop).price)}."
+  } else if about.is_waiting(stop, day) {
+    "{ranch} isn't on {title}, and owes nothing. It's waiting, and will be confirmed if it can join within its limit."
+  } else {
+    "{ranch} isn't on {title}, and owes nothing. It's no longer waiting."
   }
 }

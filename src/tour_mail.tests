@@ -1,10 +1,11 @@
 import calls { Edit, Seen }
 import server/scenarios { Checkpoint, OutgoingCall, checkpoint, last_as_reply, set_peer, wait }
 import ../share/units { Dollars }
-import ./booking { confirm, join_and_leave, leaving }
+import ./booking { confirm, join_and_leave, leaving, limit_to }
+import ./limits { crossed_plan }
 import ./main { play }
 import ./offers
-import ./planning { District, Plan, district, wait_until }
+import ./planning { District, Plan, dated, district, wait_until }
 import ./ranches { RanchDetails }
 import ./tour { march }
 import ./tours
@@ -276,5 +277,128 @@ test "whatever is done over and over, mail is paced, and a rise is still told" (
 fn mail_counts(since: Checkpoint, words: Str) -> List<Int> {
   ["ann", "bo", "cy"].map(name => {
     since.outgoing_calls("MAIL {name}@example.com").count(mail => mail.body.contains(words))
+  })
+}
+
+// ## Limits
+
+fn confirmed_at(ranch: Str, share: Str) -> Text {
+  "{ranch} is confirmed on Autumn muster, and its share is {share}."
+}
+
+fn waiting(ranch: Str) -> Text {
+  "{ranch} isn't on Autumn muster, and owes nothing. It's waiting, and will be confirmed if it can join within its limit."
+}
+
+const alder_is_out = "Alder Downs isn't on Autumn muster, and owes nothing. It's no longer waiting."
+const alder_is_dropped = "Alder Downs has been taken off the route of Autumn muster, so it's no longer waiting, and owes nothing."
+const alder_is_canceled = "Autumn muster has been canceled. Alder Downs owes nothing for it."
+
+fn drop_alder(here: District, id: Str) {
+  plan = here.operator.send(Server.planning.current(id))
+  here.replan(id, plan, Plan { ..plan, route: [here.bore, here.coolibah] })
+}
+
+test "a rancher is mailed when their limit puts them on, and not for setting it" with scenarios {
+  play(() => {
+    here = district()
+    id = here.open(here.plan())
+    expect mail_after(() => limit_to(here.ann, id, 600)) == ["", "", ""]
+    expect mail_after(() => limit_to(here.bo, id, 840))
+      == [confirmed_at("Alder Downs", "$600.00"), confirmed_at("Bore Creek", "$840.00"), ""]
+  })
+}
+
+test "ranches that come off are mailed that, and not a higher price" with scenarios {
+  play(() => {
+    here = district()
+    id = here.open(here.plan())
+    limit_to(here.ann, id, 560)
+    limit_to(here.bo, id, 1000)
+    confirm(here.cy, id)
+    expect mail_after(() => here.cy.send(leaving(here.cy, id)))
+      == [waiting("Alder Downs"), waiting("Bore Creek"), ""]
+  })
+}
+
+test "a ranch that has stayed is mailed only its higher price" with scenarios {
+  play(() => {
+    here = district()
+    id = here.open(crossed_plan(here))
+    for rancher in [here.ann, here.bo] { confirm(rancher, id) }
+    limit_to(here.bo, id, 1000)
+    limit_to(here.cy, id, 720)
+    expect mail_after(() => here.ann.send(leaving(here.ann, id))) == [
+      "",
+      "A neighbor has left Autumn muster, so Bore Creek now pays $960.00.",
+      confirmed_at("Coolibah", "$480.00"),
+    ]
+  })
+}
+
+test "a wait that an operator ends is mailed, unless bookings had closed" with scenarios {
+  play(() => {
+    here = district()
+    ids = List.filled_by(3, _ => here.open(here.plan()))
+    for id in ids { limit_to(here.ann, id, 600) }
+    day = each(15, 16)
+    expect mail_after(() => wait_until(day)) == ["", "", ""]
+    without_alder = Plan { ..dated(here.plan(), 18, 20), route: [here.bore] }
+    told = [
+      mail_after(() => here.replan(ids[0], here.plan(), dated(here.plan(), 18, 25)))[0],
+      mail_after(() => here.replan(ids[1], here.plan(), without_alder))[0],
+      mail_after(() => Deed.cancels.carry_out(here, ids[2]))[0],
+    ]
+
+    expect told
+      == if day == 15 { [alder_is_out, alder_is_dropped, alder_is_canceled] } else { ["", "", ""] }
+  })
+}
+
+test "a mail about a limit that's held up says where the ranch stands by then" with scenarios {
+  play(() => {
+    here = district()
+    id = here.open(here.plan())
+    limit_to(here.ann, id, 600)
+    sequel = each(0..6)
+    wait_until(15, 23h)
+    sent = late_mail_after(() => {
+      confirm(here.bo, id)
+      if sequel == 0 { confirm(here.cy, id) } else { here.bo.send(leaving(here.bo, id)) }
+      if sequel == 2 { wait_until(16) }
+      if sequel is 3 | 4 { drop_alder(here, id) }
+      if sequel is 4 | 5 { Deed.cancels.carry_out(here, id) }
+    })
+
+    told: List<Text> = [
+      confirmed_at("Alder Downs", "$560.00"),
+      waiting("Alder Downs"),
+      alder_is_out,
+      alder_is_dropped,
+      alder_is_canceled,
+      alder_is_canceled,
+    ]
+
+    expect first_lines(sent[0]) == [told[sequel]]
+  })
+}
+
+test "a neighbor who keeps moving a ranch on and off can't flood it with mail" with scenarios {
+  play(() => {
+    here = district()
+    id = here.open(here.plan())
+    limit_to(here.ann, id, 600)
+    wait(1m)
+    since = checkpoint()
+    for _ in 0..5 {
+      confirm(here.bo, id)
+      wait(10s)
+      here.bo.send(leaving(here.bo, id))
+      wait(10s)
+    }
+
+    wait(1h)
+    sent = first_lines(since.outgoing_calls("MAIL ann@example.com"))
+    expect sent.size == 7 and sent.last() == waiting("Alder Downs")
   })
 }
