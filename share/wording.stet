@@ -2,4 +2,4 @@
 
 pub const out_of_date = "This tour has changed since you saw it, so nothing was done. Check your price, and press again if you still want to."
 
-pub const too_many_joins = "Your ranch has joined this tour five times today, which is the most in one day. It can't join again before midnight, Darwin time."
+pub const too_many_joins = "Your ranch has joined or begun waiting for this tour five times today, which is the most in one day. It can't confirm by hand or begin waiting again before midnight, Darwin time."

@@ -8,7 +8,7 @@ import ./main { play }
 import ./planning { Plan, district, wait_until }
 import ./history
 
-const too_many = "Your ranch has joined this tour five times today, which is the most in one day. It can't join again before midnight, Darwin time."
+const too_many = "Your ranch has joined or begun waiting for this tour five times today, which is the most in one day. It can't confirm by hand or begin waiting again before midnight, Darwin time."
 
 test "a sixth join in a day is refused, and outdates nobody's quote" with scenarios, test_tabs {
   play(() => {

@@ -6,6 +6,7 @@ import ./account { mailed_code, signed_in }
 import ./booking { confirm }
 import ./distances { enter_distances }
 import ./main { play }
+import ./offers { enter_limit }
 import ./people
 import ./pilot_notes { Notes }
 import ./planning { District, Plan, district }
@@ -88,6 +89,12 @@ test "the longest words can be read on each of a rancher's screens" with scenari
     bo.visit("/tours/{id}")
     bo.click("How each price is worked out")
     expect_to_fit(bo, "quote")
+    enter_limit(bo, "500")
+    expect_to_fit(bo, "waiting")
+    bo.visit("/")
+    expect_to_fit(bo, "tours while waiting")
+    bo.visit("/tours/{id}")
+    bo.click("How each price is worked out")
     bo.click("Confirm at $840.00")
     expect_to_fit(bo, "confirmed")
     bo.click("Leave this tour")

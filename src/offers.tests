@@ -1,11 +1,11 @@
 // The tour's screen, as ranchers use it.
 import test_tabs { BrowserTab, css }
 import server/scenarios { becomes_true, wait }
-import ./booking { confirm, leaving, open_zigzag, shares_of }
+import ./booking { confirm, join_and_leave, leaving, limit_to, open_zigzag, shares_of }
 import ./distances { enter_distances }
 import ./main { play }
 import ./people { invited }
-import ./planning { Plan, district }
+import ./planning { Plan, district, wait_until }
 import ./ranches { add_ranch }
 import ./tour { march }
 
@@ -112,7 +112,8 @@ test "a ranch that can't join is shown whose price it would raise" with scenario
     id = open_zigzag(here)
     for rancher in [here.ann, here.cy] { confirm(rancher, id) }
     tab = here.bo.open_tab("/tours/{id}")
-    expect tab.is_visible("Bore Creek can't join just now") and tab.count(css(".offer button")) == 0
+    expect tab.is_visible("Bore Creek can't join just now")
+    expect tab.texts(css(".offer button")) == ["Set limit"]
     expect tab.texts(css(".effects li"))
       == ["Alder Downs $800.00 → $1,293.34", "Coolibah $880.00 → $1,373.33"]
   })
@@ -182,5 +183,113 @@ test "a rancher is warned when a departure leaves them paying more than alone"
     tab = here.bo.open_tab("/tours/{id}")
     expect price_shown(tab) == ["$866.67", "$66.67 more than going alone"]
     expect tab.texts(css(".shares .danger")) == ["−$66.67"]
+  })
+}
+
+// ## Limits
+
+pub fn enter_limit(tab: BrowserTab, amount: Str) {
+  tab.type("The most you'll pay, in dollars", amount)
+  tab.click(if tab.is_visible("Set limit") { "Set limit" } else { "Change limit" })
+}
+
+test "a rancher sets a limit, and neighbors see that they're waiting but not the amount"
+    with scenarios, test_tabs {
+  play(() => {
+    here = district()
+    id = here.open(here.plan())
+    (ann, cy) = (here.ann.open_tab("/tours/{id}"), here.cy.open_tab("/tours/{id}"))
+    expect ann.is_visible("If every listed ranch joined, your share would be $560.00.")
+    enter_limit(ann, "600")
+    expect ann.is_visible("Alder Downs is waiting") and ann.is_visible("Your limit is $600.00")
+    expect ann.texts(css(".offer button")) == ["Confirm at $960.00", "Change limit", "Remove limit"]
+    expect ann.is_visible("Confirming removes any limit that you've set.")
+    ann.visit("/")
+    expect ann.texts(css(".figures p > *"))
+      == ["Alder Downs is waiting, up to", "$600.00", "You owe nothing while you wait"]
+
+    limit_to(here.bo, id, 839.99)
+    statuses = css(".shares tbody td:nth-child(2)")
+    expect becomes_true(15s, () => cy.texts(statuses) == ["Waiting", "Waiting", "Quoted $720.00"])
+    expect cy.texts(css(".stats dd")) == ["0 of 3", "0 km", "$0.00", "$0.00"]
+    expect here.cy.open_tab("/").texts(css(".stops .badge")) == ["Waiting", "Waiting"]
+    expect here.operator.open_tab("/tours/{id}").texts(statuses)
+      == ["Waiting Limit $600.00", "Waiting Limit $839.99", "Quoted $720.00"]
+
+    cy.click("Confirm at $720.00")
+    expect becomes_true(
+      15s,
+      () => cy.is_visible("That's $280.00 less than the $720.00 that you confirmed."),
+    )
+    expect cy.is_visible("Leaving removes any limit that you've set.")
+  })
+}
+
+test "removing a limit from a screen that still says Waiting is refused, and shows why"
+    with scenarios, test_tabs {
+  play(() => {
+    here = district()
+    id = here.open(here.plan())
+    limit_to(here.ann, id, 600)
+    tab = here.ann.open_tab("/tours/{id}")
+    tab.set_network(:late_request(2s))
+    tab.click("Remove limit")
+    confirm(here.bo, id)
+    tab.set_network(:ok)
+    wait(15s)
+    expect tab.has_text(css("body"), "This tour has changed since you saw it")
+    expect tab.is_visible("Alder Downs is confirmed") and tab.is_visible("Your limit is $600.00")
+    tab.click("Remove limit")
+    expect tab.is_visible("Set limit") and shares_of(here, id) == ["600.00", "840.00"]
+  })
+}
+
+test "a limit that's out of range or below the share is refused, with the reason"
+    with scenarios, test_tabs {
+  play(() => {
+    here = district()
+    id = here.open(here.plan())
+    limit_to(here.ann, id, 600)
+    confirm(here.bo, id)
+    (bo, cy) = (here.bo.open_tab("/tours/{id}"), here.cy.open_tab("/tours/{id}"))
+    enter_limit(bo, "839.99")
+    expect bo.has_text(css(".limit"), "its limit can't be below its share of $840.00.")
+    enter_limit(cy, each("0.00", "1000000.01"))
+    expect cy.is_visible("Enter a limit from $0.01 to $1,000,000.00.")
+    enter_limit(cy, "0.01")
+    expect cy.is_visible("Coolibah is waiting")
+    enter_limit(cy, "1000000")
+    expect cy.is_visible("Coolibah is confirmed") and cy.is_visible("Your limit is $1,000,000.00")
+  })
+}
+
+test "with no joins left, a limit can be changed or removed, but not set"
+    with scenarios, test_tabs {
+  play(() => {
+    here = district()
+    id = here.open(here.plan())
+    join_and_leave(here.ann, id, 4)
+    tab = here.ann.open_tab("/tours/{id}")
+    for amount in ["500", "600"] { enter_limit(tab, amount) }
+    expect tab.is_visible("Your limit is $600.00")
+    expect tab.texts(css(".offer button")) == ["Change limit", "Remove limit"]
+    tab.click("Remove limit")
+    expect tab.count(css(".offer button")) == 0 and tab.has_text(css(".offer"), "five")
+  })
+}
+
+test "a ranch that's still waiting when bookings close didn't join" with scenarios, test_tabs {
+  play(() => {
+    here = district()
+    id = here.open(here.plan())
+    limit_to(here.bo, id, 840)
+    wait_until(16)
+    tab = here.bo.open_tab("/")
+    expect tab.texts(css(".figures p")) == ["Bore Creek didn't join."]
+      and not tab.is_visible("Waiting")
+    tab.click("Autumn muster")
+    expect tab.texts(css(".shares .status")) == ["Didn't join", "Didn't join", "Didn't join"]
+    expect tab.is_visible("Bookings have closed, and you owe nothing for this tour.")
+    expect tab.count(css(".offer button")) == 0 and not tab.has_text(css("main"), "$840.00")
   })
 }

@@ -1,4 +1,4 @@
-// A rancher's price on a tour, with the button to confirm it or to leave.
+// A rancher's price on a tour, with the buttons to confirm it, to leave or to set a limit.
 import calls { CallError }
 import locale
 import widgets/dialog
@@ -7,6 +7,7 @@ import ../../share/wording
 import ../../src/booking
 import ../../src/offers { Effect, Offer }
 import ../../src/tours { PricedStop, Summary }
+import ./limit_form { LimitForm }
 import ./tour_parts { Savings }
 
 pub view OfferCard(tour: Summary, offer: Offer) {
@@ -48,12 +49,13 @@ pub view OfferCard(tour: Summary, offer: Offer) {
           "Nobody can join if that would raise your price. It can rise if a neighbor leaves."
         </p>
         <button on.click={await leave()}>"Leave this tour"</button>
+        <small class="muted">"Leaving removes any limit that you've set."</small>
       }
     } else if not @is_open {
       <h2>"{@stop.name} didn't join"</h2>
       <p class="muted">"Bookings have closed, and you owe nothing for this tour."</p>
     } else if @stop.standing is :blocked {
-      <h2>"{@stop.name} can't join just now"</h2>
+      if @stop.is_waiting { <Waiting stop={@stop}/> } else { <h2>"{@stop.name} can't join just now"</h2> }
       <p>
         "A ranch joins only if no confirmed neighbor's price rises, and your detour would raise these:"
       </p>
@@ -63,7 +65,12 @@ pub view OfferCard(tour: Summary, offer: Offer) {
       </p>
       if not offer.has_joins_left { <NoJoinsLeft/> }
     } else {
-      <h2>"Quote for {@stop.name}"</h2>
+      if @stop.is_waiting {
+        <Waiting stop={@stop}/>
+        <h3>"Your quote if you confirm now"</h3>
+      } else {
+        <h2>"Quote for {@stop.name}"</h2>
+      }
       <Price stop={@stop}/>
       if not offer.effects.is_empty() {
         <h3>"Your neighbors' prices if you join"</h3>
@@ -71,6 +78,7 @@ pub view OfferCard(tour: Summary, offer: Offer) {
       }
       if offer.has_joins_left {
         <button class="primary" on.click={await join()}>"Confirm at {dollars(@stop.price)}"</button>
+        <small class="muted">"Confirming removes any limit that you've set."</small>
       } else {
         <NoJoinsLeft/>
       }
@@ -78,13 +86,21 @@ pub view OfferCard(tour: Summary, offer: Offer) {
         "This covers travel only. Your price can fall as neighbors join, or rise if one leaves."
       </small>
     }
+    if @is_open and (offer.has_joins_left or @stop.is_waiting or @stop.standing is :confirmed) {
+      <LimitForm tour_id={tour.id} offer={offer}/>
+    }
   </div>
+}
+
+view Waiting(stop: PricedStop) {
+  <h2>"{stop.name} is waiting"</h2>
+  <p>"You owe nothing while you wait. If you can join within your limit before bookings close, you'll be confirmed, and told by mail."</p>
 }
 
 view NoJoinsLeft() { <p class="alert warning">{wording.too_many_joins}</p> }
 
 // The page's own check for a change says the same as the server's.
-fn reworded(error: CallError) -> CallError {
+pub fn reworded(error: CallError) -> CallError {
   if error.code == "changed_elsewhere" { calls.invalid(wording.out_of_date) } else { error }
 }
 

@@ -56,9 +56,11 @@ pub view SharesTable(prices: Prices, phase: Phase) {
 
 view Status(stop: PricedStop, phase: Phase) {
   match (stop.standing, phase) {
+    _ if stop.is_waiting => <span class="status warning">"Waiting"</span>
     (:confirmed, _) => <span class="status success">"Confirmed"</span>
     (:may_join, :open) => <span class="status">"Quoted {dollars(stop.price)}"</span>
     (:blocked, :open) => <span class="status warning">"Would raise a price"</span>
     else => <span class="status">"Didn't join"</span>
   }
+  if stop.limit is some(limit) { <div><small class="muted">"Limit {dollars(limit)}"</small></div> }
 }

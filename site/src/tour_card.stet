@@ -36,6 +36,7 @@ pub view TourCard(tour: Summary, is_operator: Bool) {
             <StopNumber index={i} is_confirmed={is_confirmed}/>
             {name}
             if is_confirmed { <span class="sr-only">" (confirmed)"</span> }
+            if @stops.get(i)?.is_waiting == true { <span class="badge warning">"Waiting"</span> }
           </li>
         }
       </ol>
@@ -66,7 +67,13 @@ view Takings(prices: Prices) {
 }
 
 view OwnPrice(stop: PricedStop, phase: Phase) {
-  if stop.standing is :confirmed or (stop.standing is :may_join and phase is :open) {
+  if stop.is_waiting and stop.limit is some(limit) {
+    <p>
+      <small>"{stop.name} is waiting, up to"</small>
+      <strong>{dollars(limit)}</strong>
+      <span class="muted">"You owe nothing while you wait"</span>
+    </p>
+  } else if stop.standing is :confirmed or (stop.standing is :may_join and phase is :open) {
     <p>
       <small>
         if stop.standing is :confirmed {
