@@ -2,7 +2,7 @@
 import calls { CallError, Edit, Seen }
 import random
 import server/scenarios { TestClient, kill, start, wait }
-import ../share/units { Dollars, Km, Rate }
+import ../share/units { Dollars, Km, Limit, Rate }
 import ./account { signed_in }
 import ./distances { Leg }
 import ./main { play }
@@ -10,7 +10,7 @@ import ./people { invited }
 import ./plain_tour { Answer, Distances, PlainPlan, PlainTour, home, ranch_count }
 import ./planning { Plan }
 import ./ranches { add_ranch }
-import ./tour { Details, Quote, march }
+import ./tour { Details, Position, Quote, march }
 import ./tours { Standing }
 import ./booking
 import ./offers
@@ -19,6 +19,7 @@ type Step =
   | look(ranch: Int)
   | join(ranch: Int)  // with the quote that they last looked at
   | leave(ranch: Int)
+  | set_limit(ranch: Int, cents: Int?)
   | replan(PlainPlan)
   | relocate(ranch: Int, spot: Spot)  // The operator corrects its distances, in their own list.
   | cancel
@@ -28,7 +29,11 @@ type Step =
 data Spot { x: Int, y: Int }
 
 // A quote on a rancher's screen, and how many changes the model had had by then.
-data Glance { quote: Quote = Quote { revision: 0, price: 0 }, changes: Int = -1 }
+data Glance {
+  quote: Quote = Quote { revision: 0, price: 0 },
+  limit: Limit? = none,
+  changes: Int = -1,
+}
 
 type Run {
   operator: TestClient,
@@ -39,6 +44,7 @@ type Run {
   model: PlainTour,
   glances: List<Glance> = List.filled(ranch_count, Glance {}),
   today: Int = 1,
+  has_limits: Bool = false,
   paid: Map<Text, Dollars> = Map(),  // by each confirmed ranch, as the server last said
 }
 
@@ -62,12 +68,32 @@ fn dithering(ranch: Int) -> List<Step> {
   steps
 }
 
+// Most are within a cent of the ranch's share in some group, where a slip would show.
+fn Run.draw_limit(self, edit rng: random.Rng, ranch: Int) -> Int? {
+  if rng.below(8) == 0 { return none }
+  var group: List<Int> = [ranch]
+  for other in @model.plan.route {
+    if other != ranch and rng.below(3) > 0 { group.push(other) }
+  }
+
+  max(1, @model.shares(group)[ranch] + [-1, 0, 0, 1][rng.below(4)])
+}
+
 // Gives one step, or a few that go together. Most presses come straight after a look.
 fn Run.draw_steps(self, edit rng: random.Rng) -> List<Step> {
   ranch = rng.below(ranch_count)
   has_closed = @today > @model.plan.closes_on
   if has_closed and rng.below(4) == 0 {
     return [:replan(PlainPlan { ..@model.plan, closes_on: @today, flies_on: @today + 2 })]
+  }
+
+  if @has_limits and rng.below(2) == 0 {
+    step = Step.set_limit(ranch, @draw_limit(edit rng, ranch))
+    return match rng.below(10) {
+      0 => [step]
+      1 | 2 => [:look(ranch), :leave(ranch)]
+      else => [:look(ranch), step]
+    }
   }
 
   match rng.below(100) {
@@ -167,6 +193,7 @@ const refusals: List<(Text, Answer)> = [
   ("five times today", :too_many_joins),
   ("has changed since you saw it", :out_of_date),
   ("would raise the price", :raises_a_price),
+  ("can't be below its share", :below_share),
   ("so it can't be changed", :over),
   ("The last day for bookings", :bad_dates),
   ("flying day has already passed", :bad_dates),
@@ -193,11 +220,16 @@ fn Run.take_step(edit self, step: Step) -> Answer {
   expected: Answer = match step {
     :join(ranch) => @model.join(ranch, @glances[ranch].changes, @today)
     :leave(ranch) => @model.leave(ranch, @glances[ranch].changes, @today)
+    :set_limit(ranch, cents) => {
+      seen = @glances[ranch]
+      @model.set_limit(ranch, cents, seen.changes, seen.limit.map(it => it.units), @today)
+    }
     :replan(plan) => @model.replan(plan, distances_among(@spots), @today)
     :cancel => @model.cancel(@today)
     :look(_) | :relocate(_, _) | :next_day | :restart => :done
   }
 
+  if @today > @model.plan.closes_on { @model.end_waits() }
   expect (step, real) == (step, expected)
   real
 }
@@ -211,6 +243,11 @@ fn Run.on_server(edit self, step: Step) -> Answer {
     :leave(ranch) => @ranchers[ranch].send(
       Server.booking.leave(@id, @ranch_ids[ranch], Seen.of(@glances[ranch].quote))
     )
+    :set_limit(ranch, cents) => {
+      seen = Seen.of(Position { quote: @glances[ranch].quote, limit: @glances[ranch].limit })
+      limit = cents.map(it => Limit.of(Dollars.units(it)) else panic("a drawn limit is in range"))
+      @ranchers[ranch].send(Server.booking.set_limit(@id, @ranch_ids[ranch], seen, limit))
+    }
     :replan(plan) => {
       change = Edit.of(@real_plan(@model.plan), @real_plan(plan))
       _ = @operator.send(Server.planning.update(@id, change))
@@ -243,13 +280,14 @@ fn Run.look(edit self, ranch: Int) {
   expect offer.quote.price.units == @model.shares_with(ranch)[ranch]
   expect offer.has_joins_left != @model.has_joined_five_times(ranch, @today)
   expect offer.agreed.map(price => price.units) == @model.agreed[ranch]
+  expect offer.share_if_all_join.units == @model.shares(@model.plan.route)[ranch]
 
   neighbors = @model.confirmed().filter(it => it != ranch)
   now = @model.shares(@model.confirmed())
   then = if offer.agreed is none { @model.shares_with(ranch) } else { @model.shares(neighbors) }
   expect offer.effects.map(it => (it.name, it.from.units, it.to.units))
     == neighbors.map(it => (Text("Ranch {it}"), now[it], then[it]))
-  @glances[ranch] = Glance { quote: offer.quote, changes: @model.changes }
+  @glances[ranch] = Glance { quote: offer.quote, limit: offer.stop.limit, changes: @model.changes }
 }
 
 // Checks the operator's view of the tour, and returns what each confirmed ranch is told it pays.
@@ -274,10 +312,13 @@ fn Run.checked_prices(self) -> Map<Text, Dollars> {
     expect (shown.price.units, shown.alone.units, shown.savings.units)
       == (price, alone, alone - price)
     expect shown.standing == standing_in(@model, ranch)
+    expect shown.is_waiting == @model.waiting().has(ranch)
+    expect shown.limit.map(it => it.units) == @model.limits[ranch]
   }
 
   paying = prices.stops.filter(it => it.standing is :confirmed)
   expect paying.sum(it => it.price) == prices.travel_cost
+  expect paying.all(it => not (it.limit is some(limit) and it.price > limit))
   Map.of(paying, it => (it.ranch_id, it.price))
 }
 
@@ -287,7 +328,12 @@ fn standing_in(model: PlainTour, ranch: Int) -> Standing {
 }
 
 // What a run came to, for telling whether runs reach the cases that matter.
-data Reached { answers: Set<Answer> = Set(), most_confirmed: Int = 0 }
+data Reached {
+  answers: Set<Answer> = Set(),
+  most_confirmed: Int = 0,
+  most_joined_at_once: Int = 0,
+  most_gone_at_once: Int = 0,
+}
 
 fn Run.play_steps(edit self, steps: [Step], edit reached: Reached) {
   for step in steps {
@@ -302,6 +348,8 @@ fn Run.play_steps(edit self, steps: [Step], edit reached: Reached) {
 
     reached.answers.add(answer)
     reached.most_confirmed = max(reached.most_confirmed, @paid.size)
+    reached.most_joined_at_once = max(reached.most_joined_at_once, @paid.size - was.size)
+    reached.most_gone_at_once = max(reached.most_gone_at_once, was.size - @paid.size)
   }
 }
 
@@ -309,9 +357,10 @@ fn Run.days_until(self, day: Int) -> List<Step> { List.filled(max(0, day - @toda
 
 // Each listed ranch tries to join. Then come 100 draws, a few in the three days after the flying
 // day, the tour's end, and a few more.
-fn play_run(seed: Int) -> Reached {
+fn play_run(seed: Int, has_limits: Bool = false) -> Reached {
   var rng = random.new(seed), reached = Reached {}
   var run = begin(edit rng)
+  run.has_limits = has_limits
   for ranch in rng.sample([0, 1, 2, 3, 4], 5) {
     run.play_steps([:look(ranch), :join(ranch)], edit reached)
   }
@@ -342,6 +391,22 @@ test "a run can fill the tour, and meet every refusal" with scenarios {
   set_time_limit(5m)
   play(() => {
     reached = play_run(5)
-    expect reached.most_confirmed == 5 and Answer.all.all(answer => reached.answers.has(answer))
+    expect reached.most_confirmed == 5
+    expect Answer.all.filter(answer => not reached.answers.has(answer)) == [:below_share]
+  })
+}
+
+test "a long run with limits agrees with the plain model too" (seed: Int) with scenarios {
+  set_time_limit(5m)
+  play(() => { _ = play_run(seed, has_limits: true) })
+}
+
+test "a run with limits can move several ranches at once, and meet a limit's refusal"
+    with scenarios {
+  set_time_limit(5m)
+  play(() => {
+    reached = play_run(5, has_limits: true)
+    expect reached.most_joined_at_once >= 3 and reached.most_gone_at_once >= 3
+    expect reached.answers.has(:below_share)
   })
 }

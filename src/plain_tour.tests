@@ -14,6 +14,7 @@ pub data PlainTour {
   plan: PlainPlan,
   km: Distances,
   agreed: [Int?; ranch_count] = [none; ranch_count],
+  limits: [Int?; ranch_count] = [none; ranch_count],
   is_canceled: Bool = false,
   changes: Int = 0,
   joins: List<(Int, Int)> = [],  // each with its ranch and its day
@@ -28,6 +29,7 @@ pub type Answer =
   | too_many_joins
   | out_of_date
   | raises_a_price
+  | below_share
   | over
   | bad_dates
   | bad_route
@@ -98,8 +100,10 @@ pub fn PlainTour.join(edit self, ranch: Int, seen: Int, today: Int) -> Answer {
   if seen != @changes { return :out_of_date }
   if @is_blocked(ranch) { return :raises_a_price }
   @agreed[ranch] = @shares_with(ranch)[ranch]
+  @limits[ranch] = none
   @joins.push((ranch, today))
   @changes += 1
+  @take_two_steps()
   :done
 }
 
@@ -108,9 +112,68 @@ pub fn PlainTour.leave(edit self, ranch: Int, seen: Int, today: Int) -> Answer {
   if @is_canceled or today > @plan.closes_on { return :not_open }
   if @agreed[ranch] is none { return :not_confirmed }
   if seen != @changes { return :out_of_date }
-  @agreed[ranch] = none
+  (@agreed[ranch], @limits[ranch]) = (none, none)
   @changes += 1
+  @take_two_steps()
   :done
+}
+
+// `seen_limit` is the one that they had when they last looked.
+pub fn PlainTour.set_limit(edit self, ranch: Int, limit: Int?, seen: Int, seen_limit: Int?, today: Int) -> Answer {
+  if not @plan.route.has(ranch) { return :not_listed }
+  if @is_canceled or today > @plan.closes_on { return :not_open }
+  before = @confirmed()
+  uses_a_join = limit is not none and not (before + @waiting()).has(ranch)
+  if uses_a_join and @has_joined_five_times(ranch, today) { return :too_many_joins }
+  if seen != @changes or seen_limit != @limits[ranch] { return :out_of_date }
+  if limit is some(most) and most < @shares(before)[ranch] { return :below_share }
+  if uses_a_join { @joins.push((ranch, today)) }
+  @limits[ranch] = limit
+  @take_two_steps()
+  if @confirmed() != before { @changes += 1 }
+  :done
+}
+
+// ## What limits do
+
+pub fn PlainTour.waiting(self) -> List<Int> {
+  @plan.route.filter(ranch => @limits[ranch] is not none and @agreed[ranch] is none)
+}
+
+pub fn PlainTour.end_waits(edit self) {
+  for ranch in @waiting() { @limits[ranch] = none }
+}
+
+fn PlainTour.above_limits(self, aboard: [Int]) -> List<Int> {
+  shares = @shares(aboard)
+  aboard.filter(ranch => @limits[ranch] is some(limit) and shares[ranch] > limit)
+}
+
+// Of any two groups, the one that has the first ranch where they differ comes first.
+fn groups_of(ranches: [Int]) -> List<List<Int>> {
+  first = ranches.first() else return [[]]
+  others = groups_of(ranches[1..])
+  others.map(rest => [first] + rest) + others
+}
+
+fn PlainTour.take_two_steps(edit self) {
+  var aboard = @confirmed()
+  loop {
+    above = @above_limits(aboard)
+    if above.is_empty() { break }
+    aboard.retain(ranch => not above.has(ranch))
+  }
+
+  able = groups_of(@plan.route.filter(it => @limits[it] is not none and not aboard.has(it))).filter(group => {
+    (now, then) = (@shares(aboard), @shares(aboard + group))
+    @above_limits(aboard + group).is_empty() and aboard.all(ranch => then[ranch] <= now[ranch])
+  })
+
+  aboard += able.sorted_by(group => -group.size)[0]
+  shares = @shares(aboard)
+  for ranch in 0..ranch_count {
+    @agreed[ranch] = if aboard.has(ranch) { @agreed[ranch] else shares[ranch] } else { none }
+  }
 }
 
 // ## What the operator does
@@ -158,14 +221,21 @@ pub fn PlainTour.replan(edit self, plan: PlainPlan, listed_km: Distances, today:
 
   is_same = plan == @plan and places.all(a => places.all(b => km[a][b] == @km[a][b]))
   if not is_same { @changes += 1 }
+  if plan.flies_on != @plan.flies_on { @end_waits() }
+  for ranch in @waiting() {
+    if not plan.route.has(ranch) { @limits[ranch] = none }
+  }
+
   @plan = plan
   @km = km
+  if today <= plan.closes_on { @take_two_steps() }
   :done
 }
 
 pub fn PlainTour.cancel(edit self, today: Int) -> Answer {
   if @is_over(today) { return :over }
   @is_canceled = true
+  @end_waits()
   @changes += 1
   :done
 }
