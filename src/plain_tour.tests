@@ -119,7 +119,14 @@ pub fn PlainTour.leave(edit self, ranch: Int, seen: Int, today: Int) -> Answer {
 }
 
 // `seen_limit` is the one that they had when they last looked.
-pub fn PlainTour.set_limit(edit self, ranch: Int, limit: Int?, seen: Int, seen_limit: Int?, today: Int) -> Answer {
+pub fn PlainTour.set_limit(
+  edit self,
+  ranch: Int,
+  limit: Int?,
+  seen: Int,
+  seen_limit: Int?,
+  today: Int,
+) -> Answer {
   if not @plan.route.has(ranch) { return :not_listed }
   if @is_canceled or today > @plan.closes_on { return :not_open }
   before = @confirmed()
@@ -164,10 +171,11 @@ fn PlainTour.take_two_steps(edit self) {
     aboard.retain(ranch => not above.has(ranch))
   }
 
-  able = groups_of(@plan.route.filter(it => @limits[it] is not none and not aboard.has(it))).filter(group => {
-    (now, then) = (@shares(aboard), @shares(aboard + group))
-    @above_limits(aboard + group).is_empty() and aboard.all(ranch => then[ranch] <= now[ranch])
-  })
+  able = groups_of(@plan.route.filter(it => @limits[it] is not none and not aboard.has(it)))
+    .filter(group => {
+      (now, then) = (@shares(aboard), @shares(aboard + group))
+      @above_limits(aboard + group).is_empty() and aboard.all(ranch => then[ranch] <= now[ranch])
+    })
 
   aboard += able.sorted_by(group => -group.size)[0]
   shares = @shares(aboard)

@@ -20,7 +20,13 @@ pub view LimitForm(tour_id: Text, offer: Offer) {
   // This makes a blank field a mistake, and not a removal.
   fn save(limit: Limit) { await send(limit) }
 
-  <form class="limit" on.submit={await save(form); form.reset()}>
+  <form
+    class="limit"
+    on.submit={
+      await save(form)
+      form.reset()
+    }
+  >
     <h3>
       if @stop.limit is some(limit) {
         "Your limit is {dollars(limit)}"
@@ -34,9 +40,17 @@ pub view LimitForm(tour_id: Text, offer: Offer) {
       "A limit confirms in advance any price up to it. Your ranch joins as soon as it can, and comes off and waits if its share would be higher. Neighbors never see the amount."
     </p>
     <p>"If every listed ranch joined, your share would be {dollars(offer.share_if_all_join)}."</p>
-    <Field label="The most you'll pay, in dollars" name="limit" inputmode="decimal" autocomplete="off" required/>
+    <Field
+      label="The most you'll pay, in dollars"
+      name="limit"
+      inputmode="decimal"
+      autocomplete="off"
+      required
+    />
     <div class="row">
-      <button>if @stop.limit is none { "Set limit" } else { "Change limit" }</button>
+      <button>
+        if @stop.limit is none { "Set limit" } else { "Change limit" }
+      </button>
       if @stop.limit is not none {
         <button type="button" class="ghost" on.click={await send(none)}>"Remove limit"</button>
       }

@@ -55,7 +55,11 @@ pub view OfferCard(tour: Summary, offer: Offer) {
       <h2>"{@stop.name} didn't join"</h2>
       <p class="muted">"Bookings have closed, and you owe nothing for this tour."</p>
     } else if @stop.standing is :blocked {
-      if @stop.is_waiting { <Waiting stop={@stop}/> } else { <h2>"{@stop.name} can't join just now"</h2> }
+      if @stop.is_waiting {
+        <Waiting stop={@stop}/>
+      } else {
+        <h2>"{@stop.name} can't join just now"</h2>
+      }
       <p>
         "A ranch joins only if no confirmed neighbor's price rises, and your detour would raise these:"
       </p>
@@ -94,7 +98,9 @@ pub view OfferCard(tour: Summary, offer: Offer) {
 
 view Waiting(stop: PricedStop) {
   <h2>"{stop.name} is waiting"</h2>
-  <p>"You owe nothing while you wait. If you can join within your limit before bookings close, you'll be confirmed, and told by mail."</p>
+  <p>
+    "You owe nothing while you wait. If you can join within your limit before bookings close, you'll be confirmed, and told by mail."
+  </p>
 }
 
 view NoJoinsLeft() { <p class="alert warning">{wording.too_many_joins}</p> }

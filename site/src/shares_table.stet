@@ -62,5 +62,7 @@ view Status(stop: PricedStop, phase: Phase) {
     (:blocked, :open) => <span class="status warning">"Would raise a price"</span>
     else => <span class="status">"Didn't join"</span>
   }
-  if stop.limit is some(limit) { <div><small class="muted">"Limit {dollars(limit)}"</small></div> }
+  if stop.limit is some(limit) {
+    <div><small class="muted">"Limit {dollars(limit)}"</small></div>
+  }
 }
