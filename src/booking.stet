@@ -35,9 +35,10 @@ export mutation join(
       and db.tours.row(id) is some(now)
       and was.stop_of(ranch_id) is some(own)
       and quote.value == was.quote(own)
+      and now.route == was.route
       and quote.value.revision == was.revision
       and now.agreed[own] == quote.value.price
-      and now.shares()[own] == quote.value.price
+      and now.limits[own] is none
   }
 
   var (changed, stop) = access.own_stop(db, user, id, ranch_id)
@@ -66,13 +67,17 @@ export mutation leave(
         and quote.value == was.quote(own))
   }
 
-  // That ranch is then off the saved tour, and no other is.
+  // That ranch is then off the saved tour, and no other is moved unless it has a limit.
   claim if succeeds {
     (old db).tours.row(id) is some(was)
       and db.tours.row(id) is some(now)
       and was.stop_of(ranch_id) is some(own)
       and every it: Stop {
-        now.agreed[it] == if it == own { none } else { was.agreed[it] }
+        if it == own {
+          now.agreed[it] is none and now.limits[it] is none
+        } else {
+          now.agreed[it] == was.agreed[it] or was.limits[it] is not none
+        }
       }
   }
 
@@ -94,6 +99,25 @@ export mutation set_limit(
   position: Seen<Position>,
   limit: Limit?,
 ) {
+  spec day = tour.today((old tx).now)
+  claim if (old db).tours.row(id) is some(was) and was.stop_of(ranch_id) is some(own) {
+    succeeds
+      == ((old db).ranches.row(ranch_id)?.rancher_id == user.id
+        and was.accepts_limit(
+          own,
+          limit,
+          position.value,
+          day,
+          (old db).joins_on(id, ranch_id, day),
+        ))
+  }
+
+  claim if succeeds {
+    db.tours.row(id) is some(now)
+      and now.stop_of(ranch_id) is some(own)
+      and now.limits[own] == limit
+  }
+
   var (changed, stop) = access.own_stop(db, user, id, ranch_id)
   today = tour.today(tx.now)
   begins_waiting = limit is not none and changed.is_out(stop, today)

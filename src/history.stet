@@ -5,34 +5,57 @@ import ./access
 import ./state { Event, Happening, State }
 import ./tour { Tour }
 import ./tour_mail
+import ./tour_rules
 import ./tours
 
 // Takes the two steps on a new or changed tour, saves it, adds to its history, and tells the
 // ranchers who need to know. `what` is none for a change that has no event of its own.
 pub fn save_tour(edit db: State, edit tx: Tx, tour_id: Str, changed: Tour, what: Happening?) {
-  // Joining by hand or beginning to wait uses up one of that ranch's joins for the day.
+  // The saved rules can then tell the caller's part of the change from the two steps.
+  spec was = (old db).tours.row(tour_id)
   spec day = tour.today((old tx).now)
+  proved require tour_rules.leaves_moves_to_limits(was, changed)
+  proved require tour_rules.leaves_time_to_decide(was, changed, day)
+  proved require tour_rules.keeps_terms(was, changed)
+  proved require tour_rules.revives_no_wait(was, changed, day)
+  claim db.tours.row(tour_id) is some(now)
+    and identical(tour_rules.by_hand(was, now), some(changed))
+
+  // Joining by hand or beginning to wait uses up one of that ranch's joins for the day.
   claim if what is some(:joined(ranch_id, _) | :began_waiting(ranch_id))
       and (old db).joins_on(tour_id, ranch_id, day) < 5 {
     db.joins_on(tour_id, ranch_id, day) == (old db).joins_on(tour_id, ranch_id, day) + 1
   }
 
+  claim db.tours.row(tour_id) is some(now) and identical(now, changed.settled(day))
+  claim tour_rules.takes_two_steps(was, db.tours.row(tour_id), day)
+  claim if changed.phase(day) is :open or changed.is_affordable() {
+    db.tours.row(tour_id) is some(now) and now.is_affordable()
+  }
+
   settled = changed.settled(tour.today(tx.now))
   tour_mail.announce(edit tx, tour_id, db.tours.get(tour_id), settled)
   db.tours.put(tour_id, settled)
-  if what is some(deed) { record(edit db, edit tx, tour_id, deed) }
-  for stop in settled.stops() {
-    ranch_id = settled.route[stop]
-    match (changed.agreed[stop], settled.agreed[stop]) {
-      (none, some(price)) => record(edit db, edit tx, tour_id, :joined_by_limit(ranch_id, price))
-      (some(_), none) => record(edit db, edit tx, tour_id, :came_off(ranch_id))
-      else => {}
-    }
+  if event_of(tx.now, what, moves(changed, settled)) is some(event) {
+    db.history.insert((tour_id, tx.new_id()), event)
   }
 }
 
-fn record(edit db: State, edit tx: Tx, tour_id: Str, what: Happening) {
-  db.history.insert((tour_id, tx.new_id()), Event { at: tx.now, what })
+fn event_of(at: Moment, deed: Happening?, moved: List<Happening>) -> Event? {
+  claim if deed is some(what) {
+    result is some(event) and identical(event.what, what) and identical(event.at, at)
+  }
+
+  if deed is some(what) { return Event { at, what, followed_by: moved } }
+  Event { at, what: try moved.first(), followed_by: moved[1..] }
+}
+
+fn moves(changed: Tour, settled: Tour) -> List<Happening> {
+  settled.stops().filter_map(stop => match (changed.agreed[stop], settled.agreed[stop]) {
+    (none, some(price)) => some(Happening.joined_by_limit(settled.route[stop], price))
+    (some(_), none) => some(Happening.came_off(settled.route[stop]))
+    else => none
+  })
 }
 
 pub data Entry { at: Moment, text: Text }
@@ -45,13 +68,20 @@ export query of_tour(user: User, now: Now, db: State, id: Text) -> List<Entry> {
 
   if access.find_tour(db, user, now, id) is not :whole(_) { return [] }
   newest = db.history.all().under(id).reversed().page("", most_shown, (_, event) => {
-    some(Entry { at: event.at, text: try described(db, event.what) })
+    if lines_of(event).is_empty() { none } else { some(copy event) }
   })
 
-  newest.items
+  var entries = newest.items.flat_map(event => lines_of(event))
+  entries.truncate(most_shown)
+  entries.map(((at, what)) => Entry { at, text: described(db, what) })
 }
 
-fn described(db: State, what: Happening) -> Text? {
+fn lines_of(event: Event) -> List<(Moment, Happening)> {
+  shown = ([event.what] + event.followed_by).filter(what => what is not :began_waiting(_))
+  shown.reversed().map(what => (event.at, what))
+}
+
+fn described(db: State, what: Happening) -> Text {
   match what {
     :opened => "The operator opened the tour."
     :replanned => "The operator changed the plan."
@@ -59,7 +89,7 @@ fn described(db: State, what: Happening) -> Text? {
     :canceled => "The operator canceled the tour."
     :joined(ranch_id, price) => "{db.place_name(ranch_id)} confirmed at {dollars(price)}."
     :left(ranch_id) => "{db.place_name(ranch_id)} left."
-    :began_waiting(_) => none  // This is saved only to count the day's joins.
+    :began_waiting(_) => panic("this is saved only to count the day's joins, and isn't shown")
     :joined_by_limit(ranch_id, price) =>
       "{db.place_name(ranch_id)} was confirmed at {dollars(price)}, within its limit."
     :came_off(ranch_id) =>

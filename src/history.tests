@@ -1,6 +1,6 @@
 import test_tabs { css }
 import server/scenarios
-import ./booking { confirm, leaving }
+import ./booking { confirm, join_and_leave, leaving, limit_to }
 import ./main { play }
 import ./planning { Plan, district }
 import ./tour { march }
@@ -32,5 +32,21 @@ test "a tour's history is shown to the ranches on its route, newest first"
       "Alder Downs confirmed at $960.00.",
       "The operator opened the tour.",
     ]
+  })
+}
+
+test "the latest 30 lines are shown, however many a change has" with scenarios {
+  play(() => {
+    here = district()
+    id = here.open(here.plan())
+    limit_to(here.ann, id, 560)
+    limit_to(here.bo, id, 1000)
+    join_and_leave(here.cy, id, 5)
+    limit_to(here.ann, id, none)
+    limit_to(here.ann, id, 500)
+    confirm(here.bo, id)
+    lines = here.cy.send(Server.history.of_tour(id)).map(entry => copy entry.text)
+    expect lines.size == 30 and lines[0] == "Bore Creek confirmed at $1,200.00."
+    expect lines[29] == "Alder Downs was confirmed at $560.00, within its limit."
   })
 }

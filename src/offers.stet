@@ -29,6 +29,7 @@ export query on_tour(user: User, now: Now, db: State, id: Text) -> List<Offer> {
     every offer in result {
       db.tours.row(id) is some(saved) and any stop: Stop {
         offer.stop.is_true_of(saved, stop)
+          and offer.stop.tells_of_limit(saved, stop, db, user, tour.today(now))
           and offer.quote == saved.quote(stop)
           and offer.agreed == saved.agreed[stop]
           and offer.has_joins_left == (db.joins_on(id, offer.stop.ranch_id, tour.today(now)) < 5)
@@ -75,7 +76,7 @@ export query on_tour(user: User, now: Now, db: State, id: Text) -> List<Offer> {
 }
 
 // Nothing calls this. It proves that pressing Confirm on a fresh offer works exactly when the
-// screen says that it will, and that the ranch then pays the price that was shown.
+// screen says that it will, and that the ranch is then booked at the price that was shown.
 pub fn confirming_goes_by_the_offer(
   user: User,
   edit db: State,
@@ -88,16 +89,17 @@ pub fn confirming_goes_by_the_offer(
   offers = on_tour(user, tx.now, db, id) catch _ { return true }
   offer = copy (offers.get(index) else return true)
   was = db.tours.get(id) else return false
+  stop = was.stop_of(offer.stop.ranch_id) else return false
   has_button = was.phase(tour.today(tx.now)) is :open
     and offer.stop.standing is :may_join
     and offer.has_joins_left
+  prove offer.stop.is_true_of(was, stop) and offer.quote == was.quote(stop)
   booking.join(user, edit db, edit tx, id, offer.stop.ranch_id, Seen.of(offer.quote)) catch _ {
     return not has_button
   }
 
   now = db.tours.get(id) else return false
-  stop = now.stop_of(offer.stop.ranch_id) else return false
-  has_button and now.has_confirmed(stop) and now.shares()[stop] == offer.stop.price
+  has_button and now.route == was.route and now.agreed[stop] == offer.stop.price
 }
 
 fn effects(db: State, whole: Tour, own: Stop) -> List<Effect> {

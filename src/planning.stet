@@ -3,11 +3,12 @@ import calls { Edit, Seen }
 import time { Date }
 import server/backend { Now, Staff, Tx }
 import ../share/units { Rate }
+import ./chart { Stop }
 import ./history
 import ./routing
 import ./state { State }
 import ./tour { Details, Tour }
-import ./tour_rules
+import ./tour_rules { is_carried_over }
 
 // `route` has the ranches' ids, in flying order.
 pub data Plan { details: Details, route: List<Text> }
@@ -58,21 +59,23 @@ export mutation update(
   is_moved = plan.details.dates() != shown.details.dates()
   if is_moved or plan.route != was.route { check_dates(plan.details, today) }
 
-  now = replanned(db, was, plan, today)
-  changed = Tour { ..now, revision: was.revision + 1 }
+  changed = replanned(db, was, plan, today)
   if not tour_rules.keeps_terms(was, changed) or not tour_rules.keeps_bookings(was, changed) {
     fail calls.invalid(
       "Ranches have confirmed, so the rate can't change, and they have to stay on the route in the same order."
     )
   }
 
+  if not changed.is_within_limits() { panic("the confirmed shares and limits are as they were") }
+
   // Saving the form as it was mustn't outdate anyone's quote, even if a limit has lapsed.
-  if now == (Tour { ..was, details: shown.details, limits: now.limits }) { return plan }
+  same = Tour { ..was, details: shown.details, limits: changed.limits, revision: changed.revision }
+  if changed == same { return plan }
   history.save_tour(edit db, edit tx, id, changed, if is_moved { :rescheduled } else { :replanned })
 
   // A ranch that's listed has had its answer. One that was declined stays so, if it's dropped
   // again.
-  for ranch_id in now.route {
+  for ranch_id in changed.route {
     if db.requests.get((id, ranch_id))?.is_declined == false { db.requests.remove((id, ranch_id)) }
   }
 
@@ -127,16 +130,31 @@ fn check_dates(details: Details, today: Date) {
 fn replanned(db: State, was: Tour, plan: Plan, today: Date) -> Tour {
   // Nothing in the operator's list of distances can stop an edit that keeps the route.
   claim if plan.route == was.route and every id in was.route { db.ranches.has(id) } { succeeds }
+  claim if succeeds {
+    identical(result.details, plan.details) and tour_rules.carries_over(was, result, today)
+  }
+
+  claim if succeeds and was.phase(today) is not :open {
+    every stop: Stop { not result.is_waiting(stop, today) }
+  }
 
   route = routing.checked(db, plan.route)
   var now = Tour {
     details: plan.details,
     route,
     chart: routing.chart_to_save(db, route, was).chart,
-    revision: was.revision,
+    revision: was.revision + 1,
   }
 
-  for stop in now.stops() {
+  for stop in 0..route.size {
+    invariant every it: Stop {
+      if it < stop {
+        is_carried_over(was, now, it, today)
+      } else {
+        now.agreed[it] is none and now.limits[it] is none
+      }
+    }
+
     old_stop = was.stop_of(route[stop]) else continue
     now.agreed[stop] = was.agreed[old_stop]
     if was.has_confirmed(old_stop) or plan.details.flies_on == was.details.flies_on {

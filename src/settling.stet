@@ -57,6 +57,8 @@ pub fn Terms.settle(self, confirmed: Group) -> Group {
 // ## Step 1
 
 pub spec fn Terms.can_afford(self, group: Group) -> Bool {
+  opaque
+
   every stop: Stop {
     if group[stop] and @limits[stop] is some(limit) { @share(group, stop) <= limit }
   }
@@ -64,6 +66,7 @@ pub spec fn Terms.can_afford(self, group: Group) -> Bool {
 
 // Those who are above their limits come off, all at once, until none is.
 fn Terms.staying(self, confirmed: Group) -> Group {
+  decreases size(confirmed)
   claim @can_afford(result) and if @can_afford(confirmed) { result == confirmed }
   claim every stop: Stop {
     if @limits[stop] is none or not confirmed[stop] { result[stop] == confirmed[stop] }

@@ -60,7 +60,8 @@ pub type Happening =
   | joined_by_limit(ranch_id: Text, price: Dollars)
   | came_off(ranch_id: Text)
 
-pub data Event { at: Moment, what: Happening }
+// One change to a tour, with the moves that the two steps made as part of it.
+pub data Event { at: Moment, what: Happening, followed_by: List<Happening> = [] }
 
 // Each use of a daily join is filed under its tour, its ranch and its day.
 pub data EventIndexes { join: store.Index<(Text, Text, Date)> }
@@ -157,7 +158,7 @@ pub State is saved_state.Stored {
     proved require kept_time
 
     has_time = tours.all_changes(before.tours, (_, was, now) => {
-      tour_rules.leaves_time_to_decide(was, now, day)
+      tour_rules.leaves_time_to_decide(was, by_hand(was, now), day)
     })
 
     kept_open = tx.keeps_rule("new dates or a new route leave bookings open", has_time)
@@ -195,7 +196,10 @@ pub State is saved_state.Stored {
     kept_listed = tx.keeps_rule("only a listed ranch is booked", only_listed)
     proved require kept_listed
 
-    same_terms = tours.all_changes(before.tours, (_, was, now) => tour_rules.keeps_terms(was, now))
+    same_terms = tours.all_changes(
+      before.tours,
+      (_, was, now) => tour_rules.keeps_terms(was, by_hand(was, now)),
+    )
     kept_terms = tx.keeps_rule("confirmed ranches keep their rate, order and distances", same_terms)
     proved require kept_terms
 
@@ -217,43 +221,10 @@ pub State is saved_state.Stored {
     kept_few = tx.keeps_rule("a join is recorded, and is one of at most five that day", few_joins)
     proved require kept_few
 
-    own_limits = tours.all_changes(before.tours, (_, was, now) => {
-      tour_rules.sets_only_own_limit(
-        was,
-        now,
-        day,
-        id => before.ranches.get(id)?.rancher_id == tx.user_id,
-      )
-    })
-
-    kept_limits = tx.keeps_rule("only its rancher sets a ranch's limit", own_limits)
-    proved require kept_limits
-
-    still_ended = tours.all_changes(before.tours, (_, was, now) => {
-      tour_rules.revives_no_wait(was, by_hand(was, now), day)
-    })
-
-    kept_ended = tx.keeps_rule("a wait that has ended is gone for good", still_ended)
-    proved require kept_ended
-
-    few_waits = tours.all_changes(before.tours, (id, was, now) => {
-      tour_rules.all_new_waiters(was, by_hand(was, now), day, ranch_id => {
-        before.joins_on(id, ranch_id, day) < after.joins_on(id, ranch_id, day) <= 5
-      })
-    })
-
-    kept_waits = tx.keeps_rule("beginning to wait uses one of the day's joins", few_waits)
-    proved require kept_waits
-
     within =
       tours.all_changes(before.tours, (_, was, now) => tour_rules.stays_within_limits(was, now))
     kept_within = tx.keeps_rule("no confirmed ranch's share is above its limit", within)
     proved require kept_within
-
-    two_steps =
-      tours.all_changes(before.tours, (_, was, now) => tour_rules.takes_two_steps(was, now, day))
-    kept_steps = tx.keeps_rule("limits move ranches by the two steps", two_steps)
-    proved require kept_steps
 
     // An operator answers requests, but doesn't make them.
     own_requests = requests.all_changes(before.requests, (key, was, _) => {
@@ -276,5 +247,42 @@ pub State is saved_state.Stored {
 
     kept_notes = tx.keeps_rule("no other rancher changes a ranch's notes", own_notes)
     proved require kept_notes
+
+    guard_limits(before, after, edit tx, day)
   }
+}
+
+// These are checked on every change. Related proofs are on `history.save_tour` and
+// `booking.set_limit`.
+fn guard_limits(before: State, after: State, edit tx: saved_state.Tx, day: Date) {
+  own_limits = after.tours.all_changes(before.tours, (_, was, now) => {
+    tour_rules.sets_only_own_limit(
+      was,
+      by_hand(was, now),
+      day,
+      id => before.ranches.get(id)?.rancher_id == tx.user_id,
+    )
+  })
+
+  tx.guard_rule("only its rancher sets a ranch's limit", own_limits)
+
+  still_ended = after.tours.all_changes(before.tours, (_, was, now) => {
+    tour_rules.revives_no_wait(was, by_hand(was, now), day)
+  })
+
+  tx.guard_rule("a wait that has ended is gone for good", still_ended)
+
+  few_waits = after.tours.all_changes(before.tours, (id, was, now) => {
+    tour_rules.all_new_waiters(was, by_hand(was, now), day, ranch_id => {
+      before.joins_on(id, ranch_id, day) < after.joins_on(id, ranch_id, day) <= 5
+    })
+  })
+
+  tx.guard_rule("beginning to wait uses one of the day's joins", few_waits)
+
+  two_steps = after.tours.all_changes(
+    before.tours,
+    (_, was, now) => tour_rules.takes_two_steps(was, now, day),
+  )
+  tx.guard_rule("limits move ranches by the two steps", two_steps)
 }

@@ -5,6 +5,7 @@ import ../share/units { Dollars, Limit, Rate, grace_days, max_stops }
 import ./chart { Chart, Group, Stop, group_of }
 import ./settling { Terms }
 import ./shares
+import ./tour_rules
 
 pub type Title = Text
   where not it.is_blank() and it.char_count() <= 80, "Name the tour, in up to 80 characters."
@@ -210,6 +211,10 @@ pub fn Tour.join(edit self, stop: Stop, shown: Quote, day: Date, joins_today: In
   }
 
   claim if succeeds { @limits[stop] is none }
+  claim every other: Stop { other == stop or @limits[other] == was.limits[other] }
+
+  claim if succeeds { tour_rules.protects_prices(was, self) }
+  claim if succeeds { tour_rules.books_at_quote(was, self) }
 
   // Every quote that has been given is now out of date.
   claim if succeeds { @revision > was.revision } else { self == was }
@@ -232,6 +237,7 @@ pub fn Tour.leave(edit self, stop: Stop, shown: Quote, day: Date) {
   claim if succeeds { not @has_confirmed(stop) and @revision > was.revision } else { self == was }
   claim every other: Stop { other == stop or @agreed[other] == was.agreed[other] }
   claim if succeeds { @limits[stop] is none }
+  claim every other: Stop { other == stop or @limits[other] == was.limits[other] }
 
   if @phase(day) is not :open { fail Refusal.not_open(@phase(day)) }
   if not @has_confirmed(stop) { fail Refusal.not_confirmed }
@@ -245,6 +251,9 @@ pub fn Tour.leave(edit self, stop: Stop, shown: Quote, day: Date) {
 
 // A waiting ranch's limit lapses when bookings close or the tour is canceled.
 pub fn Tour.limit(self, stop: Stop, day: Date) -> Limit? {
+  claim result is none or result == @limits[stop]
+  claim if @agreed[stop] is none and (@is_canceled or day > @details.closes_on) { result is none }
+
   if stop < @route.size and (@has_confirmed(stop) or @phase(day) is :open) {
     @limits[stop]
   } else {
@@ -269,6 +278,26 @@ pub fn Tour.position(self, stop: Stop, day: Date) -> Position {
   Position { quote: @quote(stop), limit: @limit(stop, day) }
 }
 
+pub spec fn Tour.accepts_limit(
+  self,
+  stop: Stop,
+  limit: Limit?,
+  shown: Position,
+  day: Date,
+  joins_today: Int,
+) -> Bool {
+  @phase(day) is :open
+    and shown.quote == @quote(stop)
+    and shown.limit == @limit(stop, day)
+    and if limit is some(most) {
+      if @has_confirmed(stop) {
+        most >= @quote(stop).price
+      } else {
+        @is_waiting(stop, day) or joins_today < 5
+      }
+    }
+}
+
 // A `limit` of none removes it.
 pub fn Tour.set_limit(
   edit self,
@@ -278,6 +307,19 @@ pub fn Tour.set_limit(
   day: Date,
   joins_today: Int,
 ) {
+  spec was = old self
+
+  // A limit is refused for these reasons, and for no other.
+  claim succeeds == was.accepts_limit(stop, limit, shown, day, joins_today)
+  claim if fails { self == was } else { @limits[stop] == limit }
+  claim identical(self, Tour { ..was, limits: @limits, revision: @revision })
+  claim every other: Stop { other == stop or @limits[other] == was.limits[other] }
+
+  // Quotes are outdated exactly when the two steps will move someone.
+  claim if succeeds {
+    @revision == was.revision + if @terms().settle(@confirmed()) == @confirmed() { 0 } else { 1 }
+  }
+
   if @phase(day) is not :open { fail Refusal.not_open(@phase(day)) }
   if limit is not none and @is_out(stop, day) and joins_today >= max_daily_joins {
     fail Refusal.too_many_joins
@@ -293,13 +335,27 @@ pub fn Tour.set_limit(
 }
 
 pub fn Tour.is_within_limits(self) -> Bool {
+  claim result == @is_affordable()
+
   prices = @shares()
   every stop in 0..@route.size {
     not (@has_confirmed(stop) and @limits[stop] is some(limit) and prices[stop] > limit)
   }
 }
 
+// No confirmed share is above its limit. `State.rules` keeps this true of every saved tour.
+pub spec fn Tour.is_affordable(self) -> Bool {
+  opaque
+
+  @terms().can_afford(@confirmed())
+}
+
 pub fn Tour.terms(self) -> Terms {
+  claim result.chart == @chart and result.rate == @details.rate
+  claim every stop: Stop {
+    result.limits[stop] == if stop < @route.size { @limits[stop] } else { none }
+  }
+
   var limits = @limits
   for stop in 0..max_stops {
     if stop >= @route.size { limits[stop] = none }
@@ -311,6 +367,21 @@ pub fn Tour.terms(self) -> Terms {
 // The tour after the two steps that follow each change. A ranch that comes off and rejoins has
 // stayed, so it keeps the price that's on record.
 pub fn Tour.settled(self, day: Date) -> Tour {
+  claim identical(result, Tour { ..self, agreed: result.agreed })
+  claim if @phase(day) is :open {
+    result.confirmed() == @terms().settle(@confirmed()) and result.is_affordable()
+  } else {
+    identical(result, self)
+  }
+
+  claim every stop: Stop {
+    if stop >= @route.size or @limits[stop] is none { result.agreed[stop] == @agreed[stop] }
+  }
+
+  claim if @is_affordable() and every stop: Stop { not @is_waiting(stop, day) } {
+    identical(result, self)
+  }
+
   if @phase(day) is not :open { return self }
   aboard = @terms().settle(@confirmed())
   prices = shares.divide(@chart, @details.rate, aboard)
@@ -320,4 +391,47 @@ pub fn Tour.settled(self, day: Date) -> Tour {
   }
 
   Tour { ..self, agreed }
+}
+
+// ## Proofs
+// Nothing calls these. They're kept apart so that the proofs of the saved rules don't have to read
+// them.
+
+pub fn settling_keeps_its_promises(changed: Tour, day: Date) -> Tour {
+  // No group is left waiting that could join.
+  claim if changed.phase(day) is :open {
+    every joiners: Group {
+      joiners == settling.nobody or not changed.terms().could_join(result.confirmed(), joiners)
+    }
+  }
+
+  // A ranch that joins is on record at its new share, and one that has stayed at its old price.
+  claim every stop: Stop {
+    if result.agreed[stop] is some(price) {
+      price == (changed.agreed[stop] else result.shares()[stop])
+    }
+  }
+
+  // Unless a departure has put someone above their limit, nobody comes off or pays more.
+  claim if changed.is_affordable() {
+    every stop: Stop {
+      if changed.has_confirmed(stop) {
+        result.has_confirmed(stop) and result.shares()[stop] <= changed.shares()[stop]
+      }
+    }
+  }
+
+  changed.settled(day)
+}
+
+pub fn joining_puts_nobody_above_a_limit(
+  edit saved: Tour,
+  stop: Stop,
+  shown: Quote,
+  day: Date,
+  joins: Int,
+) {
+  claim if (old saved).is_affordable() { saved.is_affordable() }
+
+  saved.join(stop, shown, day, joins)
 }

@@ -1,8 +1,8 @@
 // How a saved tour may change. `State.rules` asks these of every change. Each takes the tour as it
 // was, which is none for a new one, and as it is now, which is none if it has been removed.
 import time { Date }
-import ../share/units { max_stops }
-import ./chart { Place, base }
+import ../share/units { Dollars, max_stops }
+import ./chart { Place, Stop, base }
 import ./tour { Tour, every_stop }
 
 // Whether everything that the operator decides is as it was.
@@ -148,17 +148,35 @@ pub fn by_hand(old_tour: Tour?, new_tour: Tour?) -> Tour? {
   (some(was), some(now)) = (old_tour, new_tour) else return new_tour
   var agreed = now.agreed
   for stop in 0..max_stops {
-    if stop < now.route.size and now.limits[stop] is not none {
-      agreed[stop] = if was.stop_of(now.route[stop]) is some(old_stop) {
-        was.agreed[old_stop]
-      } else {
-        none
-      }
+    invariant every it: Stop {
+      agreed[it]
+        == if it < stop and has_limit(now, it) {
+          agreed_by(was, now.route[it])
+        } else {
+          now.agreed[it]
+        }
     }
+
+    if has_limit(now, stop) { agreed[stop] = agreed_by(was, now.route[stop]) }
   }
 
   Tour { ..now, agreed }
 }
+
+// Whether the caller has moved no ranch that still has a limit.
+pub spec fn leaves_moves_to_limits(old_tour: Tour?, changed: Tour) -> Bool {
+  every stop: Stop {
+    if has_limit(changed, stop) {
+      old_tour is some(was) and changed.agreed[stop] == agreed_by(was, changed.route[stop])
+    }
+  }
+}
+
+fn has_limit(saved: Tour, stop: Stop) -> Bool {
+  stop < saved.route.size and saved.limits[stop] is not none
+}
+
+fn agreed_by(saved: Tour, ranch_id: Str) -> Dollars? { saved.agreed[try saved.stop_of(ranch_id)] }
 
 pub fn takes_two_steps(old_tour: Tour?, new_tour: Tour?, day: Date) -> Bool {
   by_hand(old_tour, new_tour)?.settled(day) == new_tour
@@ -166,6 +184,10 @@ pub fn takes_two_steps(old_tour: Tour?, new_tour: Tour?, day: Date) -> Bool {
 
 // A tour opens with no limits, so this makes it true of every saved tour.
 pub fn stays_within_limits(old_tour: Tour?, new_tour: Tour?) -> Bool {
+  claim if new_tour is some(saved) {
+    result == (saved.is_affordable() or (old_tour is some(earlier) and not earlier.is_affordable()))
+  }
+
   now = new_tour else return true
   now.is_within_limits() or (old_tour is some(was) and not was.is_within_limits())
 }
@@ -198,6 +220,12 @@ fn ends_waits(was: Tour, now: Tour, day: Date) -> Bool {
 // Otherwise a ranch could be put on a tour for a day that it never agreed to, or long after it was
 // told that it hadn't joined.
 pub fn revives_no_wait(old_tour: Tour?, new_tour: Tour?, day: Date) -> Bool {
+  claim if old_tour is some(earlier)
+      and new_tour is some(edited)
+      and carries_over(earlier, edited, day) {
+    result
+  }
+
   (some(was), some(now)) = (old_tour, new_tour) else return true
   not ends_waits(was, now, day) or every_stop.all(stop => not now.is_waiting(stop, day))
 }
@@ -215,4 +243,22 @@ pub fn all_new_waiters(
       or (was.stop_of(now.route[stop]) is some(old_stop) and was.is_waiting(old_stop, day))
       or passes(now.route[stop])
   })
+}
+
+// What an operator's edit does with the bookings and the limits.
+pub spec fn carries_over(was: Tour, now: Tour, day: Date) -> Bool {
+  opaque
+
+  every stop: Stop { is_carried_over(was, now, stop, day) }
+}
+
+pub spec fn is_carried_over(was: Tour, now: Tour, stop: Stop, today: Date) -> Bool {
+  if now.route.get(stop) is some(id) and was.stop_of(id) is some(old_stop) {
+    keeps_limit = was.has_confirmed(old_stop)
+      or (was.phase(today) is :open and now.details.flies_on == was.details.flies_on)
+    now.agreed[stop] == was.agreed[old_stop]
+      and now.limits[stop] == if keeps_limit { was.limits[old_stop] } else { none }
+  } else {
+    now.agreed[stop] is none and now.limits[stop] is none
+  }
 }

@@ -43,14 +43,32 @@ pub spec fn PricedStop.is_true_of(self, whole: Tour, stop: Stop) -> Bool {
     }
 }
 
+// Anyone who gets a stop is told whether it's waiting, but only its rancher and the operators are
+// told its limit.
+pub spec fn PricedStop.tells_of_limit(
+  self,
+  whole: Tour,
+  stop: Stop,
+  db: State,
+  user: User,
+  day: Date,
+) -> Bool {
+  may_know = user.role >= Role.operator.rank() or db.ranches.row(@ranch_id)?.rancher_id == user.id
+  @is_waiting == whole.is_waiting(stop, day)
+    and @limit == if may_know { whole.limit(stop, day) } else { none }
+}
+
 pub data Prices { stops: List<PricedStop>, flight_km: Int, travel_cost: Dollars }
 
-spec fn Prices.is_true_of(self, whole: Tour) -> Bool {
+spec fn Prices.is_true_of(self, whole: Tour, db: State, user: User, day: Date) -> Bool {
   @flight_km == whole.chart.flight_km(whole.confirmed())
     and @travel_cost == whole.travel_cost()
     and @stops.size == whole.route.size
     and every stop: Stop {
-      if stop < @stops.size { @stops[stop].is_true_of(whole, stop) }
+      if stop < @stops.size {
+        @stops[stop].is_true_of(whole, stop)
+          and @stops[stop].tells_of_limit(whole, stop, db, user, day)
+      }
     }
 }
 
@@ -70,7 +88,9 @@ spec fn Summary.is_right_for(self, db: State, user: User, now: Moment) -> Bool {
   saved = db.tours.row(@id) else return false
   @details == saved.details.in_force()
     and @phase == saved.phase(tour.today(now))
-    and if @prices is some(shown) { shown.is_true_of(saved) and may_see_bookings(db, user, @id) }
+    and if @prices is some(shown) {
+      shown.is_true_of(saved, db, user, tour.today(now)) and may_see_bookings(db, user, @id)
+    }
 }
 
 // Who has confirmed, and at what price, is only for an operator or a rancher on the route.
@@ -160,7 +180,7 @@ fn with_requests(db: State, user: User, take shown: Summary) -> Summary {
 }
 
 fn prices(db: State, user: User, whole: Tour, day: Date) -> Prices {
-  claim result.is_true_of(whole)
+  claim result.is_true_of(whole, db, user, day)
 
   Prices {
     stops: whole.stops().map(stop => priced_stop(db, user, whole, stop, day)),
@@ -170,7 +190,7 @@ fn prices(db: State, user: User, whole: Tour, day: Date) -> Prices {
 }
 
 pub fn priced_stop(db: State, user: User, whole: Tour, stop: Stop, day: Date) -> PricedStop {
-  claim result.is_true_of(whole, stop)
+  claim result.is_true_of(whole, stop) and result.tells_of_limit(whole, stop, db, user, day)
 
   ranch_id = whole.route[stop]
   (price, alone) = (whole.quote(stop).price, whole.cost_alone(stop))
