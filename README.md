@@ -2,7 +2,9 @@
 
 A tour planner that divides the cost of flying a mustering helicopter out among the ranches that share its trip. The operator enters distances and a rate, and opens tours of up to five ranches. Each rancher sees their quote, their savings over going alone and the sums behind them, and confirms or stays out. A share is the travel cost that the ranch adds, averaged over every order in which the ranches could have joined.
 
-**A price can end above what was confirmed.** Leaving is free while bookings are open, and those who stay bear the cost, which on an awkward route can be more than going alone. A ranch that left may come back, and a price can stay higher even then, if another ranch joined meanwhile.
+**A rancher can set a limit,** the most they'll pay on a tour. Their ranch waits, owing nothing, until it can join within that, alone or with others who are waiting, and comes off again if a departure would put it above. Neighbors see that it's waiting, but not the amount, though the prices at which it joins and comes off give them a hint.
+
+**A price can end above what was confirmed,** though never above a limit. Leaving is free while bookings are open, and those who stay bear the cost, which on an awkward route can be more than going alone. A ranch that left may come back, and a price can stay higher even then, if another ranch joined meanwhile.
 
 **If a tour is rained off halfway,** the operator should leave it to count as flown, and finish the job by arrangement. No ranch is marked as reached, so moving the tour, which opens its bookings again, lets a ranch that's been mustered leave and pay nothing.
 
@@ -24,24 +26,32 @@ For any distances, rate and group of ranches:
 - A tour's travel cost is its rate times the km from the base, through the confirmed ranches in their listed order, and home. Going alone costs the rate times the km out to that ranch and back.
 - The shares add up to the tour's travel cost to the cent, none is negative, and a ranch that stays out pays nothing.
 - Each share is the average of what its ranch adds, rounded down, and the odd cents go to the shares that lost most, or in a tie to the earlier stop. The average is over the orders of joining that the code lists. That the list has every order once is tested for all 32 possible groups.
-- A rancher can book their listed ranch exactly when bookings are open, it isn't on the tour already, it has joined that tour fewer than five times that day, the quote that they send is the current one, and no confirmed neighbor's price would rise. It then pays what was quoted.
-- They can take it off exactly when bookings are open, it has joined, and the quote that they send is the current one. No other ranch's booking is changed by that.
+- A rancher can book their listed ranch exactly when bookings are open, it isn't on the tour already, it has used fewer than five of that day's joins on that tour, the quote that they send is the current one, and no confirmed neighbor's price would rise. Its share is then what was quoted, until any who were waiting join too.
+- They can take it off exactly when bookings are open, it has joined, and the quote that they send is the current one. No other ranch's booking is changed by that, unless it has a limit. Confirming or leaving removes the ranch's own limit.
 - The distances that are gathered for a route are the operator's, except that a tour keeps those among the base and its confirmed ranches. If one is missing or longer than a detour, a new route is refused, and an unchanged one keeps all of its old distances. That the planner saves what was gathered, and tells the operator why, is only tested.
 - Bookings are open through their last day, unless the tour is canceled, and never on the flying day. A tour counts as flown once the third day after that is over. Until then, an operator who has seen its latest change can always cancel it. That they can move it is only tested.
 
+For any limits:
+- A limit is set, changed or removed exactly when the ranch's own rancher asks while bookings are open, having seen the current quote and limit, unless it's below a confirmed ranch's share, or would begin a wait with no joins left.
+- After the two steps, no confirmed share is above its limit, no group is left waiting that could join, and no ranch without a limit has been moved. Step 2 takes the largest group that can join, or in a tie the one with the earliest stop, and raises no price. Those who join are on record at their new shares, and those who stay at their old prices.
+- If nobody was above their limit, the steps take nobody off and raise no price, and confirming by hand puts nobody above. Which ranches step 1 takes off after a departure is only tested.
+- The one function that saves tours always takes the two steps, and never brings back a wait that ended with the bookings or the flying day.
+
 For the list of tours, a tour's page and a rancher's offers, as the server sends them:
-- Each price, cost of going alone, saving and "can't join" is the saved tour's. Confirming a fresh offer works exactly when bookings are open and the offer says that the ranch may join and has joins left that day, and the ranch then pays the offer's price. The names beside these figures, which ranches are marked as the viewer's own, and that the page draws them and sends the quote which it showed, are only tested.
+- Each price, cost of going alone, saving and "can't join" is the saved tour's. Confirming a fresh offer works exactly when bookings are open and the offer says that the ranch may join and has joins left that day, and the ranch is then on record at the offer's price. The names beside these figures, which ranches are marked as the viewer's own, and that the page draws them and sends the quote which it showed, are only tested.
 - The last day for bookings is the one that's in force, even for a tour that was saved with bookings through its flying day. That the planner and the mail give that day is only tested.
-- Prices, and who has confirmed, go only to an operator or a rancher on the route. So do a tour's history and the sums behind its prices. That those people get the tour at all is only tested.
+- Who is waiting is the saved tour's, and a stop's limit is filled in only for its rancher and the operators. That nothing else in any reply gives the amount away is only tested.
+- Prices, and who has confirmed or is waiting, go only to an operator or a rancher on the route. So do a tour's history and the sums behind its prices. That those people get the tour at all is only tested.
 
 For every change that the server can save:
-- A new booking is saved at its ranch's current quote, which stays on record until the ranch leaves. Only a listed ranch is booked. The saved data can't say what a rancher was shown, so that part is proved only of the one call that books today.
-- A confirmed price rises only when a neighbor leaves, and no edit of the plan changes it at all.
+- No change puts a confirmed share above its limit. For an operator's edit, that's by a check on every call.
+- A booking that's made by hand is saved at its ranch's current quote, which stays on record until the ranch leaves. Only a listed ranch is booked. The saved data can't say what a rancher was shown, so that part is proved only of the one call that books today.
+- Before the two steps, a confirmed price rises only when a neighbor leaves, and no edit of the plan changes it at all.
 - While a ranch is confirmed, the rate is fixed, the confirmed ranches stay listed in the same order, and the distances among them and the base don't change. An operator's edit keeps this rule and the one above by being checked on every call, and refused if it would break them. That a fair edit is accepted is only tested.
-- Every change to a tour gives it a new revision. A quote is only good for the revision that it was given at.
-- Only a ranch's rancher books it, withdraws it or asks for it to be listed, and a declined request stays declined. Only an operator changes ranches, distances and plans. No other rancher changes a ranch's notes for the pilot.
+- Every change to a tour gives it a new revision, unless it changes only limits. A quote is only good for the revision that it was given at.
+- Only a ranch's rancher books it or withdraws it by hand, or asks for it to be listed, and a declined request stays declined. Only an operator changes ranches, distances and plans. No other rancher changes a ranch's notes for the pilot.
 - Bookings don't change while they're closed, or on the flying day or later. A new tour, new dates or a new route leave them open, at least for the rest of that day, and closing before the flying day.
-- Each join is recorded in the history, and is one of at most five by that ranch on that tour that day. That nothing else is recorded as a join is only tested.
+- Each join by hand is recorded in the history, and is one of at most five by that ranch on that tour that day. That nothing else uses one up, apart from beginning to wait, is only tested.
 - A flown or canceled tour doesn't change at all, a ranch that any tour lists isn't removed, and history is never rewritten. Working out today's date in Darwin is only tested.
 
 For what's private:
@@ -54,22 +64,23 @@ The proofs take Stet's store and sign-in on trust, and say nothing of a call tha
 
 - A tour has one to five ranches, none of them twice, and no distance that's longer than a detour. Those are in the saved types.
 - Only an operator sets someone else's name.
+- On every change, whichever code makes it: only a ranch's rancher sets its limit, beginning to wait uses one of the day's five joins, a wait that has ended doesn't come back, and a ranch with a limit is moved by the two steps and in no other way.
 
 ## What's only tested
 
-- Long, drawn runs of joins, departures, stale quotes, operators' edits, passing days and restarts get the same answers and prices from the server as from a plain model.
+- Long, drawn runs of joins, departures, limits, stale quotes, operators' edits, passing days and restarts get the same answers and prices from the server as from a plain model.
 - The shares agree with the textbook's formula on generated maps, and so do the sums that ranchers are shown.
-- The rest of who sees what. Scenes are played with and without a secret, and no reply to an outsider may differ. The secrets are a ranch's notes, a request, a declined request, a booking on a tour that doesn't list the outsider, and a whole tour for someone with no ranch.
-- What a join or a departure would do to each neighbor's price, as an offer shows it, and the totals that the page adds up.
+- The rest of who sees what. Scenes are played with and without a secret, and no reply to an outsider may differ. The secrets are a ranch's notes, a request, a declined request, a limit's amount, a booking or a wait on a tour that doesn't list the outsider, and a whole tour for someone with no ranch.
+- What a join or a departure would do to each neighbor's price, as an offer shows it, the share if every listed ranch joined, the lines in the history, and the totals that the page adds up.
 - Every screen's figures, the map, the wording of refusals, and that the planner doesn't lose a typed distance.
 - That the longest titles, notes and names fit the screens that show them, from 390 to 1,280 pixels wide, in Chromium.
-- That a tour which an earlier release saved with bookings through its flying day still opens. src/golden has that release's data.
-- The mail. After drawn changes during an outage it has to agree with the tour's page, and under repeated ones it has to keep to its pace.
-- Out-of-date screens, ranchers who confirm at once, a join that races a departure or a new rate, lost replies, and a crash in the middle of a booking.
+- That a tour which an earlier release saved with bookings through its flying day still opens, with no limits. src/golden has that release's data.
+- The mail. After drawn changes during an outage it has to agree with the tour's page, and under repeated ones it has to keep to its pace. The mail about limits is tested by examples.
+- Out-of-date screens, ranchers who confirm at once, a join that races a departure, a new rate or a limit's removal, limits that are set at once, lost replies, and a crash in the middle of a booking or a departure.
 
 ## Reading the code
 
-- src/shares.stet divides the cost, src/rounding.stet hands out the odd cents, and src/tour.stet says when a ranch may join or leave.
+- src/shares.stet divides the cost, src/rounding.stet hands out the odd cents, src/tour.stet says when a ranch may join, leave or set a limit, and src/settling.stet has the two steps.
 - src/state.stet has the saved data and its rules, and src/access.stet says who may see what. After changing a saved type, run `stet accept`.
 - The other files in src/ export what the screens in site/src/ call. The .tests file beside each tests it, often through the page.
 - src/privacy.stet is only a proof. src/plain_tour.tests is the plain model, and src/long_runs.tests plays it against the server.
@@ -77,7 +88,7 @@ The proofs take Stet's store and sign-in on trust, and say nothing of a call tha
 The page uses Stet's look, data_table, sortable, combobox, tabs, dialog, toasts and relative_time. It leaves out zoomable, since the map has at most six points, and data_table's grid, since distances are entered a few at a time, in a form that notices another operator's edit. A rancher is chosen in a plain select and not a SearchableSelect, which is for forms of named fields and for longer lists.
 
 ## Putting it online
-Stet's pages are experimental.
+Stet's pages are experimental. A release from before limits can't read what this one saves, so back up before you upgrade.
 
 For a hosting service, run `stet release --verify --target x86_64-linux-gnu` and then `stet deploy docker`, which adds a Dockerfile and out/backup. Ship everything in out/, and give it these settings. `stet doc DEPLOY BACKUPS` has the rest.
 - HOST=0.0.0.0 serves other machines, and PORT is 8080 by default. HOSTS lists the names that people call it by, separated by commas, such as notes.example.com or a router's nas.lan or nas.fritz.box. The server refuses any other, apart from an address or a local name such as localhost.
