@@ -1,18 +1,17 @@
 # Notes
 
 ## Open questions
-1. **Should a ranch that has no rancher keep waiting?** A limit stays with a ranch that changes
-   hands, so it also stays if the operator unlinks the rancher or disables their account. The ranch
-   can then be confirmed with nobody to mail, and nobody who can take it off. Until that happens, the
-   operator can end its wait by dropping it from the route.
-2. **May the warning before leaving allow for neighbors' limits?** It doesn't, since "Bore Creek would
-   come off" tells a rancher roughly what that limit is. So it can say that a neighbor would pay more,
-   when that neighbor would come off instead.
+1. **May a tour be refused the km for rounding, where it would put a share below zero?** It is, since
+   the rule that no share is below zero outranks the allowance. Say that Alder Downs is 0 km from the
+   base, and Bore Creek is 50 km from it and 51 from the base. Alder Downs adds nothing if it joins
+   first and −1 km if it joins second, so at $4.00 a km its share would be −$2.00. It takes a ranch within
+   1 km of the base. To accept such a tour, a share would have to be other than the average, with
+   a rule for who makes up the difference.
 
 ## Rules that must always hold
 Prices
 - A tour's travel cost is its rate times the distance from the base, through the confirmed ranches
-  in their listed order, and back to the base.
+  in their listed order, and back to the base. Its distances are used just as they were entered.
 - A ranch's share is the travel cost that it adds, averaged over every order in which the confirmed
   ranches could have joined.
 - The shares add up to the tour's travel cost, to the cent.
@@ -41,6 +40,9 @@ Limits
 
 Tours
 - A tour has one to five ranches, and none of them twice.
+- No tour has a distance that's 2 km or more longer than a detour by way of a third place.
+- A tour with no distance that's longer than a detour is never refused for its distances, and a saved
+  tour opens with the prices that it had.
 - Nobody joins or leaves a tour after its last day for bookings, or on its flying day or later.
 - A tour that counts as flown, or is canceled, never changes.
 
@@ -64,8 +66,12 @@ Who may do what
   back, under the usual rule on joining. So a price can end above what was confirmed.
 - Distances are whole km, up to 2,000, and the same both ways. A rate is in dollars per km.
 - Shares are rounded down. The odd cents go to those that lost most, or in a tie to the earlier stop.
-- A tour needs the distance between every two of its places, and is refused if one of those is longer
-  than a detour by way of a third.
+- A tour needs the distance between every two of its places. For each three places, one may be 1 km
+  longer than the detour, with no warning. A ranch can then shorten the flight by joining, and the sums
+  behind its price show that as −1 km.
+- Distances are refused if any group of the listed ranches would have a share below zero, before
+  rounding and so at any rate. The operator is told which three distances to check. That depends on the
+  flying order, and the planner never suggests an order that would be refused.
 - A tour keeps its own copy of the distances. Saving it again takes in corrections, except to those
   among the base and the confirmed ranches.
 - If the corrected distances would be refused, as when one has been cleared, an edit that keeps the
@@ -93,6 +99,8 @@ Who may do what
   that a limit moves gets a line in the history. Setting, changing or removing a limit gets none.
 - A ranch that confirms by hand is on record at its quote, even if those waiting then lower its share.
 - What an offer says that joining or leaving would do to the neighbors' prices leaves out all limits.
+  If the warning before leaving says that a neighbor would pay more, it ends with "A neighbor who has set
+  a limit may come off instead.", whether or not anyone has one.
 - Nobody owes anything for a canceled tour.
 - A request to join commits a rancher to nothing. Once declined, it can't be made again for that
   tour. The operator can still list the ranch, and if it's dropped again it's still declined.
@@ -110,7 +118,7 @@ Who may do what
 - In the planner, distances that have been typed have to be saved or discarded before the tour is
   saved, or a ranch is added or removed.
 - A ranch has at most one rancher, who may have several. Its bookings, limits and notes stay with it
-  if it changes hands.
+  if it changes hands, or if its rancher is unlinked or disabled. So one that's waiting keeps waiting.
 - No two ranches have the same name, whatever its capitals or kinds of space. One that any tour lists
   can't be removed.
 - A tour's screen shows its latest 30 events.
