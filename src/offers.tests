@@ -94,7 +94,9 @@ test "a rancher who leaves is told what it costs the others, and so are they"
     for rancher in [here.ann, here.bo] { confirm(rancher, id) }
     tab = here.ann.open_tab("/tours/{id}")
     tab.click("Leave this tour")
-    expect tab.is_visible("Bore Creek would pay $360.00 more.")
+    expect tab.is_visible(
+      "Bore Creek would pay $360.00 more. A neighbor who has set a limit may come off instead."
+    )
     tab.click("Stay")
     expect shares_of(here, id).size == 2
     tab.click("Leave this tour")

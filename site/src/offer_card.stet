@@ -114,7 +114,10 @@ fn leaving_warning(effects: [Effect]) -> Text {
   rises = effects
     .filter(it => it.to > it.from)
     .map(it => "{it.name} would pay {dollars(it.to - it.from)} more")
-  if rises.is_empty() { "Nobody else's price would rise." } else { "{locale.list(rises)}." }
+  if rises.is_empty() { return "Nobody else's price would rise." }
+
+  // This is said whether or not anyone has a limit, so that it gives none away.
+  "{locale.list(rises)}. A neighbor who has set a limit may come off instead."
 }
 
 view Price(stop: PricedStop) {
