@@ -4,6 +4,8 @@ A tour planner that divides the cost of flying a mustering helicopter out among 
 
 **A rancher can set a limit,** the most they'll pay on a tour. Their ranch waits, owing nothing, until it can join within that, alone or with others who are waiting, and comes off again if a departure would put it above. Neighbors see that it's waiting, but not the amount, though the prices at which it joins and comes off give them a hint.
 
+**Before unlinking or disabling a rancher,** the operator should drop their waiting ranch from the route, if it shouldn't be confirmed. Otherwise it keeps waiting, just as a confirmed one keeps its booking, and can be confirmed with nobody to take it off.
+
 **A price can end above what was confirmed,** though never above a limit. Leaving is free while bookings are open, and those who stay bear the cost, which on an awkward route can be more than going alone. A ranch that left may come back, and a price can stay higher even then, if another ranch joined meanwhile.
 
 **If a tour is rained off halfway,** the operator should leave it to count as flown, and finish the job by arrangement. No ranch is marked as reached, so moving the tour, which opens its bookings again, lets a ranch that's been mustered leave and pay nothing.

@@ -9,6 +9,7 @@ import ./main { play }
 import ./planning { District, Plan, dated, district, wait_until }
 import ./ranches { RanchDetails }
 import ./tours { Prices }
+import ./people
 
 fn prices(here: District, id: Str) -> Prices {
   here.operator.send(Server.tours.page(id)).summary.prices else panic("an operator sees everything")
@@ -246,6 +247,29 @@ test "a limit stays with a ranch that changes hands" with scenarios {
     expect offer_to(here.cy, id).stop.limit == 600
     confirm(here.bo, id)
     expect shares_of(here, id) == ["600.00", "840.00"]
+  })
+}
+
+test "a ranch whose rancher is unlinked or disabled keeps waiting, unless it's dropped"
+    with scenarios {
+  play(() => {
+    here = district()
+    (id, dropped_id) = (here.open(here.plan()), here.open(here.plan()))
+    for it in [id, dropped_id] { limit_to(here.ann, it, 600) }
+    here.replan(dropped_id, here.plan(), Plan { ..here.plan(), route: [here.bore] })
+
+    alder = here.operator.send(Server.ranches.page(here.alder)).details
+    if each(true, false) {
+      unlinked = Edit.of(alder, RanchDetails { ..alder, rancher_id: none })
+      _ = here.operator.send(Server.ranches.update(here.alder, unlinked))
+    } else {
+      here.operator.send(Server.people.set_disabled(alder.rancher_id else panic("it's Ann"), true))
+    }
+
+    expect places(here, id) == ["waiting", "out", "out"]
+    for it in [id, dropped_id] { confirm(here.bo, it) }
+    expect places(here, id) == ["600.00", "840.00", "out"]
+    expect places(here, dropped_id) == ["1200.00"]
   })
 }
 
