@@ -18,6 +18,26 @@ pub fn group_of(stops: [Stop]) -> Group {
   [stops.has(0), stops.has(1), stops.has(2), stops.has(3), stops.has(4)]
 }
 
+// The 32 groups. Each of a number's five bits is a stop, and the highest is the first.
+pub fn numbered(number: Int) -> Group {
+  proved require 0 <= number < 32
+  claim every group: Group { (number_of(group) == number) == (group == result) }
+
+  [number >= 16, number % 16 >= 8, number % 8 >= 4, number % 4 >= 2, number % 2 >= 1]
+}
+
+pub spec fn number_of(group: Group) -> Int {
+  16 * bit(group[0]) + 8 * bit(group[1]) + 4 * bit(group[2]) + 2 * bit(group[3]) + bit(group[4])
+}
+
+pub fn size(group: Group) -> Int {
+  bit(group[0]) + bit(group[1]) + bit(group[2]) + bit(group[3]) + bit(group[4])
+}
+
+fn bit(is_in: Bool) -> Int {
+  if is_in { 1 } else { 0 }
+}
+
 // The distance from each place to each other. A stop that a short route doesn't use is at the base.
 pub type Grid = [[Km; max_stops + 1]; max_stops + 1]
 

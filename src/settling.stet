@@ -1,6 +1,6 @@
 // The two steps by which the ranches' limits decide who is on a tour.
 import ../share/units { Dollars, Limit, Rate, max_stops }
-import ./chart { Chart, Group, Stop }
+import ./chart { Chart, Group, Stop, number_of, numbered, size }
 import ./shares
 
 // All that the steps go by, apart from who is confirmed.
@@ -142,26 +142,6 @@ fn Terms.admit(self, confirmed: Group, joiners: Group) -> Bool {
   }
 
   true
-}
-
-// Each of a number's five bits is a stop, and the highest is the first.
-fn numbered(number: Int) -> Group {
-  proved require 0 <= number < 32
-  claim every group: Group { (number_of(group) == number) == (group == result) }
-
-  [number >= 16, number % 16 >= 8, number % 8 >= 4, number % 4 >= 2, number % 2 >= 1]
-}
-
-spec fn number_of(group: Group) -> Int {
-  16 * bit(group[0]) + 8 * bit(group[1]) + 4 * bit(group[2]) + 2 * bit(group[3]) + bit(group[4])
-}
-
-fn size(group: Group) -> Int {
-  bit(group[0]) + bit(group[1]) + bit(group[2]) + bit(group[3]) + bit(group[4])
-}
-
-fn bit(is_in: Bool) -> Int {
-  if is_in { 1 } else { 0 }
 }
 
 fn together(a: Group, b: Group) -> Group {
