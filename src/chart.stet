@@ -41,29 +41,37 @@ fn bit(is_in: Bool) -> Int {
 // The distance from each place to each other. A stop that a short route doesn't use is at the base.
 pub type Grid = [[Km; max_stops + 1]; max_stops + 1]
 
-// If a detour were shorter than flying straight, a ranch could be paid to join.
-pub data Chart { km: Grid } where find_shortcut(km) is none
+// Each distance is rounded to a whole km, which can leave one this much longer than a detour.
+pub const rounding_km = 1
 
-// It's shorter to go by `via` than to fly straight, so one of the three distances is wrong.
+pub data Chart { km: Grid } where find_shortcut(km, rounding_km) is none
+
+// It's shorter to go by `via` than to fly straight.
 pub data Shortcut { from: Place, via: Place, to: Place }
 
-pub fn find_shortcut(km: Grid) -> Shortcut? {
+// Finds one that saves more than `allowed_km`.
+pub fn find_shortcut(km: Grid, allowed_km: Km) -> Shortcut? {
   claim (result is none) == every a: Place {
     every b: Place {
-      every c: Place { km[a][c] <= km[a][b] + km[b][c] }
+      every c: Place { km[a][c] <= km[a][b] + km[b][c] + allowed_km }
     }
   }
 
   for from in reverse 0..=base {
     for to in 0..=base {
       for via in 0..=base {
-        if km[from][via] + km[via][to] < km[from][to] { return Shortcut { from, via, to } }
+        if km[from][via] + km[via][to] + allowed_km < km[from][to] {
+          return Shortcut { from, via, to }
+        }
       }
     }
   }
 
   none
 }
+
+// Whether any distance is longer than a detour, and so needs the km that's allowed for rounding.
+pub fn Chart.has_shortcut(self) -> Bool { find_shortcut(@km, 0) is not none }
 
 // From the base to the first of these stops, and from each of them to the next.
 pub spec fn Chart.outward_km(self, stops: [Int]) -> Int {
@@ -95,7 +103,8 @@ pub fn Chart.flight_km(self, group: Group) -> Int {
 
 // How much longer the flight gets when `stop` joins those who joined `earlier`.
 pub fn Chart.added_km(self, earlier: Group, stop: Stop) -> Int {
-  claim 0 <= result <= 4_000
+  claim -1 <= result <= 4_000
+  claim @has_shortcut() or result >= 0
 
   var joined = earlier
   joined[stop] = true

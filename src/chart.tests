@@ -21,6 +21,18 @@ fn km_between(a: Point, b: Point) -> Km {
   (across * across + down * down).sqrt().ceil().to_int_clamped(0, 2_000)
 }
 
+// The ranches are these tenths of a km along one road from the base, and each distance is rounded
+// to the nearest km. That often leaves one a km longer than a detour.
+pub fn rounded_road(tenths: [u8; max_stops]) -> Chart {
+  along = tenths.map(it => Int(it)) + [0]
+  var km: Grid = [[0; 6]; 6]
+  for from in 0..=base {
+    for to in 0..=base { km[from][to] = ((along[from] - along[to]).abs() + 5) / 10 }
+  }
+
+  Chart { km }
+}
+
 // The base and three ranches are the corners of a rectangle, 120 km by 90.
 pub fn rectangle() -> Chart {
   chart_of([Point { x: 120, y: 0 }, Point { x: 120, y: 90 }, Point { x: 0, y: 90 }])
@@ -38,10 +50,13 @@ test "a flight keeps the listed order, even if another is shorter" {
   expect crossed.flight_km(group_of([2, 0, 1])) == 120 + 150 + 120 + 150
 }
 
-test "a distance that's longer than a detour is found" {
+test "a distance that's longer than a detour, by more than is allowed, is found" {
   var km = rectangle().km
   km[0][1] = 270
-  expect find_shortcut(km) is none
+  expect find_shortcut(km, 0) is none
   km[0][1] = 271
-  expect find_shortcut(km) == Shortcut { from: 0, via: 2, to: 1 }
+  expect find_shortcut(km, 0) == Shortcut { from: 0, via: 2, to: 1 }
+  expect find_shortcut(km, rounding_km) is none
+  km[0][1] = 272
+  expect find_shortcut(km, rounding_km) == Shortcut { from: 0, via: 2, to: 1 }
 }

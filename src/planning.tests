@@ -53,7 +53,7 @@ pub fn District.replan(self, id: Str, was: Plan, now: Plan) {
   _ = @operator.send(Server.planning.update(id, Edit.of(was, now)))
 }
 
-fn District.refusal(self, plan: Plan) -> Text {
+pub fn District.refusal(self, plan: Plan) -> Text {
   @open(plan) catch error { return error.message }
 }
 
@@ -71,7 +71,7 @@ test "a tour takes one to five real ranches, once each" with scenarios {
   })
 }
 
-test "a tour needs every distance, and none may be longer than a detour" with scenarios {
+test "a tour needs every distance, and none may be far longer than a detour" with scenarios {
   play(() => {
     here = district()
     dingo = add_ranch(here.operator, "Dingo Gap")

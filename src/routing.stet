@@ -2,6 +2,7 @@
 import calls
 import ../share/units { Km, max_stops }
 import ./chart { Chart, Grid, Place, Shortcut }
+import ./shares { NegativeShare, ShareableChart }
 import ./state { State, base_id }
 import ./tour { Route, Tour }
 
@@ -16,7 +17,7 @@ pub fn checked(db: State, ranch_ids: [Text]) -> Route {
 }
 
 // If `misfit` is there, it says why the chart is the tour's old one.
-pub data Charted { chart: Chart, misfit: Text? = none }
+pub data Charted { chart: ShareableChart, misfit: Text? = none }
 
 // The distances that saving a tour would give it. One that keeps its route can do without the
 // operator's corrections, so it takes in all of them or none.
@@ -49,7 +50,7 @@ pub fn chart_to_save(db: State, route: Route, earlier: Tour?) -> Charted {
 
 // Takes the distances from the operator's list, apart from any that an `earlier` version of the
 // tour has used for its confirmed prices.
-pub fn chart_for(db: State, route: Route, earlier: Tour?) -> Chart {
+pub fn chart_for(db: State, route: Route, earlier: Tour?) -> ShareableChart {
   claim succeeds == distances_fit(db, route, earlier)
   claim if succeeds {
     every a: Place {
@@ -74,8 +75,18 @@ pub fn chart_for(db: State, route: Route, earlier: Tour?) -> Chart {
     }
   }
 
-  if chart.find_shortcut(km) is some(found) { fail calls.invalid(described(db, route, km, found)) }
-  Chart { km }
+  if chart.find_shortcut(km, chart.rounding_km) is some(found) {
+    fail calls.invalid("{described(db, route, km, found)} {advice(db, route, km, found)}")
+  }
+
+  gathered = Chart { km }
+  if shares.find_negative_share(gathered) is some(negative) {
+    cause = cause_of(km, negative)
+    harm = "That could put the share for {name_of(db, route, negative.stop)} below zero."
+    fail calls.invalid("{described(db, route, km, cause)} {harm} {advice(db, route, km, cause)}")
+  }
+
+  gathered
 }
 
 // The distance that a tour has to use between two of its places.
@@ -94,7 +105,7 @@ spec fn km_due(db: State, route: Route, earlier: Tour?, a: Place, b: Place) -> K
   }
 }
 
-// None of them is missing, or longer than a detour.
+// None of them is missing, or 2 km or more longer than a detour.
 spec fn distances_fit(db: State, route: Route, earlier: Tour?) -> Bool {
   every a: Place {
     every b: Place {
@@ -102,7 +113,7 @@ spec fn distances_fit(db: State, route: Route, earlier: Tour?) -> Bool {
         km_due(db, route, earlier, a, c) is some(straight)
           and km_due(db, route, earlier, a, b) is some(out)
           and km_due(db, route, earlier, b, c) is some(back)
-          and straight <= out + back
+          and straight < out + back + 2
       }
     }
   }
@@ -114,19 +125,37 @@ spec fn flown_place(was: Tour, id: Str) -> Place? {
   if was.agreed[stop] is none { none } else { stop }
 }
 
+// A shortcut by way of the stop, between places that the group flies to before and after it.
+fn cause_of(km: Grid, negative: NegativeShare) -> Shortcut {
+  NegativeShare { group, stop: via } = negative
+  for from in reverse 0..=chart.base {
+    if from != chart.base and not (group[from] and from < via) { continue }
+    for to in via + 1..=chart.base {
+      if to != chart.base and not group[to] { continue }
+      if km[from][via] + km[via][to] < km[from][to] { return Shortcut { from, via, to } }
+    }
+  }
+
+  panic("a ranch shortens a flight only by being on a shortcut")
+}
+
 fn described(db: State, route: Route, km: Grid, shortcut: Shortcut) -> Text {
   Shortcut { from, via, to } = shortcut
   detour = "{km[from][via] + km[via][to]} km by way of {name_of(db, route, via)}"
-  problem = "{leg_name(db, route, from, to)} is {km[from][to]} km, but it's only {detour}."
+  "{leg_name(db, route, from, to)} is {km[from][to]} km, but it's only {detour}."
+}
+
+fn advice(db: State, route: Route, km: Grid, shortcut: Shortcut) -> Text {
+  Shortcut { from, via, to } = shortcut
 
   // The operator's list doesn't show a distance that they've corrected since it was confirmed.
   for (a, b) in [(from, to), (from, via), (via, to)] {
     if db.km_between(place_id(route, a), place_id(route, b)) == km[a][b] { continue }
     kept = "This tour keeps {leg_name(db, route, a, b)} at {km[a][b]} km, since a confirmed price rests on it."
-    return "{problem} {kept} Make the other distances fit that, or drop a ranch that hasn't confirmed."
+    return "{kept} Make the other distances fit that, or drop a ranch that hasn't confirmed."
   }
 
-  "{problem} Check those distances."
+  "Check those distances."
 }
 
 fn leg_name(db: State, route: Route, from: Place, to: Place) -> Text {

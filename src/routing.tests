@@ -8,7 +8,7 @@ import ./main { play }
 import ./planning { District, Plan, dated, district }
 import ./tours
 
-const left_out =
+pub const left_out =
   "None of the latest corrections is taken in, so this tour's distances stay as they were."
 
 const misfit = "Base to Bore Creek is 290 km, but it's only 210 km by way of Alder Downs. This tour keeps Base to Alder Downs at 120 km, since a confirmed price rests on it. Make the other distances fit that, or drop a ranch that hasn't confirmed."

@@ -1,10 +1,10 @@
 // The two steps by which the ranches' limits decide who is on a tour.
 import ../share/units { Dollars, Limit, Rate, max_stops }
-import ./chart { Chart, Group, Stop, number_of, numbered, size }
-import ./shares
+import ./chart { Group, Stop, number_of, numbered, size }
+import ./shares { ShareableChart }
 
 // All that the steps go by, apart from who is confirmed.
-pub data Terms { chart: Chart, rate: Rate, limits: [Limit?; max_stops] }
+pub data Terms { chart: ShareableChart, rate: Rate, limits: [Limit?; max_stops] }
 
 pub const nobody: Group = [false; max_stops]
 

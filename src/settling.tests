@@ -1,7 +1,7 @@
 import ./chart { Point, chart_of, group_of, rectangle }
 
 // The stops that are on a tour at $4 a km, after both steps.
-fn settled(chart: Chart, confirmed: [Stop], limits: [Limit?]) -> List<Int> {
+fn settled(chart: ShareableChart, confirmed: [Stop], limits: [Limit?]) -> List<Int> {
   var terms = Terms { chart, rate: 4, limits: [none; max_stops] }
   for stop, limit in limits { terms.limits[stop] = limit }
   aboard = terms.settle(group_of(confirmed))
@@ -21,7 +21,7 @@ test "one ranch's coming off can take another off, but never one with no limit" 
 }
 
 // The rectangle, with its far corner last.
-fn crossed() -> Chart {
+fn crossed() -> ShareableChart {
   chart_of([Point { x: 120, y: 0 }, Point { x: 0, y: 90 }, Point { x: 120, y: 90 }])
 }
 

@@ -1,8 +1,33 @@
 // How a tour's travel cost is divided. Each share is what that ranch adds to the cost, averaged
 // over every order in which the ranches could have joined. This is known as the Shapley value.
 import ../share/units { Dollars, Rate, max_stops }
-import ./chart { Chart, Group, Stop, group_of }
+import ./chart { Chart, Group, Stop, group_of, number_of, numbered }
 import ./rounding
+
+// A ranch that's on a shortcut takes a km off the flight in some orders of joining. If it's also
+// beside the base, it may add too little in the others to make up for that, and be paid to join.
+pub type ShareableChart = Chart where find_negative_share(it) is none
+
+// This stop's share would be below zero, if just this group joined.
+pub data NegativeShare { group: Group, stop: Stop }
+
+// Any ranch may stay out or leave, so this tries every group.
+pub fn find_negative_share(chart: Chart) -> NegativeShare? {
+  claim (result is none) == every group: Group {
+    every stop: Stop { km_added(chart, group, stop) >= 0 }
+  }
+
+  if not chart.has_shortcut() { return none }
+  for number in 0..32 {
+    group = numbered(number)
+    km = added_in_all_orders(chart, joining_orders(group), group)
+    for stop in 0..max_stops {
+      if km[stop] < 0 { return NegativeShare { group, stop } }
+    }
+  }
+
+  none
+}
 
 pub fn travel_cost(chart: Chart, rate: Rate, group: Group) -> Dollars {
   claim result.units == rate.units * chart.flight_km(group)
@@ -12,7 +37,7 @@ pub fn travel_cost(chart: Chart, rate: Rate, group: Group) -> Dollars {
 
 // Returns each stop's share. They're rounded down, and the odd cents go to the shares that lost the
 // most by that, or in a tie to the earlier stop.
-pub fn divide(chart: Chart, rate: Rate, group: Group) -> List<Dollars> {
+pub fn divide(chart: ShareableChart, rate: Rate, group: Group) -> List<Dollars> {
   claim result.size == max_stops and result.sum() == travel_cost(chart, rate, group)
   claim every stop: Stop {
     if group[stop] { result[stop] >= 0 } else { result[stop] == 0 }
@@ -52,7 +77,11 @@ pub spec fn are_averages(shares: [Dollars], chart: Chart, rate: Rate, group: Gro
 
 // The cost that a stop adds, summed over all the orders of joining.
 spec fn cents_added(chart: Chart, rate: Rate, group: Group, stop: Stop) -> Int {
-  rate.units * joining_orders(group).sum(order => added_in_order(chart, order)[stop])
+  rate.units * km_added(chart, group, stop)
+}
+
+spec fn km_added(chart: Chart, group: Group, stop: Stop) -> Int {
+  joining_orders(group).sum(order => added_in_order(chart, order)[stop])
 }
 
 // The km that each stop adds, summed over all the orders of joining.
@@ -61,7 +90,7 @@ fn added_in_all_orders(chart: Chart, orders: [List<Stop>], group: Group) -> [Int
   claim result.sum() == orders.size * chart.flight_km(group)
   claim every stop: Stop {
     result[stop] == orders.sum(order => added_in_order(chart, order)[stop])
-      and result[stop] >= 0
+      and (chart.has_shortcut() or result[stop] >= 0)
       and (group[stop] or result[stop] == 0)
   }
 
@@ -70,7 +99,7 @@ fn added_in_all_orders(chart: Chart, orders: [List<Stop>], group: Group) -> [Int
     invariant totals.sum() == done * chart.flight_km(group)
     invariant every stop: Stop {
       totals[stop] == orders[..done].sum(earlier => added_in_order(chart, earlier)[stop])
-        and totals[stop] >= 0
+        and (chart.has_shortcut() or totals[stop] >= 0)
         and (group[stop] or totals[stop] == 0)
     }
 
@@ -84,13 +113,19 @@ fn added_in_all_orders(chart: Chart, orders: [List<Stop>], group: Group) -> [Int
 // The km that each stop adds, if they join in this order.
 fn added_in_order(chart: Chart, order: [Stop]) -> [Int; max_stops] {
   claim result.sum() == chart.flight_km(group_of(order))
-  claim every stop: Stop { result[stop] >= 0 and (order.has(stop) or result[stop] == 0) }
+  claim every stop: Stop {
+    (chart.has_shortcut() or result[stop] >= 0) and (order.has(stop) or result[stop] == 0)
+  }
+
   claim every joiner in order { result[joiner] == km_added_at(chart, order, joiner) }
 
   var added = [0; max_stops], earlier = [false; max_stops]
   for done, joiner in order {
     invariant earlier == group_of(order[..done]) and added.sum() == chart.flight_km(earlier)
-    invariant every stop: Stop { added[stop] >= 0 and (earlier[stop] or added[stop] == 0) }
+    invariant every stop: Stop {
+      (chart.has_shortcut() or added[stop] >= 0) and (earlier[stop] or added[stop] == 0)
+    }
+
     invariant every stop in order[..done] { added[stop] == km_added_at(chart, order, stop) }
 
     added[joiner] += chart.added_km(earlier, joiner)

@@ -1,4 +1,4 @@
-import ./chart { Point, chart_of, rectangle }
+import ./chart { Point, chart_of, rectangle, rounded_road }
 
 const factorials = [1, 1, 2, 6, 24, 120]
 
@@ -77,6 +77,42 @@ test "each share is the textbook's, as the library's largest remainder method ro
   rate: Rate,
 ) {
   chart = chart_of(points)
+  weights = [0, 1, 2, 3, 4].map(stop => model_km(chart, group, stop))
+  total: Dollars = rate * model_flight(chart, group, 31)
+  expect divide(chart, rate, group) == (total.split_by_weights(weights) else [0, 0, 0, 0, 0])
+}
+
+test "a ranch beside the base can have a share below zero, in just some groups" {
+  // The first is 0 km from the base. The second is 20 km from it, and 21 from the base.
+  expect find_negative_share(rounded_road([4, 208, 0, 0, 0]))
+    == NegativeShare { group: group_of([0, 1]), stop: 0 }
+
+  // At 1 km, it adds 2 km by joining first, and saves 1 km by joining after any other.
+  expect find_negative_share(rounded_road([14, 208, 208, 0, 0])) is none
+  expect divide(rounded_road([14, 208, 208, 0, 0]), 4, group_of([0, 1, 2])) == [0, 82, 82, 0, 0]
+  expect find_negative_share(rounded_road([14, 208, 208, 208, 0]))
+    == NegativeShare { group: group_of([0, 1, 2, 3]), stop: 0 }
+}
+
+test "a ranch that's 2 km from the base makes up for its shortcuts, however many there are" {
+  expect find_negative_share(rounded_road([24, 208, 208, 208, 208])) is none
+}
+
+test "rounded distances are shared as the textbook says, unless it gives a share below zero" (
+  tenths: [u8; 5],
+  group: Group,
+  rate: Rate,
+) {
+  chart = rounded_road(tenths)
+  if find_negative_share(chart) is some(found) {
+    expect model_km(chart, found.group, found.stop) < 0 and chart.km[5][found.stop] <= 1
+    return
+  }
+
+  for bits in 0..32 {
+    for stop in 0..max_stops { expect model_km(chart, group_from_bits(bits), stop) >= 0 }
+  }
+
   weights = [0, 1, 2, 3, 4].map(stop => model_km(chart, group, stop))
   total: Dollars = rate * model_flight(chart, group, 31)
   expect divide(chart, rate, group) == (total.split_by_weights(weights) else [0, 0, 0, 0, 0])

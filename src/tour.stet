@@ -2,9 +2,9 @@
 // out from who has confirmed, so they can't fall out of step.
 import time { Date }
 import ../share/units { Dollars, Limit, Rate, grace_days, max_stops }
-import ./chart { Chart, Group, Stop, group_of }
+import ./chart { Group, Stop, group_of }
 import ./settling { Terms }
-import ./shares
+import ./shares { ShareableChart }
 import ./tour_rules
 
 pub type Title = Text
@@ -34,7 +34,7 @@ pub type Route = List<Text> where 1 <= it.size <= max_stops and Set.of(it).size 
 pub data Tour {
   details: Details,
   route: Route,
-  chart: Chart,
+  chart: ShareableChart,
   // The price at which each stop's ranch confirmed, or none if it hasn't.
   agreed: [Dollars?; max_stops] = [none; max_stops],
   is_canceled: Bool = false,
