@@ -8,7 +8,7 @@ import ./planning { Plan, district }
 import ./ranches { add_ranch }
 import ./tours
 
-fn pick(tab: BrowserTab, name: Str) {
+pub fn pick(tab: BrowserTab, name: Str) {
   tab.type("Add a ranch", name)
   tab.press("enter")
 }

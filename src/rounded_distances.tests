@@ -1,13 +1,164 @@
 // The km by which a distance may be longer than a detour.
-import test_tabs { css }
-import server/scenarios
-import ./booking { confirm, shares_of }
+import test_tabs { BrowserTab, css }
+import server/scenarios { TestClient, kill, start }
+import ../share/units { Km }
+import ../share/wording
+import ./booking { confirm, confirming, leaving, limit_to, offer_to, shares_of }
 import ./distances { enter_distances }
 import ./main { play }
-import ./planning { Plan, dated, district }
-import ./preview
+import ./planning { District, Plan, dated, district }
+import ./preview { pick }
+import ./ranches
 import ./routing { left_out }
 import ./tours
+
+// It's 100 km from the base to Alder Downs, and 50 km on to Bore Creek.
+fn enter_km_to_bore(here: District, km: Km) {
+  enter_distances(here.operator, here.short_plan().route, [100, km, 50])
+}
+
+fn open_rounded(here: District) -> Text {
+  enter_km_to_bore(here, 151)
+  here.open(here.short_plan())
+}
+
+fn km_to_bore(here: District, id: Str) -> Int { here.operator.send(Server.tours.page(id)).km[0][2] }
+
+const too_long =
+  "Base to Bore Creek is 152 km, but it's only 150 km by way of Alder Downs. Check those distances."
+
+// The planner, with all of `short_plan` typed in.
+fn planner(here: District) -> BrowserTab {
+  tab = here.operator.open_tab("/tours/new")
+  tab.type("Tour name", "Autumn muster")
+  tab.type("Flying day", "2027-03-20")
+  tab.type("Last day for bookings", "2027-03-15")
+  tab.type("Rate in dollars per km", "4")
+  for name in ["Alder", "Bore"] { pick(tab, name) }
+  tab
+}
+
+test "a distance that's 1 km longer than a detour is priced and kept as it was entered"
+    with scenarios, test_tabs {
+  play(() => {
+    here = district()
+    enter_km_to_bore(here, 151)
+    office = planner(here)
+    expect office.is_visible("301 km of flying, for $1,204.00") and office.count(css(".alert")) == 0
+    expect office.texts(css("tbody td")) == [
+      "Alder Downs", "$800.00", "$398.00",
+      "Bore Creek", "$1,208.00", "$806.00",
+    ]
+
+    office.click("Open for bookings")
+    expect office.is_visible("151 km") and office.count(css(".alert")) == 0
+    id = here.operator.send(Server.tours.list())[0].id
+    here.ann.open_tab("/tours/{id}").click("Confirm at $800.00")
+    bo = here.bo.open_tab("/tours/{id}")
+    expect bo.texts(css(".bars .number")) == ["$806.00", "$1,208.00"]
+    bo.click("Confirm at $806.00")
+
+    kill()
+    start([])
+    expect shares_of(here, id) == ["398.00", "806.00"] and km_to_bore(here, id) == 151
+    expect here.operator.send(Server.ranches.page(here.bore)).from_base == 151
+    here.ann.send(leaving(here.ann, id))
+    expect here.operator.open_tab("/tours/{id}").texts(css(".run-sheet li"))
+      == ["2 Bore Creek bo 151 km"]
+  })
+}
+
+test "one that's 2 km longer is refused" with scenarios, test_tabs {
+  play(() => {
+    here = district()
+    enter_km_to_bore(here, 152)
+    expect planner(here).texts(css(".alert")) == [too_long]
+    expect here.refusal(here.short_plan()) == too_long
+    expect here.operator.send(Server.tours.list()).is_empty()
+  })
+}
+
+test "a new route is allowed the km for each three places" with scenarios {
+  play(() => {
+    here = district()
+    id = open_rounded(here)
+    for rancher in [here.ann, here.bo] { confirm(rancher, id) }
+    enter_distances(here.operator, here.plan().route, [100, 151, 203, 50, 101, 50])
+    expect here.replan(id, here.short_plan(), here.plan()) fails e
+      and e.message
+        == "Base to Coolibah is 203 km, but it's only 201 km by way of Alder Downs. Check those distances."
+
+    // That's 2 km longer than going by both of the others.
+    enter_distances(here.operator, here.plan().route, [100, 151, 202, 50, 101, 50])
+    here.replan(id, here.short_plan(), here.plan())
+    expect offer_to(here.cy, id).quote.price == 876
+    confirm(here.cy, id)
+    prices = here.operator.send(Server.tours.page(id)).summary.prices
+    expect prices?.flight_km == 402 and prices?.travel_cost == 1608
+    expect shares_of(here, id) == ["264.00", "468.00", "876.00"]
+  })
+}
+
+test "a tour takes in a correction that needs 1 km, and not one that needs 2"
+    with scenarios, test_tabs {
+  play(() => {
+    here = district()
+    enter_km_to_bore(here, 150)
+    id = here.open(here.short_plan())
+    confirm(here.ann, id)
+    expect offer_to(here.bo, id).quote.price == 800
+    stale = confirming(here.bo, id)
+
+    enter_km_to_bore(here, 151)
+    office = here.operator.open_tab("/tours/{id}/edit")
+    office.click("Save tour")
+    expect office.is_visible("Edit tour") and office.count(css(".alert")) == 0
+    expect km_to_bore(here, id) == 151 and shares_of(here, id) == ["800.00"]
+    expect here.bo.send(stale) fails e and e.message == wording.out_of_date
+    expect offer_to(here.bo, id).quote.price == 806
+
+    enter_km_to_bore(here, 152)
+    office.click("Edit tour")
+    office.click("Save tour")
+    expect km_to_bore(here, id) == 151 and office.texts(css(".alert")) == ["{left_out} {too_long}"]
+  })
+}
+
+test "limits go by the shares of the distances as they were entered" with scenarios {
+  play(() => {
+    here = district()
+    id = open_rounded(here)
+    limit_to(here.ann, id, 398)
+    limit_to(here.bo, id, 805.99)
+    expect [here.ann, here.bo].all(rancher => offer_to(rancher, id).stop.is_waiting)
+    limit_to(here.bo, id, 806)
+    expect shares_of(here, id) == ["398.00", "806.00"]
+    here.ann.send(leaving(here.ann, id))
+    expect shares_of(here, id).is_empty()
+    expect offer_to(here.bo, id).stop.is_waiting and offer_to(here.bo, id).quote.price == 1208
+  })
+}
+
+test "the warning before leaving is the same, whether or not a neighbor has a limit"
+    with scenarios, test_tabs {
+  play(() => {
+    here = district()
+    id = open_rounded(here)
+    confirm(here.ann, id)
+    expect is_warned(here.ann, id, "Nobody else's price would rise.")
+    confirm(here.bo, id)
+    rise = "Bore Creek would pay $402.00 more. A neighbor who has set a limit may come off instead."
+    expect is_warned(here.ann, id, rise)
+    limit_to(here.bo, id, 900)
+    expect is_warned(here.ann, id, rise)
+  })
+}
+
+fn is_warned(rancher: TestClient, id: Str, warning: Str) -> Bool {
+  tab = rancher.open_tab("/tours/{id}")
+  tab.click("Leave this tour")
+  tab.is_visible(warning)
+}
 
 // ## Where it would put a share below zero
 
