@@ -6,7 +6,7 @@ import ./chart { Chart, Stop, group_of }
 import ./routing { Charted }
 import ./shares
 import ./state { State }
-import ./tour { every_stop }
+import ./tour { Tour, every_stop }
 
 pub data Estimate { key ranch_id: Text, name: Text, alone: Dollars, share: Dollars }
 
@@ -38,11 +38,10 @@ export query of_route(
   earlier = db.tours.get(tour_id else "")
   route = routing.checked(db, ranch_ids) catch error { return :problem(error.message) }
   charted = routing.chart_to_save(db, route, earlier) catch error { return :problem(error.message) }
-  booked = (earlier?.bookings() else []).map(booking => booking.ranch_id)
-  :priced(figures(db, route, charted, rate, booked))
+  :priced(figures(db, route, charted, rate, earlier))
 }
 
-fn figures(db: State, route: [Text], charted: Charted, rate: Rate, booked: [Text]) -> Figures {
+fn figures(db: State, route: [Text], charted: Charted, rate: Rate, earlier: Tour?) -> Figures {
   Charted { chart: distances, misfit } = charted
   stops = every_stop.filter(stop => stop < route.size)
   everyone = group_of(stops)
@@ -57,24 +56,39 @@ fn figures(db: State, route: [Text], charted: Charted, rate: Rate, booked: [Text
     flight_km: distances.flight_km(everyone),
     travel_cost: shares.travel_cost(distances, rate, everyone),
     // Another order is a new route, which would be refused for distances that don't fit.
-    shorter: if misfit is none { shorter_route(route, distances, stops, booked) } else { none },
+    shorter: if misfit is none {
+      shorter_route(db, route, distances, stops, earlier)
+    } else {
+      none
+    },
     misfit,
   }
 }
 
-// Five ranches have few enough orders to try them all. Those that have `booked` keep their order.
-fn shorter_route(route: [Text], distances: Chart, stops: [Stop], booked: [Text]) -> ShorterRoute? {
+// Five ranches have few enough orders to try them all. Those that have booked keep their order.
+fn shorter_route(
+  db: State,
+  route: [Text],
+  distances: Chart,
+  stops: [Stop],
+  earlier: Tour?,
+) -> ShorterRoute? {
+  booked = (earlier?.bookings() else []).map(booking => booking.ranch_id)
   orders = shares.joining_orders(group_of(stops)).sorted().filter(order => {
     order.map(stop => route[stop]).filter(id => booked.has(id)) == booked
   })
 
-  best = try orders.min_by(order => km_in_order(distances, order))
-  km_saved = km_in_order(distances, stops) - km_in_order(distances, best)
-  if km_saved > 0 {
-    ShorterRoute { route: best.map(stop => route[stop]), km_saved }
-  } else {
-    none
+  for order in orders.sorted_by(it => km_in_order(distances, it)) {
+    km_saved = km_in_order(distances, stops) - km_in_order(distances, order)
+    if km_saved <= 0 { break }
+
+    // The same distances can put a share below zero in one order, and not in another.
+    reordered = order.map(stop => route[stop])
+    _ = routing.chart_for(db, reordered, earlier) catch _ { continue }
+    return ShorterRoute { route: reordered, km_saved }
   }
+
+  none
 }
 
 fn km_in_order(distances: Chart, order: [Stop]) -> Int {

@@ -7,8 +7,8 @@ import ./booking { confirm, confirming, leaving, limit_to, offer_to, shares_of }
 import ./distances { enter_distances }
 import ./main { play }
 import ./planning { District, Plan, dated, district }
-import ./preview { pick }
-import ./ranches
+import ./preview { ShorterRoute, pick }
+import ./ranches { add_ranch }
 import ./routing { left_out }
 import ./tours
 
@@ -160,6 +160,22 @@ fn is_warned(rancher: TestClient, id: Str, warning: Str) -> Bool {
   tab.is_visible(warning)
 }
 
+test "the sums behind a price show the km that a ranch takes off the flight"
+    with scenarios, test_tabs {
+  play(() => {
+    here = district()
+    id = open_rounded(here)
+    confirm(here.bo, id)
+    tab = here.ann.open_tab("/tours/{id}")
+    tab.click("How each price is worked out")
+    expect tab.texts(css(".working tbody td")) == [
+      "Nobody", "200 km", "$800.00", "1 of 2",
+      "Bore Creek", "−1 km", "−$4.00", "1 of 2",
+    ]
+    expect tab.texts(css(".average")) == ["The average over 2 orders is $398.00."]
+  })
+}
+
 // ## Where it would put a share below zero
 
 const paid_to_join = "Base to Bore Creek is 51 km, but it's only 50 km by way of Alder Downs. That could put the share for Alder Downs below zero."
@@ -212,5 +228,26 @@ test "a correction that would pay a ranch to join is left out, and stops a new r
     expect here.operator.open_tab("/tours/{id}").texts(css(".alert")) == ["{left_out} {why}"]
     expect here.replan(id, moved, Plan { ..moved, route: here.plan().route }) fails e
       and e.message == why
+  })
+}
+
+test "the planner suggests the shortest order that wouldn't be refused" with scenarios {
+  play(() => {
+    here = district()
+    (alder, bore, coolibah) = (here.alder, here.bore, here.coolibah)
+    dingo = add_ranch(here.operator, "Dingo Gap")
+
+    // Alder Downs is 1 km out, on a shortcut to each of the others. The flight is shortest with it
+    // first or last, but it would then be paid to join.
+    route: List<Text> = [bore, alder, coolibah, dingo]
+    enter_distances(here.operator, route, [51, 1, 51, 51, 49, 20, 0, 49, 49, 20])
+    shortest = Plan { ..here.plan(), route: [alder, bore, dingo, coolibah] }
+    expect here.refusal(shortest).contains("the share for Alder Downs below zero")
+
+    better: List<Text> = [bore, dingo, alder, coolibah]
+    expect here.operator.send(Server.preview.of_route(none, route, 4)) is :priced(found)
+      and found.shorter == ShorterRoute { route: better, km_saved: 20 }
+    expect here.operator.send(Server.preview.of_route(none, better, 4)) is :priced(found)
+      and found.shorter is none
   })
 }

@@ -27,7 +27,10 @@ pub view PhaseBadge(phase: Phase) {
 
 pub fn day_text(day: Date) -> Text { "{locale.date(day, :short_weekday)}, {locale.date(day)}" }
 
-pub fn km_text(km: Int) -> Text { "{km.with_commas()} km" }
+pub fn km_text(km: Int) -> Text {
+  sign = if km < 0 { "−" } else { "" }
+  "{sign}{km.abs().with_commas()} km"
+}
 
 // How a ranch's price compares with going alone.
 pub view Savings(stop: PricedStop) {
