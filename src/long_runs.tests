@@ -26,7 +26,8 @@ type Step =
   | next_day
   | restart
 
-data Spot { x: Int, y: Int }
+// It's `tenths` of a km past x, so that the operator has to round its distances.
+data Spot { x: Int, y: Int, tenths: Int = 0 }
 
 // A quote on a rancher's screen, and how many changes the model had had by then.
 data Glance {
@@ -45,6 +46,7 @@ type Run {
   glances: List<Glance> = List.filled(ranch_count, Glance {}),
   today: Int = 1,
   has_limits: Bool = false,
+  is_rounded: Bool = false,
   paid: Map<Text, Dollars> = Map(),  // by each confirmed ranch, as the server last said
 }
 
@@ -56,7 +58,21 @@ fn draw_spot(edit rng: random.Rng) -> Spot {
   Spot { x: 37 * rng.below(8), y: 29 * rng.below(3) }
 }
 
+// These are on one road, and often within a km or two of the base.
+fn draw_uneven_spot(edit rng: random.Rng) -> Spot {
+  Spot { x: [0, 1, 37, 74, 111][rng.below(5)], y: 0, tenths: [0, 4, 4, 8, 8][rng.below(5)] }
+}
+
 fn draw_rate(edit rng: random.Rng) -> Int { [1, 101, 400, 1 + rng.below(100_000)][rng.below(4)] }
+
+// The ranches are 37.4 km apart, so many of their distances are a km longer than a detour.
+fn spaced_unevenly() -> List<Step> {
+  List.filled_by(ranch_count, it => :relocate(it, Spot {
+    x: 37 * (it + 1),
+    y: 0,
+    tenths: 4 * (it + 1),
+  }))
+}
 
 // A ranch changes its mind four times over, which takes it close to its limit for the day.
 fn dithering(ranch: Int) -> List<Step> {
@@ -85,6 +101,12 @@ fn Run.draw_steps(self, edit rng: random.Rng) -> List<Step> {
   has_closed = @today > @model.plan.closes_on
   if has_closed and rng.below(4) == 0 {
     return [:replan(PlainPlan { ..@model.plan, closes_on: @today, flies_on: @today + 2 })]
+  }
+
+  // The ranch leaves first, or the tour would keep its distances.
+  if @is_rounded and rng.below(4) == 0 {
+    spot = draw_uneven_spot(edit rng)
+    return [:look(ranch), :leave(ranch), :relocate(ranch, spot), :replan(@model.plan)]
   }
 
   if @has_limits and rng.below(2) == 0 {
@@ -135,7 +157,10 @@ fn Run.draw_plan(self, edit rng: random.Rng) -> PlainPlan {
 fn distances_among(spots: [Spot]) -> Distances {
   var km: Distances = [[0; ranch_count + 1]; ranch_count + 1]
   for a, from in spots {
-    for b, to in spots { km[a][b] = (from.x - to.x).abs() + (from.y - to.y).abs() }
+    for b, to in spots {
+      tenths = (10 * (from.x - to.x) + from.tenths - to.tenths).abs()
+      km[a][b] = (tenths + 5) / 10 + (from.y - to.y).abs()
+    }
   }
 
   km
@@ -200,7 +225,8 @@ const refusals: List<(Text, Answer)> = [
   ("at least one ranch", :bad_route),
   ("up to five ranches", :bad_route),
   ("listed twice", :bad_route),
-  // The operator's own list always agrees with itself here, so they're never told to check it.
+  // The operator's own list is never 2 km out here, so that alone is never the reason.
+  ("below zero", :bad_distances),
   ("This tour keeps", :bad_distances),
   ("Ranches have confirmed", :touches_a_booking),
 ]
@@ -311,6 +337,7 @@ fn Run.checked_prices(self) -> Map<Text, Dollars> {
     (price, alone) = (@model.shares_with(ranch)[ranch], @model.cost([ranch]))
     expect (shown.price.units, shown.alone.units, shown.savings.units)
       == (price, alone, alone - price)
+    expect shown.price >= 0
     expect shown.standing == standing_in(@model, ranch)
     expect shown.is_waiting == @model.waiting().has(ranch)
     expect shown.limit.map(it => it.units) == @model.limits[ranch]
@@ -333,6 +360,8 @@ data Reached {
   most_confirmed: Int = 0,
   most_joined_at_once: Int = 0,
   most_gone_at_once: Int = 0,
+  most_confirmed_with_a_shortcut: Int = 0,
+  has_met_a_negative_share: Bool = false,
 }
 
 fn Run.play_steps(edit self, steps: [Step], edit reached: Reached) {
@@ -350,6 +379,18 @@ fn Run.play_steps(edit self, steps: [Step], edit reached: Reached) {
     reached.most_confirmed = max(reached.most_confirmed, @paid.size)
     reached.most_joined_at_once = max(reached.most_joined_at_once, @paid.size - was.size)
     reached.most_gone_at_once = max(reached.most_gone_at_once, was.size - @paid.size)
+    if @is_rounded { @note_rounding(edit reached) }
+  }
+}
+
+fn Run.note_rounding(self, edit reached: Reached) {
+  (km, places) = (@model.km, @model.confirmed() + [home])
+  if places.any(a => places.any(b => places.any(via => km[a][b] > km[a][via] + km[via][b]))) {
+    reached.most_confirmed_with_a_shortcut = max(reached.most_confirmed_with_a_shortcut, @paid.size)
+  }
+
+  if @operator.send(Server.planning.misfit(@id)) is some(why) and why.contains("below zero") {
+    reached.has_met_a_negative_share = true
   }
 }
 
@@ -357,10 +398,14 @@ fn Run.days_until(self, day: Int) -> List<Step> { List.filled(max(0, day - @toda
 
 // Each listed ranch tries to join. Then come 100 draws, a few in the three days after the flying
 // day, the tour's end, and a few more.
-fn play_run(seed: Int, has_limits: Bool = false) -> Reached {
+fn play_run(seed: Int, has_limits: Bool = false, is_rounded: Bool = false) -> Reached {
   var rng = random.new(seed), reached = Reached {}
   var run = begin(edit rng)
-  run.has_limits = has_limits
+  (run.has_limits, run.is_rounded) = (has_limits, is_rounded)
+  if is_rounded {
+    run.play_steps(spaced_unevenly() + [Step.replan(run.model.plan)], edit reached)
+  }
+
   for ranch in rng.sample([0, 1, 2, 3, 4], 5) {
     run.play_steps([:look(ranch), :join(ranch)], edit reached)
   }
@@ -408,5 +453,21 @@ test "a run with limits can move several ranches at once, and meet a limit's ref
     reached = play_run(5, has_limits: true)
     expect reached.most_joined_at_once >= 3 and reached.most_gone_at_once >= 3
     expect reached.answers.has(:below_share)
+  })
+}
+
+test "a long run with rounded distances agrees with the plain model too" (
+  seed: Int,
+  has_limits: Bool,
+) with scenarios {
+  set_time_limit(5m)
+  play(() => { _ = play_run(seed, has_limits: has_limits, is_rounded: true) })
+}
+
+test "a run with rounded distances can use the km, and be refused it" with scenarios {
+  set_time_limit(5m)
+  play(() => {
+    reached = play_run(5, is_rounded: true)
+    expect reached.most_confirmed_with_a_shortcut == 5 and reached.has_met_a_negative_share
   })
 }

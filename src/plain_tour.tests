@@ -56,14 +56,20 @@ fn orders_of(ranches: [Int]) -> List<List<Int>> {
   )
 }
 
-// What each ranch pays, if just these are aboard.
-pub fn PlainTour.shares(self, aboard: [Int]) -> [Int; ranch_count] {
-  orders = orders_of(aboard)
+// The cost that each ranch adds, summed over these orders of joining.
+fn PlainTour.added(self, orders: [List<Int>]) -> [Int; ranch_count] {
   var added = [0; ranch_count]
   for order in orders {
     for at, ranch in order { added[ranch] += @cost(order[..at + 1]) - @cost(order[..at]) }
   }
 
+  added
+}
+
+// What each ranch pays, if just these are aboard.
+pub fn PlainTour.shares(self, aboard: [Int]) -> [Int; ranch_count] {
+  orders = orders_of(aboard)
+  added = @added(orders)
   var cents = [0; ranch_count]
   for ranch in aboard { cents[ranch] = added[ranch] / orders.size }
 
@@ -207,7 +213,9 @@ fn PlainTour.corrected(self, listed_km: Distances) -> Distances {
 
 pub fn PlainTour.corrections_fit(self, route: List<Int>, listed_km: Distances) -> Bool {
   (km, places) = (@corrected(listed_km), route + [home])
-  places.all(a => places.all(b => places.all(via => km[a][b] <= km[a][via] + km[via][b])))
+  tried = PlainTour { plan: PlainPlan { ..@plan, route }, km }
+  places.all(a => places.all(b => places.all(via => km[a][b] - (km[a][via] + km[via][b]) < 2)))
+    and groups_of(route).all(group => tried.added(orders_of(group)).all(cents => cents >= 0))
 }
 
 pub fn PlainTour.replan(edit self, plan: PlainPlan, listed_km: Distances, today: Int) -> Answer {
