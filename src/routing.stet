@@ -52,6 +52,9 @@ pub fn chart_to_save(db: State, route: Route, earlier: Tour?) -> Charted {
 // tour has used for its confirmed prices.
 pub fn chart_for(db: State, route: Route, earlier: Tour?) -> ShareableChart {
   claim succeeds == distances_fit(db, route, earlier)
+
+  // The rule on shares refuses only distances that need the km for rounding.
+  claim if are_within_detours(db, route, earlier, 0) { succeeds }
   claim if succeeds {
     every a: Place {
       every b: Place { result.km[a][b] == km_due(db, route, earlier, a, b) }
@@ -105,15 +108,26 @@ spec fn km_due(db: State, route: Route, earlier: Tour?, a: Place, b: Place) -> K
   }
 }
 
-// None of them is missing, or 2 km or more longer than a detour.
+// They're at most 1 km longer than a detour, and would put no share below zero.
 spec fn distances_fit(db: State, route: Route, earlier: Tour?) -> Bool {
+  are_within_detours(db, route, earlier, 1) and every due: Chart {
+    if every a: Place {
+      every b: Place { due.km[a][b] == km_due(db, route, earlier, a, b) }
+    } {
+      shares.pays_nobody(due)
+    }
+  }
+}
+
+// None of them is missing, or longer than a detour by more than `allowed_km`.
+spec fn are_within_detours(db: State, route: Route, earlier: Tour?, allowed_km: Int) -> Bool {
   every a: Place {
     every b: Place {
       every c: Place {
         km_due(db, route, earlier, a, c) is some(straight)
           and km_due(db, route, earlier, a, b) is some(out)
           and km_due(db, route, earlier, b, c) is some(back)
-          and straight < out + back + 2
+          and straight <= out + back + allowed_km
       }
     }
   }

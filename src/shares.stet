@@ -1,7 +1,7 @@
 // How a tour's travel cost is divided. Each share is what that ranch adds to the cost, averaged
 // over every order in which the ranches could have joined. This is known as the Shapley value.
 import ../share/units { Dollars, Rate, max_stops }
-import ./chart { Chart, Group, Stop, group_of, number_of, numbered }
+import ./chart { Chart, Grid, Group, Place, Stop, group_of, number_of, numbered }
 import ./rounding
 
 // A ranch that's on a shortcut takes a km off the flight in some orders of joining. If it's also
@@ -13,12 +13,16 @@ pub data NegativeShare { group: Group, stop: Stop }
 
 // Any ranch may stay out or leave, so this tries every group.
 pub fn find_negative_share(chart: Chart) -> NegativeShare? {
-  claim (result is none) == every group: Group {
-    every stop: Stop { km_added(chart, group, stop) >= 0 }
-  }
+  claim (result is none) == pays_nobody(chart)
 
   if not chart.has_shortcut() { return none }
   for number in 0..32 {
+    invariant every done: Group {
+      every stop: Stop {
+        number_of(done) >= number or km_added(chart, done, stop) >= 0
+      }
+    }
+
     group = numbered(number)
     km = added_in_all_orders(chart, joining_orders(group), group)
     for stop in 0..max_stops {
@@ -27,6 +31,26 @@ pub fn find_negative_share(chart: Chart) -> NegativeShare? {
   }
 
   none
+}
+
+// Whichever group joins, no share is below zero before it's rounded. With no shortcut, no ranch
+// adds less than nothing in any order.
+pub spec fn pays_nobody(chart: Chart) -> Bool {
+  not chart.has_shortcut() or every group: Group {
+    every stop: Stop { km_added(chart, group, stop) >= 0 }
+  }
+}
+
+// Earlier releases saved only distances like these, so every tour of theirs can still be read.
+pub proof fn old_charts_are_shareable(km: Grid) {
+  require every a: Place {
+    every b: Place {
+      every c: Place { km[a][c] <= km[a][b] + km[b][c] }
+    }
+  }
+
+  claim chart.find_shortcut(km, chart.rounding_km) is none
+  claim pays_nobody(Chart { km })
 }
 
 pub fn travel_cost(chart: Chart, rate: Rate, group: Group) -> Dollars {
