@@ -3,6 +3,7 @@ import calls { Edit }
 import test_tabs { css }
 import server/scenarios
 import ./booking { confirm, shares_of }
+import ./chart { rounded_road }
 import ./distances { Leg, enter_distances }
 import ./main { play }
 import ./planning { District, Plan, dated, district }
@@ -92,4 +93,15 @@ test "the planner previews the distances that saving would keep" with scenarios,
     office.click("Remove Coolibah")
     expect office.texts(css(".alert")) == [misfit] and office.count(css(".total")) == 0
   })
+}
+
+test "a share below zero is always traced to a shortcut by way of its ranch" (tenths: [u8; 5]) {
+  // One ranch is put beside the base, where it could be paid to join.
+  var along = tenths
+  along[each(0..5)] %= 15
+  road = rounded_road(along)
+  negative = shares.find_negative_share(road) else return
+  Shortcut { from, via, to } = cause_of(road.km, negative)
+  expect via == negative.stop and road.km[from][to] == road.km[from][via] + road.km[via][to] + 1
+  expect [from, to].all(place => place == chart.base or negative.group[place])
 }
