@@ -2,6 +2,8 @@
 
 A tour planner that divides the cost of flying a mustering helicopter out among the ranches that share its trip. The operator enters distances and a rate, and opens tours of up to five ranches. Each rancher sees their quote, their savings over going alone and the sums behind them, and confirms or stays out. A share is the travel cost that the ranch adds, averaged over every order in which the ranches could have joined.
 
+**Distances are rounded to whole km,** so one may be 1 km longer than a detour by way of a third place, and is used just as it was entered. The exception is where that km could put a share below zero, which takes a ranch within 1 km of the base. Those distances are refused, and the operator is told which to check.
+
 **A rancher can set a limit,** the most they'll pay on a tour. Their ranch waits, owing nothing, until it can join within that, alone or with others who are waiting, and comes off again if a departure would put it above. Neighbors see that it's waiting, but not the amount, though the prices at which it joins and comes off give them a hint.
 
 **Before unlinking or disabling a rancher,** the operator should drop their waiting ranch from the route, if it shouldn't be confirmed. Otherwise it keeps waiting, just as a confirmed one keeps its booking, and can be confirmed with nobody to take it off.
@@ -24,13 +26,14 @@ Sign in as the admin, who is also an operator. Invite ranchers under People, or 
 
 ## What's proved
 
-For any distances, rate and group of ranches:
+For any distances that a tour may have, and any rate and group of ranches:
 - A tour's travel cost is its rate times the km from the base, through the confirmed ranches in their listed order, and home. Going alone costs the rate times the km out to that ranch and back.
 - The shares add up to the tour's travel cost to the cent, none is negative, and a ranch that stays out pays nothing.
 - Each share is the average of what its ranch adds, rounded down, and the odd cents go to the shares that lost most, or in a tie to the earlier stop. The average is over the orders of joining that the code lists. That the list has every order once is tested for all 32 possible groups.
 - A rancher can book their listed ranch exactly when bookings are open, it isn't on the tour already, it has used fewer than five of that day's joins on that tour, the quote that they send is the current one, and no confirmed neighbor's price would rise. Its share is then what was quoted, until any who were waiting join too.
 - They can take it off exactly when bookings are open, it has joined, and the quote that they send is the current one. No other ranch's booking is changed by that, unless it has a limit. Confirming or leaving removes the ranch's own limit.
-- The distances that are gathered for a route are the operator's, except that a tour keeps those among the base and its confirmed ranches. If one is missing or longer than a detour, a new route is refused, and an unchanged one keeps all of its old distances. That the planner saves what was gathered, and tells the operator why, is only tested.
+- The distances that are gathered for a route are the operator's, except that a tour keeps those among the base and its confirmed ranches. They fit unless one is missing, or is 2 km or more longer than a detour, or some group of the ranches would have a share below zero before rounding. If they don't, a new route is refused, and an unchanged one keeps all of its old distances. That the planner saves what was gathered, tells the operator why, and suggests only an order that fits, is only tested.
+- Distances of which none is longer than a detour always fit, and pass the checks on a saved tour, as all that earlier releases saved do. That only a ranch within 1 km of the base can have a share below zero is only tested.
 - Bookings are open through their last day, unless the tour is canceled, and never on the flying day. A tour counts as flown once the third day after that is over. Until then, an operator who has seen its latest change can always cancel it. That they can move it is only tested.
 
 For any limits:
@@ -64,25 +67,25 @@ The proofs take Stet's store and sign-in on trust, and say nothing of a call tha
 
 ## What's checked at run time
 
-- A tour has one to five ranches, none of them twice, and no distance that's longer than a detour. Those are in the saved types.
+- A tour has one to five ranches, none of them twice, no distance that's 2 km or more longer than a detour, and no group with a share below zero. Those are in the saved types.
 - Only an operator sets someone else's name.
 - On every change, whichever code makes it: only a ranch's rancher sets its limit, beginning to wait uses one of the day's five joins, a wait that has ended doesn't come back, and a ranch with a limit is moved by the two steps and in no other way.
 
 ## What's only tested
 
-- Long, drawn runs of joins, departures, limits, stale quotes, operators' edits, passing days and restarts get the same answers and prices from the server as from a plain model.
+- Long, drawn runs of joins, departures, limits, stale quotes, rounded distances, operators' edits, passing days and restarts get the same answers and prices from the server as from a plain model.
 - The shares agree with the textbook's formula on generated maps, and so do the sums that ranchers are shown.
 - The rest of who sees what. Scenes are played with and without a secret, and no reply to an outsider may differ. The secrets are a ranch's notes, a request, a declined request, a limit's amount, a booking or a wait on a tour that doesn't list the outsider, and a whole tour for someone with no ranch.
 - What a join or a departure would do to each neighbor's price, as an offer shows it, the share if every listed ranch joined, the lines in the history, and the totals that the page adds up.
 - Every screen's figures, the map, the wording of refusals, and that the planner doesn't lose a typed distance.
 - That the longest titles, notes and names fit the screens that show them, from 390 to 1,280 pixels wide, in Chromium.
-- That a tour which an earlier release saved with bookings through its flying day still opens, with no limits. src/golden has that release's data.
+- That a tour which an earlier release saved with bookings through its flying day still opens, with its prices and no limits. src/golden has that release's data.
 - The mail. After drawn changes during an outage it has to agree with the tour's page, and under repeated ones it has to keep to its pace. The mail about limits is tested by examples.
 - Out-of-date screens, ranchers who confirm at once, a join that races a departure, a new rate or a limit's removal, limits that are set at once, lost replies, and a crash in the middle of a booking or a departure.
 
 ## Reading the code
 
-- src/shares.stet divides the cost, src/rounding.stet hands out the odd cents, src/tour.stet says when a ranch may join, leave or set a limit, and src/settling.stet has the two steps.
+- src/chart.stet checks distances against detours, src/shares.stet divides the cost and finds any share below zero, src/rounding.stet hands out the odd cents, src/tour.stet says when a ranch may join, leave or set a limit, and src/settling.stet has the two steps.
 - src/state.stet has the saved data and its rules, and src/access.stet says who may see what. After changing a saved type, run `stet accept`.
 - The other files in src/ export what the screens in site/src/ call. The .tests file beside each tests it, often through the page.
 - src/privacy.stet is only a proof. src/plain_tour.tests is the plain model, and src/long_runs.tests plays it against the server.
@@ -90,7 +93,7 @@ The proofs take Stet's store and sign-in on trust, and say nothing of a call tha
 The page uses Stet's look, data_table, sortable, combobox, tabs, dialog, toasts and relative_time. It leaves out zoomable, since the map has at most six points, and data_table's grid, since distances are entered a few at a time, in a form that notices another operator's edit. A rancher is chosen in a plain select and not a SearchableSelect, which is for forms of named fields and for longer lists.
 
 ## Putting it online
-Stet's pages are experimental. A release from before limits can't read what this one saves, so back up before you upgrade.
+Stet's pages are experimental. A release from before the km for rounding can't read what this one saves, so back up before you upgrade.
 
 For a hosting service, run `stet release --verify --target x86_64-linux-gnu` and then `stet deploy docker`, which adds a Dockerfile and out/backup. Ship everything in out/, and give it these settings. `stet doc DEPLOY BACKUPS` has the rest.
 - HOST=0.0.0.0 serves other machines, and PORT is 8080 by default. HOSTS lists the names that people call it by, separated by commas, such as notes.example.com or a router's nas.lan or nas.fritz.box. The server refuses any other, apart from an address or a local name such as localhost.
