@@ -30,32 +30,32 @@ For any distances that a tour may have, and any rate and group of ranches:
 - A tour's travel cost is its rate times the km from the base, through the confirmed ranches in their listed order, and home. Going alone costs the rate times the km out to that ranch and back.
 - The shares add up to the tour's travel cost to the cent, none is negative, and a ranch that stays out pays nothing.
 - Each share is the average of what its ranch adds, rounded down, and the odd cents go to the shares that lost most, or in a tie to the earlier stop. The average is over the orders of joining that the code lists. That the list has every order once is tested for all 32 possible groups.
-- A rancher can book their listed ranch exactly when bookings are open, it isn't on the tour already, it has used fewer than five of that day's joins on that tour, the quote that they send is the current one, and no confirmed neighbor's price would rise. Its share is then what was quoted, until any who were waiting join too.
+- A rancher can book their listed ranch exactly when bookings are open, it isn't on the tour already, it has some of that day's five joins left on that tour, the quote that they send is the current one, and no confirmed neighbor's price would rise. Its share is then what was quoted, or less if ranches that were waiting join too.
 - They can take it off exactly when bookings are open, it has joined, and the quote that they send is the current one. No other ranch's booking is changed by that, unless it has a limit. Confirming or leaving removes the ranch's own limit.
-- The distances that are gathered for a route are the operator's, except that a tour keeps those among the base and its confirmed ranches. They fit unless one is missing, or is 2 km or more longer than a detour, or some group of the ranches would have a share below zero before rounding. If they don't, a new route is refused, and an unchanged one keeps all of its old distances. That the planner saves what was gathered, tells the operator why, and suggests only an order that fits, is only tested.
-- Distances of which none is longer than a detour always fit, and pass the checks on a saved tour, as all that earlier releases saved do. That only a ranch within 1 km of the base can have a share below zero is only tested.
-- Bookings are open through their last day, unless the tour is canceled, and never on the flying day. A tour counts as flown once the third day after that is over. Until then, an operator who has seen its latest change can always cancel it. That they can move it is only tested.
+- A route's distances come from the operator's list, except that a tour keeps those among the base and its confirmed ranches. They fit unless one is missing, or is 2 km or more longer than a detour, or some group of the ranches would have a share below zero before rounding. If they don't fit, a new route is refused, and an unchanged one keeps all of its old distances. That the planner saves those distances, says why they don't fit, and suggests only an order that does, is only tested.
+- If no distance is missing or longer than a detour, they always fit. So the distances of every tour that an earlier release saved are still accepted. That only a ranch within 1 km of the base can have a share below zero is only tested.
+- Bookings are open through their last day, unless the tour is canceled, and never on the flying day. A tour counts as flown once the third day after its flying day is over. Until then, an operator who has seen its latest change can always cancel it. That they can move it is only tested.
 
-For any limits:
-- A limit is set, changed or removed exactly when the ranch's own rancher asks while bookings are open, having seen the current quote and limit, unless it's below a confirmed ranch's share, or would begin a wait with no joins left.
+While bookings are open, each change to a tour ends with **two steps**. In step 1, ranches that are above their limits come off and wait. In step 2, waiting ranches join if they can. For any limits:
+- A limit is set, changed or removed exactly when the ranch's own rancher asks while bookings are open, having seen the current quote and limit, unless the ranch is confirmed and the limit is below its share, or it would begin waiting with no joins left that day.
 - After the two steps, no confirmed share is above its limit, no group is left waiting that could join, and no ranch without a limit has been moved. Step 2 takes the largest group that can join, or in a tie the one with the earliest stop, and raises no price. Those who join are on record at their new shares, and those who stay at their old prices.
 - If nobody was above their limit, the steps take nobody off and raise no price, and confirming by hand puts nobody above. Which ranches step 1 takes off after a departure is only tested.
 - The one function that saves tours always takes the two steps, and never brings back a wait that ended with the bookings or the flying day.
 
 For the list of tours, a tour's page and a rancher's offers, as the server sends them:
 - Each price, cost of going alone, saving and "can't join" is the saved tour's. Confirming a fresh offer works exactly when bookings are open and the offer says that the ranch may join and has joins left that day, and the ranch is then on record at the offer's price. The names beside these figures, which ranches are marked as the viewer's own, and that the page draws them and sends the quote which it showed, are only tested.
-- The last day for bookings is the one that's in force, even for a tour that was saved with bookings through its flying day. That the planner and the mail give that day is only tested.
-- Who is waiting is the saved tour's, and a stop's limit is filled in only for its rancher and the operators. That nothing else in any reply gives the amount away is only tested.
-- Prices, and who has confirmed or is waiting, go only to an operator or a rancher on the route. So do a tour's history and the sums behind its prices. That those people get the tour at all is only tested.
+- The last day for bookings that's shown is the last on which a ranch can really join or leave. For an old tour that was saved with bookings through its flying day, that's the day before. That the planner and the mail give that day is only tested.
+- A ranch is shown as waiting exactly when it is, and its limit is filled in only for its rancher and the operators.
+- Prices, and who has confirmed or is waiting, are filled in only for an operator or a rancher on the route. So are a tour's history and the sums behind its prices. That those people get the tour at all, and that nothing else in a reply gives away a price, a booking or a limit, is only tested.
 
 For every change that the server can save:
 - No change puts a confirmed share above its limit. For an operator's edit, that's by a check on every call.
-- A booking that's made by hand is saved at its ranch's current quote, which stays on record until the ranch leaves. Only a listed ranch is booked. The saved data can't say what a rancher was shown, so that part is proved only of the one call that books today.
+- A booking that's made by hand is saved at its ranch's current quote, which stays on record until the ranch leaves. That it's the quote which the rancher sent is proved of the Confirm button's call, the only one that books by hand. Only a listed ranch is booked.
 - Before the two steps, a confirmed price rises only when a neighbor leaves, and no edit of the plan changes it at all.
-- While a ranch is confirmed, the rate is fixed, the confirmed ranches stay listed in the same order, and the distances among them and the base don't change. An operator's edit keeps this rule and the one above by being checked on every call, and refused if it would break them. That a fair edit is accepted is only tested.
+- While a ranch is confirmed, the rate is fixed, the confirmed ranches stay listed in the same order, and the distances among them and the base don't change. For an operator's edit, this rule and the one above are checked on every call, and an edit that would break them is refused. That a fair edit is accepted is only tested.
 - Every change to a tour gives it a new revision, unless it changes only limits. A quote is only good for the revision that it was given at.
-- Only a ranch's rancher books it or withdraws it by hand, or asks for it to be listed, and a declined request stays declined. Only an operator changes ranches, distances and plans. No other rancher changes a ranch's notes for the pilot.
-- Bookings don't change while they're closed, or on the flying day or later. A new tour, new dates or a new route leave them open, at least for the rest of that day, and closing before the flying day.
+- Only a ranch's rancher books it or withdraws it by hand, or asks for it to be listed, and a declined request stays declined. No other rancher changes its notes for the pilot. Only an operator changes ranches, distances and plans. That includes who a ranch's rancher is, so an operator can book for any ranch by first becoming its rancher.
+- Bookings don't change while they're closed, or on the flying day or later. After a tour is opened, or given new dates or a new route, its bookings close before its flying day. They stay open at least until midnight, though that may be only minutes away.
 - Each join by hand is recorded in the history, and is one of at most five by that ranch on that tour that day. That nothing else uses one up, apart from beginning to wait, is only tested.
 - A flown or canceled tour doesn't change at all, a ranch that any tour lists isn't removed, and history is never rewritten. Working out today's date in Darwin is only tested.
 
@@ -63,7 +63,7 @@ For what's private:
 - A ranch's saved notes for the pilot can be opened only for its rancher or an operator.
 - Whether a ranch has asked to join, or been declined, makes no difference to any query's answer or refusal for another rancher. That covers the queries that src/privacy.stet lists, which are all that read saved data for a rancher today. Replies to their mutations are only tested, and nothing checks how long a reply takes.
 
-The proofs take Stet's store and sign-in on trust, and say nothing of a call that panics. The rules on changes don't look at rows that were saved before a rule was added.
+The proofs take Stet's store and sign-in on trust, and say nothing of a call that panics. A change also has to pass the run-time checks below. So where a rule says that something works "exactly when" or "always", it's only tested that those checks don't wrongly refuse it. The rules on changes don't look at rows that were saved before a rule was added.
 
 ## What's checked at run time
 
