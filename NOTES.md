@@ -1,12 +1,7 @@
 # Notes
 
 ## Open questions
-1. **May a tour be refused the km for rounding, where it would put a share below zero?** It is, since
-   the rule that no share is below zero outranks the allowance. Say that Alder Downs is 0 km from the
-   base, and Bore Creek is 50 km from it and 51 from the base. Alder Downs adds nothing if it joins
-   first and −1 km if it joins second, so at $4.00 a km its share would be −$2.00. It takes a ranch within
-   1 km of the base. To accept such a tour, a share would have to be other than the average, with
-   a rule for who makes up the difference.
+None.
 
 ## Rules that must always hold
 Prices
