@@ -2,10 +2,12 @@
 import calls { Edit }
 import test_tabs { BrowserTab, css }
 import server/scenarios
+import ../share/units { Km }
 import ./booking { confirm, leaving, offer_to, shares_of }
 import ./distances { enter_distances }
 import ./main { play }
 import ./planning { District, Plan, district, wait_until }
+import ./tours
 
 fn legs(tab: BrowserTab) -> List<Text> { tab.texts(css(".run-sheet .number")) }
 
@@ -78,5 +80,97 @@ test "corrections are told without saving the tour, until they're cleared or it'
     flown = here.operator.open_tab("/tours/{id}")
     expect legs(flown) == ["120 km", "90 km"] and flown.count(css(".alert")) == 0
     expect shares_of(here, id) == ["600.00", "840.00"]
+  })
+}
+
+// ## Any corrections
+
+type Rancher = Int where 0 <= it < 3
+
+// Which of the six distances in `district()`, in the order of `enter_distances`.
+type Pair = Int where 0 <= it < 6
+
+const pairs = [(0, 1), (0, 2), (0, 3), (1, 2), (1, 3), (2, 3)]
+const names: List<Text> = ["Base", "Alder Downs", "Bore Creek", "Coolibah"]
+
+// No tour can take in a distance that's `far_longer`.
+table Entry  | added_km: Int? {
+  longer     | 5
+  far_longer | 300
+  shorter    | -5
+  cleared    | none
+}
+
+type Deed = enters(Pair, Entry) | joins_or_leaves(Rancher) | saves
+
+fn enter(here: District, pair: Pair, km: Int?) {
+  route = here.plan().route
+  seen = here.operator.send(Server.distances.list(:route(route)))
+  var typed = copy seen
+  typed[pair].km = km.map(it => Km.of(it) else panic("that's a distance"))
+  _ = here.operator.send(Server.distances.save(:route(route), Edit.of(seen, typed)))
+}
+
+// The tour's page and its run sheet, against the distances that its prices rest on.
+fn check_told(here: District, id: Str, office: BrowserTab, listed: [Int?]) {
+  page = here.operator.send(Server.tours.page(id))
+  stops = page.summary.prices?.stops else []
+  flown = [0] + [1, 2, 3].filter(place => stops[place - 1].standing is :confirmed)
+  var due_legs = List<Text>(), due_differences = List<Text>()
+  for at, (from, to) in pairs {
+    priced = page.km[from][to]
+    km = listed[at] else priced
+    figures: Text = if km == priced { "{km} km" } else { "{km} km (priced at {priced} km)" }
+    if km != priced {
+      due_differences.push("{names[from]} to {names[to]}: {figures}")
+    }
+
+    if flown.find(from) is some(leg) and flown.get(leg + 1) == to { due_legs.push(figures) }
+  }
+
+  expect legs(office) == due_legs and differences(office) == due_differences
+}
+
+test "whatever is corrected, the pilot gets the list's distances, and the operator every difference" (
+  has_confirmed: [Bool; 3],
+  deeds: [Deed; 5],
+) with scenarios, test_tabs {
+  set_time_limit(5m)
+  play(() => {
+    here = district()
+    id = here.open(here.plan())
+    ranchers = [here.ann, here.bo, here.cy]
+    for at, rancher in ranchers {
+      if has_confirmed[at] { confirm(rancher, id) }
+    }
+
+    at_first = [120, 150, 90, 90, 150, 120]
+    var listed = at_first.map(km => some(km))
+    office = here.operator.open_tab("/tours/{id}")
+    for deed in deeds {
+      shares = shares_of(here, id)
+      match deed {
+        :enters(pair, entry) => {
+          listed[pair] = entry.added_km.map(km => at_first[pair] + km)
+          enter(here, pair, listed[pair])
+        }
+        :joins_or_leaves(at) => match offer_to(ranchers[at], id).stop.standing {
+          :confirmed => ranchers[at].send(leaving(ranchers[at], id))
+          :may_join => confirm(ranchers[at], id)
+          :blocked => {}
+        }
+        // The planner tells of just those that are still there after saving.
+        :saves => {
+          office.click("Edit tour")
+          foretold = differences(office)
+          office.click("Save tour")
+          expect office.is_visible("Run sheet") and differences(office) == foretold
+        }
+      }
+
+      office.reload()
+      check_told(here, id, office, listed)
+      expect deed is :joins_or_leaves(_) or shares_of(here, id) == shares
+    }
   })
 }
