@@ -14,6 +14,8 @@ Prices
 - A ranch joins only if no confirmed neighbor's price rises. An odd cent is a rise, even if the exact
   share is as it was. Nothing but a neighbor's leaving ever raises a price.
 - No edit by an operator itself changes a confirmed ranch's price, though joins that follow may lower it.
+- Correcting a distance never changes a confirmed price, and is never left out of a tour without the
+  operator's being told.
 - A rancher confirms only the quote that they were shown, or in advance any price up to a limit. If
   anyone has joined or left since, or the operator has changed the tour, they have to see the new
   quote before they confirm, or set, change or remove a limit.
@@ -72,6 +74,11 @@ Who may do what
 - If the corrected distances would be refused, as when one has been cleared, an edit that keeps the
   route is saved with all of the tour's distances as they were. A new route is refused, even if only
   its order is new. The planner and the tour's page tell the operator why, until the distances fit.
+- Prices and the map use the tour's own distances. Until it's flown or canceled, each leg on the run sheet
+  gives the one in the operator's list, and both if they differ, as in "120 km (priced at 12 km)".
+- Until then its page gives an operator both figures for every two of its places where they differ. The
+  planner gives those that would still differ after saving, which is all of them if a new route's distances
+  would be refused. A cleared distance isn't a difference, and ranchers see none of this.
 - Once a ranch has confirmed, the rate is fixed, and the confirmed ranches stay listed, in the same
   order. The operator can still add, move or drop the others. The rate is free again once nobody is
   confirmed.

@@ -4,6 +4,8 @@ A tour planner that divides the cost of flying a mustering helicopter out among 
 
 **Distances are rounded to whole km,** so one may be 1 km longer than a detour by way of a third place, and is used just as it was entered. The exception is where that km could put a share below zero, which takes a ranch within 1 km of the base. Those distances are refused, and the operator is told which to check.
 
+**Correcting a distance never changes a confirmed price.** But until the tour is flown or canceled, the pilot's run sheet gives the corrected distance, and the tour's page tells the operator of each correction that its prices leave out.
+
 **A rancher can set a limit,** the most they'll pay on a tour. Their ranch waits, owing nothing, until it can join within that, alone or with others who are waiting, and comes off again if a departure would put it above. Neighbors see that it's waiting, but not the amount, though the prices at which it joins and comes off give them a hint.
 
 **Before unlinking or disabling a rancher,** the operator should drop their waiting ranch from the route, if it shouldn't be confirmed. Otherwise it keeps waiting, just as a confirmed one keeps its booking, and can be confirmed with nobody to take it off.
@@ -77,6 +79,7 @@ The proofs take Stet's store and sign-in on trust, and say nothing of a call tha
 - The shares agree with the textbook's formula on generated maps, and so do the sums that ranchers are shown.
 - The rest of who sees what. Scenes are played with and without a secret, and no reply to an outsider may differ. The secrets are a ranch's notes, a request, a declined request, a limit's amount, a booking or a wait on a tour that doesn't list the outsider, and a whole tour for someone with no ranch.
 - What a join or a departure would do to each neighbor's price, as an offer shows it, the share if every listed ranch joined, the lines in the history, and the totals that the page adds up.
+- After drawn corrections, joins, departures and saves, the run sheet gives the list's distances, the tour's page shows every difference, and the planner shows just those that saving leaves.
 - Every screen's figures, the map, the wording of refusals, and that the planner doesn't lose a typed distance.
 - That the longest titles, notes and names fit the screens that show them, from 390 to 1,280 pixels wide, in Chromium.
 - That a tour which an earlier release saved with bookings through its flying day still opens, with its prices and no limits. src/golden has that release's data.

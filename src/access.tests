@@ -236,10 +236,10 @@ fn set_up_users(name: Str) -> Customer {
     people: [user],
     staff: [copy admin, copy clerk],  // They may see every user's data.
     staff_only: [
-      "/_calls/people/*", "/_calls/distances/*", "/_calls/pilot_notes/run_sheet",
-      "/_calls/planning/*", "/_calls/preview/*", "/_calls/ranches/add",
-      "/_calls/ranches/rancher_ids", "/_calls/ranches/remove", "/_calls/ranches/update",
-      "/_calls/requests/decline",
+      "/_calls/people/*", "/_calls/corrections/*", "/_calls/distances/*",
+      "/_calls/pilot_notes/run_sheet", "/_calls/planning/*", "/_calls/preview/*",
+      "/_calls/ranches/add", "/_calls/ranches/rancher_ids", "/_calls/ranches/remove",
+      "/_calls/ranches/update", "/_calls/requests/decline",
     ],
     refused: [(signed_out, "/_calls/account/my_name"), (clerk, only_for_admins)],
     leavers: [(leaver, admin.new_call(Server.people.set_disabled(leaver_id, true)))],

@@ -1,11 +1,12 @@
 // What an operator and the pilot are told when the list of distances differs from a tour's own.
-import calls { Edit }
+import calls { Edit, Seen }
 import test_tabs { BrowserTab, css }
 import server/scenarios
 import ../share/units { Km }
 import ./booking { confirm, leaving, offer_to, shares_of }
 import ./distances { enter_distances }
 import ./main { play }
+import ./pilot_notes
 import ./planning { District, Plan, district, wait_until }
 import ./tours
 
@@ -80,6 +81,32 @@ test "corrections are told without saving the tour, until they're cleared or it'
     flown = here.operator.open_tab("/tours/{id}")
     expect legs(flown) == ["120 km", "90 km"] and flown.count(css(".alert")) == 0
     expect shares_of(here, id) == ["600.00", "840.00"]
+  })
+}
+
+test "the planner tells what's left out of the route that's being planned, whatever the rate field has"
+    with scenarios, test_tabs {
+  play(() => {
+    here = district()
+    id = here.open(here.plan())
+    confirm(here.cy, id)
+    enter_distances(here.operator, here.plan().route, [125, 150, 95, 90, 150, 120])
+    office = here.operator.open_tab("/tours/{id}/edit")
+    office.click("Remove Bore Creek")
+    office.type("Rate in dollars per km", "")
+    expect differences(office) == ["Base to Coolibah: 95 km (priced at 90 km)"]
+  })
+}
+
+test "a canceled tour has no differences" with scenarios {
+  play(() => {
+    here = district()
+    id = here.open(here.plan())
+    confirm(here.ann, id)
+    enter_distances(here.operator, [here.alder], [125])
+    here.operator.send(Server.planning.cancel(id, Seen.of(2)))
+    expect here.operator.send(Server.corrections.on_tour(id)) == []
+    expect here.operator.send(Server.pilot_notes.run_sheet(id)).map(it => it.leg_km) == [120]
   })
 }
 

@@ -9,7 +9,7 @@ import ./main { play }
 import ./planning { District, Plan, dated, district }
 import ./preview { ShorterRoute, pick }
 import ./ranches { add_ranch }
-import ./routing { left_out }
+import ./routing { left_out, not_priced }
 import ./tours
 
 // It's 100 km from the base to Alder Downs, and 50 km on to Bore Creek.
@@ -120,7 +120,9 @@ test "a tour takes in a correction that needs 1 km, and not one that needs 2"
     enter_km_to_bore(here, 152)
     office.click("Edit tour")
     office.click("Save tour")
-    expect km_to_bore(here, id) == 151 and office.texts(css(".alert")) == ["{left_out} {too_long}"]
+    expect km_to_bore(here, id) == 151
+    expect office.texts(css(".alert"))
+      == ["{left_out} {too_long}", "{not_priced} Base to Bore Creek: 152 km (priced at 151 km)"]
   })
 }
 
@@ -225,7 +227,10 @@ test "a correction that would pay a ranch to join is left out, and stops a new r
     here.replan(id, plan, moved)
     expect here.operator.send(Server.tours.page(id)).km[1] == [0, 0, 50]
     why = "Base to Bore Creek is 50 km, but it's only 49 km by way of Alder Downs. That could put the share for Alder Downs below zero. This tour keeps Base to Bore Creek at 50 km, since a confirmed price rests on it. Make the other distances fit that, or drop a ranch that hasn't confirmed."
-    expect here.operator.open_tab("/tours/{id}").texts(css(".alert")) == ["{left_out} {why}"]
+    expect here.operator.open_tab("/tours/{id}").texts(css(".alert")) == [
+      "{left_out} {why}",
+      "{not_priced} Base to Bore Creek: 49 km (priced at 50 km) Alder Downs to Bore Creek: 49 km (priced at 50 km)",
+    ]
     expect here.replan(id, moved, Plan { ..moved, route: here.plan().route }) fails e
       and e.message == why
   })

@@ -4,6 +4,7 @@ import server/http
 import ./account
 import ./account_mail
 import ./booking
+import ./corrections
 import ./distances
 import ./history
 import ./offers
@@ -30,6 +31,7 @@ pub fn config() -> http.Config {
 pub fn add(edit router: backend.Router) {
   account.add_routes(edit router)
   booking.add_routes(edit router)
+  corrections.add_routes(edit router)
   distances.add_routes(edit router)
   history.add_routes(edit router)
   offers.add_routes(edit router)

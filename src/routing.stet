@@ -172,13 +172,13 @@ fn advice(db: State, route: Route, km: Grid, shortcut: Shortcut) -> Text {
   "Check those distances."
 }
 
-fn leg_name(db: State, route: Route, from: Place, to: Place) -> Text {
+pub fn leg_name(db: State, route: Route, from: Place, to: Place) -> Text {
   "{name_of(db, route, from)} to {name_of(db, route, to)}"
 }
 
 fn name_of(db: State, route: Route, place: Place) -> Text { db.place_name(place_id(route, place)) }
 
-fn place_id(route: Route, place: Place) -> Text { route.get(place) else base_id }
+pub fn place_id(route: Route, place: Place) -> Text { route.get(place) else base_id }
 
 fn leg_km(db: State, from: Str, to: Str, earlier: Tour?) -> Km {
   if earlier is some(was)

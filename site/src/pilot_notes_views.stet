@@ -3,7 +3,7 @@ import editing { Draft }
 import widgets/toasts
 import ../../src/pilot_notes { Landing, Notes }
 import ./layout { Field }
-import ./tour_parts { StopNumber, km_text }
+import ./tour_parts { StopNumber, leg_text }
 
 pub view PilotNotesForm(ranch_id: Text, notes: Notes) {
   var draft = Draft.of(notes)
@@ -64,6 +64,6 @@ view LandingRow(landing: Landing) {
       </small>
       if not notes.landing.is_blank() { <p>{notes.landing}</p> }
     </div>
-    <span class="number muted">{km_text(landing.leg_km)}</span>
+    <span class="number muted">{leg_text(landing.leg_km, landing.priced_km)}</span>
   </li>
 }

@@ -1,7 +1,9 @@
 // What the route that's being planned would cost, and the distances that it needs.
 import extra/data_table
 import ../../share/units { Rate, dollars, max_stops }
+import ../../src/corrections
 import ../../src/preview { Figures }
+import ./differences_alert { DifferencesAlert }
 import ./distances_form { DistancesForm }
 import ./tour_parts { km_text }
 
@@ -20,6 +22,7 @@ pub view RoutePreview(
         <p class="muted">"Enter a rate and add a ranch, to see what each would pay."</p>
       }
     </div>
+    if tour_id is some(id) { <LeftOut tour_id={id} route={route}/> }
 
     // Adding a ranch that has asked to join can make one too many, until another is removed.
     if 1 <= route.size <= max_stops {
@@ -32,6 +35,15 @@ pub view RoutePreview(
       </div>
     }
   </div>
+}
+
+view LeftOut(tour_id: Text, route: List<Text>) {
+  live found = Server.corrections.left_out(tour_id, route)
+
+  <DifferencesAlert
+    heading="Saving the tour won't take in these corrections."
+    differences={@found else []}
+  />
 }
 
 view Outcome(tour_id: Text?, route: List<Text>, rate: Rate, on.reorder: List<Text>) {

@@ -5,11 +5,13 @@ import widgets/dialog
 import widgets/relative_time { RelativeTime }
 import ../../share/units { dollars, grace_days }
 import ../../src/account
+import ../../src/corrections
 import ../../src/history { Entry }
 import ../../src/offers
 import ../../src/planning
 import ../../src/requests
 import ../../src/tours { Summary }
+import ./differences_alert { DifferencesAlert }
 import ./layout { Shell }
 import ./offer_card { OfferCard }
 import ./pilot_notes_views { RunSheet }
@@ -49,7 +51,7 @@ view TourScreen(id: Text) at "/tours/{id}" in Shell {
       "If it was rained off halfway, leave it to count as flown, and finish the job by arrangement. Moving it opens bookings again, which lets a ranch that's been mustered leave and pay nothing."
     </p>
   }
-  if @may_change { <Misfit tour_id={id}/> }
+  if @may_change { <DistanceWarnings tour_id={id}/> }
   if not @tour.details.note.is_blank() { <p class="alert note">{@tour.details.note}</p> }
   if @tour.phase is :canceled {
     <p class="alert danger">"This tour was canceled, so nobody owes anything for it."</p>
@@ -78,10 +80,15 @@ view TourScreen(id: Text) at "/tours/{id}" in Shell {
 }
 
 // The planner comes here after saving, so this is how an operator learns what it left out.
-view Misfit(tour_id: Text) {
-  live found = Server.planning.misfit(tour_id)
+view DistanceWarnings(tour_id: Text) {
+  live misfit = Server.planning.misfit(tour_id)
+  live differences = Server.corrections.on_tour(tour_id)
 
-  if @found is some(some(why)) { <p class="alert warning" role="status">{why}</p> }
+  if @misfit is some(some(why)) { <p class="alert warning" role="status">{why}</p> }
+  <DifferencesAlert
+    heading="This tour's prices and map leave out these corrections."
+    differences={@differences else []}
+  />
 }
 
 view History(entries: List<Entry>) {

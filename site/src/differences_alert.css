@@ -1,0 +1,1 @@
+.differences { display: grid; gap: 0.25rem }
