@@ -69,3 +69,61 @@ test "a mistyped name doesn't open a tour" with scenarios, test_tabs {
     expect since.outgoing_calls("MAIL").is_empty()
   })
 }
+
+// ## Any keys
+
+table Typing | text: Str {
+  known      | "Cool"
+  listed     | "Alder Downs"
+  mistyped   | "Coolabah"
+  spaces     | "  "
+  nothing    | ""
+}
+
+table Key     | keys: Str {
+  enter       | "enter"
+  shift_enter | "shift+enter"
+  escape      | "escape"
+  down        | "down"
+}
+
+// Each is typed in "Add a ranch", and then its keys are pressed there.
+data Try { typing: Typing, keys: [Key; 2] }
+
+test "whatever is typed and pressed in Add a ranch, only the button saves, and no name is lost" (
+  is_new: Bool,
+  has_typed_a_distance: Bool,
+  tries: [Try; 2],
+) with scenarios, test_tabs {
+  set_time_limit(5m)
+  play(() => {
+    here = district()
+    tab = new_tour(here)
+    pick(tab, "Alder")
+    if not is_new {
+      tab.click("Open for bookings")
+      tab.click("Edit tour")
+      tab.type("Note to ranchers", "Expect us at ten.")
+    }
+
+    // The planner then refuses to add a ranch.
+    if has_typed_a_distance { tab.type("Base to Alder Downs", "125") }
+    saved = here.operator.send(Server.tours.list())
+    for it in tries {
+      route = route_on(tab)
+      tab.type("Add a ranch", it.typing.text)
+      for key in it.keys {
+        tab.press_in("Add a ranch", key.keys)
+        expect here.operator.send(Server.tours.list()) == saved
+        expect route_on(tab).size > route.size or tab.value("Add a ranch") == it.typing.text
+      }
+    }
+
+    tab.press_in("Add a ranch", "tab")
+    if has_typed_a_distance { tab.click("Discard changes") }
+    is_name_left = not tab.value("Add a ranch").is_blank()
+    tab.click(if is_new { "Open for bookings" } else { "Save tour" })
+    expect tab.is_visible(not_added) == is_name_left
+    expect (here.operator.send(Server.tours.list()) == saved) == is_name_left
+  })
+}
