@@ -37,6 +37,7 @@ Limits
 
 Tours
 - A tour has one to five ranches, and none of them twice.
+- A tour is saved or opened only when the operator asks for that.
 - No tour has a distance that's 2 km or more longer than a detour by way of a third place.
 - A tour with no distance that's longer than a detour is never refused for its distances, and a saved
   tour opens with the prices that it had.
@@ -119,6 +120,9 @@ Who may do what
   A try that the relay refuses counts as one.
 - In the planner, distances that have been typed have to be saved or discarded before the tour is
   saved, or a ranch is added or removed.
+- Enter in "Add a ranch" adds the highlighted ranch, if there is one, and never saves or opens a tour. A name
+  stays in that field until it's added or cleared, and meanwhile saving or opening is refused. Spaces
+  alone aren't a name. Enter in the tour's name, dates or rate is the same as pressing the form's button.
 - A ranch has at most one rancher, who may have several. Its bookings, limits and notes stay with it
   if it changes hands, or if its rancher is unlinked or disabled. So one that's waiting keeps waiting.
 - No two ranches have the same name, whatever its capitals or kinds of space. One that any tour lists

@@ -81,6 +81,7 @@ The proofs take Stet's store and sign-in on trust, and say nothing of a call tha
 - What a join or a departure would do to each neighbor's price, as an offer shows it, the share if every listed ranch joined, the lines in the history, and the totals that the page adds up.
 - After drawn corrections, joins, departures and saves, the run sheet gives the list's distances, the tour's page shows every difference, and the planner shows just those that saving leaves.
 - Every screen's figures, the map, the wording of refusals, and that the planner doesn't lose a typed distance.
+- That no keys in "Add a ranch" save or open a tour, and that a name which is left there stops the button from doing so.
 - That the longest titles, notes and names fit the screens that show them, from 390 to 1,280 pixels wide, in Chromium.
 - That a tour which an earlier release saved with bookings through its flying day still opens, with its prices and no limits. src/golden has that release's data.
 - The mail. After drawn changes during an outage it has to agree with the tour's page, and under repeated ones it has to keep to its pace. The mail about limits is tested by examples.

@@ -2,9 +2,11 @@
 import test_tabs { BrowserTab, css }
 import server/scenarios { checkpoint, wait }
 import ./booking { confirm, limit_to, offer_to, shares_of }
+import ./distances { enter_distances }
 import ./main { play }
-import ./planning { District, district }
+import ./planning { District, Plan, district }
 import ./preview { pick }
+import ./ranches { add_ranch }
 import ./tours
 
 const not_added =
@@ -67,6 +69,28 @@ test "a mistyped name doesn't open a tour" with scenarios, test_tabs {
     wait(1m)
     expect here.operator.send(Server.tours.list()).is_empty()
     expect since.outgoing_calls("MAIL").is_empty()
+  })
+}
+
+test "a typed name can still be cleared when another operator has filled the route"
+    with scenarios, test_tabs {
+  play(() => {
+    here = district()
+    full = here.plan().route + ["Dingo Gap", "Emu Bore"].map(name => add_ranch(here.operator, name))
+    enter_distances(here.operator, full, [100; 15])
+    id = here.open(here.plan())
+    tab = here.operator.open_tab("/tours/{id}/edit")
+    tab.type("Add a ranch", "Finke")
+    here.replan(id, here.plan(), Plan { ..here.plan(), route: full })
+    wait(5s)
+    expect route_on(tab).size == 5
+    tab.click("Save tour")
+    expect tab.is_visible(not_added)
+    tab.type("Add a ranch", "")
+
+    // The form stops one press, to point out the other operator's change.
+    for _ in 0..2 { tab.click("Save tour") }
+    expect tab.is_visible("Run sheet")
   })
 }
 

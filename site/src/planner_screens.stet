@@ -14,6 +14,7 @@ view NewTourScreen() at "/tours/new" in Shell {
   var draft = Draft<Plan>.blank().preset((edit plan) => {
     if @latest_rate is some(rate) { plan.details.rate.set(rate) }
   })
+  var ranch_to_add = ""
 
   <title>"Open a tour"</title>
   <h1>"Open a tour"</h1>
@@ -23,12 +24,13 @@ view NewTourScreen() at "/tours/new" in Shell {
       edits={edit @draft}
       key={1}
       on.submit={
+        route_picker.check_added(@ranch_to_add)
         distances_form.check_saved()
         id = await Server.planning.open(form)
         router.push("/tours/{id}")
       }
     >
-      <PlanFields plan={edit @draft} known_ranches={@known_ranches}/>
+      <PlanFields plan={edit @draft} ranch_to_add={edit @ranch_to_add} known_ranches={@known_ranches}/>
       <footer>
         <button type="button" on.click={router.push("/")}>"Cancel"</button>
         <button class="primary">"Open for bookings"</button>
@@ -51,6 +53,7 @@ view EditTourScreen(id: Text, add: Text? = none) at "/tours/{id}/edit" in Shell 
       plan.route.set(@saved.route + [ranch_id])
     }
   })
+  var ranch_to_add = ""
 
   <title>"Edit tour"</title>
   <hgroup>
@@ -65,12 +68,13 @@ view EditTourScreen(id: Text, add: Text? = none) at "/tours/{id}/edit" in Shell 
       edits={edit @draft}
       key={id}
       on.submit={
+        route_picker.check_added(@ranch_to_add)
         distances_form.check_saved()
         await Server.planning.update(id, form)
         router.push("/tours/{id}")
       }
     >
-      <PlanFields plan={edit @draft} known_ranches={@known_ranches}/>
+      <PlanFields plan={edit @draft} ranch_to_add={edit @ranch_to_add} known_ranches={@known_ranches}/>
       <footer>
         <button type="button" on.click={router.push("/tours/{id}")}>"Cancel"</button>
         <button class="primary">"Save tour"</button>
@@ -85,7 +89,7 @@ view EditTourScreen(id: Text, add: Text? = none) at "/tours/{id}/edit" in Shell 
   </div>
 }
 
-view PlanFields(edit plan: Draft<Plan>, known_ranches: List<ListedRanch>) {
+view PlanFields(edit plan: Draft<Plan>, edit ranch_to_add: Text, known_ranches: List<ListedRanch>) {
   <Field label="Tour name" value={edit @plan.details.title} required autocomplete="off"/>
   <div class="field-pair">
     <Field label="Flying day" type="date" value={edit @plan.details.flies_on} required/>
@@ -99,6 +103,7 @@ view PlanFields(edit plan: Draft<Plan>, known_ranches: List<ListedRanch>) {
   />
   <RoutePicker
     route={@plan.route.value() else []}
+    typed={edit @ranch_to_add}
     known_ranches={known_ranches}
     on.change={
       // Other ranches need another form of distances, but another order doesn't.

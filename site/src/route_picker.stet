@@ -1,4 +1,5 @@
 // Chooses a tour's ranches, and the order in which they're flown.
+import calls
 import icons { Icon }
 import text_search
 import extra/sortable { Sortable }
@@ -7,8 +8,21 @@ import ../../share/units { max_stops }
 import ../../src/ranches { ListedRanch }
 import ./tour_parts { StopNumber }
 
-pub view RoutePicker(route: List<Text>, known_ranches: List<ListedRanch>, on.change: List<Text>) {
-  var typed = ""
+// Call this before saving a route, with what's in the picker's field.
+pub fn check_added(typed: Str) {
+  if typed.is_blank() { return }
+  fail calls.invalid(
+    "This name hasn't been added to the route. Pick a ranch from the list, or clear the field.",
+    field: "ranch_to_add",
+  )
+}
+
+pub view RoutePicker(
+  route: List<Text>,
+  edit typed: Text,
+  known_ranches: List<ListedRanch>,
+  on.change: List<Text>,
+) {
   live listed = route.map(id => {
     known_ranches.first_where(ranch => ranch.id == id)
       else ListedRanch { id, name: "A removed ranch", rancher: "", from_base: none }
@@ -51,17 +65,25 @@ pub view RoutePicker(route: List<Text>, known_ranches: List<ListedRanch>, on.cha
         }
       </Sortable>
     }
-    if route.size < max_stops {
+
+    // Another operator may fill the route while a name is typed here, which then has to be cleared.
+    if route.size < max_stops or not @typed.is_blank() {
       <Combobox
+        name="ranch_to_add"
         aria-label="Add a ranch"
         placeholder="Add a ranch…"
         mode={:auto_highlight}
         text={@typed}
         options={@offered}
         on.input={@typed = value}
+        on.keydown={
+          // An Enter that picks nothing would send the form, even with Shift held.
+          if event.key == "Enter" { event.prevent_default() }
+        }
         on.pick={
+          // If the new route is refused, the name stays.
+          await on.change(route + [value.id])
           @typed = ""
-          on.change(route + [value.id])
         }
       >
         view row(ranch) { {ranch.name} }
