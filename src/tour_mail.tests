@@ -282,17 +282,17 @@ fn mail_counts(since: Checkpoint, words: Str) -> List<Int> {
 
 // ## Limits
 
-fn confirmed_at(ranch: Str, share: Str) -> Text {
+pub fn confirmed_at(ranch: Str, share: Str) -> Text {
   "{ranch} is confirmed on Autumn muster, and its share is {share}."
 }
 
-fn waiting(ranch: Str) -> Text {
+pub fn waiting(ranch: Str) -> Text {
   "{ranch} isn't on Autumn muster, and owes nothing. It's waiting, and will be confirmed if it can join within its limit."
 }
 
 const alder_is_out = "Alder Downs isn't on Autumn muster, and owes nothing. It's no longer waiting."
 const alder_is_dropped = "Alder Downs has been taken off the route of Autumn muster, so it's no longer waiting, and owes nothing."
-const alder_is_canceled = "Autumn muster has been canceled. Alder Downs owes nothing for it."
+pub const alder_is_canceled = "Autumn muster has been canceled. Alder Downs owes nothing for it."
 
 fn drop_alder(here: District, id: Str) {
   plan = here.operator.send(Server.planning.current(id))
