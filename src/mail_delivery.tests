@@ -3,8 +3,9 @@ import calls { Seen }
 import server/scenarios { wait }
 import ./booking { confirm, leaving, limit_to }
 import ./fake_relay { Mailboxes, Relay, play_with_relay }
-import ./planning { District }
-import ./tour_mail { alder_is_canceled, confirmed_at, waiting }
+import ./planning { District, dated }
+import ./tour_mail { Deed, alder_is_canceled, confirmed_at, waiting }
+import ./tours
 
 with Relay = Mailboxes()
 
@@ -28,8 +29,8 @@ test "a mail that the relay is slow over isn't overtaken by the next" with scena
     Relay.delay_next("ann", 8s)
     confirm(here.bo, id)
     wait(2s)
-    is_canceled = each(false, true)
-    if is_canceled {
+    cancels = each(false, true)
+    if cancels {
       here.operator.send(Server.planning.cancel(id, Seen.of(2)))
     } else {
       here.bo.send(leaving(here.bo, id))
@@ -38,7 +39,85 @@ test "a mail that the relay is slow over isn't overtaken by the next" with scena
     wait(30s)
     expect told("ann") == [
       confirmed_at("Alder Downs", "$600.00"),
-      if is_canceled { alder_is_canceled } else { waiting("Alder Downs") },
+      if cancels { alder_is_canceled } else { waiting("Alder Downs") },
     ]
+  })
+}
+
+test "mails of different kinds that are held up go in the order of their news" with scenarios {
+  play_with_relay(here => {
+    Relay.delay_next("ann", each(8s, 90s))
+    id = here.open(here.plan())
+    limit_to(here.ann, id, 900)
+    for rancher in [here.bo, here.cy] { confirm(rancher, id) }
+    here.replan(id, here.plan(), dated(here.plan(), 15, 25))
+    here.cy.send(leaving(here.cy, id))
+    wait(5m)
+    expect told("ann") == [
+      "Alder Downs is on the route of Autumn muster.",
+      confirmed_at("Alder Downs", "$600.00"),
+      "Autumn muster has new dates.",
+      "A neighbor has left Autumn muster, so Alder Downs now pays $600.00.",
+    ]
+  })
+}
+
+// A try that takes over a minute is cut short, and made again later.
+table Delay | time: Duration {
+  no_delay  | 0s
+  slow      | 8s
+  slower    | 50s
+  cut_short | 90s
+}
+
+const ranchers: List<Text> = ["ann", "bo", "cy"]
+
+fn is_canceled(here: District, id: Str) -> Bool {
+  here.operator.send(Server.tours.page(id)).summary.phase is :canceled
+}
+
+// Every mail gives the tour's name, so numbering that shows how new a mail's news is.
+fn number_tour(here: District, id: Str, number: Int) {
+  if is_canceled(here, id) { return }
+  plan = here.operator.send(Server.planning.current(id))
+  var renamed = copy plan
+  renamed.details.title = "Muster #{number}#"
+  here.replan(id, plan, renamed)
+}
+
+fn number_in(mail: Str) -> Int {
+  number = mail.split('#').list().get(1) else return 0
+  number.to_int() else panic("only a tour's number is between those signs")
+}
+
+test "whatever happens while the relay is slow, no ranch's older news follows its newer" (
+  first_delay: Delay,
+  steps: [(Deed, Delay); 6],
+) with scenarios {
+  set_time_limit(5m)
+  play_with_relay(here => {
+    for name in ranchers { Relay.delay_next(name, first_delay.time) }
+    id = here.open(here.plan())
+    limit_to(here.ann, id, 900)
+    confirm(here.cy, id)
+    for at, (deed, delay) in steps {
+      wait(2s)
+      number_tour(here, id, at + 1)
+      for name in ranchers { Relay.delay_next(name, delay.time) }
+      deed.carry_out(here, id)
+    }
+
+    wait(30m)
+    for name in ranchers {
+      mails = Relay.take_mail(name)
+      numbers = mails.map(number_in)
+      expect numbers == numbers.sorted()
+
+      // A cancellation drops an invitation that hasn't gone yet.
+      expect not mails.is_empty() or is_canceled(here, id)
+
+      // That a ranch has been listed is its oldest news.
+      expect mails.find_last_where(mail => mail.contains("is on the route")) is none | some(0)
+    }
   })
 }

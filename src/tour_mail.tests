@@ -127,10 +127,10 @@ test "a mail that's held up doesn't say that a share has gone up once it has fal
   })
 }
 
-type Rancher = Int where 0 <= it < 3
-type Deed = joins_or_leaves(Rancher) | postpones | cancels
+pub type Rancher = Int where 0 <= it < 3
+pub type Deed = joins_or_leaves(Rancher) | postpones | cancels
 
-fn Deed.carry_out(self, here: District, id: Str) {
+pub fn Deed.carry_out(self, here: District, id: Str) {
   page = here.operator.send(Server.tours.page(id))
   if page.summary.phase is :canceled { return }
   match self {
