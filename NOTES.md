@@ -44,6 +44,9 @@ Tours
 - Nobody joins or leaves a tour after its last day for bookings, or on its flying day or later.
 - A tour that counts as flown, or is canceled, never changes.
 
+Mail
+- The relay never gets a ranch's older news of a tour after its newer news.
+
 Who may do what
 - Only an **operator** adds ranches, says who runs each, enters distances, and opens, changes or
   cancels tours. An operator sees everything.
@@ -118,6 +121,8 @@ Who may do what
   then, and a canceled tour sends only its cancellation.
 - A ranch gets up to six mails of one kind about one tour at once, and then one every ten minutes.
   A try that the relay refuses counts as one.
+- A ranch's mails about one tour go one at a time, oldest first, so one that's waiting for the relay or for
+  that pace holds up the later ones. A newer mail of the same kind, or a cancellation, replaces it.
 - In the planner, distances that have been typed have to be saved or discarded before the tour is
   saved, or a ranch is added or removed.
 - Enter in "Add a ranch" adds the highlighted ranch, if there is one, and never saves or opens a tour. A name

@@ -4,9 +4,11 @@ import json { Json }
 import smtp
 import time { Date }
 import server/backend { Tx }
-import server/jobs
+import server/jobs { Job }
 import server/mail
 import server/rate
+import server/rules
+import server/slots
 import ../share/units { dollars }
 import ./chart { Stop }
 import ./mail_settings { Mailer }
@@ -95,7 +97,35 @@ fn reason_to_write(earlier: Tour?, now: Tour, stop: Stop, day: Date) -> Reason? 
 pub fn send_queued() {
   mailer = mail_settings.mailer() catch _ { return }
   site_url = mail_settings.site_url() catch _ { return }
-  Alerts {}.run_calls(database, :one_peer, job => send(mailer, site_url, job.value))
+  Alerts {}.run_calls(database, :one_peer, job => send_in_turn(mailer, site_url, job))
+}
+
+// For each ranch on each tour. A mail that's with the relay may no longer be in the queue.
+const one_at_a_time = slots.Limit { name: "tour_alerts", max_per_key: 1 }
+
+// A ranch's mails about one tour go oldest first, and each is written only once the relay has
+// finished with the one before. So its older news never follows its newer.
+fn send_in_turn(mailer: Mailer, site_url: Href, job: Job<Alert>) {
+  alert = job.value
+  had_turn = not is_behind_another(job)
+    and slots.try_run(one_at_a_time, "{alert.tour_id}/{alert.ranch_id}", () => {
+      send(mailer, site_url, alert)
+    }) is not none
+
+  // Most waits are brief, but one behind an outage can last for days.
+  if not had_turn {
+    fail jobs.again_in((Clock.now() - job.added_at).clamp(1s, 1m))
+  }
+}
+
+// Only a change can look up a job by its key. This one edits nothing.
+fn is_behind_another(job: Job<Alert>) -> Bool {
+  database.change(rules.no_caller(), (_, tx) => {
+    Reason.all.any(reason => {
+      Alerts {}.first_for(tx, Alert { ..job.value, reason }.key()) is some(other)
+        and other.added_at < job.added_at
+    })
+  })
 }
 
 // Sends nothing if the ranch has no rancher who can sign in.
