@@ -3,20 +3,21 @@
 import net
 import streams
 import tasks
-import server/scenarios { start, wait }
+import server/scenarios { start }
 import ./main { play }
 import ./planning { District, district }
 
-// Each is by the rancher's name.
+// The maps are by the rancher's name.
 pub type Mailboxes {
   accepted: Map<Text, List<Text>> = Map(),
   delays: Map<Text, Duration> = Map(),
   full: Map<Text, Bool> = Map(),
+  down: Bool = false,
 }
 
 pub fn Mailboxes.new() -> Mailboxes { Mailboxes {} }
 
-pub shared port Relay = Mailboxes { delay_next, take_delay, set_full, is_full, accept, take_mail }
+pub shared port Relay = Mailboxes { delay_next, take_delay, set_full, is_full, set_down, is_down, accept, take_mail }
 
 fn Mailboxes.delay_next(edit self, name: Str, delay: Duration) { @delays[name] = delay }
 
@@ -25,6 +26,10 @@ fn Mailboxes.take_delay(edit self, name: Str) -> Duration { @delays.swap_remove(
 fn Mailboxes.set_full(edit self, name: Str, is_full: Bool) { @full[name] = is_full }
 
 fn Mailboxes.is_full(self, name: Str) -> Bool { @full.get(name) == true }
+
+fn Mailboxes.set_down(edit self, is_down: Bool) { @down = is_down }
+
+fn Mailboxes.is_down(self) -> Bool { @down }
 
 fn Mailboxes.accept(edit self, name: Str, text: Str) { @accepted.get_or_insert(name, []).push(text) }
 
@@ -48,6 +53,7 @@ fn serve() {
 }
 
 fn converse(client: net.Conn) {
+  if Relay.is_down() { return }
   var lines = streams.LineReader.new_fail_fast(1_000), name = ""
   client.add("220 relay\r\n")
   while client.next_line(edit lines) {

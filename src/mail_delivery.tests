@@ -1,6 +1,6 @@
 // How mail about a tour reaches a relay that's slow, refuses it or is down.
 import calls { Seen }
-import server/scenarios { wait }
+import server/scenarios { checkpoint, day, kill, start, wait }
 import ./booking { confirm, leaving, limit_to }
 import ./fake_relay { Mailboxes, Relay, play_with_relay }
 import ./planning { District, dated }
@@ -119,5 +119,58 @@ test "whatever happens while the relay is slow, no ranch's older news follows it
       // That a ranch has been listed is its oldest news.
       expect mails.find_last_where(mail => mail.contains("is on the route")) is none | some(0)
     }
+  })
+}
+
+// ## Refusals and outages
+
+type Trouble = mailbox_full | relay_down
+
+fn Trouble.set(self, name: Str, is_on: Bool) {
+  match self {
+    :mailbox_full => Relay.set_full(name, is_on)
+    :relay_down => Relay.set_down(is_on)
+  }
+}
+
+// Alder Downs is confirmed by its limit while its mail can't go, and the server restarts.
+fn confirm_unheard(here: District, trouble: Trouble) -> Text {
+  id = open_announced(here)
+  limit_to(here.ann, id, 600)
+  trouble.set("ann", true)
+  for rancher in [here.bo, here.cy] { confirm(rancher, id) }
+  wait(1m)
+  kill()
+  start([])
+  id
+}
+
+test "a mail goes once the relay will take it, with the figures of that time" with scenarios {
+  set_time_limit(2m)
+  play_with_relay(here => {
+    trouble: Trouble = each(:mailbox_full, :relay_down)
+    _ = confirm_unheard(here, trouble)
+    wait(each(80h, 13 * day + 23h))
+    trouble.set("ann", false)
+    wait(6h)
+    expect told("ann") == [confirmed_at("Alder Downs", "$560.00")]
+  })
+}
+
+test "after 14 days it's given up, and the log says which mail that was" with scenarios {
+  set_time_limit(2m)
+  play_with_relay(here => {
+    trouble: Trouble = each(:mailbox_full, :relay_down)
+    id = confirm_unheard(here, trouble)
+    wait(13 * day + 23h)
+    since = checkpoint()
+    wait(25h)
+    expect since.log_lines().count(line => {
+      line.contains("gave up") and line.contains(id) and line.contains(here.alder)
+    }) == 1
+
+    trouble.set("ann", false)
+    wait(6h)
+    expect told("ann") == []
   })
 }
