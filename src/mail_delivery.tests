@@ -1,9 +1,9 @@
 // How mail about a tour reaches a relay that's slow, refuses it or is down.
 import calls { Seen }
 import server/scenarios { checkpoint, day, kill, start, wait }
-import ./booking { confirm, leaving, limit_to }
+import ./booking { confirm, join_and_leave, leaving, limit_to }
 import ./fake_relay { Mailboxes, Relay, play_with_relay }
-import ./planning { District, dated }
+import ./planning { District, Plan, dated }
 import ./tour_mail { Deed, alder_is_canceled, confirmed_at, waiting }
 import ./tours
 
@@ -172,5 +172,64 @@ test "after 14 days it's given up, and the log says which mail that was" with sc
     trouble.set("ann", false)
     wait(6h)
     expect told("ann") == []
+  })
+}
+
+table News     | words: Str {
+  listed       | "is on the route"
+  higher_price | "now pays"
+  new_dates    | "has new dates"
+  canceled     | "has been canceled"
+  put_on       | "is confirmed"
+  wait_ended   | "ended its wait"
+  dropped      | "taken off the route"
+}
+
+// Gives Ann this news, and no other mail.
+fn News.happen(self, here: District, id: Str) {
+  if self is :put_on | :wait_ended | :dropped {
+    limit_to(here.ann, id, 600)
+  } else {
+    confirm(here.ann, id)
+  }
+
+  match self {
+    :listed => _ = here.open(here.plan())
+    :higher_price => join_and_leave(here.bo, id, 1)
+    :new_dates | :wait_ended => Deed.postpones.carry_out(here, id)
+    :canceled => Deed.cancels.carry_out(here, id)
+    :put_on => confirm(here.bo, id)
+    :dropped => here.replan(id, here.plan(), Plan { ..here.plan(), route: [here.bore] })
+  }
+}
+
+// Two of these are less than 14 days.
+type Hours = Int where 0 <= it < 7 * 24
+
+test "no kind of mail is lost to any trouble of under 14 days, or holds up another ranch's" (
+  news: News,
+  trouble: Trouble,
+  before_restart: Hours,
+  after_restart: Hours,
+) with scenarios {
+  set_time_limit(5m)
+  play_with_relay(here => {
+    id = open_announced(here)
+    trouble.set("ann", true)
+    news.happen(here, id)
+    wait(before_restart * 1h + 1m)
+    kill()
+    start([])
+    wait(after_restart * 1h)
+    if trouble is :mailbox_full {
+      _ = told("cy")
+      _ = here.open(Plan { ..dated(here.plan(), 25, 26), route: [here.coolibah] })
+      wait(1m)
+      expect told("cy") == ["Coolibah is on the route of Autumn muster."]
+    }
+
+    trouble.set("ann", false)
+    wait(6h)
+    expect Relay.take_mail("ann").map(mail => mail.contains(news.words)) == [true]
   })
 }
