@@ -123,6 +123,8 @@ Who may do what
   A try that the relay refuses counts as one.
 - A ranch's mails about one tour go one at a time, oldest first, so one that's waiting for the relay or for
   that pace holds up the later ones. A newer mail of the same kind, or a cancellation, replaces it.
+- A mail about a tour that the relay refuses, or can't take, is tried until 14 days after the change that
+  called for it, and goes within six hours of when the relay will take it. Other ranches' mail isn't held up.
 - In the planner, distances that have been typed have to be saved or discarded before the tour is
   saved, or a ranch is added or removed.
 - Enter in "Add a ranch" adds the highlighted ranch, if there is one, and never saves or opens a tour. A name

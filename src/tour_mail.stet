@@ -34,6 +34,8 @@ fn Alert.key(self) -> Text { "{@tour_id}/{@ranch_id}/{@reason.name}" }
 // For each key. Ranches that keep joining and leaving mustn't flood the others.
 const pace = rate.Rate { name: "tour_alerts", n: 6, per: 1h, burst: 6 }
 
+const keep_trying_for = 14 * 24h
+
 data Alerts {}
 
 Alerts is jobs.Queue {
@@ -97,7 +99,10 @@ fn reason_to_write(earlier: Tour?, now: Tour, stop: Stop, day: Date) -> Reason? 
 pub fn send_queued() {
   mailer = mail_settings.mailer() catch _ { return }
   site_url = mail_settings.site_url() catch _ { return }
-  Alerts {}.run_calls(database, :one_peer, job => send_in_turn(mailer, site_url, job))
+
+  // Any other setting gives up at a refusal, or starts counting afresh after a wait. So `send` decides.
+  options = jobs.Options { give_up: :not_ever }
+  Alerts {}.run_calls(database, :one_peer, job => send_in_turn(mailer, site_url, job), options: options)
 }
 
 // For each ranch on each tour. A mail that's with the relay may no longer be in the queue.
@@ -109,7 +114,7 @@ fn send_in_turn(mailer: Mailer, site_url: Href, job: Job<Alert>) {
   alert = job.value
   had_turn = not is_behind_another(job)
     and slots.try_run(one_at_a_time, "{alert.tour_id}/{alert.ranch_id}", () => {
-      send(mailer, site_url, alert)
+      send(mailer, site_url, job)
     }) is not none
 
   // Most waits are brief, but one behind an outage can last for days.
@@ -129,7 +134,8 @@ fn is_behind_another(job: Job<Alert>) -> Bool {
 }
 
 // Sends nothing if the ranch has no rancher who can sign in.
-fn send(mailer: Mailer, site_url: Href, alert: Alert) {
+fn send(mailer: Mailer, site_url: Href, job: Job<Alert>) {
+  alert = job.value
   about = database.state().tours.get(alert.tour_id) else return
   stop = about.stop_of(alert.ranch_id)
   reason = reason_now(alert.reason, about, stop) else return
@@ -148,7 +154,11 @@ fn send(mailer: Mailer, site_url: Href, alert: Alert) {
     text: "{news(reason, about, stop, ranch.name, tour.today(Clock.now()))}\n\n{link}\n",
   }
 
-  with mail.Transport = mailer.relay { jobs.require_sent(mail.try_send("", message)) }
+  verdict = with mail.Transport = mailer.relay { mail.try_send("", message) }
+  jobs.require_sent(verdict) catch failure {
+    if Clock.now() - job.added_at < keep_trying_for { fail failure }
+    fail jobs.give_up(error.with_context(failure, "mail {alert.key()}"))
+  }
 }
 
 // What's left to say by the time that a mail is sent. `stop` is none if the ranch has been dropped.
