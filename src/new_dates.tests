@@ -1,0 +1,84 @@
+// Who is mailed when a tour's dates change, and what they're told.
+import server/scenarios { checkpoint, wait }
+import ./booking { confirm, limit_to, shares_of }
+import ./main { play }
+import ./planning { Plan, dated, district, wait_until }
+
+// The mail that Ann, Bo and Cy each get because of `deed`, without its link.
+fn mail_after(deed: fn()) -> List<List<Text>> {
+  wait(1m)
+  since = checkpoint()
+  deed()
+  wait(1m)
+  ["ann", "bo", "cy"].map(name => {
+    since.outgoing_calls("MAIL {name}@example.com").map(mail => Text(mail.body.cut_text("\n\n").0))
+  })
+}
+
+fn dates(closes_on: Int, flies_on: Int) -> Text {
+  "It flies on 2027-03-{flies_on.zero_pad(2)}. You can join or leave through 2027-03-{closes_on.zero_pad(2)}."
+}
+
+fn new_dates(closes_on: Int, flies_on: Int) -> Text {
+  "Autumn muster has new dates.\n{dates(closes_on, flies_on)}"
+}
+
+fn waiting(ranch: Str) -> Text {
+  "{ranch} isn't on Autumn muster, and owes nothing. It's waiting, and will be confirmed if it can join within its limit."
+}
+
+fn not_waiting(ranch: Str) -> Text {
+  "{ranch} isn't on Autumn muster, and owes nothing. It isn't waiting."
+}
+
+test "every ranch is told when bookings are cut short, and when they're put back" with scenarios {
+  play(() => {
+    here = district()
+    id = here.open(here.plan())
+    confirm(here.ann, id)
+    limit_to(here.bo, id, 700)
+    cut_short = dated(here.plan(), 1, 20)
+    expect mail_after(() => here.replan(id, here.plan(), cut_short)) == [
+      [new_dates(1, 20)],
+      ["{new_dates(1, 20)}\n{waiting("Bore Creek")}"],
+      ["{new_dates(1, 20)}\n{not_waiting("Coolibah")}"],
+    ]
+
+    wait_until(2)
+    expect mail_after(() => here.replan(id, cut_short, here.plan())) == [
+      [new_dates(15, 20)],
+      ["{new_dates(15, 20)}\n{not_waiting("Bore Creek")}"],
+      ["{new_dates(15, 20)}\n{not_waiting("Coolibah")}"],
+    ]
+
+    limit_to(here.bo, id, 700)
+    confirm(here.cy, id)
+    expect shares_of(here, id) == ["560.00", "680.00", "440.00"]
+  })
+}
+
+test "new dates aren't mailed twice, or to a ranch that's dropped, and a new note isn't mailed"
+    with scenarios {
+  play(() => {
+    here = district()
+    plan = dated(here.plan(), 3, 20)
+    id = here.open(plan)
+    limit_to(here.ann, id, 600)
+    var noted = copy plan
+    noted.details.note = "Expect us at ten."
+    expect mail_after(() => here.replan(id, plan, noted)) == [[], [], []]
+
+    extended = dated(noted, 19, 20)
+    expect mail_after(() => here.replan(id, noted, extended))[0]
+      == ["{new_dates(19, 20)}\n{waiting("Alder Downs")}"]
+
+    moved = Plan { ..dated(noted, 19, 25), route: [here.alder, here.bore] }
+    expect mail_after(() => here.replan(id, extended, moved)) == [
+      [
+        "Alder Downs isn't on Autumn muster, and owes nothing. It's no longer waiting.\nA new flying day ended its wait, and removed the limit that it had then.\n{dates(19, 25)}",
+      ],
+      ["{new_dates(19, 25)}\n{not_waiting("Bore Creek")}"],
+      [],
+    ]
+  })
+}
