@@ -1,6 +1,6 @@
 // Who is mailed when a tour's dates change, and what they're told.
 import server/scenarios { checkpoint, wait }
-import ./booking { confirm, limit_to, shares_of }
+import ./booking { confirm, limit_to, offer_to, shares_of }
 import ./main { play }
 import ./planning { Plan, dated, district, wait_until }
 
@@ -80,5 +80,58 @@ test "new dates aren't mailed twice, or to a ranch that's dropped, and a new not
       ["{new_dates(19, 25)}\n{not_waiting("Bore Creek")}"],
       [],
     ]
+  })
+}
+
+// ## Any edit
+
+// At half the rate, a limit of $500 can confirm any of the ranches, as part of the same edit.
+type Choice = stays_out | confirms | sets_limit
+
+data Change { closes_on: Bool, flies_on: Bool, halves_rate: Bool, drops_coolibah: Bool }
+
+test "whatever else an edit does, each ranch that stays listed is mailed its new dates once" (
+  choices: [Choice; 3],
+  have_bookings_closed: Bool,
+  change: Change,
+) with scenarios {
+  set_time_limit(5m)
+  play(() => {
+    here = district()
+    id = here.open(here.plan())
+    ranchers = [here.ann, here.bo, here.cy]
+    for at, rancher in ranchers {
+      match choices[at] {
+        :stays_out => {}
+        :confirms => confirm(rancher, id)
+        :sets_limit => limit_to(rancher, id, 500)
+      }
+    }
+
+    if have_bookings_closed { wait_until(16) }
+    closes_on = if have_bookings_closed { 17 } else if change.closes_on { 10 } else { 15 }
+    flies_on = if change.flies_on { 25 } else { 20 }
+    var plan = dated(here.plan(), closes_on, flies_on)
+    if change.halves_rate and shares_of(here, id).is_empty() { plan.details.rate = 2 }
+    if change.drops_coolibah and offer_to(here.cy, id).agreed is none { _ = plan.route.pop() }
+
+    mail = mail_after(() => here.replan(id, here.plan(), plan))
+    for at in 0..plan.route.size {
+      if (closes_on, flies_on) == (15, 20) {
+        expect mail[at].all(text => not text.contains("new dates"))
+        continue
+      }
+
+      expect mail[at].map(text => text.contains(dates(closes_on, flies_on))) == [true]
+      (text, stop) = (mail[at][0], offer_to(ranchers[at], id).stop)
+      is_out = stop.standing is not :confirmed and not stop.is_waiting
+      expect text.contains("owes nothing") == (stop.standing is not :confirmed)
+      expect text.contains("It's waiting") == stop.is_waiting
+      expect (text.contains("isn't waiting") or text.contains("no longer waiting")) == is_out
+    }
+
+    if plan.route.size == 2 {
+      expect mail[2].all(text => text.contains("taken off the route"))
+    }
   })
 }
