@@ -111,11 +111,14 @@ Who may do what
 - A request to join commits a rancher to nothing. Once declined, it can't be made again for that
   tour. The operator can still list the ranch, and if it's dropped again it's still declined.
 - A rancher is mailed when their ranch is listed. Once they've confirmed, they're mailed if their
-  price rises, the dates change or the tour is canceled.
+  price rises or the tour is canceled.
+- When either date changes, every ranch that stays listed gets one mail with the new dates. That's the mail
+  about its limit, if the same change calls for one. For a ranch that isn't confirmed, it also says that it
+  owes nothing, and whether it's waiting.
 - A rancher is mailed when a limit puts their ranch on or takes it off, and when its wait is ended by a new
   flying day, by being dropped or by a cancellation. That mail says where the ranch stands when it's
   sent, which may be that the tour is canceled, and never gives the limit. Nobody is mailed when bookings
-  close, or later about a wait that ended then.
+  close. A wait that ended then gets no mail of its own, even if the ranch is dropped or the tour canceled.
 - Linking a rancher to a ranch sends no mail about its tours.
 - A mail gives the figures of when it's sent. One about a price is dropped if the ranch has left by
   then, and a canceled tour sends only its cancellation.

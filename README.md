@@ -86,7 +86,7 @@ The proofs take Stet's store and sign-in on trust, and say nothing of a call tha
 - That no keys in "Add a ranch" save or open a tour, and that a name which is left there stops the button from doing so.
 - That the longest titles, notes and names fit the screens that show them, from 390 to 1,280 pixels wide, in Chromium.
 - That a tour which an earlier release saved with bookings through its flying day still opens, with its prices and no limits. src/golden has that release's data.
-- The mail. After drawn changes during an outage it has to agree with the tour's page, and under repeated ones it has to keep to its pace. With a relay that's slow over any of it, no ranch's older news may follow its newer. Each kind has to outlast a drawn refusal or outage of under 14 days, with a restart. The mail about limits is tested by examples.
+- The mail. After drawn changes during an outage it has to agree with the tour's page, and under repeated ones it has to keep to its pace. With a relay that's slow over any of it, no ranch's older news may follow its newer. Each kind has to outlast a drawn refusal or outage of under 14 days, with a restart. After a drawn edit, each listed ranch has to get the new dates once. The mail about limits is tested by examples.
 - Out-of-date screens, ranchers who confirm at once, a join that races a departure, a new rate or a limit's removal, limits that are set at once, lost replies, and a crash in the middle of a booking or a departure.
 
 ## Reading the code

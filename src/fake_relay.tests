@@ -17,7 +17,16 @@ pub type Mailboxes {
 
 pub fn Mailboxes.new() -> Mailboxes { Mailboxes {} }
 
-pub shared port Relay = Mailboxes { delay_next, take_delay, set_full, is_full, set_down, is_down, accept, take_mail }
+pub shared port Relay = Mailboxes {
+  delay_next,
+  take_delay,
+  set_full,
+  is_full,
+  set_down,
+  is_down,
+  accept,
+  take_mail,
+}
 
 fn Mailboxes.delay_next(edit self, name: Str, delay: Duration) { @delays[name] = delay }
 
@@ -31,7 +40,9 @@ fn Mailboxes.set_down(edit self, is_down: Bool) { @down = is_down }
 
 fn Mailboxes.is_down(self) -> Bool { @down }
 
-fn Mailboxes.accept(edit self, name: Str, text: Str) { @accepted.get_or_insert(name, []).push(text) }
+fn Mailboxes.accept(edit self, name: Str, text: Str) {
+  @accepted.get_or_insert(name, []).push(text)
+}
 
 // The text of each mail that has been accepted since the last call, in that order.
 fn Mailboxes.take_mail(edit self, name: Str) -> List<Text> { @accepted.swap_remove(name) else [] }

@@ -3,7 +3,11 @@ import server/scenarios
 import ./account { joined }  // so that stet eval has it
 
 // Starts the server and runs a scene. Put any settings that the server needs here, as in "LIMIT=5".
-pub fn play(files: [(Str, [u8])] = [], beside: concurrent fn() = scenarios.no_service, scene: fn()) {
+pub fn play(
+  files: [(Str, [u8])] = [],
+  beside: concurrent fn() = scenarios.no_service,
+  scene: fn(),
+) {
   settings: [Str] = [
     "ADMIN_EMAIL=admin@example.com",
     "ADMIN_PASSWORD=a-password",

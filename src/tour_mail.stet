@@ -85,9 +85,9 @@ fn reason_to_write(earlier: Tour?, now: Tour, stop: Stop, day: Date) -> Reason? 
     if now.details.flies_on != was.details.flies_on { return :wait_outdated }
   }
 
+  if not tour_rules.keeps_dates(was, now) { return :rescheduled }
   if not now.has_confirmed(stop) { return none }
   if now.is_canceled { return :canceled }
-  if not tour_rules.keeps_dates(was, now) { return :rescheduled }
   if was.has_confirmed(old_stop) and now.shares()[stop] > was.shares()[old_stop] {
     :price_rose
   } else {
@@ -100,9 +100,15 @@ pub fn send_queued() {
   mailer = mail_settings.mailer() catch _ { return }
   site_url = mail_settings.site_url() catch _ { return }
 
-  // Any other setting gives up at a refusal, or starts counting afresh after a wait. So `send` decides.
+  // Any other setting gives up at a refusal, or starts counting afresh after a wait. So `send`
+  // decides.
   options = jobs.Options { give_up: :not_ever }
-  Alerts {}.run_calls(database, :one_peer, job => send_in_turn(mailer, site_url, job), options: options)
+  Alerts {}.run_calls(
+    database,
+    :one_peer,
+    job => send_in_turn(mailer, site_url, job),
+    options: options,
+  )
 }
 
 // For each ranch on each tour. A mail that's with the relay may no longer be in the queue.
@@ -195,20 +201,25 @@ fn news(reason: Reason, about: Tour, listed_at: Stop?, ranch: Str, day: Date) ->
   match reason {
     :listed => "{ranch} is on the route of {title}.\n{dates}"
     :price_rose => "A neighbor has left {title}, so {ranch} now pays {dollars(about.quote(stop).price)}.\n{dates}"
-    :rescheduled => "{title} has new dates.\n{dates}"
+    :rescheduled if about.has_confirmed(stop) => "{title} has new dates.\n{dates}"
+    :rescheduled =>
+      "{title} has new dates.\n{dates}\n{standing(about, stop, ranch, day, has_waited: false)}"
     :canceled => canceled
     :new_standing => "{standing(about, stop, ranch, day)}\n{dates}"
     :wait_outdated => "{standing(about, stop, ranch, day)}\nA new flying day ended its wait, and removed the limit that it had then.\n{dates}"
   }
 }
 
-fn standing(about: Tour, stop: Stop, ranch: Str, day: Date) -> Text {
+// `has_waited` is false if the ranch may never have.
+fn standing(about: Tour, stop: Stop, ranch: Str, day: Date, has_waited: Bool = true) -> Text {
   title = about.details.title
   if about.has_confirmed(stop) {
     "{ranch} is confirmed on {title}, and its share is {dollars(about.quote(stop).price)}."
   } else if about.is_waiting(stop, day) {
     "{ranch} isn't on {title}, and owes nothing. It's waiting, and will be confirmed if it can join within its limit."
-  } else {
+  } else if has_waited {
     "{ranch} isn't on {title}, and owes nothing. It's no longer waiting."
+  } else {
+    "{ranch} isn't on {title}, and owes nothing. It isn't waiting."
   }
 }

@@ -25,7 +25,7 @@ fn first_line(since: Checkpoint, name: Str) -> Text {
   if sent.is_empty() { "" } else { copy last_as_reply(sent).body.lines()[0] }
 }
 
-test "ranchers are mailed when they're listed, and about changes once they've confirmed"
+test "ranchers are mailed when they're listed or the dates change, and about the rest once they've confirmed"
     with scenarios {
   play(() => {
     here = district()
@@ -47,7 +47,7 @@ test "ranchers are mailed when they're listed, and about changes once they've co
     var delayed = here.plan()
     delayed.details.flies_on = march(22)
     expect mail_after(() => here.replan(id, here.plan(), delayed))
-      == ["", "Autumn muster has new dates.", ""]
+      == List.filled(3, Text("Autumn muster has new dates."))
     expect mail_after(() => here.operator.send(Server.planning.cancel(id, Seen.of(6))))
       == ["", "Autumn muster has been canceled. Bore Creek owes nothing for it.", ""]
   })
@@ -351,7 +351,11 @@ test "a wait that an operator ends is mailed, unless bookings had closed" with s
     ]
 
     expect told
-      == if day == 15 { [alder_is_out, alder_is_dropped, alder_is_canceled] } else { ["", "", ""] }
+      == if day == 15 {
+        [alder_is_out, alder_is_dropped, alder_is_canceled]
+      } else {
+        ["Autumn muster has new dates.", "", ""]
+      }
   })
 }
 
