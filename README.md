@@ -38,6 +38,7 @@ For any distances that a tour may have, and any rate and group of ranches:
 - They can take it off exactly when bookings are open, it has joined, and the quote that they send is the current one. No other ranch's booking is changed by that, unless it has a limit. Confirming or leaving removes the ranch's own limit.
 - A route's distances come from the operator's list, except that a tour keeps those among the base and its confirmed ranches. They fit unless one is missing, or is 2 km or more longer than a detour, or some group of the ranches would have a share below zero before rounding. If they don't fit, a new route is refused, and an unchanged one keeps all of its old distances. That the planner saves those distances, says why they don't fit, and suggests only an order that does, is only tested.
 - If no distance is missing or longer than a detour, they always fit. So the distances of every tour that an earlier release saved are still accepted. That only a ranch within 1 km of the base can have a share below zero is only tested.
+- An edit that gives a tour new dates picks a kind of mail that has those dates, for every ranch on its route. Queuing, wording and sending it are only tested.
 - Bookings are open through their last day, unless the tour is canceled, and never on the flying day. A tour counts as flown once the third day after its flying day is over. Until then, an operator who has seen its latest change can always cancel it. That they can move it is only tested.
 
 While bookings are open, each change to a tour ends with **two steps**. In step 1, ranches that are above their limits come off and wait. In step 2, waiting ranches join if they can. For any limits:
@@ -49,6 +50,7 @@ While bookings are open, each change to a tour ends with **two steps**. In step 
 For the list of tours, a tour's page and a rancher's offers, as the server sends them:
 - Each price, cost of going alone, saving and "can't join" is the saved tour's. Confirming a fresh offer works exactly when bookings are open and the offer says that the ranch may join and has joins left that day, and the ranch is then on record at the offer's price. The names beside these figures, which ranches are marked as the viewer's own, and that the page draws them and sends the quote which it showed, are only tested.
 - The last day for bookings that's shown is the last on which a ranch can really join or leave. For an old tour that was saved with bookings through its flying day, that's the day before. That the planner and the mail give that day is only tested.
+- Until a tour is flown or canceled, an operator who asks for its differences is sent both figures for every two of its places where the list has another distance. The names beside them, that nothing else is sent as a difference, and that the page draws them are only tested, and so are the planner's warning and the run sheet.
 - A ranch is shown as waiting exactly when it is, and its limit is filled in only for its rancher and the operators.
 - Prices, and who has confirmed or is waiting, are filled in only for an operator or a rancher on the route. So are a tour's history and the sums behind its prices. That those people get the tour at all, and that nothing else in a reply gives away a price, a booking or a limit, is only tested.
 
@@ -93,6 +95,7 @@ The proofs take Stet's store and sign-in on trust, and say nothing of a call tha
 
 - src/chart.stet checks distances against detours, src/shares.stet divides the cost and finds any share below zero, src/rounding.stet hands out the odd cents, src/tour.stet says when a ranch may join, leave or set a limit, and src/settling.stet has the two steps.
 - src/state.stet has the saved data and its rules, and src/access.stet says who may see what. After changing a saved type, run `stet accept`.
+- src/tour_mail.stet says who is mailed about a tour, and sends that mail in order. Its tests of a slow or refusing relay use src/fake_relay.tests.
 - The other files in src/ export what the screens in site/src/ call. The .tests file beside each tests it, often through the page.
 - src/privacy.stet is only a proof. src/plain_tour.tests is the plain model, and src/long_runs.tests plays it against the server.
 

@@ -72,6 +72,14 @@ fn queue(edit tx: Tx, alert: Alert) {
 }
 
 fn reason_to_write(earlier: Tour?, now: Tour, stop: Stop, day: Date) -> Reason? {
+  // Each of these mails gives the dates.
+  claim if earlier is some(saved)
+      and now.details.closes_on < now.details.flies_on
+      and now.details.dates() != saved.details.in_force().dates()
+      and not now.is_canceled {
+    result is some(:listed | :rescheduled | :new_standing | :wait_outdated)
+  }
+
   was = earlier else return :listed
   old_stop = was.stop_of(now.route[stop]) else return :listed
 

@@ -14,6 +14,7 @@ view NewTourScreen() at "/tours/new" in Shell {
   var draft = Draft<Plan>.blank().preset((edit plan) => {
     if @latest_rate is some(rate) { plan.details.rate.set(rate) }
   })
+
   var ranch_to_add = ""
 
   <title>"Open a tour"</title>
@@ -30,7 +31,11 @@ view NewTourScreen() at "/tours/new" in Shell {
         router.push("/tours/{id}")
       }
     >
-      <PlanFields plan={edit @draft} ranch_to_add={edit @ranch_to_add} known_ranches={@known_ranches}/>
+      <PlanFields
+        plan={edit @draft}
+        ranch_to_add={edit @ranch_to_add}
+        known_ranches={@known_ranches}
+      />
       <footer>
         <button type="button" on.click={router.push("/")}>"Cancel"</button>
         <button class="primary">"Open for bookings"</button>
@@ -53,6 +58,7 @@ view EditTourScreen(id: Text, add: Text? = none) at "/tours/{id}/edit" in Shell 
       plan.route.set(@saved.route + [ranch_id])
     }
   })
+
   var ranch_to_add = ""
 
   <title>"Edit tour"</title>
@@ -74,7 +80,11 @@ view EditTourScreen(id: Text, add: Text? = none) at "/tours/{id}/edit" in Shell 
         router.push("/tours/{id}")
       }
     >
-      <PlanFields plan={edit @draft} ranch_to_add={edit @ranch_to_add} known_ranches={@known_ranches}/>
+      <PlanFields
+        plan={edit @draft}
+        ranch_to_add={edit @ranch_to_add}
+        known_ranches={@known_ranches}
+      />
       <footer>
         <button type="button" on.click={router.push("/tours/{id}")}>"Cancel"</button>
         <button class="primary">"Save tour"</button>
