@@ -3,6 +3,7 @@ import server/scenarios { checkpoint, wait }
 import ./booking { confirm, limit_to, offer_to, shares_of }
 import ./main { play }
 import ./planning { Plan, dated, district, wait_until }
+import ./tour_mail { waiting }
 
 // The mail that Ann, Bo and Cy each get because of `deed`, without its link.
 fn mail_after(deed: fn()) -> List<List<Text>> {
@@ -21,10 +22,6 @@ fn dates(closes_on: Int, flies_on: Int) -> Text {
 
 fn new_dates(closes_on: Int, flies_on: Int) -> Text {
   "Autumn muster has new dates.\n{dates(closes_on, flies_on)}"
-}
-
-fn waiting(ranch: Str) -> Text {
-  "{ranch} isn't on Autumn muster, and owes nothing. It's waiting, and will be confirmed if it can join within its limit."
 }
 
 fn not_waiting(ranch: Str) -> Text {
