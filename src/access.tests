@@ -14,6 +14,7 @@ import ./tour { Position, Quote, sample_details }
 import ./working
 import ./requests
 import ./pilot_notes { Notes }
+import ./corrections
 
 // This fails if a user can see or change what's another's, or use what's only for staff. It finds
 // each export by itself. What the app is meant to share is listed here.
@@ -196,6 +197,7 @@ fn new_notes(contact: Contact) -> Edit<Notes> { Edit.of(Notes {}, Notes { contac
 // two_worlds can't make up the arguments for these calls.
 fn try_other_calls(outsiders: [TestClient]) {
   for outsider in outsiders {
+    _ = outsider.post_call(Server.corrections.left_out("a-tour", []))
     _ = outsider.post_call(Server.distances.list(:route([])))
     _ = outsider.post_call(Server.distances.save(:route([]), Edit.of([], [])))
     _ = outsider.post_call(Server.planning.open(Plan { details: sample_details(), route: [] }))

@@ -98,6 +98,16 @@ test "the planner tells what's left out of the route that's being planned, whate
   })
 }
 
+test "a rancher on the route can't ask for the differences" with scenarios {
+  play(() => {
+    here = district()
+    id = here.open(here.plan())
+    expect here.ann.send(Server.corrections.on_tour(id)) fails e and e.kind is :forbidden
+    expect here.ann.send(Server.corrections.left_out(id, here.plan().route)) fails e
+      and e.kind is :forbidden
+  })
+}
+
 test "a canceled tour has no differences" with scenarios {
   play(() => {
     here = district()
