@@ -9,13 +9,12 @@ Prices
   in their listed order, and back to the base. Its distances are used just as they were entered.
 - A ranch's share is the travel cost that it adds, averaged over every order in which the confirmed
   ranches could have joined.
-- The shares add up to the tour's travel cost, to the cent.
-- Nobody's share is below zero.
+- The shares add up to the tour's travel cost, to the cent, and none is below zero.
 - A ranch joins only if no confirmed neighbor's price rises. An odd cent is a rise, even if the exact
   share is as it was. Nothing but a neighbor's leaving ever raises a price.
-- No edit by an operator itself changes a confirmed ranch's price, though joins that follow may lower it.
-- Correcting a distance never changes a confirmed price, and is never left out of a tour without the
-  operator's being told.
+- No edit or corrected distance itself changes a confirmed price, though joins that follow may lower it.
+  Nor does a new release.
+- A correction is never left out of a tour without the operator's being told.
 - A rancher confirms only the quote that they were shown, or in advance any price up to a limit. If
   anyone has joined or left since, or the operator has changed the tour, they have to see the new
   quote before they confirm, or set, change or remove a limit.
@@ -25,22 +24,22 @@ Limits
   one and isn't confirmed is **waiting**. It owes nothing, and counts in nobody's quote.
 - No confirmed ranch's share is ever above its limit, even for a moment or after a crash.
 - Each join, departure, change of a limit or edit that leaves bookings open takes two steps, as part of
-  the same change.
+  the same change. While bookings are open, no group is left waiting that could join by step 2.
   1. Every confirmed ranch whose share is above its limit comes off, all at once, and waits. That's
      repeated until none is above.
   2. Of those waiting, the largest group joins that can do so together, with each share within its
      limit, and no price rising for those confirmed after step 1. A tie goes to the group with the
      earliest stop where they differ. They keep their limits, and are on record at their new shares.
-- While bookings are open, no group is left waiting that could join by step 2.
 - Waiting ends, and that limit is gone for good, when bookings close, the flying day changes, the ranch
   is dropped from the route or the tour is canceled. A confirmed ranch keeps its limit when a tour moves.
 
 Tours
 - A tour has one to five ranches, and none of them twice.
 - A tour is saved or opened only when the operator asks for that.
-- No tour has a distance that's 2 km or more longer than a detour by way of a third place.
-- A tour with no distance that's longer than a detour is never refused for its distances, and a saved
-  tour opens with the prices that it had.
+- A tour needs the distance between every two of its places. They're refused if one is 2 km or more longer
+  than a detour by way of a third place, or if in that flying order any group of the listed ranches would
+  have a share below zero, before rounding and so at any rate. They're never refused if none is missing or
+  longer than a detour.
 - Nobody joins or leaves a tour after its last day for bookings, or on its flying day or later.
 - A tour that counts as flown, or is canceled, never changes.
 
@@ -60,32 +59,35 @@ Who may do what
 - An **admin** is an operator who also gives out roles.
 
 ## Other rules
-- Days end at Darwin's midnight (UTC+9:30, all year).
-- The operator lists a tour's ranches, in flying order, and each decides whether to join. Any other
-  ranch can ask to be listed.
-- Leaving is free while bookings are open, and those who stay bear it. A ranch that left may come
-  back, under the usual rule on joining. So a price can end above what was confirmed.
+Distances
 - Distances are whole km, up to 2,000, and the same both ways. A rate is in dollars per km.
-- Shares are rounded down. The odd cents go to those that lost most, or in a tie to the earlier stop.
-- A tour needs the distance between every two of its places. For each three places, one may be 1 km
-  longer than the detour, with no warning. A ranch can then shorten the flight by joining, and the sums
-  behind its price show that as −1 km.
-- Distances are refused if any group of the listed ranches would have a share below zero, before
-  rounding and so at any rate. The operator is told which three distances to check. That depends on the
-  flying order, and the planner never suggests an order that would be refused.
-- A tour keeps its own copy of the distances. Saving it again takes in corrections, except to those
-  among the base and the confirmed ranches.
-- If the corrected distances would be refused, as when one has been cleared, an edit that keeps the
-  route is saved with all of the tour's distances as they were. A new route is refused, even if only
+- A distance that's 1 km longer than a detour gets no warning. A ranch can then shorten the flight by
+  joining, and the sums behind its price show that as −1 km. When distances are refused, the operator is
+  told which to check, and the planner never suggests an order that would be refused.
+- A tour's prices and map use its own copy of the distances. Saving it again takes in corrections, except to
+  those among the base and the confirmed ranches. If the result would be refused, as when a distance has
+  been cleared, an edit that keeps the route takes in none of them, and a new route is refused, even if only
   its order is new. The planner and the tour's page tell the operator why, until the distances fit.
-- Prices and the map use the tour's own distances. Until it's flown or canceled, each leg on the run sheet
-  gives the one in the operator's list, and both if they differ, as in "120 km (priced at 12 km)".
-- Until then its page gives an operator both figures for every two of its places where they differ. The
-  planner gives those that would still differ after saving, which is all of them if a new route's distances
-  would be refused. A cleared distance isn't a difference, and ranchers see none of this.
+- Until a tour is flown or canceled, an operator gets both figures wherever the list differs from it, as in
+  "120 km (priced at 12 km)". The run sheet gives them for each leg, and the tour's page for every two of
+  its places. The planner gives those that would still differ after saving, which is all of them if a new
+  route would be refused. A cleared distance isn't a difference, and ranchers see none of this.
+
+Planning
+- The operator lists a tour's ranches, in flying order, and each decides whether to join. Any other ranch
+  can ask to be listed, which commits it to nothing. A declined request can't be made again for that tour,
+  even if the operator then lists the ranch and drops it.
 - Once a ranch has confirmed, the rate is fixed, and the confirmed ranches stay listed, in the same
   order. The operator can still add, move or drop the others. The rate is free again once nobody is
   confirmed.
+- In the planner, distances that have been typed have to be saved or discarded before the tour is
+  saved, or a ranch is added or removed.
+- Enter in "Add a ranch" adds the highlighted ranch, if there is one, and never saves or opens a tour. A name
+  stays in that field until it's added or cleared, and meanwhile saving or opening is refused. Spaces
+  alone aren't a name.
+
+Dates
+- Days end at Darwin's midnight (UTC+9:30, all year).
 - To open a tour, or change its dates or route, its last day for bookings has to be today or later,
   and before its flying day. So moving a tour whose bookings have closed opens them again.
 - A tour that's already saved with both on one day takes bookings through the day before. Its
@@ -93,6 +95,11 @@ Who may do what
 - A tour counts as flown once the third day after its flying day is over. For those three days it's
   marked "Flying day over" and listed with the past tours, with its shares. An operator can edit, move
   or cancel it as if its bookings had just closed, and its page tells them the last day for that.
+
+Joining and leaving
+- Shares are rounded down. The odd cents go to those that lost most, or in a tie to the earlier stop.
+- Leaving is free while bookings are open, and those who stay bear it. A ranch that left may come
+  back, under the usual rule on joining. Nobody owes anything for a canceled tour.
 - A ranch has five joins a day on each tour. Confirming by hand uses one, even while it's waiting, and so
   does setting a limit when it's neither waiting nor confirmed. Only those that went through count, and
   nothing but midnight resets the count. Until then its quote gives that reason in place of those
@@ -101,42 +108,38 @@ Who may do what
   below its share. Confirming or leaving by hand removes it.
 - A limit that moves nobody on or off outdates no quote. But it can't be changed or removed from a screen
   that shows another amount than the saved one.
-- A ranch that comes off and rejoins in one change has stayed, at the price that was on record. Any other
-  that a limit moves gets a line in the history. Setting, changing or removing a limit gets none.
-- A ranch that confirms by hand is on record at its quote, even if those waiting then lower its share.
+- A ranch that confirms by hand is on record at its quote, even if those waiting then lower its share. One
+  that comes off and rejoins in one change has stayed, at the price that was on record.
+- A tour's screen shows the latest 30 lines of its history. Each ranch that a limit moves gets a line,
+  unless it has stayed. Setting, changing or removing a limit gets none.
 - What an offer says that joining or leaving would do to the neighbors' prices leaves out all limits.
   If the warning before leaving says that a neighbor would pay more, it ends with "A neighbor who has set
   a limit may come off instead.", whether or not anyone has one.
-- Nobody owes anything for a canceled tour.
-- A request to join commits a rancher to nothing. Once declined, it can't be made again for that
-  tour. The operator can still list the ranch, and if it's dropped again it's still declined.
-- A rancher is mailed when their ranch is listed. Once they've confirmed, they're mailed if their
-  price rises or the tour is canceled.
-- When either date changes, every ranch that stays listed gets one mail with the new dates. That's the mail
-  about its limit, if the same change calls for one. For a ranch that isn't confirmed, it also says that it
-  owes nothing, and whether it's waiting.
-- A rancher is mailed when a limit puts their ranch on or takes it off, and when its wait is ended by a new
-  flying day, by being dropped or by a cancellation. That mail says where the ranch stands when it's
-  sent, which may be that the tour is canceled, and never gives the limit. Nobody is mailed when bookings
-  close. A wait that ended then gets no mail of its own, even if the ranch is dropped or the tour canceled.
-- Linking a rancher to a ranch sends no mail about its tours.
-- A mail gives the figures of when it's sent. One about a price is dropped if the ranch has left by
-  then, and a canceled tour sends only its cancellation.
+
+Mail
+- A rancher is mailed about a tour at these times, and not when bookings close or they're linked to a ranch.
+  - Their ranch is listed.
+  - It's confirmed, and its price rises or the tour is canceled.
+  - Its limit puts it on or takes it off, or its wait is ended by a new flying day, by being dropped or by a
+    cancellation. That mail says where the ranch stands, and never gives the limit. A wait that had already
+    ended with the bookings gets none.
+  - Either date changes, and it stays listed. It gets one mail with the new dates, which is the one about its
+    limit if the same change calls for that. If it isn't confirmed, the mail also says that it owes nothing,
+    and whether it's waiting.
+- A mail goes to whoever is the ranch's rancher when it's sent, with the figures of that time. It's dropped if
+  there's no rancher or they're disabled, or if it's about a price and the ranch has left. A canceled tour
+  sends only its cancellation.
+- A ranch's mails about one tour go one at a time, oldest first, so one that's held up holds up the later
+  ones, but no other ranch's. A newer mail of the same kind, or a cancellation, replaces it.
 - A ranch gets up to six mails of one kind about one tour at once, and then one every ten minutes.
   A try that the relay refuses counts as one.
-- A ranch's mails about one tour go one at a time, oldest first, so one that's waiting for the relay or for
-  that pace holds up the later ones. A newer mail of the same kind, or a cancellation, replaces it.
 - A mail about a tour that the relay refuses, or can't take, is tried until 14 days after the change that
-  called for it, and goes within six hours of when the relay will take it. Other ranches' mail isn't held up.
-- In the planner, distances that have been typed have to be saved or discarded before the tour is
-  saved, or a ranch is added or removed.
-- Enter in "Add a ranch" adds the highlighted ranch, if there is one, and never saves or opens a tour. A name
-  stays in that field until it's added or cleared, and meanwhile saving or opening is refused. Spaces
-  alone aren't a name. Enter in the tour's name, dates or rate is the same as pressing the form's button.
+  called for it, and goes within six hours of when the relay will take it.
+
+Ranches and names
 - A ranch has at most one rancher, who may have several. Its bookings, limits and notes stay with it
-  if it changes hands, or if its rancher is unlinked or disabled. So one that's waiting keeps waiting.
+  if it changes hands, or if its rancher is unlinked or disabled.
 - No two ranches have the same name, whatever its capitals or kinds of space. One that any tour lists
   can't be removed.
-- A tour's screen shows its latest 30 events.
-- A title, a note or a name wraps on every screen, even if it has no spaces. A form's one-line field
-  or select still shows only as much as fits.
+- A title, a note or a name wraps on every screen, even if it has no spaces, except in a form's one-line
+  field or select.
