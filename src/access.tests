@@ -3,18 +3,19 @@ import server/access_test { Customer }
 import server/scenarios { TestClient, anonymous }
 import server/two_worlds
 import ./account { joined, signed_in }
+import ./booking { confirm, confirming, leaving, limit_to, limiting }
+import ./corrections
+import ./distances
 import ./main { play }
 import ./people { invited }
-import ./ranches { add_ranch }
-import ./booking { confirm, confirming, leaving, limit_to, limiting }
-import ./distances { enter_distances }
-import ./planning { District, Plan, district }
-import ./state { Contact }
-import ./tour { Position, Quote, sample_details }
-import ./working
-import ./requests
 import ./pilot_notes { Notes }
-import ./corrections
+import ./planning { Plan }
+import ./requests
+import ./state { Contact }
+import ./tour { Position, Quote }
+import ./working
+import ./helpers/district { District, add_ranch, district, enter_distances }
+import ./helpers/samples { sample_details }
 
 // This fails if a user can see or change what's another's, or use what's only for staff. It finds
 // each export by itself. What the app is meant to share is listed here.
@@ -70,7 +71,7 @@ test "a rancher whom a tour doesn't list can't tell who has confirmed" with scen
   set_time_limit(5m)
   two_worlds.run(play, worlds => {
     here = district()
-    id = here.open(Plan { ..here.plan(), route: [here.alder, here.bore] })
+    id = here.open(here.short_plan())
     press = confirming(here.ann, id)
     _ = worlds.secretly(
       owner: here.ann,

@@ -2,14 +2,13 @@ import calls { Edit, ExportCall }
 import tasks
 import server/scenarios { TestClient, anonymous, kill, start, wait }
 import ./account { joined, signed_in }
-import ./distances { enter_distances }
 import ./main { play }
 import ./offers { Offer }
-import ./planning { District, Plan, district }
-import ./ranches { add_ranch }
-import ./tour { march, sample_details }
-import ./tours
 import ./people
+import ./planning { Plan }
+import ./tours
+import ./helpers/district { District, add_ranch, district, enter_distances }
+import ./helpers/samples { march, sample_details }
 
 pub fn offer_to(rancher: TestClient, id: Str) -> Offer {
   copy rancher.send(Server.offers.on_tour(id))[0]
@@ -49,12 +48,6 @@ pub fn join_and_leave(rancher: TestClient, id: Str, times: Int) {
 pub fn shares_of(here: District, id: Str) -> List<Text> {
   listed = here.operator.send(Server.tours.list()).first_where(it => it.id == id)
   (listed?.prices?.stops else []).filter(it => it.standing is :confirmed).map(it => "{it.price}")
-}
-
-// Moves Bore Creek beside the base, between two ranches that are far out on the same line.
-pub fn open_zigzag(here: District) -> Text {
-  enter_distances(here.operator, here.plan().route, [200, 10, 210, 190, 10, 200])
-  here.open(here.plan())
 }
 
 test "of three who confirm at once, one is booked and two have to look again" with scenarios {
@@ -126,7 +119,7 @@ test "a join that races a new rate is booked at the old one, or not at all" with
 test "a ranch that would raise a neighbor's price is refused, and told whose" with scenarios {
   play(() => {
     here = district()
-    id = open_zigzag(here)
+    id = here.open_zigzag()
     for rancher in [here.ann, here.cy] { confirm(rancher, id) }
     expect confirm(here.bo, id) fails e
       and e.message == "You can't join, since that would raise the price for Alder Downs."
@@ -233,7 +226,7 @@ test "an operator is told when a correction doesn't fit a distance that the tour
     with scenarios {
   play(() => {
     here = district()
-    plan = Plan { ..here.plan(), route: [here.alder, here.bore] }
+    plan = here.short_plan()
     id = here.open(plan)
     confirm(here.ann, id)
 
@@ -253,7 +246,7 @@ test "the rate is fixed even if the one confirmed ranch is at the base, and pays
     with scenarios {
   play(() => {
     here = district()
-    plan = Plan { ..here.plan(), route: [here.alder, here.bore] }
+    plan = here.short_plan()
     enter_distances(here.operator, plan.route, [0, 150, 150])
     id = here.open(plan)
     confirm(here.ann, id)

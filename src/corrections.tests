@@ -4,11 +4,12 @@ import test_tabs { BrowserTab, css }
 import server/scenarios
 import ../share/units { Km }
 import ./booking { confirm, leaving, offer_to, shares_of }
-import ./distances { enter_distances }
+import ./distances
 import ./main { play }
 import ./pilot_notes
-import ./planning { District, Plan, district, wait_until }
+import ./planning { Plan }
 import ./tours
+import ./helpers/district { District, district, enter_distances, wait_until }
 
 fn legs(tab: BrowserTab) -> List<Text> { tab.texts(css(".run-sheet .number")) }
 

@@ -3,10 +3,11 @@ import tasks
 import test_tabs { css }
 import server/scenarios { becomes_true, kill, start }
 import ../share/wording
-import ./booking { confirm, confirming, join_and_leave, open_zigzag, shares_of }
-import ./main { play }
-import ./planning { Plan, district, wait_until }
+import ./booking { confirm, confirming, join_and_leave, shares_of }
 import ./history
+import ./main { play }
+import ./planning { Plan }
+import ./helpers/district { district, wait_until }
 
 const too_many = "Your ranch has joined or begun waiting for this tour five times today, which is the most in one day. It can't confirm by hand or begin waiting again before midnight, Darwin time."
 
@@ -86,7 +87,7 @@ test "a ranch that would raise a price is also told that it has used up its join
     with scenarios, test_tabs {
   play(() => {
     here = district()
-    id = open_zigzag(here)
+    id = here.open_zigzag()
     join_and_leave(here.bo, id, 5)
     for rancher in [here.ann, here.cy] { confirm(rancher, id) }
     tab = here.bo.open_tab("/tours/{id}")

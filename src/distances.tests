@@ -1,17 +1,9 @@
 import test_tabs
-import server/scenarios { TestClient }
+import server/scenarios
 import ./account { signed_in }
 import ./main { play }
 import ./people { invited }
-import ./ranches { add_ranch }
-
-// Enters a route's distances: from the base to each ranch, then from the first to each later one,
-// and so on.
-pub fn enter_distances(operator: TestClient, route: List<Text>, kms: [Km]) {
-  seen = operator.send(Server.distances.list(:route(route)))
-  typed = List.filled_by(seen.size, i => Leg { ..seen[i], km: kms[i] })
-  _ = operator.send(Server.distances.save(:route(route), Edit.of(seen, typed)))
-}
+import ./helpers/district { add_ranch, enter_distances }
 
 test "a distance is entered once for both directions, and can be cleared"
     with scenarios, test_tabs {

@@ -5,7 +5,7 @@ import streams
 import tasks
 import server/scenarios { start }
 import ./main { play }
-import ./planning { District, district }
+import ./helpers/district { District, district }
 
 // The maps are by the rancher's name.
 pub type Mailboxes {

@@ -5,9 +5,10 @@ import server/scenarios { checkpoint, wait }
 import ./account { signed_in }
 import ./booking { confirm, leaving, limit_to, offer_to, shares_of }
 import ./main { play }
-import ./planning { District, dated, district, wait_until }
+import ./planning
 import ./ranches
 import ./tours
+import ./helpers/district { District, dated, district, wait_until }
 
 const too_late = "The last day for bookings has to be before the flying day, so that no ranch can leave once it's been mustered."
 const closed = "Bookings for this tour have closed."

@@ -2,14 +2,14 @@ import test_tabs { css }
 import server/scenarios
 import ./booking { confirm, join_and_leave, leaving, limit_to }
 import ./main { play }
-import ./planning { Plan, district }
-import ./tour { march }
+import ./helpers/district { district }
+import ./helpers/samples { march }
 
 test "a tour's history is shown to the ranches on its route, newest first"
     with scenarios, test_tabs {
   play(() => {
     here = district()
-    plan = Plan { ..here.plan(), route: [here.alder, here.bore] }
+    plan = here.short_plan()
     id = here.open(plan)
     for rancher in [here.ann, here.bo] { confirm(rancher, id) }
     here.ann.send(leaving(here.ann, id))

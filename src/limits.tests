@@ -1,15 +1,16 @@
 // Limits and waiting, as the server has them.
-import calls { Edit, Seen }
+import calls { Edit }
 import tasks
 import server/scenarios { kill, start }
 import ../share/wording
 import ./booking { confirm, confirming, leaving, limit_to, limiting, offer_to, shares_of }
 import ./history
 import ./main { play }
-import ./planning { District, Plan, dated, district, wait_until }
+import ./people
+import ./planning { Plan }
 import ./ranches { RanchDetails }
 import ./tours { Prices }
-import ./people
+import ./helpers/district { District, dated, district, wait_until }
 
 fn prices(here: District, id: Str) -> Prices {
   here.operator.send(Server.tours.page(id)).summary.prices else panic("an operator sees everything")
@@ -31,11 +32,6 @@ fn places(here: District, id: Str) -> List<Text> {
 // The newest comes first.
 fn history_of(here: District, id: Str) -> List<Text> {
   here.operator.send(Server.history.of_tour(id)).map(entry => copy entry.text)
-}
-
-// On this route, Alder Downs and Coolibah can't both go with Bore Creek.
-pub fn crossed_plan(here: District) -> Plan {
-  Plan { ..here.plan(), route: [here.alder, here.coolibah, here.bore] }
 }
 
 test "two ranches wait until their limits cover the trip, and then both are confirmed"
@@ -94,7 +90,7 @@ test "a departure takes off one ranch and then another, and a return brings both
 test "a ranch that comes off and rejoins in one change has stayed" with scenarios {
   play(() => {
     here = district()
-    id = here.open(crossed_plan(here))
+    id = here.open(here.crossed_plan())
     for rancher in [here.ann, here.bo] { confirm(rancher, id) }
     limit_to(here.bo, id, 1000)
     limit_to(here.cy, id, 720)
@@ -112,7 +108,7 @@ test "a ranch that comes off and rejoins in one change has stayed" with scenario
 test "of two that could join, the earlier stop does, though it waited less long" with scenarios {
   play(() => {
     here = district()
-    id = here.open(crossed_plan(here))
+    id = here.open(here.crossed_plan())
     limit_to(here.cy, id, 480)
     limit_to(here.ann, id, 600)
     confirm(here.bo, id)
@@ -217,9 +213,9 @@ test "a limit follows its ranch to a new stop, but not off the route" with scena
     limit_to(here.ann, id, 960)
     limit_to(here.bo, id, 200)
     limit_to(here.cy, id, 300)
-    here.replan(id, here.plan(), crossed_plan(here))
+    here.replan(id, here.plan(), here.crossed_plan())
     expect prices(here, id).stops.map(it => it.limit) == [960, 300, 200]
-    here.replan(id, crossed_plan(here), here.short_plan())
+    here.replan(id, here.crossed_plan(), here.short_plan())
     here.replan(id, here.short_plan(), here.plan())
     expect prices(here, id).stops.map(it => it.limit) == [960, 200, none]
 

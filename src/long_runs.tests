@@ -4,16 +4,17 @@ import random
 import server/scenarios { TestClient, kill, start, wait }
 import ../share/units { Dollars, Km, Limit, Rate }
 import ./account { signed_in }
+import ./booking
 import ./distances { Leg }
 import ./main { play }
+import ./offers
 import ./people { invited }
 import ./plain_tour { Answer, Distances, PlainPlan, PlainTour, home, ranch_count }
 import ./planning { Plan }
-import ./ranches { add_ranch }
-import ./tour { Details, Position, Quote, march }
+import ./tour { Details, Position, Quote }
 import ./tours { Standing }
-import ./booking
-import ./offers
+import ./helpers/district { add_ranch }
+import ./helpers/samples { march }
 
 type Step =
   | look(ranch: Int)

@@ -4,16 +4,16 @@ import test_tabs { BrowserTab, css }
 import server/scenarios { TestClient, anonymous, checkpoint }
 import ./account { mailed_code, signed_in }
 import ./booking { confirm }
-import ./distances { enter_distances }
 import ./main { play }
 import ./offers { enter_limit }
 import ./people
 import ./pilot_notes { Notes }
-import ./planning { District, Plan, district }
-import ./ranches { add_ranch }
+import ./planning { Plan }
 import ./requests
-import ./tour { Details, sample_details }
 import ./reset
+import ./tour { Details }
+import ./helpers/district { District, add_ranch, district, enter_distances }
+import ./helpers/samples { sample_details }
 
 test "a title with no spaces doesn't widen a tour's page" with scenarios, test_tabs {
   play(() => {

@@ -2,8 +2,9 @@
 import server/scenarios { checkpoint, wait }
 import ./booking { confirm, limit_to, offer_to, shares_of }
 import ./main { play }
-import ./planning { Plan, dated, district, wait_until }
+import ./planning { Plan }
 import ./tour_mail { waiting }
+import ./helpers/district { dated, district, wait_until }
 
 // The mail that Ann, Bo and Cy each get because of `deed`, without its link.
 fn mail_after(deed: fn()) -> List<List<Text>> {

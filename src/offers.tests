@@ -1,13 +1,12 @@
 // The tour's screen, as ranchers use it.
 import test_tabs { BrowserTab, css }
 import server/scenarios { becomes_true, wait }
-import ./booking { confirm, join_and_leave, leaving, limit_to, open_zigzag, shares_of }
-import ./distances { enter_distances }
+import ./booking { confirm, join_and_leave, leaving, limit_to, shares_of }
 import ./main { play }
 import ./people { invited }
-import ./planning { Plan, district, wait_until }
-import ./ranches { add_ranch }
-import ./tour { march }
+import ./planning { Plan }
+import ./helpers/district { add_ranch, district, enter_distances, wait_until }
+import ./helpers/samples { march }
 
 fn price_shown(tab: BrowserTab) -> List<Text> { tab.texts(css(".price > *")) }
 
@@ -111,7 +110,7 @@ test "a rancher who leaves is told what it costs the others, and so are they"
 test "a ranch that can't join is shown whose price it would raise" with scenarios, test_tabs {
   play(() => {
     here = district()
-    id = open_zigzag(here)
+    id = here.open_zigzag()
     for rancher in [here.ann, here.cy] { confirm(rancher, id) }
     tab = here.bo.open_tab("/tours/{id}")
     expect tab.is_visible("Bore Creek can't join just now")
@@ -125,7 +124,7 @@ test "every screen says that a ranch can't join, until a departure lets it"
     with scenarios, test_tabs {
   play(() => {
     here = district()
-    id = open_zigzag(here)
+    id = here.open_zigzag()
     for rancher in [here.ann, here.cy] { confirm(rancher, id) }
     tab = here.bo.open_tab("/")
     expect tab.texts(css(".figures p")) == ["Bore Creek can't join just now."]

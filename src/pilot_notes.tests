@@ -2,7 +2,7 @@ import test_tabs { css }
 import server/scenarios
 import ./booking { confirm }
 import ./main { play }
-import ./planning { district }
+import ./helpers/district { district }
 
 test "a rancher's notes reach the run sheet, which skips a ranch that stays out"
     with scenarios, test_tabs {

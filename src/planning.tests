@@ -1,61 +1,7 @@
-import server/scenarios { TestClient, checkpoint, wait }
-import ./account { signed_in }
-import ./distances { enter_distances }
+import server/scenarios { wait }
 import ./main { play }
-import ./people { invited }
-import ./ranches { add_ranch }
-import ./tour { march, sample_details }
-
-// Ann runs Alder Downs, Bo runs Bore Creek and Cy runs Coolibah. With the base, those are the
-// corners of a rectangle, 120 km by 90. Scenes start on March 1.
-pub data District {
-  operator: TestClient,
-  ann: TestClient,
-  bo: TestClient,
-  cy: TestClient,
-  alder: Text,
-  bore: Text,
-  coolibah: Text,
-}
-
-pub fn district() -> District {
-  operator = signed_in("admin")
-  ((ann, ann_id), (bo, bo_id), (cy, cy_id)) = (invited("ann"), invited("bo"), invited("cy"))
-  alder = add_ranch(operator, "Alder Downs", ann_id)
-  bore = add_ranch(operator, "Bore Creek", bo_id)
-  coolibah = add_ranch(operator, "Coolibah", cy_id)
-  enter_distances(operator, [alder, bore, coolibah], [120, 150, 90, 90, 150, 120])
-  District { operator, ann, bo, cy, alder, bore, coolibah }
-}
-
-// It costs $4 a km, takes bookings through March 15, and flies on March 20.
-pub fn District.plan(self) -> Plan {
-  Plan { details: sample_details(), route: [@alder, @bore, @coolibah] }
-}
-
-// The same, without Coolibah.
-pub fn District.short_plan(self) -> Plan { Plan { ..@plan(), route: [@alder, @bore] } }
-
-pub fn dated(plan: Plan, closes_on: Int, flies_on: Int) -> Plan {
-  details = Details { ..plan.details, closes_on: march(closes_on), flies_on: march(flies_on) }
-  Plan { ..plan, details }
-}
-
-// Lets time pass until that day of March, and that time of day in Darwin.
-pub fn wait_until(day: Int, time_of_day: Duration = 0s) {
-  then = march(day).start_of_day() + time_of_day - 9h - 30m
-  wait(Duration.from_ms(then.ms() - checkpoint().at))
-}
-
-pub fn District.open(self, plan: Plan) -> Text { @operator.send(Server.planning.open(plan)) }
-
-pub fn District.replan(self, id: Str, was: Plan, now: Plan) {
-  _ = @operator.send(Server.planning.update(id, Edit.of(was, now)))
-}
-
-pub fn District.refusal(self, plan: Plan) -> Text {
-  @open(plan) catch error { return error.message }
-}
+import ./helpers/district { add_ranch, district, enter_distances }
+import ./helpers/samples { march }
 
 test "a tour takes one to five real ranches, once each" with scenarios {
   play(() => {

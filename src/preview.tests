@@ -1,12 +1,12 @@
-import calls { Edit }
+import calls
 import test_tabs { BrowserTab, css }
 import server/scenarios
 import ./booking { confirm }
-import ./distances { enter_distances }
 import ./main { play }
-import ./planning { Plan, district }
-import ./ranches { add_ranch }
+import ./planning { Plan }
+import ./ranches
 import ./tours
+import ./helpers/district { add_ranch, district, enter_distances }
 
 pub fn pick(tab: BrowserTab, name: Str) {
   tab.type("Add a ranch", name)
@@ -49,7 +49,7 @@ test "an operator changes a route, and enters a missing distance on the way"
   play(() => {
     here = district()
     dingo = add_ranch(here.operator, "Dingo Gap")
-    id = here.open(Plan { ..here.plan(), route: [here.alder, here.bore] })
+    id = here.open(here.short_plan())
     tab = here.operator.open_tab("/tours/{id}/edit")
     tab.click("Remove Bore Creek")
     pick(tab, "Dingo")

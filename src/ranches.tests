@@ -1,15 +1,12 @@
 import test_tabs { css }
-import server/scenarios { TestClient }
+import server/scenarios
 import ./account { joined, signed_in }
 import ./main { play }
 import ./people { invited }
-import ./planning { Plan, district }
+import ./planning { Plan }
 import ./requests
 import ./tours
-
-pub fn add_ranch(operator: TestClient, name: RanchName, rancher_id: Text? = none) -> Text {
-  operator.send(Server.ranches.add(RanchDetails { name, rancher_id }))
-}
+import ./helpers/district { add_ranch, district }
 
 test "an operator adds a ranch, and its rancher sees only that one" with scenarios, test_tabs {
   play(() => {

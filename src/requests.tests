@@ -4,8 +4,9 @@ import server/scenarios { becomes_true }
 import ./account { joined }
 import ./booking { confirm, leaving }
 import ./main { play }
-import ./planning { Plan, district }
+import ./planning { Plan }
 import ./tours
+import ./helpers/district { district }
 
 test "a rancher asks to join, is put on the route, and gets a quote" with scenarios, test_tabs {
   play(() => {

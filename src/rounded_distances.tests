@@ -4,13 +4,13 @@ import server/scenarios { TestClient, kill, start }
 import ../share/units { Km }
 import ../share/wording
 import ./booking { confirm, confirming, leaving, limit_to, offer_to, shares_of }
-import ./distances { enter_distances }
 import ./main { play }
-import ./planning { District, Plan, dated, district }
+import ./planning { Plan }
 import ./preview { ShorterRoute, pick }
-import ./ranches { add_ranch }
+import ./ranches
 import ./routing { left_out, not_priced }
 import ./tours
+import ./helpers/district { District, add_ranch, dated, district, enter_distances }
 
 // It's 100 km from the base to Alder Downs, and 50 km on to Bore Creek.
 fn enter_km_to_bore(here: District, km: Km) {

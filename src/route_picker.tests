@@ -2,12 +2,11 @@
 import test_tabs { BrowserTab, css }
 import server/scenarios { checkpoint, wait }
 import ./booking { confirm, limit_to, offer_to, shares_of }
-import ./distances { enter_distances }
 import ./main { play }
-import ./planning { District, Plan, district }
+import ./planning { Plan }
 import ./preview { pick }
-import ./ranches { add_ranch }
 import ./tours
+import ./helpers/district { District, add_ranch, district, enter_distances }
 
 const not_added =
   "This name hasn't been added to the route. Pick a ranch from the list, or clear the field."

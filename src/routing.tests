@@ -3,11 +3,13 @@ import calls { Edit }
 import test_tabs { css }
 import server/scenarios
 import ./booking { confirm, shares_of }
-import ./chart { rounded_road }
-import ./distances { Leg, enter_distances }
+import ./chart
+import ./distances { Leg }
 import ./main { play }
-import ./planning { District, Plan, dated, district }
+import ./planning { Plan }
 import ./tours
+import ./helpers/district { District, dated, district, enter_distances }
+import ./helpers/samples { rounded_road }
 
 pub const left_out =
   "None of the latest corrections is taken in, so this tour's distances stay as they were."

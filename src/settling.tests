@@ -1,4 +1,5 @@
-import ./chart { Point, chart_of, group_of, rectangle }
+import ./chart { group_of }
+import ./helpers/samples { Point, chart_of, rectangle }
 
 // The stops that are on a tour at $4 a km, after both steps.
 fn settled(chart: ShareableChart, confirmed: [Stop], limits: [Limit?]) -> List<Int> {

@@ -2,8 +2,11 @@
 // would notice if a rule were weakened or removed.
 
 import ../share/units { Limit }
-import ./chart { Chart, Grid, Point, chart_of }
-import ./tour { Route, march, sample_tour, with_confirmed, with_limit, zigzag_tour }
+import ./chart { Chart, Grid }
+import ./tour { Route }
+import ./helpers/samples {
+  Point, chart_of, march, sample_tour, with_confirmed, with_limit, zigzag_tour,
+}
 
 // Ann runs Alder Downs, Bo runs Bore Creek and Cy runs Coolibah. Ann and Cy have confirmed on a
 // tour whose bookings close on March 15, and on which Bo's joining would raise their prices.

@@ -1,27 +1,4 @@
-import ./chart { Point, chart_of, rectangle }
-
-pub fn march(day: Int) -> Date { Date.of(2027, 3, day) else panic("March has that day") }
-
-pub fn sample_details() -> Details {
-  Details { title: "Autumn muster", flies_on: march(20), closes_on: march(15), rate: 4, note: "" }
-}
-
-// Alder is 120 km from the base, Bore is 90 km on, and Coolibah is 120 km on and 90 km from home.
-pub fn sample_tour() -> Tour {
-  Tour { details: sample_details(), route: ["alder", "bore", "coolibah"], chart: rectangle() }
-}
-
-// Two ranches far out, with one beside the base listed between them.
-pub fn zigzag_tour() -> Tour {
-  chart = chart_of([Point { x: 200, y: 0 }, Point { x: 10, y: 0 }, Point { x: 210, y: 0 }])
-  Tour { ..sample_tour(), chart }
-}
-
-pub fn with_confirmed(unbooked: Tour, stops: [Stop]) -> Tour {
-  var tour = unbooked
-  for stop in stops { tour.agreed[stop] = tour.quote(stop).price }
-  tour
-}
+import ./helpers/samples { march, sample_tour, with_confirmed, with_limit, zigzag_tour }
 
 test "each join lowers the neighbors' shares, and a departure raises them again" {
   var tour = sample_tour()
@@ -64,13 +41,6 @@ test "a tour may fly on the calendar's last day" {
 test "a day ends at midnight in Darwin" {
   midnight = march(15).start_of_day() + 14h + 30m
   expect today(midnight - 1ms) == march(15) and today(midnight) == march(16)
-}
-
-// The tour once that stop's rancher has set a limit on March 1, and the two steps have been taken.
-pub fn with_limit(earlier: Tour, stop: Stop, limit: Limit?) -> Tour {
-  var tour = earlier
-  tour.set_limit(stop, limit, tour.position(stop, march(1)), march(1), 0)
-  tour.settled(march(1))
 }
 
 test "a limit outdates quotes only if it moves someone" {

@@ -2,13 +2,13 @@ import calls { Edit, Seen }
 import server/scenarios { Checkpoint, OutgoingCall, checkpoint, last_as_reply, set_peer, wait }
 import ../share/units { Dollars }
 import ./booking { confirm, join_and_leave, leaving, limit_to }
-import ./limits { crossed_plan }
 import ./main { play }
 import ./offers
-import ./planning { District, Plan, dated, district, wait_until }
+import ./planning { Plan }
 import ./ranches { RanchDetails }
-import ./tour { march }
 import ./tours
+import ./helpers/district { District, dated, district, wait_until }
+import ./helpers/samples { march }
 
 // The first line of the mail that Ann, Bo and Cy each get because of `deed`, or "" if there's none.
 fn mail_after(deed: fn()) -> List<Text> {
@@ -29,7 +29,7 @@ test "ranchers are mailed when they're listed or the dates change, and about the
     with scenarios {
   play(() => {
     here = district()
-    short = Plan { ..here.plan(), route: [here.alder, here.bore] }
+    short = here.short_plan()
     expect mail_after(() => { _ = here.open(short) }) == [
       "Alder Downs is on the route of Autumn muster.",
       "Bore Creek is on the route of Autumn muster.",
@@ -97,7 +97,7 @@ test "a mail that's held up doesn't charge for a canceled tour, or invite anyone
     with scenarios {
   play(() => {
     here = district()
-    short = Plan { ..here.plan(), route: [here.alder, here.bore] }
+    short = here.short_plan()
     id = here.open(short)
     for rancher in [here.ann, here.bo] { confirm(rancher, id) }
     sent = late_mail_after(() => {
@@ -324,7 +324,7 @@ test "ranches that come off are mailed that, and not a higher price" with scenar
 test "a ranch that has stayed is mailed only its higher price" with scenarios {
   play(() => {
     here = district()
-    id = here.open(crossed_plan(here))
+    id = here.open(here.crossed_plan())
     for rancher in [here.ann, here.bo] { confirm(rancher, id) }
     limit_to(here.bo, id, 1000)
     limit_to(here.cy, id, 720)

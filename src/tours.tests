@@ -4,8 +4,10 @@ import server/scenarios { TestClient, anonymous, wait }
 import ./account { joined, signed_in }
 import ./booking { confirm }
 import ./main { play }
-import ./planning { District, Plan, district, wait_until }
-import ./tour { Details, march }
+import ./planning { Plan }
+import ./tour { Details }
+import ./helpers/district { District, district, wait_until }
+import ./helpers/samples { march }
 
 test "each person's first screen says what to do while there are no tours"
     with scenarios, test_tabs {

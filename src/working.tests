@@ -1,10 +1,10 @@
 import test_tabs { css }
 import server/scenarios
 import ./booking { confirm }
-import ./chart { Point, chart_of }
 import ./main { play }
-import ./planning { Plan, district }
-import ./tour { sample_details, with_confirmed }
+import ./planning { Plan }
+import ./helpers/district { district }
+import ./helpers/samples { Point, chart_of, sample_details, with_confirmed }
 
 test "a rancher can follow the sums for their own price and a neighbor's"
     with scenarios, test_tabs {
