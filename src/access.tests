@@ -3,7 +3,7 @@ import server/access_test { Customer }
 import server/scenarios { TestClient, anonymous }
 import server/two_worlds
 import ./account { joined, signed_in }
-import ./booking { confirm, confirming, leaving, limit_to, limiting }
+import ./booking
 import ./corrections
 import ./distances
 import ./main { play }
@@ -14,6 +14,7 @@ import ./requests
 import ./state { Contact }
 import ./tour { Position, Quote }
 import ./working
+import ./helpers/bookings { booked_tour, confirm, confirming, leaving, limit_to, limiting }
 import ./helpers/district { District, add_ranch, district, enter_distances }
 import ./helpers/samples { sample_details }
 
@@ -52,8 +53,7 @@ test "neighbors can't tell what a ranch has told the pilot" with scenarios {
   set_time_limit(5m)
   two_worlds.run(play, worlds => {
     here = district()
-    id = here.open(here.plan())
-    for rancher in [here.ann, here.bo] { confirm(rancher, id) }
+    id = booked_tour(here, here.plan(), [here.ann, here.bo])
     _ = worlds.secretly_either(
       owner: here.ann,
       outsiders: [here.bo, anonymous()],

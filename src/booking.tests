@@ -1,54 +1,14 @@
-import calls { Edit, ExportCall }
+import calls { Edit }
 import tasks
-import server/scenarios { TestClient, anonymous, kill, start, wait }
+import server/scenarios { anonymous, kill, start, wait }
 import ./account { joined, signed_in }
 import ./main { play }
-import ./offers { Offer }
+import ./offers
 import ./people
 import ./planning { Plan }
-import ./tours
-import ./helpers/district { District, add_ranch, district, enter_distances }
+import ./helpers/bookings { confirm, confirming, leaving, offer_to, shares_of }
+import ./helpers/district { add_ranch, district, enter_distances }
 import ./helpers/samples { march, sample_details }
-
-pub fn offer_to(rancher: TestClient, id: Str) -> Offer {
-  copy rancher.send(Server.offers.on_tour(id))[0]
-}
-
-// The call that a rancher's page would make, if they pressed Confirm on what it shows now.
-pub fn confirming(rancher: TestClient, id: Str) -> ExportCall<()> {
-  offer = offer_to(rancher, id)
-  Server.booking.join(id, offer.stop.ranch_id, Seen.of(offer.quote))
-}
-
-pub fn leaving(rancher: TestClient, id: Str) -> ExportCall<()> {
-  offer = offer_to(rancher, id)
-  Server.booking.leave(id, offer.stop.ranch_id, Seen.of(offer.quote))
-}
-
-pub fn confirm(rancher: TestClient, id: Str) { rancher.send(confirming(rancher, id)) }
-
-pub fn limiting(rancher: TestClient, id: Str, limit: Limit?) -> ExportCall<()> {
-  offer = offer_to(rancher, id)
-  position = Position { quote: offer.quote, limit: offer.stop.limit }
-  Server.booking.set_limit(id, offer.stop.ranch_id, Seen.of(position), limit)
-}
-
-pub fn limit_to(rancher: TestClient, id: Str, limit: Limit?) {
-  rancher.send(limiting(rancher, id, limit))
-}
-
-pub fn join_and_leave(rancher: TestClient, id: Str, times: Int) {
-  for _ in 0..times {
-    confirm(rancher, id)
-    rancher.send(leaving(rancher, id))
-  }
-}
-
-// The confirmed ranches' shares, in flying order.
-pub fn shares_of(here: District, id: Str) -> List<Text> {
-  listed = here.operator.send(Server.tours.list()).first_where(it => it.id == id)
-  (listed?.prices?.stops else []).filter(it => it.standing is :confirmed).map(it => "{it.price}")
-}
 
 test "of three who confirm at once, one is booked and two have to look again" with scenarios {
   play(() => {

@@ -3,12 +3,12 @@ import calls { Edit, Seen }
 import test_tabs { BrowserTab, css }
 import server/scenarios
 import ../share/units { Km }
-import ./booking { confirm, leaving, offer_to, shares_of }
 import ./distances
 import ./main { play }
 import ./pilot_notes
 import ./planning { Plan }
 import ./tours
+import ./helpers/bookings { booked_tour, confirm, leaving, offer_to, shares_of }
 import ./helpers/district { District, district, enter_distances, wait_until }
 
 fn legs(tab: BrowserTab) -> List<Text> { tab.texts(css(".run-sheet .number")) }
@@ -52,8 +52,7 @@ test "corrections are told without saving the tour, until they're cleared or it'
     with scenarios, test_tabs {
   play(() => {
     here = district()
-    id = here.open(here.plan())
-    for rancher in [here.ann, here.bo] { confirm(rancher, id) }
+    id = booked_tour(here, here.plan(), [here.ann, here.bo])
     ranch = here.operator.open_tab("/ranches/{here.bore}")
     ranch.type("Alder Downs", "95")
     ranch.type("Base", "155")

@@ -3,10 +3,10 @@ import tasks
 import test_tabs { css }
 import server/scenarios { becomes_true, kill, start }
 import ../share/wording
-import ./booking { confirm, confirming, join_and_leave, shares_of }
 import ./history
 import ./main { play }
 import ./planning { Plan }
+import ./helpers/bookings { confirm, confirming, join_and_leave, shares_of }
 import ./helpers/district { district, wait_until }
 
 const too_many = "Your ranch has joined or begun waiting for this tour five times today, which is the most in one day. It can't confirm by hand or begin waiting again before midnight, Darwin time."

@@ -3,11 +3,11 @@ import calls { Seen }
 import test_tabs { css }
 import server/scenarios { checkpoint, wait }
 import ./account { signed_in }
-import ./booking { confirm, leaving, limit_to, offer_to, shares_of }
 import ./main { play }
 import ./planning
 import ./ranches
 import ./tours
+import ./helpers/bookings { booked_tour, confirm, leaving, limit_to, offer_to, shares_of }
 import ./helpers/district { District, dated, district, wait_until }
 
 const too_late = "The last day for bookings has to be before the flying day, so that no ranch can leave once it's been mustered."
@@ -18,8 +18,7 @@ test "bookings have to close before the flying day" with scenarios, test_tabs {
     here = district()
     expect here.open(dated(here.short_plan(), 20, 20)) fails e and e.message == too_late
     plan = dated(here.short_plan(), 19, 20)
-    id = here.open(plan)
-    for rancher in [here.ann, here.bo] { confirm(rancher, id) }
+    id = booked_tour(here, plan, [here.ann, here.bo])
     for moved in [dated(plan, 20, 20), dated(plan, 19, 19)] {
       expect here.replan(id, plan, moved) fails e and e.message == too_late
     }
@@ -35,18 +34,11 @@ test "bookings have to close before the flying day" with scenarios, test_tabs {
 
 // ## The days after
 
-// Opens `short_plan()`, on which Ann and Bo confirm.
-fn booked_tour(here: District) -> Text {
-  id = here.open(here.short_plan())
-  for rancher in [here.ann, here.bo] { confirm(rancher, id) }
-  id
-}
-
 test "a tour that was rained off is moved the next day, at the same shares"
     with scenarios, test_tabs {
   play(() => {
     here = district()
-    id = booked_tour(here)
+    id = booked_tour(here, here.short_plan(), [here.ann, here.bo])
     wait_until(21)
     for rancher in [here.ann, here.bo] {
       expect rancher.send(leaving(rancher, id)) fails e and e.message == closed
@@ -74,7 +66,7 @@ test "a tour can be canceled until the third day after its flying day is over"
     with scenarios, test_tabs {
   play(() => {
     here = district()
-    id = booked_tour(here)
+    id = booked_tour(here, here.short_plan(), [here.ann, here.bo])
     wait_until(23, 23h + 59m)
     office = here.operator.open_tab("/tours/{id}")
     office.click("Cancel tour")
@@ -89,7 +81,8 @@ test "a tour can be canceled until the third day after its flying day is over"
 test "after that it's flown, and can't be canceled or moved" with scenarios, test_tabs {
   play(() => {
     here = district()
-    (id, plan) = (booked_tour(here), here.short_plan())
+    plan = here.short_plan()
+    id = booked_tour(here, plan, [here.ann, here.bo])
     wait_until(24)
     flown = "This tour has been flown, so it can't be changed."
     expect here.operator.send(Server.planning.cancel(id, Seen.of(3))) fails e and e.message == flown
@@ -105,7 +98,7 @@ test "for those three days it's with the past tours, and the operator is told ho
     with scenarios, test_tabs {
   play(() => {
     here = district()
-    id = booked_tour(here)
+    id = booked_tour(here, here.short_plan(), [here.ann, here.bo])
     wait_until(each(21, 23))
     (ann, office) = (here.ann.open_tab("/"), here.operator.open_tab("/"))
     expect ann.texts(css("tbody td"))

@@ -1,7 +1,7 @@
 import test_tabs { css }
 import server/scenarios
-import ./booking { confirm, join_and_leave, leaving, limit_to }
 import ./main { play }
+import ./helpers/bookings { booked_tour, confirm, join_and_leave, leaving, limit_to }
 import ./helpers/district { district }
 import ./helpers/samples { march }
 
@@ -10,8 +10,7 @@ test "a tour's history is shown to the ranches on its route, newest first"
   play(() => {
     here = district()
     plan = here.short_plan()
-    id = here.open(plan)
-    for rancher in [here.ann, here.bo] { confirm(rancher, id) }
+    id = booked_tour(here, plan, [here.ann, here.bo])
     here.ann.send(leaving(here.ann, id))
     here.replan(id, plan, plan)
     var delayed = copy plan

@@ -3,36 +3,16 @@ import calls { Edit }
 import tasks
 import server/scenarios { kill, start }
 import ../share/wording
-import ./booking { confirm, confirming, leaving, limit_to, limiting, offer_to, shares_of }
-import ./history
 import ./main { play }
 import ./people
 import ./planning { Plan }
 import ./ranches { RanchDetails }
-import ./tours { Prices }
-import ./helpers/district { District, dated, district, wait_until }
-
-fn prices(here: District, id: Str) -> Prices {
-  here.operator.send(Server.tours.page(id)).summary.prices else panic("an operator sees everything")
+import ./tours
+import ./helpers/bookings {
+  booked_tour, confirm, confirming, history_of, leaving, limit_to, limiting, offer_to, places,
+  prices_of, shares_of,
 }
-
-// Each listed ranch's share, or "waiting" or "out".
-fn places(here: District, id: Str) -> List<Text> {
-  prices(here, id).stops.map(stop => {
-    if stop.standing is :confirmed {
-      "{stop.price}"
-    } else if stop.is_waiting {
-      "waiting"
-    } else {
-      "out"
-    }
-  })
-}
-
-// The newest comes first.
-fn history_of(here: District, id: Str) -> List<Text> {
-  here.operator.send(Server.history.of_tour(id)).map(entry => copy entry.text)
-}
+import ./helpers/district { dated, district, wait_until }
 
 test "two ranches wait until their limits cover the trip, and then both are confirmed"
     with scenarios {
@@ -43,8 +23,9 @@ test "two ranches wait until their limits cover the trip, and then both are conf
     expect offer.quote.price == 960 and offer.share_if_all_join == 560
     limit_to(here.ann, id, 600)
     limit_to(here.bo, id, 839.99)
-    expect places(here, id) == ["waiting", "waiting", "out"] and prices(here, id).travel_cost == 0
-    expect prices(here, id).stops.map(it => it.limit) == [600, 839.99, none]
+    expect places(here, id) == ["waiting", "waiting", "out"]
+      and prices_of(here, id).travel_cost == 0
+    expect prices_of(here, id).stops.map(it => it.limit) == [600, 839.99, none]
     seen_by_cy = here.cy.send(Server.tours.page(id)).summary.prices?.stops else []
     expect seen_by_cy.map(it => it.is_waiting) == [true, true, false]
     expect seen_by_cy.all(it => it.limit is none)
@@ -90,8 +71,7 @@ test "a departure takes off one ranch and then another, and a return brings both
 test "a ranch that comes off and rejoins in one change has stayed" with scenarios {
   play(() => {
     here = district()
-    id = here.open(here.crossed_plan())
-    for rancher in [here.ann, here.bo] { confirm(rancher, id) }
+    id = booked_tour(here, here.crossed_plan(), [here.ann, here.bo])
     limit_to(here.bo, id, 1000)
     limit_to(here.cy, id, 720)
     expect places(here, id) == ["600.00", "waiting", "840.00"]
@@ -133,7 +113,7 @@ test "a limit needs the current quote, the ranch's own rancher, and to cover its
     }
 
     expect places(here, id) == ["600.00", "840.00", "out"]
-    expect prices(here, id).stops.map(it => it.limit) == [600, none, none]
+    expect prices_of(here, id).stops.map(it => it.limit) == [600, none, none]
   })
 }
 
@@ -214,15 +194,15 @@ test "a limit follows its ranch to a new stop, but not off the route" with scena
     limit_to(here.bo, id, 200)
     limit_to(here.cy, id, 300)
     here.replan(id, here.plan(), here.crossed_plan())
-    expect prices(here, id).stops.map(it => it.limit) == [960, 300, 200]
+    expect prices_of(here, id).stops.map(it => it.limit) == [960, 300, 200]
     here.replan(id, here.crossed_plan(), here.short_plan())
     here.replan(id, here.short_plan(), here.plan())
-    expect prices(here, id).stops.map(it => it.limit) == [960, 200, none]
+    expect prices_of(here, id).stops.map(it => it.limit) == [960, 200, none]
 
     // Alder Downs is confirmed, so it keeps its limit whenever the tour is moved.
     wait_until(each(2, 21))
     here.replan(id, here.plan(), dated(here.plan(), 24, 26))
-    expect prices(here, id).stops.map(it => it.limit) == [960, none, none]
+    expect prices_of(here, id).stops.map(it => it.limit) == [960, none, none]
   })
 }
 

@@ -3,7 +3,6 @@ import calls { Edit, Seen }
 import test_tabs { BrowserTab, css }
 import server/scenarios { TestClient, anonymous, checkpoint }
 import ./account { mailed_code, signed_in }
-import ./booking { confirm }
 import ./main { play }
 import ./offers { enter_limit }
 import ./people
@@ -12,6 +11,7 @@ import ./planning { Plan }
 import ./requests
 import ./reset
 import ./tour { Details }
+import ./helpers/bookings { confirm }
 import ./helpers/district { District, add_ranch, district, enter_distances }
 import ./helpers/samples { sample_details }
 

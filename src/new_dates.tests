@@ -1,9 +1,9 @@
 // Who is mailed when a tour's dates change, and what they're told.
 import server/scenarios { checkpoint, wait }
-import ./booking { confirm, limit_to, offer_to, shares_of }
 import ./main { play }
 import ./planning { Plan }
 import ./tour_mail { waiting }
+import ./helpers/bookings { confirm, limit_to, offer_to, shares_of }
 import ./helpers/district { dated, district, wait_until }
 
 // The mail that Ann, Bo and Cy each get because of `deed`, without its link.

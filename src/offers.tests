@@ -1,10 +1,10 @@
 // The tour's screen, as ranchers use it.
 import test_tabs { BrowserTab, css }
 import server/scenarios { becomes_true, wait }
-import ./booking { confirm, join_and_leave, leaving, limit_to, shares_of }
 import ./main { play }
 import ./people { invited }
 import ./planning { Plan }
+import ./helpers/bookings { booked_tour, confirm, join_and_leave, leaving, limit_to, shares_of }
 import ./helpers/district { add_ranch, district, enter_distances, wait_until }
 import ./helpers/samples { march }
 
@@ -89,8 +89,7 @@ test "a rancher who leaves is told what it costs the others, and so are they"
     with scenarios, test_tabs {
   play(() => {
     here = district()
-    id = here.open(here.plan())
-    for rancher in [here.ann, here.bo] { confirm(rancher, id) }
+    id = booked_tour(here, here.plan(), [here.ann, here.bo])
     tab = here.ann.open_tab("/tours/{id}")
     tab.click("Leave this tour")
     expect tab.is_visible(
@@ -177,8 +176,7 @@ test "a rancher is warned when a departure leaves them paying more than alone"
     (di, di_id) = invited("di")
     route = here.plan().route + [add_ranch(here.operator, "Dingo Gap", di_id)]
     enter_distances(here.operator, route, [100, 100, 200, 200, 200, 200, 100, 200, 200, 100])
-    id = here.open(Plan { ..here.plan(), route })
-    for rancher in [here.ann, here.bo, here.cy, di] { confirm(rancher, id) }
+    id = booked_tour(here, Plan { ..here.plan(), route }, [here.ann, here.bo, here.cy, di])
     here.cy.send(leaving(here.cy, id))
     expect shares_of(here, id) == ["666.67", "866.67", "1266.66"]
     tab = here.bo.open_tab("/tours/{id}")

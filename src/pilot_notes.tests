@@ -1,15 +1,14 @@
 import test_tabs { css }
 import server/scenarios
-import ./booking { confirm }
 import ./main { play }
+import ./helpers/bookings { booked_tour }
 import ./helpers/district { district }
 
 test "a rancher's notes reach the run sheet, which skips a ranch that stays out"
     with scenarios, test_tabs {
   play(() => {
     here = district()
-    id = here.open(here.plan())
-    for rancher in [here.cy, here.ann] { confirm(rancher, id) }
+    id = booked_tour(here, here.plan(), [here.cy, here.ann])
     tab = here.cy.open_tab("/")
     tab.click("My ranch")
     tab.type("Phone or radio channel", "UHF 12")

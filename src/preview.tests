@@ -1,11 +1,11 @@
 import calls
 import test_tabs { BrowserTab, css }
 import server/scenarios
-import ./booking { confirm }
 import ./main { play }
 import ./planning { Plan }
 import ./ranches
 import ./tours
+import ./helpers/bookings { booked_tour }
 import ./helpers/district { add_ranch, district, enter_distances }
 
 pub fn pick(tab: BrowserTab, name: Str) {
@@ -141,8 +141,7 @@ test "the suggested order keeps the confirmed ranches in theirs" with scenarios 
   play(() => {
     here = district()
     route: List<Text> = [here.bore, here.coolibah, here.alder]
-    id = here.open(Plan { ..here.plan(), route })
-    for rancher in [here.bo, here.cy] { confirm(rancher, id) }
+    id = booked_tour(here, Plan { ..here.plan(), route }, [here.bo, here.cy])
     expect here.operator.send(Server.preview.of_route(id, route, 4)) is :priced(found)
       and found.shorter == ShorterRoute { route: here.plan().route, km_saved: 120 }
   })

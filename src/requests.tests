@@ -2,17 +2,19 @@ import calls { Seen }
 import test_tabs { css }
 import server/scenarios { becomes_true }
 import ./account { joined }
-import ./booking { confirm, leaving }
 import ./main { play }
 import ./planning { Plan }
 import ./tours
+import ./helpers/bookings { booked_tour, confirm, leaving }
 import ./helpers/district { district }
 
 test "a rancher asks to join, is put on the route, and gets a quote" with scenarios, test_tabs {
   play(() => {
     here = district()
-    id = here.open(Plan { ..here.plan(), route: [here.coolibah, here.alder] })
-    for rancher in [here.ann, here.cy] { confirm(rancher, id) }
+    id = booked_tour(here, Plan { ..here.plan(), route: [here.coolibah, here.alder] }, [
+      here.ann,
+      here.cy,
+    ])
     bo = here.bo.open_tab("/tours/{id}")
     expect not bo.has_text(css("main"), "Who pays what")
     bo.click("Ask to join")

@@ -3,13 +3,15 @@ import test_tabs { BrowserTab, css }
 import server/scenarios { TestClient, kill, start }
 import ../share/units { Km }
 import ../share/wording
-import ./booking { confirm, confirming, leaving, limit_to, offer_to, shares_of }
 import ./main { play }
 import ./planning { Plan }
 import ./preview { ShorterRoute, pick }
 import ./ranches
 import ./routing { left_out, not_priced }
 import ./tours
+import ./helpers/bookings {
+  booked_tour, confirm, confirming, leaving, limit_to, offer_to, shares_of,
+}
 import ./helpers/district { District, add_ranch, dated, district, enter_distances }
 
 // It's 100 km from the base to Alder Downs, and 50 km on to Bore Creek.
@@ -196,8 +198,7 @@ test "the km isn't allowed if a ranch would be paid to join" with scenarios {
     // A ranch at the base is fine with no shortcut, and so is a shortcut that begins a km out.
     is_at_base = each(true, false)
     enter_distances(here.operator, plan.route, if is_at_base { [0, 50, 50] } else { [1, 51, 49] })
-    id = here.open(plan)
-    for rancher in [here.ann, here.bo] { confirm(rancher, id) }
+    id = booked_tour(here, plan, [here.ann, here.bo])
     expect shares_of(here, id) == if is_at_base { ["0.00", "400.00"] } else { ["2.00", "402.00"] }
   })
 }

@@ -1,11 +1,11 @@
 // The planner saves or opens a tour only when the operator asks for that.
 import test_tabs { BrowserTab, css }
 import server/scenarios { checkpoint, wait }
-import ./booking { confirm, limit_to, offer_to, shares_of }
 import ./main { play }
 import ./planning { Plan }
 import ./preview { pick }
 import ./tours
+import ./helpers/bookings { confirm, limit_to, offer_to, shares_of }
 import ./helpers/district { District, add_ranch, district, enter_distances }
 
 const not_added =

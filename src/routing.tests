@@ -2,12 +2,12 @@
 import calls { Edit }
 import test_tabs { css }
 import server/scenarios
-import ./booking { confirm, shares_of }
 import ./chart
 import ./distances { Leg }
 import ./main { play }
 import ./planning { Plan }
 import ./tours
+import ./helpers/bookings { confirm, shares_of }
 import ./helpers/district { District, dated, district, enter_distances }
 import ./helpers/samples { rounded_road }
 

@@ -1,12 +1,11 @@
 import calls { Edit, Seen }
 import server/scenarios { Checkpoint, OutgoingCall, checkpoint, last_as_reply, set_peer, wait }
-import ../share/units { Dollars }
-import ./booking { confirm, join_and_leave, leaving, limit_to }
 import ./main { play }
 import ./offers
 import ./planning { Plan }
 import ./ranches { RanchDetails }
 import ./tours
+import ./helpers/bookings { booked_tour, confirm, join_and_leave, leaving, limit_to, owed }
 import ./helpers/district { District, dated, district, wait_until }
 import ./helpers/samples { march }
 
@@ -83,8 +82,7 @@ fn first_lines(sent: [OutgoingCall]) -> List<Text> { sent.map(it => copy it.body
 test "a mail that's held up doesn't charge a ranch that has left meanwhile" with scenarios {
   play(() => {
     here = district()
-    id = here.open(here.plan())
-    for rancher in [here.ann, here.bo] { confirm(rancher, id) }
+    id = booked_tour(here, here.plan(), [here.ann, here.bo])
     sent = late_mail_after(() => {
       for rancher in [here.ann, here.bo] { rancher.send(leaving(rancher, id)) }
     })
@@ -98,8 +96,7 @@ test "a mail that's held up doesn't charge for a canceled tour, or invite anyone
   play(() => {
     here = district()
     short = here.short_plan()
-    id = here.open(short)
-    for rancher in [here.ann, here.bo] { confirm(rancher, id) }
+    id = booked_tour(here, short, [here.ann, here.bo])
     sent = late_mail_after(() => {
       here.ann.send(leaving(here.ann, id))
       here.replan(id, short, here.plan())
@@ -115,8 +112,7 @@ test "a mail that's held up doesn't say that a share has gone up once it has fal
     with scenarios {
   play(() => {
     here = district()
-    id = here.open(here.plan())
-    for rancher in [here.ann, here.bo] { confirm(rancher, id) }
+    id = booked_tour(here, here.plan(), [here.ann, here.bo])
     sent = late_mail_after(() => {
       here.ann.send(leaving(here.ann, id))
       for rancher in [here.ann, here.cy] { confirm(rancher, id) }
@@ -152,18 +148,6 @@ pub fn Deed.carry_out(self, here: District, id: Str) {
   }
 }
 
-// What Ann, Bo and Cy each owe, as the tour's page has it.
-fn owed(here: District, id: Str) -> List<Dollars?> {
-  shown = here.operator.send(Server.tours.page(id)).summary
-  (shown.prices?.stops else []).map(stop => {
-    if stop.standing is :confirmed and shown.phase is not :canceled {
-      some(stop.price)
-    } else {
-      none
-    }
-  })
-}
-
 test "whatever happens while the relay is down, the mail then agrees with the tour's page" (
   deeds: [Deed; 4],
 ) with scenarios {
@@ -172,8 +156,7 @@ test "whatever happens while the relay is down, the mail then agrees with the to
     here = district()
     var id = "", has_risen = [false; 3]
     sent = late_mail_after(() => {
-      id = here.open(here.plan())
-      for rancher in [here.ann, here.bo, here.cy] { confirm(rancher, id) }
+      id = booked_tour(here, here.plan(), [here.ann, here.bo, here.cy])
       for deed in deeds {
         before = owed(here, id)
         deed.carry_out(here, id)
@@ -242,8 +225,7 @@ test "whatever is done over and over, mail is paced, and a rise is still told" (
   set_time_limit(5m)
   play(() => {
     here = district()
-    id = here.open(here.plan())
-    for rancher in [here.ann, here.bo, here.cy] { confirm(rancher, id) }
+    id = booked_tour(here, here.plan(), [here.ann, here.bo, here.cy])
     wait(1m)
     since = checkpoint()
     var mails_at_last_rise: [Int?; 3] = [none; 3]
@@ -324,8 +306,7 @@ test "ranches that come off are mailed that, and not a higher price" with scenar
 test "a ranch that has stayed is mailed only its higher price" with scenarios {
   play(() => {
     here = district()
-    id = here.open(here.crossed_plan())
-    for rancher in [here.ann, here.bo] { confirm(rancher, id) }
+    id = booked_tour(here, here.crossed_plan(), [here.ann, here.bo])
     limit_to(here.bo, id, 1000)
     limit_to(here.cy, id, 720)
     expect mail_after(() => here.ann.send(leaving(here.ann, id))) == [

@@ -1,13 +1,11 @@
 import calls { Seen }
 import test_tabs { css }
-import server/scenarios { TestClient, anonymous, wait }
+import server/scenarios { anonymous, wait }
 import ./account { joined, signed_in }
-import ./booking { confirm }
 import ./main { play }
 import ./planning { Plan }
-import ./tour { Details }
-import ./helpers/district { District, district, wait_until }
-import ./helpers/samples { march }
+import ./helpers/bookings { booked_tour }
+import ./helpers/district { District, dated, district, wait_until }
 
 test "each person's first screen says what to do while there are no tours"
     with scenarios, test_tabs {
@@ -43,8 +41,7 @@ test "a listed rancher sees a quote, another only the route, and a stranger noth
 test "the map's solid line goes through the confirmed ranches alone" with scenarios, test_tabs {
   play(() => {
     here = district()
-    id = here.open(here.plan())
-    for rancher in [here.ann, here.cy] { confirm(rancher, id) }
+    id = booked_tour(here, here.plan(), [here.ann, here.cy])
     tab = here.bo.open_tab("/tours/{id}")
     expect tab.texts(css("figure .place")) == ["H", "1", "2", "3"]
     expect tab.texts(css("figure .place.confirmed")) == ["1", "3"]
@@ -53,30 +50,22 @@ test "the map's solid line goes through the confirmed ranches alone" with scenar
   })
 }
 
-// Opens a tour for that day of March, on which these ranchers confirm.
-fn booked_tour(here: District, day: Int, ranchers: [TestClient]) -> Text {
-  var plan = here.plan()
-  plan.details = Details {
-    ..plan.details,
-    title: "Run {day}",
-    flies_on: march(day),
-    closes_on: march(day - 1),
-  }
-
-  id = here.open(plan)
-  for rancher in ranchers { confirm(rancher, id) }
-  id
+// A plan for that day of March, which is in its title.
+fn run_on(here: District, day: Int) -> Plan {
+  var plan = dated(here.plan(), day - 1, day)
+  plan.details.title = "Run {day}"
+  plan
 }
 
 test "the totals leave out quotes and canceled tours, and past tours are listed apart"
     with scenarios, test_tabs {
   play(() => {
     here = district()
-    _ = booked_tour(here, 25, [here.ann, here.bo, here.cy])
-    _ = booked_tour(here, 20, [here.cy])
-    _ = booked_tour(here, 2, [here.ann, here.bo])
+    _ = booked_tour(here, run_on(here, 25), [here.ann, here.bo, here.cy])
+    _ = booked_tour(here, run_on(here, 20), [here.cy])
+    _ = booked_tour(here, run_on(here, 2), [here.ann, here.bo])
     here.operator.send(
-      Server.planning.cancel(booked_tour(here, 9, [here.ann, here.cy]), Seen.of(3))
+      Server.planning.cancel(booked_tour(here, run_on(here, 9), [here.ann, here.cy]), Seen.of(3))
     )
     wait_until(6)
 

@@ -1,8 +1,8 @@
 import test_tabs { css }
 import server/scenarios
-import ./booking { confirm }
 import ./main { play }
 import ./planning { Plan }
+import ./helpers/bookings { booked_tour }
 import ./helpers/district { district }
 import ./helpers/samples { Point, chart_of, sample_details, with_confirmed }
 
@@ -10,8 +10,7 @@ test "a rancher can follow the sums for their own price and a neighbor's"
     with scenarios, test_tabs {
   play(() => {
     here = district()
-    id = here.open(here.plan())
-    for rancher in [here.ann, here.cy] { confirm(rancher, id) }
+    id = booked_tour(here, here.plan(), [here.ann, here.cy])
     tab = here.bo.open_tab("/tours/{id}")
     tab.click("How each price is worked out")
     expect tab.texts(css(".working tbody td")) == [
