@@ -14,7 +14,7 @@ test "of three who confirm at once, one is booked and two have to look again" wi
   play(() => {
     here = district()
     id = here.open(here.plan())
-    ranchers = [here.ann, here.bo, here.cy]
+    ranchers = here.ranchers()
     presses = ranchers.map(rancher => confirming(rancher, id))
     simulate(only: [], () => {
       replies = tasks.map_index(3, i => ranchers[i].post_call(presses[i]))

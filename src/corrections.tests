@@ -9,6 +9,7 @@ import ./pilot_notes
 import ./planning { Plan }
 import ./tours
 import ./helpers/bookings { booked_tour, confirm, leaving, offer_to, shares_of }
+import ./helpers/deeds { Rancher, join_or_leave }
 import ./helpers/district { District, district, enter_distances, wait_until }
 
 fn legs(tab: BrowserTab) -> List<Text> { tab.texts(css(".run-sheet .number")) }
@@ -122,8 +123,6 @@ test "a canceled tour has no differences" with scenarios {
 
 // ## Any corrections
 
-type Rancher = Int where 0 <= it < 3
-
 // Which of the six distances in `district()`, in the order of `enter_distances`.
 type Pair = Int where 0 <= it < 6
 
@@ -138,7 +137,7 @@ table Entry  | added_km: Int? {
   cleared    | none
 }
 
-type Deed = enters(Pair, Entry) | joins_or_leaves(Rancher) | saves
+type Action = enters(Pair, Entry) | joins_or_leaves(Rancher) | saves
 
 fn enter(here: District, pair: Pair, km: Int?) {
   route = here.plan().route
@@ -170,13 +169,13 @@ fn check_told(here: District, id: Str, office: BrowserTab, listed: [Int?]) {
 
 test "whatever is corrected, the pilot gets the list's distances, and the operator every difference" (
   has_confirmed: [Bool; 3],
-  deeds: [Deed; 5],
+  actions: [Action; 5],
 ) with scenarios, test_tabs {
   set_time_limit(5m)
   play(() => {
     here = district()
     id = here.open(here.plan())
-    ranchers = [here.ann, here.bo, here.cy]
+    ranchers = here.ranchers()
     for at, rancher in ranchers {
       if has_confirmed[at] { confirm(rancher, id) }
     }
@@ -184,17 +183,15 @@ test "whatever is corrected, the pilot gets the list's distances, and the operat
     at_first = [120, 150, 90, 90, 150, 120]
     var listed = at_first.map(km => some(km))
     office = here.operator.open_tab("/tours/{id}")
-    for deed in deeds {
+    for action in actions {
       shares = shares_of(here, id)
-      match deed {
+      match action {
         :enters(pair, entry) => {
           listed[pair] = entry.added_km.map(km => at_first[pair] + km)
           enter(here, pair, listed[pair])
         }
-        :joins_or_leaves(at) => match offer_to(ranchers[at], id).stop.standing {
-          :confirmed => ranchers[at].send(leaving(ranchers[at], id))
-          :may_join => confirm(ranchers[at], id)
-          :blocked => {}
+        :joins_or_leaves(at) => if offer_to(ranchers[at], id).stop.standing is not :blocked {
+          join_or_leave(ranchers[at], id)
         }
         // The planner tells of just those that are still there after saving.
         :saves => {
@@ -207,7 +204,7 @@ test "whatever is corrected, the pilot gets the list's distances, and the operat
 
       office.reload()
       check_told(here, id, office, listed)
-      expect deed is :joins_or_leaves(_) or shares_of(here, id) == shares
+      expect action is :joins_or_leaves(_) or shares_of(here, id) == shares
     }
   })
 }

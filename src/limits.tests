@@ -269,7 +269,7 @@ test "limits that are set at once all count, and a removal that races a join win
     with scenarios {
   play(() => {
     here = district()
-    (id, ranchers) = (here.open(here.plan()), [here.ann, here.bo, here.cy])
+    (id, ranchers) = (here.open(here.plan()), here.ranchers())
     presses = [limiting(here.ann, id, 560), limiting(here.bo, id, 680), limiting(here.cy, id, 440)]
     other_id = here.open(here.short_plan())
     limit_to(here.ann, other_id, 600)

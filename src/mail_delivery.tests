@@ -1,12 +1,13 @@
 // How mail about a tour reaches a relay that's slow, refuses it or is down.
 import calls { Seen }
 import server/scenarios { checkpoint, day, kill, start, wait }
-import ./fake_relay { Mailboxes, Relay, play_with_relay }
 import ./planning { Plan }
-import ./tour_mail { Deed, alder_is_canceled, confirmed_at, waiting }
 import ./tours
 import ./helpers/bookings { confirm, join_and_leave, leaving, limit_to }
+import ./helpers/deeds { Deed }
 import ./helpers/district { District, dated }
+import ./helpers/fake_relay { Mailboxes, Relay, play_with_relay }
+import ./helpers/inboxes { alder_is_canceled, confirmed_at, waiting }
 
 with Relay = Mailboxes()
 

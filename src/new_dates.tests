@@ -1,21 +1,10 @@
 // Who is mailed when a tour's dates change, and what they're told.
-import server/scenarios { checkpoint, wait }
+import server/scenarios
 import ./main { play }
 import ./planning { Plan }
-import ./tour_mail { waiting }
 import ./helpers/bookings { confirm, limit_to, offer_to, shares_of }
 import ./helpers/district { dated, district, wait_until }
-
-// The mail that Ann, Bo and Cy each get because of `deed`, without its link.
-fn mail_after(deed: fn()) -> List<List<Text>> {
-  wait(1m)
-  since = checkpoint()
-  deed()
-  wait(1m)
-  ["ann", "bo", "cy"].map(name => {
-    since.outgoing_calls("MAIL {name}@example.com").map(mail => Text(mail.body.cut_text("\n\n").0))
-  })
-}
+import ./helpers/inboxes { mail_after, waiting }
 
 fn dates(closes_on: Int, flies_on: Int) -> Text {
   "It flies on 2027-03-{flies_on.zero_pad(2)}. You can join or leave through 2027-03-{closes_on.zero_pad(2)}."
@@ -97,7 +86,7 @@ test "whatever else an edit does, each ranch that stays listed is mailed its new
   play(() => {
     here = district()
     id = here.open(here.plan())
-    ranchers = [here.ann, here.bo, here.cy]
+    ranchers = here.ranchers()
     for at, rancher in ranchers {
       match choices[at] {
         :stays_out => {}

@@ -1,53 +1,42 @@
 import calls { Edit, Seen }
-import server/scenarios { Checkpoint, OutgoingCall, checkpoint, last_as_reply, set_peer, wait }
+import server/scenarios { checkpoint, wait }
 import ./main { play }
-import ./offers
 import ./planning { Plan }
 import ./ranches { RanchDetails }
 import ./tours
 import ./helpers/bookings { booked_tour, confirm, join_and_leave, leaving, limit_to, owed }
+import ./helpers/deeds { Deed }
 import ./helpers/district { District, dated, district, wait_until }
+import ./helpers/inboxes {
+  alder_is_canceled, alder_is_dropped, alder_is_out, confirmed_at, first_line_after, first_lines,
+  late_mail_after, mail_counts, waiting,
+}
 import ./helpers/samples { march }
-
-// The first line of the mail that Ann, Bo and Cy each get because of `deed`, or "" if there's none.
-fn mail_after(deed: fn()) -> List<Text> {
-  wait(1m)
-  since = checkpoint()
-  deed()
-  wait(1m)
-  ["ann", "bo", "cy"].map(name => first_line(since, name))
-}
-
-fn first_line(since: Checkpoint, name: Str) -> Text {
-  sent = since.outgoing_calls("MAIL {name}@example.com")
-  expect sent.size <= 1
-  if sent.is_empty() { "" } else { copy last_as_reply(sent).body.lines()[0] }
-}
 
 test "ranchers are mailed when they're listed or the dates change, and about the rest once they've confirmed"
     with scenarios {
   play(() => {
     here = district()
     short = here.short_plan()
-    expect mail_after(() => { _ = here.open(short) }) == [
+    expect first_line_after(() => { _ = here.open(short) }) == [
       "Alder Downs is on the route of Autumn muster.",
       "Bore Creek is on the route of Autumn muster.",
       "",
     ]
 
     id = here.operator.send(Server.tours.list())[0].id
-    expect mail_after(() => here.replan(id, short, here.plan()))
+    expect first_line_after(() => here.replan(id, short, here.plan()))
       == ["", "", "Coolibah is on the route of Autumn muster."]
     confirm(here.ann, id)
-    expect mail_after(() => confirm(here.bo, id)) == ["", "", ""]
-    expect mail_after(() => here.ann.send(leaving(here.ann, id)))
+    expect first_line_after(() => confirm(here.bo, id)) == ["", "", ""]
+    expect first_line_after(() => here.ann.send(leaving(here.ann, id)))
       == ["", "A neighbor has left Autumn muster, so Bore Creek now pays $1,200.00.", ""]
 
     var delayed = here.plan()
     delayed.details.flies_on = march(22)
-    expect mail_after(() => here.replan(id, here.plan(), delayed))
+    expect first_line_after(() => here.replan(id, here.plan(), delayed))
       == List.filled(3, Text("Autumn muster has new dates."))
-    expect mail_after(() => here.operator.send(Server.planning.cancel(id, Seen.of(6))))
+    expect first_line_after(() => here.operator.send(Server.planning.cancel(id, Seen.of(6))))
       == ["", "Autumn muster has been canceled. Bore Creek owes nothing for it.", ""]
   })
 }
@@ -59,25 +48,11 @@ test "linking a rancher to a ranch sends no mail about its tours" with scenarios
     bore = here.operator.send(Server.ranches.page(here.bore)).details
     coolibah = here.operator.send(Server.ranches.page(here.coolibah)).details
     change = Edit.of(bore, RanchDetails { ..bore, rancher_id: coolibah.rancher_id })
-    expect mail_after(() => {
+    expect first_line_after(() => {
       _ = here.operator.send(Server.ranches.update(here.bore, change))
     }) == ["", "", ""]
   })
 }
-
-// The mail that Ann, Bo and Cy each get because of `deeds`, if the relay is down until they're
-// done.
-fn late_mail_after(deeds: fn()) -> List<List<OutgoingCall>> {
-  wait(1m)
-  set_peer("smtp", :down, optional: true)
-  since = checkpoint()
-  deeds()
-  set_peer("smtp", :ok, optional: true)
-  wait(15m)
-  ["ann", "bo", "cy"].map(name => since.outgoing_calls("MAIL {name}@example.com"))
-}
-
-fn first_lines(sent: [OutgoingCall]) -> List<Text> { sent.map(it => copy it.body.lines()[0]) }
 
 test "a mail that's held up doesn't charge a ranch that has left meanwhile" with scenarios {
   play(() => {
@@ -123,31 +98,6 @@ test "a mail that's held up doesn't say that a share has gone up once it has fal
   })
 }
 
-pub type Rancher = Int where 0 <= it < 3
-pub type Deed = joins_or_leaves(Rancher) | postpones | cancels
-
-pub fn Deed.carry_out(self, here: District, id: Str) {
-  page = here.operator.send(Server.tours.page(id))
-  if page.summary.phase is :canceled { return }
-  match self {
-    :joins_or_leaves(at) => {
-      rancher = [here.ann, here.bo, here.cy][at]
-      if owed(here, id)[at] is not none {
-        rancher.send(leaving(rancher, id))
-      } else if rancher.send(Server.offers.on_tour(id))[0].has_joins_left {
-        confirm(rancher, id)
-      }
-    }
-    :postpones => {
-      plan = here.operator.send(Server.planning.current(id))
-      var later = copy plan
-      later.details.flies_on = plan.details.flies_on.plus_days(1) else panic("that's a date")
-      here.replan(id, plan, later)
-    }
-    :cancels => here.operator.send(Server.planning.cancel(id, Seen.of(page.revision else 0)))
-  }
-}
-
 test "whatever happens while the relay is down, the mail then agrees with the tour's page" (
   deeds: [Deed; 4],
 ) with scenarios {
@@ -156,7 +106,7 @@ test "whatever happens while the relay is down, the mail then agrees with the to
     here = district()
     var id = "", has_risen = [false; 3]
     sent = late_mail_after(() => {
-      id = booked_tour(here, here.plan(), [here.ann, here.bo, here.cy])
+      id = booked_tour(here, here.plan(), here.ranchers())
       for deed in deeds {
         before = owed(here, id)
         deed.carry_out(here, id)
@@ -214,7 +164,8 @@ test "each of six departures in a row is mailed at once" with scenarios {
     for turn in 0..6 {
       rancher = [here.ann, here.cy][turn % 2]
       confirm(rancher, id)
-      expect mail_after(() => rancher.send(leaving(rancher, id)))[1].contains("now pays $1,200.00")
+      expect first_line_after(() => rancher.send(leaving(rancher, id)))[1]
+        .contains("now pays $1,200.00")
     }
   })
 }
@@ -225,7 +176,7 @@ test "whatever is done over and over, mail is paced, and a rise is still told" (
   set_time_limit(5m)
   play(() => {
     here = district()
-    id = booked_tour(here, here.plan(), [here.ann, here.bo, here.cy])
+    id = booked_tour(here, here.plan(), here.ranchers())
     wait(1m)
     since = checkpoint()
     var mails_at_last_rise: [Int?; 3] = [none; 3]
@@ -255,26 +206,7 @@ test "whatever is done over and over, mail is paced, and a rise is still told" (
   })
 }
 
-// How many mails with these words Ann, Bo and Cy have each had.
-fn mail_counts(since: Checkpoint, words: Str) -> List<Int> {
-  ["ann", "bo", "cy"].map(name => {
-    since.outgoing_calls("MAIL {name}@example.com").count(mail => mail.body.contains(words))
-  })
-}
-
 // ## Limits
-
-pub fn confirmed_at(ranch: Str, share: Str) -> Text {
-  "{ranch} is confirmed on Autumn muster, and its share is {share}."
-}
-
-pub fn waiting(ranch: Str) -> Text {
-  "{ranch} isn't on Autumn muster, and owes nothing. It's waiting, and will be confirmed if it can join within its limit."
-}
-
-const alder_is_out = "Alder Downs isn't on Autumn muster, and owes nothing. It's no longer waiting."
-const alder_is_dropped = "Alder Downs has been taken off the route of Autumn muster, so it's no longer waiting, and owes nothing."
-pub const alder_is_canceled = "Autumn muster has been canceled. Alder Downs owes nothing for it."
 
 fn drop_alder(here: District, id: Str) {
   plan = here.operator.send(Server.planning.current(id))
@@ -285,8 +217,8 @@ test "a rancher is mailed when their limit puts them on, and not for setting it"
   play(() => {
     here = district()
     id = here.open(here.plan())
-    expect mail_after(() => limit_to(here.ann, id, 600)) == ["", "", ""]
-    expect mail_after(() => limit_to(here.bo, id, 840))
+    expect first_line_after(() => limit_to(here.ann, id, 600)) == ["", "", ""]
+    expect first_line_after(() => limit_to(here.bo, id, 840))
       == [confirmed_at("Alder Downs", "$600.00"), confirmed_at("Bore Creek", "$840.00"), ""]
   })
 }
@@ -298,7 +230,7 @@ test "ranches that come off are mailed that, and not a higher price" with scenar
     limit_to(here.ann, id, 560)
     limit_to(here.bo, id, 1000)
     confirm(here.cy, id)
-    expect mail_after(() => here.cy.send(leaving(here.cy, id)))
+    expect first_line_after(() => here.cy.send(leaving(here.cy, id)))
       == [waiting("Alder Downs"), waiting("Bore Creek"), ""]
   })
 }
@@ -309,7 +241,7 @@ test "a ranch that has stayed is mailed only its higher price" with scenarios {
     id = booked_tour(here, here.crossed_plan(), [here.ann, here.bo])
     limit_to(here.bo, id, 1000)
     limit_to(here.cy, id, 720)
-    expect mail_after(() => here.ann.send(leaving(here.ann, id))) == [
+    expect first_line_after(() => here.ann.send(leaving(here.ann, id))) == [
       "",
       "A neighbor has left Autumn muster, so Bore Creek now pays $960.00.",
       confirmed_at("Coolibah", "$480.00"),
@@ -323,12 +255,12 @@ test "a wait that an operator ends is mailed, unless bookings had closed" with s
     ids = List.filled_by(3, _ => here.open(here.plan()))
     for id in ids { limit_to(here.ann, id, 600) }
     day = each(15, 16)
-    expect mail_after(() => wait_until(day)) == ["", "", ""]
+    expect first_line_after(() => wait_until(day)) == ["", "", ""]
     without_alder = Plan { ..dated(here.plan(), 18, 20), route: [here.bore] }
     told = [
-      mail_after(() => here.replan(ids[0], here.plan(), dated(here.plan(), 18, 25)))[0],
-      mail_after(() => here.replan(ids[1], here.plan(), without_alder))[0],
-      mail_after(() => Deed.cancels.carry_out(here, ids[2]))[0],
+      first_line_after(() => here.replan(ids[0], here.plan(), dated(here.plan(), 18, 25)))[0],
+      first_line_after(() => here.replan(ids[1], here.plan(), without_alder))[0],
+      first_line_after(() => Deed.cancels.carry_out(here, ids[2]))[0],
     ]
 
     expect told

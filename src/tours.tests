@@ -61,7 +61,7 @@ test "the totals leave out quotes and canceled tours, and past tours are listed 
     with scenarios, test_tabs {
   play(() => {
     here = district()
-    _ = booked_tour(here, run_on(here, 25), [here.ann, here.bo, here.cy])
+    _ = booked_tour(here, run_on(here, 25), here.ranchers())
     _ = booked_tour(here, run_on(here, 20), [here.cy])
     _ = booked_tour(here, run_on(here, 2), [here.ann, here.bo])
     here.operator.send(

@@ -33,6 +33,8 @@ pub fn district() -> District {
   District { operator, ann, bo, cy, alder, bore, coolibah }
 }
 
+pub fn District.ranchers(self) -> List<TestClient> { [@ann, @bo, @cy] }
+
 // Lets time pass until that day of March, and that time of day in Darwin.
 pub fn wait_until(day: Int, time_of_day: Duration = 0s) {
   then = march(day).start_of_day() + time_of_day - 9h - 30m

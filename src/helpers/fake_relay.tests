@@ -4,8 +4,8 @@ import net
 import streams
 import tasks
 import server/scenarios { start }
-import ./main { play }
-import ./helpers/district { District, district }
+import ../main { play }
+import ./district { District, district }
 
 // The maps are by the rancher's name.
 pub type Mailboxes {
