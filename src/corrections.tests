@@ -11,10 +11,9 @@ import ./tours
 import ./helpers/bookings { booked_tour, confirm, leaving, offer_to, shares_of }
 import ./helpers/deeds { Rancher, join_or_leave }
 import ./helpers/district { District, district, enter_distances, wait_until }
+import ./helpers/screens { differences }
 
 fn legs(tab: BrowserTab) -> List<Text> { tab.texts(css(".run-sheet .number")) }
-
-fn differences(tab: BrowserTab) -> List<Text> { tab.texts(css(".differences li")) }
 
 test "a distance that's corrected after a ranch confirms reaches the pilot, and not the price"
     with scenarios, test_tabs {

@@ -4,7 +4,6 @@ import test_tabs { BrowserTab, css }
 import server/scenarios { TestClient, anonymous, checkpoint }
 import ./account { mailed_code, signed_in }
 import ./main { play }
-import ./offers { enter_limit }
 import ./people
 import ./pilot_notes { Notes }
 import ./planning { Plan }
@@ -14,6 +13,7 @@ import ./tour { Details }
 import ./helpers/bookings { confirm }
 import ./helpers/district { District, add_ranch, district, enter_distances }
 import ./helpers/samples { sample_details }
+import ./helpers/screens { enter_limit }
 
 test "a title with no spaces doesn't widen a tour's page" with scenarios, test_tabs {
   play(() => {

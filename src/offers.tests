@@ -7,6 +7,7 @@ import ./planning { Plan }
 import ./helpers/bookings { booked_tour, confirm, join_and_leave, leaving, limit_to, shares_of }
 import ./helpers/district { add_ranch, district, enter_distances, wait_until }
 import ./helpers/samples { march }
+import ./helpers/screens { enter_limit }
 
 fn price_shown(tab: BrowserTab) -> List<Text> { tab.texts(css(".price > *")) }
 
@@ -186,11 +187,6 @@ test "a rancher is warned when a departure leaves them paying more than alone"
 }
 
 // ## Limits
-
-pub fn enter_limit(tab: BrowserTab, amount: Str) {
-  tab.type("The most you'll pay, in dollars", amount)
-  tab.click(if tab.is_visible("Set limit") { "Set limit" } else { "Change limit" })
-}
 
 test "a rancher sets a limit, and neighbors see that they're waiting but not the amount"
     with scenarios, test_tabs {

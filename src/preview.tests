@@ -1,5 +1,5 @@
 import calls
-import test_tabs { BrowserTab, css }
+import test_tabs { css }
 import server/scenarios
 import ./main { play }
 import ./planning { Plan }
@@ -7,11 +7,7 @@ import ./ranches
 import ./tours
 import ./helpers/bookings { booked_tour }
 import ./helpers/district { add_ranch, district, enter_distances }
-
-pub fn pick(tab: BrowserTab, name: Str) {
-  tab.type("Add a ranch", name)
-  tab.press("enter")
-}
+import ./helpers/screens { distances_unsaved, fill_in_details, new_tour, pick, route_on }
 
 test "an operator previews a route, takes the shortest order, and opens the tour"
     with scenarios, test_tabs {
@@ -19,10 +15,7 @@ test "an operator previews a route, takes the shortest order, and opens the tour
     here = district()
     tab = here.operator.open_tab("/")
     tab.click("Open a tour")
-    tab.type("Tour name", "Autumn muster")
-    tab.type("Flying day", "2027-03-20")
-    tab.type("Last day for bookings", "2027-03-15")
-    tab.type("Rate in dollars per km", "4")
+    fill_in_details(tab)
     tab.click("Open for bookings")
     expect tab.is_visible("Put at least one ranch on the route.")
 
@@ -70,7 +63,7 @@ test "a tour isn't saved without the correction that's typed beside it" with sce
     tab = here.operator.open_tab("/tours/{id}/edit")
     tab.type("Base to Coolibah", "100")
     tab.click("Save tour")
-    expect tab.is_visible("Save the distances that you've typed first, or discard them.")
+    expect tab.is_visible(distances_unsaved)
     tab.click("Save distances")
     tab.click("Save tour")
     expect here.operator.send(Server.tours.page(id)).km[0] == [0, 120, 150, 100]
@@ -87,7 +80,7 @@ test "a typed distance isn't lost to a change of route, unless it's discarded"
     expect tab.value("Base to Coolibah") == "100"
     tab.click("Discard changes")
     tab.click("Remove Bore Creek")
-    expect tab.texts(css(".picked .name")) == ["Alder Downs", "Coolibah"]
+    expect route_on(tab) == ["Alder Downs", "Coolibah"]
     expect tab.value("Base to Coolibah") == "90"
   })
 }
@@ -96,12 +89,7 @@ test "a typed distance outlasts every control of the planner but Cancel" with sc
   play(() => {
     here = district()
     _ = add_ranch(here.operator, "Dingo Gap")
-    tab = here.operator.open_tab("/tours/new")
-    tab.type("Tour name", "Autumn muster")
-    tab.type("Flying day", "2027-03-20")
-    tab.type("Last day for bookings", "2027-03-15")
-    tab.type("Rate in dollars per km", "4")
-    for name in ["Alder", "Cool", "Bore"] { pick(tab, name) }
+    tab = new_tour(here, ["Alder", "Cool", "Bore"])
     is_new = each(true, false)
     if not is_new {
       tab.click("Open for bookings")
@@ -132,7 +120,7 @@ test "an operator moves a ranch down the route with the keys" with scenarios, te
     tab.press_in(handle, "enter")
     tab.press("down")
     tab.press("enter")
-    expect tab.texts(css(".picked .name")) == ["Bore Creek", "Alder Downs", "Coolibah"]
+    expect route_on(tab) == ["Bore Creek", "Alder Downs", "Coolibah"]
     expect tab.is_visible("480 km of flying, for $1,920.00")
   })
 }

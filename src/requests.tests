@@ -7,6 +7,7 @@ import ./planning { Plan }
 import ./tours
 import ./helpers/bookings { booked_tour, confirm, leaving }
 import ./helpers/district { district }
+import ./helpers/screens { route_on }
 
 test "a rancher asks to join, is put on the route, and gets a quote" with scenarios, test_tabs {
   play(() => {
@@ -27,7 +28,7 @@ test "a rancher asks to join, is put on the route, and gets a quote" with scenar
 
     // The reverse is just as short, but Coolibah has confirmed to come before Alder Downs.
     office.click("Use the shortest order")
-    expect office.texts(css(".picked .name")) == ["Coolibah", "Bore Creek", "Alder Downs"]
+    expect route_on(office) == ["Coolibah", "Bore Creek", "Alder Downs"]
     office.click("Save tour")
     expect office.is_visible("Who pays what") and not office.is_visible("Asking to join")
     expect becomes_true(15s, () => bo.is_visible("Confirm at $680.00"))

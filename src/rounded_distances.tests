@@ -1,18 +1,18 @@
 // The km by which a distance may be longer than a detour.
-import test_tabs { BrowserTab, css }
+import test_tabs { css }
 import server/scenarios { TestClient, kill, start }
 import ../share/units { Km }
 import ../share/wording
 import ./main { play }
 import ./planning { Plan }
-import ./preview { ShorterRoute, pick }
+import ./preview { ShorterRoute }
 import ./ranches
-import ./routing { left_out, not_priced }
 import ./tours
 import ./helpers/bookings {
   booked_tour, confirm, confirming, leaving, limit_to, offer_to, shares_of,
 }
 import ./helpers/district { District, add_ranch, dated, district, enter_distances }
+import ./helpers/screens { new_tour, none_taken_in, not_priced }
 
 // It's 100 km from the base to Alder Downs, and 50 km on to Bore Creek.
 fn enter_km_to_bore(here: District, km: Km) {
@@ -29,23 +29,12 @@ fn km_to_bore(here: District, id: Str) -> Int { here.operator.send(Server.tours.
 const too_long =
   "Base to Bore Creek is 152 km, but it's only 150 km by way of Alder Downs. Check those distances."
 
-// The planner, with all of `short_plan` typed in.
-fn planner(here: District) -> BrowserTab {
-  tab = here.operator.open_tab("/tours/new")
-  tab.type("Tour name", "Autumn muster")
-  tab.type("Flying day", "2027-03-20")
-  tab.type("Last day for bookings", "2027-03-15")
-  tab.type("Rate in dollars per km", "4")
-  for name in ["Alder", "Bore"] { pick(tab, name) }
-  tab
-}
-
 test "a distance that's 1 km longer than a detour is priced and kept as it was entered"
     with scenarios, test_tabs {
   play(() => {
     here = district()
     enter_km_to_bore(here, 151)
-    office = planner(here)
+    office = new_tour(here, ["Alder", "Bore"])
     expect office.is_visible("301 km of flying, for $1,204.00") and office.count(css(".alert")) == 0
     expect office.texts(css("tbody td")) == [
       "Alder Downs", "$800.00", "$398.00",
@@ -74,7 +63,7 @@ test "one that's 2 km longer is refused" with scenarios, test_tabs {
   play(() => {
     here = district()
     enter_km_to_bore(here, 152)
-    expect planner(here).texts(css(".alert")) == [too_long]
+    expect new_tour(here, ["Alder", "Bore"]).texts(css(".alert")) == [too_long]
     expect here.refusal(here.short_plan()) == too_long
     expect here.operator.send(Server.tours.list()).is_empty()
   })
@@ -123,8 +112,10 @@ test "a tour takes in a correction that needs 1 km, and not one that needs 2"
     office.click("Edit tour")
     office.click("Save tour")
     expect km_to_bore(here, id) == 151
-    expect office.texts(css(".alert"))
-      == ["{left_out} {too_long}", "{not_priced} Base to Bore Creek: 152 km (priced at 151 km)"]
+    expect office.texts(css(".alert")) == [
+      "{none_taken_in} {too_long}",
+      "{not_priced} Base to Bore Creek: 152 km (priced at 151 km)",
+    ]
   })
 }
 
@@ -229,7 +220,7 @@ test "a correction that would pay a ranch to join is left out, and stops a new r
     expect here.operator.send(Server.tours.page(id)).km[1] == [0, 0, 50]
     why = "Base to Bore Creek is 50 km, but it's only 49 km by way of Alder Downs. That could put the share for Alder Downs below zero. This tour keeps Base to Bore Creek at 50 km, since a confirmed price rests on it. Make the other distances fit that, or drop a ranch that hasn't confirmed."
     expect here.operator.open_tab("/tours/{id}").texts(css(".alert")) == [
-      "{left_out} {why}",
+      "{none_taken_in} {why}",
       "{not_priced} Base to Bore Creek: 49 km (priced at 50 km) Alder Downs to Bore Creek: 49 km (priced at 50 km)",
     ]
     expect here.replan(id, moved, Plan { ..moved, route: here.plan().route }) fails e

@@ -1,27 +1,12 @@
 // The planner saves or opens a tour only when the operator asks for that.
-import test_tabs { BrowserTab, css }
+import test_tabs
 import server/scenarios { checkpoint, wait }
 import ./main { play }
 import ./planning { Plan }
-import ./preview { pick }
 import ./tours
 import ./helpers/bookings { confirm, limit_to, offer_to, shares_of }
-import ./helpers/district { District, add_ranch, district, enter_distances }
-
-const not_added =
-  "This name hasn't been added to the route. Pick a ranch from the list, or clear the field."
-
-fn route_on(tab: BrowserTab) -> List<Text> { tab.texts(css(".picked .name")) }
-
-// "Open a tour", with all but the route filled in.
-fn new_tour(here: District) -> BrowserTab {
-  tab = here.operator.open_tab("/tours/new")
-  tab.type("Tour name", "Autumn muster")
-  tab.type("Flying day", "2027-03-20")
-  tab.type("Last day for bookings", "2027-03-15")
-  tab.type("Rate in dollars per km", "4")
-  tab
-}
+import ./helpers/district { add_ranch, district, enter_distances }
+import ./helpers/screens { new_tour, not_added, pick, route_on }
 
 test "a waiting ranch keeps its limit when its name is mistyped while it's being moved"
     with scenarios, test_tabs {
@@ -57,8 +42,7 @@ test "a mistyped name doesn't open a tour" with scenarios, test_tabs {
   play(() => {
     here = district()
     since = checkpoint()
-    tab = new_tour(here)
-    pick(tab, "Alder")
+    tab = new_tour(here, ["Alder"])
     pick(tab, "Coolabah")
     expect here.operator.send(Server.tours.list()).is_empty()
     expect route_on(tab) == ["Alder Downs"] and tab.value("Add a ranch") == "Coolabah"
@@ -121,8 +105,7 @@ test "whatever is typed and pressed in Add a ranch, only the button saves, and n
   set_time_limit(5m)
   play(() => {
     here = district()
-    tab = new_tour(here)
-    pick(tab, "Alder")
+    tab = new_tour(here, ["Alder"])
     if not is_new {
       tab.click("Open for bookings")
       tab.click("Edit tour")

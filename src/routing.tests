@@ -10,15 +10,9 @@ import ./tours
 import ./helpers/bookings { confirm, shares_of }
 import ./helpers/district { District, dated, district, enter_distances }
 import ./helpers/samples { rounded_road }
-
-pub const left_out =
-  "None of the latest corrections is taken in, so this tour's distances stay as they were."
+import ./helpers/screens { none_taken_in, not_priced, not_taken_in }
 
 const misfit = "Base to Bore Creek is 290 km, but it's only 210 km by way of Alder Downs. This tour keeps Base to Alder Downs at 120 km, since a confirmed price rests on it. Make the other distances fit that, or drop a ranch that hasn't confirmed."
-
-// What the tour's page and the planner say before they list the differences.
-pub const not_priced = "This tour's prices and map leave out these corrections."
-const not_saved = "Saving the tour won't take in these corrections."
 
 const corrected =
   "Base to Alder Downs: 200 km (priced at 120 km) Base to Bore Creek: 290 km (priced at 150 km)"
@@ -41,7 +35,7 @@ test "a tour is moved without corrections that don't fit, and the operator is to
     office.type("Flying day", "2027-03-25")
     office.click("Save tour")
     expect office.is_visible("Thu, Mar 25, 2027")
-    expect office.texts(css(".alert")) == ["{left_out} {misfit}", "{not_priced} {corrected}"]
+    expect office.texts(css(".alert")) == ["{none_taken_in} {misfit}", "{not_priced} {corrected}"]
     expect km_on(here, id) == [120, 150, 90] and shares_of(here, id) == ["960.00"]
     bo = here.bo.open_tab("/tours/{id}")
     expect bo.is_visible("Confirm at $840.00") and bo.count(css(".alert")) == 0
@@ -84,7 +78,7 @@ test "a distance that has been cleared doesn't stop a move, and keeps the other 
     here.replan(id, plan, dated(plan, 15, 25))
     expect km_on(here, id) == [120, 150, 90]
     expect here.operator.open_tab("/tours/{id}").texts(css(".alert")) == [
-      "{left_out} Enter the distance from Bore Creek to Base.",
+      "{none_taken_in} Enter the distance from Bore Creek to Base.",
       "{not_priced} Base to Alder Downs: 125 km (priced at 120 km)",
     ]
   })
@@ -100,9 +94,9 @@ test "the planner previews the distances that saving would keep" with scenarios,
     // It doesn't suggest the shorter order, since that would be refused.
     office = here.operator.open_tab("/tours/{id}/edit")
     expect office.is_visible("540 km of flying, for $2,160.00")
-    expect office.texts(css(".alert")) == ["{left_out} {misfit}", "{not_saved} {corrected}"]
+    expect office.texts(css(".alert")) == ["{none_taken_in} {misfit}", "{not_taken_in} {corrected}"]
     office.click("Remove Coolibah")
-    expect office.texts(css(".alert")) == [misfit, "{not_saved} {corrected}"]
+    expect office.texts(css(".alert")) == [misfit, "{not_taken_in} {corrected}"]
     expect office.count(css(".total")) == 0
   })
 }
