@@ -159,69 +159,6 @@ test "nobody joins a tour that has been canceled" with scenarios {
   })
 }
 
-test "an operator's changes outdate quotes, and can't touch a confirmed price" with scenarios {
-  play(() => {
-    here = district()
-    plan = Plan { ..here.plan(), route: [here.bore, here.coolibah] }
-    id = here.open(plan)
-    confirm(here.bo, id)
-    stale = confirming(here.cy, id)
-    var dearer = plan
-    dearer.details.rate = 5
-    for change in [dearer, Plan { ..plan, route: [here.coolibah] }] {
-      expect here.replan(id, plan, change) fails e
-        and e.message.starts_with("Ranches have confirmed")
-    }
-
-    // Bore Creek keeps the 150 km that it confirmed at, and Coolibah gets its corrected 100.
-    enter_distances(here.operator, plan.route, [160, 100, 120])
-    expect offer_to(here.cy, id).stop.alone == 720
-    here.replan(id, plan, here.plan())
-    expect shares_of(here, id) == ["1200.00"] and offer_to(here.cy, id).stop.alone == 800
-    expect here.cy.send(stale) fails e and e.message == wording.out_of_date
-  })
-}
-
-test "an operator is told when a correction doesn't fit a distance that the tour keeps"
-    with scenarios {
-  play(() => {
-    here = district()
-    plan = here.short_plan()
-    id = here.open(plan)
-    confirm(here.ann, id)
-
-    // These agree with each other, but not with the 120 km that Alder Downs confirmed at.
-    enter_distances(here.operator, plan.route, [200, 290, 90])
-    var delayed = copy plan
-    delayed.details.flies_on = march(25)
-    expect here.replan(id, plan, Plan { ..delayed, route: here.plan().route }) fails e
-      and e.message
-        == "Base to Bore Creek is 290 km, but it's only 210 km by way of Alder Downs. This tour keeps Base to Alder Downs at 120 km, since a confirmed price rests on it. Make the other distances fit that, or drop a ranch that hasn't confirmed."
-    here.replan(id, plan, Plan { ..delayed, route: [here.alder] })
-    expect shares_of(here, id) == ["960.00"]
-  })
-}
-
-test "the rate is fixed even if the one confirmed ranch is at the base, and pays nothing"
-    with scenarios {
-  play(() => {
-    here = district()
-    plan = here.short_plan()
-    enter_distances(here.operator, plan.route, [0, 150, 150])
-    id = here.open(plan)
-    confirm(here.ann, id)
-    expect shares_of(here, id) == ["0.00"]
-    var dearer = copy plan
-    dearer.details.rate = 5
-    expect here.replan(id, plan, dearer) fails e and e.message.starts_with("Ranches have confirmed")
-
-    // It's free again once nobody is confirmed.
-    here.ann.send(leaving(here.ann, id))
-    here.replan(id, plan, dearer)
-    expect offer_to(here.bo, id).quote.price == 1500
-  })
-}
-
 test "a booking is made once, even if the server crashes or its disk fails" with scenarios {
   play(() => {
     here = district()

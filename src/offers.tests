@@ -1,6 +1,6 @@
 // The tour's screen, as ranchers use it.
 import test_tabs { BrowserTab, css }
-import server/scenarios { becomes_true, wait }
+import server/scenarios { TestClient, becomes_true, wait }
 import ./main { play }
 import ./people { invited }
 import ./planning { Plan }
@@ -287,4 +287,25 @@ test "a ranch that's still waiting when bookings close didn't join" with scenari
     expect tab.is_visible("Bookings have closed, and you owe nothing for this tour.")
     expect tab.count(css(".offer button")) == 0 and not tab.has_text(css("main"), "$840.00")
   })
+}
+
+test "the warning before leaving is the same, whether or not a neighbor has a limit"
+    with scenarios, test_tabs {
+  play(() => {
+    here = district()
+    id = here.open_rounded()
+    confirm(here.ann, id)
+    expect is_warned(here.ann, id, "Nobody else's price would rise.")
+    confirm(here.bo, id)
+    rise = "Bore Creek would pay $402.00 more. A neighbor who has set a limit may come off instead."
+    expect is_warned(here.ann, id, rise)
+    limit_to(here.bo, id, 900)
+    expect is_warned(here.ann, id, rise)
+  })
+}
+
+fn is_warned(rancher: TestClient, id: Str, warning: Str) -> Bool {
+  tab = rancher.open_tab("/tours/{id}")
+  tab.click("Leave this tour")
+  tab.is_visible(warning)
 }

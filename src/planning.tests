@@ -1,6 +1,8 @@
 import server/scenarios { wait }
+import ../share/wording
 import ./main { play }
-import ./helpers/district { add_ranch, district, enter_distances }
+import ./helpers/bookings { confirm, confirming, leaving, offer_to, shares_of }
+import ./helpers/district { district, enter_distances }
 import ./helpers/samples { march }
 
 test "a tour takes one to five real ranches, once each" with scenarios {
@@ -14,18 +16,6 @@ test "a tour takes one to five real ranches, once each" with scenarios {
       == "A ranch is listed twice."
     expect here.refusal(Plan { ..routed, route: ["base"] })
       == "One of those ranches has been removed."
-  })
-}
-
-test "a tour needs every distance, and none may be far longer than a detour" with scenarios {
-  play(() => {
-    here = district()
-    dingo = add_ranch(here.operator, "Dingo Gap")
-    plan = Plan { ..here.plan(), route: [here.alder, dingo] }
-    expect here.refusal(plan) == "Enter the distance from Alder Downs to Dingo Gap."
-    enter_distances(here.operator, plan.route, [120, 1500, 40])
-    expect here.refusal(plan)
-      == "Base to Dingo Gap is 1500 km, but it's only 160 km by way of Alder Downs. Check those distances."
   })
 }
 
@@ -56,5 +46,48 @@ test "only an operator plans, and not after canceling" with scenarios {
     here.operator.send(Server.planning.cancel(id, Seen.of(1)))
     expect here.replan(id, plan, plan) fails e
       and e.message == "This tour has been canceled, so it can't be changed."
+  })
+}
+
+test "an operator's changes outdate quotes, and can't touch a confirmed price" with scenarios {
+  play(() => {
+    here = district()
+    plan = Plan { ..here.plan(), route: [here.bore, here.coolibah] }
+    id = here.open(plan)
+    confirm(here.bo, id)
+    stale = confirming(here.cy, id)
+    var dearer = plan
+    dearer.details.rate = 5
+    for change in [dearer, Plan { ..plan, route: [here.coolibah] }] {
+      expect here.replan(id, plan, change) fails e
+        and e.message.starts_with("Ranches have confirmed")
+    }
+
+    // Bore Creek keeps the 150 km that it confirmed at, and Coolibah gets its corrected 100.
+    enter_distances(here.operator, plan.route, [160, 100, 120])
+    expect offer_to(here.cy, id).stop.alone == 720
+    here.replan(id, plan, here.plan())
+    expect shares_of(here, id) == ["1200.00"] and offer_to(here.cy, id).stop.alone == 800
+    expect here.cy.send(stale) fails e and e.message == wording.out_of_date
+  })
+}
+
+test "the rate is fixed even if the one confirmed ranch is at the base, and pays nothing"
+    with scenarios {
+  play(() => {
+    here = district()
+    plan = here.short_plan()
+    enter_distances(here.operator, plan.route, [0, 150, 150])
+    id = here.open(plan)
+    confirm(here.ann, id)
+    expect shares_of(here, id) == ["0.00"]
+    var dearer = copy plan
+    dearer.details.rate = 5
+    expect here.replan(id, plan, dearer) fails e and e.message.starts_with("Ranches have confirmed")
+
+    // It's free again once nobody is confirmed.
+    here.ann.send(leaving(here.ann, id))
+    here.replan(id, plan, dearer)
+    expect offer_to(here.bo, id).quote.price == 1500
   })
 }

@@ -1,6 +1,6 @@
 // The km by which a distance may be longer than a detour.
 import test_tabs { css }
-import server/scenarios { TestClient, kill, start }
+import server/scenarios { kill, start }
 import ../share/units { Km }
 import ../share/wording
 import ./main { play }
@@ -17,11 +17,6 @@ import ./helpers/screens { new_tour, none_taken_in, not_priced }
 // It's 100 km from the base to Alder Downs, and 50 km on to Bore Creek.
 fn enter_km_to_bore(here: District, km: Km) {
   enter_distances(here.operator, here.short_plan().route, [100, km, 50])
-}
-
-fn open_rounded(here: District) -> Text {
-  enter_km_to_bore(here, 151)
-  here.open(here.short_plan())
 }
 
 fn km_to_bore(here: District, id: Str) -> Int { here.operator.send(Server.tours.page(id)).km[0][2] }
@@ -72,7 +67,7 @@ test "one that's 2 km longer is refused" with scenarios, test_tabs {
 test "a new route is allowed the km for each three places" with scenarios {
   play(() => {
     here = district()
-    id = open_rounded(here)
+    id = here.open_rounded()
     for rancher in [here.ann, here.bo] { confirm(rancher, id) }
     enter_distances(here.operator, here.plan().route, [100, 151, 203, 50, 101, 50])
     expect here.replan(id, here.short_plan(), here.plan()) fails e
@@ -122,7 +117,7 @@ test "a tour takes in a correction that needs 1 km, and not one that needs 2"
 test "limits go by the shares of the distances as they were entered" with scenarios {
   play(() => {
     here = district()
-    id = open_rounded(here)
+    id = here.open_rounded()
     limit_to(here.ann, id, 398)
     limit_to(here.bo, id, 805.99)
     expect [here.ann, here.bo].all(rancher => offer_to(rancher, id).stop.is_waiting)
@@ -134,32 +129,11 @@ test "limits go by the shares of the distances as they were entered" with scenar
   })
 }
 
-test "the warning before leaving is the same, whether or not a neighbor has a limit"
-    with scenarios, test_tabs {
-  play(() => {
-    here = district()
-    id = open_rounded(here)
-    confirm(here.ann, id)
-    expect is_warned(here.ann, id, "Nobody else's price would rise.")
-    confirm(here.bo, id)
-    rise = "Bore Creek would pay $402.00 more. A neighbor who has set a limit may come off instead."
-    expect is_warned(here.ann, id, rise)
-    limit_to(here.bo, id, 900)
-    expect is_warned(here.ann, id, rise)
-  })
-}
-
-fn is_warned(rancher: TestClient, id: Str, warning: Str) -> Bool {
-  tab = rancher.open_tab("/tours/{id}")
-  tab.click("Leave this tour")
-  tab.is_visible(warning)
-}
-
 test "the sums behind a price show the km that a ranch takes off the flight"
     with scenarios, test_tabs {
   play(() => {
     here = district()
-    id = open_rounded(here)
+    id = here.open_rounded()
     confirm(here.bo, id)
     tab = here.ann.open_tab("/tours/{id}")
     tab.click("How each price is worked out")

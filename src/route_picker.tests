@@ -1,5 +1,5 @@
-// The planner saves or opens a tour only when the operator asks for that.
-import test_tabs
+// Choosing a tour's ranches and their order in the planner.
+import test_tabs { css }
 import server/scenarios { checkpoint, wait }
 import ./main { play }
 import ./planning { Plan }
@@ -7,6 +7,36 @@ import ./tours
 import ./helpers/bookings { confirm, limit_to, offer_to, shares_of }
 import ./helpers/district { add_ranch, district, enter_distances }
 import ./helpers/screens { new_tour, not_added, pick, route_on }
+
+test "an operator moves a ranch down the route with the keys" with scenarios, test_tabs {
+  play(() => {
+    here = district()
+    id = here.open(here.plan())
+    tab = here.operator.open_tab("/tours/{id}/edit")
+    handle = css("fieldset li:first-of-type button:not(.ghost)")
+    tab.press_in(handle, "enter")
+    tab.press("down")
+    tab.press("enter")
+    expect route_on(tab) == ["Bore Creek", "Alder Downs", "Coolibah"]
+    expect tab.is_visible("480 km of flying, for $1,920.00")
+  })
+}
+
+test "a sixth ranch has to take another's place" with scenarios, test_tabs {
+  play(() => {
+    here = district()
+    route = here.plan().route
+      + [add_ranch(here.operator, "Dingo Gap"), add_ranch(here.operator, "Emu Bore")]
+    enter_distances(here.operator, route, [100; 15])
+    id = here.open(Plan { ..here.plan(), route })
+    tab = here.operator.open_tab("/tours/{id}/edit?add={add_ranch(here.operator, "Finke")}")
+    expect tab.texts(css(".alert")) == ["A tour takes up to five ranches."]
+    tab.click("Remove Finke")
+    expect tab.is_visible("600 km of flying, for $2,400.00") and not tab.is_visible("Add a ranch")
+  })
+}
+
+// ## Only the operator's asking saves or opens a tour
 
 test "a waiting ranch keeps its limit when its name is mistyped while it's being moved"
     with scenarios, test_tabs {

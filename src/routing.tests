@@ -1,15 +1,14 @@
-// What saving a tour does with distances that have been corrected since it was opened.
+// Which distances a tour gets when it's opened, and when it's saved after a correction.
 import calls { Edit }
 import test_tabs { css }
 import server/scenarios
-import ./chart
 import ./distances { Leg }
 import ./main { play }
 import ./planning { Plan }
 import ./tours
 import ./helpers/bookings { confirm, shares_of }
-import ./helpers/district { District, dated, district, enter_distances }
-import ./helpers/samples { rounded_road }
+import ./helpers/district { District, add_ranch, dated, district, enter_distances }
+import ./helpers/samples { march, rounded_road }
 import ./helpers/screens { none_taken_in, not_priced, not_taken_in }
 
 const misfit = "Base to Bore Creek is 290 km, but it's only 210 km by way of Alder Downs. This tour keeps Base to Alder Downs at 120 km, since a confirmed price rests on it. Make the other distances fit that, or drop a ranch that hasn't confirmed."
@@ -21,6 +20,38 @@ const corrected =
 fn km_on(here: District, id: Str) -> List<Int> {
   km = here.operator.send(Server.tours.page(id)).km
   [km[0][1], km[0][2], km[1][2]]
+}
+
+test "a tour needs every distance, and none may be far longer than a detour" with scenarios {
+  play(() => {
+    here = district()
+    dingo = add_ranch(here.operator, "Dingo Gap")
+    plan = Plan { ..here.plan(), route: [here.alder, dingo] }
+    expect here.refusal(plan) == "Enter the distance from Alder Downs to Dingo Gap."
+    enter_distances(here.operator, plan.route, [120, 1500, 40])
+    expect here.refusal(plan)
+      == "Base to Dingo Gap is 1500 km, but it's only 160 km by way of Alder Downs. Check those distances."
+  })
+}
+
+test "an operator is told when a correction doesn't fit a distance that the tour keeps"
+    with scenarios {
+  play(() => {
+    here = district()
+    plan = here.short_plan()
+    id = here.open(plan)
+    confirm(here.ann, id)
+
+    // These agree with each other, but not with the 120 km that Alder Downs confirmed at.
+    enter_distances(here.operator, plan.route, [200, 290, 90])
+    var delayed = copy plan
+    delayed.details.flies_on = march(25)
+    expect here.replan(id, plan, Plan { ..delayed, route: here.plan().route }) fails e
+      and e.message
+        == "Base to Bore Creek is 290 km, but it's only 210 km by way of Alder Downs. This tour keeps Base to Alder Downs at 120 km, since a confirmed price rests on it. Make the other distances fit that, or drop a ranch that hasn't confirmed."
+    here.replan(id, plan, Plan { ..delayed, route: [here.alder] })
+    expect shares_of(here, id) == ["960.00"]
+  })
 }
 
 test "a tour is moved without corrections that don't fit, and the operator is told why"

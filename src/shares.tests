@@ -1,4 +1,3 @@
-import ./chart
 import ./helpers/samples { Point, chart_of, rectangle, rounded_road }
 
 const factorials = [1, 1, 2, 6, 24, 120]

@@ -83,6 +83,12 @@ pub fn District.open_zigzag(self) -> Text {
   @open(@plan())
 }
 
+// Opens `short_plan()`, with Bore Creek 1 km farther out than it is by way of Alder Downs.
+pub fn District.open_rounded(self) -> Text {
+  enter_distances(@operator, @short_plan().route, [100, 151, 50])
+  @open(@short_plan())
+}
+
 pub fn District.replan(self, id: Str, was: Plan, now: Plan) {
   _ = @operator.send(Server.planning.update(id, Edit.of(was, now)))
 }
