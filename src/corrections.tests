@@ -1,14 +1,14 @@
 // What an operator and the pilot are told when the list of distances differs from a tour's own.
 import calls { Edit, Seen }
 import test_tabs { BrowserTab, css }
-import server/scenarios
+import server/scenarios { becomes_true }
 import ../share/units { Km }
 import ./distances
 import ./main { play }
 import ./pilot_notes
 import ./planning { Plan }
 import ./tours
-import ./helpers/bookings { booked_tour, confirm, leaving, offer_to, shares_of }
+import ./helpers/bookings { booked_tour, confirm, history_of, leaving, offer_to, shares_of }
 import ./helpers/deeds { Rancher, join_or_leave }
 import ./helpers/district { District, district, enter_distances, wait_until }
 import ./helpers/screens { differences }
@@ -80,6 +80,25 @@ test "corrections are told without saving the tour, until they're cleared or it'
     wait_until(24)
     flown = here.operator.open_tab("/tours/{id}")
     expect legs(flown) == ["120 km", "90 km"] and flown.count(css(".alert")) == 0
+    expect shares_of(here, id) == ["600.00", "840.00"]
+  })
+}
+
+test "a correction and a new name are shown at once, and outdate nobody's quote"
+    with scenarios, test_tabs {
+  play(() => {
+    here = district()
+    id = booked_tour(here, here.plan(), [here.ann])
+    bo = here.bo.open_tab("/tours/{id}")
+    enter_distances(here.operator, [here.alder], [125])
+    here.edit_ranch(here.alder, it => { it.name = "Alder Plains" })
+
+    office = here.operator.open_tab("/tours/{id}")
+    expect differences(office) == ["Base to Alder Plains: 125 km (priced at 120 km)"]
+    expect office.texts(css(".run-sheet a")) == ["Alder Plains"]
+    expect history_of(here, id)[0] == "Alder Plains confirmed at $960.00."
+    expect becomes_true(15s, () => bo.is_visible("Alder Plains confirmed at $960.00."))
+    bo.click("Confirm at $840.00")
     expect shares_of(here, id) == ["600.00", "840.00"]
   })
 }

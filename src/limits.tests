@@ -1,18 +1,17 @@
 // Limits and waiting, as the server has them.
-import calls { Edit }
 import tasks
 import server/scenarios { kill, start }
 import ../share/wording
 import ./main { play }
 import ./people
 import ./planning { Plan }
-import ./ranches { RanchDetails }
 import ./tours
 import ./helpers/bookings {
   booked_tour, confirm, confirming, history_of, leaving, limit_to, limiting, offer_to, places,
   prices_of, shares_of,
 }
 import ./helpers/district { dated, district, wait_until }
+import ./helpers/inboxes { confirmed_at, first_line_after }
 
 test "two ranches wait until their limits cover the trip, and then both are confirmed"
     with scenarios {
@@ -161,6 +160,25 @@ test "a lower rate confirms a ranch that's waiting, unless the flying day moves 
   })
 }
 
+test "a mistyped rate that confirms a waiting ranch is recorded, mailed and then fixed"
+    with scenarios {
+  play(() => {
+    here = district()
+    id = here.open(here.plan())
+    limit_to(here.ann, id, 600)
+    var mistyped = here.plan()
+    mistyped.details.rate = 0.45
+    expect first_line_after(() => here.replan(id, here.plan(), mistyped))
+      == [confirmed_at("Alder Downs", "$108.00"), "", ""]
+    expect history_of(here, id)[..2] == [
+      "Alder Downs was confirmed at $108.00, within its limit.",
+      "The operator changed the plan.",
+    ]
+    expect here.replan(id, mistyped, here.plan()) fails e
+      and e.message.starts_with("Ranches have confirmed")
+  })
+}
+
 test "a wait ends when bookings close, and opening them again doesn't bring it back"
     with scenarios {
   play(() => {
@@ -212,13 +230,7 @@ test "a limit stays with a ranch that changes hands" with scenarios {
     id = here.open(here.plan())
     limit_to(here.ann, id, 600)
     removal = limiting(here.ann, id, none)
-    alder = here.operator.send(Server.ranches.page(here.alder)).details
-    rancher_id = here.operator.send(Server.ranches.page(here.coolibah)).details.rancher_id
-    _ = here.operator.send(Server.ranches.update(here.alder, Edit.of(alder, RanchDetails {
-      ..alder,
-      rancher_id,
-    })))
-
+    here.edit_ranch(here.alder, it => { it.rancher_id = here.rancher_id(here.coolibah) })
     expect here.ann.send(removal) fails e and e.kind is :not_found
     expect offer_to(here.cy, id).stop.limit == 600
     confirm(here.bo, id)
@@ -234,12 +246,10 @@ test "a ranch whose rancher is unlinked or disabled keeps waiting, unless it's d
     for it in [id, dropped_id] { limit_to(here.ann, it, 600) }
     here.replan(dropped_id, here.plan(), Plan { ..here.plan(), route: [here.bore] })
 
-    alder = here.operator.send(Server.ranches.page(here.alder)).details
     if each(true, false) {
-      unlinked = Edit.of(alder, RanchDetails { ..alder, rancher_id: none })
-      _ = here.operator.send(Server.ranches.update(here.alder, unlinked))
+      here.edit_ranch(here.alder, it => { it.rancher_id = none })
     } else {
-      here.operator.send(Server.people.set_disabled(alder.rancher_id else panic("it's Ann"), true))
+      here.operator.send(Server.people.set_disabled(here.rancher_id(here.alder), true))
     }
 
     expect places(here, id) == ["waiting", "out", "out"]

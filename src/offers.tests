@@ -6,6 +6,7 @@ import ./people { invited }
 import ./planning { Plan }
 import ./helpers/bookings { booked_tour, confirm, join_and_leave, leaving, limit_to, shares_of }
 import ./helpers/district { add_ranch, district, enter_distances, wait_until }
+import ./helpers/inboxes { first_line_after, waiting }
 import ./helpers/samples { march }
 import ./helpers/screens { enter_limit }
 
@@ -308,4 +309,23 @@ fn is_warned(rancher: TestClient, id: Str, warning: Str) -> Bool {
   tab = rancher.open_tab("/tours/{id}")
   tab.click("Leave this tour")
   tab.is_visible(warning)
+}
+
+test "the warning before leaving ignores limits, so a neighbor can end up paying more than it says"
+    with scenarios, test_tabs {
+  play(() => {
+    here = district()
+    id = booked_tour(here, here.plan(), here.ranchers())
+    limit_to(here.bo, id, 700)
+    tab = here.ann.open_tab("/tours/{id}")
+    tab.click("Leave this tour")
+    expect tab.is_visible(
+      "Bore Creek would pay $280.00 more and Coolibah would pay $40.00 more. A neighbor who has set a limit may come off instead."
+    )
+    expect first_line_after(() => tab.click("Yes, leave")) == [
+      "",
+      waiting("Bore Creek"),
+      "A neighbor has left Autumn muster, so Coolibah now pays $720.00.",
+    ]
+  })
 }

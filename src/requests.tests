@@ -1,11 +1,11 @@
 import calls { Seen }
 import test_tabs { css }
-import server/scenarios { becomes_true }
+import server/scenarios { becomes_true, wait }
 import ./account { joined }
 import ./main { play }
 import ./planning { Plan }
 import ./tours
-import ./helpers/bookings { booked_tour, confirm, leaving }
+import ./helpers/bookings { booked_tour, confirm, leaving, limit_to }
 import ./helpers/district { district }
 import ./helpers/screens { route_on }
 
@@ -32,6 +32,25 @@ test "a rancher asks to join, is put on the route, and gets a quote" with scenar
     office.click("Save tour")
     expect office.is_visible("Who pays what") and not office.is_visible("Asking to join")
     expect becomes_true(15s, () => bo.is_visible("Confirm at $680.00"))
+  })
+}
+
+test "requests are shown in the order that they were made, apart from a ranch that's waiting"
+    with scenarios, test_tabs {
+  play(() => {
+    here = district()
+    id = here.open(Plan { ..here.plan(), route: [here.alder] })
+    limit_to(here.ann, id, 600)
+    here.cy.send(Server.requests.ask(id, here.coolibah))
+    wait(1m)
+    here.bo.send(Server.requests.ask(id, here.bore))
+
+    (office, badges) = (here.operator.open_tab("/"), css(".tour-card .badge.warning"))
+    expect office.texts(badges) == ["2 ranches asking to join", "Waiting"]
+    expect here.ann.open_tab("/").texts(badges) == ["Waiting"]
+    expect here.cy.open_tab("/").texts(badges) == ["You've asked to join"]
+    office.click("Autumn muster")
+    expect office.texts(css(".waiting li > div")) == ["Coolibah", "Bore Creek"]
   })
 }
 

@@ -1,15 +1,15 @@
-import calls { Edit, Seen }
+import calls { Seen }
 import server/scenarios { checkpoint, wait }
 import ./main { play }
+import ./people
 import ./planning { Plan }
-import ./ranches { RanchDetails }
 import ./tours
 import ./helpers/bookings { booked_tour, confirm, join_and_leave, leaving, limit_to, owed }
 import ./helpers/deeds { Deed }
 import ./helpers/district { District, dated, district, wait_until }
 import ./helpers/inboxes {
   alder_is_canceled, alder_is_dropped, alder_is_out, confirmed_at, first_line_after, first_lines,
-  late_mail_after, mail_counts, waiting,
+  late_mail_after, mail_counts, mail_since, waiting,
 }
 import ./helpers/samples { march }
 
@@ -45,12 +45,39 @@ test "linking a rancher to a ranch sends no mail about its tours" with scenarios
   play(() => {
     here = district()
     _ = here.open(here.short_plan())
-    bore = here.operator.send(Server.ranches.page(here.bore)).details
-    coolibah = here.operator.send(Server.ranches.page(here.coolibah)).details
-    change = Edit.of(bore, RanchDetails { ..bore, rancher_id: coolibah.rancher_id })
-    expect first_line_after(() => {
-      _ = here.operator.send(Server.ranches.update(here.bore, change))
-    }) == ["", "", ""]
+    cy_id = here.rancher_id(here.coolibah)
+    expect first_line_after(() => here.edit_ranch(here.bore, it => { it.rancher_id = cy_id }))
+      == ["", "", ""]
+  })
+}
+
+test "a ranch that has no rancher, or a disabled one, isn't mailed then or later" with scenarios {
+  play(() => {
+    here = district()
+    id = here.open(here.plan())
+    wait(1m)
+    (since, bo_id) = (checkpoint(), here.rancher_id(here.bore))
+    here.operator.send(Server.people.set_disabled(bo_id, true))
+    here.edit_ranch(here.coolibah, it => { it.rancher_id = none })
+    here.replan(id, here.plan(), dated(here.plan(), 15, 25))
+    wait(1m)
+    here.operator.send(Server.people.set_disabled(bo_id, false))
+    wait(6h)
+    expect mail_since(since).map(first_lines) == [["Autumn muster has new dates."], [], []]
+  })
+}
+
+test "a mail that's held up goes to whoever is the ranch's rancher by then" with scenarios {
+  play(() => {
+    here = district()
+    id = here.open(here.plan())
+    limit_to(here.ann, id, 600)
+    sent = late_mail_after(() => {
+      confirm(here.bo, id)
+      here.edit_ranch(here.alder, it => { it.rancher_id = here.rancher_id(here.coolibah) })
+    })
+
+    expect sent.map(first_lines) == [[], [], [confirmed_at("Alder Downs", "$600.00")]]
   })
 }
 
@@ -317,5 +344,40 @@ test "a neighbor who keeps moving a ranch on and off can't flood it with mail" w
     wait(1h)
     sent = first_lines(since.outgoing_calls("MAIL ann@example.com"))
     expect sent.size == 7 and sent.last() == waiting("Alder Downs")
+  })
+}
+
+test "each kind of mail has its own subject, and ends with a link to the tour" with scenarios {
+  play(() => {
+    here = district()
+    since = checkpoint()
+    id = here.open(here.plan())
+    limit_to(here.ann, id, 600)
+    limit_to(here.cy, id, 1)
+    wait(1m)
+    confirm(here.bo, id)
+    wait(1m)
+    here.ann.send(leaving(here.ann, id))
+    wait(1m)
+    here.replan(id, here.plan(), dated(here.plan(), 15, 25))
+    wait(1m)
+    Deed.cancels.carry_out(here, id)
+    wait(1m)
+
+    mails = mail_since(since)
+    (quoted, moved) = ("Your ranch has a helicopter quote", "Your helicopter tour has new dates")
+    expect mails.map(sent => sent.map(it => it.header("Subject"))) == [
+      [quoted, "Your place on a helicopter tour has changed", moved],
+      [
+        quoted,
+        "A neighbor has left, so check your share of a helicopter tour",
+        moved,
+        "Your helicopter tour has been canceled",
+      ],
+      [quoted, "A helicopter tour that you were waiting for has a new flying day"],
+    ]
+
+    link: Text = "https://app.example/tours/{id}"
+    expect mails.all(sent => sent.all(it => it.body.trim().ends_with("\n\n{link}")))
   })
 }

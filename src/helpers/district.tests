@@ -47,6 +47,17 @@ pub fn add_ranch(operator: TestClient, name: RanchName, rancher_id: Text? = none
   operator.send(Server.ranches.add(RanchDetails { name, rancher_id }))
 }
 
+pub fn District.rancher_id(self, ranch_id: Str) -> Text {
+  copy (@operator.send(Server.ranches.page(ranch_id)).details.rancher_id else panic("it has one"))
+}
+
+pub fn District.edit_ranch(self, id: Str, make_edit: fn(edit RanchDetails)) {
+  seen = @operator.send(Server.ranches.page(id)).details
+  var typed = copy seen
+  make_edit(edit typed)
+  _ = @operator.send(Server.ranches.update(id, Edit.of(seen, typed)))
+}
+
 // Enters a route's distances: from the base to each ranch, then from the first to each later one,
 // and so on.
 pub fn enter_distances(operator: TestClient, route: List<Text>, kms: [Km]) {
