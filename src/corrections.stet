@@ -3,9 +3,10 @@ import calls
 import server/backend { Now, Staff }
 import ../share/units { Km }
 import ./chart { Chart, Place, Stop }
-import ./routing { leg_name, place_id }
-import ./state { State, base_id }
+import ./planning
+import ./state { State, base_id, place_id }
 import ./tour { Route }
+import ./tour_distances
 
 pub data Difference { leg: Text, listed_km: Km, priced_km: Km }
 
@@ -24,8 +25,8 @@ export query left_out(_: Staff, db: State, id: Text, ranch_ids: List<Text>) -> L
 
   // A route that's refused leaves the tour as it is.
   unsaved = compare(db, saved.route, saved.chart)
-  route = routing.checked(db, ranch_ids) catch _ { return unsaved }
-  charted = routing.chart_to_save(db, route, saved) catch _ { return unsaved }
+  route = planning.checked_route(db, ranch_ids) catch _ { return unsaved }
+  charted = tour_distances.chart_to_save(db, route, saved) catch _ { return unsaved }
   compare(db, route, charted.chart)
 }
 
@@ -53,7 +54,7 @@ fn compare(db: State, route: Route, priced: Chart) -> List<Difference> {
       listed_km = db.km_between(place_id(route, from), route[to]) else continue
       priced_km = priced.km[from][to]
       if listed_km == priced_km { continue }
-      found.push(Difference { leg: leg_name(db, route, from, to), listed_km, priced_km })
+      found.push(Difference { leg: db.leg_name(route, from, to), listed_km, priced_km })
     }
   }
 
@@ -79,7 +80,7 @@ spec fn tells_of(
       and (from == chart.base or from < to)
       and db.km_between(route.get(from) else base_id, route[to]) is some(listed_km)
       and listed_km != priced.km[from][to] {
-    leg = leg_name(db, route, from, to)
+    leg = db.leg_name(route, from, to)
     told.has(Difference { leg, listed_km, priced_km: priced.km[from][to] })
   }
 }

@@ -3,7 +3,7 @@ import calls { Edit }
 import unicode
 import server/backend { Staff }
 import ../share/units { Km }
-import ./routing
+import ./planning
 import ./state { State, base_id }
 
 // Which distances a form has: those from one ranch, or all that a route needs.
@@ -53,7 +53,7 @@ fn pairs_from_ranch(db: State, id: Str) -> List<(Text, Text)> {
 
 // Any of the ranches may stay out, so a route needs the distance between every two of its places.
 fn pairs_on_route(db: State, ranch_ids: [Text]) -> List<(Text, Text)> {
-  places = [Text(base_id)] + routing.checked(db, ranch_ids)
+  places = [Text(base_id)] + planning.checked_route(db, ranch_ids)
   var found = List<(Text, Text)>()
   for at, from in places {
     for to in places[at + 1..] { found.push((from, to)) }

@@ -4,10 +4,9 @@ import server/backend { Now, Staff, User }
 import server/private_rows { Private }
 import ./access
 import ./account
-import ./routing
+import ./chart
 import ./state { Contact, HeadCount, PilotNotes, State }
 import ./tour { Note }
-import ./chart
 
 pub data Notes { contact: Contact = "", cattle: HeadCount? = none, landing: Note = "" }
 
@@ -45,7 +44,7 @@ export query run_sheet(staff: Staff, now: Now, db: State, id: Text) -> List<Land
   for stop in flown.stops().filter(it => flown.has_confirmed(it)) {
     ranch_id = flown.route[stop]
     priced_km = flown.chart.km[from][stop]
-    listed_km = db.km_between(routing.place_id(flown.route, from), ranch_id)
+    listed_km = db.km_between(state.place_id(flown.route, from), ranch_id)
     landings.push(Landing {
       ranch_id,
       stop,

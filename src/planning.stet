@@ -2,12 +2,12 @@
 import calls { Edit, Seen }
 import time { Date }
 import server/backend { Now, Staff, Tx }
-import ../share/units { Rate }
+import ../share/units { Rate, max_stops }
 import ./chart { Stop }
 import ./history
-import ./routing
 import ./state { State }
-import ./tour { Details, Tour }
+import ./tour { Details, Route, Tour }
+import ./tour_distances
 import ./tour_rules { is_carried_over }
 
 // `route` has the ranches' ids, in flying order.
@@ -24,7 +24,7 @@ export query current(_: Staff, now: Now, db: State, id: Text) -> Plan {
 // Says so, and why, if the operator's corrections to the distances don't fit a tour.
 export query misfit(_: Staff, db: State, id: Text) -> Text? {
   saved = db.tours.get(id) else fail calls.not_found("There's no such tour.")
-  routing.chart_to_save(db, saved.route, saved).misfit
+  tour_distances.chart_to_save(db, saved.route, saved).misfit
 }
 
 // The rate of the tour that was opened last, which a new one starts from.
@@ -35,10 +35,10 @@ export query latest_rate(_: Staff, db: State) -> Rate? {
 // Returns the new tour's id.
 export mutation open(_: Staff, edit db: State, edit tx: Tx, plan: Plan) -> Text {
   check_dates(plan.details, tour.today(tx.now))
-  route = routing.checked(db, plan.route)
+  route = checked_route(db, plan.route)
   id = tx.new_id()
   if db.tours.has(id) { panic("a new id is never in use") }
-  opened = Tour { details: plan.details, route, chart: routing.chart_for(db, route, none) }
+  opened = Tour { details: plan.details, route, chart: tour_distances.chart_for(db, route, none) }
   history.save_tour(edit db, edit tx, id, opened, :opened)
   id
 }
@@ -110,6 +110,17 @@ fn changeable_tour(db: State, id: Str, today: Date) -> Tour {
   found
 }
 
+// Checks a route that an operator has typed.
+pub fn checked_route(db: State, ranch_ids: [Text]) -> Route {
+  if ranch_ids.is_empty() { fail calls.invalid("Put at least one ranch on the route.") }
+  if ranch_ids.size > max_stops { fail calls.invalid("A tour takes up to five ranches.") }
+  if not ranch_ids.all(id => db.ranches.has(id)) {
+    fail calls.invalid("One of those ranches has been removed.")
+  }
+
+  Route.of(ranch_ids) else fail calls.invalid("A ranch is listed twice.")
+}
+
 fn check_dates(details: Details, today: Date) {
   if details.flies_on < today { fail calls.invalid("That flying day has already passed.") }
   if details.closes_on >= details.flies_on {
@@ -138,11 +149,11 @@ fn replanned(db: State, was: Tour, plan: Plan, today: Date) -> Tour {
     every stop: Stop { not result.is_waiting(stop, today) }
   }
 
-  route = routing.checked(db, plan.route)
+  route = checked_route(db, plan.route)
   var now = Tour {
     details: plan.details,
     route,
-    chart: routing.chart_to_save(db, route, was).chart,
+    chart: tour_distances.chart_to_save(db, route, was).chart,
     revision: was.revision + 1,
   }
 

@@ -3,10 +3,11 @@ import fields
 import server/backend { Staff }
 import ../share/units { Dollars, Rate }
 import ./chart { Chart, Stop, group_of }
-import ./routing { Charted }
+import ./planning
 import ./shares
 import ./state { State }
 import ./tour { Tour, every_stop }
+import ./tour_distances { Charted }
 
 pub data Estimate { key ranch_id: Text, name: Text, alone: Dollars, share: Dollars }
 
@@ -36,8 +37,11 @@ export query of_route(
   rate: Rate,
 ) -> Preview {
   earlier = db.tours.get(tour_id else "")
-  route = routing.checked(db, ranch_ids) catch error { return :problem(error.message) }
-  charted = routing.chart_to_save(db, route, earlier) catch error { return :problem(error.message) }
+  route = planning.checked_route(db, ranch_ids) catch error { return :problem(error.message) }
+  charted = tour_distances.chart_to_save(db, route, earlier) catch error {
+    return :problem(error.message)
+  }
+
   :priced(figures(db, route, charted, rate, earlier))
 }
 
@@ -84,7 +88,7 @@ fn shorter_route(
 
     // The same distances can put a share below zero in one order, and not in another.
     reordered = order.map(stop => route[stop])
-    _ = routing.chart_for(db, reordered, earlier) catch _ { continue }
+    _ = tour_distances.chart_for(db, reordered, earlier) catch _ { continue }
     return ShorterRoute { route: reordered, km_saved }
   }
 

@@ -7,8 +7,9 @@ import server/private_rows { Private }
 import server/saved_state
 import server/store
 import ../share/units { Dollars, Km }
+import ./chart { Place }
 import ./roles { Role }
-import ./tour { Note, Tour }
+import ./tour { Note, Route, Tour }
 import ./tour_rules { by_hand }
 
 // A form shows the message that follows each `where`.
@@ -35,6 +36,8 @@ pub RanchIndexes is store.Indexes<Text, Ranch> {
 
 // Where a place's id is wanted, this stands for the helicopter's base.
 pub const base_id = "base"
+
+pub fn place_id(route: Route, place: Place) -> Text { route.get(place) else base_id }
 
 // A distance is the same in both directions, so it's saved once, with the lesser id first.
 pub fn leg_key(a: Str, b: Str) -> (Text, Text) {
@@ -93,6 +96,14 @@ pub fn State.km_between(self, a: Str, b: Str) -> Km? {
 
 pub fn State.place_name(self, id: Str) -> Text {
   if id == base_id { "Base" } else { @ranches.get(id)?.name else "A removed ranch" }
+}
+
+pub fn State.name_at(self, route: Route, place: Place) -> Text {
+  @place_name(place_id(route, place))
+}
+
+pub fn State.leg_name(self, route: Route, from: Place, to: Place) -> Text {
+  "{@name_at(route, from)} to {@name_at(route, to)}"
 }
 
 // This is counted from the history, which no edit of a tour can reset.

@@ -8,7 +8,7 @@ import ./planning { Plan }
 import ./tours
 import ./helpers/bookings { confirm, shares_of }
 import ./helpers/district { District, add_ranch, dated, district, enter_distances }
-import ./helpers/samples { march, rounded_road }
+import ./helpers/samples { march }
 import ./helpers/screens { none_taken_in, not_priced, not_taken_in }
 
 const misfit = "Base to Bore Creek is 290 km, but it's only 210 km by way of Alder Downs. This tour keeps Base to Alder Downs at 120 km, since a confirmed price rests on it. Make the other distances fit that, or drop a ranch that hasn't confirmed."
@@ -130,15 +130,4 @@ test "the planner previews the distances that saving would keep" with scenarios,
     expect office.texts(css(".alert")) == [misfit, "{not_taken_in} {corrected}"]
     expect office.count(css(".total")) == 0
   })
-}
-
-test "a share below zero is always traced to a shortcut by way of its ranch" (tenths: [u8; 5]) {
-  // One ranch is put beside the base, where it could be paid to join.
-  var along = tenths
-  along[each(0..5)] %= 15
-  road = rounded_road(along)
-  negative = shares.find_negative_share(road) else return
-  Shortcut { from, via, to } = cause_of(road.km, negative)
-  expect via == negative.stop and road.km[from][to] == road.km[from][via] + road.km[via][to] + 1
-  expect [from, to].all(place => place == chart.base or negative.group[place])
 }

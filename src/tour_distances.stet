@@ -1,20 +1,10 @@
-// Checks a route that an operator has typed, and gathers the distances that it needs.
-import calls
-import ../share/units { Km, max_stops }
-import ./chart { Chart, Grid, Place, Shortcut }
-import ./shares { NegativeShare, ShareableChart }
-import ./state { State, base_id }
+// Which distances a tour is priced at. It copies them from the operator's list whenever it's saved.
+import ../share/units { Km }
+import ./chart { Chart, Grid, Place }
+import ./misfits
+import ./shares { ShareableChart }
+import ./state { State, base_id, place_id }
 import ./tour { Route, Tour }
-
-pub fn checked(db: State, ranch_ids: [Text]) -> Route {
-  if ranch_ids.is_empty() { fail calls.invalid("Put at least one ranch on the route.") }
-  if ranch_ids.size > max_stops { fail calls.invalid("A tour takes up to five ranches.") }
-  if not ranch_ids.all(id => db.ranches.has(id)) {
-    fail calls.invalid("One of those ranches has been removed.")
-  }
-
-  Route.of(ranch_ids) else fail calls.invalid("A ranch is listed twice.")
-}
 
 // If `misfit` is there, it says why the chart is the tour's old one.
 pub data Charted { chart: ShareableChart, misfit: Text? = none }
@@ -74,23 +64,41 @@ pub fn chart_for(db: State, route: Route, earlier: Tour?) -> ShareableChart {
 
       invariant every b in 0..to { km[from][b] == km_due(db, route, earlier, from, b) }
 
-      km[from][to] = leg_km(db, place_id(route, from), place_id(route, to), earlier)
+      km[from][to] = km_to_price(db, place_id(route, from), place_id(route, to), earlier)
     }
   }
 
   if chart.find_shortcut(km, chart.rounding_km) is some(found) {
-    fail calls.invalid("{described(db, route, km, found)} {advice(db, route, km, found)}")
+    fail misfits.longer_than_detour(db, route, km, found)
   }
 
   gathered = Chart { km }
   if shares.find_negative_share(gathered) is some(negative) {
-    cause = cause_of(km, negative)
-    harm = "That could put the share for {name_of(db, route, negative.stop)} below zero."
-    fail calls.invalid("{described(db, route, km, cause)} {harm} {advice(db, route, km, cause)}")
+    fail misfits.share_below_zero(db, route, km, negative)
   }
 
   gathered
 }
+
+fn km_to_price(db: State, from: Str, to: Str, earlier: Tour?) -> Km {
+  if earlier is some(was)
+      and priced_place(was, from) is some(a)
+      and priced_place(was, to) is some(b) {
+    return was.chart.km[a][b]
+  }
+
+  db.km_between(from, to) else fail misfits.missing(db, from, to)
+}
+
+// Finds the base, or a ranch that has confirmed.
+fn priced_place(was: Tour, id: Str) -> Place? {
+  if id == base_id { return chart.base }
+  stop = try was.stop_of(id)
+  if was.has_confirmed(stop) { stop } else { none }
+}
+
+// ## What the claims above go by
+// These are apart from the code on purpose, so that one slip can't change both.
 
 // The distance that a tour has to use between two of its places.
 spec fn km_due(db: State, route: Route, earlier: Tour?, a: Place, b: Place) -> Km? {
@@ -137,63 +145,4 @@ spec fn flown_place(was: Tour, id: Str) -> Place? {
   if id == base_id { return chart.base }
   stop = try was.stop_of(id)
   if was.agreed[stop] is none { none } else { stop }
-}
-
-// A shortcut by way of the stop, between places that the group flies to before and after it.
-fn cause_of(km: Grid, negative: NegativeShare) -> Shortcut {
-  NegativeShare { group, stop: via } = negative
-  for from in reverse 0..=chart.base {
-    if from != chart.base and not (group[from] and from < via) { continue }
-    for to in via + 1..=chart.base {
-      if to != chart.base and not group[to] { continue }
-      if km[from][via] + km[via][to] < km[from][to] { return Shortcut { from, via, to } }
-    }
-  }
-
-  panic("a ranch shortens a flight only by being on a shortcut")
-}
-
-fn described(db: State, route: Route, km: Grid, shortcut: Shortcut) -> Text {
-  Shortcut { from, via, to } = shortcut
-  detour = "{km[from][via] + km[via][to]} km by way of {name_of(db, route, via)}"
-  "{leg_name(db, route, from, to)} is {km[from][to]} km, but it's only {detour}."
-}
-
-fn advice(db: State, route: Route, km: Grid, shortcut: Shortcut) -> Text {
-  Shortcut { from, via, to } = shortcut
-
-  // The operator's list doesn't show a distance that they've corrected since it was confirmed.
-  for (a, b) in [(from, to), (from, via), (via, to)] {
-    if db.km_between(place_id(route, a), place_id(route, b)) == km[a][b] { continue }
-    kept = "This tour keeps {leg_name(db, route, a, b)} at {km[a][b]} km, since a confirmed price rests on it."
-    return "{kept} Make the other distances fit that, or drop a ranch that hasn't confirmed."
-  }
-
-  "Check those distances."
-}
-
-pub fn leg_name(db: State, route: Route, from: Place, to: Place) -> Text {
-  "{name_of(db, route, from)} to {name_of(db, route, to)}"
-}
-
-fn name_of(db: State, route: Route, place: Place) -> Text { db.place_name(place_id(route, place)) }
-
-pub fn place_id(route: Route, place: Place) -> Text { route.get(place) else base_id }
-
-fn leg_km(db: State, from: Str, to: Str, earlier: Tour?) -> Km {
-  if earlier is some(was)
-      and priced_place(was, from) is some(a)
-      and priced_place(was, to) is some(b) {
-    return was.chart.km[a][b]
-  }
-
-  db.km_between(from, to)
-    else fail calls.invalid("Enter the distance from {db.place_name(from)} to {db.place_name(to)}.")
-}
-
-// Finds the base, or a ranch that has confirmed.
-fn priced_place(was: Tour, id: Str) -> Place? {
-  if id == base_id { return chart.base }
-  stop = try was.stop_of(id)
-  if was.has_confirmed(stop) { stop } else { none }
 }
