@@ -198,7 +198,7 @@ fn new_notes(contact: Contact) -> Edit<Notes> { Edit.of(Notes {}, Notes { contac
 // two_worlds can't make up the arguments for these calls.
 fn try_other_calls(outsiders: [TestClient]) {
   for outsider in outsiders {
-    _ = outsider.post_call(Server.corrections.left_out("a-tour", []))
+    _ = outsider.post_call(Server.corrections.after_saving("a-tour", []))
     _ = outsider.post_call(Server.distances.list(:route([])))
     _ = outsider.post_call(Server.distances.save(:route([]), Edit.of([], [])))
     _ = outsider.post_call(Server.planning.open(Plan { details: sample_details(), route: [] }))

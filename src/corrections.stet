@@ -1,33 +1,52 @@
-// Where a tour's own distances differ from the operator's list, which only an operator is told.
+// What an operator is told about corrections that a tour leaves out: on its page, in the planner
+// and on the run sheet. tour_distances.stet decides which it takes in.
 import calls
+import time { Date }
 import server/backend { Now, Staff }
 import ../share/units { Km }
 import ./chart { Chart, Place, Stop }
 import ./planning
 import ./state { State, base_id, place_id }
-import ./tour { Route }
-import ./tour_distances
+import ./tour { Route, Tour }
+import ./tour_distances { Charted }
 
-pub data Difference { leg: Text, listed_km: Km, priced_km: Km }
+// `listed_km` is in the operator's list, and `priced_km` is the tour's own. `leg` names the places.
+pub data Difference { from: Place, to: Stop, leg: Text, listed_km: Km, priced_km: Km }
 
-export query on_tour(_: Staff, now: Now, db: State, id: Text) -> List<Difference> {
+// If `misfit` is there, it says why saving the tour takes in no correction at all.
+pub data Report { misfit: Text? = none, differences: List<Difference> }
+
+export query on_tour(_: Staff, now: Now, db: State, id: Text) -> Report {
   claim if db.tours.row(id) is some(found) and not found.phase(tour.today(now)).is_over() {
-    succeeds and tells_every_correction(result, db, found.route, found.chart)
+    succeeds and tells_every_correction(result.differences, db, found.route, found.chart)
   }
 
   saved = db.tours.get(id) else fail calls.not_found("There's no such tour.")
-  if saved.phase(tour.today(now)).is_over() { [] } else { compare(db, saved.route, saved.chart) }
+  Report {
+    misfit: misfit_of(tour_distances.chart_to_save(db, saved.route, saved)),
+    differences: differences(db, saved, tour.today(now)),
+  }
 }
 
-// The differences that a tour would still have after saving it with this route.
-export query left_out(_: Staff, db: State, id: Text, ranch_ids: List<Text>) -> List<Difference> {
+// What a tour would still leave out after saving it with this route.
+export query after_saving(_: Staff, db: State, id: Text, ranch_ids: List<Text>) -> Report {
   saved = db.tours.get(id) else fail calls.not_found("There's no such tour.")
 
-  // A route that's refused leaves the tour as it is.
-  unsaved = compare(db, saved.route, saved.chart)
+  // A route that's refused leaves the tour as it is, and the planner's preview gives the reason.
+  unsaved = Report { differences: compare(db, saved.route, saved.chart) }
   route = planning.checked_route(db, ranch_ids) catch _ { return unsaved }
   charted = tour_distances.chart_to_save(db, route, saved) catch _ { return unsaved }
-  compare(db, route, charted.chart)
+  Report { misfit: misfit_of(charted), differences: compare(db, route, charted.chart) }
+}
+
+fn misfit_of(charted: Charted) -> Text? {
+  why = try charted.misfit
+  "None of the latest corrections is taken in, so this tour's distances stay as they were. {why}"
+}
+
+// A tour that's flown or canceled has none.
+pub fn differences(db: State, saved: Tour, day: Date) -> List<Difference> {
+  if saved.phase(day).is_over() { [] } else { compare(db, saved.route, saved.chart) }
 }
 
 // Those from the base come first, and then those from each stop to the later ones.
@@ -54,7 +73,8 @@ fn compare(db: State, route: Route, priced: Chart) -> List<Difference> {
       listed_km = db.km_between(place_id(route, from), route[to]) else continue
       priced_km = priced.km[from][to]
       if listed_km == priced_km { continue }
-      found.push(Difference { leg: db.leg_name(route, from, to), listed_km, priced_km })
+      leg = db.leg_name(route, from, to)
+      found.push(Difference { from, to, leg, listed_km, priced_km })
     }
   }
 
@@ -81,6 +101,6 @@ spec fn tells_of(
       and db.km_between(route.get(from) else base_id, route[to]) is some(listed_km)
       and listed_km != priced.km[from][to] {
     leg = db.leg_name(route, from, to)
-    told.has(Difference { leg, listed_km, priced_km: priced.km[from][to] })
+    told.has(Difference { from, to, leg, listed_km, priced_km: priced.km[from][to] })
   }
 }

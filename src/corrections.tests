@@ -11,7 +11,7 @@ import ./tours
 import ./helpers/bookings { booked_tour, confirm, history_of, leaving, offer_to, shares_of }
 import ./helpers/deeds { Rancher, join_or_leave }
 import ./helpers/district { District, district, enter_distances, wait_until }
-import ./helpers/screens { differences }
+import ./helpers/screens { differences_on }
 
 fn legs(tab: BrowserTab) -> List<Text> { tab.texts(css(".run-sheet .number")) }
 
@@ -27,21 +27,21 @@ test "a distance that's corrected after a ranch confirms reaches the pilot, and 
     corrected: List<Text> = ["Base to Alder Downs: 120 km (priced at 12 km)"]
 
     office = here.operator.open_tab("/tours/{id}/edit")
-    expect differences(office) == []
+    expect differences_on(office) == []
     office.type("Base to Alder Downs", "120")
     office.click("Save distances")
-    in_planner = differences(office)
+    in_planner = differences_on(office)
     office.click("Save tour")
     expect legs(office) == ["120 km (priced at 12 km)"]
-    expect in_planner == corrected and differences(office) == corrected
+    expect in_planner == corrected and differences_on(office) == corrected
     expect shares_of(here, id) == ["96.00"]
     expect here.ann.open_tab("/tours/{id}").screen() == shown_to_ann
 
     here.ann.send(leaving(here.ann, id))
     office.reload()
-    expect differences(office) == corrected
+    expect differences_on(office) == corrected
     office.click("Edit tour")
-    expect differences(office) == []
+    expect differences_on(office) == []
     office.click("Save tour")
     expect office.is_visible("Edit tour") and office.count(css(".alert")) == 0
     expect offer_to(here.ann, id).quote.price == 960
@@ -61,13 +61,14 @@ test "corrections are told without saving the tour, until they're cleared or it'
     office = here.operator.open_tab("/tours/{id}")
     from_base = "Base to Bore Creek: 155 km (priced at 150 km)"
     expect legs(office) == ["120 km", "95 km (priced at 90 km)"]
-    expect differences(office) == [from_base, "Alder Downs to Bore Creek: 95 km (priced at 90 km)"]
+    expect differences_on(office)
+      == [from_base, "Alder Downs to Bore Creek: 95 km (priced at 90 km)"]
     expect shares_of(here, id) == ["600.00", "840.00"]
 
     ranch.type("Alder Downs", "")
     ranch.click("Save distances")
     office.reload()
-    expect legs(office) == ["120 km", "90 km"] and differences(office) == [from_base]
+    expect legs(office) == ["120 km", "90 km"] and differences_on(office) == [from_base]
     expect shares_of(here, id) == ["600.00", "840.00"]
 
     ranch.type("Alder Downs", "95")
@@ -76,7 +77,7 @@ test "corrections are told without saving the tour, until they're cleared or it'
     wait_until(23, 23h + 59m)
     last_day = here.operator.open_tab("/tours/{id}")
     expect legs(last_day) == ["120 km", "95 km (priced at 90 km)"]
-    expect differences(last_day).size == 2
+    expect differences_on(last_day).size == 2
     wait_until(24)
     flown = here.operator.open_tab("/tours/{id}")
     expect legs(flown) == ["120 km", "90 km"] and flown.count(css(".alert")) == 0
@@ -94,7 +95,7 @@ test "a correction and a new name are shown at once, and outdate nobody's quote"
     here.edit_ranch(here.alder, it => { it.name = "Alder Plains" })
 
     office = here.operator.open_tab("/tours/{id}")
-    expect differences(office) == ["Base to Alder Plains: 125 km (priced at 120 km)"]
+    expect differences_on(office) == ["Base to Alder Plains: 125 km (priced at 120 km)"]
     expect office.texts(css(".run-sheet a")) == ["Alder Plains"]
     expect history_of(here, id)[0] == "Alder Plains confirmed at $960.00."
     expect becomes_true(15s, () => bo.is_visible("Alder Plains confirmed at $960.00."))
@@ -113,7 +114,7 @@ test "the planner tells what's left out of the route that's being planned, whate
     office = here.operator.open_tab("/tours/{id}/edit")
     office.click("Remove Bore Creek")
     office.type("Rate in dollars per km", "")
-    expect differences(office) == ["Base to Coolibah: 95 km (priced at 90 km)"]
+    expect differences_on(office) == ["Base to Coolibah: 95 km (priced at 90 km)"]
   })
 }
 
@@ -122,7 +123,7 @@ test "a rancher on the route can't ask for the differences" with scenarios {
     here = district()
     id = here.open(here.plan())
     expect here.ann.send(Server.corrections.on_tour(id)) fails e and e.kind is :forbidden
-    expect here.ann.send(Server.corrections.left_out(id, here.plan().route)) fails e
+    expect here.ann.send(Server.corrections.after_saving(id, here.plan().route)) fails e
       and e.kind is :forbidden
   })
 }
@@ -134,8 +135,8 @@ test "a canceled tour has no differences" with scenarios {
     confirm(here.ann, id)
     enter_distances(here.operator, [here.alder], [125])
     here.operator.send(Server.planning.cancel(id, Seen.of(2)))
-    expect here.operator.send(Server.corrections.on_tour(id)) == []
-    expect here.operator.send(Server.pilot_notes.run_sheet(id)).map(it => it.leg_km) == [120]
+    expect here.operator.send(Server.corrections.on_tour(id)).differences == []
+    expect here.operator.send(Server.pilot_notes.run_sheet(id)).map(it => it.listed_km) == [120]
   })
 }
 
@@ -182,7 +183,7 @@ fn check_told(here: District, id: Str, office: BrowserTab, listed: [Int?]) {
     if flown.find(from) is some(leg) and flown.get(leg + 1) == to { due_legs.push(figures) }
   }
 
-  expect legs(office) == due_legs and differences(office) == due_differences
+  expect legs(office) == due_legs and differences_on(office) == due_differences
 }
 
 test "whatever is corrected, the pilot gets the list's distances, and the operator every difference" (
@@ -214,9 +215,9 @@ test "whatever is corrected, the pilot gets the list's distances, and the operat
         // The planner tells of just those that are still there after saving.
         :saves => {
           office.click("Edit tour")
-          foretold = differences(office)
+          foretold = differences_on(office)
           office.click("Save tour")
-          expect office.is_visible("Run sheet") and differences(office) == foretold
+          expect office.is_visible("Run sheet") and differences_on(office) == foretold
         }
       }
 

@@ -5,6 +5,7 @@ import server/scenarios { TestClient, kill, start, wait }
 import ../share/units { Dollars, Km, Limit, Rate }
 import ./account { signed_in }
 import ./booking
+import ./corrections
 import ./distances { Leg }
 import ./main { play }
 import ./offers
@@ -326,7 +327,7 @@ fn Run.checked_prices(self) -> Map<Text, Dollars> {
   places = [home] + route
   expect page.km == places.map(from => places.map(to => @model.km[from][to]))
 
-  expect (@operator.send(Server.planning.misfit(@id)) is none)
+  expect (@operator.send(Server.corrections.on_tour(@id)).misfit is none)
     == @model.corrections_fit(route, distances_among(@spots))
 
   prices = page.summary.prices else panic("an operator sees everything")
@@ -390,7 +391,8 @@ fn Run.note_rounding(self, edit reached: Reached) {
     reached.most_confirmed_with_a_shortcut = max(reached.most_confirmed_with_a_shortcut, @paid.size)
   }
 
-  if @operator.send(Server.planning.misfit(@id)) is some(why) and why.contains("below zero") {
+  if @operator.send(Server.corrections.on_tour(@id)).misfit is some(why)
+      and why.contains("below zero") {
     reached.has_met_a_negative_share = true
   }
 }

@@ -5,6 +5,7 @@ import server/private_rows { Private }
 import ./access
 import ./account
 import ./chart
+import ./corrections
 import ./state { Contact, HeadCount, PilotNotes, State }
 import ./tour { Note }
 
@@ -23,15 +24,14 @@ export mutation save(user: User, edit db: State, ranch_id: Text, change: Edit<No
   shown(db, user, ranch_id)
 }
 
-// `leg_km` is the distance from the landing before, or from the base. The pilot fuels by it, so
-// until the tour is over it's the one in the operator's list, if that has one. `priced_km` is the
-// tour's.
+// The distances are from the landing before, or from the base. The pilot fuels by `listed_km`,
+// which is the tour's own `priced_km` unless the operator's list has a difference there.
 pub data Landing {
   key ranch_id: Text,
   stop: Int,
   name: Text,
   rancher: Text,
-  leg_km: Int,
+  listed_km: Int,
   priced_km: Int,
   notes: Notes,
 }
@@ -39,18 +39,18 @@ pub data Landing {
 // The confirmed ranches, in flying order.
 export query run_sheet(staff: Staff, now: Now, db: State, id: Text) -> List<Landing> {
   flown = db.tours.get(id) else fail calls.not_found("There's no such tour.")
-  is_over = flown.phase(tour.today(now)).is_over()
+  differences = corrections.differences(db, flown, tour.today(now))
   var landings = List<Landing>(), from: chart.Place = chart.base
   for stop in flown.stops().filter(it => flown.has_confirmed(it)) {
     ranch_id = flown.route[stop]
     priced_km = flown.chart.km[from][stop]
-    listed_km = db.km_between(state.place_id(flown.route, from), ranch_id)
+    corrected = differences.first_where(it => it.from == from and it.to == stop)
     landings.push(Landing {
       ranch_id,
       stop,
       name: db.place_name(ranch_id),
       rancher: account.name_of(db, db.ranches.get(ranch_id)?.rancher_id else ""),
-      leg_km: if is_over { priced_km } else { listed_km else priced_km },
+      listed_km: corrected?.listed_km else priced_km,
       priced_km,
       notes: shown(db, User.of_staff(staff), ranch_id),
     })

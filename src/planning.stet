@@ -21,12 +21,6 @@ export query current(_: Staff, now: Now, db: State, id: Text) -> Plan {
   plan_of(changeable_tour(db, id, tour.today(now)))
 }
 
-// Says so, and why, if the operator's corrections to the distances don't fit a tour.
-export query misfit(_: Staff, db: State, id: Text) -> Text? {
-  saved = db.tours.get(id) else fail calls.not_found("There's no such tour.")
-  tour_distances.chart_to_save(db, saved.route, saved).misfit
-}
-
 // The rate of the tour that was opened last, which a new one starts from.
 export query latest_rate(_: Staff, db: State) -> Rate? {
   db.tours.all().reversed().limit(1).values().first()?.details.rate

@@ -16,14 +16,12 @@ pub Estimate is fields.Fields
 // The same ranches, in another order.
 pub data ShorterRoute { route: List<Text>, km_saved: Int }
 
-// The figures are for a tour that every listed ranch has joined. If `misfit` is there, it says why
-// they leave out the operator's corrections.
+// The figures are for a tour that every listed ranch has joined.
 pub data Figures {
   estimates: List<Estimate>,
   flight_km: Int,
   travel_cost: Dollars,
   shorter: ShorterRoute?,
-  misfit: Text?,
 }
 
 pub type Preview = priced(Figures) | problem(Text)
@@ -65,7 +63,6 @@ fn figures(db: State, route: [Text], charted: Charted, rate: Rate, earlier: Tour
     } else {
       none
     },
-    misfit,
   }
 }
 

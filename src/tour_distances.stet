@@ -6,7 +6,7 @@ import ./shares { ShareableChart }
 import ./state { State, base_id, place_id }
 import ./tour { Route, Tour }
 
-// If `misfit` is there, it says why the chart is the tour's old one.
+// If `misfit` is there, the chart is the tour's old one, and that's why the corrections don't fit.
 pub data Charted { chart: ShareableChart, misfit: Text? = none }
 
 // The distances that saving a tour would give it. One that keeps its route can do without the
@@ -27,9 +27,7 @@ pub fn chart_to_save(db: State, route: Route, earlier: Tour?) -> Charted {
 
   corrected = chart_for(db, route, earlier) catch error {
     if earlier is some(was) and was.route == route {
-      left_out =
-        "None of the latest corrections is taken in, so this tour's distances stay as they were."
-      return Charted { chart: was.chart, misfit: "{left_out} {error.message}" }
+      return Charted { chart: was.chart, misfit: error.message }
     }
 
     fail error

@@ -64,6 +64,6 @@ view LandingRow(landing: Landing) {
       </small>
       if not notes.landing.is_blank() { <p>{notes.landing}</p> }
     </div>
-    <span class="number muted">{leg_text(landing.leg_km, landing.priced_km)}</span>
+    <span class="number muted">{leg_text(landing.listed_km, landing.priced_km)}</span>
   </li>
 }

@@ -14,15 +14,11 @@ pub view RoutePreview(
   on.reorder: List<Text>,
 ) {
   <div class="stack">
-    <div class="card stack">
-      <h2>"If everyone joins"</h2>
-      if not route.is_empty() and rate is some(per_km) {
-        <Outcome tour_id={tour_id} route={route} rate={per_km} on.reorder={on.reorder(value)}/>
-      } else {
-        <p class="muted">"Enter a rate and add a ranch, to see what each would pay."</p>
-      }
-    </div>
-    if tour_id is some(id) { <LeftOut tour_id={id} route={route}/> }
+    if tour_id is some(id) {
+      <AfterSaving tour_id={id} route={route} rate={rate} on.reorder={on.reorder(value)}/>
+    } else {
+      <PricesCard route={route} rate={rate} on.reorder={on.reorder(value)}/>
+    }
 
     // Adding a ranch that has asked to join can make one too many, until another is removed.
     if 1 <= route.size <= max_stops {
@@ -37,26 +33,61 @@ pub view RoutePreview(
   </div>
 }
 
-view LeftOut(tour_id: Text, route: List<Text>) {
-  live found = Server.corrections.left_out(tour_id, route)
+// A tour that has been opened may leave out corrections.
+view AfterSaving(tour_id: Text, route: List<Text>, rate: Rate?, on.reorder: List<Text>) {
+  live report = Server.corrections.after_saving(tour_id, route)
 
+  <PricesCard
+    tour_id={tour_id}
+    route={route}
+    rate={rate}
+    misfit={@report?.misfit}
+    on.reorder={on.reorder(value)}
+  />
   <DifferencesAlert
     heading="Saving the tour won't take in these corrections."
-    differences={@found else []}
+    differences={@report?.differences else []}
   />
 }
 
-view Outcome(tour_id: Text?, route: List<Text>, rate: Rate, on.reorder: List<Text>) {
+view PricesCard(
+  tour_id: Text? = none,
+  route: List<Text>,
+  rate: Rate?,
+  misfit: Text? = none,
+  on.reorder: List<Text>,
+) {
+  <div class="card stack">
+    <h2>"If everyone joins"</h2>
+    if not route.is_empty() and rate is some(per_km) {
+      <Outcome
+        tour_id={tour_id}
+        route={route}
+        rate={per_km}
+        misfit={misfit}
+        on.reorder={on.reorder(value)}
+      />
+    } else {
+      <p class="muted">"Enter a rate and add a ranch, to see what each would pay."</p>
+    }
+  </div>
+}
+
+view Outcome(tour_id: Text?, route: List<Text>, rate: Rate, misfit: Text?, on.reorder: List<Text>) {
   live found = Server.preview.of_route(tour_id, route, rate)
 
   match @found {
     none => <p class="muted">"Working it out…"</p>
     some(:problem(why)) => <p class="alert warning">{why}</p>
-    some(:priced(figures)) => <Estimates figures={figures} on.reorder={on.reorder(value)}/>
+    some(:priced(figures)) => <Estimates
+      figures={figures}
+      misfit={misfit}
+      on.reorder={on.reorder(value)}
+    />
   }
 }
 
-view Estimates(figures: Figures, on.reorder: List<Text>) {
+view Estimates(figures: Figures, misfit: Text?, on.reorder: List<Text>) {
   live columns = [
     data_table.column("name", "Ranch", sortable: false, cell_class: "wrap"),
     data_table.column("alone", "Alone", sortable: false),
@@ -74,7 +105,7 @@ view Estimates(figures: Figures, on.reorder: List<Text>) {
       }
     }
   </data_table.Table>
-  if figures.misfit is some(why) { <p class="alert warning">{why}</p> }
+  if misfit is some(why) { <p class="alert warning">{why}</p> }
   if figures.shorter is some(shorter) {
     <div class="alert warning row">
       <p>"Another order is {km_text(shorter.km_saved)} shorter."</p>

@@ -32,8 +32,9 @@ pub fn km_text(km: Int) -> Text {
   "{sign}{km.abs().with_commas()} km"
 }
 
-pub fn leg_text(km: Int, priced_km: Int) -> Text {
-  if km == priced_km { km_text(km) } else { "{km_text(km)} (priced at {km_text(priced_km)})" }
+pub fn leg_text(listed_km: Int, priced_km: Int) -> Text {
+  if listed_km == priced_km { return km_text(listed_km) }
+  "{km_text(listed_km)} (priced at {km_text(priced_km)})"
 }
 
 // How a ranch's price compares with going alone.

@@ -81,13 +81,12 @@ view TourScreen(id: Text) at "/tours/{id}" in Shell {
 
 // The planner comes here after saving, so this is how an operator learns what it left out.
 view DistanceWarnings(tour_id: Text) {
-  live misfit = Server.planning.misfit(tour_id)
-  live differences = Server.corrections.on_tour(tour_id)
+  live report = Server.corrections.on_tour(tour_id)
 
-  if @misfit is some(some(why)) { <p class="alert warning" role="status">{why}</p> }
+  if @report?.misfit is some(why) { <p class="alert warning" role="status">{why}</p> }
   <DifferencesAlert
     heading="This tour's prices and map leave out these corrections."
-    differences={@differences else []}
+    differences={@report?.differences else []}
   />
 }
 

@@ -42,7 +42,7 @@ pub fn enter_limit(tab: BrowserTab, amount: Str) {
 
 // ## Corrections
 
-pub fn differences(tab: BrowserTab) -> List<Text> { tab.texts(css(".differences li")) }
+pub fn differences_on(tab: BrowserTab) -> List<Text> { tab.texts(css(".differences li")) }
 
 // What comes before the reason that corrections don't fit.
 pub const none_taken_in =
