@@ -39,7 +39,7 @@ pub fn list_keeps_secret(secret: Secret, edit db: State, user: User, now: Now) -
   before = outcome(() => tours.list(user, now, db))
   secret.save(edit db)
   prove every id: Text {
-    identical(requests.waiting_on(db, user, id), requests.waiting_on(old db, user, id))
+    identical(requests.applicants(db, user, id), requests.applicants(old db, user, id))
   }
 
   after = outcome(() => tours.list(user, now, db))
@@ -58,7 +58,7 @@ pub fn page_keeps_secret(
   if not secret.is_kept_from(db, user) { return proof_only(true) }
   before = outcome(() => tours.page(user, now, db, id))
   secret.save(edit db)
-  prove identical(requests.waiting_on(db, user, id), requests.waiting_on(old db, user, id))
+  prove identical(requests.applicants(db, user, id), requests.applicants(old db, user, id))
   after = outcome(() => tours.page(user, now, db, id))
   proof_only(identical(before, after))
 }

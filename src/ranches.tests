@@ -94,7 +94,7 @@ test "a ranch can be removed, with its request, unless a tour lists it" with sce
     tab.click("Remove ranch")
     tab.click("Remove it")
     expect tab.texts(css("tbody td:first-child")) == ["Alder Downs", "Coolibah"]
-    expect here.operator.send(Server.tours.list())[0].waiting.is_empty()
+    expect here.operator.send(Server.tours.list())[0].applicants.is_empty()
   })
 }
 

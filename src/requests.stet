@@ -5,7 +5,7 @@ import ./access
 import ./state { Request, State }
 import ./tour
 
-pub type Progress = not_asked | waiting | declined
+pub type Progress = not_asked | asked | declined
 
 pub data Applicant { key ranch_id: Text, name: Text, progress: Progress }
 
@@ -16,21 +16,19 @@ export query own(user: User, now: Now, db: State, id: Text) -> List<Applicant> {
   unlisted.map(ranch_id => applicant(db, id, ranch_id))
 }
 
-// The ranches that wait for an answer, of those that the user may know about. The first to ask
-// comes first.
-pub fn waiting_on(db: State, user: User, id: Str) -> List<Applicant> {
+// The ranches that have asked and had no answer, of those that the user may know about. The first
+// to ask comes first.
+pub fn applicants(db: State, user: User, id: Str) -> List<Applicant> {
   unanswered = access.requests(db, user, id).filter(((_, request)) => not request.is_declined)
-  unanswered.sorted_by(((_, request)) => request.asked_at).map(((ranch_id, _)) => Applicant {
-    ranch_id,
-    name: db.place_name(ranch_id),
-    progress: :waiting,
-  })
+  unanswered
+    .sorted_by(((_, request)) => request.asked_at)
+    .map(((ranch_id, _)) => Applicant { ranch_id, name: db.place_name(ranch_id), progress: :asked })
 }
 
 fn applicant(db: State, id: Str, ranch_id: Str) -> Applicant {
   progress: Progress = match db.requests.get((id, ranch_id)) {
     none => :not_asked
-    some(request) => if request.is_declined { :declined } else { :waiting }
+    some(request) => if request.is_declined { :declined } else { :asked }
   }
 
   Applicant { ranch_id, name: db.place_name(ranch_id), progress }

@@ -50,7 +50,7 @@ test "requests are shown in the order that they were made, apart from a ranch th
     expect here.ann.open_tab("/").texts(badges) == ["Waiting"]
     expect here.cy.open_tab("/").texts(badges) == ["You've asked to join"]
     office.click("Autumn muster")
-    expect office.texts(css(".waiting li > div")) == ["Coolibah", "Bore Creek"]
+    expect office.texts(css(".applicants li > div")) == ["Coolibah", "Bore Creek"]
   })
 }
 
@@ -91,7 +91,7 @@ test "a declined request can't be made again, even after the ranch is listed and
 
     here.bo.send(Server.requests.ask(id, here.bore))
     expect here.bo.send(Server.requests.own(id))[0].progress is :declined
-    expect here.operator.send(Server.tours.page(id)).summary.waiting.is_empty()
+    expect here.operator.send(Server.tours.page(id)).summary.applicants.is_empty()
   })
 }
 
@@ -107,7 +107,7 @@ test "a rancher asks only for their own ranch, on an open tour that doesn't list
       expect outsider.send(Server.requests.decline(id, here.bore)) fails e and e.kind is :forbidden
     }
 
-    expect here.ann.send(Server.tours.list())[0].waiting.is_empty()
+    expect here.ann.send(Server.tours.list())[0].applicants.is_empty()
     expect here.ann.send(Server.requests.ask(id, here.alder)) fails e
       and e.message.contains("on the route now")
     here.operator.send(Server.planning.cancel(id, Seen.of(1)))

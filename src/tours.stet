@@ -72,13 +72,14 @@ spec fn Prices.is_true_of(self, whole: Tour, db: State, user: User, day: Date) -
     }
 }
 
-// `route` has the ranches' names. `prices` is none for a rancher whom the tour doesn't list.
+// `route` has the ranches' names, and `applicants` are asking to be on it. `prices` is none for a
+// rancher whom the tour doesn't list.
 pub data Summary {
   key id: Text,
   details: Details,
   phase: Phase,
   route: List<Text>,
-  waiting: List<Applicant> = [],
+  applicants: List<Applicant> = [],
   prices: Prices?,
 }
 
@@ -175,8 +176,8 @@ fn summary(db: State, user: User, now: Moment, id: Str) -> Summary {
 
 // This is a step of its own, so that privacy.stet needn't look inside the rest of a summary.
 fn with_requests(db: State, user: User, take shown: Summary) -> Summary {
-  waiting = requests.waiting_on(db, user, shown.id)
-  Summary { ..shown, waiting }
+  applicants = requests.applicants(db, user, shown.id)
+  Summary { ..shown, applicants }
 }
 
 fn prices(db: State, user: User, whole: Tour, day: Date) -> Prices {

@@ -64,12 +64,12 @@ view Newcomers() {
   live rancher_ids = Server.ranches.rancher_ids()
 
   (some(accounts), some(linked)) = (@everyone, @rancher_ids) else return
-  waiting =
+  newcomers =
     accounts.filter(it => it.role is :rancher and not it.is_disabled and not linked.has(it.id))
 
-  if not waiting.is_empty() {
+  if not newcomers.is_empty() {
     <p class="alert warning newcomers">
-      "Waiting for a ranch: {locale.list(waiting.map(it => "{it.name} ({it.email})"))}. Choose each as a ranch's rancher, so that they can see the tours."
+      "Waiting for a ranch: {locale.list(newcomers.map(it => "{it.name} ({it.email})"))}. Choose each as a ranch's rancher, so that they can see the tours."
     </p>
   }
 }

@@ -20,7 +20,7 @@ pub view AskCard(tour: Summary, applicant: Applicant) {
           "Ask to join"
         </button>
       }
-      :waiting => {
+      :asked => {
         <h2>"{applicant.name} has asked to join"</h2>
         <p>
           "Your quote will be here once the operator puts you on the route. You aren't committed to anything."
@@ -37,11 +37,11 @@ pub view AskCard(tour: Summary, applicant: Applicant) {
   </div>
 }
 
-pub view WaitingCard(tour: Summary) {
-  <div class="card stack waiting">
+pub view ApplicantsCard(tour: Summary) {
+  <div class="card stack applicants">
     <h2>"Asking to join"</h2>
     <ul class="list">
-      for applicant in tour.waiting {
+      for applicant in tour.applicants {
         <li>
           <div>{applicant.name}</div>
           <a

@@ -19,10 +19,10 @@ pub view TourCard(tour: Summary, is_operator: Bool) {
       <div class="row">
         <h3><a href="/tours/{tour.id}">{@details.title}</a></h3>
         <PhaseBadge phase={tour.phase}/>
-        if tour.phase is :open and not tour.waiting.is_empty() {
+        if tour.phase is :open and not tour.applicants.is_empty() {
           <span class="badge warning">
             if is_operator {
-              "{tour.waiting.size.with_noun("ranch", "ranches")} asking to join"
+              "{tour.applicants.size.with_noun("ranch", "ranches")} asking to join"
             } else {
               "You've asked to join"
             }

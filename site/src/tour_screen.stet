@@ -15,7 +15,7 @@ import ./differences_alert { DifferencesAlert }
 import ./layout { Shell }
 import ./offer_card { OfferCard }
 import ./pilot_notes_views { RunSheet }
-import ./request_cards { AskCard, WaitingCard }
+import ./request_cards { ApplicantsCard, AskCard }
 import ./route_map { RouteMap }
 import ./shares_table { SharesTable, TourTotals }
 import ./tour_parts { PhaseBadge, day_text }
@@ -58,8 +58,8 @@ view TourScreen(id: Text) at "/tours/{id}" in Shell {
   } else {
     <div class="columns top">
       <div class="stack decisions">
-        if @is_operator and @is_open and not @tour.waiting.is_empty() {
-          <WaitingCard tour={@tour}/>
+        if @is_operator and @is_open and not @tour.applicants.is_empty() {
+          <ApplicantsCard tour={@tour}/>
         }
         for offer in @own_offers key offer.stop.ranch_id { <OfferCard tour={@tour} offer={offer}/> }
         for applicant in @unlisted if @is_open { <AskCard tour={@tour} applicant={applicant}/> }
