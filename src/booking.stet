@@ -5,9 +5,9 @@ import ../share/units { Limit, dollars }
 import ../share/wording
 import ./access
 import ./chart { Stop }
-import ./history
 import ./state { Happening, State }
 import ./tour { Position, Quote, Refusal, Tour }
+import ./tour_saving { save_tour }
 
 // `quote` is the one that was on the rancher's screen.
 export mutation join(
@@ -47,7 +47,7 @@ export mutation join(
     fail explained(db, changed, refusal)
   }
 
-  history.save_tour(edit db, edit tx, id, changed, :joined(ranch_id, quote.value.price))
+  save_tour(edit db, edit tx, id, changed, :joined(ranch_id, quote.value.price))
 }
 
 export mutation leave(
@@ -86,7 +86,7 @@ export mutation leave(
     fail explained(db, changed, refusal)
   }
 
-  history.save_tour(edit db, edit tx, id, changed, :left(ranch_id))
+  save_tour(edit db, edit tx, id, changed, :left(ranch_id))
 }
 
 // A `limit` of none removes it.
@@ -127,7 +127,7 @@ export mutation set_limit(
   }
 
   what: Happening? = if begins_waiting { :began_waiting(ranch_id) } else { none }
-  history.save_tour(edit db, edit tx, id, changed, what)
+  save_tour(edit db, edit tx, id, changed, what)
 }
 
 fn explained(db: State, refused: Tour, refusal: Refusal) -> CallError {

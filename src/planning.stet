@@ -4,11 +4,11 @@ import time { Date }
 import server/backend { Now, Staff, Tx }
 import ../share/units { Rate, max_stops }
 import ./chart { Stop }
-import ./history
 import ./state { State }
 import ./tour { Details, Route, Tour }
 import ./tour_distances
 import ./tour_rules { is_carried_over }
+import ./tour_saving { save_tour }
 
 // `route` has the ranches' ids, in flying order.
 pub data Plan { details: Details, route: List<Text> }
@@ -33,7 +33,7 @@ export mutation open(_: Staff, edit db: State, edit tx: Tx, plan: Plan) -> Text 
   id = tx.new_id()
   if db.tours.has(id) { panic("a new id is never in use") }
   opened = Tour { details: plan.details, route, chart: tour_distances.chart_for(db, route, none) }
-  history.save_tour(edit db, edit tx, id, opened, :opened)
+  save_tour(edit db, edit tx, id, opened, :opened)
   id
 }
 
@@ -60,12 +60,15 @@ export mutation update(
     )
   }
 
+  // This can't happen, since the edit has just been found to keep every confirmed share, and their
+  // limits were carried over. It's here for the proof that no share is above its limit. Once
+  // bookings have closed, the two steps no longer see to that, and the prover needs to be told.
   if not changed.is_within_limits() { panic("the confirmed shares and limits are as they were") }
 
   // Saving the form as it was mustn't outdate anyone's quote, even if a limit has lapsed.
   same = Tour { ..was, details: shown.details, limits: changed.limits, revision: changed.revision }
   if changed == same { return plan }
-  history.save_tour(edit db, edit tx, id, changed, if is_moved { :rescheduled } else { :replanned })
+  save_tour(edit db, edit tx, id, changed, if is_moved { :rescheduled } else { :replanned })
 
   // A ranch that's listed has had its answer. One that was declined stays so, if it's dropped
   // again.
@@ -91,7 +94,7 @@ export mutation cancel(_: Staff, edit db: State, edit tx: Tx, id: Text, revision
   was = changeable_tour(db, id, tour.today(tx.now))
   revision.check_unchanged(was.revision)
   canceled = Tour { ..was, is_canceled: true, revision: was.revision + 1 }
-  history.save_tour(edit db, edit tx, id, canceled, :canceled)
+  save_tour(edit db, edit tx, id, canceled, :canceled)
 }
 
 fn changeable_tour(db: State, id: Str, today: Date) -> Tour {

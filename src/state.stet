@@ -263,7 +263,7 @@ pub State is saved_state.Stored {
   }
 }
 
-// These are checked on every change. Related proofs are on `history.save_tour` and
+// These are checked on every change. Related proofs are on `tour_saving.save_tour` and
 // `booking.set_limit`.
 fn guard_limits(before: State, after: State, edit tx: saved_state.Tx, day: Date) {
   own_limits = after.tours.all_changes(before.tours, (_, was, now) => {
