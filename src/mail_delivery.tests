@@ -177,7 +177,7 @@ test "after 14 days it's given up, and the log says which mail that was" with sc
   })
 }
 
-table News     | words: Str {
+table Occasion | words: Str {
   listed       | "is on the route"
   higher_price | "now pays"
   new_dates    | "has new dates"
@@ -187,8 +187,8 @@ table News     | words: Str {
   dropped      | "taken off the route"
 }
 
-// Gives Ann this news, and no other mail.
-fn News.happen(self, here: District, id: Str) {
+// Ann is mailed about this, and nothing else.
+fn Occasion.happen(self, here: District, id: Str) {
   if self is :put_on | :wait_ended | :dropped {
     limit_to(here.ann, id, 600)
   } else {
@@ -209,7 +209,7 @@ fn News.happen(self, here: District, id: Str) {
 type Hours = Int where 0 <= it < 7 * 24
 
 test "no kind of mail is lost to any trouble of under 14 days, or holds up another ranch's" (
-  news: News,
+  occasion: Occasion,
   trouble: Trouble,
   before_restart: Hours,
   after_restart: Hours,
@@ -218,7 +218,7 @@ test "no kind of mail is lost to any trouble of under 14 days, or holds up anoth
   play_with_relay(here => {
     id = open_announced(here)
     trouble.set("ann", true)
-    news.happen(here, id)
+    occasion.happen(here, id)
     wait(before_restart * 1h + 1m)
     kill()
     start([])
@@ -232,6 +232,6 @@ test "no kind of mail is lost to any trouble of under 14 days, or holds up anoth
 
     trouble.set("ann", false)
     wait(6h)
-    expect Relay.take_mail("ann").map(mail => mail.contains(news.words)) == [true]
+    expect Relay.take_mail("ann").map(mail => mail.contains(occasion.words)) == [true]
   })
 }

@@ -7,6 +7,7 @@ import ./booking
 import ./corrections
 import ./distances
 import ./history
+import ./mail_delivery
 import ./offers
 import ./people
 import ./pilot_notes
@@ -16,7 +17,6 @@ import ./ranches
 import ./requests
 import ./reset
 import ./state { database }
-import ./tour_mail
 import ./tours
 import ./working
 
@@ -47,7 +47,7 @@ pub fn add(edit router: backend.Router) {
   backend.add_sign_out(edit router, database)
   router.background(() => account_mail.send_codes(database))
   router.background(() => account_mail.send_links(database))
-  router.background(() => tour_mail.send_queued())
+  router.background(() => mail_delivery.send_queued())
 }
 
 // Says who sent each request.

@@ -1,5 +1,6 @@
 import calls { Seen }
 import server/scenarios { checkpoint, wait }
+import ../share/units { dollars }
 import ./main { play }
 import ./people
 import ./planning { Plan }
