@@ -1,13 +1,17 @@
-// How mail about a tour reaches a relay that's slow, refuses it or is down.
+// How mail about a tour keeps its order and its pace, and reaches a relay that's slow, refuses it
+// or is down.
 import calls { Seen }
 import server/scenarios { checkpoint, day, kill, start, wait }
+import ./main { play }
 import ./planning { Plan }
 import ./tours
-import ./helpers/bookings { confirm, join_and_leave, leaving, limit_to }
+import ./helpers/bookings { booked_tour, confirm, join_and_leave, leaving, limit_to, owed }
 import ./helpers/deeds { Deed }
-import ./helpers/district { District, dated }
+import ./helpers/district { District, dated, district, wait_until }
 import ./helpers/fake_relay { Mailboxes, Relay, play_with_relay }
-import ./helpers/inboxes { alder_is_canceled, confirmed_at, waiting }
+import ./helpers/inboxes {
+  alder_is_canceled, confirmed_at, first_line_after, first_lines, mail_counts, waiting,
+}
 
 with Relay = Mailboxes()
 
@@ -120,6 +124,97 @@ test "whatever happens while the relay is slow, no ranch's older news follows it
 
       // That a ranch has been listed is its oldest news.
       expect mails.find_last_where(mail => mail.contains("is on the route")) is none | some(0)
+    }
+  })
+}
+
+// ## The pace
+
+// Two ranches use up two days' joins, on either side of midnight.
+test "ranchers who keep joining and leaving can't flood a neighbor with mail" with scenarios {
+  play(() => {
+    here = district()
+    id = here.open(here.plan())
+    confirm(here.bo, id)
+    wait_until(1, 23h + 59m)
+    since = checkpoint()
+    for rancher in [here.ann, here.cy] { join_and_leave(rancher, id, 5) }
+    wait_until(2)
+    for rancher in [here.ann, here.cy] { join_and_leave(rancher, id, 5) }
+    wait(1h)
+    sent = first_lines(since.outgoing_calls("MAIL bo@example.com"))
+    expect sent.size <= 7
+    expect sent.last() == "A neighbor has left Autumn muster, so Bore Creek now pays $1,200.00."
+  })
+}
+
+test "a neighbor who keeps moving a ranch on and off can't flood it with mail" with scenarios {
+  play(() => {
+    here = district()
+    id = here.open(here.plan())
+    limit_to(here.ann, id, 600)
+    wait(1m)
+    since = checkpoint()
+    for _ in 0..5 {
+      confirm(here.bo, id)
+      wait(10s)
+      here.bo.send(leaving(here.bo, id))
+      wait(10s)
+    }
+
+    wait(1h)
+    sent = first_lines(since.outgoing_calls("MAIL ann@example.com"))
+    expect sent.size == 7 and sent.last() == waiting("Alder Downs")
+  })
+}
+
+// A ranch has at most four neighbors to lose, so this is more than a tour needs.
+test "each of six departures in a row is mailed at once" with scenarios {
+  play(() => {
+    here = district()
+    id = here.open(here.plan())
+    confirm(here.bo, id)
+    for turn in 0..6 {
+      rancher = [here.ann, here.cy][turn % 2]
+      confirm(rancher, id)
+      expect first_line_after(() => rancher.send(leaving(rancher, id)))[1]
+        .contains("now pays $1,200.00")
+    }
+  })
+}
+
+// Each round of deeds is repeated for 20 minutes, which allows six mails at once and two more.
+test "whatever is done over and over, mail is paced, and a rise is still told" (deeds: [Deed; 3])
+    with scenarios {
+  set_time_limit(5m)
+  play(() => {
+    here = district()
+    id = booked_tour(here, here.plan(), here.ranchers())
+    wait(1m)
+    since = checkpoint()
+    var mails_at_last_rise: [Int?; 3] = [none; 3]
+    for _ in 0..20 {
+      for deed in deeds {
+        (before, mails) = (owed(here, id), mail_counts(since, "now pays"))
+        deed.carry_out(here, id)
+        for at, now in owed(here, id) {
+          if now is some(price) and price > (before[at] else price) {
+            mails_at_last_rise[at] = mails[at]
+          }
+
+          // A ranch that leaves needn't hear of an earlier rise, and sees a new quote if it
+          // returns.
+          if now is none { mails_at_last_rise[at] = none }
+        }
+      }
+
+      wait(1m)
+    }
+
+    expect (mail_counts(since, "now pays") + mail_counts(since, "new dates")).all(it => it <= 8)
+    wait(15m)
+    for at, mails in mail_counts(since, "now pays") {
+      if mails_at_last_rise[at] is some(earlier) { expect mails > earlier }
     }
   })
 }
