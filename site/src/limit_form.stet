@@ -4,8 +4,8 @@ import ../../share/units { Limit, dollars }
 import ../../src/booking
 import ../../src/offers { Offer }
 import ../../src/tour { Position }
+import ./booking_errors { reworded }
 import ./layout { Field }
-import ./offer_card { reworded }
 
 pub view LimitForm(tour_id: Text, offer: Offer) {
   live stop = offer.stop
