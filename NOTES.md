@@ -59,27 +59,26 @@ Who may do what
 - An **admin** is an operator who also gives out roles.
 
 ## Other rules
+SPEC.md and README.md give the rest.
+
 Distances
-- Distances are whole km, up to 2,000, and the same both ways. A rate is in dollars per km.
+- A distance is the same both ways, and a rate is in dollars per km.
 - A distance that's 1 km longer than a detour gets no warning. A ranch can then shorten the flight by
-  joining, and the sums behind its price show that as −1 km. When distances are refused, the operator is
-  told which to check, and the planner never suggests an order that would be refused.
-- A tour's prices and map use its own copy of the distances. Saving it again takes in corrections, except to
-  those among the base and the confirmed ranches. If the result would be refused, as when a distance has
-  been cleared, an edit that keeps the route takes in none of them, and a new route is refused, even if only
-  its order is new. The planner and the tour's page tell the operator why, until the distances fit.
-- Until a tour is flown or canceled, an operator gets both figures wherever the list differs from it, as in
-  "120 km (priced at 12 km)". The run sheet gives them for each leg, and the tour's page for every two of
-  its places. The planner gives those that would still differ after saving, which is all of them if a new
-  route would be refused. A cleared distance isn't a difference, and ranchers see none of this.
+  joining, and the sums behind its price show that as −1 km. One that's refused is named, with its detour.
+- A tour's prices and map take in corrections only when it's saved again, and never those among the base and
+  the confirmed ranches. Only an operator is told what's left out.
+  - If the corrected distances would be refused, as when one has been cleared, an edit that keeps the route
+    takes in none of them. A new route is refused, even if only its order is new. The planner and the tour's
+    page say why, until they fit.
+  - Until the tour is flown or canceled, a distance that differs from the list's has both figures, as in
+    "120 km (priced at 12 km)". A cleared distance isn't a difference.
+  - The run sheet gives those of its legs, and the tour's page all of them. The planner gives those that
+    would still differ after saving, which is all of them if a new route would be refused.
 
 Planning
-- The operator lists a tour's ranches, in flying order, and each decides whether to join. Any other ranch
-  can ask to be listed, which commits it to nothing. A declined request can't be made again for that tour,
+- The operator lists a tour's ranches, in flying order, and can add, move or drop any that hasn't confirmed.
+- A request to join commits a rancher to nothing. Once declined, it can't be made again for that tour,
   even if the operator then lists the ranch and drops it.
-- Once a ranch has confirmed, the rate is fixed, and the confirmed ranches stay listed, in the same
-  order. The operator can still add, move or drop the others. The rate is free again once nobody is
-  confirmed.
 - In the planner, distances that have been typed have to be saved or discarded before the tour is
   saved, or a ranch is added or removed.
 - Enter in "Add a ranch" adds the highlighted ranch, if there is one, and never saves or opens a tour. A name
@@ -87,31 +86,24 @@ Planning
   alone aren't a name.
 
 Dates
-- Days end at Darwin's midnight (UTC+9:30, all year).
 - To open a tour, or change its dates or route, its last day for bookings has to be today or later,
   and before its flying day. So moving a tour whose bookings have closed opens them again.
-- A tour that's already saved with both on one day takes bookings through the day before. Its
-  screens, the planner and its mail give that day, and saving it so isn't a change of dates.
-- A tour counts as flown once the third day after its flying day is over. For those three days it's
-  marked "Flying day over" and listed with the past tours, with its shares. An operator can edit, move
-  or cancel it as if its bookings had just closed, and its page tells them the last day for that.
+- If an earlier release saved a tour with both on one day, saving it with the day before, as the planner
+  shows it, isn't a change of dates.
+- For the three days before a tour counts as flown, it's marked "Flying day over" and listed with the past
+  tours, with its shares. An operator can edit, move or cancel it as if its bookings had just closed, and
+  its page tells them the last day for that.
 
 Joining and leaving
-- Shares are rounded down. The odd cents go to those that lost most, or in a tie to the earlier stop.
-- Leaving is free while bookings are open, and those who stay bear it. A ranch that left may come
-  back, under the usual rule on joining. Nobody owes anything for a canceled tour.
+- Nobody owes anything for a canceled tour.
 - A ranch has five joins a day on each tour. Confirming by hand uses one, even while it's waiting, and so
   does setting a limit when it's neither waiting nor confirmed. Only those that went through count, and
   nothing but midnight resets the count. Until then its quote gives that reason in place of those
   buttons. Leaving, changing or removing a limit, and the two steps neither use nor need any.
-- A limit is set, changed or removed only while bookings are open, and a confirmed ranch's can't be set
-  below its share. Confirming or leaving by hand removes it.
-- A limit that moves nobody on or off outdates no quote. But it can't be changed or removed from a screen
-  that shows another amount than the saved one.
-- A ranch that confirms by hand is on record at its quote, even if those waiting then lower its share. One
-  that comes off and rejoins in one change has stayed, at the price that was on record.
-- A tour's screen shows the latest 30 lines of its history. Each ranch that a limit moves gets a line,
-  unless it has stayed. Setting, changing or removing a limit gets none.
+- A limit outdates quotes only if it moves somebody on or off.
+- A ranch that comes off and rejoins in one change has stayed, at the price that was on record. Any other
+  that a limit moves gets a line in the history. Setting, changing or removing a limit gets none.
+- A tour's screen shows the latest 30 lines of its history.
 - What an offer says that joining or leaving would do to the neighbors' prices leaves out all limits.
   If the warning before leaving says that a neighbor would pay more, it ends with "A neighbor who has set
   a limit may come off instead.", whether or not anyone has one.
@@ -133,13 +125,12 @@ Mail
   ones, but no other ranch's. A newer mail of the same kind, or a cancellation, replaces it.
 - A ranch gets up to six mails of one kind about one tour at once, and then one every ten minutes.
   A try that the relay refuses counts as one.
-- A mail about a tour that the relay refuses, or can't take, is tried until 14 days after the change that
-  called for it, and goes within six hours of when the relay will take it.
+- A mail's 14 days of tries count from the change that called for it. Within those, it goes within six
+  hours of when the relay will take it.
 
 Ranches and names
-- A ranch has at most one rancher, who may have several. Its bookings, limits and notes stay with it
-  if it changes hands, or if its rancher is unlinked or disabled.
-- No two ranches have the same name, whatever its capitals or kinds of space. One that any tour lists
-  can't be removed.
+- A ranch has at most one rancher, who may have several. Its notes for the pilot stay with it if it changes
+  hands, or if its rancher is unlinked or disabled.
+- No two ranches have the same name, whatever its capitals or kinds of space.
 - A title, a note or a name wraps on every screen, even if it has no spaces, except in a form's one-line
   field or select.
