@@ -150,7 +150,7 @@ The server is in src/, and the page is in site/src/. `stet run --watch` takes ea
 - src/tour.stet says when a ranch may join, leave or set a limit, and src/settling.stet has the two steps.
 - src/tour_saving.stet saves every change to a tour. It takes the two steps, adds to the history and queues the mail.
 - src/tour_distances.stet decides which distances a tour is priced at, and src/misfits.stet words the refusal of those that don't fit. src/corrections.stet tells the operator which corrections a tour leaves out.
-- src/tour_mail.stet says who is mailed about a tour, src/mail_wording.stet has what they're told, and src/mail_delivery.stet keeps the order, the pace and the retries.
+- src/tour_mail.stet says who is mailed about a tour and queues that mail, src/mail_wording.stet has what they're told, and src/mail_delivery.stet keeps the order, the pace and the retries.
 - src/state.stet has the saved data, src/state_rules.stet has the rules for changing it, and src/access.stet says who may see what. After changing a saved type, run `stet accept`.
 - Most other files in src/ export what the screens call, and src/routes.stet lists those. src/privacy.stet is only a proof.
 - The .tests file beside each file tests it, often through the page, and the helpers that tests share are in src/helpers/. src/plain_tour.tests is the plain model, and src/long_runs.tests plays it against the server.

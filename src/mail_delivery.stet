@@ -1,8 +1,7 @@
 // Gets the mail about tours to the relay: in order, at a pace, and in spite of outages.
 import error
 import smtp
-import server/backend { Tx }
-import server/jobs { Job }
+import server/jobs { Job, Queue }
 import server/mail
 import server/rate
 import server/rules
@@ -10,36 +9,8 @@ import server/slots
 import ./mail_settings { Mailer }
 import ./mail_wording
 import ./state { database }
-import ./tour { Tour }
-import ./tour_mail { Alert, News, Reason }
-
-// ## The queue
-
-data Alerts {}
-
-Alerts is jobs.Queue {
-  name = "tour_alerts"
-  Value = Alert
-}
-
-// Alerts with the same key would give the same mail.
-fn key_of(alert: Alert) -> Text { "{alert.tour_id}/{alert.ranch_id}/{alert.reason.name}" }
-
-// Queues the mail that a change to a tour calls for. `was` is none for a new tour.
-pub fn announce(edit tx: Tx, tour_id: Str, was: Tour?, now: Tour) {
-  for alert in tour_mail.alerts_for(tour_id, was, now, tour.today(tx.now)) { queue(edit tx, alert) }
-}
-
-// A cancellation takes the place of whatever else that ranch was to be told.
-fn queue(edit tx: Tx, alert: Alert) {
-  for reason in Reason.all {
-    if reason == alert.reason or alert.reason is :canceled {
-      Alerts {}.remove_for(edit tx, key_of(Alert { ..alert, reason }))
-    }
-  }
-
-  Alerts {}.add(edit tx, key_of(alert), alert)
-}
+import ./tour
+import ./tour_mail { Alert, Alerts, News, Reason }
 
 // Runs until the server stops. account_mail.send_links logs what's wrong with the settings.
 pub fn send_queued() {
@@ -81,7 +52,7 @@ fn send_in_turn(mailer: Mailer, site_url: Href, job: Job<Alert>) {
 fn is_behind_another(job: Job<Alert>) -> Bool {
   database.change(rules.no_caller(), (_, tx) => {
     Reason.all.any(reason => {
-      Alerts {}.first_for(tx, key_of(Alert { ..job.value, reason })) is some(other)
+      Alerts {}.first_for(tx, Alert { ..job.value, reason }.key()) is some(other)
         and other.added_at < job.added_at
     })
   })
@@ -102,7 +73,7 @@ fn send(mailer: Mailer, site_url: Href, job: Job<Alert>) {
 const pace = rate.Rate { name: "tour_alerts", n: 6, per: 1h, burst: 6 }
 
 fn keep_to_pace(alert: Alert) {
-  if not rate.spend(pace, key_of(alert), 1) { fail jobs.again_in(1m) }
+  if not rate.spend(pace, alert.key(), 1) { fail jobs.again_in(1m) }
 }
 
 fn mail_of(news: News, sender: smtp.Address, link: Href) -> smtp.Mail {
@@ -121,5 +92,5 @@ const keep_trying_for = 14 * 24h
 // The queue tries a job again after any failure but `give_up`.
 fn retry_or_give_up(job: Job<Alert>, failure: error.Error) -> error.Error {
   if Clock.now() - job.added_at < keep_trying_for { return failure }
-  jobs.give_up(error.with_context(failure, "mail {key_of(job.value)}"))
+  jobs.give_up(error.with_context(failure, "mail {job.value.key()}"))
 }

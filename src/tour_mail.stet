@@ -2,6 +2,8 @@
 // mail_delivery.stet sends that mail, and mail_wording.stet words it.
 import json { Json }
 import time { Date }
+import server/backend { Tx }
+import server/jobs
 import ./chart { Stop }
 import ./state { database }
 import ./tour { Tour }
@@ -19,25 +21,44 @@ pub data Alert { tour_id: Text, ranch_id: Text, reason: Reason }
 
 pub Alert is Json { is_saved = true }
 
+// Alerts with the same key would give the same mail.
+pub fn Alert.key(self) -> Text { "{@tour_id}/{@ranch_id}/{@reason.name}" }
+
+pub data Alerts {}
+
+pub Alerts is jobs.Queue {
+  name = "tour_alerts"
+  Value = Alert
+}
+
 // ## When a tour changes
 
-// `was` is none for a new tour.
-pub fn alerts_for(tour_id: Str, was: Tour?, now: Tour, day: Date) -> List<Alert> {
-  var alerts = List<Alert>()
+// Queues the mail that a change to a tour calls for. `was` is none for a new tour.
+pub fn announce(edit tx: Tx, tour_id: Str, was: Tour?, now: Tour) {
+  day = tour.today(tx.now)
   for stop in now.stops() {
     reason = reason_to_write(was, now, stop, day) else continue
-    alerts.push(Alert { tour_id, ranch_id: now.route[stop], reason })
+    queue(edit tx, Alert { tour_id, ranch_id: now.route[stop], reason })
   }
 
-  earlier = was else return alerts
+  earlier = was else return
   for stop in earlier.stops() {
     ranch_id = earlier.route[stop]
     if earlier.is_waiting(stop, day) and not now.route.has(ranch_id) {
-      alerts.push(Alert { tour_id, ranch_id, reason: :new_standing })
+      queue(edit tx, Alert { tour_id, ranch_id, reason: :new_standing })
+    }
+  }
+}
+
+// A cancellation takes the place of whatever else that ranch was to be told.
+fn queue(edit tx: Tx, alert: Alert) {
+  for reason in Reason.all {
+    if reason == alert.reason or alert.reason is :canceled {
+      Alerts {}.remove_for(edit tx, Alert { ..alert, reason }.key())
     }
   }
 
-  alerts
+  Alerts {}.add(edit tx, alert.key(), alert)
 }
 
 fn reason_to_write(earlier: Tour?, now: Tour, stop: Stop, day: Date) -> Reason? {

@@ -1,9 +1,9 @@
 // Every mutation that opens or changes a tour ends here, so none can skip the two steps, the
 // history or the mail.
 import server/backend { Tx }
-import ./mail_delivery
 import ./state { Event, Happening, State }
 import ./tour { Tour }
+import ./tour_mail
 import ./tour_rules
 
 // Takes the two steps on a new or changed tour, saves it, adds to its history, and tells the
@@ -32,7 +32,7 @@ pub fn save_tour(edit db: State, edit tx: Tx, tour_id: Str, changed: Tour, what:
   }
 
   settled = changed.settled(tour.today(tx.now))
-  mail_delivery.announce(edit tx, tour_id, db.tours.get(tour_id), settled)
+  tour_mail.announce(edit tx, tour_id, db.tours.get(tour_id), settled)
   db.tours.put(tour_id, settled)
   if event_of(tx.now, what, moves(changed, settled)) is some(event) {
     db.history.insert((tour_id, tx.new_id()), event)
