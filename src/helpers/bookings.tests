@@ -55,11 +55,8 @@ pub fn booked_tour(here: District, plan: Plan, ranchers: [TestClient]) -> Text {
 
 // ## What an operator then sees
 
-// The tour's page and the list of tours have to agree on it.
-pub fn summary_of(here: District, id: Str) -> Summary {
-  shown = here.operator.send(Server.tours.page(id)).summary
-  expect here.operator.send(Server.tours.list()).has(shown)
-  shown
+fn summary_of(here: District, id: Str) -> Summary {
+  here.operator.send(Server.tours.page(id)).summary
 }
 
 pub fn prices_of(here: District, id: Str) -> Prices {
@@ -70,9 +67,11 @@ fn share_at(stop: PricedStop) -> Dollars? {
   if stop.standing is :confirmed { stop.price } else { none }
 }
 
-// The confirmed ranches' shares, in flying order.
+// The confirmed ranches' shares, in flying order. The list of tours has to agree with the page.
 pub fn shares_of(here: District, id: Str) -> List<Text> {
-  prices_of(here, id).stops.filter_map(share_at).map(share => "{share}")
+  prices = prices_of(here, id)
+  expect here.operator.send(Server.tours.list()).any(it => it.id == id and it.prices == prices)
+  prices.stops.filter_map(share_at).map(share => "{share}")
 }
 
 // Each listed ranch's share, or "waiting" or "out".
